@@ -1,0 +1,82 @@
+// The labels of the graph, and how a form is lined up with its stem to make a path of them.
+//
+// "bil", with the definite form "bisha", becomes this path, where a dash stands for nothing:
+//
+//   analysis   b i l - - definite
+//   written    b i s h a end
+
+// A letter is its Unicode code point. The other symbols are numbered above all the letters.
+pub type Symbol = u32
+
+// Follows the last letter of a written form.
+pub const word_end: Symbol = 0x11_0000
+
+// Fills the side of a pair that has no letter. It sorts after every other symbol.
+pub const nothing: Symbol = 0xffff_ffff
+
+pub data Pair { analysis: Symbol, written: Symbol }
+
+// A letter of a written form. Its place is the number of the stem's letter that it stands for,
+// counting from 1. That's 0 for one that was added, and past the stem's last letter in a suffix.
+// Places only decide how much of the graph words can share, and never what a path spells.
+pub data Letter { symbol: Symbol, place: u32 }
+
+pub fn symbols_of(text: Str) -> List<Symbol> {
+  var symbols = List<Symbol>()
+  for letter in text.chars { symbols.push(u32(Int(letter))) }
+  symbols
+}
+
+// Pairs each written letter with the stem's letter at its place, or else with nothing.
+pub fn line_up(stem: [Symbol], letters: [Letter]) -> List<Pair> {
+  // Whatever the places are, one side spells the stem and the other spells the form.
+  claim if not stem.has(nothing) { analysis_side(result) == stem }
+  claim written_side(result) == spelled(letters)
+
+  var path = List<Pair>(), done: Size = 0
+  path.reserve(stem.size + letters.size + 1)
+  for at, letter in letters {
+    invariant done <= stem.size
+    invariant if not stem.has(nothing) { analysis_side(path) == stem[..done] }
+    invariant written_side(path) == spelled(letters[..at])
+
+    while done < stem.size and done + 1 < letter.place {
+      invariant done <= stem.size
+      invariant if not stem.has(nothing) { analysis_side(path) == stem[..done] }
+      invariant written_side(path) == spelled(letters[..at])
+
+      path.push(Pair { analysis: stem[done], written: nothing })
+      done += 1
+    }
+
+    if done < stem.size and done < letter.place {
+      path.push(Pair { analysis: stem[done], written: letter.symbol })
+      done += 1
+    } else if letter.symbol != nothing {
+      path.push(Pair { analysis: nothing, written: letter.symbol })
+    }
+  }
+
+  while done < stem.size {
+    invariant done <= stem.size
+    invariant if not stem.has(nothing) { analysis_side(path) == stem[..done] }
+    invariant written_side(path) == spelled(letters)
+
+    path.push(Pair { analysis: stem[done], written: nothing })
+    done += 1
+  }
+
+  path
+}
+
+spec fn analysis_side(path: [Pair]) -> [Symbol] {
+  path.map(pair => pair.analysis).filter(symbol => symbol != nothing)
+}
+
+spec fn written_side(path: [Pair]) -> [Symbol] {
+  path.map(pair => pair.written).filter(symbol => symbol != nothing)
+}
+
+spec fn spelled(letters: [Letter]) -> [Symbol] {
+  letters.map(letter => letter.symbol).filter(symbol => symbol != nothing)
+}
