@@ -16,6 +16,8 @@ pub const nothing: Symbol = 0xffff_ffff
 
 pub data Pair { analysis: Symbol, written: Symbol }
 
+pub Pair is Ordered
+
 // A letter of a written form. Its place is the number of the stem's letter that it stands for,
 // counting from 1. That's 0 for one that was added, and past the stem's last letter in a suffix.
 // Places only decide how much of the graph words can share, and never what a path spells.
