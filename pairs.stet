@@ -11,6 +11,9 @@ pub type Symbol = u32
 // Follows the last letter of a written form.
 pub const word_end: Symbol = 0x11_0000
 
+// The symbol of the first grammar. A path's last pair is its grammar and `word_end`.
+pub const first_grammar: Symbol = 0x20_0000
+
 // Fills the side of a pair that has no letter. It sorts after every other symbol.
 pub const nothing: Symbol = 0xffff_ffff
 

@@ -1,0 +1,33 @@
+// What speakers supply, and what can be wrong with it.
+
+pub data Lexicon { tables: List<Table> = [], stems: List<Stem> = [] }
+
+// A table of endings. Each stem that follows it gets a form for each row.
+pub data Table { name: Text, rows: List<Row> }
+
+// A grammar is any label that the speakers choose, such as "noun plural".
+pub data Row { grammar: Text, ending: Ending }
+
+// What's written before and after the stem. Either may be empty.
+pub data Ending { prefix: Text = "", suffix: Text = "" }
+
+// A stem that follows several tables is listed once for each.
+pub data Stem { text: Text, table_name: Text }
+
+pub type Problem =
+  | repeated_table(name: Text)
+  | unknown_table(stem: Text, name: Text)
+  | empty_stem(table_name: Text)
+  | two_standard_forms(stem: Text, grammar: Text, first: Text, second: Text)
+
+pub Problem is Shown {
+  fn text(self) -> Text {
+    match self {
+      :repeated_table(name) => "two tables are named '{name}'"
+      :unknown_table(stem, name) => "'{stem}' follows the table '{name}', which doesn't exist"
+      :empty_stem(table_name) => "a stem that follows the table '{table_name}' is empty"
+      :two_standard_forms(stem, grammar, first, second) =>
+        "'{stem}' ({grammar}) is both '{first}' and '{second}', and only one can be produced"
+    }
+  }
+}

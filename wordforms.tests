@@ -1,0 +1,83 @@
+fn suffix_row(grammar: Str, suffix: Str) -> Row { Row { grammar, ending: Ending { suffix } } }
+
+fn english() -> Lexicon {
+  Lexicon {
+    tables: [
+      Table { name: "noun", rows: [suffix_row("singular", ""), suffix_row("plural", "s")] },
+      Table {
+        name: "verb",
+        rows: [
+          suffix_row("present", "s"),
+          suffix_row("past", "ed"),
+          Row { grammar: "past again", ending: Ending { prefix: "re", suffix: "ed" } },
+        ],
+      },
+    ],
+    stems: [
+      Stem { text: "walk", table_name: "verb" },
+      Stem { text: "walk", table_name: "noun" },
+      Stem { text: "seek", table_name: "verb" },
+    ],
+  }
+}
+
+test "a form is produced, and explained" {
+  dictionary = compile(english())
+  expect dictionary.generate("walk", "past") == "walked"
+  expect dictionary.analyze("walked") == [Reading { stem: "walk", grammar: "past" }]
+  expect dictionary.generate("walk", "past again") == "rewalked"
+  expect dictionary.analyze("rewalked") == [Reading { stem: "walk", grammar: "past again" }]
+  expect dictionary.form_count == 8
+  expect dictionary.grammars == ["singular", "plural", "present", "past", "past again"]
+}
+
+test "a word with several readings returns them all" {
+  expect compile(english()).analyze("walks")
+    == [Reading { stem: "walk", grammar: "plural" }, Reading { stem: "walk", grammar: "present" }]
+}
+
+test "what the lexicon doesn't have isn't found" {
+  dictionary = compile(english())
+  expect dictionary.analyze(each("", "wal", "walke", "walkeds", "Walk", "seek", "rewalk")) == []
+  expect dictionary.generate("seek", each("plural", "future", "")) is none
+  expect dictionary.generate(each("", "wal", "walked"), "past") is none
+}
+
+test "an empty lexicon knows no words" {
+  dictionary = compile(Lexicon {})
+  expect dictionary.analyze("") == [] and dictionary.generate("", "") is none
+}
+
+test "stems that follow one table share its endings" {
+  var source = english()
+  before = compile(source)
+  source.stems.push(Stem { text: "leek", table_name: "verb" })
+  after = compile(source)
+
+  // It takes an "l" at the start, and another after "re".
+  expect after.state_count == before.state_count and after.arc_count == before.arc_count + 2
+}
+
+test "a stem that's listed twice is read once" {
+  var source = english()
+  source.stems.push(Stem { text: "seek", table_name: "verb" })
+  expect compile(source).analyze("seeks").size == 1
+}
+
+test "mistakes in tables and stems are refused" {
+  source = english()
+  expect compile(Lexicon { ..source, tables: source.tables + source.tables }) fails :repeated_table(
+    "noun"
+  )
+  expect compile(Lexicon { ..source, tables: [] }) fails :unknown_table("walk", "verb")
+  expect compile(Lexicon {
+    ..source,
+    stems: [Stem { text: "", table_name: "noun" }],
+  }) fails :empty_stem("noun")
+}
+
+test "two standard forms for one stem and grammar are refused" {
+  var source = english()
+  source.tables[0].rows.push(suffix_row("past", "t"))
+  expect compile(source) fails :two_standard_forms("walk", "past", "walked", "walkt")
+}
