@@ -1,8 +1,8 @@
 // Spells out every form of a lexicon, a stem at a time, and minimizes them into a graph.
 
-import ./choice { Form, choose }
+import ./choice { Clash, Form, Origin, choose }
 import ./graph { Builder, Graph }
-import ./lexicon { Ending, Lexicon, Problem, Table }
+import ./lexicon { Ending, Lexicon, Listed, Problem, Stem, Table }
 import ./pairs { Letter, Pair, Symbol, first_grammar, line_up, symbols_of, word_end }
 
 // `grammars` has the symbol for each grammar, in the order of those symbols.
@@ -11,19 +11,27 @@ pub data Compiled { graph: Graph, grammars: Map<Text, Symbol>, form_count: Int }
 pub fn compile(lexicon: Lexicon) -> Compiled fails Problem {
   var compiler = Compiler {}
   for each_table in lexicon.tables { compiler.add_table(each_table) }
-  for stem, entry in entries_of(lexicon) { compiler.add_entry(lexicon, stem, entry) }
+  for stem, entry in entries_of(lexicon) { compiler.add_entry(stem, entry) }
 
   Compiler { builder, grammars, form_count, .. } = take compiler
   Compiled { graph: builder.finish(), grammars, form_count }
 }
 
-// The positions, in a lexicon's lists, of all that it says about one stem.
-data Entry { stems: List<Size> = [] }
+// All that a lexicon says about one stem.
+data Entry { stems: List<Stem> = [], listed: List<(Origin, Listed)> = [] }
 
 fn entries_of(lexicon: Lexicon) -> Map<Text, Entry> {
   var entries = Map<Text, Entry>()
-  for at, stem in lexicon.stems { entries.get_or_insert(stem.text, Entry {}).stems.push(at) }
+  for stem in lexicon.stems { entries.get_or_insert(stem.text, Entry {}).stems.push(stem) }
+  add_listed(edit entries, :regular, lexicon.extras)
+  add_listed(edit entries, :irregular, lexicon.irregulars)
   entries
+}
+
+fn add_listed(edit entries: Map<Text, Entry>, origin: Origin, list: [Listed]) {
+  for listed in list {
+    entries.get_or_insert(listed.stem, Entry {}).listed.push((origin, listed))
+  }
 }
 
 // One ending of a table, as symbols.
@@ -56,17 +64,23 @@ fn affixes_of(ending: Ending, grammar: Symbol) -> Affixes {
   Affixes { grammar, prefix: symbols_of(ending.prefix), suffix: symbols_of(ending.suffix) }
 }
 
-fn Compiler.add_entry(edit self, lexicon: Lexicon, stem: Str, entry: Entry) fails Problem {
+fn Compiler.add_entry(edit self, stem: Str, entry: Entry) fails Problem {
   stem_symbols = symbols_of(stem)
   var forms = List<Form>(), letters = List<Letter>()
-  for at in entry.stems {
-    listed = lexicon.stems[at]
+  for listed in entry.stems {
     endings = @tables.get(listed.table_name) else fail :unknown_table(stem, listed.table_name)
     if stem.is_empty() { fail :empty_stem(listed.table_name) }
     for affixes in endings {
       attach(stem_symbols, affixes, edit letters)
-      forms.push(form_of(stem_symbols, affixes.grammar, letters))
+      forms.push(form_of(stem_symbols, affixes.grammar, :regular, letters))
     }
+  }
+
+  for (origin, listed) in entry.listed {
+    if stem.is_empty() { fail :empty_stem(listed.form) }
+    affixes = Affixes { grammar: @grammar_symbol(listed.grammar), prefix: [], suffix: [] }
+    attach(symbols_of(listed.form), affixes, edit letters)
+    forms.push(form_of(stem_symbols, affixes.grammar, origin, letters))
   }
 
   paths = @chosen_paths(stem, forms)
@@ -82,13 +96,13 @@ fn attach(stem: [Symbol], affixes: Affixes, edit letters: List<Letter>) {
   for symbol in affixes.suffix { letters.push(Letter { symbol, place: u32(stem.size + 1) }) }
 }
 
-fn form_of(stem: [Symbol], grammar: Symbol, letters: [Letter]) -> Form {
+fn form_of(stem: [Symbol], grammar: Symbol, origin: Origin, letters: [Letter]) -> Form {
   var spelling = ""
   for letter in letters {
     spelling.push_char(Char.of(letter.symbol) else panic("a finished form has only letters"))
   }
 
-  Form { grammar, spelling, path: line_up(stem, letters) }
+  Form { grammar, origin, spelling, path: line_up(stem, letters) }
 }
 
 // Returns a whole path for each of a stem's forms that belongs in the graph.
@@ -102,16 +116,27 @@ fn Compiler.chosen_paths(self, stem: Str, take forms: List<Form>) -> List<List<P
     end = start
       + (forms[start..].find_where(form => form.grammar != grammar) else forms.size - start)
     edit rivals = forms[start..end]
-    standard = choose(rivals) catch :two_standard_forms(first, second) {
-      name = @grammars.keys()[grammar - first_grammar]
-      fail :two_standard_forms(stem, name, rivals[first].spelling, rivals[second].spelling)
+    standard = choose(rivals) catch clash {
+      fail problem_of(clash, stem, @name_of(grammar), rivals)
     }
 
+    if rivals[standard].spelling.is_empty() { fail :empty_form(stem, @name_of(grammar)) }
     paths.push(ended(rivals[standard].path.take(), grammar))
     start = end
   }
 
   paths
+}
+
+// This is slow, and is only for reporting a problem.
+fn Compiler.name_of(self, grammar: Symbol) -> Text { @grammars.keys()[grammar - first_grammar] }
+
+fn problem_of(clash: Clash, stem: Str, grammar: Str, forms: [Form]) -> Problem {
+  match clash {
+    :nothing_regular => :no_regular_form(stem, grammar)
+    :two_standard_forms(first, second) =>
+      :two_standard_forms(stem, grammar, forms[first].spelling, forms[second].spelling)
+  }
 }
 
 fn ended(take path: List<Pair>, grammar: Symbol) -> List<Pair> {

@@ -1,6 +1,15 @@
 // What speakers supply, and what can be wrong with it.
 
-pub data Lexicon { tables: List<Table> = [], stems: List<Stem> = [] }
+pub data Lexicon {
+  tables: List<Table> = [],
+  stems: List<Stem> = [],
+
+  // Forms that no table gives, such as a pronoun's. Their stems needn't be in `stems`.
+  extras: List<Listed> = [],
+
+  // Each of these replaces the regular form of its stem and grammar.
+  irregulars: List<Listed> = [],
+}
 
 // A table of endings. Each stem that follows it gets a form for each row.
 pub data Table { name: Text, rows: List<Row> }
@@ -14,10 +23,15 @@ pub data Ending { prefix: Text = "", suffix: Text = "" }
 // A stem that follows several tables is listed once for each.
 pub data Stem { text: Text, table_name: Text }
 
+// A form that's written out in full.
+pub data Listed { stem: Text, grammar: Text, form: Text }
+
 pub type Problem =
   | repeated_table(name: Text)
   | unknown_table(stem: Text, name: Text)
-  | empty_stem(table_name: Text)
+  | empty_stem(listed_with: Text)
+  | empty_form(stem: Text, grammar: Text)
+  | no_regular_form(stem: Text, grammar: Text)
   | two_standard_forms(stem: Text, grammar: Text, first: Text, second: Text)
 
 pub Problem is Shown {
@@ -25,7 +39,10 @@ pub Problem is Shown {
     match self {
       :repeated_table(name) => "two tables are named '{name}'"
       :unknown_table(stem, name) => "'{stem}' follows the table '{name}', which doesn't exist"
-      :empty_stem(table_name) => "a stem that follows the table '{table_name}' is empty"
+      :empty_stem(listed_with) => "a stem that's listed with '{listed_with}' is empty"
+      :empty_form(stem, grammar) => "a form of '{stem}' ({grammar}) has no letters"
+      :no_regular_form(stem, grammar) =>
+        "'{stem}' ({grammar}) has no regular form, so check both for a slip or list an extra form"
       :two_standard_forms(stem, grammar, first, second) =>
         "'{stem}' ({grammar}) is both '{first}' and '{second}', and only one can be produced"
     }

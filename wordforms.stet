@@ -15,6 +15,7 @@ pub type Table = lexicon.Table
 pub type Row = lexicon.Row
 pub type Ending = lexicon.Ending
 pub type Stem = lexicon.Stem
+pub type Listed = lexicon.Listed
 pub type Problem = lexicon.Problem
 
 // One way to understand a written word.
@@ -26,7 +27,7 @@ pub type Dictionary {
   generator: Walker,
   grammar_symbols: Map<Text, Symbol>,
 
-  // Every grammar that the lexicon mentions, in the order that it first does.
+  // Every grammar that the lexicon mentions, with those of its tables first.
   pub readonly grammars: List<Text>,
 
   // How many pairs of a written word and a reading there are.

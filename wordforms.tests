@@ -81,3 +81,64 @@ test "two standard forms for one stem and grammar are refused" {
   source.tables[0].rows.push(suffix_row("past", "t"))
   expect compile(source) fails :two_standard_forms("walk", "past", "walked", "walkt")
 }
+
+const sought = Listed { stem: "seek", grammar: "past", form: "sought" }
+
+test "an irregular form replaces the regular one, and nothing else" {
+  dictionary = compile(Lexicon { ..english(), irregulars: [sought] })
+  expect dictionary.generate("seek", "past") == "sought"
+  expect dictionary.analyze("sought") == [Reading { stem: "seek", grammar: "past" }]
+  expect dictionary.analyze("seeked") == []
+  expect dictionary.generate("seek", "present") == "seeks"
+  expect dictionary.generate("walk", "past") == "walked"
+}
+
+test "a replaced form keeps its other readings" {
+  odd_plural = Listed { stem: "walk", grammar: "plural", form: "walken" }
+  dictionary = compile(Lexicon { ..english(), irregulars: [odd_plural] })
+  expect dictionary.analyze("walks") == [Reading { stem: "walk", grammar: "present" }]
+}
+
+test "an irregular form settles a clash between two tables" {
+  var source = english()
+  source.tables[0].rows.push(suffix_row("past", "t"))
+  source.irregulars.push(Listed { stem: "walk", grammar: "past", form: "welk" })
+  expect compile(source).generate("walk", "past") == "welk"
+}
+
+test "an extra form needs no table" {
+  dictionary = compile(Lexicon { extras: [Listed { stem: "we", grammar: "object", form: "us" }] })
+  expect dictionary.generate("we", "object") == "us"
+  expect dictionary.analyze("us") == [Reading { stem: "we", grammar: "object" }]
+}
+
+test "a slip in an irregular form is refused, since it would leave the regular one in place" {
+  expect compile(Lexicon {
+    ..english(),
+    irregulars: [Listed { ..sought, grammar: "pats" }],
+  }) fails :no_regular_form("seek", "pats")
+
+  expect compile(Lexicon {
+    ..english(),
+    irregulars: [Listed { ..sought, stem: "seak" }],
+  }) fails :no_regular_form("seak", "past")
+}
+
+test "listed forms that clash or are empty are refused" {
+  expect compile(Lexicon {
+    ..english(),
+    irregulars: [sought, Listed { ..sought, form: "soke" }],
+  }) fails :two_standard_forms("seek", "past", "sought", "soke")
+
+  expect compile(Lexicon { ..english(), extras: [sought] }) fails :two_standard_forms(
+    "seek",
+    "past",
+    "seeked",
+    "sought",
+  )
+  expect compile(Lexicon { extras: [Listed { ..sought, form: "" }] }) fails :empty_form(
+    "seek",
+    "past",
+  )
+  expect compile(Lexicon { extras: [Listed { ..sought, stem: "" }] }) fails :empty_stem("sought")
+}
