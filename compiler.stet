@@ -3,7 +3,7 @@
 import ./choice { Clash, Form, Origin, choose }
 import ./graph { Builder, Graph }
 import ./lexicon { Ending, Lexicon, Listed, Problem, Stem, Table }
-import ./pairs { Letter, Pair, Symbol, first_grammar, line_up, symbols_of, word_end }
+import ./pairs { Letter, Pair, Symbol, first_grammar, line_up, symbols_of, variant_bit, word_end }
 
 // `grammars` has the symbol for each grammar, in the order of those symbols.
 pub data Compiled { graph: Graph, grammars: Map<Text, Symbol>, form_count: Int }
@@ -25,6 +25,7 @@ fn entries_of(lexicon: Lexicon) -> Map<Text, Entry> {
   for stem in lexicon.stems { entries.get_or_insert(stem.text, Entry {}).stems.push(stem) }
   add_listed(edit entries, :regular, lexicon.extras)
   add_listed(edit entries, :irregular, lexicon.irregulars)
+  add_listed(edit entries, :listed_variant, lexicon.variants)
   entries
 }
 
@@ -35,7 +36,7 @@ fn add_listed(edit entries: Map<Text, Entry>, origin: Origin, list: [Listed]) {
 }
 
 // One ending of a table, as symbols.
-data Affixes { grammar: Symbol, prefix: List<Symbol>, suffix: List<Symbol> }
+data Affixes { grammar: Symbol, prefix: List<Symbol>, suffix: List<Symbol>, is_variant: Bool }
 
 type Compiler {
   grammars: Map<Text, Symbol> = Map(),
@@ -54,14 +55,21 @@ fn Compiler.add_table(edit self, source: Table) fails Problem {
 
   var endings = List<Affixes>()
   for row in source.rows {
-    endings.push(affixes_of(row.ending, @grammar_symbol(row.grammar)))
+    grammar = @grammar_symbol(row.grammar)
+    endings.push(affixes_of(row.ending, grammar, is_variant: false))
+    for ending in row.variants { endings.push(affixes_of(ending, grammar, is_variant: true)) }
   }
 
   @tables[source.name] = endings
 }
 
-fn affixes_of(ending: Ending, grammar: Symbol) -> Affixes {
-  Affixes { grammar, prefix: symbols_of(ending.prefix), suffix: symbols_of(ending.suffix) }
+fn affixes_of(ending: Ending, grammar: Symbol, is_variant: Bool) -> Affixes {
+  Affixes {
+    grammar,
+    prefix: symbols_of(ending.prefix),
+    suffix: symbols_of(ending.suffix),
+    is_variant,
+  }
 }
 
 fn Compiler.add_entry(edit self, stem: Str, entry: Entry) fails Problem {
@@ -69,18 +77,22 @@ fn Compiler.add_entry(edit self, stem: Str, entry: Entry) fails Problem {
   var forms = List<Form>(), letters = List<Letter>()
   for listed in entry.stems {
     endings = @tables.get(listed.table_name) else fail :unknown_table(stem, listed.table_name)
-    if stem.is_empty() { fail :empty_stem(listed.table_name) }
-    for affixes in endings {
-      attach(stem_symbols, affixes, edit letters)
-      forms.push(form_of(stem_symbols, affixes.grammar, :regular, letters))
+    for at, spelling in [listed.text] + listed.variants {
+      if spelling.is_empty() { fail :empty_stem(listed.table_name) }
+      base = symbols_of(spelling)
+      for affixes in endings {
+        attach(base, affixes, stem_symbols.size, edit letters)
+        origin: Origin = if at > 0 or affixes.is_variant { :regular_variant } else { :regular }
+        forms.push(form_of(stem_symbols, affixes.grammar, origin, letters))
+      }
     }
   }
 
   for (origin, listed) in entry.listed {
     if stem.is_empty() { fail :empty_stem(listed.form) }
-    affixes = Affixes { grammar: @grammar_symbol(listed.grammar), prefix: [], suffix: [] }
-    attach(symbols_of(listed.form), affixes, edit letters)
-    forms.push(form_of(stem_symbols, affixes.grammar, origin, letters))
+    letters.clear()
+    push_in_place(symbols_of(listed.form), edit letters)
+    forms.push(form_of(stem_symbols, @grammar_symbol(listed.grammar), origin, letters))
   }
 
   paths = @chosen_paths(stem, forms)
@@ -88,12 +100,18 @@ fn Compiler.add_entry(edit self, stem: Str, entry: Entry) fails Problem {
   @builder.add(paths)
 }
 
-// Sets `letters` to the stem with its ending.
-fn attach(stem: [Symbol], affixes: Affixes, edit letters: List<Letter>) {
+// Sets `letters` to a spelling of a stem with its ending. The size is that of the standard
+// spelling.
+fn attach(base: [Symbol], affixes: Affixes, stem_size: Size, edit letters: List<Letter>) {
   letters.clear()
   for symbol in affixes.prefix { letters.push(Letter { symbol, place: 0 }) }
-  for at, symbol in stem { letters.push(Letter { symbol, place: u32(at + 1) }) }
-  for symbol in affixes.suffix { letters.push(Letter { symbol, place: u32(stem.size + 1) }) }
+  push_in_place(base, edit letters)
+  for symbol in affixes.suffix { letters.push(Letter { symbol, place: u32(stem_size + 1) }) }
+}
+
+// Adds letters that stand for the stem's, from left to right.
+fn push_in_place(symbols: [Symbol], edit letters: List<Letter>) {
+  for at, symbol in symbols { letters.push(Letter { symbol, place: u32(at + 1) }) }
 }
 
 fn form_of(stem: [Symbol], grammar: Symbol, origin: Origin, letters: [Letter]) -> Form {
@@ -116,16 +134,23 @@ fn Compiler.chosen_paths(self, stem: Str, take forms: List<Form>) -> List<List<P
     end = start
       + (forms[start..].find_where(form => form.grammar != grammar) else forms.size - start)
     edit rivals = forms[start..end]
-    standard = choose(rivals) catch clash {
-      fail problem_of(clash, stem, @name_of(grammar), rivals)
+    choice = choose(rivals) catch clash { fail problem_of(clash, stem, @name_of(grammar), rivals) }
+    paths.push(@whole_path(stem, edit rivals[choice.standard], grammar))
+    for at in choice.variants {
+      paths.push(@whole_path(stem, edit rivals[at], grammar | variant_bit))
     }
 
-    if rivals[standard].spelling.is_empty() { fail :empty_form(stem, @name_of(grammar)) }
-    paths.push(ended(rivals[standard].path.take(), grammar))
     start = end
   }
 
   paths
+}
+
+// Takes the form's path, and ends it with this symbol.
+fn Compiler.whole_path(self, stem: Str, edit form: Form, last: Symbol) -> List<Pair> fails Problem {
+  if form.spelling.is_empty() { fail :empty_form(stem, @name_of(form.grammar)) }
+  form.path.push(Pair { analysis: last, written: word_end })
+  form.path.take()
 }
 
 // This is slow, and is only for reporting a problem.
@@ -136,10 +161,6 @@ fn problem_of(clash: Clash, stem: Str, grammar: Str, forms: [Form]) -> Problem {
     :nothing_regular => :no_regular_form(stem, grammar)
     :two_standard_forms(first, second) =>
       :two_standard_forms(stem, grammar, forms[first].spelling, forms[second].spelling)
+    :variant_is_standard(at) => :variant_is_standard(stem, grammar, forms[at].spelling)
   }
-}
-
-fn ended(take path: List<Pair>, grammar: Symbol) -> List<Pair> {
-  path.push(Pair { analysis: grammar, written: word_end })
-  path
 }

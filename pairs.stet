@@ -14,6 +14,10 @@ pub const word_end: Symbol = 0x11_0000
 // The symbol of the first grammar. A path's last pair is its grammar and `word_end`.
 pub const first_grammar: Symbol = 0x20_0000
 
+// This bit is set in the grammar of a variant's path. Generating never asks for a symbol that has
+// it, and so never reaches the end of such a path.
+pub const variant_bit: Symbol = 0x8000_0000
+
 // Fills the side of a pair that has no letter. It sorts after every other symbol.
 pub const nothing: Symbol = 0xffff_ffff
 

@@ -7,7 +7,7 @@ pub module
 
 import ./compiler
 import ./lexicon
-import ./pairs { Symbol, first_grammar, word_end }
+import ./pairs { Symbol, first_grammar, variant_bit, word_end }
 import ./walk { Walker }
 
 pub type Lexicon = lexicon.Lexicon
@@ -18,8 +18,8 @@ pub type Stem = lexicon.Stem
 pub type Listed = lexicon.Listed
 pub type Problem = lexicon.Problem
 
-// One way to understand a written word.
-pub data Reading { stem: Text, grammar: Text }
+// One way to understand a written word. If the word is a variant, `generate` has the standard form.
+pub data Reading { stem: Text, grammar: Text, is_variant: Bool = false }
 
 // The two walkers have the arcs of the same graph, each sorted for its own direction.
 pub type Dictionary {
@@ -52,19 +52,21 @@ pub fn compile(source: Lexicon) -> Dictionary fails Problem {
   }
 }
 
-// Returns every reading of a word, by stem and then by grammar, or no readings if it's unknown.
+// Returns every reading of a word, or no readings if it's unknown. Those in which it's the standard
+// form come first, and otherwise they're sorted by stem and then by grammar.
 pub fn Dictionary.analyze(self, word: Str) -> List<Reading> {
   var readings = List<Reading>()
   @analyzer.walk(word, word_end, (stem, symbol) => {
-    readings.push(Reading { stem, grammar: @grammars[symbol - first_grammar] })
+    grammar = @grammars[(symbol & ~variant_bit) - first_grammar]
+    readings.push(Reading { stem, grammar, is_variant: symbol & variant_bit != 0 })
     true
   })
 
-  readings.sort_by(reading => (reading.stem[..], reading.grammar[..]))
+  readings.sort_by(reading => (reading.is_variant, reading.stem[..], reading.grammar[..]))
   readings
 }
 
-// Returns the stem's form for this grammar, or none if it has no such form.
+// Returns the stem's standard form for this grammar, or none if it has no such form.
 pub fn Dictionary.generate(self, stem: Str, grammar: Str) -> Text? {
   var form: Text? = none
   @generator.walk(stem, try @grammar_symbols.get(grammar), (written, _) => {

@@ -142,3 +142,70 @@ test "listed forms that clash or are empty are refused" {
   )
   expect compile(Lexicon { extras: [Listed { ..sought, stem: "" }] }) fails :empty_stem("sought")
 }
+
+fn variant_of(stem: Str, grammar: Str) -> Reading { Reading { stem, grammar, is_variant: true } }
+
+fn with_variants() -> Lexicon {
+  var source = english()
+  source.tables[1].rows[1].variants.push(Ending { suffix: "t" })
+  source.stems.push(Stem { text: "plough", table_name: "verb", variants: ["plow"] })
+  source.variants.push(Listed { stem: "seek", grammar: "present", form: "seeketh" })
+  source
+}
+
+test "variants of endings, stems and single forms are accepted but never produced" {
+  dictionary = compile(with_variants())
+  expect dictionary.analyze(each("plowed", "plought", "plowt")) == [variant_of("plough", "past")]
+  expect dictionary.generate("plough", "past") == "ploughed"
+  expect dictionary.generate("plow", "past") is none
+  expect dictionary.analyze("seeketh") == [variant_of("seek", "present")]
+  expect dictionary.generate("seek", "present") == "seeks"
+}
+
+test "an irregular form replaces the regular one's variants too" {
+  dictionary = compile(Lexicon { ..with_variants(), irregulars: [sought] })
+  expect dictionary.analyze("seekt") == []
+}
+
+test "a replaced form can be listed as a variant" {
+  variants: List<Listed> = [Listed { ..sought, form: "seeked" }]
+  dictionary = compile(Lexicon { ..english(), irregulars: [sought], variants })
+  expect dictionary.analyze("seeked") == [variant_of("seek", "past")]
+  expect dictionary.generate("seek", "past") == "sought"
+}
+
+test "one word's variant can be another's standard form, and that reading comes first" {
+  var source = with_variants()
+  source.stems.push(Stem { text: "plow", table_name: "noun" })
+  dictionary = compile(source)
+  expect dictionary.analyze("plows")
+    == [Reading { stem: "plow", grammar: "plural" }, variant_of("plough", "present")]
+  expect dictionary.generate("plow", "plural") == "plows"
+}
+
+test "a spelling that's reached in two ways is one reading" {
+  var source = with_variants()
+  source.stems[0].variants.push("walk")
+  source.variants.push(Listed { stem: "plough", grammar: "past", form: "plowed" })
+  dictionary = compile(source)
+  expect dictionary.analyze("walked") == [Reading { stem: "walk", grammar: "past" }]
+  expect dictionary.analyze("plowed") == [variant_of("plough", "past")]
+}
+
+test "mistakes in variants are refused" {
+  expect compile(Lexicon { variants: [sought] }) fails :no_regular_form("seek", "past")
+  expect compile(Lexicon {
+    ..english(),
+    irregulars: [sought],
+    variants: [sought],
+  }) fails :variant_is_standard("seek", "past", "sought")
+
+  expect compile(Lexicon {
+    ..english(),
+    variants: [Listed { ..sought, form: "" }],
+  }) fails :empty_form("seek", "past")
+
+  var source = english()
+  source.stems[0].variants.push("")
+  expect compile(source) fails :empty_stem("verb")
+}
