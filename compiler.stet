@@ -1,5 +1,6 @@
 // Spells out every form of a lexicon, a stem at a time, and minimizes them into a graph.
 
+import ./changes { Speller, join }
 import ./choice { Clash, Form, Origin, choose }
 import ./graph { Builder, Graph }
 import ./lexicon { Ending, Lexicon, Listed, Problem, Stem, Table }
@@ -9,7 +10,7 @@ import ./pairs { Letter, Pair, Symbol, first_grammar, line_up, symbols_of, varia
 pub data Compiled { graph: Graph, grammars: Map<Text, Symbol>, form_count: Int }
 
 pub fn compile(lexicon: Lexicon) -> Compiled fails Problem {
-  var compiler = Compiler {}
+  var compiler = Compiler { speller: Speller.new(lexicon.groups, lexicon.changes) }
   for each_table in lexicon.tables { compiler.add_table(each_table) }
   for stem, entry in entries_of(lexicon) { compiler.add_entry(stem, entry) }
 
@@ -35,10 +36,11 @@ fn add_listed(edit entries: Map<Text, Entry>, origin: Origin, list: [Listed]) {
   }
 }
 
-// One ending of a table, as symbols.
+// One ending of a table, as symbols. A prefix or a suffix that isn't empty includes its join.
 data Affixes { grammar: Symbol, prefix: List<Symbol>, suffix: List<Symbol>, is_variant: Bool }
 
 type Compiler {
+  speller: Speller,
   grammars: Map<Text, Symbol> = Map(),
   tables: Map<Text, List<Affixes>> = Map(),
   builder: Builder = Builder.new(),
@@ -64,12 +66,10 @@ fn Compiler.add_table(edit self, source: Table) fails Problem {
 }
 
 fn affixes_of(ending: Ending, grammar: Symbol, is_variant: Bool) -> Affixes {
-  Affixes {
-    grammar,
-    prefix: symbols_of(ending.prefix),
-    suffix: symbols_of(ending.suffix),
-    is_variant,
-  }
+  var prefix = symbols_of(ending.prefix), suffix = symbols_of(ending.suffix)
+  if not prefix.is_empty() { prefix.push(join) }
+  if not suffix.is_empty() { suffix.insert(0, join) }
+  Affixes { grammar, prefix, suffix, is_variant }
 }
 
 fn Compiler.add_entry(edit self, stem: Str, entry: Entry) fails Problem {
@@ -82,6 +82,7 @@ fn Compiler.add_entry(edit self, stem: Str, entry: Entry) fails Problem {
       base = symbols_of(spelling)
       for affixes in endings {
         attach(base, affixes, stem_symbols.size, edit letters)
+        @speller.respell(edit letters)
         origin: Origin = if at > 0 or affixes.is_variant { :regular_variant } else { :regular }
         forms.push(form_of(stem_symbols, affixes.grammar, origin, letters))
       }

@@ -3,6 +3,10 @@
 pub data Lexicon {
   tables: List<Table> = [],
   stems: List<Stem> = [],
+  groups: List<Group> = [],
+
+  // These are made in order, on each form that comes from a table.
+  changes: List<Change> = [],
 
   // Forms that no table gives, such as a pronoun's. Their stems needn't be in `stems`.
   extras: List<Listed> = [],
@@ -29,6 +33,29 @@ pub data Stem { text: Text, table_name: Text, variants: List<Text> = [] }
 // A form that's written out in full.
 pub data Listed { stem: Text, grammar: Text, form: Text }
 
+// Some letters that a change treats alike, such as the vowels. A member may be longer than one
+// character, as "dh" is.
+pub data Group { name: Text, members: List<Text> }
+
+// Replaces `from` with `to`, wherever it stands between `left` and `right`. A word is searched from
+// left to right, and both neighbors are judged as they were before this change.
+pub data Change {
+  from: List<Piece>,
+  to: List<Piece>,
+  left: List<Piece> = [],
+  right: List<Piece> = [],
+}
+
+pub type Piece =
+  | letters(Text)
+  // The longest member of the named group that's there. In `to`, it's a copy of that member.
+  | group(Text)
+  // Where the stem meets a prefix or a suffix that isn't empty.
+  | join
+  // The start of the word, first in `left`, or its end, last in `right`.
+  | edge
+
+// Changes are numbered from 1.
 pub type Problem =
   | repeated_table(name: Text)
   | unknown_table(stem: Text, name: Text)
@@ -37,6 +64,11 @@ pub type Problem =
   | no_regular_form(stem: Text, grammar: Text)
   | two_standard_forms(stem: Text, grammar: Text, first: Text, second: Text)
   | variant_is_standard(stem: Text, grammar: Text, form: Text)
+  | repeated_group(name: Text)
+  | empty_member(group: Text)
+  | unknown_group(change: Int, name: Text)
+  | unclear_copy(change: Int, group: Text)
+  | misplaced_edge(change: Int)
 
 pub Problem is Shown {
   fn text(self) -> Text {
@@ -51,6 +83,12 @@ pub Problem is Shown {
         "'{stem}' ({grammar}) is both '{first}' and '{second}', and only one can be produced"
       :variant_is_standard(stem, grammar, form) =>
         "'{form}' is listed as a variant of '{stem}' ({grammar}), but it's the standard form"
+      :repeated_group(name) => "two groups are named '{name}'"
+      :empty_member(group) => "a member of the group '{group}' is empty"
+      :unknown_group(change, name) => "change {change} uses the group '{name}', which doesn't exist"
+      :unclear_copy(change, group) => "change {change} copies from the group '{group}', so it has to match that group exactly once"
+      :misplaced_edge(change) =>
+        "change {change} has a word's edge somewhere other than the far end of a neighbor"
     }
   }
 }

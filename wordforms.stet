@@ -16,6 +16,9 @@ pub type Row = lexicon.Row
 pub type Ending = lexicon.Ending
 pub type Stem = lexicon.Stem
 pub type Listed = lexicon.Listed
+pub type Group = lexicon.Group
+pub type Change = lexicon.Change
+pub type Piece = lexicon.Piece
 pub type Problem = lexicon.Problem
 
 // One way to understand a written word. If the word is a variant, `generate` has the standard form.

@@ -209,3 +209,27 @@ test "mistakes in variants are refused" {
   source.stems[0].variants.push("")
   expect compile(source) fails :empty_stem("verb")
 }
+
+test "spelling changes are made in regular forms and their variants, but not in listed forms" {
+  var source = with_variants()
+  source.changes.push(Change { from: [:letters("e")], to: [:letters("i")], left: [:join] })
+  source.changes.push(Change { from: [:letters("ou")], to: [:letters("u")] })
+  source.changes.push(Change {
+    from: [],
+    to: [:letters("-")],
+    left: [:edge, :letters("re"), :join],
+  })
+
+  source.irregulars.push(sought)
+  dictionary = compile(source)
+  expect dictionary.generate("plough", "past again") == "re-plughid"
+  expect dictionary.analyze("re-plughid") == [Reading { stem: "plough", grammar: "past again" }]
+  expect dictionary.analyze("plowid") == [variant_of("plough", "past")]
+  expect dictionary.analyze("walked") == []
+  expect dictionary.generate("seek", "past") == "sought"
+}
+
+test "a change that leaves a form with no letters is refused" {
+  changes: List<Change> = [Change { from: [:letters("walk")], to: [] }]
+  expect compile(Lexicon { ..english(), changes }) fails :empty_form("walk", "singular")
+}
