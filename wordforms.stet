@@ -1,12 +1,13 @@
 // Pairs written word forms with their stems and grammar, in either direction.
 //
-// Describe a language in a Lexicon, and `compile` it into a Dictionary. Then `analyze` explains a
+// Build a Lexicon or `parse` one, and `compile` it into a Dictionary. Then `analyze` explains a
 // word, and `generate` produces a form. Text is compared exactly, character by character.
 
 pub module
 
 import ./compiler
 import ./lexicon
+import ./notation
 import ./pairs { Symbol, first_grammar, variant_bit, word_end }
 import ./walk { Walker }
 
@@ -20,6 +21,8 @@ pub type Group = lexicon.Group
 pub type Change = lexicon.Change
 pub type Piece = lexicon.Piece
 pub type Problem = lexicon.Problem
+pub type BadLine = notation.BadLine
+pub type Mistake = notation.Mistake
 
 // One way to understand a written word. If the word is a variant, `generate` has the standard form.
 pub data Reading { stem: Text, grammar: Text, is_variant: Bool = false }
@@ -40,6 +43,9 @@ pub type Dictionary {
   pub readonly state_count: Int,
   pub readonly arc_count: Int,
 }
+
+// Reads a lexicon from the text that speakers write, which README.md describes.
+pub fn parse(text: Str) -> Lexicon fails BadLine { notation.parse(text) }
 
 // Fails at the first mistake in the lexicon, and so never leaves out a part of it.
 pub fn compile(source: Lexicon) -> Dictionary fails Problem {

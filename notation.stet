@@ -1,0 +1,167 @@
+// Reads a lexicon from the text that speakers write, which README.md describes.
+
+import unicode
+import ./lexicon { Change, Ending, Group, Lexicon, Listed, Piece, Row, Stem, Table }
+
+must not panic
+
+pub table Mistake | advice: Str {
+  no_heading      | "a heading, such as @table NAME, has to come first"
+  unknown_heading | "the headings are @table NAME, @stems NAME, @groups, @changes, @extras, @irregulars and @variants"
+  bad_row         | "write this as: grammar | ending | any variants"
+  bad_ending      | "an ending needs exactly one ~, where the stem goes"
+  bad_stem        | "write this as: stem | any variants"
+  bad_listed      | "write this as: stem | grammar | form | any variants"
+  not_in_full     | "write this word in full, since ~ only stands for the stem in a table"
+  bad_group       | "write this as: name | members with spaces between them"
+  bad_change      | "write this as: from | to, or as: from | to | left_right"
+  bad_brackets    | "a group's name needs a [ before it and a ] after it"
+}
+
+// Lines are numbered from 1.
+pub data BadLine { line: Int, mistake: Mistake }
+
+pub BadLine is Shown {
+  fn text(self) -> Text { "line {@line}: {@mistake.advice}" }
+}
+
+type Section = rows | stems(Text) | groups | changes | extras | irregulars | variants
+
+pub fn parse(text: Str) -> Lexicon fails BadLine {
+  var lexicon = Lexicon {}, section: Section? = none
+
+  // Some editors begin a file with a byte order mark.
+  for index, whole_line in text.trim_prefix("\u{feff}").lines() {
+    line = unicode.trim(whole_line.cut_text("//").0)
+    if line.is_empty() { continue }
+    read_line(line, edit section, edit lexicon) catch mistake {
+      fail BadLine { line: index + 1, mistake }
+    }
+  }
+
+  lexicon
+}
+
+fn read_line(line: Str, edit section: Section?, edit lexicon: Lexicon) fails Mistake {
+  if line.strip_prefix("@") is some(heading) {
+    section = open_section(heading, edit lexicon)
+    return
+  }
+
+  cells = line.split('|').map(cell => unicode.trim(cell))
+  match section else fail :no_heading {
+    :rows => {
+      edit latest = lexicon.tables.last() else fail :no_heading
+      latest.rows.push(row_of(cells))
+    }
+    :stems(table_name) => lexicon.stems.push(stem_of(cells, table_name))
+    :groups => lexicon.groups.push(group_of(cells))
+    :changes => lexicon.changes.push(change_of(cells))
+    :extras => lexicon.extras.push(listed_of(cells, edit lexicon.variants))
+    :irregulars => lexicon.irregulars.push(listed_of(cells, edit lexicon.variants))
+    :variants => {
+      first = listed_of(cells, edit lexicon.variants)
+      lexicon.variants.push(first)
+    }
+  }
+}
+
+fn open_section(heading: Str, edit lexicon: Lexicon) -> Section fails Mistake {
+  match unicode.words(heading) {
+    ["table", name] => {
+      lexicon.tables.push(Table { name, rows: [] })
+      :rows
+    }
+    ["stems", name] => :stems(name)
+    ["groups"] => :groups
+    ["changes"] => :changes
+    ["extras"] => :extras
+    ["irregulars"] => :irregulars
+    ["variants"] => :variants
+    else => fail :unknown_heading
+  }
+}
+
+fn row_of(cells: [Str]) -> Row fails Mistake {
+  [grammar, ending, ..] = cells else fail :bad_row
+  if grammar.is_empty() { fail :bad_row }
+  Row { grammar, ending: ending_of(ending), variants: filled(cells[2..]).map(ending_of) }
+}
+
+fn ending_of(cell: Str) -> Ending fails Mistake {
+  [prefix, suffix] = cell.split('~').list() else fail :bad_ending
+  Ending { prefix, suffix }
+}
+
+fn stem_of(cells: [Str], table_name: Str) -> Stem fails Mistake {
+  [text, ..] = cells else fail :bad_stem
+  if text.is_empty() { fail :bad_stem }
+  Stem { text: in_full(text), table_name, variants: filled(cells[1..]).map(in_full) }
+}
+
+// Returns the line's first form, and adds any others to `variants`.
+fn listed_of(cells: [Str], edit variants: List<Listed>) -> Listed fails Mistake {
+  [stem, grammar, form, ..] = cells else fail :bad_listed
+  if stem.is_empty() or grammar.is_empty() or form.is_empty() { fail :bad_listed }
+  for other in filled(cells[3..]) {
+    variants.push(Listed { stem, grammar, form: in_full(other) })
+  }
+
+  Listed { stem: in_full(stem), grammar, form: in_full(form) }
+}
+
+// A table that was pasted from a spreadsheet has empty cells where a word has no variants.
+fn filled(cells: [Str]) -> List<Str> { cells.filter(cell => not cell.is_empty()) }
+
+fn in_full(word: Str) -> Text fails Mistake {
+  if word.has('~') { fail :not_in_full }
+  word
+}
+
+fn group_of(cells: [Str]) -> Group fails Mistake {
+  [name, members] = cells else fail :bad_group
+  if name.is_empty() or members.is_empty() { fail :bad_group }
+  Group { name, members: unicode.words(members).map(member => copy member) }
+}
+
+fn change_of(cells: [Str]) -> Change fails Mistake {
+  [from, to, ..] = cells else fail :bad_change
+  if cells.size > 3 { fail :bad_change }
+  neighbors = filled(cells[2..]).first() else "_"
+  [left, right] = neighbors.split('_').list() else fail :bad_change
+  Change {
+    from: pieces_of(from),
+    to: pieces_of(to),
+    left: pieces_of(left),
+    right: pieces_of(right),
+  }
+}
+
+// Spaces are skipped, or else "l + t" would be accepted and never match.
+fn pieces_of(pattern: Str) -> List<Piece> fails Mistake {
+  var pieces = List<Piece>(), open_name: Text? = none
+  for character in pattern.chars {
+    if edit open_name is some(name) {
+      if character != ']' {
+        name.push_char(character)
+        continue
+      }
+
+      pieces.push(:group(unicode.trim(name)))
+      open_name = none
+      continue
+    }
+
+    match character {
+      '[' => open_name = ""
+      ']' => fail :bad_brackets
+      '_' => fail :bad_change
+      '+' => pieces.push(:join)
+      '#' => pieces.push(:edge)
+      else => if not character.is_space() { pieces.push(:letters("{character}")) }
+    }
+  }
+
+  if open_name is not none { fail :bad_brackets }
+  pieces
+}

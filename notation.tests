@@ -1,0 +1,103 @@
+const sample = """
+  // Every kind of line.
+  @groups
+  vowel | a e  i
+
+  @table verb
+  past       | ~ay | ~ey
+  not past   | ma ~in |   // An empty cell is skipped.
+
+  @stems verb
+  keen
+  dhig | dig
+
+  @changes
+  l + t | sh
+  t     |    | #[ vowel ]_#
+
+  @extras
+  aan | plural | aannu | aanu
+  @irregulars
+  keen | past | kenay
+  @variants
+  dhig | past | dhigi
+  """
+
+test "every kind of line is read" {
+  expect parse(sample) == Lexicon {
+    groups: [Group { name: "vowel", members: ["a", "e", "i"] }],
+    tables: [
+      Table {
+        name: "verb",
+        rows: [
+          Row {
+            grammar: "past",
+            ending: Ending { suffix: "ay" },
+            variants: [Ending { suffix: "ey" }],
+          },
+          Row { grammar: "not past", ending: Ending { prefix: "ma ", suffix: "in" } },
+        ],
+      },
+    ],
+    stems: [
+      Stem { text: "keen", table_name: "verb" },
+      Stem { text: "dhig", table_name: "verb", variants: ["dig"] },
+    ],
+    changes: [
+      Change { from: [:letters("l"), :join, :letters("t")], to: [:letters("s"), :letters("h")] },
+      Change { from: [:letters("t")], to: [], left: [:edge, :group("vowel")], right: [:edge] },
+    ],
+    extras: [Listed { stem: "aan", grammar: "plural", form: "aannu" }],
+    irregulars: [Listed { stem: "keen", grammar: "past", form: "kenay" }],
+    variants: [
+      Listed { stem: "aan", grammar: "plural", form: "aanu" },
+      Listed { stem: "dhig", grammar: "past", form: "dhigi" },
+    ],
+  }
+}
+
+test "a byte order mark, Windows line ends and other kinds of space make no difference" {
+  pasted = "\u{feff}" + sample.replace("\n", "\r\n").replace(" | ", "\u{a0}|\t")
+  expect parse(pasted) == parse(sample)
+}
+
+test "text with no lines is an empty lexicon" {
+  expect parse(each("", "\n", "// soon")) == Lexicon {}
+}
+
+fn mistake_in(heading: Str, line: Str) -> Mistake? {
+  _ = parse("{heading}\n\n{line}") catch bad {
+    expect bad.line == 3
+    return bad.mistake
+  }
+
+  none
+}
+
+test mistake_in {
+  "", "keen"                       => :no_heading
+  "", "@table"                     => :unknown_heading
+  "", "@stem verb"                 => :unknown_heading
+  "", "@changes verb"              => :unknown_heading
+  "@table t", "past ~ay"           => :bad_row
+  "@table t", "| ~ay"              => :bad_row
+  "@table t", "past | ay"          => :bad_ending
+  "@table t", "past | ~ay | ~ey~"  => :bad_ending
+  "@stems t", "| keen"             => :bad_stem
+  "@stems t", "past | ~ay"         => :not_in_full
+  "@irregulars", "keen | past"     => :bad_listed
+  "@extras", "keen | past |"       => :bad_listed
+  "@variants", "keen | past | ~ey" => :not_in_full
+  "@groups", "vowel | a | e"       => :bad_group
+  "@groups", "vowel |"             => :bad_group
+  "@changes", "t"                  => :bad_change
+  "@changes", "t | d | a"          => :bad_change
+  "@changes", "t | d | a_ | _b"    => :bad_change
+  "@changes", "t | a_"             => :bad_change
+  "@changes", "[vowel | a"         => :bad_brackets
+  "@changes", "vowel] | a"         => :bad_brackets
+}
+
+test "a mistake says where it is, and what to write" {
+  expect "{BadLine { line: 4, mistake: :bad_stem }}" == "line 4: write this as: stem | any variants"
+}
