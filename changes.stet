@@ -1,7 +1,7 @@
 // Applies a lexicon's spelling changes to a stem that has been joined to its ending.
 
 import ./lexicon { Change, Group, Piece, Problem }
-import ./pairs { Letter, Symbol, symbols_of }
+import ./pairs { Letter, Symbol, symbols_of, word_end }
 
 // Marks where an ending meets its stem, until all the changes have been made.
 pub const join: Symbol = 0x11_0001
@@ -9,7 +9,51 @@ pub const join: Symbol = 0x11_0001
 // A group is known by its position.
 type Step = symbol(Symbol) | group(Size) | edge
 
-data Rule { from: List<Step>, to: List<Step>, left: List<Step>, right: List<Step> }
+data Rule { from: List<Step>, to: List<Step>, left: List<Step>, right: List<Step>, needs: Sketch }
+
+// A hashed set of some symbols, and one of the pairs of them that stand side by side. Most changes
+// don't apply to most words, and comparing sketches rules them out without a search.
+data Sketch { symbols: u64 = 0, neighbors: u64 = 0 }
+
+fn Sketch.add(edit self, previous: Symbol?, symbol: Symbol) {
+  @symbols |= hashed_bit(u64(symbol))
+  if previous is some(before) { @neighbors |= hashed_bit((u64(before) << 21) | u64(symbol)) }
+}
+
+fn Sketch.has_all(self, other: Sketch) -> Bool {
+  (other.symbols & ~@symbols) | (other.neighbors & ~@neighbors) == 0
+}
+
+fn hashed_bit(key: u64) -> u64 { u64(1) << Int((key *% 0x9e37_79b9_7f4a_7c15) >> 58) }
+
+// In a sketch, `word_end` stands for either edge.
+fn sketch_of_word(word: [Letter]) -> Sketch {
+  var sketch = Sketch {}, previous = word_end
+  for letter in word {
+    sketch.add(previous, letter.symbol)
+    previous = letter.symbol
+  }
+
+  sketch.add(previous, word_end)
+  sketch
+}
+
+// Returns what any word that has these steps has too.
+fn sketch_of_steps(steps: [Step]) -> Sketch {
+  var sketch = Sketch {}, previous: Symbol? = none
+  for step in steps {
+    current: Symbol? = match step {
+      :symbol(symbol) => symbol
+      :edge => word_end
+      :group(_) => none
+    }
+
+    if current is some(symbol) { sketch.add(previous, symbol) }
+    previous = current
+  }
+
+  sketch
+}
 
 pub type Speller {
   // Each group's members, longest first.
@@ -37,23 +81,24 @@ pub fn Speller.new(groups: [Group], changes: [Change]) -> Speller fails Problem 
 }
 
 fn rule_of(change: Change, number: Int, groups: Map<Text, Size>) -> Rule fails Problem {
+  searched = change.left + change.from + change.right
   rule = Rule {
     from: steps_of(change.from, number, groups),
     to: steps_of(change.to, number, groups),
     left: steps_of(change.left, number, groups),
     right: steps_of(change.right, number, groups),
+    needs: sketch_of_steps(steps_of(searched, number, groups)),
   }
 
   // An edge anywhere else couldn't be matched or written, and the change would silently do nothing.
-  edges = (change.left + change.from + change.to + change.right).count(piece => piece is :edge)
+  edges = (searched + change.to).count(piece => piece is :edge)
   if edges > Int(change.left.first() is some(:edge)) + Int(change.right.last() is some(:edge)) {
     fail :misplaced_edge(number)
   }
 
   for piece in change.to {
-    if piece is :group(name) {
-      uses_of_group = (change.left + change.from + change.right).count(other => other == piece)
-      if uses_of_group != 1 { fail :unclear_copy(number, name) }
+    if piece is :group(name) and searched.count(other => other == piece) != 1 {
+      fail :unclear_copy(number, name)
     }
   }
 
@@ -76,9 +121,12 @@ fn steps_of(pieces: [Piece], number: Int, groups: Map<Text, Size>) -> List<Step>
 
 // Makes each change in turn, and then takes out the joins.
 pub fn Speller.respell(edit self, edit letters: List<Letter>) {
+  var sketch = sketch_of_word(letters)
   for rule in @rules {
+    if not sketch.has_all(rule.needs) { continue }
     if rewrite(rule, @groups, letters, edit @matched, edit @output) {
       swap(edit letters, edit @output)
+      sketch = sketch_of_word(letters)
     }
   }
 
