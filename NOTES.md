@@ -12,3 +12,15 @@
 4. A variant spelling is understood, but it's never what I'm given.
 5. The dictionary has just the words that our stems, endings, spelling changes and lists make. It invents none and loses none.
 6. The graph is the smallest that has those pairs of letters.
+
+## Other rules
+- A grammar is one label, compared exactly, so "noun plural" and "plural noun" are different.
+- A word's readings as a standard form come before its readings as a variant. After that they're sorted by stem, and then by grammar.
+- If a variant stem or ending happens to spell the standard form, that's one reading, and it isn't a variant.
+- One word's variant may be another word's standard form, and is produced for that other word.
+- A replaced form is accepted again if it's listed as a variant.
+- Only a stem's standard spelling can be given to `generate`, and it's the one that `analyze` returns.
+- An extra form counts as regular: an irregular one replaces it, and a table that gives a different form clashes with it.
+- An empty stem or form is refused, even if it was a spelling change that emptied it. So are two tables or two groups with one name.
+- A change's matches don't overlap, and its neighbors are judged as they were before that change.
+- The text of a lexicon has no escapes. A language that needs `|`, `~`, `//` or a leading `@` in a word, or a space or one of `+#_[]` in a change, has to fill in a `Lexicon` from code.
