@@ -32,6 +32,8 @@ pub fn parse(text: Str) -> Lexicon fails BadLine {
 
   // Some editors begin a file with a byte order mark.
   for index, whole_line in text.trim_prefix("\u{feff}").lines() {
+    invariant if section is some(:rows) { not lexicon.tables.is_empty() }
+
     line = unicode.trim(whole_line.cut_text("//").0)
     if line.is_empty() { continue }
     read_line(line, edit section, edit lexicon) catch mistake {
@@ -43,6 +45,8 @@ pub fn parse(text: Str) -> Lexicon fails BadLine {
 }
 
 fn read_line(line: Str, edit section: Section?, edit lexicon: Lexicon) fails Mistake {
+  require if section is some(:rows) { not lexicon.tables.is_empty() }
+
   if line.strip_prefix("@") is some(heading) {
     section = open_section(heading, edit lexicon)
     return
@@ -50,10 +54,7 @@ fn read_line(line: Str, edit section: Section?, edit lexicon: Lexicon) fails Mis
 
   cells = line.split('|').map(cell => unicode.trim(cell))
   match section else fail :no_heading {
-    :rows => {
-      edit latest = lexicon.tables.last() else fail :no_heading
-      latest.rows.push(row_of(cells))
-    }
+    :rows => lexicon.tables[lexicon.tables.size - 1].rows.push(row_of(cells))
     :stems(table_name) => lexicon.stems.push(stem_of(cells, table_name))
     :groups => lexicon.groups.push(group_of(cells))
     :changes => lexicon.changes.push(change_of(cells))
@@ -94,7 +95,9 @@ fn ending_of(cell: Str) -> Ending fails Mistake {
 }
 
 fn stem_of(cells: [Str], table_name: Str) -> Stem fails Mistake {
-  [text, ..] = cells else fail :bad_stem
+  require not cells.is_empty()
+
+  text = cells[0]
   if text.is_empty() { fail :bad_stem }
   Stem { text: in_full(text), table_name, variants: filled(cells[1..]).map(in_full) }
 }
