@@ -233,3 +233,41 @@ test "a change that leaves a form with no letters is refused" {
   changes: List<Change> = [Change { from: [:letters("walk")], to: [] }]
   expect compile(Lexicon { ..english(), changes }) fails :empty_form("walk", "singular")
 }
+
+fn problem_in(text: Str) -> Text {
+  source = parse("@table t\nplural | ~s\n{text}") catch bad { return "{bad}" }
+  _ = compile(source) catch problem { return "{problem}" }
+  "none"
+}
+
+test "each problem names what the speakers have to look at" {
+  (text, message) = each(
+    ("@table t", "two tables are named 't'"),
+    ("@stems u\nox", "'ox' follows the table 'u', which doesn't exist"),
+    ("@stems t\nox\n@changes\nox+s |", "a form of 'ox' (plural) has no letters"),
+    (
+      "@irregulars\nox | plural | oxen",
+      "'ox' (plural) has no regular form, so check both for a slip or list an extra form",
+    ),
+    (
+      "@stems t\nox\n@extras\nox | plural | oxen",
+      "'ox' (plural) is both 'oxs' and 'oxen', and only one can be produced",
+    ),
+    (
+      "@stems t\nox\n@variants\nox | plural | oxs",
+      "'oxs' is listed as a variant of 'ox' (plural), but it's the standard form",
+    ),
+    ("@groups\nv | a\nv | e", "two groups are named 'v'"),
+    ("@changes\na | b\n[v] | a", "change 2 uses the group 'v', which doesn't exist"),
+    (
+      "@groups\nv | a\n@changes\na | [v]",
+      "change 1 copies from the group 'v', so it has to match that group exactly once",
+    ),
+    (
+      "@changes\nm# | n",
+      "change 1 has a word's edge somewhere other than the far end of a neighbor",
+    ),
+  )
+
+  expect problem_in(text) == message
+}
