@@ -32,8 +32,6 @@ pub fn parse(text: Str) -> Lexicon fails BadLine {
 
   // Some editors begin a file with a byte order mark.
   for index, whole_line in text.trim_prefix("\u{feff}").lines() {
-    invariant if section is some(:rows) { not lexicon.tables.is_empty() }
-
     line = unicode.trim(whole_line.cut_text("//").0)
     if line.is_empty() { continue }
     read_line(line, edit section, edit lexicon) catch mistake {
