@@ -59,6 +59,33 @@ test "a change can copy the longest member of a group" {
   expect respelled("dha", [Change { from: [:group("consonant")], to: [:letters("x")] }]) == "xa"
 }
 
+// Returns where each letter of the changed word was in the original, or 0 if it was added.
+fn places_after(word: Str, change: Change) -> List<u32> {
+  symbols = symbols_of(word).map(symbol => if symbol == '+' { join } else { symbol })
+  var letters =
+    List.filled_by(symbols.size, at => Letter { symbol: symbols[at], place: u32(at + 1) })
+  var speller = Speller.new(groups, [change])
+  speller.respell(edit letters)
+  letters.map(letter => letter.place)
+}
+
+test "new letters take the places of those that they replace, from the left" {
+  expect places_after("dam", swapping("m", "n")) == [1, 2, 3]
+  expect places_after("bila", swapping("l", "sh")) == [1, 2, 3, 0, 4]
+  expect places_after("baab", swapping("aa", "e")) == [1, 2, 4]
+  expect places_after("abab", swapping("ab", "xy")) == [1, 2, 3, 4]
+  expect places_after("ab", Change { ..swapping("", "y"), left: [:letters("a")] }) == [1, 0, 2]
+  expect places_after("bil+ta", Change {
+    from: [:letters("l"), :join, :letters("t")],
+    to: [:letters("sh")],
+  }) == [1, 2, 3, 4, 6]
+
+  expect places_after("bdh", Change {
+    from: [:letters("b"), :group("consonant")],
+    to: [:group("consonant")],
+  }) == [1, 2]
+}
+
 test "mistakes in groups and changes are refused" {
   expect Speller.new(groups + groups, []) fails :repeated_group("vowel")
   expect Speller.new([Group { name: "v", members: [""] }], []) fails :empty_member("v")

@@ -1,5 +1,6 @@
 import random
 import ./pairs { symbols_of, word_end }
+import ./tests/paths { expect_smallest_graph_of }
 
 fn path_of(word: Str) -> List<Pair> {
   (symbols_of(word) + [word_end]).map(symbol => Pair { analysis: symbol, written: symbol })
@@ -9,28 +10,6 @@ fn graph_of(batches: [List<List<Pair>>]) -> Graph {
   var builder = Builder.new()
   for batch in batches { builder.add(batch) }
   builder.finish()
-}
-
-fn paths_from(graph: Graph, state: State) -> List<List<Pair>> {
-  var paths = List<List<Pair>>()
-  for arc in graph.arcs_of(state) {
-    if arc.target == final_state { paths.push([arc.pair]) }
-    for rest in paths_from(graph, arc.target) { paths.push([arc.pair] + rest) }
-  }
-
-  paths
-}
-
-// The smallest graph has one state for each set of ways to finish a path (Myhill and Nerode).
-fn fewest_states(paths: [List<Pair>]) -> Int {
-  var ways_to_finish = Map<List<Pair>, List<List<Pair>>>()
-  for path in paths {
-    for cut in 0..=path.size {
-      ways_to_finish.get_or_insert(copy path[..cut], []).push(copy path[cut..])
-    }
-  }
-
-  Set.of(ways_to_finish.values().map(ways => ways.sorted())).size
 }
 
 test "words share their starts and their ends" {
@@ -60,12 +39,5 @@ test "the graph has just the paths that were added, and no graph is smaller" (se
     List.filled_by(1 + rng.below(12), _ => random_path(edit rng))
   })
 
-  paths = Set.of(batches.flatten()).keys().sorted()
-  graph = graph_of(batches)
-  expect paths_from(graph, graph.root()) == paths
-  expect graph.state_count() == fewest_states(paths)
-  for state in 0..graph.state_count() {
-    arcs = graph.arcs_of(u32(state))
-    expect every i in 1..arcs.size { arcs[i - 1].pair < arcs[i].pair }
-  }
+  expect_smallest_graph_of(graph_of(batches), batches.flatten())
 }

@@ -5,9 +5,36 @@ import wordforms { Change, Ending, Group, Lexicon, Listed, Piece, Reading }
 
 pub data Entry { word: Text, reading: Reading }
 
+// For each character, `places` has the position in the stem of the one that it stands for. That's
+// -1 for one that was added, and the stem's length for one in a suffix.
+data Spelled { text: Text, places: List<Int> }
+
+// Returns an entry's stem and word, lined up. Where a word is reached in two ways, the first
+// counts.
+pub fn lined_up(lexicon: Lexicon, entry: Entry) -> List<(Char?, Char?)> {
+  is_listed = lexicon.irregulars.any(listed => is_about(entry, listed))
+  regular = table_entries(lexicon).first_where(found => found.0 == entry and not is_listed)
+  places = regular?.1 else positions(entry.word)
+  stem = entry.reading.stem.char_list()
+
+  var pairs = List<(Char?, Char?)>(), next = 0
+  for at, letter in entry.word.char_list() {
+    for lost in next..min(places[at], stem.size) { pairs.push((stem[lost], none)) }
+    next = max(next, places[at])
+    pairs.push((if next == places[at] { stem.get(next) } else { none }, letter))
+    next = max(next, places[at] + 1)
+  }
+
+  for lost in next..stem.size { pairs.push((stem[lost], none)) }
+  pairs
+}
+
+fn positions(text: Str) -> List<Int> { List.filled_by(text.char_count(), at => at) }
+
 // Returns every word of the language with its reading, or none if the lexicon has to be refused.
 pub fn entries_of(lexicon: Lexicon) -> List<Entry>? {
-  var entries = table_entries(lexicon) + lexicon.extras.map(listed => entry_of(listed, false))
+  var entries = table_entries(lexicon).map(found => found.0)
+    + lexicon.extras.map(listed => entry_of(listed, false))
   for listed in lexicon.irregulars + lexicon.variants {
     if not entries.any(entry => is_about(entry, listed)) { return none }
   }
@@ -42,16 +69,18 @@ fn is_about(entry: Entry, listed: Listed) -> Bool {
   entry.reading.stem == listed.stem and entry.reading.grammar == listed.grammar
 }
 
-fn table_entries(lexicon: Lexicon) -> List<Entry> {
-  var entries = List<Entry>()
+// Each entry comes with its places.
+fn table_entries(lexicon: Lexicon) -> List<(Entry, List<Int>)> {
+  var entries = List<(Entry, List<Int>)>()
   for stem in lexicon.stems {
     rows =
       lexicon.tables.filter(found => found.name == stem.table_name).flat_map(found => found.rows)
-    for row in rows {
-      for i, spelling in [stem.text] + stem.variants {
+    for i, spelling in [stem.text] + stem.variants {
+      for row in rows {
         for j, ending in [row.ending] + row.variants {
           reading = Reading { stem: stem.text, grammar: row.grammar, is_variant: i + j > 0 }
-          entries.push(Entry { word: spelled(spelling, ending, lexicon), reading })
+          word = spelled(spelling, ending, stem.text.char_count(), lexicon)
+          entries.push((Entry { word: word.text, reading }, word.places))
         }
       }
     }
@@ -60,25 +89,38 @@ fn table_entries(lexicon: Lexicon) -> List<Entry> {
   entries
 }
 
-fn spelled(stem: Str, ending: Ending, lexicon: Lexicon) -> Text {
-  var word: Text = stem
-  if ending.prefix != "" { word = "{ending.prefix}+{word}" }
-  if ending.suffix != "" { word = "{word}+{ending.suffix}" }
+fn spelled(stem: Str, ending: Ending, suffix_place: Int, lexicon: Lexicon) -> Spelled {
+  prefix = if ending.prefix == "" { "" } else { "{ending.prefix}+" }
+  suffix = if ending.suffix == "" { "" } else { "+{ending.suffix}" }
+  var word = Spelled {
+    text: "{prefix}{stem}{suffix}",
+    places: List.filled(prefix.char_count(), -1)
+      + positions(stem)
+      + List.filled(suffix.char_count(), suffix_place),
+  }
+
   for change in lexicon.changes { word = changed(word, change, lexicon.groups) }
-  word.replace("+", "")
+  letters = word.text.char_list()
+  kept = positions(word.text).filter(at => letters[at] != '+')
+  Spelled { text: word.text.replace("+", ""), places: kept.map(at => word.places[at]) }
 }
 
-fn changed(word: Str, change: Change, groups: [Group]) -> Text {
-  var output = "", at = 0
+fn changed(word: Spelled, change: Change, groups: [Group]) -> Spelled {
+  var output = Spelled { text: "", places: [] }, at = 0
   loop {
-    if replacement(word[..at], word[at..], change, groups) is some((size, letters)) {
-      output.add(letters)
+    (before, after) = (word.text[..at], word.text[at..])
+    places = word.places[before.char_count()..]
+    if replacement(before, after, change, groups) is some((size, letters)) {
+      replaced = places[..after[..size].char_count()]
+      output.text.add(letters)
+      output.places.append(positions(letters).map(i => replaced.get(i) else -1))
       at += size
       if size > 0 { continue }
     }
 
-    letter = word[at..].char_list().first() else return output
-    output.push_char(letter)
+    letter = after.char_list().first() else return output
+    output.text.push_char(letter)
+    output.places.push(places[0])
     at += letter.utf8_size()
   }
 }
