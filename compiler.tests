@@ -27,11 +27,19 @@ fn expect_plain_paths(lexicon: Lexicon) {
 
 test "a language is lined up as in the plain version, and no graph of it is smaller" (seed: u64) {
   var rng = random.new(seed)
-  expect_plain_paths(made_up.language(edit rng))
+  expect_plain_paths(made_up.small.language(edit rng))
 }
 
 test "so are five hundred fixed ones" {
   set_time_limit(120s)
   var rng = random.new(2)
-  for _ in 0..500 { expect_plain_paths(made_up.language(edit rng)) }
+  for _ in 0..500 { expect_plain_paths(made_up.small.language(edit rng)) }
+}
+
+test "so are twenty that have many letters and grammars" {
+  set_time_limit(120s)
+  var rng = random.new(5)
+  for _ in 0..20 {
+    expect_plain_paths(made_up.wide(edit rng).language(edit rng))
+  }
 }

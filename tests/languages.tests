@@ -1,37 +1,40 @@
 // Checks the rules in NOTES.md on made-up languages.
 
-import random
+import random { Rng }
 import wordforms { Lexicon, Listed, Reading }
-import ./made_up { alphabet, grammars, language }
+import ./made_up { Scale, small, wide }
 import ./plain
+import ./writing
 
 fn all_words(longest: Int) -> List<Text> {
   var words: List<Text> = [""]
   for _ in 0..longest {
-    words = [""] + words.flat_map(start => alphabet.map(letter => start + letter))
+    words = [""] + words.flat_map(start => small.alphabet.map(letter => start + letter))
   }
 
   words
 }
 
-// Returns whether the lexicon was accepted.
-fn expect_same_as_plain(lexicon: Lexicon) -> Bool {
+// Compiles `given`, and returns whether it was accepted. It's asked about all of the lexicon's own
+// words and stems, and about these others.
+fn expect_same_as_plain(lexicon: Lexicon, given: Lexicon, scale: Scale, others: [Text]) -> Bool {
   entries = plain.entries_of(lexicon) else {
-    expect wordforms.compile(lexicon) fails _
+    expect wordforms.compile(given) fails _
     return false
   }
 
-  dictionary = wordforms.compile(lexicon)
+  dictionary = wordforms.compile(given)
   expect dictionary.form_count == entries.size
-  for asked in all_words(4) + entries.map(entry => entry.word) {
+  for asked in others + entries.map(entry => entry.word) {
     readings = entries.filter(entry => entry.word == asked).map(entry => entry.reading)
     expect dictionary.analyze(asked)
       == readings.sorted_by(it => (it.is_variant, it.stem, it.grammar))
   }
 
-  for stem in all_words(3) {
-    for grammar in grammars {
-      standard = entries.first_where(entry => entry.reading == Reading { stem, grammar })
+  for stem in Set.of(others + entries.map(entry => entry.reading.stem)) {
+    own = entries.filter(entry => entry.reading.stem == stem)
+    for grammar in scale.grammars {
+      standard = own.first_where(entry => entry.reading == Reading { stem, grammar })
       expect dictionary.generate(stem, grammar) == standard?.word
     }
   }
@@ -39,25 +42,60 @@ fn expect_same_as_plain(lexicon: Lexicon) -> Bool {
   true
 }
 
+fn expect_small_language(edit rng: Rng) -> Bool {
+  lexicon = small.language(edit rng)
+  expect_same_as_plain(lexicon, lexicon, small, all_words(4))
+}
+
 test "a made-up language has the same words as in the plain version" (seed: u64) {
   var rng = random.new(seed)
-  _ = expect_same_as_plain(language(edit rng))
+  _ = expect_small_language(edit rng)
 }
 
 test "so do a thousand fixed ones, and most of those are accepted" {
   set_time_limit(120s)
   var rng = random.new(1), accepted = 0
-  for _ in 0..1000 { accepted += Int(expect_same_as_plain(language(edit rng))) }
+  for _ in 0..1000 { accepted += Int(expect_small_language(edit rng)) }
   expect 500 < accepted < 1000
+}
+
+// The plain version is given the lexicon as it was made up, and so doesn't rely on `parse`.
+fn expect_written_language(scale: Scale, edit rng: Rng) -> Bool {
+  lexicon = scale.language(edit rng)
+  parsed = wordforms.parse(writing.text_of(lexicon, edit rng))
+  others = List.filled_by(40, _ => scale.word(edit rng, 0, 4))
+  expect_same_as_plain(lexicon, parsed, scale, others)
+}
+
+test "a language has the same words once it's been written as text and parsed" (seed: u64) {
+  var rng = random.new(seed)
+  _ = expect_written_language(small, edit rng)
+}
+
+test "so do three hundred fixed ones" {
+  set_time_limit(120s)
+  var rng = random.new(3), accepted = 0
+  for _ in 0..300 { accepted += Int(expect_written_language(small, edit rng)) }
+  expect 150 < accepted < 300
+}
+
+test "so do fifty that have many letters and grammars" {
+  set_time_limit(120s)
+  var rng = random.new(4), accepted = 0
+  for _ in 0..50 {
+    accepted += Int(expect_written_language(wide(edit rng), edit rng))
+  }
+
+  expect 25 < accepted < 50
 }
 
 // This one doesn't rely on the plain version.
 test "what's produced is analyzed back, and is never a variant" (seed: u64) {
   var rng = random.new(seed)
-  lexicon = language(edit rng)
+  lexicon = small.language(edit rng)
   dictionary = wordforms.compile(lexicon) catch _ { return }
   for stem in all_words(3) {
-    for grammar in grammars {
+    for grammar in small.grammars {
       form = dictionary.generate(stem, grammar) else continue
       readings = dictionary.analyze(form)
       expect readings.filter(it => it.stem == stem and it.grammar == grammar)

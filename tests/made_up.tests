@@ -1,38 +1,60 @@
-// Makes up languages. They have only three letters, so their words often overlap and have several
-// readings.
+// Makes up languages.
 
 import random { Rng }
 import wordforms { Change, Ending, Group, Lexicon, Listed, Piece, Row, Stem, Table }
 
-pub const alphabet: List<Text> = ["a", "á", "𐒁"]
-pub const grammars: List<Text> = ["one", "two", "three", "four"]
+// What a language is made from. It needs at least three letters.
+pub data Scale { alphabet: List<Text>, grammars: List<Text>, most_stems: Int, most_changes: Int }
 
-fn pick<T: Copy>(edit rng: Rng, items: [T]) -> T { items[rng.below(items.size)] }
-
-fn word(edit rng: Rng, shortest: Int, longest: Int) -> Text {
-  List
-    .filled_by(shortest + rng.below(longest - shortest + 1), _ => pick(edit rng, alphabet))
-    .join("")
+// With only three letters, words often overlap and have several readings.
+pub const small = Scale {
+  alphabet: ["a", "á", "𐒁"],
+  grammars: ["one", "two", "three", "four"],
+  most_stems: 6,
+  most_changes: 4,
 }
 
-fn ending(edit rng: Rng) -> Ending {
-  Ending {
-    prefix: if rng.chance(0.3) { word(edit rng, 1, 2) } else { "" },
-    suffix: word(edit rng, 0, 2),
+// These have every size in UTF-8, the ends of those sizes, and several that share a bit in a
+// walker.
+const letters =
+  "abdhlstxyAB'’-áÁ\u{301}ʿ\u{7f}\u{7ff}\u{800}\u{d7ff}\u{e000}\u{ffff}\u{10000}𐒁𐒆\u{10ffff}"
+
+// This usually has more grammars than a walker has bits for.
+pub fn wide(edit rng: Rng) -> Scale {
+  Scale {
+    alphabet: rng.sample(letters.char_list(), rng.between(4, 24)).map(letter => "{letter}"),
+    grammars: List.filled_by(rng.between(10, 80), number => "form {number}"),
+    most_stems: 6,
+    most_changes: 12,
   }
 }
 
-fn pieces(edit rng: Rng, most: Int) -> List<Piece> {
+fn pick<T: Copy>(edit rng: Rng, items: [T]) -> T { items[rng.below(items.size)] }
+
+pub fn Scale.word(self, edit rng: Rng, shortest: Int, longest: Int) -> Text {
+  List
+    .filled_by(shortest + rng.below(longest - shortest + 1), _ => pick(edit rng, @alphabet))
+    .join("")
+}
+
+fn Scale.ending(self, edit rng: Rng) -> Ending {
+  Ending {
+    prefix: if rng.chance(0.3) { @word(edit rng, 1, 2) } else { "" },
+    suffix: @word(edit rng, 0, 2),
+  }
+}
+
+fn Scale.pieces(self, edit rng: Rng, most: Int) -> List<Piece> {
   List.filled_by(rng.below(most + 1), _ => match rng.below(4) {
     0 => Piece.join
     1 => Piece.group(if rng.chance(0.5) { "short" } else { "long" })
-    else => Piece.letters(word(edit rng, 1, 2))
+    else => Piece.letters(@word(edit rng, 1, 2))
   })
 }
 
-fn change(edit rng: Rng) -> Change {
-  var left = pieces(edit rng, 2), right = pieces(edit rng, 1), to = pieces(edit rng, 2)
-  from = pieces(edit rng, 2)
+fn Scale.change(self, edit rng: Rng) -> Change {
+  var left = @pieces(edit rng, 2), right = @pieces(edit rng, 1), to = @pieces(edit rng, 2)
+  from = @pieces(edit rng, 2)
   if rng.chance(0.15) { left.insert(0, :edge) }
   if rng.chance(0.15) { right.push(:edge) }
   to.retain(
@@ -42,44 +64,48 @@ fn change(edit rng: Rng) -> Change {
 }
 
 // The two tables share a grammar, so some of these languages contradict themselves.
-pub fn language(edit rng: Rng) -> Lexicon {
+pub fn Scale.language(self, edit rng: Rng) -> Lexicon {
+  middle = @grammars.size / 2
   tables = List.filled_by(2, number => Table {
     name: "{number}",
-    rows: grammars[number * 2..3 + number].map(grammar => Row {
-      grammar,
-      ending: ending(edit rng),
-      variants: List.filled_by(rng.below(2), _ => ending(edit rng)),
-    }),
+    rows: (if number == 0 { @grammars[..=middle] } else { @grammars[middle..] }).map(
+      grammar => Row {
+        grammar,
+        ending: @ending(edit rng),
+        variants: List.filled_by(rng.below(2), _ => @ending(edit rng)),
+      }
+    ),
   })
 
-  stems = List.filled_by(1 + rng.below(6), _ => Stem {
-    text: word(edit rng, 1, 3),
+  stems = List.filled_by(1 + rng.below(@most_stems), _ => Stem {
+    text: @word(edit rng, 1, 3),
     table_name: "{rng.below(2)}",
-    variants: List.filled_by(rng.below(2), _ => word(edit rng, 1, 3)),
+    variants: List.filled_by(rng.below(2), _ => @word(edit rng, 1, 3)),
   })
 
+  (a, b, c) = (@alphabet[0], @alphabet[1], @alphabet[2])
   Lexicon {
     tables,
     groups: [
-      Group { name: "short", members: ["a", "á"] },
-      Group { name: "long", members: ["a", "a𐒁", "𐒁", "𐒁áa"] },
+      Group { name: "short", members: copy @alphabet[..=@alphabet.size / 2] },
+      Group { name: "long", members: [a, a + c, c, c + b + a] },
     ],
-    changes: List.filled_by(rng.below(5), _ => change(edit rng)),
+    changes: List.filled_by(rng.below(@most_changes + 1), _ => @change(edit rng)),
     extras: List.filled_by(rng.below(2), _ => Listed {
-      stem: word(edit rng, 1, 3),
-      grammar: pick(edit rng, grammars),
-      form: word(edit rng, 1, 4),
+      stem: @word(edit rng, 1, 3),
+      grammar: pick(edit rng, @grammars),
+      form: @word(edit rng, 1, 4),
     }),
-    irregulars: List.filled_by(rng.below(3), _ => listed(edit rng, stems, tables)),
-    variants: List.filled_by(rng.below(3), _ => listed(edit rng, stems, tables)),
+    irregulars: List.filled_by(rng.below(3), _ => @listed(edit rng, stems, tables)),
+    variants: List.filled_by(rng.below(3), _ => @listed(edit rng, stems, tables)),
     stems,
   }
 }
 
 // This is usually about a form that the stem has.
-fn listed(edit rng: Rng, stems: [Stem], tables: [Table]) -> Listed {
+fn Scale.listed(self, edit rng: Rng, stems: [Stem], tables: [Table]) -> Listed {
   stem = pick(edit rng, stems)
   rows = tables[Int(stem.table_name == "1")].rows
-  grammar = if rng.chance(0.9) { pick(edit rng, rows).grammar } else { pick(edit rng, grammars) }
-  Listed { stem: stem.text, grammar, form: word(edit rng, 1, 3) }
+  grammar = if rng.chance(0.9) { pick(edit rng, rows).grammar } else { pick(edit rng, @grammars) }
+  Listed { stem: stem.text, grammar, form: @word(edit rng, 1, 3) }
 }

@@ -1,0 +1,92 @@
+// Writes a lexicon out as a speaker might, in the notation that README.md describes.
+
+import random { Rng }
+import wordforms { Change, Ending, Lexicon, Listed, Piece }
+
+data Line { heading: Text, cells: List<Text> }
+
+// The kinds of line are mixed at random, but those of each kind stay in order.
+pub fn text_of(lexicon: Lexicon, edit rng: Rng) -> Text {
+  var variants = copy lexicon.variants
+  var kinds: List<List<List<Line>>> = [
+    lexicon.tables.map(each_table => each_table.rows.map(row => Line {
+      heading: "table {each_table.name}",
+      cells: [row.grammar] + ([row.ending] + row.variants).map(ending_text),
+    })),
+    lexicon.stems.map(stem => [
+      Line { heading: "stems {stem.table_name}", cells: [stem.text] + stem.variants },
+    ]),
+    lexicon.groups.map(group => [
+      Line { heading: "groups", cells: [group.name, group.members.join(" ")] },
+    ]),
+    lexicon.changes.map(change => [change_line(change, edit rng)]),
+    lexicon.extras.map(listed => [listed_line("extras", listed, edit variants, edit rng)]),
+    lexicon.irregulars.map(listed => [listed_line("irregulars", listed, edit variants, edit rng)]),
+  ]
+
+  var variant_lines = List<List<Line>>()
+  while variants.pop() is some(listed) {
+    variant_lines.push([listed_line("variants", listed, edit variants, edit rng)])
+  }
+
+  kinds.push(variant_lines)
+  var lines = List<Line>()
+  loop {
+    kinds.retain(kind => not kind.is_empty())
+    if kinds.is_empty() { return laid_out(lines, edit rng) }
+    at = rng.below(kinds.size)
+    lines.append(kinds[at].remove(0))
+  }
+}
+
+fn ending_text(ending: Ending) -> Text { "{ending.prefix}~{ending.suffix}" }
+
+// This may move the form's variants onto its line.
+fn listed_line(heading: Str, listed: Listed, edit variants: List<Listed>, edit rng: Rng) -> Line {
+  var cells: List<Text> = [listed.stem, listed.grammar, listed.form]
+  while variants.find_where(it => it.stem == listed.stem and it.grammar == listed.grammar)
+        is some(at)
+      and rng.chance(0.7) {
+    cells.push(variants.remove(at).form)
+  }
+
+  Line { heading, cells }
+}
+
+fn change_line(change: Change, edit rng: Rng) -> Line {
+  gap = if rng.chance(0.5) { "" } else { " " }
+  var cells: List<Text> = [pattern(change.from, gap), pattern(change.to, gap)]
+  if change.left.size + change.right.size > 0 or rng.chance(0.3) {
+    cells.push("{pattern(change.left, gap)}_{pattern(change.right, gap)}")
+  }
+
+  Line { heading: "changes", cells }
+}
+
+fn pattern(pieces: [Piece], gap: Str) -> Text {
+  pieces
+    .map(piece => match piece {
+      :letters(text) => copy text
+      :group(name) => "[{name}]"
+      :join => "+"
+      :edge => "#"
+    })
+    .join(gap)
+}
+
+fn laid_out(lines: [Line], edit rng: Rng) -> Text {
+  bars: List<Text> = ["|", " | ", "\t|\u{a0}"]
+  ends: List<Text> = ["\n", "\r\n", " \n\n  ", " // @stems a | b\n"]
+  var text = ""
+  for at, line in lines {
+    // Repeating a table's heading would start another table.
+    is_repeated = not line.heading.starts_with("table") and rng.chance(0.2)
+    if at == 0 or line.heading != lines[at - 1].heading or is_repeated {
+      text.add("@{line.heading}{ends[rng.below(ends.size)]}")
+    }
+
+    text.add(line.cells.join(bars[rng.below(bars.size)]) + ends[rng.below(ends.size)])
+  }
+
+  text
+}
