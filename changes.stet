@@ -1,7 +1,9 @@
 // Applies a lexicon's spelling changes to a stem that has been joined to its ending.
 
 import ./lexicon { Change, Group, Piece, Problem }
-import ./pairs { Letter, Symbol, symbols_of, word_end }
+import ./pairs { Letter, Symbol, is_letter, symbols_of, word_end }
+
+must not panic
 
 // Marks where an ending meets its stem, until all the changes have been made.
 pub const join: Symbol = 0x11_0001
@@ -10,6 +12,40 @@ pub const join: Symbol = 0x11_0001
 type Step = symbol(Symbol) | group(Size) | edge
 
 data Rule { from: List<Step>, to: List<Step>, left: List<Step>, right: List<Step>, needs: Sketch }
+
+// Whether a word can have this symbol while it's being changed.
+pub spec fn is_letter_or_join(symbol: Int) -> Bool { is_letter(symbol) or symbol == join }
+
+spec fn are_known(steps: [Step], group_count: Int) -> Bool {
+  every step in steps {
+    match step {
+      :symbol(symbol) => is_letter_or_join(symbol)
+      :group(group) => group < group_count
+      :edge => true
+    }
+  }
+}
+
+// A rule never writes an edge, and only copies from a group that it has matched.
+spec fn is_usable(rule: Rule, group_count: Int) -> Bool {
+  are_known(rule.from, group_count)
+    and are_known(rule.to, group_count)
+    and are_known(rule.left, group_count)
+    and are_known(rule.right, group_count)
+    and every step in rule.to {
+      step is :symbol(_)
+        or (step is :group(_)
+          and (rule.left.has(step) or rule.from.has(step) or rule.right.has(step)))
+    }
+}
+
+spec fn have_only_letters(groups: [List<List<Symbol>>]) -> Bool {
+  every members in groups {
+    every member in members {
+      every symbol in member { is_letter(symbol) }
+    }
+  }
+}
 
 // A hashed set of some symbols, and one of the pairs of them that stand side by side. Most changes
 // don't apply to most words, and comparing sketches rules them out without a search.
@@ -64,23 +100,41 @@ pub type Speller {
   matched: List<Size>,
   output: List<Letter> = [],
 }
+  claim @matched.size == @groups.size and have_only_letters(@groups)
+  claim every rule in @rules { is_usable(rule, @groups.size) }
 
 pub fn Speller.new(groups: [Group], changes: [Change]) -> Speller fails Problem {
   var positions = Map<Text, Size>()
   for at, group in groups {
+    invariant positions.size == at and every _, position in positions { position < at }
+
     if positions.has(group.name) { fail :repeated_group(group.name) }
     if group.members.any(member => member.is_empty()) { fail :empty_member(group.name) }
     positions[group.name] = at
   }
 
-  Speller {
-    groups: groups.map(group => group.members.map(symbols_of).sorted_by(member => -member.size)),
-    rules: List.filled_by(changes.size, at => rule_of(changes[at], at + 1, positions)),
-    matched: List.filled(groups.size, 0),
+  var rules = List<Rule>()
+  for at, change in changes {
+    invariant every rule in rules { is_usable(rule, groups.size) }
+
+    rules.push(rule_of(change, at + 1, positions))
   }
+
+  Speller { groups: groups.map(longest_first), rules, matched: List.filled(groups.size, 0) }
+}
+
+fn longest_first(group: Group) -> List<List<Symbol>> {
+  claim every member in result {
+    every symbol in member { is_letter(symbol) }
+  }
+
+  group.members.map(symbols_of).sorted_by(member => -member.size)
 }
 
 fn rule_of(change: Change, number: Int, groups: Map<Text, Size>) -> Rule fails Problem {
+  proved require every _, position in groups { position < groups.size }
+  claim if succeeds { is_usable(result, groups.size) }
+
   searched = change.left + change.from + change.right
   rule = Rule {
     from: steps_of(change.from, number, groups),
@@ -106,6 +160,22 @@ fn rule_of(change: Change, number: Int, groups: Map<Text, Size>) -> Rule fails P
 }
 
 fn steps_of(pieces: [Piece], number: Int, groups: Map<Text, Size>) -> List<Step> fails Problem {
+  proved require every _, position in groups { position < groups.size }
+  claim if succeeds { are_known(result, groups.size) }
+  claim if succeeds {
+    every piece in pieces {
+      if piece is :group(name) {
+        groups.get(name) is some(group) and result.has(:group(group))
+      }
+    }
+  }
+
+  claim if succeeds {
+    every step in result {
+      step is :symbol(_) or any piece in pieces { is_step_of(step, piece, groups) }
+    }
+  }
+
   var steps = List<Step>()
   for piece in pieces {
     match piece {
@@ -119,10 +189,20 @@ fn steps_of(pieces: [Piece], number: Int, groups: Map<Text, Size>) -> List<Step>
   steps
 }
 
+spec fn is_step_of(step: Step, piece: Piece, groups: Map<Text, Size>) -> Bool {
+  (step is :edge and piece is :edge)
+    or (step is :group(group) and piece is :group(name) and groups.get(name) == group)
+}
+
 // Makes each change in turn, and then takes out the joins.
 pub fn Speller.respell(edit self, edit letters: List<Letter>) {
+  proved require every letter in letters { is_letter_or_join(letter.symbol) }
+  claim every letter in letters { is_letter(letter.symbol) }
+
   var sketch = sketch_of_word(letters)
   for rule in @rules {
+    invariant every letter in letters { is_letter_or_join(letter.symbol) }
+
     if not sketch.has_all(rule.needs) { continue }
     if rewrite(rule, @groups, letters, edit @matched, edit @output) {
       swap(edit letters, edit @output)
@@ -141,9 +221,18 @@ fn rewrite(
   edit matched: [Size],
   edit output: List<Letter>,
 ) -> Bool {
+  proved require matched.size == groups.size
+    and have_only_letters(groups)
+    and is_usable(rule, groups.size)
+  proved require every letter in word { is_letter_or_join(letter.symbol) }
+  claim every letter in output { is_letter_or_join(letter.symbol) }
+
   output.clear()
   var has_matched = false, copied: Size = 0
   for at in 0..=word.size {
+    invariant copied <= word.size
+    invariant every letter in output { is_letter_or_join(letter.symbol) }
+
     if at < copied { continue }
     end = match_ahead(rule.from, groups, word, at, edit matched) else continue
     if match_ahead(rule.right, groups, word, end, edit matched) is none { continue }
@@ -169,13 +258,24 @@ fn write_steps(
   matched: [Size],
   edit output: List<Letter>,
 ) {
+  proved require matched.size == groups.size
+    and have_only_letters(groups)
+    and are_known(steps, groups.size)
+  proved require every step in steps {
+    step is :symbol(_) or (step is :group(group) and matched[group] < groups[group].size)
+  }
+
+  proved require every letter in output { is_letter_or_join(letter.symbol) }
+  claim output.size >= old output.size
+    and every letter in output { is_letter_or_join(letter.symbol) }
+
   for step in steps {
     match step {
       :symbol(symbol) => output.push(Letter { symbol, place: 0 })
       :group(group) => for symbol in groups[group][matched[group]] {
         output.push(Letter { symbol, place: 0 })
       }
-      :edge => panic("a change that writes an edge is refused")
+      :edge => never
     }
   }
 }
@@ -188,8 +288,17 @@ fn match_ahead(
   start: Size,
   edit matched: [Size],
 ) -> Size? {
+  proved require matched.size == groups.size
+    and are_known(steps, groups.size)
+    and start <= word.size
+  claim if result is some(end) {
+    start <= end <= word.size and has_members(steps, groups, old matched, matched)
+  }
+
   var at = start
-  for step in steps {
+  for done, step in steps {
+    invariant start <= at <= word.size and has_members(steps[..done], groups, old matched, matched)
+
     match step {
       :symbol(symbol) => {
         if at == word.size or word[at].symbol != symbol { return none }
@@ -214,8 +323,13 @@ fn matches_behind(
   end: Size,
   edit matched: [Size],
 ) -> Bool {
+  proved require matched.size == groups.size and are_known(steps, groups.size) and end <= word.size
+  claim if result { has_members(steps, groups, old matched, matched) }
+
   var at = end
-  for step in reverse steps {
+  for left, step in reverse steps {
+    invariant at <= word.size and has_members(steps[left..], groups, old matched, matched)
+
     match step {
       :symbol(symbol) => {
         if at == 0 or word[at - 1].symbol != symbol { return false }
@@ -235,8 +349,28 @@ fn matches_behind(
   true
 }
 
+// Each group in these steps now has a member in `matched`, and so does each that had one before.
+spec fn has_members(
+  steps: [Step],
+  groups: [List<List<Symbol>>],
+  before: [Size],
+  matched: [Size],
+) -> Bool {
+  before.size == groups.size
+    and matched.size == groups.size
+    and (every step in steps {
+      if step is :group(group) { group < groups.size and matched[group] < groups[group].size }
+    })
+    and every group, members in groups {
+      if before[group] < members.size { matched[group] < members.size }
+    }
+}
+
 fn is_at(member: [Symbol], word: [Letter], at: Int) -> Bool {
-  letters = word.slice(at, at + member.size) else return false
+  claim if result { 0 <= at <= word.size - member.size }
+
+  if at < 0 or at > word.size - member.size { return false }
+  letters = word[at..at + member.size]
   for i, symbol in member {
     if letters[i].symbol != symbol { return false }
   }

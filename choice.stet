@@ -2,6 +2,8 @@
 
 import ./pairs { Pair, Symbol }
 
+must not panic
+
 // An extra form counts as regular, since it replaces nothing. A regular variant comes from a
 // variant of the stem or of the ending.
 pub type Origin = regular | irregular | regular_variant | listed_variant
@@ -44,6 +46,9 @@ pub fn choose(forms: [Form]) -> Choice fails Clash {
 
   claim if succeeds { has_no_repeats(result, forms) }
 
+  claim if fails :two_standard_forms(first, second) { first < forms.size and second < forms.size }
+  claim if fails :variant_is_standard(at) { at < forms.size }
+
   standard = find_standard(forms)
   var variants = List<Size>()
   for at, form in forms {
@@ -61,6 +66,8 @@ pub fn choose(forms: [Form]) -> Choice fails Clash {
 }
 
 fn find_standard(forms: [Form]) -> Size fails Clash {
+  claim if succeeds { result < forms.size }
+
   regular = forms.find_where(form => form.origin == :regular) else fail Clash.nothing_regular
   standard = forms.find_where(form => form.origin == :irregular) else regular
   for at, form in forms {

@@ -1,13 +1,16 @@
 // Spells out every form of a lexicon, a stem at a time, and minimizes them into a graph.
 
-import ./changes { Speller, join }
+import ./changes { Speller, is_letter_or_join, join }
 import ./choice { Clash, Form, Origin, choose }
+import ./grammars { Grammars }
 import ./graph { Builder, Graph }
 import ./lexicon { Ending, Lexicon, Listed, Problem, Stem, Table }
-import ./pairs { Letter, Pair, Symbol, first_grammar, line_up, symbols_of, variant_bit, word_end }
+import ./pairs {
+  Letter, Pair, Symbol, first_grammar, is_inner, is_letter, is_whole, line_up, nothing, symbols_of,
+  variant_bit, word_end,
+}
 
-// `grammars` has the symbol for each grammar, in the order of those symbols.
-pub data Compiled { graph: Graph, grammars: Map<Text, Symbol>, form_count: Int }
+pub data Compiled { graph: Graph, grammars: Grammars, form_count: Int }
 
 pub fn compile(lexicon: Lexicon) -> Compiled fails Problem {
   var compiler = Compiler { speller: Speller.new(lexicon.groups, lexicon.changes) }
@@ -41,15 +44,19 @@ data Affixes { grammar: Symbol, prefix: List<Symbol>, suffix: List<Symbol>, is_v
 
 type Compiler {
   speller: Speller,
-  grammars: Map<Text, Symbol> = Map(),
+  grammars: Grammars = Grammars.new(),
   tables: Map<Text, List<Affixes>> = Map(),
   builder: Builder = Builder.new(),
   form_count: Int = 0,
 }
+  claim every _, endings in @tables {
+    every affixes in endings { is_usable(affixes, @grammars) }
+  }
 
-fn Compiler.grammar_symbol(edit self, grammar: Str) -> Symbol {
-  unused = first_grammar + u32(@grammars.size)
-  @grammars.get_or_insert(grammar, unused)
+spec fn is_usable(affixes: Affixes, grammars: Grammars) -> Bool {
+  grammars.has(affixes.grammar)
+    and (every symbol in affixes.prefix { is_letter_or_join(symbol) })
+    and every symbol in affixes.suffix { is_letter_or_join(symbol) }
 }
 
 fn Compiler.add_table(edit self, source: Table) fails Problem {
@@ -57,7 +64,10 @@ fn Compiler.add_table(edit self, source: Table) fails Problem {
 
   var endings = List<Affixes>()
   for row in source.rows {
-    grammar = @grammar_symbol(row.grammar)
+    invariant (every affixes in endings { is_usable(affixes, @grammars) })
+      and @grammars.names.size >= old @grammars.names.size
+
+    grammar = @grammars.add(row.grammar)
     endings.push(affixes_of(row.ending, grammar, is_variant: false))
     for ending in row.variants { endings.push(affixes_of(ending, grammar, is_variant: true)) }
   }
@@ -66,6 +76,10 @@ fn Compiler.add_table(edit self, source: Table) fails Problem {
 }
 
 fn affixes_of(ending: Ending, grammar: Symbol, is_variant: Bool) -> Affixes {
+  claim result.grammar == grammar
+  claim (every symbol in result.prefix { is_letter_or_join(symbol) })
+    and every symbol in result.suffix { is_letter_or_join(symbol) }
+
   var prefix = symbols_of(ending.prefix), suffix = symbols_of(ending.suffix)
   if not prefix.is_empty() { prefix.push(join) }
   if not suffix.is_empty() { suffix.insert(0, join) }
@@ -93,52 +107,70 @@ fn Compiler.add_entry(edit self, stem: Str, entry: Entry) fails Problem {
     if stem.is_empty() { fail :empty_stem(listed.form) }
     letters.clear()
     push_in_place(symbols_of(listed.form), edit letters)
-    forms.push(form_of(stem_symbols, @grammar_symbol(listed.grammar), origin, letters))
+    forms.push(form_of(stem_symbols, @grammars.add(listed.grammar), origin, letters))
   }
 
-  paths = @chosen_paths(stem, forms)
-  @form_count += paths.size
+  paths = chosen_paths(stem, forms, @grammars)
+  @form_count = @form_count.checked_add(paths.size) else fail :too_large
   @builder.add(paths)
 }
 
 // Sets `letters` to a spelling of a stem with its ending. The size is that of the standard
 // spelling.
-fn attach(base: [Symbol], affixes: Affixes, stem_size: Size, edit letters: List<Letter>) {
+fn attach(base: [Symbol], affixes: Affixes, stem_size: Size, edit letters: List<Letter>)
+    fails Problem {
+  claim if succeeds {
+    letters.map(letter => letter.symbol) == affixes.prefix + base + affixes.suffix
+  }
+
+  suffix_place = u32.of(stem_size + 1) else fail :too_large
   letters.clear()
   for symbol in affixes.prefix { letters.push(Letter { symbol, place: 0 }) }
   push_in_place(base, edit letters)
-  for symbol in affixes.suffix { letters.push(Letter { symbol, place: u32(stem_size + 1) }) }
+  for symbol in affixes.suffix { letters.push(Letter { symbol, place: suffix_place }) }
 }
 
 // Adds letters that stand for the stem's, from left to right.
-fn push_in_place(symbols: [Symbol], edit letters: List<Letter>) {
+fn push_in_place(symbols: [Symbol], edit letters: List<Letter>) fails Problem {
+  claim if succeeds {
+    letters.map(letter => letter.symbol) == (old letters).map(letter => letter.symbol) + symbols
+  }
+
+  if symbols.size > u32.max_value() { fail :too_large }
   for at, symbol in symbols { letters.push(Letter { symbol, place: u32(at + 1) }) }
 }
 
 fn form_of(stem: [Symbol], grammar: Symbol, origin: Origin, letters: [Letter]) -> Form {
+  proved require (every symbol in stem { is_letter(symbol) })
+    and every letter in letters { is_letter(letter.symbol) }
+  claim result.grammar == grammar and every pair in result.path { is_inner(pair) }
+
   var spelling = ""
-  for letter in letters {
-    spelling.push_char(Char.of(letter.symbol) else panic("a finished form has only letters"))
-  }
+  for letter in letters { spelling.push_char(Char(letter.symbol)) }
 
   Form { grammar, origin, spelling, path: line_up(stem, letters) }
 }
 
 // Returns a whole path for each of a stem's forms that belongs in the graph.
-fn Compiler.chosen_paths(self, stem: Str, take forms: List<Form>) -> List<List<Pair>>
+fn chosen_paths(stem: Str, take forms: List<Form>, grammars: Grammars) -> List<List<Pair>>
     fails Problem {
+  proved require every form in forms { grammars.has(form.grammar) }
+
   forms.sort_by(form => form.grammar)
 
   var paths = List<List<Pair>>(), start = 0
   while start < forms.size {
     grammar = forms[start].grammar
+    name = grammars.name_of(grammar)
     end = start
       + (forms[start..].find_where(form => form.grammar != grammar) else forms.size - start)
     edit rivals = forms[start..end]
-    choice = choose(rivals) catch clash { fail problem_of(clash, stem, @name_of(grammar), rivals) }
-    paths.push(@whole_path(stem, edit rivals[choice.standard], grammar))
+    choice = choose(rivals) catch clash { fail problem_of(clash, stem, name, rivals) }
+    paths.push(whole_path(edit rivals[choice.standard], grammar) else fail :empty_form(stem, name))
     for at in choice.variants {
-      paths.push(@whole_path(stem, edit rivals[at], grammar | variant_bit))
+      paths.push(
+        whole_path(edit rivals[at], grammar | variant_bit) else fail :empty_form(stem, name)
+      )
     }
 
     start = end
@@ -147,17 +179,20 @@ fn Compiler.chosen_paths(self, stem: Str, take forms: List<Form>) -> List<List<P
   paths
 }
 
-// Takes the form's path, and ends it with this symbol.
-fn Compiler.whole_path(self, stem: Str, edit form: Form, last: Symbol) -> List<Pair> fails Problem {
-  if form.spelling.is_empty() { fail :empty_form(stem, @name_of(form.grammar)) }
+// Takes the form's path, and ends it with this symbol. It returns none if the form has no letters.
+fn whole_path(edit form: Form, last: Symbol) -> List<Pair>? {
+  if form.spelling.is_empty() { return none }
   form.path.push(Pair { analysis: last, written: word_end })
   form.path.take()
 }
 
-// This is slow, and is only for reporting a problem.
-fn Compiler.name_of(self, grammar: Symbol) -> Text { @grammars.keys()[grammar - first_grammar] }
-
 fn problem_of(clash: Clash, stem: Str, grammar: Str, forms: [Form]) -> Problem {
+  proved require if clash is :two_standard_forms(first, second) {
+    first < forms.size and second < forms.size
+  }
+
+  proved require if clash is :variant_is_standard(at) { at < forms.size }
+
   match clash {
     :nothing_regular => :no_regular_form(stem, grammar)
     :two_standard_forms(first, second) =>

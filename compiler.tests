@@ -11,7 +11,7 @@ fn expect_plain_paths(lexicon: Lexicon) {
   entries = plain.entries_of(lexicon) else return
   compiled = compile(lexicon)
   paths = entries.map(entry => {
-    grammar = compiled.grammars.get(entry.reading.grammar) else panic("it has an entry")
+    grammar = compiled.grammars.symbol_of(entry.reading.grammar) else panic("it has an entry")
     last = if entry.reading.is_variant { grammar | variant_bit } else { grammar }
     plain.lined_up(lexicon, entry).map(((analysis, written)) => {
       Pair { analysis: symbol_of(analysis), written: symbol_of(written) }

@@ -69,6 +69,8 @@ pub type Problem =
   | unknown_group(change: Int, name: Text)
   | unclear_copy(change: Int, group: Text)
   | misplaced_edge(change: Int)
+  // A word's letters, the grammars or the graph's arcs can't be numbered in 32 bits.
+  | too_large
 
 pub Problem is Shown {
   fn text(self) -> Text {
@@ -89,6 +91,7 @@ pub Problem is Shown {
       :unclear_copy(change, group) => "change {change} copies from the group '{group}', so it has to match that group exactly once"
       :misplaced_edge(change) =>
         "change {change} has a word's edge somewhere other than the far end of a neighbor"
+      :too_large => "the lexicon needs billions of letters, grammars or arcs, which is too many"
     }
   }
 }

@@ -25,12 +25,34 @@ pub data Pair { analysis: Symbol, written: Symbol }
 
 pub Pair is Ordered
 
+// A path has pairs of letters, and then one last pair.
+pub spec fn is_whole(path: [Pair]) -> Bool {
+  path.size > 0
+    and is_last(path[path.size - 1])
+    and every i in 0..path.size - 1 { is_inner(path[i]) }
+}
+
+pub spec fn is_inner(pair: Pair) -> Bool {
+  (is_letter(pair.analysis) or pair.analysis == nothing)
+    and (is_letter(pair.written) or pair.written == nothing)
+}
+
+pub spec fn is_last(pair: Pair) -> Bool {
+  pair.written == word_end and word_end <= pair.analysis < nothing
+}
+
 // A letter of a written form. Its place is the number of the stem's letter that it stands for,
 // counting from 1. That's 0 for one that was added, and past the stem's last letter in a suffix.
 // Places only decide how much of the graph words can share, and never what a path spells.
 pub data Letter { symbol: Symbol, place: u32 }
 
+// Whether a Text can hold this symbol.
+pub spec fn is_letter(symbol: Int) -> Bool { 0 <= symbol < 0xd800 or 0xe000 <= symbol < word_end }
+
 pub fn symbols_of(text: Str) -> List<Symbol> {
+  claim result == utf8_chars(text)
+  claim every symbol in result { is_letter(symbol) }
+
   var symbols = List<Symbol>()
   for letter in text.chars { symbols.push(u32(Int(letter))) }
   symbols
@@ -41,6 +63,10 @@ pub fn line_up(stem: [Symbol], letters: [Letter]) -> List<Pair> {
   // Whatever the places are, one side spells the stem and the other spells the form.
   claim if not stem.has(nothing) { analysis_side(result) == stem }
   claim written_side(result) == spelled(letters)
+  claim if (every symbol in stem { is_letter(symbol) })
+      and every letter in letters { is_letter(letter.symbol) } {
+    every pair in result { is_inner(pair) }
+  }
 
   var path = List<Pair>(), done: Size = 0
   path.reserve(stem.size + letters.size + 1)

@@ -6,9 +6,10 @@
 pub module
 
 import ./compiler
+import ./grammars { Grammars }
 import ./lexicon
 import ./notation
-import ./pairs { Symbol, first_grammar, variant_bit, word_end }
+import ./pairs { first_grammar, variant_bit, word_end }
 import ./walk { Walker }
 
 pub type Lexicon = lexicon.Lexicon
@@ -31,7 +32,7 @@ pub data Reading { stem: Text, grammar: Text, is_variant: Bool = false }
 pub type Dictionary {
   analyzer: Walker,
   generator: Walker,
-  grammar_symbols: Map<Text, Symbol>,
+  grammar_symbols: Grammars,
 
   // Every grammar that the lexicon mentions, with those of its tables first.
   pub readonly grammars: List<Text>,
@@ -53,7 +54,7 @@ pub fn compile(source: Lexicon) -> Dictionary fails Problem {
   Dictionary {
     analyzer: Walker.new(compiled.graph, :analyzing),
     generator: Walker.new(compiled.graph, :generating),
-    grammars: compiled.grammars.keys(),
+    grammars: compiled.grammars.names,
     grammar_symbols: compiled.grammars,
     form_count: compiled.form_count,
     state_count: compiled.graph.state_count(),
@@ -78,7 +79,7 @@ pub fn Dictionary.analyze(self, word: Str) -> List<Reading> {
 // Returns the stem's standard form for this grammar, or none if it has no such form.
 pub fn Dictionary.generate(self, stem: Str, grammar: Str) -> Text? {
   var form: Text? = none
-  @generator.walk(stem, try @grammar_symbols.get(grammar), (written, _) => {
+  @generator.walk(stem, try @grammar_symbols.symbol_of(grammar), (written, _) => {
     form = written
     false
   })

@@ -240,6 +240,10 @@ fn problem_in(text: Str) -> Text {
   "none"
 }
 
+// No test can afford a lexicon that has this problem.
+expect "{Problem.too_large}"
+  == "the lexicon needs billions of letters, grammars or arcs, which is too many"
+
 test "each problem names what the speakers have to look at" {
   (text, message) = each(
     ("@table t", "two tables are named 't'"),

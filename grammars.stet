@@ -1,0 +1,54 @@
+// Gives each grammar a symbol, and finds either one from the other.
+
+import ./lexicon { Problem }
+import ./pairs { Symbol, first_grammar, variant_bit }
+
+must not panic
+
+// A symbol has to leave `variant_bit` clear, and mustn't become `nothing` when that's set.
+const most_grammars = Int(variant_bit) - 1 - first_grammar
+
+// The names are in the order of their symbols.
+pub type Grammars { pub readonly names: List<Text> = [], symbols: Map<Text, Symbol> = Map() }
+  claim @names.size <= most_grammars
+  claim every at, name in @names {
+    @symbols.get(name) is some(symbol) and symbol == first_grammar + at
+  }
+  claim every name, symbol in @symbols { @names.get(symbol - first_grammar) == name }
+
+pub fn Grammars.new() -> Grammars { Grammars {} }
+
+pub spec fn Grammars.has(self, symbol: Int) -> Bool {
+  claim if result { symbol < variant_bit - 1 }
+
+  first_grammar <= symbol < first_grammar + @names.size
+}
+
+// Returns the grammar's symbol, which is the next one if the grammar is new.
+pub fn Grammars.add(edit self, name: Str) -> Symbol fails Problem {
+  claim (old @names).is_prefix_of(@names)
+  claim if succeeds { @has(result) and @name_of(result) == name }
+
+  if @symbols.get(name) is some(known) { return known }
+  if @names.size == most_grammars { fail :too_large }
+  symbol = first_grammar + u32(@names.size)
+  @symbols[name] = symbol
+  @names.push(name)
+  symbol
+}
+
+pub fn Grammars.symbol_of(self, name: Str) -> Symbol? {
+  claim every at, other in @names {
+    (other == name) == (result is some(symbol) and symbol == first_grammar + at)
+  }
+
+  claim if result is some(symbol) { @has(symbol) }
+
+  @symbols.get(name)
+}
+
+pub fn Grammars.name_of(self, symbol: Symbol) -> Str {
+  proved require @has(symbol)
+
+  @names[symbol - first_grammar]
+}
