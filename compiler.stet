@@ -1,14 +1,17 @@
 // Spells out every form of a lexicon, a stem at a time, and minimizes them into a graph.
 
+import ./builder { Builder }
 import ./changes { Speller, is_letter_or_join, join }
 import ./choice { Clash, Form, Origin, choose }
 import ./grammars { Grammars }
-import ./graph { Builder, Graph }
+import ./graph { Graph }
 import ./lexicon { Ending, Lexicon, Listed, Problem, Stem, Table }
 import ./pairs {
   Letter, Pair, Symbol, first_grammar, is_inner, is_letter, is_whole, line_up, nothing, symbols_of,
   variant_bit, word_end,
 }
+
+must not panic
 
 pub data Compiled { graph: Graph, grammars: Grammars, form_count: Int }
 
@@ -18,7 +21,8 @@ pub fn compile(lexicon: Lexicon) -> Compiled fails Problem {
   for stem, entry in entries_of(lexicon) { compiler.add_entry(stem, entry) }
 
   Compiler { builder, grammars, form_count, .. } = take compiler
-  Compiled { graph: builder.finish(), grammars, form_count }
+  graph = builder.finish() catch _ { fail :too_large }
+  Compiled { graph, grammars, form_count }
 }
 
 // All that a lexicon says about one stem.
@@ -57,6 +61,10 @@ spec fn is_usable(affixes: Affixes, grammars: Grammars) -> Bool {
   grammars.has(affixes.grammar)
     and (every symbol in affixes.prefix { is_letter_or_join(symbol) })
     and every symbol in affixes.suffix { is_letter_or_join(symbol) }
+}
+
+spec fn is_ready(form: Form, grammars: Grammars) -> Bool {
+  grammars.has(form.grammar) and every pair in form.path { is_inner(pair) }
 }
 
 fn Compiler.add_table(edit self, source: Table) fails Problem {
@@ -112,7 +120,7 @@ fn Compiler.add_entry(edit self, stem: Str, entry: Entry) fails Problem {
 
   paths = chosen_paths(stem, forms, @grammars)
   @form_count = @form_count.checked_add(paths.size) else fail :too_large
-  @builder.add(paths)
+  @builder.add(paths) catch _ { fail :too_large }
 }
 
 // Sets `letters` to a spelling of a stem with its ending. The size is that of the standard
@@ -154,36 +162,55 @@ fn form_of(stem: [Symbol], grammar: Symbol, origin: Origin, letters: [Letter]) -
 // Returns a whole path for each of a stem's forms that belongs in the graph.
 fn chosen_paths(stem: Str, take forms: List<Form>, grammars: Grammars) -> List<List<Pair>>
     fails Problem {
-  proved require every form in forms { grammars.has(form.grammar) }
+  proved require every form in forms { is_ready(form, grammars) }
+  claim if succeeds {
+    every path in result { is_whole(path) }
+  }
 
   forms.sort_by(form => form.grammar)
-
-  var paths = List<List<Pair>>(), start = 0
-  while start < forms.size {
-    grammar = forms[start].grammar
-    name = grammars.name_of(grammar)
-    end = start
-      + (forms[start..].find_where(form => form.grammar != grammar) else forms.size - start)
-    edit rivals = forms[start..end]
-    choice = choose(rivals) catch clash { fail problem_of(clash, stem, name, rivals) }
-    paths.push(whole_path(edit rivals[choice.standard], grammar) else fail :empty_form(stem, name))
-    for at in choice.variants {
-      paths.push(
-        whole_path(edit rivals[at], grammar | variant_bit) else fail :empty_form(stem, name)
-      )
-    }
-
-    start = end
+  lasts = last_symbols(stem, forms, grammars)
+  var paths = List<List<Pair>>()
+  for at, edit form in forms {
+    last = lasts[at] else continue
+    form.path.push(Pair { analysis: last, written: word_end })
+    paths.push(form.path.take())
   }
 
   paths
 }
 
-// Takes the form's path, and ends it with this symbol. It returns none if the form has no letters.
-fn whole_path(edit form: Form, last: Symbol) -> List<Pair>? {
-  if form.spelling.is_empty() { return none }
-  form.path.push(Pair { analysis: last, written: word_end })
-  form.path.take()
+// Returns the symbol that each form's path ends with, or none if the form is dropped. The forms of
+// one grammar have to be side by side.
+fn last_symbols(stem: Str, forms: [Form], grammars: Grammars) -> List<Symbol?> fails Problem {
+  proved require every form in forms { grammars.has(form.grammar) }
+  claim if succeeds {
+    result.size == forms.size and every last in result {
+      if last is some(symbol) { word_end <= symbol < nothing }
+    }
+  }
+
+  var lasts = List<Symbol?>.filled(forms.size, none), start = 0
+  while start < forms.size {
+    invariant lasts.size == forms.size and every last in lasts {
+      if last is some(symbol) { word_end <= symbol < nothing }
+    }
+
+    grammar = forms[start].grammar
+    name = grammars.name_of(grammar)
+    size = forms[start..].find_where(form => form.grammar != grammar) else forms.size - start
+    rivals = forms[start..start + size]
+    choice = choose(rivals) catch clash { fail problem_of(clash, stem, name, rivals) }
+    if rivals[choice.standard].spelling.is_empty()
+        or choice.variants.any(at => rivals[at].spelling.is_empty()) {
+      fail :empty_form(stem, name)
+    }
+
+    lasts[start + choice.standard] = grammar
+    for at in choice.variants { lasts[start + at] = grammar | variant_bit }
+    start += size
+  }
+
+  lasts
 }
 
 fn problem_of(clash: Clash, stem: Str, grammar: Str, forms: [Form]) -> Problem {

@@ -1,5 +1,5 @@
 import random
-import ./graph { Builder }
+import ./builder { Builder }
 import ./pairs { symbols_of }
 
 // The symbol of a path's last pair, for a number that stands for its grammar.
