@@ -43,6 +43,23 @@ pub spec fn is_graph(states: [List<Arc>]) -> Bool {
   }
 }
 
+// Whether following this path from a state ends at the final one.
+pub spec fn finishes(states: [List<Arc>], state: State, path: [Pair]) -> Bool {
+  decreases path.size
+
+  if path.is_empty() { return state == final_state }
+  state < states.size and any arc in states[state] {
+    arc.pair == path[0] and finishes(states, arc.target, path[1..])
+  }
+}
+
+// Whether this path starts with one of these arcs, and goes on to the final state.
+pub spec fn has_path(states: [List<Arc>], arcs: [Arc], path: [Pair]) -> Bool {
+  path.size > 0 and any arc in arcs {
+    arc.pair == path[0] and finishes(states, arc.target, path[1..])
+  }
+}
+
 // The last state is the root.
 pub type Graph { arcs: List<Arc>, starts: List<u32>, pub readonly states: ProofOnly<States> }
   claim is_graph(@states) and @starts.size == @states.size + 1
@@ -62,6 +79,10 @@ pub fn Graph.new() -> Graph {
 pub fn Graph.state_count(self) -> Int { @starts.size - 1 }
 pub fn Graph.arc_count(self) -> Int { @arcs.size }
 pub fn Graph.root(self) -> State { u32(@state_count() - 1) }
+
+pub spec fn Graph.has(self, path: [Pair]) -> Bool {
+  has_path(@states, @states[@states.size - 1], path)
+}
 
 pub fn Graph.arcs_of(self, state: State) -> [Arc] {
   proved require state < @states.size
@@ -89,17 +110,17 @@ pub fn Graph.add_state(edit self, arcs: [Arc]) -> State fails TooLarge {
 // Returns the graph of this root, without the states that it doesn't lead to.
 pub fn Graph.part_from(self, root: State) -> Graph fails TooLarge {
   proved require root < @states.size
+  claim if succeeds {
+    every path: List<Pair> { result.has(path) == has_path(@states, @states[root], path) }
+  }
 
   is_reached = @reached_from(root)
   var kept = Graph.new(), renumbered = List.filled(is_reached.size, final_state), arcs = List<Arc>()
   for state in 1..is_reached.size {
     invariant renumbered.size == is_reached.size
-    invariant every earlier in 0..state {
-      if is_reached[earlier] {
-        renumbered[earlier] < kept.states.size
-          and (renumbered[earlier] == final_state) == (earlier == final_state)
-      }
-    }
+    invariant is_copy(@states, is_reached[..state], renumbered, kept.states)
+    invariant if is_reached[state - 1] { renumbered[state - 1] == kept.states.size - 1 }
+    invariant if state == 1 { kept.states.size == 1 }
 
     if not is_reached[state] { continue }
     arcs.clear()
@@ -113,6 +134,10 @@ pub fn Graph.part_from(self, root: State) -> Graph fails TooLarge {
     }
 
     renumbered[state] = kept.add_state(arcs)
+  }
+
+  prove every path: List<Pair> { kept.has(path) == has_path(@states, @states[root], path) } by {
+    copy_finishes(@states, is_reached, renumbered, kept.states, root, path)
   }
 
   kept

@@ -43,3 +43,91 @@ proof fn limit_is_idle(states: [List<Arc>], limit: State, arcs: [Arc]) {
 
   if arcs.size > 0 { limit_is_idle(states, limit, arcs[..arcs.size - 1]) }
 }
+
+// Adding states changes no path from the earlier ones.
+pub proof fn growing_keeps_paths(
+  states: [List<Arc>],
+  later: [List<Arc>],
+  arcs: [Arc],
+  path: [Pair],
+) {
+  require is_graph(states),
+    states.is_prefix_of(later),
+    every arc in arcs { arc.target < states.size }
+  claim has_path(later, arcs, path) == has_path(states, arcs, path)
+
+  if path.size > 0 {
+    prove every arc in arcs {
+      finishes(later, arc.target, path[1..]) == finishes(states, arc.target, path[1..])
+    } by {
+      growing_keeps_finishes(states, later, arc.target, path[1..])
+    }
+  }
+}
+
+pub proof fn growing_keeps_finishes(
+  states: [List<Arc>],
+  later: [List<Arc>],
+  state: State,
+  path: [Pair],
+) {
+  require is_graph(states), states.is_prefix_of(later), state < states.size
+  decreases path.size
+  claim finishes(later, state, path) == finishes(states, state, path)
+
+  if path.size > 0 {
+    prove every arc in states[state] {
+      finishes(later, arc.target, path[1..]) == finishes(states, arc.target, path[1..])
+    } by {
+      growing_keeps_finishes(states, later, arc.target, path[1..])
+    }
+  }
+}
+
+// Each state that's marked has a copy in `kept`, under its new number.
+spec fn is_copy(
+  states: [List<Arc>],
+  is_marked: [Bool],
+  renumbered: [State],
+  kept: [List<Arc>],
+) -> Bool {
+  is_marked.size <= states.size
+    and is_marked.size <= renumbered.size
+    and every state in 0..is_marked.size {
+      if is_marked[state] {
+        renumbered[state] < kept.size
+          and (renumbered[state] == final_state) == (state == final_state)
+          and kept[renumbered[state]].size == states[state].size
+          and every at, arc in states[state] {
+            arc.target < state
+              and is_marked[arc.target]
+              and kept[renumbered[state]][at]
+                == Arc { pair: arc.pair, target: renumbered[arc.target] }
+          }
+      }
+    }
+}
+
+proof fn copy_finishes(
+  states: [List<Arc>],
+  is_marked: [Bool],
+  renumbered: [State],
+  kept: [List<Arc>],
+  state: State,
+  path: [Pair],
+) {
+  require is_copy(states, is_marked, renumbered, kept), state < is_marked.size, is_marked[state]
+  decreases path.size
+  claim finishes(kept, renumbered[state], path) == finishes(states, state, path)
+
+  if path.size > 0 {
+    copies = kept[renumbered[state]]
+    prove every at in 0..copies.size {
+      copies[at].pair == states[state][at].pair
+        and finishes(kept, copies[at].target, path[1..])
+          == finishes(states, states[state][at].target, path[1..])
+    } by {
+      copy_finishes(states, is_marked, renumbered, kept, states[state][at].target, path[1..])
+    }
+  }
+}
