@@ -104,14 +104,14 @@ pub fn line_up(stem: [Symbol], letters: [Letter]) -> List<Pair> {
   path
 }
 
-spec fn analysis_side(path: [Pair]) -> [Symbol] {
+pub spec fn analysis_side(path: [Pair]) -> [Symbol] {
   path.map(pair => pair.analysis).filter(symbol => symbol != nothing)
 }
 
-spec fn written_side(path: [Pair]) -> [Symbol] {
+pub spec fn written_side(path: [Pair]) -> [Symbol] {
   path.map(pair => pair.written).filter(symbol => symbol != nothing)
 }
 
-spec fn spelled(letters: [Letter]) -> [Symbol] {
+pub spec fn spelled(letters: [Letter]) -> [Symbol] {
   letters.map(letter => letter.symbol).filter(symbol => symbol != nothing)
 }
