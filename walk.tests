@@ -22,11 +22,8 @@ fn walker_of(paths: [Path], direction: Direction) -> Walker {
 
 fn Walker.found(self, text: Str, last: Symbol) -> List<(Text, Symbol)> {
   var all = List<(Text, Symbol)>()
-  @walk(text, last, (written, symbol) => {
-    all.push((written, symbol))
-    true
-  })
-
+  var walk = @walk(text, last)
+  while walk.next() is some(symbol) { all.push((walk.written, symbol)) }
   all.sorted()
 }
 
@@ -46,14 +43,10 @@ test "one graph is walked both ways" {
   expect generator.found("bisha", ending(2)).is_empty()
 }
 
-test "a walk stops when it's told to" {
-  var visits = 0
-  walker_of(months, :analyzing).walk("bisha", word_end, (_, _) => {
-    visits += 1
-    false
-  })
-
-  expect visits == 1
+test "a walk finds one path at a time, and then stays at its end" {
+  analyzer = walker_of(months, :analyzing)
+  var walk = analyzer.walk("bisha", word_end)
+  expect List.filled_by(4, _ => walk.next() is not none) == [true, true, false, false]
 }
 
 // "a", "A" and "á" share a bit of `can_read`, and so do the grammars 1 and 33.

@@ -66,11 +66,11 @@ pub fn compile(source: Lexicon) -> Dictionary fails Problem {
 // form come first, and otherwise they're sorted by stem and then by grammar.
 pub fn Dictionary.analyze(self, word: Str) -> List<Reading> {
   var readings = List<Reading>()
-  @analyzer.walk(word, word_end, (stem, symbol) => {
+  var walk = @analyzer.walk(word, word_end)
+  while walk.next() is some(symbol) {
     grammar = @grammars[(symbol & ~variant_bit) - first_grammar]
-    readings.push(Reading { stem, grammar, is_variant: symbol & variant_bit != 0 })
-    true
-  })
+    readings.push(Reading { stem: walk.written, grammar, is_variant: symbol & variant_bit != 0 })
+  }
 
   readings.sort_by(reading => (reading.is_variant, reading.stem[..], reading.grammar[..]))
   readings
@@ -78,11 +78,7 @@ pub fn Dictionary.analyze(self, word: Str) -> List<Reading> {
 
 // Returns the stem's standard form for this grammar, or none if it has no such form.
 pub fn Dictionary.generate(self, stem: Str, grammar: Str) -> Text? {
-  var form: Text? = none
-  @generator.walk(stem, try @grammar_symbols.symbol_of(grammar), (written, _) => {
-    form = written
-    false
-  })
-
-  form
+  var walk = @generator.walk(stem, try @grammar_symbols.symbol_of(grammar))
+  _ = try walk.next()
+  walk.into_written()
 }

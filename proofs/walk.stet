@@ -1,0 +1,469 @@
+part of walk
+
+// ---- How a walker's moves stand for its graph's arcs
+
+spec fn move_of(arc: Arc, direction: Direction, spans: [Span]) -> Move {
+  (reads, writes) = sides(arc.pair, direction)
+  Move { reads, writes, target: spans.get(arc.target) else final_span }
+}
+
+spec fn are_moves_of(
+  moves: [Move],
+  can_read: u64,
+  arcs: [Arc],
+  direction: Direction,
+  spans: [Span],
+) -> Bool {
+  is_permutation(moves, arcs.map(arc => move_of(arc, direction, spans)))
+    and (every j in 0..moves.size {
+      every i in 0..j { moves[i].reads <= moves[j].reads }
+    })
+    and every move in moves { can_read & first_bits(move) == first_bits(move) }
+}
+
+// Each state so far has a span of its own, which holds its moves.
+spec fn is_laid_out(
+  states: [List<Arc>],
+  direction: Direction,
+  spans: [Span],
+  moves: [Move],
+) -> Bool {
+  0 < spans.size <= states.size
+    and spans[0] == final_span
+    and (every j in 0..spans.size {
+      every i in 0..j { spans[i].end < spans[j].end }
+    })
+    and every state, span in spans {
+      span.first <= span.end <= moves.size
+        and are_moves_of(
+          moves[span.first..span.end],
+          span.can_read,
+          states[state],
+          direction,
+          spans,
+        )
+    }
+}
+
+proof fn state_laid_out(
+  states: [List<Arc>],
+  direction: Direction,
+  spans: [Span],
+  moves: [Move],
+  span: Span,
+  later: [Move],
+) {
+  require is_graph(states), spans.size < states.size, is_laid_out(states, direction, spans, moves)
+  require moves.is_prefix_of(later),
+    span.first == moves.size,
+    span.end == later.size,
+    moves.size < later.size
+  require are_moves_of(later[moves.size..], span.can_read, states[spans.size], direction, spans)
+  claim is_laid_out(states, direction, spans + [span], later)
+
+  prove every state in 0..spans.size + 1 {
+    states[state].map(arc => move_of(arc, direction, spans + [span]))
+      == states[state].map(arc => move_of(arc, direction, spans))
+  }
+
+  prove every earlier in spans {
+    later[earlier.first..earlier.end] == moves[earlier.first..earlier.end]
+  }
+
+  prove later[span.first..span.end] == later[moves.size..]
+}
+
+spec fn state_of(spans: [Span], span: Span) -> State {
+  u32.of(spans.find_where(other => other == span) else 0) else final_state
+}
+
+spec fn moves_in(walker: Walker, span: Span) -> [Move] {
+  if span.first <= span.end <= walker.moves.size { walker.moves[span.first..span.end] } else { [] }
+}
+
+// Only a move to the final state reads or writes anything but a letter, and it does both.
+spec fn is_sound(walker: Walker, move: Move) -> Bool {
+  walker.spans.has(move.target)
+    and if move.target == final_span {
+      word_end <= move.reads < nothing and word_end <= move.writes < nothing
+    } else {
+      (is_letter(move.reads) or move.reads == nothing)
+        and (is_letter(move.writes) or move.writes == nothing)
+    }
+}
+
+proof fn state_of_span(walker: Walker, state: State) {
+  require state < walker.spans.size
+  claim state_of(walker.spans, walker.spans[state]) == state
+}
+
+proof fn span_is_sound(walker: Walker, span: Span) {
+  state = state_of(walker.spans, span)
+  moves = moves_in(walker, span)
+
+  require walker.spans.has(span)
+
+  claim state < walker.spans.size
+    and walker.spans[state] == span
+    and (state == final_state) == (span == final_span)
+  claim span.first <= span.end <= walker.moves.size
+  claim are_moves_of(moves, span.can_read, walker.states[state], walker.direction, walker.spans)
+  claim every move in moves {
+    is_sound(walker, move) and state_of(walker.spans, move.target) < state
+  }
+
+  prove state < walker.spans.size and walker.spans[state] == span
+  unsorted = walker.states[state].map(arc => move_of(arc, walker.direction, walker.spans))
+  prove every arc in walker.states[state] {
+    state_of(walker.spans, walker.spans[arc.target]) == arc.target
+  } by {
+    state_of_span(walker, arc.target)
+  }
+
+  prove every move in unsorted {
+    is_sound(walker, move) and state_of(walker.spans, move.target) < state
+  }
+
+  permutation_has_same_items(moves, unsorted)
+}
+
+// ---- Counting the paths ahead
+
+spec fn directed(
+  states: [List<Arc>],
+  direction: Direction,
+  state: State,
+  input: [Int],
+  output: [Int],
+) -> Int {
+  claim result >= 0
+
+  match direction {
+    :analyzing => ways(states, state, output, input)
+    :generating => ways(states, state, input, output)
+  }
+}
+
+spec fn listed(symbol: Int) -> [Int] {
+  if symbol == nothing { [] } else { [symbol] }
+}
+
+// How many paths from this state read `input`, and add the rest of `output` to what's `done`.
+spec fn ways_from(walker: Walker, span: Span, input: [Int], done: [Int], output: [Int]) -> Int {
+  opaque
+
+  claim result >= 0
+
+  if not done.is_prefix_of(output) { return 0 }
+  directed(
+    walker.states,
+    walker.direction,
+    state_of(walker.spans, span),
+    input,
+    output[done.size..],
+  )
+}
+
+// How many of them start with this move.
+spec fn ways_with(walker: Walker, move: Move, input: [Int], done: [Int], output: [Int]) -> Int {
+  claim result >= 0
+
+  if not can_take(move.reads, input) { return 0 }
+  ways_from(walker, move.target, after(move.reads, input), done + listed(move.writes), output)
+}
+
+// The same, for moves that have already done their reading.
+spec fn ways_after(walker: Walker, moves: [Move], input: [Int], done: [Int], output: [Int]) -> Int {
+  moves.sum(move => ways_from(walker, move.target, input, done + listed(move.writes), output))
+}
+
+proof fn ways_of_move(walker: Walker, arc: Arc, input: [Int], done: [Int], output: [Int]) {
+  require arc.target < walker.spans.size
+  claim ways_with(walker, move_of(arc, walker.direction, walker.spans), input, done, output)
+    == if not done.is_prefix_of(output) {
+      0
+    } else {
+      match walker.direction {
+        :analyzing => ways_by(walker.states, arc, output[done.size..], input)
+        :generating => ways_by(walker.states, arc, input, output[done.size..])
+      }
+    }
+
+  state_of_span(walker, arc.target)
+  writes = sides(arc.pair, walker.direction).1
+  longer = done + listed(writes)
+  prove longer.is_prefix_of(output)
+    == (done.is_prefix_of(output) and can_take(writes, output[done.size..]))
+  if longer.is_prefix_of(output) {
+    prove output[longer.size..] == after(writes, output[done.size..])
+  }
+}
+
+proof fn ways_of_moves(walker: Walker, span: Span, input: [Int], done: [Int], output: [Int]) {
+  require walker.spans.has(span), span != final_span or input.size > 0
+  claim ways_from(walker, span, input, done, output)
+    == moves_in(walker, span).sum(move => ways_with(walker, move, input, done, output))
+
+  span_is_sound(walker, span)
+  state = state_of(walker.spans, span)
+  arcs = walker.states[state]
+  permutation_sum(
+    moves_in(walker, span),
+    arcs.map(arc => move_of(arc, walker.direction, walker.spans)),
+    move => ways_with(walker, move, input, done, output),
+  )
+  ways_of_some_moves(walker, arcs, input, done, output)
+  if done.is_prefix_of(output) {
+    if state == final_state {
+      ways_at_end(walker.states, output[done.size..], input)
+      ways_at_end(walker.states, input, output[done.size..])
+    } else {
+      ways_of_arcs(walker.states, state, output[done.size..], input)
+      ways_of_arcs(walker.states, state, input, output[done.size..])
+    }
+  }
+}
+
+proof fn ways_of_some_moves(walker: Walker, arcs: [Arc], input: [Int], done: [Int], output: [Int]) {
+  require every arc in arcs { arc.target < walker.spans.size }
+  claim arcs
+      .map(arc => move_of(arc, walker.direction, walker.spans))
+      .sum(move => ways_with(walker, move, input, done, output))
+    == if not done.is_prefix_of(output) {
+      0
+    } else {
+      match walker.direction {
+        :analyzing => arcs.sum(arc => ways_by(walker.states, arc, output[done.size..], input))
+        :generating => arcs.sum(arc => ways_by(walker.states, arc, input, output[done.size..]))
+      }
+    }
+
+  if arcs.last() is some(last) {
+    ways_of_move(walker, last, input, done, output)
+    ways_of_some_moves(walker, arcs[..arcs.size - 1], input, done, output)
+  }
+}
+
+// A state whose bits rule out the next symbol has no way to go on.
+proof fn dead_end(
+  walker: Walker,
+  span: Span,
+  next: Symbol,
+  input: [Int],
+  done: [Int],
+  output: [Int],
+) {
+  require walker.spans.has(span), input.first() == next, span.can_read & bit_of(next) == 0
+  decreases state_of(walker.spans, span)
+  claim ways_from(walker, span, input, done, output) == 0
+
+  span_is_sound(walker, span)
+  ways_of_moves(walker, span, input, done, output)
+  prove every move in moves_in(walker, span) {
+    ways_with(walker, move, input, done, output) == 0
+  } by {
+    prove first_bits(move) & bit_of(next) == 0
+    if move.reads == nothing {
+      dead_end(walker, move.target, next, input, done + listed(move.writes), output)
+    }
+  }
+}
+
+// Only the moves that read this symbol or nothing can start a path.
+proof fn only_runs_count(
+  walker: Walker,
+  span: Span,
+  from: Size,
+  to: Size,
+  skipping: Size,
+  symbol: Symbol,
+  rest: [Int],
+  done: [Int],
+  output: [Int],
+) {
+  moves = moves_in(walker, span)
+  input = [Int(symbol)] + rest
+
+  require walker.spans.has(span), from <= to <= skipping <= moves.size, symbol != nothing
+  require every at, move in moves {
+    (move.reads == symbol) == (from <= at < to) and (move.reads == nothing) == (at >= skipping)
+  }
+
+  claim ways_from(walker, span, input, done, output)
+    == ways_after(walker, moves[skipping..], input, done, output)
+      + ways_after(walker, moves[from..to], rest, done, output)
+
+  ways_of_moves(walker, span, input, done, output)
+  prove input[1..] == rest
+  prove moves[..from].sum(move => ways_with(walker, move, input, done, output)) == 0
+  prove moves[from..to].sum(move => ways_with(walker, move, input, done, output))
+    == ways_after(walker, moves[from..to], rest, done, output)
+  prove moves[to..skipping].sum(move => ways_with(walker, move, input, done, output)) == 0
+  prove moves[skipping..].sum(move => ways_with(walker, move, input, done, output))
+    == ways_after(walker, moves[skipping..], input, done, output)
+}
+
+proof fn root_ways(walker: Walker, text: Str, last: Symbol, output: Output) {
+  claim ways_from(walker, walker.root, unread(text, last, 0), [], output.symbols())
+    == walker.count(text, last, output)
+
+  state_of_span(walker, u32(walker.states.size - 1))
+  prove text.bytes[0..] == text and output.symbols()[0..] == output.symbols()
+  ways_at_end(walker.states, utf8_chars(text) + [last], output.symbols())
+  ways_at_end(walker.states, output.symbols(), utf8_chars(text) + [last])
+}
+
+proof fn path_ended(walker: Walker, written: Str, writes: Symbol, output: Output) {
+  (done, all) = (utf8_chars(written) + [writes], output.symbols())
+  claim ways_from(walker, final_span, [], done, all)
+    == Int(writes == output.end and written == output.text)
+
+  state_of_span(walker, final_state)
+  utf8_back(written, output.text)
+  prove (done == all) == (writes == output.end and written == output.text) by {
+    prove done[..done.size - 1] == utf8_chars(written)
+      and all[..all.size - 1] == utf8_chars(output.text)
+  }
+
+  if done.is_prefix_of(all) {
+    ways_at_end(walker.states, all[done.size..], [])
+    ways_at_end(walker.states, [], all[done.size..])
+  }
+}
+
+// ---- A walk's branches
+
+// The symbols that are left, once this many bytes have been read.
+spec fn unread(text: Str, last: Int, read_size: Int) -> [Int] {
+  if 0 <= read_size <= text.size { utf8_chars(text.bytes[read_size..]) + [last] } else { [] }
+}
+
+// A path ends exactly when it has read the last symbol.
+spec fn can_branch(walker: Walker, text: Str, move: Move, read_size: Size) -> Bool {
+  is_sound(walker, move)
+    and if move.target == final_span { read_size > text.size } else { text.is_boundary(read_size) }
+}
+
+// What had been written when each branch was added is still there.
+spec fn can_resume(walker: Walker, text: Str, branches: [Branch], written: Str) -> Bool {
+  (every branch in branches {
+    branch.move < walker.moves.size
+      and can_branch(walker, text, walker.moves[branch.move], branch.read_size)
+      and written.is_boundary(branch.written_size)
+  })
+    and every j in 0..branches.size {
+      every i in 0..j { branches[i].written_size <= branches[j].written_size }
+    }
+}
+
+spec fn ways_of_branch(
+  walker: Walker,
+  text: Str,
+  last: Int,
+  branch: Branch,
+  written: Str,
+  output: [Int],
+) -> Int {
+  claim result >= 0
+
+  if branch.move >= walker.moves.size or branch.written_size > written.size { return 0 }
+  move = walker.moves[branch.move]
+  done = utf8_chars(written.bytes[..branch.written_size]) + listed(move.writes)
+  ways_from(walker, move.target, unread(text, last, branch.read_size), done, output)
+}
+
+spec fn branch_ways(
+  walker: Walker,
+  text: Str,
+  last: Int,
+  branches: [Branch],
+  written: Str,
+  output: [Int],
+) -> Int {
+  claim result >= 0
+
+  branches.sum(branch => ways_of_branch(walker, text, last, branch, written, output))
+}
+
+// Writing over the latest branch's letters leaves the other branches as they were.
+proof fn branch_popped(
+  walker: Walker,
+  text: Str,
+  last: Int,
+  rest: [Branch],
+  branch: Branch,
+  written: Str,
+  later: Str,
+  output: [Int],
+) {
+  require can_resume(walker, text, rest + [branch], written)
+  require branch.written_size <= written.size,
+    written.bytes[..branch.written_size].is_prefix_of(later)
+  claim branch_ways(walker, text, last, rest + [branch], written, output)
+    == branch_ways(walker, text, last, rest, later, output)
+      + ways_of_branch(walker, text, last, branch, written, output)
+
+  prove every at in 0..rest.size {
+    (rest + [branch])[at].written_size <= (rest + [branch])[rest.size].written_size
+  }
+
+  prove every other in rest {
+    other.written_size <= branch.written_size
+      and later.bytes[..other.written_size] == written.bytes[..other.written_size]
+  }
+
+  prove every other in rest {
+    ways_of_branch(walker, text, last, other, later, output)
+      == ways_of_branch(walker, text, last, other, written, output)
+  }
+}
+
+// ---- Why a walk ends
+
+spec fn weight_of_move(walker: Walker, move: Move) -> Int {
+  claim result > 0
+
+  1 + weight_of(walker.states, state_of(walker.spans, move.target))
+}
+
+spec fn move_weight(walker: Walker, moves: [Move]) -> Int {
+  moves.sum(move => weight_of_move(walker, move))
+}
+
+spec fn branch_weight(walker: Walker, branches: [Branch]) -> Int {
+  claim result >= 0
+
+  branches.sum(branch => if branch.move < walker.moves.size {
+    weight_of_move(walker, walker.moves[branch.move])
+  } else {
+    0
+  })
+}
+
+proof fn runs_weigh_less(walker: Walker, span: Span, from: Size, to: Size, skipping: Size) {
+  moves = moves_in(walker, span)
+
+  require walker.spans.has(span), from <= to <= skipping <= moves.size
+
+  claim move_weight(walker, moves[from..to]) + move_weight(walker, moves[skipping..])
+    <= weight_of(walker.states, state_of(walker.spans, span))
+
+  span_is_sound(walker, span)
+  state = state_of(walker.spans, span)
+  arcs = walker.states[state]
+  weight_of_arcs(walker.states, state)
+  permutation_sum(
+    moves,
+    arcs.map(arc => move_of(arc, walker.direction, walker.spans)),
+    move => weight_of_move(walker, move),
+  )
+  prove every arc in arcs {
+    weight_of_move(walker, move_of(arc, walker.direction, walker.spans))
+      == 1 + weight_of(walker.states, arc.target)
+  } by {
+    state_of_span(walker, arc.target)
+  }
+
+  prove move_weight(walker, moves) == weight(walker.states, arcs)
+  prove move_weight(walker, moves[..from]) >= 0 and move_weight(walker, moves[to..skipping]) >= 0
+}
