@@ -16,9 +16,21 @@ must not panic
 pub data Compiled { graph: Graph, grammars: Grammars, form_count: Int }
 
 pub fn compile(lexicon: Lexicon) -> Compiled fails Problem {
+  claim if succeeds {
+    every path: List<Pair> {
+      if result.graph.has(path) { result.grammars.can_end(path) }
+    }
+  }
+
   var compiler = Compiler { speller: Speller.new(lexicon.groups, lexicon.changes) }
   for each_table in lexicon.tables { compiler.add_table(each_table) }
-  for stem, entry in entries_of(lexicon) { compiler.add_entry(stem, entry) }
+  for stem, entry in entries_of(lexicon) {
+    invariant every path: List<Pair> {
+      if compiler.builder.has(path) { compiler.grammars.can_end(path) }
+    }
+
+    compiler.add_entry(stem, entry)
+  }
 
   Compiler { builder, grammars, form_count, .. } = take compiler
   graph = builder.finish() catch _ { fail :too_large }
@@ -95,6 +107,13 @@ fn affixes_of(ending: Ending, grammar: Symbol, is_variant: Bool) -> Affixes {
 }
 
 fn Compiler.add_entry(edit self, stem: Str, entry: Entry) fails Problem {
+  claim @grammars.names.size >= old @grammars.names.size
+  claim if succeeds {
+    every path: List<Pair> {
+      if @builder.has(path) { (old @builder).has(path) or @grammars.can_end(path) }
+    }
+  }
+
   stem_symbols = symbols_of(stem)
   var forms = List<Form>(), letters = List<Letter>()
   for listed in entry.stems {
@@ -164,7 +183,7 @@ fn chosen_paths(stem: Str, take forms: List<Form>, grammars: Grammars) -> List<L
     fails Problem {
   proved require every form in forms { is_ready(form, grammars) }
   claim if succeeds {
-    every path in result { is_whole(path) }
+    every path in result { grammars.can_end(path) }
   }
 
   forms.sort_by(form => form.grammar)
@@ -185,14 +204,14 @@ fn last_symbols(stem: Str, forms: [Form], grammars: Grammars) -> List<Symbol?> f
   proved require every form in forms { grammars.has(form.grammar) }
   claim if succeeds {
     result.size == forms.size and every last in result {
-      if last is some(symbol) { word_end <= symbol < nothing }
+      if last is some(symbol) { grammars.has(symbol & ~variant_bit) }
     }
   }
 
   var lasts = List<Symbol?>.filled(forms.size, none), start = 0
   while start < forms.size {
     invariant lasts.size == forms.size and every last in lasts {
-      if last is some(symbol) { word_end <= symbol < nothing }
+      if last is some(symbol) { grammars.has(symbol & ~variant_bit) }
     }
 
     grammar = forms[start].grammar

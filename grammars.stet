@@ -1,7 +1,7 @@
 // Gives each grammar a symbol, and finds either one from the other.
 
 import ./lexicon { Problem }
-import ./pairs { Symbol, first_grammar, variant_bit }
+import ./pairs { Pair, Symbol, first_grammar, is_whole, variant_bit }
 
 must not panic
 
@@ -22,6 +22,12 @@ pub spec fn Grammars.has(self, symbol: Int) -> Bool {
   claim if result { symbol < variant_bit - 1 }
 
   first_grammar <= symbol < first_grammar + @names.size
+}
+
+// Whether this is a whole path that ends with one of these grammars, as a standard form or a
+// variant.
+pub spec fn Grammars.can_end(self, path: [Pair]) -> Bool {
+  is_whole(path) and @has(path[path.size - 1].analysis & ~variant_bit)
 }
 
 // Returns the grammar's symbol, which is the next one if the grammar is new.

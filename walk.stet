@@ -4,7 +4,7 @@ import ./graph {
   Arc, Graph, State, States, final_state, is_graph, weight, weight_of, weight_of_arcs,
 }
 import ./pairs { Pair, Symbol, is_letter, nothing, word_end }
-import ./ways { after, can_take, ways, ways_at_end, ways_by, ways_of_arcs }
+import ./ways { after, can_take, path_count, ways, ways_at_end, ways_by, ways_of_arcs }
 
 must not panic
 
@@ -127,8 +127,11 @@ pub spec fn Output.symbols(self) -> [Int] { utf8_chars(@text) + [@end] }
 pub spec fn Walker.count(self, text: Str, last: Int, output: Output) -> Int {
   claim result >= 0
 
-  if @states.size == 1 { return 0 }
-  directed(@states, @direction, u32(@states.size - 1), utf8_chars(text) + [last], output.symbols())
+  input = utf8_chars(text) + [last]
+  match @direction {
+    :analyzing => path_count(@states, output.symbols(), input)
+    :generating => path_count(@states, input, output.symbols())
+  }
 }
 
 // How many of those the walk has still to find.

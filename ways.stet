@@ -1,7 +1,7 @@
 // Counts the paths of a graph that spell a given analysis and written form. This is what a walk is
 // proved to find, and none of it is compiled.
 
-import ./graph { Arc, State, can_be_state, final_state, finishes, is_graph }
+import ./graph { Arc, State, can_be_state, final_state, finishes, has_path, is_graph }
 import ./pairs { Pair, analysis_side, nothing, written_side }
 
 pub spec fn spells(path: [Pair], analysis: [Int], written: [Int]) -> Bool {
@@ -18,7 +18,30 @@ pub spec fn ways(states: [List<Arc>], state: State, analysis: [Int], written: [I
   if state < states.size { ways_below(states, state, states[state], analysis, written) } else { 0 }
 }
 
-// How many of them start with this arc.
+// How many of a graph's paths have these two sides.
+pub spec fn path_count(states: [List<Arc>], analysis: [Int], written: [Int]) -> Int {
+  claim result >= 0
+
+  if 1 < states.size <= u32.max_value() {
+    ways(states, u32(states.size - 1), analysis, written)
+  } else {
+    0
+  }
+}
+
+pub spec fn root_has(states: [List<Arc>], path: [Pair]) -> Bool {
+  states.size > 0 and has_path(states, states[states.size - 1], path)
+}
+
+pub proof fn counted_path(states: [List<Arc>], analysis: [Int], written: [Int]) {
+  require is_graph(states), path_count(states, analysis, written) > 0
+  claim any path: List<Pair> { root_has(states, path) and spells(path, analysis, written) }
+
+  way_is_a_path(states, u32(states.size - 1), analysis, written)
+  prove root_has(states, first_way(states, u32(states.size - 1), analysis, written))
+}
+
+// How many ways start with this arc.
 pub spec fn ways_by(states: [List<Arc>], arc: Arc, analysis: [Int], written: [Int]) -> Int {
   claim result >= 0
 

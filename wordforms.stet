@@ -5,12 +5,18 @@
 
 pub module
 
+must not panic
+must terminate
+
 import ./compiler
 import ./grammars { Grammars }
 import ./lexicon
 import ./notation
-import ./pairs { first_grammar, variant_bit, word_end }
-import ./walk { Walker }
+import ./pairs { Pair, Symbol, sides_end_with_last_pair, variant_bit, word_end }
+import ./walk { Output, Walk, Walker }
+import ./ways { counted_path, root_has, spells }
+
+part proofs/wordforms
 
 pub type Lexicon = lexicon.Lexicon
 pub type Table = lexicon.Table
@@ -44,6 +50,28 @@ pub type Dictionary {
   pub readonly state_count: Int,
   pub readonly arc_count: Int,
 }
+  claim @analyzer.direction == :analyzing and @generator.direction == :generating
+  claim @analyzer.states == @generator.states and @grammars == @grammar_symbols.names
+  claim every path: List<Pair> {
+    if root_has(@analyzer.states, path) { @grammar_symbols.can_end(path) }
+  }
+
+// How many of the graph's paths pair this word with this reading.
+pub spec fn Dictionary.path_count(self, word: Str, reading: Reading) -> Int {
+  claim result >= 0
+
+  grammar = @grammar_symbols.symbol_of(reading.grammar) else return 0
+  end = if reading.is_variant { grammar | variant_bit } else { grammar }
+  @analyzer.count(word, word_end, Output { text: reading.stem, end })
+}
+
+// Every form that can be produced is analyzed back to the stem and grammar that produced it.
+pub proof fn forms_are_analyzed_back(dictionary: Dictionary, stem: Text, grammar: Text) {
+  claim if dictionary.generate(stem, grammar) returns some(form)
+      and dictionary.analyze(form) returns readings {
+    readings.has(Reading { stem, grammar })
+  }
+}
 
 // Reads a lexicon from the text that speakers write, which README.md describes.
 pub fn parse(text: Str) -> Lexicon fails BadLine { notation.parse(text) }
@@ -65,11 +93,17 @@ pub fn compile(source: Lexicon) -> Dictionary fails Problem {
 // Returns every reading of a word, or no readings if it's unknown. Those in which it's the standard
 // form come first, and otherwise they're sorted by stem and then by grammar.
 pub fn Dictionary.analyze(self, word: Str) -> List<Reading> {
-  var readings = List<Reading>()
-  var walk = @analyzer.walk(word, word_end)
-  while walk.next() is some(symbol) {
-    grammar = @grammars[(symbol & ~variant_bit) - first_grammar]
-    readings.push(Reading { stem: walk.written, grammar, is_variant: symbol & variant_bit != 0 })
+  claim every reading: Reading { result.count_of(reading) == @path_count(word, reading) }
+
+  var readings = List<Reading>(), walk = @analyzer.walk(word, word_end)
+  loop {
+    invariant is_analyzing(self, word, walk, readings)
+    decreases walk.work_left()
+
+    end = walk.next() else break
+    proof path_is_known(self, word, Output { text: walk.written, end })
+    grammar = @grammar_symbols.name_of(end & ~variant_bit)
+    readings.push(Reading { stem: walk.written, grammar, is_variant: end & variant_bit != 0 })
   }
 
   readings.sort_by(reading => (reading.is_variant, reading.stem[..], reading.grammar[..]))
@@ -78,7 +112,21 @@ pub fn Dictionary.analyze(self, word: Str) -> List<Reading> {
 
 // Returns the stem's standard form for this grammar, or none if it has no such form.
 pub fn Dictionary.generate(self, stem: Str, grammar: Str) -> Text? {
-  var walk = @generator.walk(stem, try @grammar_symbols.symbol_of(grammar))
-  _ = try walk.next()
+  claim if result is some(form) { @path_count(form, Reading { stem, grammar }) > 0 }
+  claim if result is none {
+    every form: Text { @path_count(form, Reading { stem, grammar }) == 0 }
+  }
+
+  symbol = try @grammar_symbols.symbol_of(grammar)
+  var walk = @generator.walk(stem, symbol)
+  prove every form: Text {
+    @path_count(form, Reading { stem, grammar })
+      == walk.count_left(Output { text: form, end: word_end })
+  }
+
+  spec start = walk
+  _end = try walk.next()
+  prove start.count_left(Output { text: walk.written, end: _end }) > 0
+  proof form_ends_word(self, stem, symbol, Output { text: walk.written, end: _end })
   walk.into_written()
 }
