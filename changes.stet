@@ -1,71 +1,65 @@
 // Applies a lexicon's spelling changes to a stem that has been joined to its ending.
 
 import ./lexicon { Change, Group, Piece, Problem }
-import ./pairs { Letter, Symbol, is_letter, symbols_of, word_end }
+import ./pairs { Letter, Symbol, is_letter, symbols_in, symbols_of, word_end }
+import ./spelling {
+  Match, Pattern, Step, after_step, ahead, all_changed, behind, changed, join, longest, match_at,
+  pattern_for, replacement, replacement_for, final_spelling, stand_at, steps_for, steps_for_piece,
+  unmatched,
+}
 
 must not panic
 
-// Marks where an ending meets its stem, until all the changes have been made.
-pub const join: Symbol = 0x11_0001
-
-// A group is known by its position.
-type Step = symbol(Symbol) | group(Size) | edge
+part proofs/changes
 
 data Rule { from: List<Step>, to: List<Step>, left: List<Step>, right: List<Step>, needs: Sketch }
 
 // Whether a word can have this symbol while it's being changed.
 pub spec fn is_letter_or_join(symbol: Int) -> Bool { is_letter(symbol) or symbol == join }
 
-spec fn are_known(steps: [Step], group_count: Int) -> Bool {
-  every step in steps {
-    match step {
-      :symbol(symbol) => is_letter_or_join(symbol)
-      :group(group) => group < group_count
-      :edge => true
-    }
-  }
-}
-
-// A rule never writes an edge, and only copies from a group that it has matched.
-spec fn is_usable(rule: Rule, group_count: Int) -> Bool {
-  are_known(rule.from, group_count)
-    and are_known(rule.to, group_count)
-    and are_known(rule.left, group_count)
-    and are_known(rule.right, group_count)
-    and every step in rule.to {
-      step is :symbol(_)
-        or (step is :group(_)
-          and (rule.left.has(step) or rule.from.has(step) or rule.right.has(step)))
-    }
-}
-
-spec fn have_only_letters(groups: [List<List<Symbol>>]) -> Bool {
-  every members in groups {
-    every member in members {
-      every symbol in member { is_letter(symbol) }
-    }
-  }
-}
-
 // A hashed set of some symbols, and one of the pairs of them that stand side by side. Most changes
 // don't apply to most words, and comparing sketches rules them out without a search.
 data Sketch { symbols: u64 = 0, neighbors: u64 = 0 }
 
 fn Sketch.add(edit self, previous: Symbol?, symbol: Symbol) {
+  claim has_pair(self, previous, symbol)
+  claim every earlier: Symbol? {
+    every other: Symbol {
+      if has_pair(old self, earlier, other) { has_pair(self, earlier, other) }
+    }
+  }
+
+  claim every other: Sketch {
+    if other.has_all(old self) and has_pair(other, previous, symbol) { other.has_all(self) }
+  }
+
+  proof adding_bits(@symbols, hashed_bit(u64(symbol)))
+  proof if previous is some(before) { adding_bits(@neighbors, neighbor_bit(before, symbol)) }
   @symbols |= hashed_bit(u64(symbol))
-  if previous is some(before) { @neighbors |= hashed_bit((u64(before) << 21) | u64(symbol)) }
+  if previous is some(before) { @neighbors |= neighbor_bit(before, symbol) }
 }
 
 fn Sketch.has_all(self, other: Sketch) -> Bool {
+  claim result == (is_within(other.symbols, @symbols) and is_within(other.neighbors, @neighbors))
+
   (other.symbols & ~@symbols) | (other.neighbors & ~@neighbors) == 0
+}
+
+fn neighbor_bit(before: Symbol, symbol: Symbol) -> u64 {
+  hashed_bit((u64(before) << 21) | u64(symbol))
 }
 
 fn hashed_bit(key: u64) -> u64 { u64(1) << Int((key *% 0x9e37_79b9_7f4a_7c15) >> 58) }
 
 // In a sketch, `word_end` stands for either edge.
 fn sketch_of_word(word: [Letter]) -> Sketch {
+  claim has_word(result, symbols_in(word))
+
   var sketch = Sketch {}, previous = word_end
-  for letter in word {
+  for at, letter in word {
+    invariant previous == symbol_in(symbols_in(word), at - 1)
+    invariant every done in 0..at { has_place(sketch, symbols_in(word), done) }
+
     sketch.add(previous, letter.symbol)
     previous = letter.symbol
   }
@@ -76,19 +70,31 @@ fn sketch_of_word(word: [Letter]) -> Sketch {
 
 // Returns what any word that has these steps has too.
 fn sketch_of_steps(steps: [Step]) -> Sketch {
+  claim every other: Sketch {
+    if has_steps(other, steps) { other.has_all(result) }
+  }
+
   var sketch = Sketch {}, previous: Symbol? = none
-  for step in steps {
-    current: Symbol? = match step {
-      :symbol(symbol) => symbol
-      :edge => word_end
-      :group(_) => none
+  for at, step in steps {
+    invariant previous == if at == 0 { none } else { sketched(steps[at - 1]) }
+    invariant every other: Sketch {
+      if has_steps(other, steps) { other.has_all(sketch) }
     }
 
+    current = sketched(step)
     if current is some(symbol) { sketch.add(previous, symbol) }
     previous = current
   }
 
   sketch
+}
+
+fn sketched(step: Step) -> Symbol? {
+  match step {
+    :symbol(symbol) => symbol
+    :edge => word_end
+    :group(_) => none
+  }
 }
 
 pub type Speller {
@@ -99,14 +105,29 @@ pub type Speller {
   // These two are scratch space. The first has the member that each group matched last.
   matched: List<Size>,
   output: List<Letter> = [],
+
+  // What it was made from.
+  pub readonly source_groups: ProofOnly<List<Group>>,
+  pub readonly source_changes: ProofOnly<List<Change>>,
 }
+  claim are_groups_for(@groups, @source_groups) and @rules.size == @source_changes.size
+  claim every at, rule in @rules {
+    pattern_of(rule) == pattern_for(@source_changes[at], @source_groups)
+  }
   claim @matched.size == @groups.size and have_only_letters(@groups)
   claim every rule in @rules { is_usable(rule, @groups.size) }
 
 pub fn Speller.new(groups: [Group], changes: [Change]) -> Speller fails Problem {
+  claim if succeeds {
+    result.source_groups == groups and result.source_changes == changes
+  }
+
   var positions = Map<Text, Size>()
   for at, group in groups {
-    invariant positions.size == at and every _, position in positions { position < at }
+    invariant are_positions_for(positions, groups[..at])
+    invariant every done in groups[..at] {
+      every member in done.members { member.size > 0 }
+    }
 
     if positions.has(group.name) { fail :repeated_group(group.name) }
     if group.members.any(member => member.is_empty()) { fail :empty_member(group.name) }
@@ -115,12 +136,19 @@ pub fn Speller.new(groups: [Group], changes: [Change]) -> Speller fails Problem 
 
   var rules = List<Rule>()
   for at, change in changes {
-    invariant every rule in rules { is_usable(rule, groups.size) }
+    invariant rules.size == at and every rule in rules { is_usable(rule, groups.size) }
+    invariant every done, rule in rules { pattern_of(rule) == pattern_for(changes[done], groups) }
 
-    rules.push(rule_of(change, at + 1, positions))
+    rules.push(rule_of(change, at + 1, positions, proof_only(groups)))
   }
 
-  Speller { groups: groups.map(longest_first), rules, matched: List.filled(groups.size, 0) }
+  Speller {
+    groups: groups.map(longest_first),
+    rules,
+    matched: List.filled(groups.size, 0),
+    source_groups: proof_only(groups),
+    source_changes: proof_only(changes),
+  }
 }
 
 fn longest_first(group: Group) -> List<List<Symbol>> {
@@ -128,21 +156,33 @@ fn longest_first(group: Group) -> List<List<Symbol>> {
     every symbol in member { is_letter(symbol) }
   }
 
+  claim if every member in group.members { member.size > 0 } {
+    are_members_for(result, group.members)
+  }
+
+  proof if every member in group.members { member.size > 0 } {
+    prove every member in group.members { utf8_chars(member).size > 0 } by { utf8_rest(member) }
+  }
+
   group.members.map(symbols_of).sorted_by(member => -member.size)
 }
 
-fn rule_of(change: Change, number: Int, groups: Map<Text, Size>) -> Rule fails Problem {
-  proved require every _, position in groups { position < groups.size }
-  claim if succeeds { is_usable(result, groups.size) }
-
-  searched = change.left + change.from + change.right
-  rule = Rule {
-    from: steps_of(change.from, number, groups),
-    to: steps_of(change.to, number, groups),
-    left: steps_of(change.left, number, groups),
-    right: steps_of(change.right, number, groups),
-    needs: sketch_of_steps(steps_of(searched, number, groups)),
+fn rule_of(
+  change: Change,
+  number: Int,
+  groups: Map<Text, Size>,
+  _source: ProofOnly<List<Group>>,
+) -> Rule fails Problem {
+  proved require are_positions_for(groups, _source)
+  claim if succeeds {
+    is_usable(result, _source.size) and pattern_of(result) == pattern_for(change, _source)
   }
+
+  from = steps_of(change.from, number, groups, proof_only(_source))
+  to = steps_of(change.to, number, groups, proof_only(_source))
+  left = steps_of(change.left, number, groups, proof_only(_source))
+  right = steps_of(change.right, number, groups, proof_only(_source))
+  searched = change.left + change.from + change.right
 
   // An edge anywhere else couldn't be matched or written, and the change would silently do nothing.
   edges = (searched + change.to).count(piece => piece is :edge)
@@ -156,60 +196,72 @@ fn rule_of(change: Change, number: Int, groups: Map<Text, Size>) -> Rule fails P
     }
   }
 
-  rule
-}
-
-fn steps_of(pieces: [Piece], number: Int, groups: Map<Text, Size>) -> List<Step> fails Problem {
-  proved require every _, position in groups { position < groups.size }
-  claim if succeeds { are_known(result, groups.size) }
-  claim if succeeds {
-    every piece in pieces {
-      if piece is :group(name) {
-        groups.get(name) is some(group) and result.has(:group(group))
-      }
-    }
+  proof edges_are_at_far_ends(change, _source)
+  prove every step in to {
+    step is :symbol(_) or left.has(step) or from.has(step) or right.has(step)
+  } by {
+    if step is :group(_) { group_is_searched(change, _source, step) }
   }
 
+  Rule { needs: sketch_of_steps(left + from + right), from, to, left, right }
+}
+
+fn steps_of(
+  pieces: [Piece],
+  number: Int,
+  groups: Map<Text, Size>,
+  _source: ProofOnly<List<Group>>,
+) -> List<Step> fails Problem {
+  proved require are_positions_for(groups, _source)
   claim if succeeds {
-    every step in result {
-      step is :symbol(_) or any piece in pieces { is_step_of(step, piece, groups) }
-    }
+    are_known(result, _source.size) and result == steps_for(pieces, _source)
   }
 
   var steps = List<Step>()
-  for piece in pieces {
+  for at, piece in pieces {
+    invariant are_known(steps, _source.size) and steps == steps_for(pieces[..at], _source)
+
+    spec before = steps
     match piece {
-      :letters(text) => for symbol in symbols_of(text) { steps.push(:symbol(symbol)) }
+      :letters(text) => steps.append(symbols_of(text).map(symbol => Step.symbol(symbol)))
       :group(name) => steps.push(:group(groups.get(name) else fail :unknown_group(number, name)))
       :join => steps.push(:symbol(join))
       :edge => steps.push(:edge)
     }
+
+    prove steps == before + steps_for_piece(piece, _source)
   }
 
   steps
-}
-
-spec fn is_step_of(step: Step, piece: Piece, groups: Map<Text, Size>) -> Bool {
-  (step is :edge and piece is :edge)
-    or (step is :group(group) and piece is :group(name) and groups.get(name) == group)
 }
 
 // Makes each change in turn, and then takes out the joins.
 pub fn Speller.respell(edit self, edit letters: List<Letter>) {
   proved require every letter in letters { is_letter_or_join(letter.symbol) }
   claim every letter in letters { is_letter(letter.symbol) }
+  claim symbols_in(letters)
+    == final_spelling(@source_changes, @source_groups, symbols_in(old letters))
 
   var sketch = sketch_of_word(letters)
-  for rule in @rules {
+  for at, rule in @rules {
     invariant every letter in letters { is_letter_or_join(letter.symbol) }
+    invariant symbols_in(letters)
+      == all_changed(@source_changes[..at], @source_groups, symbols_in(old letters))
+    invariant has_word(sketch, symbols_in(letters))
 
-    if not sketch.has_all(rule.needs) { continue }
-    if rewrite(rule, @groups, letters, edit @matched, edit @output) {
+    prove @source_changes[..at + 1][..at] == @source_changes[..at]
+    if not sketch.has_all(rule.needs) {
+      proof skipped_rule_is_idle(rule, @source_groups, symbols_in(letters), sketch, 0)
+      continue
+    }
+
+    if rewrite(rule, @groups, letters, edit @matched, edit @output, proof_only(@source_groups)) {
       swap(edit letters, edit @output)
       sketch = sketch_of_word(letters)
     }
   }
 
+  prove @source_changes[..@rules.size] == @source_changes
   letters.retain(letter => letter.symbol != join)
 }
 
@@ -220,56 +272,129 @@ fn rewrite(
   word: [Letter],
   edit matched: [Size],
   edit output: List<Letter>,
+  _source: ProofOnly<List<Group>>,
 ) -> Bool {
+  spec symbols = symbols_in(word)
+  spec whole = changed(pattern_of(rule), _source, symbols, 0)
+
   proved require matched.size == groups.size
     and have_only_letters(groups)
+    and are_groups_for(groups, _source)
     and is_usable(rule, groups.size)
   proved require every letter in word { is_letter_or_join(letter.symbol) }
   claim every letter in output { is_letter_or_join(letter.symbol) }
+  claim whole == if result { symbols_in(output) } else { symbols }
 
   output.clear()
   var has_matched = false, copied: Size = 0
-  for at in 0..=word.size {
-    invariant copied <= word.size
+  for at in 0..word.size + 1 {
+    invariant copied <= word.size and (has_matched or (copied == 0 and output.is_empty()))
     invariant every letter in output { is_letter_or_join(letter.symbol) }
+    invariant whole
+      == symbols_in(output)
+        + symbols[copied..min(max(at, copied), word.size)]
+        + changed(pattern_of(rule), _source, symbols, max(at, copied))
 
     if at < copied { continue }
-    end = match_ahead(rule.from, groups, word, at, edit matched) else continue
-    if match_ahead(rule.right, groups, word, end, edit matched) is none { continue }
-    if not matches_behind(rule.left, groups, word, at, edit matched) { continue }
-
+    end = match_rule(rule, groups, word, at, edit matched, proof_only(_source)) else continue
+    spec found = match_at(pattern_of(rule), _source, symbols, at) else never
+    spec before = symbols_in(output)
     output.extend(word[copied..at])
-    start = output.size
-    write_steps(rule.to, groups, matched, edit output)
-
-    // The new letters stand for the same letters of the stem as those that they replace.
-    for i in 0..min(end - at, output.size - start) { output[start + i].place = word[at + i].place }
+    prove symbols_in(output) == before + symbols[copied..at]
+    write_steps(rule.to, groups, matched, word[at..end], edit output, proof_only(found))
     has_matched = true
     copied = end
   }
 
+  spec done = symbols_in(output)
   if has_matched { output.extend(word[copied..]) }
+  prove if has_matched { symbols_in(output) == done + symbols[copied..] }
   has_matched
 }
 
+// If the rule applies at this position, returns the end of the letters that it replaces.
+inline fn match_rule(
+  rule: Rule,
+  groups: [List<List<Symbol>>],
+  word: [Letter],
+  at: Size,
+  edit matched: [Size],
+  _source: ProofOnly<List<Group>>,
+) -> Size? {
+  spec found = match_at(pattern_of(rule), _source, symbols_in(word), at)
+
+  proved require matched.size == groups.size
+    and are_groups_for(groups, _source)
+    and is_usable(rule, groups.size)
+    and at <= word.size
+  claim (result is none) == (found is none)
+  claim if result is some(end) and found is some(it) {
+    at <= end <= word.size
+      and end == it.at
+      and agrees(it.members, groups, matched)
+      and have_members(rule.to, it.members)
+  }
+
+  spec start = unmatched(_source, at)
+  end = try match_ahead(
+    rule.from,
+    groups,
+    word,
+    at,
+    edit matched,
+    proof_only(_source),
+    proof_only(start),
+  )
+  spec replaced = ahead(rule.from, _source, symbols_in(word), start) else never
+  _ = try match_ahead(
+    rule.right,
+    groups,
+    word,
+    end,
+    edit matched,
+    proof_only(_source),
+    proof_only(replaced),
+  )
+  spec right = ahead(rule.right, _source, symbols_in(word), replaced) else never
+  if not matches_behind(
+    rule.left,
+    groups,
+    word,
+    at,
+    edit matched,
+    proof_only(_source),
+    proof_only(Match { at, members: right.members }),
+  ) {
+    return none
+  }
+
+  end
+}
+
+// Writes what takes the place of some letters.
 fn write_steps(
   steps: [Step],
   groups: [List<List<Symbol>>],
   matched: [Size],
+  replaced: [Letter],
   edit output: List<Letter>,
+  _match: ProofOnly<Match>,
 ) {
-  proved require matched.size == groups.size
-    and have_only_letters(groups)
+  proved require have_only_letters(groups)
     and are_known(steps, groups.size)
-  proved require every step in steps {
-    step is :symbol(_) or (step is :group(group) and matched[group] < groups[group].size)
-  }
-
+    and not steps.has(:edge)
+  proved require agrees(_match.members, groups, matched) and have_members(steps, _match.members)
   proved require every letter in output { is_letter_or_join(letter.symbol) }
-  claim output.size >= old output.size
-    and every letter in output { is_letter_or_join(letter.symbol) }
+  claim every letter in output { is_letter_or_join(letter.symbol) }
+  claim symbols_in(output) == symbols_in(old output) + replacement(steps, _match.members)
 
-  for step in steps {
+  start = output.size
+  for at, step in steps {
+    invariant output.size >= start and every letter in output { is_letter_or_join(letter.symbol) }
+    invariant symbols_in(output)
+      == symbols_in(old output) + replacement(steps[..at], _match.members)
+
+    spec before = symbols_in(output)
     match step {
       :symbol(symbol) => output.push(Letter { symbol, place: 0 })
       :group(group) => for symbol in groups[group][matched[group]] {
@@ -277,7 +402,20 @@ fn write_steps(
       }
       :edge => never
     }
+
+    prove symbols_in(output) == before + replacement_for(step, _match.members)
   }
+
+  // The new letters stand for the same letters of the stem as those that they replace.
+  spec written = output
+  for i in 0..min(replaced.size, output.size - start) {
+    invariant output.size == written.size
+      and every at, letter in output { letter.symbol == written[at].symbol }
+
+    output[start + i].place = replaced[i].place
+  }
+
+  prove symbols_in(output) == symbols_in(written)
 }
 
 // Returns where the steps end, if they match from this position on.
@@ -287,31 +425,47 @@ fn match_ahead(
   word: [Letter],
   start: Size,
   edit matched: [Size],
+  _source: ProofOnly<List<Group>>,
+  _match: ProofOnly<Match>,
 ) -> Size? {
-  proved require matched.size == groups.size
+  spec found = ahead(steps, _source, symbols_in(word), _match)
+
+  proved require are_groups_for(groups, _source)
     and are_known(steps, groups.size)
     and start <= word.size
-  claim if result is some(end) {
-    start <= end <= word.size and has_members(steps, groups, old matched, matched)
+    and start == _match.at
+    and agrees(_match.members, groups, matched)
+  claim (result is none) == (found is none)
+  claim if result is some(end) and found is some(it) {
+    start <= end <= word.size
+      and end == it.at
+      and has_recorded(steps, _match.members, it.members, groups, matched)
   }
 
   var at = start
   for done, step in steps {
-    invariant start <= at <= word.size and has_members(steps[..done], groups, old matched, matched)
+    invariant ahead(steps[..done], _source, symbols_in(word), _match) is some(so_far)
+      and start <= at <= word.size
+      and at == so_far.at
+      and has_recorded(steps[..done], _match.members, so_far.members, groups, matched)
 
+    prove steps[..done + 1][..done] == steps[..done]
+    proof failing_ahead_is_final(steps, done + 1, _source, symbols_in(word), _match)
     match step {
       :symbol(symbol) => {
         if at == word.size or word[at].symbol != symbol { return none }
         at += 1
       }
       :group(group) => {
-        matched[group] = try groups[group].find_where(member => is_at(member, word, at))
+        matched[group] =
+          try find_member(groups[group], word, at, true, proof_only(_source[group].members))
         at += groups[group][matched[group]].size
       }
       :edge => if at < word.size { return none }
     }
   }
 
+  prove steps[..steps.size] == steps
   at
 }
 
@@ -322,56 +476,94 @@ fn matches_behind(
   word: [Letter],
   end: Size,
   edit matched: [Size],
+  _source: ProofOnly<List<Group>>,
+  _match: ProofOnly<Match>,
 ) -> Bool {
-  proved require matched.size == groups.size and are_known(steps, groups.size) and end <= word.size
-  claim if result { has_members(steps, groups, old matched, matched) }
+  spec found = behind(steps, _source, symbols_in(word), _match)
+
+  proved require are_groups_for(groups, _source)
+    and are_known(steps, groups.size)
+    and end <= word.size
+    and end == _match.at
+    and agrees(_match.members, groups, matched)
+  claim result == (found is not none)
+  claim if found is some(it) {
+    has_recorded(steps, _match.members, it.members, groups, matched)
+  }
 
   var at = end
   for left, step in reverse steps {
-    invariant at <= word.size and has_members(steps[left..], groups, old matched, matched)
+    invariant behind(steps[left..], _source, symbols_in(word), _match) is some(so_far)
+      and at <= word.size
+      and at == so_far.at
+      and has_recorded(steps[left..], _match.members, so_far.members, groups, matched)
 
+    prove steps[left..][1..] == steps[left + 1..]
+    proof failing_behind_is_final(steps, left, _source, symbols_in(word), _match)
     match step {
       :symbol(symbol) => {
         if at == 0 or word[at - 1].symbol != symbol { return false }
         at -= 1
       }
       :group(group) => {
-        members = groups[group]
-        found =
-          members.find_where(member => is_at(member, word, at - member.size)) else return false
-        matched[group] = found
-        at -= members[found].size
+        matched[group] = find_member(
+          groups[group],
+          word,
+          at,
+          false,
+          proof_only(_source[group].members),
+        ) else return false
+        at -= groups[group][matched[group]].size
       }
       :edge => if at > 0 { return false }
     }
   }
 
+  prove steps[0..] == steps
   true
 }
 
-// Each group in these steps now has a member in `matched`, and so does each that had one before.
-spec fn has_members(
-  steps: [Step],
-  groups: [List<List<Symbol>>],
-  before: [Size],
-  matched: [Size],
-) -> Bool {
-  before.size == groups.size
-    and matched.size == groups.size
-    and (every step in steps {
-      if step is :group(group) { group < groups.size and matched[group] < groups[group].size }
-    })
-    and every group, members in groups {
-      if before[group] < members.size { matched[group] < members.size }
+// Finds the longest member that comes just after this position, or else just before it.
+inline fn find_member(
+  members: [List<Symbol>],
+  word: [Letter],
+  at: Size,
+  is_ahead: Bool,
+  _texts: ProofOnly<List<Text>>,
+) -> Size? {
+  spec best = longest(_texts, symbols_in(word), at, is_ahead)
+
+  proved require are_members_for(members, _texts)
+  claim if result is some(found) {
+    found < members.size and members[found] == best and best.size > 0
+  } else {
+    best.is_empty()
+  }
+
+  for found, member in members {
+    invariant every other in members[..found] {
+      not stand_at(other, symbols_in(word), at, is_ahead)
     }
+
+    if is_at(member, word, if is_ahead { at } else { at - member.size }) {
+      prove stand_at(member, symbols_in(word), at, is_ahead) and member.size <= best.size
+      prove any other in members[found..] { other == best }
+      prove member.size == best.size
+      return found
+    }
+  }
+
+  none
 }
 
 fn is_at(member: [Symbol], word: [Letter], at: Int) -> Bool {
-  claim if result { 0 <= at <= word.size - member.size }
+  claim result == stand_at(member, symbols_in(word), at, true)
 
   if at < 0 or at > word.size - member.size { return false }
   letters = word[at..at + member.size]
   for i, symbol in member {
+    invariant every done in 0..i { letters[done].symbol == member[done] }
+
     if letters[i].symbol != symbol { return false }
   }
 

@@ -1,7 +1,7 @@
 // Spells out every form of a lexicon, a stem at a time, and minimizes them into a graph.
 
 import ./builder { Builder }
-import ./changes { Speller, is_letter_or_join, join }
+import ./changes { Speller, is_letter_or_join }
 import ./choice { Clash, Form, Origin, choose }
 import ./grammars { Grammars }
 import ./graph { Graph }
@@ -10,6 +10,7 @@ import ./pairs {
   Letter, Pair, Symbol, first_grammar, is_inner, is_letter, is_whole, line_up, nothing, symbols_of,
   variant_bit, word_end,
 }
+import ./spelling { join }
 
 must not panic
 

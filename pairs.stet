@@ -120,6 +120,8 @@ pub spec fn written_side(path: [Pair]) -> [Symbol] {
   path.map(pair => pair.written).filter(symbol => symbol != nothing)
 }
 
+pub spec fn symbols_in(letters: [Letter]) -> [Int] { letters.map(letter => Int(letter.symbol)) }
+
 pub spec fn spelled(letters: [Letter]) -> [Symbol] {
   letters.map(letter => letter.symbol).filter(symbol => symbol != nothing)
 }
