@@ -46,6 +46,11 @@ pub fn choose(forms: [Form]) -> Choice fails Clash {
 
   claim if succeeds { has_no_repeats(result, forms) }
 
+  // Each position is that of a form.
+  claim if succeeds {
+    result.standard < forms.size and every at in result.variants { at < forms.size }
+  }
+
   claim if fails :two_standard_forms(first, second) { first < forms.size and second < forms.size }
   claim if fails :variant_is_standard(at) { at < forms.size }
 

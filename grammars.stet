@@ -30,17 +30,28 @@ pub spec fn Grammars.can_end(self, path: [Pair]) -> Bool {
   is_whole(path) and @has(path[path.size - 1].analysis & ~variant_bit)
 }
 
-// Returns the grammar's symbol, which is the next one if the grammar is new.
-pub fn Grammars.add(edit self, name: Str) -> Symbol fails Problem {
-  claim (old @names).is_prefix_of(@names)
-  claim if succeeds { @has(result) and @name_of(result) == name }
+// Gives the next symbols to those of these grammars that are new.
+pub fn Grammars.add_all(edit self, names: [Text]) fails Problem {
+  claim every name in old @names { @names.has(name) }
+  claim if succeeds {
+    every name in names { @names.has(name) }
+  }
 
-  if @symbols.get(name) is some(known) { return known }
+  for at, name in names {
+    invariant (old @names).is_prefix_of(@names) and every done in names[..at] { @names.has(done) }
+
+    @add(name)
+  }
+}
+
+fn Grammars.add(edit self, name: Str) fails Problem {
+  claim (old @names).is_prefix_of(@names)
+  claim if succeeds { @names.has(name) }
+
+  if @symbols.has(name) { return }
   if @names.size == most_grammars { fail :too_large }
-  symbol = first_grammar + u32(@names.size)
-  @symbols[name] = symbol
+  @symbols[name] = first_grammar + u32(@names.size)
   @names.push(name)
-  symbol
 }
 
 pub fn Grammars.symbol_of(self, name: Str) -> Symbol? {

@@ -1,0 +1,45 @@
+part of gather
+
+// What a table's endings were made from.
+spec data Source { lexicon: Lexicon, cells: List<Cell>, grammars: Grammars }
+
+spec fn has_gained(before: Entry, entry: Entry, listed: [(Origin, Listed)]) -> Bool {
+  entry.stems == before.stems and entry.listed == before.listed + listed
+}
+
+spec fn has_letters_of(affixes: Affixes, ending: Ending) -> Bool {
+  affixes.prefix == prefix_of(ending)
+    and affixes.suffix == suffix_of(ending)
+    and (every symbol in affixes.prefix { is_letter_or_join(symbol) })
+    and every symbol in affixes.suffix { is_letter_or_join(symbol) }
+}
+
+spec fn is_affixes_for(affixes: Affixes, cell: Cell, grammars: Grammars) -> Bool {
+  grammars.has(affixes.grammar)
+    and grammars.names[affixes.grammar - first_grammar] == cell.grammar
+    and affixes.is_variant == cell.is_variant
+    and has_letters_of(affixes, cell.ending)
+}
+
+spec fn are_affixes_for(all: [Affixes], cells: [Cell], grammars: Grammars) -> Bool {
+  all.size == cells.size
+    and every at, affixes in all { is_affixes_for(affixes, cells[at], grammars) }
+}
+
+proof fn affixes_joined(
+  before: [Affixes],
+  all: [Affixes],
+  cells: [Cell],
+  more: [Cell],
+  grammars: Grammars,
+) {
+  require before.is_prefix_of(all),
+    all.size == before.size + more.size,
+    are_affixes_for(before, cells, grammars)
+  require every at, cell in more { is_affixes_for(all[before.size + at], cell, grammars) }
+  claim are_affixes_for(all, cells + more, grammars)
+
+  prove every at in before.size..all.size {
+    is_affixes_for(all[at], more[at - before.size], grammars)
+  }
+}
