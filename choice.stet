@@ -87,16 +87,16 @@ fn find_standard(forms: [Form]) -> Size fails Clash {
   standard
 }
 
-spec fn has_irregular(forms: [Form]) -> Bool {
+pub spec fn has_irregular(forms: [Form]) -> Bool {
   any form in forms { form.origin == :irregular }
 }
 
-spec fn is_standard(form: Form, forms: [Form]) -> Bool {
+pub spec fn is_standard(form: Form, forms: [Form]) -> Bool {
   form.origin == :irregular or (form.origin == :regular and not has_irregular(forms))
 }
 
 // An irregular form replaces the regular one's variants too.
-spec fn is_variant(form: Form, forms: [Form]) -> Bool {
+pub spec fn is_variant(form: Form, forms: [Form]) -> Bool {
   form.origin == :listed_variant or (form.origin == :regular_variant and not has_irregular(forms))
 }
 
@@ -109,12 +109,12 @@ spec fn is_consistent(forms: [Form]) -> Bool {
   }
 }
 
-spec fn keeps(choice: Choice, forms: [Form], spelling: Text) -> Bool {
+pub spec fn keeps(choice: Choice, forms: [Form], spelling: Text) -> Bool {
   forms[choice.standard].spelling == spelling
     or any at in choice.variants { forms[at].spelling == spelling }
 }
 
-spec fn has_no_repeats(choice: Choice, forms: [Form]) -> Bool {
+pub spec fn has_no_repeats(choice: Choice, forms: [Form]) -> Bool {
   every i, at in choice.variants {
     forms[at].spelling != forms[choice.standard].spelling
       and every j in 0..i { forms[choice.variants[j]].spelling != forms[at].spelling }

@@ -2,16 +2,40 @@
 
 import ./builder { Builder }
 import ./changes { Speller }
-import ./choice { Clash, Form, choose }
-import ./gather { endings_of, entries_of, entry_in, forms_of, grammars_of, is_lined_up }
+import ./choice {
+  Choice, Clash, Form, Origin, choose, has_no_repeats, has_irregular, is_standard, is_variant,
+  keeps,
+}
+import ./gather {
+  endings_of, entries_of, entry_in, forms_of, grammars_of, is_lined_up, spelling_of,
+}
 import ./grammars { Grammars }
-import ./graph { Graph }
+import ./graph { Arc, Graph }
 import ./lexicon { Lexicon, Problem }
-import ./pairs { Pair, Symbol, variant_bit, word_end }
+import ./meaning {
+  Pairing, Spelling, gives, has_pairing, is_kept, is_only_standard, is_settled, spellings_of,
+  standard_origin,
+}
+import ./pairs { Pair, Symbol, analysis_side, first_grammar, written_side, variant_bit, word_end }
+import ./ways { path_count, paths_are_counted, root_has, spells }
 
 must not panic
 
+part proofs/compiler
+
 pub data Compiled { graph: Graph, grammars: Grammars, form_count: Int }
+
+// How many paths of a graph pair this word with this reading.
+pub spec fn pairing_count(states: [List<Arc>], grammars: Grammars, pairing: Pairing) -> Int {
+  claim result >= 0
+
+  end = grammars.end_of(pairing.reading) else return 0
+  path_count(
+    states,
+    utf8_chars(pairing.reading.stem) + [end],
+    utf8_chars(pairing.word) + [word_end],
+  )
+}
 
 pub fn compile(lexicon: Lexicon) -> Compiled fails Problem {
   claim if succeeds {
@@ -20,13 +44,33 @@ pub fn compile(lexicon: Lexicon) -> Compiled fails Problem {
     }
   }
 
+  claim if succeeds {
+    every pairing: Pairing {
+      pairing_count(result.graph.states, result.grammars, pairing)
+        == Int(has_pairing(lexicon, pairing))
+    }
+  }
+
+  claim if succeeds {
+    every stem: Text { is_settled(spellings_of(lexicon, stem)) }
+  }
+
   var speller = Speller.new(lexicon.groups, lexicon.changes)
   entries = entries_of(lexicon)
   grammars = grammars_of(lexicon.tables, entries)
   endings = endings_of(lexicon.tables, grammars)
 
   var builder = Builder.new(), form_count = 0
+  spec var added = List<List<Pair>>()
   for stem, entry in entries {
+    invariant every path: List<Pair> { builder.has(path) == added.has(path) }
+    invariant every path in added { path.size <= Size.max_items() }
+    invariant every pairing: Pairing {
+      count_in(added, grammars, pairing)
+        == Int(not _rest.has(pairing.reading.stem) and has_pairing(lexicon, pairing))
+    }
+
+    invariant every other: Text { _rest.has(other) or is_settled(spellings_of(lexicon, other)) }
     invariant every path: List<Pair> {
       if builder.has(path) { grammars.can_end(path) }
     }
@@ -35,10 +79,25 @@ pub fn compile(lexicon: Lexicon) -> Compiled fails Problem {
     forms = forms_of(stem, entry, endings, grammars, edit speller, proof_only(lexicon))
     paths = chosen_paths(stem, forms, grammars)
     form_count = form_count.checked_add(paths.size) else fail :too_large
+    spec added += paths
     builder.add(paths) catch _ { fail :too_large }
   }
 
   graph = builder.finish() catch _ { fail :too_large }
+  prove every pairing: Pairing {
+    pairing_count(graph.states, grammars, pairing) == Int(has_pairing(lexicon, pairing))
+  } by {
+    if grammars.end_of(pairing.reading) is some(end) {
+      prove count_in(added, grammars, pairing) <= 1
+      paths_are_counted(
+        graph.states,
+        added,
+        utf8_chars(pairing.reading.stem) + [end],
+        utf8_chars(pairing.word) + [word_end],
+      )
+    }
+  }
+
   Compiled { graph, grammars, form_count }
 }
 
@@ -50,6 +109,10 @@ fn chosen_paths(stem: Str, take forms: List<Form>, grammars: Grammars) -> List<L
     every path in result { grammars.can_end(path) }
   }
 
+  claim if succeeds {
+    are_paths_for(result, stem, spellings_in(old forms, grammars), grammars)
+  }
+
   forms.sort_by(form => form.grammar)
   spec sorted = forms
 
@@ -59,16 +122,31 @@ fn chosen_paths(stem: Str, take forms: List<Form>, grammars: Grammars) -> List<L
       and forms.size == sorted.size
       and every at in start..forms.size { forms[at] == sorted[at] }
     invariant every path in paths { grammars.can_end(path) }
+    invariant are_paths_for(paths, stem, spellings_in(sorted[..start], grammars), grammars)
+    invariant start == 0 or start == forms.size or sorted[start - 1].grammar < sorted[start].grammar
     decreases forms.size - start
 
     grammar = forms[start].grammar
     end = start
       + (forms[start..].find_where(form => form.grammar != grammar) else forms.size - start)
     prove forms[start..end] == sorted[start..end]
+    spec before = paths
     add_chosen(stem, edit forms[start..end], grammars, edit paths)
+    prove sorted[..end] == sorted[..start] + sorted[start..end]
+      and paths == before + paths[before.size..]
+    proof grammar_added(
+      before,
+      paths[before.size..],
+      stem,
+      sorted[..start],
+      sorted[start..end],
+      grammars,
+    )
     start = end
   }
 
+  prove sorted[..start] == sorted
+  proof order_is_ignored(paths, stem, sorted, old forms, grammars)
   paths
 }
 
@@ -84,6 +162,11 @@ fn add_chosen(stem: Str, edit rivals: [Form], grammars: Grammars, edit paths: Li
     every path in paths { grammars.can_end(path) }
   }
 
+  claim if succeeds {
+    (old paths).is_prefix_of(paths)
+      and are_paths_for(paths[old paths.size..], stem, spellings_in(old rivals, grammars), grammars)
+  }
+
   grammar = rivals[0].grammar
   name = grammars.name_of(grammar)
   choice = choose(rivals) catch clash { fail problem_of(clash, stem, name, rivals) }
@@ -92,6 +175,7 @@ fn add_chosen(stem: Str, edit rivals: [Form], grammars: Grammars, edit paths: Li
   paths.push(whole_path(edit rivals[choice.standard], grammar) else fail :empty_form(stem, name))
   for done, at in choice.variants {
     invariant every path in paths { grammars.can_end(path) }
+    invariant paths == old paths + chosen(old rivals, choice.standard, choice.variants[..done])
     invariant rivals.size == old rivals.size
     invariant every later in done..choice.variants.size {
       rivals[choice.variants[later]] == (old rivals)[choice.variants[later]]
@@ -99,6 +183,9 @@ fn add_chosen(stem: Str, edit rivals: [Form], grammars: Grammars, edit paths: Li
 
     paths.push(whole_path(edit rivals[at], grammar | variant_bit) else fail :empty_form(stem, name))
   }
+
+  prove paths[old paths.size..] == chosen(old rivals, choice.standard, choice.variants)
+  proof choice_is_kept(stem, old rivals, choice, grammars)
 }
 
 // Takes the form's path, and ends it with this symbol. It returns none if the form has no letters.

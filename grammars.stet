@@ -1,6 +1,6 @@
 // Gives each grammar a symbol, and finds either one from the other.
 
-import ./lexicon { Problem }
+import ./lexicon { Problem, Reading }
 import ./pairs { Pair, Symbol, first_grammar, is_whole, variant_bit }
 
 must not panic
@@ -28,6 +28,12 @@ pub spec fn Grammars.has(self, symbol: Int) -> Bool {
 // variant.
 pub spec fn Grammars.can_end(self, path: [Pair]) -> Bool {
   is_whole(path) and @has(path[path.size - 1].analysis & ~variant_bit)
+}
+
+// The symbol that a path with this reading ends with.
+pub spec fn Grammars.end_of(self, reading: Reading) -> Symbol? {
+  grammar = try @symbol_of(reading.grammar)
+  if reading.is_variant { grammar | variant_bit } else { grammar }
 }
 
 // Gives the next symbols to those of these grammars that are new.

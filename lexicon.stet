@@ -33,6 +33,9 @@ pub data Stem { text: Text, table_name: Text, variants: List<Text> = [] }
 // A form that's written out in full.
 pub data Listed { stem: Text, grammar: Text, form: Text }
 
+// One way to understand a written word.
+pub data Reading { stem: Text, grammar: Text, is_variant: Bool = false }
+
 // Some letters that a change treats alike, such as the vowels. A member may be longer than one
 // character, as "dh" is.
 pub data Group { name: Text, members: List<Text> }

@@ -2,8 +2,67 @@
 // make a dictionary of just these. None of these functions is compiled.
 
 import ./choice { Origin }
-import ./lexicon { Ending, Lexicon, Listed, Row, Stem, Table }
+import ./lexicon { Ending, Lexicon, Listed, Reading, Row, Stem, Table }
 import ./spelling { final_spelling, join }
+
+part proofs/meaning
+
+// A written word, and one way to read it.
+pub data Pairing { word: Text, reading: Reading }
+
+pub spec fn has_pairing(lexicon: Lexicon, pairing: Pairing) -> Bool {
+  reading = pairing.reading
+  is_kept(
+    spellings_of(lexicon, reading.stem),
+    reading.grammar,
+    utf8_chars(pairing.word),
+    reading.is_variant,
+  )
+}
+
+// An irregular form replaces the regular one and its variants, and a standard form is no variant.
+pub spec fn is_kept(spellings: [Spelling], grammar: Str, letters: [Int], is_variant: Bool) -> Bool {
+  is_standard = gives(spellings, grammar, standard_origin(spellings, grammar), letters)
+  if not is_variant { return is_standard }
+  not is_standard
+    and (gives(spellings, grammar, :listed_variant, letters)
+      or (standard_origin(spellings, grammar) == :regular
+        and gives(spellings, grammar, :regular_variant, letters)))
+}
+
+pub spec fn standard_origin(spellings: [Spelling], grammar: Str) -> Origin {
+  if any spelling in spellings {
+    spelling.grammar == grammar and spelling.origin == :irregular
+  } {
+    :irregular
+  } else {
+    :regular
+  }
+}
+
+pub spec fn gives(spellings: [Spelling], grammar: Str, origin: Origin, letters: [Int]) -> Bool {
+  any spelling in spellings {
+    spelling.grammar == grammar and spelling.origin == origin and spelling.letters == letters
+  }
+}
+
+// Each grammar that's mentioned has one standard form, which isn't listed as its variant.
+pub spec fn is_settled(spellings: [Spelling]) -> Bool {
+  every spelling in spellings {
+    any form: Text {
+      is_only_standard(spellings, spelling.grammar, utf8_chars(form))
+    }
+  }
+}
+
+pub spec fn is_only_standard(spellings: [Spelling], grammar: Str, letters: [Int]) -> Bool {
+  is_kept(spellings, grammar, letters, false) and every other in spellings {
+    if other.grammar == grammar {
+      (if other.origin == standard_origin(spellings, grammar) { other.letters == letters })
+        and if other.origin == :listed_variant { other.letters != letters }
+    }
+  }
+}
 
 // One way that a lexicon spells a stem's form, before the rivals for each grammar are compared.
 pub spec data Spelling { grammar: Text, origin: Origin, letters: List<Int> }

@@ -276,3 +276,36 @@ proof fn one_arc_counts(
     one_arc_counts(states, state, arcs[..arcs.size - 1], pair, analysis, written)
   }
 }
+
+// If a list has just the graph's paths, and at most one with these sides, they agree on the count.
+pub proof fn paths_are_counted(
+  states: [List<Arc>],
+  paths: [List<Pair>],
+  analysis: [Int],
+  written: [Int],
+) {
+  count = paths.count(path => spells(path, analysis, written))
+
+  require is_graph(states), count <= 1, every path in paths { path.size <= Size.max_items() }
+  require every path: List<Pair> { root_has(states, path) == paths.has(path) }
+
+  claim path_count(states, analysis, written) == count
+
+  root = u32(states.size - 1)
+  if paths.find_where(path => spells(path, analysis, written)) is some(at) {
+    prove root_has(states, paths[at]) and root != final_state
+    path_is_a_way(states, root, paths[at], analysis, written)
+    prove paths[at + 1..].count(path => spells(path, analysis, written)) == 0
+    prove every path in paths {
+      if spells(path, analysis, written) { path == paths[at] }
+    }
+
+    prove every path: List<Pair> {
+      if finishes(states, root, path) { root_has(states, path) }
+    }
+
+    one_path_is_one_way(states, root, paths[at], analysis, written)
+  } else if path_count(states, analysis, written) > 0 {
+    counted_path(states, analysis, written)
+  }
+}

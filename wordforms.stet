@@ -11,6 +11,7 @@ must terminate
 import ./compiler
 import ./grammars { Grammars }
 import ./lexicon
+import ./meaning { Pairing, has_pairing, is_settled, spellings_of }
 import ./notation
 import ./pairs { Pair, Symbol, sides_end_with_last_pair, variant_bit, word_end }
 import ./walk { Output, Walk, Walker }
@@ -32,7 +33,7 @@ pub type BadLine = notation.BadLine
 pub type Mistake = notation.Mistake
 
 // One way to understand a written word. If the word is a variant, `generate` has the standard form.
-pub data Reading { stem: Text, grammar: Text, is_variant: Bool = false }
+pub type Reading = lexicon.Reading
 
 // The two walkers have the arcs of the same graph, each sorted for its own direction.
 pub type Dictionary {
@@ -60,17 +61,7 @@ pub type Dictionary {
 pub spec fn Dictionary.path_count(self, word: Str, reading: Reading) -> Int {
   claim result >= 0
 
-  grammar = @grammar_symbols.symbol_of(reading.grammar) else return 0
-  end = if reading.is_variant { grammar | variant_bit } else { grammar }
-  @analyzer.count(word, word_end, Output { text: reading.stem, end })
-}
-
-// Every form that can be produced is analyzed back to the stem and grammar that produced it.
-pub proof fn forms_are_analyzed_back(dictionary: Dictionary, stem: Text, grammar: Text) {
-  claim if dictionary.generate(stem, grammar) returns some(form)
-      and dictionary.analyze(form) returns readings {
-    readings.has(Reading { stem, grammar })
-  }
+  compiler.pairing_count(@analyzer.states, @grammar_symbols, Pairing { word, reading })
 }
 
 // Reads a lexicon from the text that speakers write, which README.md describes.
@@ -78,6 +69,17 @@ pub fn parse(text: Str) -> Lexicon fails BadLine { notation.parse(text) }
 
 // Fails at the first mistake in the lexicon, and so never leaves out a part of it.
 pub fn compile(source: Lexicon) -> Dictionary fails Problem {
+  // The graph has one path for each of the lexicon's words and readings, and no other.
+  claim if succeeds {
+    every pairing: Pairing {
+      result.path_count(pairing.word, pairing.reading) == Int(has_pairing(source, pairing))
+    }
+  }
+
+  claim if succeeds {
+    every stem: Text { is_settled(spellings_of(source, stem)) }
+  }
+
   compiled = compiler.compile(source)
   Dictionary {
     analyzer: Walker.new(compiled.graph, :analyzing),
@@ -94,6 +96,7 @@ pub fn compile(source: Lexicon) -> Dictionary fails Problem {
 // form come first, and otherwise they're sorted by stem and then by grammar.
 pub fn Dictionary.analyze(self, word: Str) -> List<Reading> {
   claim every reading: Reading { result.count_of(reading) == @path_count(word, reading) }
+  claim every at in 1..result.size { order_of(result[at - 1]) <= order_of(result[at]) }
 
   var readings = List<Reading>(), walk = @analyzer.walk(word, word_end)
   loop {
@@ -108,6 +111,10 @@ pub fn Dictionary.analyze(self, word: Str) -> List<Reading> {
 
   readings.sort_by(reading => (reading.is_variant, reading.stem[..], reading.grammar[..]))
   readings
+}
+
+spec fn order_of(reading: Reading) -> (Bool, Text, Text) {
+  (reading.is_variant, reading.stem, reading.grammar)
 }
 
 // Returns the stem's standard form for this grammar, or none if it has no such form.

@@ -17,11 +17,8 @@ spec fn is_analyzing(dictionary: Dictionary, word: Str, walk: Walk, readings: [R
 }
 
 spec fn output_of(dictionary: Dictionary, reading: Reading) -> Output? {
-  grammar = try dictionary.grammar_symbols.symbol_of(reading.grammar)
-  Output {
-    text: reading.stem,
-    end: if reading.is_variant { grammar | variant_bit } else { grammar },
-  }
+  end = try dictionary.grammar_symbols.end_of(reading)
+  Output { text: reading.stem, end }
 }
 
 proof fn path_is_known(dictionary: Dictionary, word: Str, output: Output) {

@@ -1,0 +1,141 @@
+// The rules in NOTES.md, as laws about the calls that a program makes. `has_pairing`, in
+// meaning.stet, says which words a lexicon has.
+
+import ./lexicon { Lexicon, Listed, Reading, Row, Stem }
+import ./meaning {
+  Pairing, has_pairing, is_only_standard, is_settled, listed_forms_are_given, row_is_given,
+  rows_named, spellings_of,
+}
+import ./wordforms { Dictionary, compile }
+
+// Rule 1: every form that's produced is analyzed back to the stem and grammar that produced it.
+pub proof fn forms_are_analyzed_back(dictionary: Dictionary, stem: Text, grammar: Text) {
+  claim if dictionary.generate(stem, grammar) returns some(form)
+      and dictionary.analyze(form) returns readings {
+    readings.has(Reading { stem, grammar })
+  }
+}
+
+// Rules 2 and 5: a word gets each reading that the lexicon gives it, once, and no other.
+pub proof fn readings_are_the_lexicons(lexicon: Lexicon, word: Text, reading: Reading) {
+  claim if compile(lexicon) returns dictionary and dictionary.analyze(word) returns readings {
+    readings.count_of(reading) == Int(has_pairing(lexicon, Pairing { word, reading }))
+  }
+
+  prove Pairing { word, reading }.word == word
+}
+
+// Rule 5: a form is produced exactly if it's the lexicon's standard one.
+pub proof fn forms_are_the_lexicons(lexicon: Lexicon, stem: Text, grammar: Text, form: Text) {
+  claim if compile(lexicon) returns dictionary
+      and dictionary.generate(stem, grammar) returns produced {
+    (produced == form)
+      == has_pairing(lexicon, Pairing { word: form, reading: Reading { stem, grammar } })
+  }
+
+  if compile(lexicon) returns dictionary
+      and dictionary.generate(stem, grammar) returns some(other) {
+    prove is_settled(spellings_of(lexicon, stem))
+    prove has_pairing(lexicon, Pairing { word: other, reading: Reading { stem, grammar } })
+    utf8_back(form, other)
+  }
+}
+
+// The laws below don't mention `has_pairing`, so they'd catch a mistake in it.
+
+// Rule 3: a listed irregular form is the one that's produced.
+pub proof fn irregular_is_produced(lexicon: Lexicon, irregular: Listed) {
+  require lexicon.irregulars.has(irregular)
+  claim if compile(lexicon) returns dictionary
+      and dictionary.generate(irregular.stem, irregular.grammar) returns produced {
+    produced == irregular.form
+  }
+
+  listed_forms_are_given(lexicon, irregular)
+  forms_are_the_lexicons(lexicon, irregular.stem, irregular.grammar, irregular.form)
+}
+
+// Rule 3: no other word is then read that way, unless it's listed as a variant.
+pub proof fn regular_is_replaced(
+  lexicon: Lexicon,
+  irregular: Listed,
+  word: Text,
+  is_variant: Bool,
+) {
+  require lexicon.irregulars.has(irregular), word != irregular.form
+  require not lexicon.variants.has(Listed { ..irregular, form: word })
+  claim if compile(lexicon) returns dictionary and dictionary.analyze(word) returns readings {
+    not readings.has(Reading { stem: irregular.stem, grammar: irregular.grammar, is_variant })
+  }
+
+  listed_forms_are_given(lexicon, irregular)
+  listed_forms_are_given(lexicon, Listed { ..irregular, form: word })
+  readings_are_the_lexicons(lexicon, word, Reading {
+    stem: irregular.stem,
+    grammar: irregular.grammar,
+    is_variant,
+  })
+
+  utf8_back(word, irregular.form)
+  if compile(lexicon) returns _ { prove is_settled(spellings_of(lexicon, irregular.stem)) }
+}
+
+// Rule 4: a listed variant is understood.
+pub proof fn variant_is_accepted(lexicon: Lexicon, variant: Listed) {
+  require lexicon.variants.has(variant)
+  claim if compile(lexicon) returns dictionary
+      and dictionary.analyze(variant.form) returns readings {
+    readings.has(Reading { stem: variant.stem, grammar: variant.grammar, is_variant: true })
+  }
+
+  listed_forms_are_given(lexicon, variant)
+  readings_are_the_lexicons(lexicon, variant.form, Reading {
+    stem: variant.stem,
+    grammar: variant.grammar,
+    is_variant: true,
+  })
+
+  if compile(lexicon) returns _ { prove is_settled(spellings_of(lexicon, variant.stem)) }
+}
+
+// Rule 4: wherever a word is read as a variant, there's a form to produce, and it isn't that word.
+pub proof fn variant_is_never_produced(lexicon: Lexicon, word: Text, stem: Text, grammar: Text) {
+  claim if compile(lexicon) returns dictionary
+      and dictionary.analyze(word) returns readings
+      and dictionary.generate(stem, grammar) returns produced {
+    if readings.has(Reading { stem, grammar, is_variant: true }) {
+      produced is some(form) and form != word
+    }
+  }
+
+  readings_are_the_lexicons(lexicon, word, Reading { stem, grammar, is_variant: true })
+  forms_are_the_lexicons(lexicon, stem, grammar, word)
+  mentioned_form_is_produced(lexicon, stem, grammar)
+}
+
+// Rule 5: every stem has a form for each row of its table.
+pub proof fn no_row_is_lost(lexicon: Lexicon, stem: Stem, row: Row) {
+  require lexicon.stems.has(stem), rows_named(lexicon.tables, stem.table_name).has(row)
+  claim if compile(lexicon) returns dictionary
+      and dictionary.generate(stem.text, row.grammar) returns produced {
+    produced is not none
+  }
+
+  row_is_given(lexicon, stem, row)
+  mentioned_form_is_produced(lexicon, stem.text, row.grammar)
+}
+
+proof fn mentioned_form_is_produced(lexicon: Lexicon, stem: Text, grammar: Text) {
+  spellings = spellings_of(lexicon, stem)
+  claim if compile(lexicon) returns dictionary
+      and dictionary.generate(stem, grammar) returns produced {
+    produced is not none or every spelling in spellings { spelling.grammar != grammar }
+  }
+
+  if compile(lexicon) returns dictionary and dictionary.generate(stem, grammar) returns none {
+    prove is_settled(spellings)
+    prove every form: Text { not is_only_standard(spellings, grammar, utf8_chars(form)) } by {
+      forms_are_the_lexicons(lexicon, stem, grammar, form)
+    }
+  }
+}
