@@ -6,7 +6,8 @@
 
 import ./graph {
   Arc, Graph, State, States, TooLarge, can_be_state, final_state, fits, growing_keeps_finishes,
-  growing_keeps_paths, has_path, finishes, is_graph, weight, weight_of, weight_of_arcs,
+  growing_keeps_paths, has_no_strays, has_no_twins, has_path, finishes, is_graph, weight, weight_of,
+  weight_of_arcs,
 }
 import ./pairs { Pair, is_inner, is_whole }
 import ./register { Register }
@@ -239,6 +240,8 @@ pub fn Builder.finish(take self) -> Graph fails TooLarge {
   claim if succeeds {
     every path: List<Pair> { result.has(path) == (old self).has(path) }
   }
+
+  claim if succeeds { has_no_twins(result.states) and has_no_strays(result.states) }
 
   Builder { register, roots } = take self
   var merging = register

@@ -17,6 +17,7 @@ import ./meaning {
   standard_origin,
 }
 import ./pairs { Pair, Symbol, analysis_side, first_grammar, written_side, variant_bit, word_end }
+import ./smallest { graph_is_smallest, is_smallest }
 import ./ways { path_count, paths_are_counted, root_has, spells }
 
 must not panic
@@ -54,6 +55,8 @@ pub fn compile(lexicon: Lexicon) -> Compiled fails Problem {
   claim if succeeds {
     every stem: Text { is_settled(spellings_of(lexicon, stem)) }
   }
+
+  claim if succeeds { is_smallest(result.graph.states) }
 
   var speller = Speller.new(lexicon.groups, lexicon.changes)
   entries = entries_of(lexicon)
@@ -98,6 +101,7 @@ pub fn compile(lexicon: Lexicon) -> Compiled fails Problem {
     }
   }
 
+  proof graph_is_smallest(graph.states)
   Compiled { graph, grammars, form_count }
 }
 

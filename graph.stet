@@ -60,6 +60,24 @@ pub spec fn has_path(states: [List<Arc>], arcs: [Arc], path: [Pair]) -> Bool {
   }
 }
 
+// No two states have the same arcs.
+pub spec fn has_no_twins(states: [List<Arc>]) -> Bool {
+  every j in 0..states.size {
+    every i in 0..j { states[i] != states[j] }
+  }
+}
+
+// Some arc leads to each state but the last.
+pub spec fn has_no_strays(states: [List<Arc>]) -> Bool {
+  every state in 0..states.size - 1 { is_led_to(states, state) }
+}
+
+pub spec fn is_led_to(states: [List<Arc>], state: Int) -> Bool {
+  any arcs in states {
+    any arc in arcs { arc.target == state }
+  }
+}
+
 // The last state is the root.
 pub type Graph { arcs: List<Arc>, starts: List<u32>, pub readonly states: ProofOnly<States> }
   claim is_graph(@states) and @starts.size == @states.size + 1
@@ -114,12 +132,17 @@ pub fn Graph.part_from(self, root: State) -> Graph fails TooLarge {
     every path: List<Pair> { result.has(path) == has_path(@states, @states[root], path) }
   }
 
+  claim if succeeds and has_no_twins(@states) {
+    has_no_twins(result.states) and has_no_strays(result.states)
+  }
+
   is_reached = @reached_from(root)
   var kept = Graph.new(), renumbered = List.filled(is_reached.size, final_state), arcs = List<Arc>()
   for state in 1..is_reached.size {
     invariant renumbered.size == is_reached.size
     invariant is_copy(@states, is_reached[..state], renumbered, kept.states)
     invariant if is_reached[state - 1] { renumbered[state - 1] == kept.states.size - 1 }
+    invariant is_renumbering(is_reached[..state], renumbered, kept.states.size)
     invariant if state == 1 { kept.states.size == 1 }
 
     if not is_reached[state] { continue }
@@ -140,6 +163,11 @@ pub fn Graph.part_from(self, root: State) -> Graph fails TooLarge {
     copy_finishes(@states, is_reached, renumbered, kept.states, root, path)
   }
 
+  proof if has_no_twins(@states) {
+    copy_has_no_twins(@states, is_reached, renumbered, kept.states)
+  }
+
+  proof copy_has_no_strays(@states, is_reached, renumbered, kept.states)
   kept
 }
 
@@ -152,6 +180,8 @@ fn Graph.reached_from(self, root: State) -> List<Bool> {
     }
   }
 
+  claim result[final_state] and are_led_to(@states, result, 0)
+
   var is_reached = List.filled(Int(root) + 1, false)
   is_reached[root] = true
   for state in reverse 1..Int(root) + 1 {
@@ -162,6 +192,9 @@ fn Graph.reached_from(self, root: State) -> List<Bool> {
       }
     }
 
+    invariant are_led_to(@states, is_reached, state)
+    invariant any lower in 0..state { is_reached[lower] }
+
     if not is_reached[state] { continue }
     spec before = is_reached
     for at, arc in @arcs_of(u32(state)) {
@@ -171,8 +204,16 @@ fn Graph.reached_from(self, root: State) -> List<Bool> {
         if before[other] or other >= state { is_reached[other] == before[other] }
       }
 
+      invariant every other in 0..before.size {
+        if is_reached[other] {
+          before[other] or any done in @states[state] { done.target == other }
+        }
+      }
+
       is_reached[arc.target] = true
     }
+
+    prove is_reached[@states[state][0].target]
   }
 
   is_reached

@@ -14,6 +14,7 @@ import ./lexicon
 import ./meaning { Pairing, has_pairing, is_settled, spellings_of }
 import ./notation
 import ./pairs { Pair, Symbol, sides_end_with_last_pair, variant_bit, word_end }
+import ./smallest { is_smallest }
 import ./walk { Output, Walk, Walker }
 import ./ways { counted_path, root_has, spells }
 
@@ -51,6 +52,8 @@ pub type Dictionary {
   pub readonly state_count: Int,
   pub readonly arc_count: Int,
 }
+  // Rule 6: no deterministic graph with the same paths has fewer states.
+  claim is_smallest(@analyzer.states) and @state_count == @analyzer.states.size
   claim @analyzer.direction == :analyzing and @generator.direction == :generating
   claim @analyzer.states == @generator.states and @grammars == @grammar_symbols.names
   claim every path: List<Pair> {
@@ -69,6 +72,8 @@ pub fn parse(text: Str) -> Lexicon fails BadLine { notation.parse(text) }
 
 // Fails at the first mistake in the lexicon, and so never leaves out a part of it.
 pub fn compile(source: Lexicon) -> Dictionary fails Problem {
+  claim terminates
+
   // The graph has one path for each of the lexicon's words and readings, and no other.
   claim if succeeds {
     every pairing: Pairing {
@@ -95,6 +100,7 @@ pub fn compile(source: Lexicon) -> Dictionary fails Problem {
 // Returns every reading of a word, or no readings if it's unknown. Those in which it's the standard
 // form come first, and otherwise they're sorted by stem and then by grammar.
 pub fn Dictionary.analyze(self, word: Str) -> List<Reading> {
+  claim terminates
   claim every reading: Reading { result.count_of(reading) == @path_count(word, reading) }
   claim every at in 1..result.size { order_of(result[at - 1]) <= order_of(result[at]) }
 
@@ -119,6 +125,7 @@ spec fn order_of(reading: Reading) -> (Bool, Text, Text) {
 
 // Returns the stem's standard form for this grammar, or none if it has no such form.
 pub fn Dictionary.generate(self, stem: Str, grammar: Str) -> Text? {
+  claim terminates
   claim if result is some(form) { @path_count(form, Reading { stem, grammar }) > 0 }
   claim if result is none {
     every form: Text { @path_count(form, Reading { stem, grammar }) == 0 }

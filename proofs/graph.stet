@@ -131,3 +131,77 @@ proof fn copy_finishes(
     }
   }
 }
+
+// Each marked state but the last is led to by a marked one, whose number is at least `least`.
+spec fn are_led_to(states: [List<Arc>], is_marked: [Bool], least: Int) -> Bool {
+  is_marked.size <= states.size and every state in 0..is_marked.size - 1 {
+    if is_marked[state] {
+      any source in 0..is_marked.size {
+        source >= least and is_marked[source] and any arc in states[source] { arc.target == state }
+      }
+    }
+  }
+}
+
+// The marked states get the numbers below `count`, in order.
+spec fn is_renumbering(is_marked: [Bool], renumbered: [State], count: Int) -> Bool {
+  is_marked.size <= renumbered.size
+    and (every j in 0..is_marked.size {
+      every i in 0..j {
+        if is_marked[i] and is_marked[j] { renumbered[i] < renumbered[j] }
+      }
+    })
+    and every number in 0..count {
+      any state in 0..is_marked.size { is_marked[state] and renumbered[state] == number }
+    }
+}
+
+proof fn copy_has_no_twins(
+  states: [List<Arc>],
+  is_marked: [Bool],
+  renumbered: [State],
+  kept: [List<Arc>],
+) {
+  require is_copy(states, is_marked, renumbered, kept),
+    is_renumbering(is_marked, renumbered, kept.size),
+    has_no_twins(states)
+  claim has_no_twins(kept)
+
+  prove every j in 0..is_marked.size {
+    every i in 0..j {
+      if is_marked[i] and is_marked[j] { kept[renumbered[i]] != kept[renumbered[j]] }
+    }
+  } by {
+    if kept[renumbered[i]] == kept[renumbered[j]] {
+      prove every at in 0..states[i].size { states[i][at] == states[j][at] } by {
+        prove kept[renumbered[i]][at] == kept[renumbered[j]][at]
+      }
+    }
+  }
+}
+
+proof fn copy_has_no_strays(
+  states: [List<Arc>],
+  is_marked: [Bool],
+  renumbered: [State],
+  kept: [List<Arc>],
+) {
+  require is_copy(states, is_marked, renumbered, kept),
+    is_renumbering(is_marked, renumbered, kept.size)
+  require are_led_to(states, is_marked, 0),
+    is_marked.size > 0,
+    renumbered[is_marked.size - 1] == kept.size - 1
+  claim has_no_strays(kept)
+
+  prove every source in 0..is_marked.size {
+    every at, arc in states[source] {
+      if is_marked[source] { is_led_to(kept, renumbered[arc.target]) }
+    }
+  } by {
+    prove kept[renumbered[source]][at].target == renumbered[arc.target]
+  }
+
+  prove every state in 0..is_marked.size - 1 {
+    if is_marked[state] { is_led_to(kept, renumbered[state]) }
+  }
+}
