@@ -106,17 +106,17 @@ fn bit_of(symbol: Symbol) -> u64 {
 // number that were written before it. The last symbol counts as one byte.
 data Branch { move: u32, read_size: Size, written_size: Size }
 
-// A search for the paths that read `text` and then `last`.
+// What a walk looks for: the paths that read `text` and then `last`.
+data Query { walker: read Walker, text: Str, last: Symbol }
+
 pub type Walk {
-  pub readonly walker: read Walker,
-  pub readonly text: Str,
-  pub readonly last: Symbol,
+  query: Query,
   branches: List<Branch>,
 
   // The letters that the latest path wrote.
   pub readonly written: Text,
 }
-  claim word_end <= @last < nothing and can_resume(@walker, @text, @branches, @written)
+  claim @query.can_resume(@branches, @written)
 
 // What a path writes: some letters, and then its last symbol.
 pub data Output { text: Text, end: Symbol }
@@ -138,36 +138,36 @@ pub spec fn Walker.count(self, text: Str, last: Int, output: Output) -> Int {
 pub spec fn Walk.count_left(self, output: Output) -> Int {
   claim result >= 0
 
-  branch_ways(@walker, @text, @last, @branches, @written, output.symbols())
+  @query.left(@branches, @written, output)
 }
 
 pub spec fn Walk.work_left(self) -> Int {
   claim result >= 0
 
-  branch_weight(@walker, @branches)
+  @query.work(@branches)
 }
 
-// `last` isn't a letter.
-pub fn Walker.walk(self, text: Str, last: Symbol) -> Walk {
+// Starts a search for the paths that read the text and then `last`, which isn't a letter.
+pub inline fn Walker.walk(self, text: Str, last: Symbol) -> Walk {
   proved require word_end <= last < nothing
   claim every output: Output { result.count_left(output) == @count(text, last, output) }
 
+  query = Query { walker: self, text, last }
   var branches = List<Branch>()
-  @branch_out(@root, text, last, 0, "", edit branches)
+  query.branch_out(@root, 0, "", edit branches)
   prove every output: Output {
-    branch_ways(self, text, last, branches, "", output.symbols()) == @count(text, last, output)
+    query.left(branches, "", output) == @count(text, last, output)
   } by {
     root_ways(self, text, last, output)
   }
 
-  Walk { walker: self, text, last, branches, written: "" }
+  Walk { query, branches, written: "" }
 }
 
 // Finds one more path, and returns the last symbol that it writes. Its letters are in `written`.
-pub fn Walk.next(edit self) -> Symbol? {
+pub inline fn Walk.next(edit self) -> Symbol? {
   claim every output: Output {
-    (old self).count_left(output)
-      == @count_left(output) + Int(result == output.end and @written == output.text)
+    (old self).count_left(output) == @count_left(output) + Int(is_found(output, @written, result))
   }
 
   claim if result is none {
@@ -175,243 +175,146 @@ pub fn Walk.next(edit self) -> Symbol? {
   }
 
   claim if result is not none { @work_left() < (old self).work_left() }
-  claim terminates
 
   while not @branches.is_empty() {
-    invariant can_resume(@walker, @text, @branches, @written)
-    invariant branch_weight(@walker, @branches) <= (old self).work_left()
+    invariant @query.can_resume(@branches, @written)
+    invariant @query.work(@branches) <= (old self).work_left()
     invariant every output: Output {
-      (old self).count_left(output)
-        == branch_ways(@walker, @text, @last, @branches, @written, output.symbols())
+      (old self).count_left(output) == @query.left(@branches, @written, output)
     }
 
-    decreases branch_weight(@walker, @branches)
+    decreases @query.work(@branches)
 
-    if @walker.take_branch(@text, @last, edit @branches, edit @written) is some(end) { return end }
+    if @query.take_branch(edit @branches, edit @written) is some(end) { return end }
   }
 
   none
 }
 
+pub spec fn is_found(output: Output, written: Str, end: Symbol?) -> Bool {
+  end == output.end and written == output.text
+}
+
 pub fn Walk.into_written(take self) -> Text { @written }
 
 // Makes the latest branch's move. If that ends a path, it returns the symbol that it writes.
-inline fn Walker.take_branch(
-  self,
-  text: Str,
-  last: Symbol,
-  edit branches: List<Branch>,
-  edit written: Text,
-) -> Symbol? {
-  proved require word_end <= last < nothing
-    and branches.size > 0
-    and can_resume(self, text, branches, written)
-  claim can_resume(self, text, branches, written)
-    and branch_weight(self, branches) < branch_weight(self, old branches)
+inline fn Query.take_branch(self, edit branches: List<Branch>, edit written: Text) -> Symbol? {
+  proved require branches.size > 0 and @can_resume(branches, written)
+  claim @can_resume(branches, written) and @work(branches) < @work(old branches)
   claim every output: Output {
-    branch_ways(self, text, last, old branches, old written, output.symbols())
-      == branch_ways(self, text, last, branches, written, output.symbols())
-        + Int(result == output.end and written == output.text)
+    @left(old branches, old written, output)
+      == @left(branches, written, output) + Int(is_found(output, written, result))
   }
 
   branch = branches.pop() else never
-  taken = @moves[branch.move]
+  taken = @walker.moves[branch.move]
   written.truncate(branch.written_size)
   spec (rest, before) = (branches, written)
   prove old branches == rest + [branch] and before == (old written).bytes[..branch.written_size]
-  if branch.read_size > text.size {
-    prove every output: Output {
-      branch_ways(self, text, last, old branches, old written, output.symbols())
-        == branch_ways(self, text, last, rest, written, output.symbols())
-          + Int(taken.writes == output.end and written == output.text)
-    } by {
-      branch_popped(self, text, last, rest, branch, old written, written, output.symbols())
-      path_ended(self, written, taken.writes, output)
-    }
-
+  if branch.read_size > @text.size {
+    proof path_is_found(self, rest, branch, old written, written)
     return taken.writes
   }
 
   if taken.writes != nothing { written.push_char(Char(taken.writes)) }
   prove utf8_chars(written) == utf8_chars(before) + listed(taken.writes)
     and before.is_prefix_of(written)
-  prove can_resume(self, text, rest, written)
-  @branch_out(taken.target, text, last, branch.read_size, written, edit branches)
-  prove every output: Output {
-    branch_ways(self, text, last, old branches, old written, output.symbols())
-      == branch_ways(self, text, last, branches, written, output.symbols())
-  } by {
-    branch_popped(self, text, last, rest, branch, old written, written, output.symbols())
-  }
-
+  proof move_is_made(self, rest, branch, old written, written)
+  @branch_out(taken.target, branch.read_size, written, edit branches)
   none
 }
 
 // Adds a branch for each of a state's moves that could go on from here.
-inline fn Walker.branch_out(
+inline fn Query.branch_out(
   self,
   state: Span,
-  text: Str,
-  last: Symbol,
   read_size: Size,
   written: Str,
   edit branches: List<Branch>,
 ) {
-  proved require word_end <= last < nothing and @spans.has(state) and text.is_boundary(read_size)
-  proved require can_resume(self, text, branches, written)
-  claim can_resume(self, text, branches, written)
-  claim branch_weight(self, branches)
-    <= branch_weight(self, old branches) + weight_of(@states, state_of(@spans, state))
+  proved require @walker.spans.has(state)
+    and @text.is_boundary(read_size)
+    and @can_resume(branches, written)
+  claim @can_resume(branches, written)
+  claim @work(branches)
+    <= @work(old branches) + weight_of(@walker.states, state_of(@walker.spans, state))
   claim every output: Output {
-    branch_ways(self, text, last, branches, written, output.symbols())
-      == branch_ways(self, text, last, old branches, written, output.symbols()) + ways_from(
-        self,
-        state,
-        unread(text, last, read_size),
-        utf8_chars(written),
-        output.symbols(),
-      )
+    @left(branches, written, output)
+      == @left(old branches, written, output) + @ahead(state, read_size, written, output)
   }
 
-  proof span_is_sound(self, state)
-  (symbol, size) = symbol_at(text, read_size, last)
-  moves = @moves[state.first..state.end]
-  from = moves.partition_point(move => move.reads < symbol)
-  var to = from, skipping = moves.size
-  while to < moves.size and moves[to].reads == symbol {
-    invariant from <= to <= moves.size and every move in moves[from..to] { move.reads == symbol }
-    decreases moves.size - to
-
-    to += 1
-  }
-
-  while skipping > to and moves[skipping - 1].reads == nothing {
-    invariant to <= skipping <= moves.size
+  proof span_is_sound(@walker, state)
+  (symbol, size) = symbol_at(@text, read_size, @last)
+  moves = @walker.moves[state.first..state.end]
+  var skipping = moves.size
+  while skipping > 0 and moves[skipping - 1].reads == nothing {
+    invariant 0 <= skipping <= moves.size
       and every move in moves[skipping..] { move.reads == nothing }
+    invariant @has_added(old branches, branches, written, moves[skipping..], read_size)
     decreases skipping
 
     skipping -= 1
-  }
-
-  next = symbol_at(text, read_size + size, last).0
-  (first, after_letter) = (Int(state.first), read_size + size)
-  prove @moves[first + skipping..state.end] == moves[skipping..]
-    and @moves[first + from..first + to] == moves[from..to]
-  @push_live(
-    first + skipping,
-    Int(state.end),
-    symbol,
-    text,
-    last,
-    read_size,
-    written,
-    edit branches,
-  )
-  @push_live(first + from, first + to, next, text, last, after_letter, written, edit branches)
-
-  proof runs_weigh_less(self, state, from, to, skipping)
-  prove every output: Output {
-    ways_from(self, state, unread(text, last, read_size), utf8_chars(written), output.symbols())
-      == ways_after(
-        self,
-        moves[skipping..],
-        unread(text, last, read_size),
-        utf8_chars(written),
-        output.symbols(),
-      )
-        + ways_after(
-          self,
-          moves[from..to],
-          unread(text, last, after_letter),
-          utf8_chars(written),
-          output.symbols(),
-        )
-  } by {
-    only_runs_count(
-      self,
-      state,
-      from,
-      to,
-      skipping,
+    @add_branch(
+      moves[skipping],
+      Int(state.first) + skipping,
+      read_size,
       symbol,
-      unread(text, last, after_letter),
-      utf8_chars(written),
-      output.symbols(),
+      written,
+      edit branches,
     )
+    prove moves[skipping..] == [moves[skipping]] + moves[skipping + 1..]
   }
+
+  spec skipped = branches
+  from = moves[..skipping].partition_point(move => move.reads < symbol)
+  var to = from
+  while to < skipping and moves[to].reads == symbol {
+    invariant from <= to <= skipping and every move in moves[from..to] { move.reads == symbol }
+    invariant @has_added(skipped, branches, written, moves[from..to], read_size + size)
+    decreases skipping - to
+
+    next = symbol_at(@text, read_size + size, @last).0
+    @add_branch(moves[to], Int(state.first) + to, read_size + size, next, written, edit branches)
+    prove moves[from..to + 1] == moves[from..to] + [moves[to]]
+    to += 1
+  }
+
+  proof runs_weigh_less(@walker, state, from, to, skipping)
+  proof runs_are_all(self, state, from, to, skipping, symbol, read_size, read_size + size, written)
 }
 
-// Adds a branch for each of these moves, unless it can't be followed by `next`.
-inline fn Walker.push_live(
+// Adds a branch for the walker's move at this position, unless `next` can't follow it.
+inline fn Query.add_branch(
   self,
-  from: Size,
-  to: Size,
+  move: Move,
+  at: Int,
+  read_size: Int,
   next: Symbol,
-  text: Str,
-  last: Symbol,
-  read_size: Size,
   written: Str,
   edit branches: List<Branch>,
 ) {
-  proved require from <= to <= @moves.size
-    and to <= u32.max_value()
-    and can_resume(self, text, branches, written)
-  proved require every move in @moves[from..to] { can_branch(self, text, move, read_size) }
-  proved require read_size > text.size or unread(text, last, read_size).first() == next
-  claim can_resume(self, text, branches, written)
-  claim branch_weight(self, branches)
-    <= branch_weight(self, old branches) + move_weight(self, @moves[from..to])
-  claim every output: Output {
-    branch_ways(self, text, last, branches, written, output.symbols())
-      == branch_ways(self, text, last, old branches, written, output.symbols()) + ways_after(
-        self,
-        @moves[from..to],
-        unread(text, last, read_size),
-        utf8_chars(written),
+  spec input = unread(@text, @last, read_size)
+
+  proved require 0 <= at <= u32.max_value()
+    and @walker.moves.get(at) == move
+    and 0 <= read_size <= @text.size + 1
+  proved require @can_resume(branches, written) and can_branch(@walker, @text, move, read_size)
+  proved require read_size > @text.size or input.first() == next
+  claim @has_added(old branches, branches, written, [move], read_size)
+
+  if move.target.can_read & bit_of(next) != 0 {
+    prove written.bytes[..written.size] == written
+    branches.push(Branch { move: u32(at), read_size, written_size: written.size })
+  } else {
+    prove every output: Output { @ahead_of([move], read_size, written, output) == 0 } by {
+      dead_end(
+        @walker,
+        move.target,
+        next,
+        input,
+        utf8_chars(written) + listed(move.writes),
         output.symbols(),
       )
-  }
-
-  for at in from..to {
-    invariant can_resume(self, text, branches, written)
-    invariant branch_weight(self, branches)
-      <= branch_weight(self, old branches) + move_weight(self, @moves[from..at])
-    invariant every output: Output {
-      branch_ways(self, text, last, branches, written, output.symbols())
-        == branch_ways(self, text, last, old branches, written, output.symbols()) + ways_after(
-          self,
-          @moves[from..at],
-          unread(text, last, read_size),
-          utf8_chars(written),
-          output.symbols(),
-        )
-    }
-
-    move = @moves[at]
-    prove @moves[from..at + 1] == @moves[from..at] + [move]
-      and can_branch(self, text, move, read_size)
-    prove written.bytes[..written.size] == written
-    if move.target.can_read & bit_of(next) != 0 {
-      branches.push(Branch { move: u32(at), read_size, written_size: written.size })
-    } else {
-      prove every output: Output {
-        ways_from(
-          self,
-          move.target,
-          unread(text, last, read_size),
-          utf8_chars(written) + listed(move.writes),
-          output.symbols(),
-        ) == 0
-      } by {
-        dead_end(
-          self,
-          move.target,
-          next,
-          unread(text, last, read_size),
-          utf8_chars(written) + listed(move.writes),
-          output.symbols(),
-        )
-      }
     }
   }
 }

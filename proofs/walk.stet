@@ -269,6 +269,14 @@ proof fn dead_end(
   }
 }
 
+// The moves in `from..to` are those that read this symbol, and those from `skipping` on read
+// nothing.
+spec fn are_runs(moves: [Move], from: Size, to: Size, skipping: Size, symbol: Symbol) -> Bool {
+  from <= to <= skipping <= moves.size and symbol != nothing and every at, move in moves {
+    (move.reads == symbol) == (from <= at < to) and (move.reads == nothing) == (at >= skipping)
+  }
+}
+
 // Only the moves that read this symbol or nothing can start a path.
 proof fn only_runs_count(
   walker: Walker,
@@ -284,10 +292,7 @@ proof fn only_runs_count(
   moves = moves_in(walker, span)
   input = [Int(symbol)] + rest
 
-  require walker.spans.has(span), from <= to <= skipping <= moves.size, symbol != nothing
-  require every at, move in moves {
-    (move.reads == symbol) == (from <= at < to) and (move.reads == nothing) == (at >= skipping)
-  }
+  require walker.spans.has(span), are_runs(moves, from, to, skipping, symbol)
 
   claim ways_from(walker, span, input, done, output)
     == ways_after(walker, moves[skipping..], input, done, output)
@@ -345,63 +350,110 @@ spec fn can_branch(walker: Walker, text: Str, move: Move, read_size: Size) -> Bo
 }
 
 // What had been written when each branch was added is still there.
-spec fn can_resume(walker: Walker, text: Str, branches: [Branch], written: Str) -> Bool {
-  (every branch in branches {
-    branch.move < walker.moves.size
-      and can_branch(walker, text, walker.moves[branch.move], branch.read_size)
-      and written.is_boundary(branch.written_size)
-  })
+spec fn Query.can_resume(self, branches: [Branch], written: Str) -> Bool {
+  word_end <= @last < nothing
+    and (every branch in branches {
+      branch.move < @walker.moves.size
+        and can_branch(@walker, @text, @walker.moves[branch.move], branch.read_size)
+        and written.is_boundary(branch.written_size)
+    })
     and every j in 0..branches.size {
       every i in 0..j { branches[i].written_size <= branches[j].written_size }
     }
 }
 
-spec fn ways_of_branch(
-  walker: Walker,
-  text: Str,
-  last: Int,
-  branch: Branch,
-  written: Str,
-  output: [Int],
-) -> Int {
-  claim result >= 0
-
-  if branch.move >= walker.moves.size or branch.written_size > written.size { return 0 }
-  move = walker.moves[branch.move]
-  done = utf8_chars(written.bytes[..branch.written_size]) + listed(move.writes)
-  ways_from(walker, move.target, unread(text, last, branch.read_size), done, output)
+// How many paths from this state finish the walk with this output.
+spec fn Query.ahead(self, span: Span, read_size: Int, written: Str, output: Output) -> Int {
+  ways_from(@walker, span, unread(@text, @last, read_size), utf8_chars(written), output.symbols())
 }
 
-spec fn branch_ways(
-  walker: Walker,
-  text: Str,
-  last: Int,
-  branches: [Branch],
-  written: Str,
-  output: [Int],
-) -> Int {
+// The same, for the paths that start with these moves, once those have done their reading.
+spec fn Query.ahead_of(self, moves: [Move], read_size: Int, written: Str, output: Output) -> Int {
+  ways_after(@walker, moves, unread(@text, @last, read_size), utf8_chars(written), output.symbols())
+}
+
+spec fn Query.ways_of(self, branch: Branch, written: Str, output: Output) -> Int {
   claim result >= 0
 
-  branches.sum(branch => ways_of_branch(walker, text, last, branch, written, output))
+  if branch.move >= @walker.moves.size or branch.written_size > written.size { return 0 }
+  move = @walker.moves[branch.move]
+  done = utf8_chars(written.bytes[..branch.written_size]) + listed(move.writes)
+  ways_from(@walker, move.target, unread(@text, @last, branch.read_size), done, output.symbols())
+}
+
+spec fn Query.left(self, branches: [Branch], written: Str, output: Output) -> Int {
+  claim result >= 0
+
+  branches.sum(branch => @ways_of(branch, written, output))
+}
+
+// The branches have gained just the paths that start with these moves.
+spec fn Query.has_added(
+  self,
+  before: [Branch],
+  branches: [Branch],
+  written: Str,
+  moves: [Move],
+  read_size: Int,
+) -> Bool {
+  @can_resume(branches, written)
+    and @work(branches) <= @work(before) + move_weight(@walker, moves)
+    and every output: Output {
+      @left(branches, written, output)
+        == @left(before, written, output) + @ahead_of(moves, read_size, written, output)
+    }
+}
+
+proof fn runs_are_all(
+  query: Query,
+  span: Span,
+  from: Size,
+  to: Size,
+  skipping: Size,
+  symbol: Symbol,
+  read_size: Size,
+  next_size: Int,
+  written: Str,
+) {
+  moves = moves_in(query.walker, span)
+  rest = unread(query.text, query.last, next_size)
+
+  require query.walker.spans.has(span), are_runs(moves, from, to, skipping, symbol)
+  require unread(query.text, query.last, read_size) == [Int(symbol)] + rest
+
+  claim every output: Output {
+    query.ahead(span, read_size, written, output)
+      == query.ahead_of(moves[skipping..], read_size, written, output)
+        + query.ahead_of(moves[from..to], next_size, written, output)
+  } by {
+    only_runs_count(
+      query.walker,
+      span,
+      from,
+      to,
+      skipping,
+      symbol,
+      rest,
+      utf8_chars(written),
+      output.symbols(),
+    )
+  }
 }
 
 // Writing over the latest branch's letters leaves the other branches as they were.
 proof fn branch_popped(
-  walker: Walker,
-  text: Str,
-  last: Int,
+  query: Query,
   rest: [Branch],
   branch: Branch,
   written: Str,
   later: Str,
-  output: [Int],
+  output: Output,
 ) {
-  require can_resume(walker, text, rest + [branch], written)
+  require query.can_resume(rest + [branch], written)
   require branch.written_size <= written.size,
     written.bytes[..branch.written_size].is_prefix_of(later)
-  claim branch_ways(walker, text, last, rest + [branch], written, output)
-    == branch_ways(walker, text, last, rest, later, output)
-      + ways_of_branch(walker, text, last, branch, written, output)
+  claim query.left(rest + [branch], written, output)
+    == query.left(rest, later, output) + query.ways_of(branch, written, output)
 
   prove every at in 0..rest.size {
     (rest + [branch])[at].written_size <= (rest + [branch])[rest.size].written_size
@@ -413,8 +465,41 @@ proof fn branch_popped(
   }
 
   prove every other in rest {
-    ways_of_branch(walker, text, last, other, later, output)
-      == ways_of_branch(walker, text, last, other, written, output)
+    query.ways_of(other, later, output) == query.ways_of(other, written, output)
+  }
+}
+
+proof fn path_is_found(query: Query, rest: [Branch], branch: Branch, written: Str, later: Str) {
+  require query.can_resume(rest + [branch], written),
+    branch.move < query.walker.moves.size,
+    branch.read_size > query.text.size
+  require branch.written_size <= written.size, later == written.bytes[..branch.written_size]
+
+  writes = query.walker.moves[branch.move].writes
+  claim every output: Output {
+    query.left(rest + [branch], written, output)
+      == query.left(rest, later, output) + Int(is_found(output, later, writes))
+  } by {
+    prove (rest + [branch])[rest.size] == branch
+    branch_popped(query, rest, branch, written, later, output)
+    path_ended(query.walker, later, writes, output)
+  }
+}
+
+proof fn move_is_made(query: Query, rest: [Branch], branch: Branch, written: Str, later: Str) {
+  require query.can_resume(rest + [branch], written),
+    branch.move < query.walker.moves.size,
+    branch.written_size <= written.size
+
+  (move, before) = (query.walker.moves[branch.move], written.bytes[..branch.written_size])
+
+  require before.is_prefix_of(later), utf8_chars(later) == utf8_chars(before) + listed(move.writes)
+
+  claim every output: Output {
+    query.left(rest + [branch], written, output)
+      == query.left(rest, later, output) + query.ahead(move.target, branch.read_size, later, output)
+  } by {
+    branch_popped(query, rest, branch, written, later, output)
   }
 }
 
@@ -430,11 +515,11 @@ spec fn move_weight(walker: Walker, moves: [Move]) -> Int {
   moves.sum(move => weight_of_move(walker, move))
 }
 
-spec fn branch_weight(walker: Walker, branches: [Branch]) -> Int {
+spec fn Query.work(self, branches: [Branch]) -> Int {
   claim result >= 0
 
-  branches.sum(branch => if branch.move < walker.moves.size {
-    weight_of_move(walker, walker.moves[branch.move])
+  branches.sum(branch => if branch.move < @walker.moves.size {
+    weight_of_move(@walker, @walker.moves[branch.move])
   } else {
     0
   })
