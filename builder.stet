@@ -5,8 +5,8 @@
 // results are merged at the end. That way the whole list of forms is never in memory.
 
 import ./graph {
-  Arc, Graph, State, States, TooLarge, can_be_state, final_state, fits, growing_keeps_finishes,
-  growing_keeps_paths, has_no_strays, has_no_twins, has_path, finishes, is_graph, weight, weight_of,
+  Arc, Graph, State, States, TooLarge, can_be_state, final_state, finishes, fits,
+  growing_keeps_paths, has_no_strays, has_no_twins, has_path, is_graph, weight, weight_of,
   weight_of_arcs,
 }
 import ./pairs { Pair, is_inner, is_whole }
@@ -71,7 +71,6 @@ fn state_of_sorted(paths: [List<Pair>], edit register: Register) -> State fails 
       open_has(register.graph.states, open, asked) == paths[..at].has(asked)
     }
 
-    invariant (old register.graph.states).is_prefix_of(register.graph.states)
     invariant is_open(open, register.graph.states.size)
     invariant if at == 0 {
       open.pairs.is_empty() and open.levels[0].is_empty()
@@ -102,18 +101,11 @@ fn add_rest(path: [Pair], edit open: Trail, _states: ProofOnly<States>) {
 
   for depth in open.pairs.size..path.size - 1 {
     invariant is_open(open, _states.size) and open.pairs == path[..depth]
-    invariant every arc in open.levels[depth] { arc.pair < path[depth] }
     invariant every asked: List<Pair> {
       open_has(_states, open, asked) == open_has(_states, old open, asked)
     }
 
-    spec before = open
     open.descend(path[depth])
-    prove every asked: List<Pair> {
-      open_has(_states, open, asked) == open_has(_states, before, asked)
-    } by {
-      level_added(_states, before.levels, before.pairs, path[depth], [], asked)
-    }
   }
 
   last = Arc { pair: path[path.size - 1], target: final_state }
@@ -153,12 +145,6 @@ fn close_below(depth: Size, edit open: Trail, edit register: Register) fails Too
   }
 
   while open.pairs.size > depth {
-    invariant every asked: List<Pair> {
-      open_has(register.graph.states, open, asked)
-        == open_has(old register.graph.states, old open, asked)
-    }
-
-    invariant (old register.graph.states).is_prefix_of(register.graph.states)
     invariant is_open(open, register.graph.states.size)
       and depth <= open.pairs.size
       and open.pairs.is_prefix_of(old open.pairs)
@@ -229,7 +215,6 @@ fn close_root(open: Trail, edit register: Register) -> State fails TooLarge {
       == open_has(old register.graph.states, open, asked)
   } by {
     growing_keeps_paths(old register.graph.states, register.graph.states, open.levels[0], asked)
-    prove asked[0..] == asked
   }
 
   root
@@ -268,15 +253,8 @@ fn merged(roots: [State], edit register: Register) -> State fails TooLarge {
   // Each open state is being merged from several. These are their arcs that are still to do.
   var open = Trail.new()
   var waiting: List<List<Arc>> = [arcs_from(roots, register.graph, proof_only(states))]
-  prove every asked: List<Pair> {
-    levels_have(states, waiting, open.pairs, asked) == any_has(states, roots, asked)
-  } by {
-    prove asked[0..] == asked
-  }
 
   while waiting.size > 1 or not waiting[0].is_empty() {
-    invariant states.is_prefix_of(register.graph.states)
-      and is_open(open, register.graph.states.size)
     invariant is_waiting(waiting, open, states.size)
     invariant every asked: List<Pair> {
       merge_has(states, waiting, register.graph.states, open, asked)
@@ -290,7 +268,6 @@ fn merged(roots: [State], edit register: Register) -> State fails TooLarge {
       spec pairs = open.pairs
       waiting.truncate(open.pairs.size)
       close_deepest(edit open, edit register)
-      prove before == waiting + [[]] and pairs == open.pairs + [pairs[pairs.size - 1]]
       prove every asked: List<Pair> {
         levels_have(states, waiting, open.pairs, asked) == levels_have(states, before, pairs, asked)
       } by {
@@ -378,9 +355,6 @@ fn arcs_from(sources: [State], graph: Graph, _states: ProofOnly<States>) -> List
 
   var arcs = List<Arc>()
   for at, source in sources {
-    invariant every arc in arcs { fits(arc, _states.size) }
-    invariant arcs.is_empty() == every done in sources[..at] { done == final_state }
-    invariant weight(_states, arcs) == sources[..at].sum(done => weight_of(_states, done))
     invariant are_arcs_of(arcs, _states, sources[..at])
 
     proof weight_of_arcs(_states, source)
@@ -409,12 +383,6 @@ fn take_next(edit arcs: List<Arc>, _states: ProofOnly<States>) -> (Pair, List<St
   first = arcs.pop() else never
   var targets: List<State> = [first.target]
   while arcs.last() is some(arc) and arc.pair == first.pair {
-    invariant arcs.size < old arcs.size and arcs.is_prefix_of(old arcs)
-    invariant targets.size > 0 and (targets.size == 1 or is_inner(first.pair))
-    invariant every target in targets { fits(Arc { pair: first.pair, target }, _states.size) }
-    invariant weight(_states, arcs) + targets.sum(target => weight_of(_states, target))
-      < weight(_states, old arcs)
-    invariant were_taken((old arcs)[arcs.size..], first.pair, targets)
     decreases arcs.size
 
     if targets.last() != arc.target { targets.push(arc.target) }

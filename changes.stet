@@ -3,9 +3,8 @@
 import ./lexicon { Change, Group, Piece, Problem }
 import ./pairs { Letter, Symbol, is_letter, symbols_in, symbols_of, word_end }
 import ./spelling {
-  Match, Pattern, Step, after_step, ahead, all_changed, behind, changed, join, longest, match_at,
-  pattern_for, replacement, replacement_for, final_spelling, stand_at, steps_for, steps_for_piece,
-  unmatched,
+  Match, Pattern, Step, ahead, all_changed, behind, changed, final_spelling, join, longest,
+  match_at, pattern_for, replacement, stand_at, steps_for, steps_for_piece, unmatched,
 }
 
 must not panic
@@ -77,9 +76,6 @@ fn sketch_of_steps(steps: [Step]) -> Sketch {
   var sketch = Sketch {}, previous: Symbol? = none
   for at, step in steps {
     invariant previous == if at == 0 { none } else { sketched(steps[at - 1]) }
-    invariant every other: Sketch {
-      if has_steps(other, steps) { other.has_all(sketch) }
-    }
 
     current = sketched(step)
     if current is some(symbol) { sketch.add(previous, symbol) }
@@ -124,7 +120,6 @@ pub fn Speller.new(groups: [Group], changes: [Change]) -> Speller fails Problem 
 
   var positions = Map<Text, Size>()
   for at, group in groups {
-    invariant are_positions_for(positions, groups[..at])
     invariant every done in groups[..at] {
       every member in done.members { member.size > 0 }
     }
@@ -137,7 +132,6 @@ pub fn Speller.new(groups: [Group], changes: [Change]) -> Speller fails Problem 
   var rules = List<Rule>()
   for at, change in changes {
     invariant rules.size == at and every rule in rules { is_usable(rule, groups.size) }
-    invariant every done, rule in rules { pattern_of(rule) == pattern_for(changes[done], groups) }
 
     rules.push(rule_of(change, at + 1, positions, proof_only(groups)))
   }
@@ -161,7 +155,7 @@ fn longest_first(group: Group) -> List<List<Symbol>> {
   }
 
   proof if every member in group.members { member.size > 0 } {
-    prove every member in group.members { utf8_chars(member).size > 0 } by { utf8_rest(member) }
+    prove every member in group.members { utf8_chars(member).size > 0 }
   }
 
   group.members.map(symbols_of).sorted_by(member => -member.size)
@@ -218,9 +212,7 @@ fn steps_of(
   }
 
   var steps = List<Step>()
-  for at, piece in pieces {
-    invariant are_known(steps, _source.size) and steps == steps_for(pieces[..at], _source)
-
+  for piece in pieces {
     spec before = steps
     match piece {
       :letters(text) => steps.append(symbols_of(text).map(symbol => Step.symbol(symbol)))
@@ -244,12 +236,9 @@ pub fn Speller.respell(edit self, edit letters: List<Letter>) {
 
   var sketch = sketch_of_word(letters)
   for at, rule in @rules {
-    invariant every letter in letters { is_letter_or_join(letter.symbol) }
     invariant symbols_in(letters)
       == all_changed(@source_changes[..at], @source_groups, symbols_in(old letters))
-    invariant has_word(sketch, symbols_in(letters))
 
-    prove @source_changes[..at + 1][..at] == @source_changes[..at]
     if not sketch.has_all(rule.needs) {
       proof skipped_rule_is_idle(rule, @source_groups, symbols_in(letters), sketch, 0)
       continue
@@ -298,17 +287,13 @@ fn rewrite(
     if at < copied { continue }
     end = match_rule(rule, groups, word, at, edit matched, proof_only(_source)) else continue
     spec found = match_at(pattern_of(rule), _source, symbols, at) else never
-    spec before = symbols_in(output)
     output.extend(word[copied..at])
-    prove symbols_in(output) == before + symbols[copied..at]
     write_steps(rule.to, groups, matched, word[at..end], edit output, proof_only(found))
     has_matched = true
     copied = end
   }
 
-  spec done = symbols_in(output)
   if has_matched { output.extend(word[copied..]) }
-  prove if has_matched { symbols_in(output) == done + symbols[copied..] }
   has_matched
 }
 
@@ -389,12 +374,7 @@ fn write_steps(
   claim symbols_in(output) == symbols_in(old output) + replacement(steps, _match.members)
 
   start = output.size
-  for at, step in steps {
-    invariant output.size >= start and every letter in output { is_letter_or_join(letter.symbol) }
-    invariant symbols_in(output)
-      == symbols_in(old output) + replacement(steps[..at], _match.members)
-
-    spec before = symbols_in(output)
+  for step in steps {
     match step {
       :symbol(symbol) => output.push(Letter { symbol, place: 0 })
       :group(group) => for symbol in groups[group][matched[group]] {
@@ -402,20 +382,12 @@ fn write_steps(
       }
       :edge => never
     }
-
-    prove symbols_in(output) == before + replacement_for(step, _match.members)
   }
 
   // The new letters stand for the same letters of the stem as those that they replace.
-  spec written = output
   for i in 0..min(replaced.size, output.size - start) {
-    invariant output.size == written.size
-      and every at, letter in output { letter.symbol == written[at].symbol }
-
     output[start + i].place = replaced[i].place
   }
-
-  prove symbols_in(output) == symbols_in(written)
 }
 
 // Returns where the steps end, if they match from this position on.
@@ -449,8 +421,6 @@ fn match_ahead(
       and at == so_far.at
       and has_recorded(steps[..done], _match.members, so_far.members, groups, matched)
 
-    prove steps[..done + 1][..done] == steps[..done]
-    proof failing_ahead_is_final(steps, done + 1, _source, symbols_in(word), _match)
     match step {
       :symbol(symbol) => {
         if at == word.size or word[at].symbol != symbol { return none }
@@ -465,7 +435,6 @@ fn match_ahead(
     }
   }
 
-  prove steps[..steps.size] == steps
   at
 }
 
@@ -498,8 +467,6 @@ fn matches_behind(
       and at == so_far.at
       and has_recorded(steps[left..], _match.members, so_far.members, groups, matched)
 
-    prove steps[left..][1..] == steps[left + 1..]
-    proof failing_behind_is_final(steps, left, _source, symbols_in(word), _match)
     match step {
       :symbol(symbol) => {
         if at == 0 or word[at - 1].symbol != symbol { return false }
@@ -519,7 +486,6 @@ fn matches_behind(
     }
   }
 
-  prove steps[0..] == steps
   true
 }
 
@@ -541,16 +507,7 @@ inline fn find_member(
   }
 
   for found, member in members {
-    invariant every other in members[..found] {
-      not stand_at(other, symbols_in(word), at, is_ahead)
-    }
-
-    if is_at(member, word, if is_ahead { at } else { at - member.size }) {
-      prove stand_at(member, symbols_in(word), at, is_ahead) and member.size <= best.size
-      prove any other in members[found..] { other == best }
-      prove member.size == best.size
-      return found
-    }
+    if is_at(member, word, if is_ahead { at } else { at - member.size }) { return found }
   }
 
   none
@@ -562,8 +519,6 @@ fn is_at(member: [Symbol], word: [Letter], at: Int) -> Bool {
   if at < 0 or at > word.size - member.size { return false }
   letters = word[at..at + member.size]
   for i, symbol in member {
-    invariant every done in 0..i { letters[done].symbol == member[done] }
-
     if letters[i].symbol != symbol { return false }
   }
 

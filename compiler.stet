@@ -3,8 +3,7 @@
 import ./builder { Builder }
 import ./changes { Speller }
 import ./choice {
-  Choice, Clash, Form, Origin, choose, has_no_repeats, has_irregular, is_standard, is_variant,
-  keeps,
+  Choice, Clash, Form, Origin, choose, has_no_repeats, is_standard, is_variant, keeps,
 }
 import ./gather {
   endings_of, entries_of, entry_in, forms_of, grammars_of, is_lined_up, spelling_of,
@@ -16,9 +15,9 @@ import ./meaning {
   Pairing, Spelling, gives, has_pairing, is_kept, is_only_standard, is_settled, spellings_of,
   standard_origin,
 }
-import ./pairs { Pair, Symbol, analysis_side, first_grammar, written_side, variant_bit, word_end }
+import ./pairs { Pair, Symbol, analysis_side, first_grammar, variant_bit, word_end, written_side }
 import ./smallest { graph_is_smallest, is_smallest }
-import ./ways { path_count, paths_are_counted, root_has, spells }
+import ./ways { path_count, paths_are_counted, spells }
 
 must not panic
 
@@ -125,19 +124,14 @@ fn chosen_paths(stem: Str, take forms: List<Form>, grammars: Grammars) -> List<L
     invariant 0 <= start <= forms.size
       and forms.size == sorted.size
       and every at in start..forms.size { forms[at] == sorted[at] }
-    invariant every path in paths { grammars.can_end(path) }
-    invariant are_paths_for(paths, stem, spellings_in(sorted[..start], grammars), grammars)
     invariant start == 0 or start == forms.size or sorted[start - 1].grammar < sorted[start].grammar
     decreases forms.size - start
 
     grammar = forms[start].grammar
     end = start
       + (forms[start..].find_where(form => form.grammar != grammar) else forms.size - start)
-    prove forms[start..end] == sorted[start..end]
     spec before = paths
     add_chosen(stem, edit forms[start..end], grammars, edit paths)
-    prove sorted[..end] == sorted[..start] + sorted[start..end]
-      and paths == before + paths[before.size..]
     proof grammar_added(
       before,
       paths[before.size..],
@@ -149,7 +143,6 @@ fn chosen_paths(stem: Str, take forms: List<Form>, grammars: Grammars) -> List<L
     start = end
   }
 
-  prove sorted[..start] == sorted
   proof order_is_ignored(paths, stem, sorted, old forms, grammars)
   paths
 }
@@ -178,9 +171,7 @@ fn add_chosen(stem: Str, edit rivals: [Form], grammars: Grammars, edit paths: Li
     and every at in choice.variants { at < rivals.size and at != choice.standard }
   paths.push(whole_path(edit rivals[choice.standard], grammar) else fail :empty_form(stem, name))
   for done, at in choice.variants {
-    invariant every path in paths { grammars.can_end(path) }
     invariant paths == old paths + chosen(old rivals, choice.standard, choice.variants[..done])
-    invariant rivals.size == old rivals.size
     invariant every later in done..choice.variants.size {
       rivals[choice.variants[later]] == (old rivals)[choice.variants[later]]
     }
@@ -188,7 +179,6 @@ fn add_chosen(stem: Str, edit rivals: [Form], grammars: Grammars, edit paths: Li
     paths.push(whole_path(edit rivals[at], grammar | variant_bit) else fail :empty_form(stem, name))
   }
 
-  prove paths[old paths.size..] == chosen(old rivals, choice.standard, choice.variants)
   proof choice_is_kept(stem, old rivals, choice, grammars)
 }
 

@@ -80,7 +80,6 @@ pub fn grammars_of(tables: [Table], entries: Map<Text, Entry>) -> Grammars fails
   }
 
   for _, entry in entries {
-    invariant knows_tables(grammars, tables)
     invariant every other, done in entries { _rest.has(other) or knows_entry(grammars, done) }
 
     grammars.add_all(entry.listed.map(listed => listed.1.grammar))
@@ -119,13 +118,8 @@ pub fn endings_of(tables: [Table], grammars: Grammars) -> Endings fails Problem 
   var endings = Map<Text, List<Affixes>>()
   for at, source in tables {
     invariant every done in tables[..at] { endings.has(done.name) }
-    invariant every name, all in endings {
-      (any done in tables[..at] { done.name == name })
-        and are_affixes_for(all, cells_of(rows_named(tables, name)), grammars)
-    }
 
     if endings.has(source.name) { fail :repeated_table(source.name) }
-    prove rows_named(tables, source.name) == source.rows
     endings[source.name] = affixes_of_rows(source.rows, grammars)
   }
 
@@ -137,9 +131,7 @@ fn affixes_of_rows(rows: [Row], grammars: Grammars) -> List<Affixes> {
   claim are_affixes_for(result, cells_of(rows), grammars)
 
   var all = List<Affixes>()
-  for at, row in rows {
-    invariant are_affixes_for(all, cells_of(rows[..at]), grammars)
-
+  for row in rows {
     spec before = all
     grammar = grammars.symbol_of(row.grammar) else never
     all.push(affixes_of(row.ending, grammar, is_variant: false))
@@ -151,9 +143,6 @@ fn affixes_of_rows(rows: [Row], grammars: Grammars) -> List<Affixes> {
 
       all.push(affixes_of(ending, grammar, is_variant: true))
     }
-
-    prove cells_of(rows[..at + 1]) == cells_of(rows[..at]) + cells_of_row(row)
-    proof affixes_joined(before, all, cells_of(rows[..at]), cells_of_row(row), grammars)
   }
 
   all

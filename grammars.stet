@@ -43,11 +43,7 @@ pub fn Grammars.add_all(edit self, names: [Text]) fails Problem {
     every name in names { @names.has(name) }
   }
 
-  for at, name in names {
-    invariant (old @names).is_prefix_of(@names) and every done in names[..at] { @names.has(done) }
-
-    @add(name)
-  }
+  for name in names { @add(name) }
 }
 
 fn Grammars.add(edit self, name: Str) fails Problem {

@@ -139,11 +139,8 @@ pub fn Graph.part_from(self, root: State) -> Graph fails TooLarge {
   is_reached = @reached_from(root)
   var kept = Graph.new(), renumbered = List.filled(is_reached.size, final_state), arcs = List<Arc>()
   for state in 1..is_reached.size {
-    invariant renumbered.size == is_reached.size
     invariant is_copy(@states, is_reached[..state], renumbered, kept.states)
     invariant if is_reached[state - 1] { renumbered[state - 1] == kept.states.size - 1 }
-    invariant is_renumbering(is_reached[..state], renumbered, kept.states.size)
-    invariant if state == 1 { kept.states.size == 1 }
 
     if not is_reached[state] { continue }
     arcs.clear()
@@ -185,14 +182,6 @@ fn Graph.reached_from(self, root: State) -> List<Bool> {
   var is_reached = List.filled(Int(root) + 1, false)
   is_reached[root] = true
   for state in reverse 1..Int(root) + 1 {
-    invariant is_reached.size == root + 1 and is_reached[root]
-    invariant every later in state..is_reached.size {
-      if is_reached[later] {
-        every arc in @states[later] { is_reached[arc.target] }
-      }
-    }
-
-    invariant are_led_to(@states, is_reached, state)
     invariant any lower in 0..state { is_reached[lower] }
 
     if not is_reached[state] { continue }
@@ -204,16 +193,8 @@ fn Graph.reached_from(self, root: State) -> List<Bool> {
         if before[other] or other >= state { is_reached[other] == before[other] }
       }
 
-      invariant every other in 0..before.size {
-        if is_reached[other] {
-          before[other] or any done in @states[state] { done.target == other }
-        }
-      }
-
       is_reached[arc.target] = true
     }
-
-    prove is_reached[@states[state][0].target]
   }
 
   is_reached

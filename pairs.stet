@@ -32,14 +32,6 @@ pub spec fn is_whole(path: [Pair]) -> Bool {
     and every i in 0..path.size - 1 { is_inner(path[i]) }
 }
 
-pub proof fn sides_end_with_last_pair(path: [Pair]) {
-  require is_whole(path)
-  claim analysis_side(path).last() == path[path.size - 1].analysis
-    and written_side(path).last() == word_end
-
-  prove path == path[..path.size - 1] + [path[path.size - 1]]
-}
-
 pub spec fn is_inner(pair: Pair) -> Bool {
   (is_letter(pair.analysis) or pair.analysis == nothing)
     and (is_letter(pair.written) or pair.written == nothing)

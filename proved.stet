@@ -3,8 +3,7 @@
 
 import ./lexicon { Lexicon, Listed, Reading, Row, Stem }
 import ./meaning {
-  Pairing, has_pairing, is_only_standard, is_settled, listed_forms_are_given, row_is_given,
-  rows_named, spellings_of,
+  Pairing, has_pairing, is_settled, listed_forms_are_given, row_is_given, rows_named, spellings_of,
 }
 import ./wordforms { Dictionary, compile }
 
@@ -21,8 +20,6 @@ pub proof fn readings_are_the_lexicons(lexicon: Lexicon, word: Text, reading: Re
   claim if compile(lexicon) returns dictionary and dictionary.analyze(word) returns readings {
     readings.count_of(reading) == Int(has_pairing(lexicon, Pairing { word, reading }))
   }
-
-  prove Pairing { word, reading }.word == word
 }
 
 // Rule 5: a form is produced exactly if it's the lexicon's standard one.
@@ -70,11 +67,6 @@ pub proof fn regular_is_replaced(
 
   listed_forms_are_given(lexicon, irregular)
   listed_forms_are_given(lexicon, Listed { ..irregular, form: word })
-  readings_are_the_lexicons(lexicon, word, Reading {
-    stem: irregular.stem,
-    grammar: irregular.grammar,
-    is_variant,
-  })
 
   utf8_back(word, irregular.form)
   if compile(lexicon) returns _ { prove is_settled(spellings_of(lexicon, irregular.stem)) }
@@ -89,11 +81,6 @@ pub proof fn variant_is_accepted(lexicon: Lexicon, variant: Listed) {
   }
 
   listed_forms_are_given(lexicon, variant)
-  readings_are_the_lexicons(lexicon, variant.form, Reading {
-    stem: variant.stem,
-    grammar: variant.grammar,
-    is_variant: true,
-  })
 
   if compile(lexicon) returns _ { prove is_settled(spellings_of(lexicon, variant.stem)) }
 }
@@ -134,8 +121,5 @@ proof fn mentioned_form_is_produced(lexicon: Lexicon, stem: Text, grammar: Text)
 
   if compile(lexicon) returns dictionary and dictionary.generate(stem, grammar) returns none {
     prove is_settled(spellings)
-    prove every form: Text { not is_only_standard(spellings, grammar, utf8_chars(form)) } by {
-      forms_are_the_lexicons(lexicon, stem, grammar, form)
-    }
   }
 }

@@ -94,13 +94,9 @@ fn doubled(slots: [Slot], graph: Graph) -> List<Slot> {
   var larger = List.filled(2 * slots.size, Slot {})
   for done, slot in slots {
     invariant larger.size == 2 * slots.size and used_count(larger) <= used_count(slots[..done])
-    invariant every moved in larger { moved.state == final_state or slots.has(moved) }
-    invariant has_no_gaps(larger)
-      and every moved in slots[..done] { moved.state == final_state or larger.has(moved) }
 
     if slot.state == final_state { continue }
     at = search(larger, slot.hash, [], graph)
-    proof slot_is_filled(larger, slot, at)
     larger[at] = slot
   }
 

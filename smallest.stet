@@ -1,9 +1,7 @@
 // Proves that a graph with no twins and no strays is the smallest that has its paths. This is the
 // theorem of Myhill and Nerode, and none of it is compiled.
 
-import ./graph {
-  Arc, State, States, final_state, finishes, has_no_strays, has_no_twins, is_graph, is_led_to,
-}
+import ./graph { Arc, State, States, finishes, has_no_strays, has_no_twins, is_graph }
 import ./pairs { Pair }
 import ./ways { root_has }
 
@@ -67,20 +65,12 @@ proof fn first_path_finishes(states: [List<Arc>], state: State) {
   decreases state
   claim finishes(states, state, first_path(states, state))
 
-  if states[state].first() is some(arc) {
-    first_path_finishes(states, arc.target)
-    arc_is_followed(states, state, arc, first_path(states, arc.target))
-  }
+  if states[state].first() is some(arc) { first_path_finishes(states, arc.target) }
 }
 
 proof fn arc_is_followed(states: [List<Arc>], state: State, arc: Arc, rest: [Pair]) {
   require is_graph(states), state < states.size, states[state].has(arc)
   claim finishes(states, state, [arc.pair] + rest) == finishes(states, arc.target, rest)
-
-  prove ([arc.pair] + rest)[1..] == rest
-  prove every other in states[state] {
-    if other.pair == arc.pair { other == arc }
-  }
 }
 
 proof fn roots_agree(a: [List<Arc>], b: [List<Arc>]) {
@@ -88,11 +78,6 @@ proof fn roots_agree(a: [List<Arc>], b: [List<Arc>]) {
   claim agree(a, u32(a.size - 1), b, u32(b.size - 1))
 
   first_path_finishes(a, u32(a.size - 1))
-  prove root_has(a, first_path(a, u32(a.size - 1))) and b.size > 1
-  prove every path: List<Pair> {
-    finishes(a, u32(a.size - 1), path) == root_has(a, path)
-      and finishes(b, u32(b.size - 1), path) == root_has(b, path)
-  }
 }
 
 // States that agree have arcs with the same pairs, and those lead to states that agree.
@@ -109,15 +94,12 @@ proof fn arc_has_a_match(a: [List<Arc>], from_a: State, b: [List<Arc>], from_b: 
 
   first_path_finishes(a, arc.target)
   arc_is_followed(a, from_a, arc, first_path(a, arc.target))
-  prove finishes(b, from_b, [arc.pair] + first_path(a, arc.target))
   if b[from_b].first_where(other => other.pair == arc.pair) is some(other) {
     prove every rest: List<Pair> {
       finishes(a, arc.target, rest) == finishes(b, other.target, rest)
     } by {
-      arc_is_followed(a, from_a, arc, rest)
       arc_is_followed(b, from_b, other, rest)
       path_is_short(a, arc.target, rest)
-      path_is_short(b, other.target, rest)
     }
   }
 }

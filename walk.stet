@@ -4,7 +4,7 @@ import ./graph {
   Arc, Graph, State, States, final_state, is_graph, weight, weight_of, weight_of_arcs,
 }
 import ./pairs { Pair, Symbol, is_letter, nothing, word_end }
-import ./ways { after, can_take, path_count, ways, ways_at_end, ways_by, ways_of_arcs }
+import ./ways { after, can_take, path_count, ways, ways_by, ways_of_arcs }
 
 must not panic
 
@@ -40,14 +40,11 @@ pub fn Walker.new(graph: Graph, direction: Direction) -> Walker {
   moves.reserve_exact(graph.arc_count())
   for state in 1..graph.state_count() {
     invariant spans.size == state and is_laid_out(graph.states, direction, spans, moves)
-    invariant moves.size == graph.states[..state].sum(arcs => arcs.size)
 
     spec (earlier, earlier_moves) = (spans, moves)
     arcs = graph.arcs_of(State(state))
     first = moves.size
     can_read = add_moves(arcs, direction, spans, edit moves)
-    prove moves.size == graph.states[..state + 1].sum(each => each.size)
-      and moves.size <= graph.arc_count()
     span = Span { first: u32(first), end: u32(moves.size), can_read }
     spans.push(span)
     proof state_laid_out(graph.states, direction, earlier, earlier_moves, span, moves)
@@ -177,7 +174,6 @@ pub inline fn Walk.next(edit self) -> Symbol? {
   claim if result is not none { @work_left() < (old self).work_left() }
 
   while not @branches.is_empty() {
-    invariant @query.can_resume(@branches, @written)
     invariant @query.work(@branches) <= (old self).work_left()
     invariant every output: Output {
       (old self).count_left(output) == @query.left(@branches, @written, output)
@@ -303,7 +299,6 @@ inline fn Query.add_branch(
   claim @has_added(old branches, branches, written, [move], read_size)
 
   if move.target.can_read & bit_of(next) != 0 {
-    prove written.bytes[..written.size] == written
     branches.push(Branch { move: u32(at), read_size, written_size: written.size })
   } else {
     prove every output: Output { @ahead_of([move], read_size, written, output) == 0 } by {
@@ -330,10 +325,7 @@ fn symbol_at(text: Str, at: Size, last: Symbol) -> (Symbol, Size) {
       }
   }
 
-  proof if text.is_boundary(at) and at < text.size {
-    utf8_chars_cut(text, at)
-    utf8_rest(text.bytes[at..])
-  }
+  proof if text.is_boundary(at) and at < text.size { utf8_chars_cut(text, at) }
 
   (letter, size) = text.bytes.decode_char(at) else return (last, 1)
   prove if text.is_boundary(at) {

@@ -38,7 +38,6 @@ pub proof fn counted_path(states: [List<Arc>], analysis: [Int], written: [Int]) 
   claim any path: List<Pair> { root_has(states, path) and spells(path, analysis, written) }
 
   way_is_a_path(states, u32(states.size - 1), analysis, written)
-  prove root_has(states, first_way(states, u32(states.size - 1), analysis, written))
 }
 
 // How many ways start with this arc.
@@ -91,29 +90,6 @@ pub proof fn ways_of_arcs(states: [List<Arc>], state: State, analysis: [Int], wr
   require is_graph(states), final_state < state < states.size
   claim ways(states, state, analysis, written)
     == states[state].sum(arc => ways_by(states, arc, analysis, written))
-
-  limit_is_idle(states, state, states[state], analysis, written)
-}
-
-pub proof fn ways_at_end(states: [List<Arc>], analysis: [Int], written: [Int]) {
-  claim ways(states, final_state, analysis, written)
-    == Int(analysis.is_empty() and written.is_empty())
-}
-
-proof fn limit_is_idle(
-  states: [List<Arc>],
-  limit: State,
-  arcs: [Arc],
-  analysis: [Int],
-  written: [Int],
-) {
-  require every arc in arcs { arc.target < limit }, limit < states.size
-  claim ways_below(states, limit, arcs, analysis, written)
-    == arcs.sum(arc => ways_by(states, arc, analysis, written))
-
-  if arcs.size > 0 {
-    limit_is_idle(states, limit, arcs[..arcs.size - 1], analysis, written)
-  }
 }
 
 proof fn spells_by_first(path: [Pair], analysis: [Int], written: [Int]) {
@@ -152,7 +128,6 @@ pub proof fn path_is_a_way(
       after(arc.pair.analysis, analysis),
       after(arc.pair.written, written),
     )
-    prove ways_by(states, arc, analysis, written) > 0
     ways_of_arcs(states, state, analysis, written)
   }
 }
@@ -201,7 +176,6 @@ pub proof fn way_is_a_path(states: [List<Arc>], state: State, analysis: [Int], w
         after(arc.pair.analysis, analysis),
         after(arc.pair.written, written),
       )
-      spells_by_first(path, analysis, written)
     }
   }
 }
@@ -225,7 +199,6 @@ pub proof fn one_path_is_one_way(
   claim ways(states, state, analysis, written) <= 1
 
   if state != final_state {
-    ways_of_arcs(states, state, analysis, written)
     prove every arc in states[state] {
       if ways_by(states, arc, analysis, written) > 0 {
         only.size > 0 and arc.pair == only[0] and ways_by(states, arc, analysis, written) == 1
@@ -241,12 +214,10 @@ pub proof fn one_path_is_one_way(
         }
       } by {
         spells_by_first([arc.pair] + rest, analysis, written)
-        prove ([arc.pair] + rest)[1..] == rest
         prove finishes(states, state, [arc.pair] + rest)
       }
 
       way_is_a_path(states, arc.target, analysis_left, written_left)
-      prove [arc.pair] + first_way(states, arc.target, analysis_left, written_left) == only
       one_path_is_one_way(states, arc.target, only[1..], analysis_left, written_left)
     }
 
@@ -296,13 +267,6 @@ pub proof fn paths_are_counted(
     prove root_has(states, paths[at]) and root != final_state
     path_is_a_way(states, root, paths[at], analysis, written)
     prove paths[at + 1..].count(path => spells(path, analysis, written)) == 0
-    prove every path in paths {
-      if spells(path, analysis, written) { path == paths[at] }
-    }
-
-    prove every path: List<Pair> {
-      if finishes(states, root, path) { root_has(states, path) }
-    }
 
     one_path_is_one_way(states, root, paths[at], analysis, written)
   } else if path_count(states, analysis, written) > 0 {

@@ -13,10 +13,10 @@ import ./grammars { Grammars }
 import ./lexicon
 import ./meaning { Pairing, has_pairing, is_settled, spellings_of }
 import ./notation
-import ./pairs { Pair, Symbol, sides_end_with_last_pair, variant_bit, word_end }
+import ./pairs { Pair, Symbol, variant_bit, word_end }
 import ./smallest { is_smallest }
 import ./walk { Output, Walk, Walker }
-import ./ways { counted_path, root_has, spells }
+import ./ways { counted_path, root_has }
 
 part proofs/wordforms
 
@@ -138,9 +138,7 @@ pub fn Dictionary.generate(self, stem: Str, grammar: Str) -> Text? {
       == walk.count_left(Output { text: form, end: word_end })
   }
 
-  spec start = walk
   _end = try walk.next()
-  prove start.count_left(Output { text: walk.written, end: _end }) > 0
   proof form_ends_word(self, stem, symbol, Output { text: walk.written, end: _end })
   walk.into_written()
 }

@@ -61,19 +61,6 @@ spec fn any_has(states: [List<Arc>], sources: [State], path: [Pair]) -> Bool {
   }
 }
 
-// A pair below the deepest level makes no difference.
-proof fn extra_pair_is_idle(
-  states: [List<Arc>],
-  levels: [List<Arc>],
-  pairs: [Pair],
-  pair: Pair,
-  path: [Pair],
-) {
-  require levels.size == pairs.size + 1
-  claim levels_have(states, levels, pairs + [pair], path)
-    == levels_have(states, levels, pairs, path)
-}
-
 proof fn level_added(
   states: [List<Arc>],
   levels: [List<Arc>],
@@ -85,10 +72,6 @@ proof fn level_added(
   require levels.size == pairs.size + 1
   claim levels_have(states, levels + [arcs], pairs + [pair], path)
     == (levels_have(states, levels, pairs, path) or leaves_by(states, pairs + [pair], arcs, path))
-
-  extra_pair_is_idle(states, levels, pairs, pair, path)
-  prove (levels + [arcs])[..levels.size] == levels
-    and (pairs + [pair])[..levels.size] == pairs + [pair]
 }
 
 proof fn arc_added(
@@ -101,9 +84,6 @@ proof fn arc_added(
   require levels.size == pairs.size + 1
   claim levels_have(states, levels[..pairs.size] + [levels[pairs.size] + [arc]], pairs, path)
     == (levels_have(states, levels, pairs, path) or leaves_by(states, pairs, [arc], path))
-
-  prove (levels[..pairs.size] + [levels[pairs.size] + [arc]])[..pairs.size] == levels[..pairs.size]
-    and pairs[..pairs.size] == pairs
 }
 
 // Taking an arc is the same as going down by its pair, and taking one of its target's arcs.
@@ -111,8 +91,6 @@ proof fn arc_leads_on(states: [List<Arc>], pairs: [Pair], arc: Arc, path: [Pair]
   require final_state < arc.target < states.size
   claim leaves_by(states, pairs, [arc], path)
     == leaves_by(states, pairs + [arc.pair], states[arc.target], path)
-
-  if path.size > pairs.size { prove path[pairs.size..][1..] == path[pairs.size + 1..] }
 }
 
 proof fn last_arc_ends(states: [List<Arc>], pairs: [Pair], pair: Pair, path: [Pair]) {
@@ -227,12 +205,6 @@ proof fn arcs_taken(
 
   claim levels_have(states, levels, pairs, path)
     == (levels_have(states, rest, pairs, path) or leaves_for(states, pairs, pair, targets, path))
-
-  taken = levels[depth][rest[depth].size..]
-  prove pairs[..depth] == pairs and levels[depth] == rest[depth] + taken
-  prove leaves_by(states, pairs, taken, path) == leaves_for(states, pairs, pair, targets, path)
-  prove leaves_by(states, pairs, levels[depth], path)
-    == (leaves_by(states, pairs, rest[depth], path) or leaves_by(states, pairs, taken, path))
 }
 
 proof fn targets_lead_on(
@@ -246,10 +218,4 @@ proof fn targets_lead_on(
   require are_arcs_of(arcs, states, targets), not targets.has(final_state)
   claim leaves_for(states, pairs, pair, targets, path)
     == leaves_by(states, pairs + [pair], arcs, path)
-
-  if path.size > pairs.size {
-    rest = path[pairs.size + 1..]
-    prove path[pairs.size..][1..] == rest
-    prove has_path(states, arcs, rest) == any target in targets { finishes(states, target, rest) }
-  }
 }

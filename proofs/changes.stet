@@ -71,11 +71,7 @@ proof fn edges_are_kept(pieces: [Piece], groups: [Group]) {
   claim if pieces.first() is some(:edge) { steps.first() is some(:edge) }
   claim if pieces.last() is some(:edge) { steps.last() is some(:edge) }
 
-  if pieces.last() is some(last) {
-    edges_are_kept(pieces[..pieces.size - 1], groups)
-    prove steps == steps_for(pieces[..pieces.size - 1], groups) + steps_for_piece(last, groups)
-    prove steps_for_piece(last, groups).count(step => step is :edge) == Int(last is :edge)
-  }
+  if pieces.last() is some(last) { edges_are_kept(pieces[..pieces.size - 1], groups) }
 }
 
 proof fn edges_are_at_far_ends(change: Change, groups: [Group]) {
@@ -89,27 +85,15 @@ proof fn edges_are_at_far_ends(change: Change, groups: [Group]) {
   claim (every at in 1..left.size { left[at] != :edge })
     and every at in 0..right.size - 1 { right[at] != :edge }
 
-  prove change.left.count(piece => piece is :edge) >= Int(change.left.first() is some(:edge))
-  prove change.right.count(piece => piece is :edge) >= Int(change.right.last() is some(:edge))
   prove change.from.count(piece => piece is :edge) == 0
     and change.to.count(piece => piece is :edge) == 0
   prove change.left.count(piece => piece is :edge) == Int(change.left.first() is some(:edge))
-  prove change.right.count(piece => piece is :edge) == Int(change.right.last() is some(:edge))
-  edges_are_kept(change.from, groups)
-  edges_are_kept(change.to, groups)
   edges_are_kept(change.left, groups)
   edges_are_kept(change.right, groups)
   if left.size > 0 { prove left[1..].count(step => step is :edge) == 0 }
   if right.size > 0 {
     prove right[..right.size - 1].count(step => step is :edge) == 0
   }
-}
-
-proof fn step_has_a_piece(pieces: [Piece], groups: [Group], step: Step) {
-  claim steps_for(pieces, groups).has(step)
-    == any piece in pieces { steps_for_piece(piece, groups).has(step) }
-
-  if pieces.size > 0 { step_has_a_piece(pieces[..pieces.size - 1], groups, step) }
 }
 
 proof fn group_is_searched(change: Change, groups: [Group], step: Step) {
@@ -121,11 +105,6 @@ proof fn group_is_searched(change: Change, groups: [Group], step: Step) {
   }
 
   claim pattern.left.has(step) or pattern.from.has(step) or pattern.right.has(step)
-
-  step_has_a_piece(change.to, groups, step)
-  step_has_a_piece(change.left, groups, step)
-  step_has_a_piece(change.from, groups, step)
-  step_has_a_piece(change.right, groups, step)
 }
 
 // ---- Matching
@@ -156,48 +135,6 @@ spec fn has_recorded(
     and have_members(steps, members)
     and before.size == members.size
     and every group, member in before { member.is_empty() or members[group].size > 0 }
-}
-
-proof fn failing_ahead_is_final(
-  steps: [Step],
-  count: Size,
-  groups: [Group],
-  word: [Int],
-  start: Match,
-) {
-  require count <= steps.size
-  decreases steps.size
-  claim if ahead(steps[..count], groups, word, start) is none {
-    ahead(steps, groups, word, start) is none
-  }
-
-  if count < steps.size {
-    failing_ahead_is_final(steps[..steps.size - 1], count, groups, word, start)
-    prove steps[..steps.size - 1][..count] == steps[..count]
-  } else {
-    prove steps[..count] == steps
-  }
-}
-
-proof fn failing_behind_is_final(
-  steps: [Step],
-  from: Size,
-  groups: [Group],
-  word: [Int],
-  end: Match,
-) {
-  require from <= steps.size
-  decreases steps.size
-  claim if behind(steps[from..], groups, word, end) is none {
-    behind(steps, groups, word, end) is none
-  }
-
-  if from > 0 {
-    failing_behind_is_final(steps[1..], from - 1, groups, word, end)
-    prove steps[1..][from - 1..] == steps[from..]
-  } else {
-    prove steps[from..] == steps
-  }
 }
 
 // ---- Why a sketch never rules out a change that applies
@@ -256,8 +193,6 @@ proof fn steps_joined(sketch: Sketch, word: [Int], at: Int, before: [Step], afte
     0 <= at <= word.size
   require is_seen(before.last(), word, at - 1), is_seen(after.first(), word, at)
   claim has_steps(sketch, before + after)
-
-  prove has_place(sketch, word, at)
 }
 
 proof fn ahead_is_sketched(
@@ -282,8 +217,6 @@ proof fn ahead_is_sketched(
       and ahead(steps[..steps.size - 1], groups, word, start) is some(so_far) {
     ahead_is_sketched(steps[..steps.size - 1], groups, word, start, so_far, sketch)
     prove is_seen(last, word, so_far.at) and has_place(sketch, word, so_far.at)
-    steps_joined(sketch, word, so_far.at, steps[..steps.size - 1], [last])
-    prove steps[..steps.size - 1] + [last] == steps
   }
 }
 
@@ -309,8 +242,6 @@ proof fn behind_is_sketched(
     behind_is_sketched(steps[1..], groups, word, end, so_far, sketch)
     prove is_seen(first, word, so_far.at - 1)
       and has_place(sketch, word, if so_far.at == 0 { word.size } else { so_far.at - 1 })
-    steps_joined(sketch, word, so_far.at, [first], steps[1..])
-    prove [first] + steps[1..] == steps
   }
 }
 
@@ -327,7 +258,6 @@ proof fn match_is_sketched(rule: Rule, groups: [Group], word: [Int], sketch: Ske
     behind_is_sketched(rule.left, groups, word, Match { at, members: right.members }, left, sketch)
     steps_joined(sketch, word, replaced.at, rule.from, rule.right)
     steps_joined(sketch, word, at, rule.left, rule.from + rule.right)
-    prove rule.left + (rule.from + rule.right) == rule.left + rule.from + rule.right
   }
 }
 

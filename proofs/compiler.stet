@@ -73,9 +73,6 @@ proof fn path_of_form(
   last = path[path.size - 1].analysis
   prove analysis_side(path) == utf8_chars(stem) + [last]
     and written_side(path) == utf8_chars(form.spelling) + [word_end]
-  prove (grammars.end_of(pairing.reading) == last)
-    == (pairing.reading.grammar == spelling_of(form, grammars).grammar
-      and pairing.reading.is_variant == is_a_variant)
   ended_texts_agree(form.spelling, word_end, pairing.word, word_end)
   if grammars.end_of(pairing.reading) is some(end) {
     ended_texts_agree(stem, last, pairing.reading.stem, end)
@@ -85,9 +82,6 @@ proof fn path_of_form(
 proof fn ended_texts_agree(a: Str, a_end: Int, b: Str, b_end: Int) {
   (left, right) = (utf8_chars(a) + [a_end], utf8_chars(b) + [b_end])
   claim (left == right) == (a == b and a_end == b_end)
-
-  utf8_back(a, b)
-  prove left[..left.size - 1] == utf8_chars(a) and right[..right.size - 1] == utf8_chars(b)
 }
 
 proof fn variants_are_counted(
@@ -194,8 +188,6 @@ proof fn word_is_kept(rivals: [Form], choice: Choice, grammars: Grammars, name: 
     == any at in choice.variants { rivals[at].spelling == word }
 
   rivals_give(rivals, grammars, name, rivals[choice.standard].origin, word)
-  rivals_give(rivals, grammars, name, :listed_variant, word)
-  rivals_give(rivals, grammars, name, :regular_variant, word)
 }
 
 // ---- The forms of one stem
@@ -210,30 +202,11 @@ spec fn agree_on(a: [Spelling], b: [Spelling], grammar: Str) -> Bool {
     }
 }
 
-proof fn other_grammars_are_ignored(a: [Spelling], b: [Spelling], grammar: Str, letters: [Int]) {
-  require agree_on(a, b, grammar)
-  claim is_kept(a, grammar, letters, false) == is_kept(b, grammar, letters, false)
-    and is_kept(a, grammar, letters, true) == is_kept(b, grammar, letters, true)
-  claim is_only_standard(a, grammar, letters) == is_only_standard(b, grammar, letters)
-
-  prove standard_origin(a, grammar) == standard_origin(b, grammar)
-  prove every origin: Origin {
-    gives(a, grammar, origin, letters) == gives(b, grammar, origin, letters)
-  }
-}
-
 proof fn stays_settled(part: [Spelling], whole: [Spelling], grammar: Text) {
   require is_settled(part),
     agree_on(part, whole, grammar),
     any spelling in part { spelling.grammar == grammar }
   claim any form: Text { is_only_standard(whole, grammar, utf8_chars(form)) }
-
-  prove every form: Text {
-    is_only_standard(whole, grammar, utf8_chars(form))
-      == is_only_standard(part, grammar, utf8_chars(form))
-  } by {
-    other_grammars_are_ignored(part, whole, grammar, utf8_chars(form))
-  }
 }
 
 proof fn grammar_added(
@@ -271,19 +244,6 @@ proof fn grammar_added(
   } by {
     stays_settled(b, a + b, y.grammar)
   }
-
-  prove every pairing: Pairing {
-    count_in(paths + more, grammars, pairing) == Int(stem_has(stem, a + b, pairing))
-  } by {
-    grammar = pairing.reading.grammar
-    if any y in b { y.grammar == grammar } {
-      other_grammars_are_ignored(b, a + b, grammar, utf8_chars(pairing.word))
-      prove not stem_has(stem, a, pairing)
-    } else {
-      other_grammars_are_ignored(a, a + b, grammar, utf8_chars(pairing.word))
-      prove not stem_has(stem, b, pairing)
-    }
-  }
 }
 
 proof fn order_is_ignored(
@@ -299,7 +259,6 @@ proof fn order_is_ignored(
 
   claim are_paths_for(paths, stem, b, grammars)
 
-  permutation_has_same_items(sorted, forms)
   prove (every x in a { b.has(x) }) and every y in b { a.has(y) }
   prove every y in b {
     any form: Text { is_only_standard(b, y.grammar, utf8_chars(form)) }
@@ -307,7 +266,5 @@ proof fn order_is_ignored(
     stays_settled(a, b, y.grammar)
   }
 
-  prove every pairing: Pairing { stem_has(stem, a, pairing) == stem_has(stem, b, pairing) } by {
-    other_grammars_are_ignored(a, b, pairing.reading.grammar, utf8_chars(pairing.word))
-  }
+  prove every pairing: Pairing { stem_has(stem, a, pairing) == stem_has(stem, b, pairing) }
 }

@@ -25,21 +25,3 @@ spec fn are_affixes_for(all: [Affixes], cells: [Cell], grammars: Grammars) -> Bo
   all.size == cells.size
     and every at, affixes in all { is_affixes_for(affixes, cells[at], grammars) }
 }
-
-proof fn affixes_joined(
-  before: [Affixes],
-  all: [Affixes],
-  cells: [Cell],
-  more: [Cell],
-  grammars: Grammars,
-) {
-  require before.is_prefix_of(all),
-    all.size == before.size + more.size,
-    are_affixes_for(before, cells, grammars)
-  require every at, cell in more { is_affixes_for(all[before.size + at], cell, grammars) }
-  claim are_affixes_for(all, cells + more, grammars)
-
-  prove every at in before.size..all.size {
-    is_affixes_for(all[at], more[at - before.size], grammars)
-  }
-}

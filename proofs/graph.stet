@@ -33,15 +33,6 @@ spec fn weight_below(states: [List<Arc>], limit: State, arcs: [Arc]) -> Int {
 pub proof fn weight_of_arcs(states: [List<Arc>], state: State) {
   require is_graph(states), state < states.size
   claim weight_of(states, state) == weight(states, states[state])
-
-  limit_is_idle(states, state, states[state])
-}
-
-proof fn limit_is_idle(states: [List<Arc>], limit: State, arcs: [Arc]) {
-  require every arc in arcs { arc.target < limit }, limit < states.size
-  claim weight_below(states, limit, arcs) == weight(states, arcs)
-
-  if arcs.size > 0 { limit_is_idle(states, limit, arcs[..arcs.size - 1]) }
 }
 
 // Adding states changes no path from the earlier ones.
@@ -65,7 +56,7 @@ pub proof fn growing_keeps_paths(
   }
 }
 
-pub proof fn growing_keeps_finishes(
+proof fn growing_keeps_finishes(
   states: [List<Arc>],
   later: [List<Arc>],
   state: State,
@@ -166,18 +157,6 @@ proof fn copy_has_no_twins(
     is_renumbering(is_marked, renumbered, kept.size),
     has_no_twins(states)
   claim has_no_twins(kept)
-
-  prove every j in 0..is_marked.size {
-    every i in 0..j {
-      if is_marked[i] and is_marked[j] { kept[renumbered[i]] != kept[renumbered[j]] }
-    }
-  } by {
-    if kept[renumbered[i]] == kept[renumbered[j]] {
-      prove every at in 0..states[i].size { states[i][at] == states[j][at] } by {
-        prove kept[renumbered[i]][at] == kept[renumbered[j]][at]
-      }
-    }
-  }
 }
 
 proof fn copy_has_no_strays(
@@ -192,16 +171,4 @@ proof fn copy_has_no_strays(
     is_marked.size > 0,
     renumbered[is_marked.size - 1] == kept.size - 1
   claim has_no_strays(kept)
-
-  prove every source in 0..is_marked.size {
-    every at, arc in states[source] {
-      if is_marked[source] { is_led_to(kept, renumbered[arc.target]) }
-    }
-  } by {
-    prove kept[renumbered[source]][at].target == renumbered[arc.target]
-  }
-
-  prove every state in 0..is_marked.size - 1 {
-    if is_marked[state] { is_led_to(kept, renumbered[state]) }
-  }
 }

@@ -8,12 +8,6 @@ pub proof fn listed_forms_are_given(lexicon: Lexicon, listed: Listed) {
 
   listed_form_is_given(lexicon, listed, :irregular)
   listed_form_is_given(lexicon, listed, :listed_variant)
-  marked_has(lexicon.irregulars, listed, :irregular)
-  marked_has(lexicon.variants, listed, :listed_variant)
-}
-
-proof fn marked_has(list: [Listed], listed: Listed, origin: Origin) {
-  claim marked(list, listed.stem, origin).has((origin, listed)) == list.has(listed)
 }
 
 proof fn listed_form_is_given(lexicon: Lexicon, listed: Listed, origin: Origin) {
@@ -23,15 +17,11 @@ proof fn listed_form_is_given(lexicon: Lexicon, listed: Listed, origin: Origin) 
 
   all = listed_of(lexicon, listed.stem)
   tables_give_regular_forms(lexicon, stems_of(lexicon, listed.stem))
-  prove every other in all { other.1.stem == listed.stem }
   prove every other in all {
     (utf8_chars(other.1.form) == utf8_chars(listed.form)) == (other.1.form == listed.form)
   } by {
     utf8_back(other.1.form, listed.form)
   }
-
-  prove gives(all.map(listed_spelling), listed.grammar, origin, utf8_chars(listed.form))
-    == all.has((origin, listed))
 }
 
 proof fn tables_give_regular_forms(lexicon: Lexicon, stems: [Stem]) {
@@ -39,20 +29,7 @@ proof fn tables_give_regular_forms(lexicon: Lexicon, stems: [Stem]) {
     spelling.origin is :regular | :regular_variant
   }
 
-  if stems.last() is some(last) {
-    tables_give_regular_forms(lexicon, stems[..stems.size - 1])
-    variants_give_variants(
-      lexicon,
-      cells_of(rows_named(lexicon.tables, last.table_name)),
-      last.variants,
-    )
-  }
-}
-
-proof fn variants_give_variants(lexicon: Lexicon, cells: [Cell], bases: [Text]) {
-  claim every spelling in bases.flat_map(base => table_spellings(lexicon, cells, base, true)) {
-    spelling.origin == :regular_variant
-  }
+  if stems.last() is some(last) { tables_give_regular_forms(lexicon, stems[..stems.size - 1]) }
 }
 
 pub proof fn row_is_given(lexicon: Lexicon, stem: Stem, row: Row) {
@@ -74,7 +51,6 @@ pub proof fn row_is_given(lexicon: Lexicon, stem: Stem, row: Row) {
   row_has_a_cell(rows, row)
   prove table_spellings(lexicon, cells_of(rows), stem.text, false).has(spelling)
   prove stems_of(lexicon, stem.text).has(stem)
-  stem_has_spelling(lexicon, stems_of(lexicon, stem.text), stem, spelling)
 }
 
 proof fn row_has_a_cell(rows: [Row], row: Row) {
@@ -83,15 +59,4 @@ proof fn row_has_a_cell(rows: [Row], row: Row) {
   }
 
   if rows.size > 0 { row_has_a_cell(rows[..rows.size - 1], row) }
-}
-
-proof fn stem_has_spelling(lexicon: Lexicon, stems: [Stem], stem: Stem, spelling: Spelling) {
-  require stem_spellings(lexicon, stem).has(spelling)
-  claim if stems.has(stem) {
-    stems.flat_map(entry => stem_spellings(lexicon, entry)).has(spelling)
-  }
-
-  if stems.size > 0 {
-    stem_has_spelling(lexicon, stems[..stems.size - 1], stem, spelling)
-  }
 }

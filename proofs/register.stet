@@ -46,18 +46,6 @@ proof fn absent_state_is_new(slots: [Slot], states: [List<Arc>], arcs: [Arc], at
   }
 
   claim every state in 1..states.size { states[state] != arcs }
-
-  prove every other, slot in slots {
-    if slot.state != final_state and slot.hash == hash { is_passed(slots.size, hash, at, other) }
-  }
-}
-
-proof fn slot_is_filled(slots: [Slot], slot: Slot, at: Size) {
-  require has_no_gaps(slots), is_first_empty(slots, slot.hash, at), slot.state != final_state
-  claim has_no_gaps(slots.with_item_at(at, slot))
-  claim every other in slots {
-    other.state == final_state or slots.with_item_at(at, slot).has(other)
-  }
 }
 
 proof fn state_is_listed(slots: [Slot], states: [List<Arc>], arcs: [Arc], at: Size) {
@@ -69,7 +57,4 @@ proof fn state_is_listed(slots: [Slot], states: [List<Arc>], arcs: [Arc], at: Si
 
   claim has_no_gaps(slots.with_item_at(at, slot))
     and lists_all(slots.with_item_at(at, slot), states + [arcs])
-
-  slot_is_filled(slots, slot, at)
-  prove slots.with_item_at(at, slot)[at] == slot
 }

@@ -69,8 +69,6 @@ proof fn state_laid_out(
   prove every earlier in spans {
     later[earlier.first..earlier.end] == moves[earlier.first..earlier.end]
   }
-
-  prove later[span.first..span.end] == later[moves.size..]
 }
 
 spec fn state_of(spans: [Span], span: Span) -> State {
@@ -111,20 +109,6 @@ proof fn span_is_sound(walker: Walker, span: Span) {
   claim every move in moves {
     is_sound(walker, move) and state_of(walker.spans, move.target) < state
   }
-
-  prove state < walker.spans.size and walker.spans[state] == span
-  unsorted = walker.states[state].map(arc => move_of(arc, walker.direction, walker.spans))
-  prove every arc in walker.states[state] {
-    state_of(walker.spans, walker.spans[arc.target]) == arc.target
-  } by {
-    state_of_span(walker, arc.target)
-  }
-
-  prove every move in unsorted {
-    is_sound(walker, move) and state_of(walker.spans, move.target) < state
-  }
-
-  permutation_has_same_items(moves, unsorted)
 }
 
 // ---- Counting the paths ahead
@@ -177,28 +161,6 @@ spec fn ways_after(walker: Walker, moves: [Move], input: [Int], done: [Int], out
   moves.sum(move => ways_from(walker, move.target, input, done + listed(move.writes), output))
 }
 
-proof fn ways_of_move(walker: Walker, arc: Arc, input: [Int], done: [Int], output: [Int]) {
-  require arc.target < walker.spans.size
-  claim ways_with(walker, move_of(arc, walker.direction, walker.spans), input, done, output)
-    == if not done.is_prefix_of(output) {
-      0
-    } else {
-      match walker.direction {
-        :analyzing => ways_by(walker.states, arc, output[done.size..], input)
-        :generating => ways_by(walker.states, arc, input, output[done.size..])
-      }
-    }
-
-  state_of_span(walker, arc.target)
-  writes = sides(arc.pair, walker.direction).1
-  longer = done + listed(writes)
-  prove longer.is_prefix_of(output)
-    == (done.is_prefix_of(output) and can_take(writes, output[done.size..]))
-  if longer.is_prefix_of(output) {
-    prove output[longer.size..] == after(writes, output[done.size..])
-  }
-}
-
 proof fn ways_of_moves(walker: Walker, span: Span, input: [Int], done: [Int], output: [Int]) {
   require walker.spans.has(span), span != final_span or input.size > 0
   claim ways_from(walker, span, input, done, output)
@@ -207,19 +169,10 @@ proof fn ways_of_moves(walker: Walker, span: Span, input: [Int], done: [Int], ou
   span_is_sound(walker, span)
   state = state_of(walker.spans, span)
   arcs = walker.states[state]
-  permutation_sum(
-    moves_in(walker, span),
-    arcs.map(arc => move_of(arc, walker.direction, walker.spans)),
-    move => ways_with(walker, move, input, done, output),
-  )
   ways_of_some_moves(walker, arcs, input, done, output)
   if done.is_prefix_of(output) {
-    if state == final_state {
-      ways_at_end(walker.states, output[done.size..], input)
-      ways_at_end(walker.states, input, output[done.size..])
-    } else {
+    if state != final_state {
       ways_of_arcs(walker.states, state, output[done.size..], input)
-      ways_of_arcs(walker.states, state, input, output[done.size..])
     }
   }
 }
@@ -239,7 +192,6 @@ proof fn ways_of_some_moves(walker: Walker, arcs: [Arc], input: [Int], done: [In
     }
 
   if arcs.last() is some(last) {
-    ways_of_move(walker, last, input, done, output)
     ways_of_some_moves(walker, arcs[..arcs.size - 1], input, done, output)
   }
 }
@@ -262,7 +214,6 @@ proof fn dead_end(
   prove every move in moves_in(walker, span) {
     ways_with(walker, move, input, done, output) == 0
   } by {
-    prove first_bits(move) & bit_of(next) == 0
     if move.reads == nothing {
       dead_end(walker, move.target, next, input, done + listed(move.writes), output)
     }
@@ -311,11 +262,6 @@ proof fn only_runs_count(
 proof fn root_ways(walker: Walker, text: Str, last: Symbol, output: Output) {
   claim ways_from(walker, walker.root, unread(text, last, 0), [], output.symbols())
     == walker.count(text, last, output)
-
-  state_of_span(walker, u32(walker.states.size - 1))
-  prove text.bytes[0..] == text and output.symbols()[0..] == output.symbols()
-  ways_at_end(walker.states, utf8_chars(text) + [last], output.symbols())
-  ways_at_end(walker.states, output.symbols(), utf8_chars(text) + [last])
 }
 
 proof fn path_ended(walker: Walker, written: Str, writes: Symbol, output: Output) {
@@ -323,17 +269,7 @@ proof fn path_ended(walker: Walker, written: Str, writes: Symbol, output: Output
   claim ways_from(walker, final_span, [], done, all)
     == Int(writes == output.end and written == output.text)
 
-  state_of_span(walker, final_state)
   utf8_back(written, output.text)
-  prove (done == all) == (writes == output.end and written == output.text) by {
-    prove done[..done.size - 1] == utf8_chars(written)
-      and all[..all.size - 1] == utf8_chars(output.text)
-  }
-
-  if done.is_prefix_of(all) {
-    ways_at_end(walker.states, all[done.size..], [])
-    ways_at_end(walker.states, [], all[done.size..])
-  }
 }
 
 // ---- A walk's branches
@@ -458,15 +394,6 @@ proof fn branch_popped(
   prove every at in 0..rest.size {
     (rest + [branch])[at].written_size <= (rest + [branch])[rest.size].written_size
   }
-
-  prove every other in rest {
-    other.written_size <= branch.written_size
-      and later.bytes[..other.written_size] == written.bytes[..other.written_size]
-  }
-
-  prove every other in rest {
-    query.ways_of(other, later, output) == query.ways_of(other, written, output)
-  }
 }
 
 proof fn path_is_found(query: Query, rest: [Branch], branch: Branch, written: Str, later: Str) {
@@ -480,7 +407,6 @@ proof fn path_is_found(query: Query, rest: [Branch], branch: Branch, written: St
     query.left(rest + [branch], written, output)
       == query.left(rest, later, output) + Int(is_found(output, later, writes))
   } by {
-    prove (rest + [branch])[rest.size] == branch
     branch_popped(query, rest, branch, written, later, output)
     path_ended(query.walker, later, writes, output)
   }
@@ -537,11 +463,6 @@ proof fn runs_weigh_less(walker: Walker, span: Span, from: Size, to: Size, skipp
   state = state_of(walker.spans, span)
   arcs = walker.states[state]
   weight_of_arcs(walker.states, state)
-  permutation_sum(
-    moves,
-    arcs.map(arc => move_of(arc, walker.direction, walker.spans)),
-    move => weight_of_move(walker, move),
-  )
   prove every arc in arcs {
     weight_of_move(walker, move_of(arc, walker.direction, walker.spans))
       == 1 + weight_of(walker.states, arc.target)

@@ -27,13 +27,6 @@ proof fn path_is_known(dictionary: Dictionary, word: Str, output: Output) {
 
   states = dictionary.analyzer.states
   counted_path(states, output.symbols(), utf8_chars(word) + [word_end])
-  prove every path: List<Pair> {
-    if root_has(states, path) and spells(path, output.symbols(), utf8_chars(word) + [word_end]) {
-      dictionary.grammar_symbols.has(output.end & ~variant_bit)
-    }
-  } by {
-    sides_end_with_last_pair(path)
-  }
 }
 
 proof fn form_ends_word(dictionary: Dictionary, stem: Str, grammar: Symbol, output: Output) {
@@ -42,11 +35,4 @@ proof fn form_ends_word(dictionary: Dictionary, stem: Str, grammar: Symbol, outp
 
   states = dictionary.generator.states
   counted_path(states, utf8_chars(stem) + [grammar], output.symbols())
-  prove every path: List<Pair> {
-    if root_has(states, path) and spells(path, utf8_chars(stem) + [grammar], output.symbols()) {
-      output.end == word_end
-    }
-  } by {
-    sides_end_with_last_pair(path)
-  }
 }
