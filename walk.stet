@@ -41,10 +41,17 @@ pub fn Walker.new(graph: Graph, direction: Direction) -> Walker {
   for state in 1..graph.state_count() {
     invariant spans.size == state and is_laid_out(graph.states, direction, spans, moves)
 
+    // There's a move for each arc, so their positions fit in 32 bits too.
+    invariant moves.size == graph.states[..state].sum(arcs => arcs.size)
+
     spec (earlier, earlier_moves) = (spans, moves)
     arcs = graph.arcs_of(State(state))
     first = moves.size
     can_read = add_moves(arcs, direction, spans, edit moves)
+
+    // A program that adds the package needs this step to prove the conversions below.
+    prove moves.size == graph.states[..state + 1].sum(each => each.size)
+      and moves.size <= graph.arc_count()
     span = Span { first: u32(first), end: u32(moves.size), can_read }
     spans.push(span)
     proof state_laid_out(graph.states, direction, earlier, earlier_moves, span, moves)
