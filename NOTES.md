@@ -22,5 +22,7 @@
 - Only a stem's standard spelling can be given to `generate`, and it's the one that `analyze` returns.
 - An extra form counts as regular: an irregular one replaces it, and a table that gives a different form clashes with it.
 - An empty stem or form is refused, even if it was a spelling change that emptied it. So are two tables or two groups with one name.
+- A lexicon is refused as too large if it needs about 4 billion letters in one word or arcs in its graph, or 2 billion grammars.
+- A letter that a change writes is lined up with the same letter of the stem as the one that it replaces, counting from the left. This only shows in the graph's size.
 - A change's matches don't overlap, and its neighbors are judged as they were before that change.
 - The text of a lexicon has no escapes. A language that needs `|`, `~`, `//` or a leading `@` in a word, or a space or one of `+#_[]` in a change, has to fill in a `Lexicon` from code.

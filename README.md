@@ -73,23 +73,37 @@ Changes are made in order, on each form that comes from a table, and everywhere 
 - An empty first cell adds letters, and an empty second cell removes them. Spaces are ignored.
 
 ## What's proved and what's tested
-These are proved, for every input:
-- Lining up a form with its stem loses, adds and reorders no letter of either.
-- Of the spellings that were gathered for one stem and grammar, the one that's chosen to be produced is the irregular one if there is one, and otherwise the regular one. It's never a spelling that's listed as a variant of that form. A replaced form and its variants are dropped, and each other variant's spelling is kept once. The choice is refused exactly when there's no regular form, there are two different standard forms, or a listed variant is the standard form.
-- No text makes `parse` panic.
+These are proved for every `Lexicon` that `compile` accepts, and whatever text is asked about. proved.stet states them as laws about `compile`, `analyze` and `generate`.
+- Every form that's produced is analyzed back to the stem and grammar that produced it.
+- A word gets each reading that the lexicon gives it, once, and no other. A form is produced exactly if it's the lexicon's standard one, and every stem has one for each row of its table.
+- A listed irregular form is the one that's produced. No other word is then read as that stem and grammar, unless it's listed as a variant.
+- A listed variant is understood. Wherever a word is read as a variant, a different form is produced for that stem and grammar.
 
-Gathering those spellings, making the spelling changes, and building and walking the graph are only tested. So the round trip as a whole is tested, and not proved:
-- On over a thousand made-up languages, both directions give the same answers as a plain list of entries (tests/).
-- On random sets of paths, the graph has just those paths, and the fewest states that a deterministic graph of them can have.
-- Every standard form of the lexicons below is produced and analyzed back, and so are words of a million letters (test/large.stet).
+So are these:
+- Readings come in order: standard forms first, and then by stem and by grammar.
+- No deterministic graph with the same paths of letter pairs has fewer states than `state_count`.
+- `parse`, `compile`, `analyze` and `generate` never panic and always end, whatever they're given, unless memory runs out. How long they take is only measured.
+
+What "the lexicon gives" is defined by meaning.stet, and what a spelling change does by spelling.stet. The code is proved to agree with those two, so a mistake in them would be in the dictionary too. The round trip, and the laws on irregular forms and variants, don't mention them, and would catch some such mistakes.
+
+These are only tested:
+- **That `parse` reads what the speakers wrote.** The proofs start from the `Lexicon` that it returns. Hundreds of made-up languages are written as text, in varied layouts, and read back.
+- **That `compile` accepts every sound lexicon, and names the right `Problem` for the others.** The refusal of a lexicon that's `too_large` isn't even tested, since it takes billions of letters.
+- **That meaning.stet and spelling.stet say what this page does.** On over a thousand made-up languages, both directions give the same answers as a plain list of entries that shares no code with them (tests/). Most have three letters, so that their words overlap, and fifty have up to 24 letters and 80 grammars.
+- **Which letter is lined up with which.** That decides how small the graph can be, and never what a word means. The compiled graph's paths and size are compared with the plain version's.
+- `form_count`, `arc_count` and the order of `grammars`.
+
+test/large.stet also produces and analyzes every standard form of the lexicons below, and words of a million letters.
+
+`stet add` proves again that the package never panics, which takes about half a minute. It still reports 3 loops that may not terminate, since it doesn't count the claims that rule that out. To rely on either fact, put `claim never panics` or `claim terminates` on your own function that calls the package, as slow/added.sh does. A `must not panic` or `must terminate` line in your program doesn't use those claims, and so is refused.
 
 ## Speed
 These are from test/large.stet, on one core, with made-up words and 20 spelling changes.
 
 | Stems | Endings for each | Forms | States | Arcs | Compiling | Analyzing | Generating |
 |-:|-:|-:|-:|-:|-:|-:|-:|
-| 2,000 | 30 | 65,538 | 6,905 | 13,063 | 0.06 s | 0.3 µs | 0.4 µs |
-| 50,000 | 100 | 4,958,030 | 58,584 | 192,635 | 3.2 s | 0.7 µs | 1.1 µs |
-| 500 | 2,000 | 1,097,800 | 28,474 | 57,130 | 0.7 s | 1.1 µs | 3.5 µs |
+| 2,000 | 30 | 65,538 | 6,905 | 13,063 | 0.03 s | 0.2 µs | 0.2 µs |
+| 50,000 | 100 | 4,958,030 | 58,584 | 192,635 | 2.0 s | 0.5 µs | 0.8 µs |
+| 500 | 2,000 | 1,097,800 | 28,474 | 57,130 | 0.5 s | 0.8 µs | 2.2 µs |
 
 A dictionary takes 48 bytes for each arc, since it keeps them sorted for both directions.

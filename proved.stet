@@ -38,7 +38,7 @@ pub proof fn forms_are_the_lexicons(lexicon: Lexicon, stem: Text, grammar: Text,
   }
 }
 
-// The laws below don't mention `has_pairing`, so they'd catch a mistake in it.
+// The laws below don't mention `has_pairing`, and so also check that definition.
 
 // Rule 3: a listed irregular form is the one that's produced.
 pub proof fn irregular_is_produced(lexicon: Lexicon, irregular: Listed) {
