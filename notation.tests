@@ -61,6 +61,15 @@ test "a byte order mark, Windows line ends and other kinds of space make no diff
   expect parse(pasted) == parse(sample)
 }
 
+test "a file whose lines end with just a carriage return is read" {
+  expect parse(sample.replace("\n", "\r")) == parse(sample)
+}
+
+test "a word processor's line break ends a word, and a comment" {
+  stems = parse("@stems t\nbil // month\u{2028}naag\nil\u{b}dab").stems
+  expect stems.map(stem => stem.text) == ["bil", "naag", "il", "dab"]
+}
+
 test "text with no lines is an empty lexicon" {
   expect parse(each("", "\n", "// soon")) == Lexicon {}
 }
