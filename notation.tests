@@ -1,3 +1,5 @@
+import ./tests/writing { line_ends }
+
 const sample = """
   // Every kind of line.
   @groups
@@ -105,6 +107,11 @@ test mistake_in {
   "@changes", "t | a_"             => :bad_change
   "@changes", "[vowel | a"         => :bad_brackets
   "@changes", "vowel] | a"         => :bad_brackets
+}
+
+test "each kind of line end counts as one line" {
+  end = each(line_ends)
+  expect parse("@stems t{end}{end}bil{end}~") fails BadLine { line: 4, mistake: :not_in_full }
 }
 
 test "a mistake says where it is, and what to write" {

@@ -74,18 +74,39 @@ fn pattern(pieces: [Piece], gap: Str) -> Text {
     .join(gap)
 }
 
+// These are all of Unicode's mandatory line breaks.
+pub const line_ends: List<Text> = [
+  "\n",
+  "\r\n",
+  "\r",
+  "\u{b}",
+  "\u{c}",
+  "\u{85}",
+  "\u{2028}",
+  "\u{2029}",
+]
+
+// This may have a comment before it, or a blank line after it.
+fn end_of_line(edit rng: Rng) -> Text {
+  end = line_ends[rng.below(line_ends.size)]
+  match rng.below(4) {
+    0 => " {end}{end}  "
+    1 => " // @stems a | b{end}"
+    else => end
+  }
+}
+
 fn laid_out(lines: [Line], edit rng: Rng) -> Text {
   bars: List<Text> = ["|", " | ", "\t|\u{a0}"]
-  ends: List<Text> = ["\n", "\r\n", " \n\n  ", " // @stems a | b\n"]
   var text = ""
   for at, line in lines {
     // Repeating a table's heading would start another table.
     is_repeated = not line.heading.starts_with("table") and rng.chance(0.2)
     if at == 0 or line.heading != lines[at - 1].heading or is_repeated {
-      text.add("@{line.heading}{ends[rng.below(ends.size)]}")
+      text.add("@{line.heading}{end_of_line(edit rng)}")
     }
 
-    text.add(line.cells.join(bars[rng.below(bars.size)]) + ends[rng.below(ends.size)])
+    text.add(line.cells.join(bars[rng.below(bars.size)]) + end_of_line(edit rng))
   }
 
   text
