@@ -25,4 +25,5 @@
 - A lexicon is refused as too large if it needs about 4 billion letters in one word or arcs in its graph, or 2 billion grammars.
 - A letter that a change writes is lined up with the same letter of the stem as the one that it replaces, counting from the left. This only shows in the graph's size.
 - A change's matches don't overlap, and its neighbors are judged as they were before that change.
+- A line of a lexicon ends at any of Unicode's line breaks, such as a lone carriage return or a page break. CR LF counts as one.
 - The text of a lexicon has no escapes. A language that needs `|`, `~`, `//` or a leading `@` in a word, or a space or one of `+#_[]` in a change, has to fill in a `Lexicon` from code.

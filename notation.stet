@@ -31,7 +31,8 @@ pub fn parse(text: Str) -> Lexicon fails BadLine {
   var lexicon = Lexicon {}, section: Section? = none
 
   // Some editors begin a file with a byte order mark.
-  for index, whole_line in text.trim_prefix("\u{feff}").lines() {
+  plain = text.trim_prefix("\u{feff}").replace("\r\n", "\n")
+  for index, whole_line in unicode.split_where(plain, is_line_end) {
     line = unicode.trim(whole_line.cut_text("//").0)
     if line.is_empty() { continue }
     read_line(line, edit section, edit lexicon) catch mistake {
@@ -40,6 +41,12 @@ pub fn parse(text: Str) -> Lexicon fails BadLine {
   }
 
   lexicon
+}
+
+// These are Unicode's mandatory line breaks. Word processors and some Mac programs use the rarer
+// ones.
+fn is_line_end(character: Char) -> Bool {
+  character is '\n' | '\r' | '\u{b}' | '\u{c}' | '\u{85}' | '\u{2028}' | '\u{2029}'
 }
 
 fn read_line(line: Str, edit section: Section?, edit lexicon: Lexicon) fails Mistake {
