@@ -72,6 +72,15 @@ test "a word processor's line break ends a word, and a comment" {
   expect stems.map(stem => stem.text) == ["bil", "naag", "il", "dab"]
 }
 
+test "two files that each begin with a byte order mark can be joined" {
+  (nouns, verbs) = ("@stems noun\nbil\n", "@stems verb\nkeen\n")
+  expect parse("\u{feff}{nouns}\u{feff}{verbs}") == parse(nouns + verbs)
+}
+
+test "a direction mark that was pasted with a stem isn't one of its letters" {
+  expect parse("@stems noun\nbil\u{200e}") == parse("@stems noun\nbil")
+}
+
 test "text with no lines is an empty lexicon" {
   expect parse(each("", "\n", "// soon")) == Lexicon {}
 }
