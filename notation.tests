@@ -81,6 +81,11 @@ test "a direction mark that was pasted with a stem isn't one of its letters" {
   expect parse("@stems noun\nbil\u{200e}") == parse("@stems noun\nbil")
 }
 
+test "a joiner or a selector is kept, since some languages spell with those" {
+  mark = each("\u{200c}", "\u{200d}", "\u{180b}", "\u{180e}", "\u{fe00}")
+  expect parse("@stems t\na{mark}b{mark}").stems[0].text == "a{mark}b{mark}"
+}
+
 test "text with no lines is an empty lexicon" {
   expect parse(each("", "\n", "// soon")) == Lexicon {}
 }

@@ -1,6 +1,7 @@
 // Checks the rules in NOTES.md on made-up languages.
 
 import random { Rng }
+import unicode
 import wordforms { Lexicon, Listed, Reading }
 import ./made_up { Scale, small, wide }
 import ./plain
@@ -87,6 +88,29 @@ test "so do fifty that have many letters and grammars" {
   }
 
   expect 25 < accepted < 50
+}
+
+// A byte order mark, the marks that say where a line may be broken, and those that set a direction.
+fn unseen_marks() -> List<Char> {
+  ranges = unicode.property_ranges("Bidi_Control") else panic("Unicode has that property")
+  var marks = "\u{feff}\u{ad}\u{200b}\u{2060}".char_list()
+  for range in ranges.chunks(2) {
+    for code in range[0]..=range[1] { marks.push(Char(u32(code))) }
+  }
+
+  marks
+}
+
+test "marks that the speakers can't see make no difference, wherever they are" (seed: u64) {
+  var rng = random.new(seed), marked = ""
+  text = writing.text_of(wide(edit rng).language(edit rng), edit rng)
+  marks = unseen_marks()
+  for character in text.chars {
+    while rng.chance(0.2) { marked.push_char(marks[rng.below(marks.size)]) }
+    marked.push_char(character)
+  }
+
+  expect wordforms.parse(marked) == wordforms.parse(text)
 }
 
 // This one doesn't rely on the plain version.
