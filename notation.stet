@@ -29,9 +29,7 @@ type Section = rows | stems(Text) | groups | changes | extras | irregulars | var
 
 pub fn parse(text: Str) -> Lexicon fails BadLine {
   var lexicon = Lexicon {}, section: Section? = none
-
-  // Some editors begin a file with a byte order mark.
-  plain = text.trim_prefix("\u{feff}").replace("\r\n", "\n")
+  plain = without_layout_marks(text).replace("\r\n", "\n")
   for index, whole_line in unicode.split_where(plain, is_line_end) {
     line = unicode.trim(whole_line.cut_text("//").0)
     if line.is_empty() { continue }
@@ -41,6 +39,23 @@ pub fn parse(text: Str) -> Lexicon fails BadLine {
   }
 
   lexicon
+}
+
+// Editors and chat apps add these, and speakers can't see them. Joiners and variation selectors
+// aren't among them, since some languages spell with those.
+fn without_layout_marks(text: Str) -> Text {
+  var kept = ""
+  for character in text.chars {
+    match character {
+      // A byte order mark, and the marks that say where a line may be broken.
+      '\u{feff}' | '\u{ad}' | '\u{200b}' | '\u{2060}' => {}
+      // The marks that set a direction.
+      '\u{61c}' | '\u{200e}' | '\u{200f}' | '\u{202a}'..='\u{202e}' | '\u{2066}'..='\u{2069}' => {}
+      else => kept.push_char(character)
+    }
+  }
+
+  kept
 }
 
 // These are Unicode's mandatory line breaks. Word processors and some Mac programs use the rarer
