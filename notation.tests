@@ -123,6 +123,10 @@ test mistake_in {
   "@changes", "vowel] | a"         => :bad_brackets
 }
 
+test "a second column that's set off by a tab isn't taken for part of the stem" {
+  expect parse("@stems t\ngabadh\tgabar") fails BadLine { line: 2, .. }
+}
+
 test "each kind of line end counts as one line" {
   end = each(line_ends)
   expect parse("@stems t{end}{end}bil{end}~") fails BadLine { line: 4, mistake: :not_in_full }
