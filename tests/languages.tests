@@ -113,6 +113,34 @@ test "marks that the speakers can't see make no difference, wherever they are" (
   expect wordforms.parse(marked) == wordforms.parse(text)
 }
 
+// Returns all that a lexicon's words are put together from.
+fn word_parts(lexicon: Lexicon) -> List<Text> {
+  rows = lexicon.tables.flat_map(each_table => each_table.rows)
+  endings = rows.flat_map(row => [row.ending] + row.variants)
+  listed = lexicon.extras + lexicon.irregulars + lexicon.variants
+  endings.map(ending => ending.prefix + ending.suffix)
+    + lexicon.stems.flat_map(stem => [stem.text] + stem.variants)
+    + listed.map(it => it.stem + it.form)
+}
+
+test "no word gets a tab or a line break, wherever one is put in the text" (seed: u64) {
+  var rng = random.new(seed)
+  characters = writing.text_of(small.language(edit rng), edit rng).char_list()
+  breaks = writing.line_ends + ["\t"]
+  for _ in 0..20 {
+    var text = ""
+    at = rng.below(characters.size)
+    added = if rng.chance(0.5) { "\t" } else { breaks[rng.below(breaks.size)] }
+    for done, character in characters {
+      if done == at { text.add(added) }
+      text.push_char(character)
+    }
+
+    lexicon = wordforms.parse(text) catch _ { continue }
+    expect word_parts(lexicon).all(part => not breaks.any(it => part.contains(it)))
+  }
+}
+
 // This one doesn't rely on the plain version.
 test "what's produced is analyzed back, and is never a variant" (seed: u64) {
   var rng = random.new(seed)
