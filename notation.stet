@@ -13,6 +13,7 @@ pub table Mistake | advice: Str {
   bad_stem        | "write this as: stem | any variants"
   bad_listed      | "write this as: stem | grammar | form | any variants"
   not_in_full     | "write this word in full, since ~ only stands for the stem in a table"
+  tab_in_word     | "a word can't have a tab in it, so put | between cells or // before a comment"
   bad_group       | "write this as: name | members with spaces between them"
   bad_change      | "write this as: from | to, or as: from | to | left_right"
   bad_brackets    | "a group's name needs a [ before it and a ] after it"
@@ -110,6 +111,7 @@ fn row_of(cells: [Str]) -> Row fails Mistake {
 }
 
 fn ending_of(cell: Str) -> Ending fails Mistake {
+  refuse_tab(cell)
   [prefix, suffix] = cell.split('~').list() else fail :bad_ending
   Ending { prefix, suffix }
 }
@@ -138,7 +140,13 @@ fn filled(cells: [Str]) -> List<Str> { cells.filter(cell => not cell.is_empty())
 
 fn in_full(word: Str) -> Text fails Mistake {
   if word.has('~') { fail :not_in_full }
+  refuse_tab(word)
   word
+}
+
+// A spreadsheet puts tabs between its columns, which would all be taken for one word.
+fn refuse_tab(word: Str) fails Mistake {
+  if word.has('\t') { fail :tab_in_word }
 }
 
 fn group_of(cells: [Str]) -> Group fails Mistake {

@@ -113,6 +113,8 @@ test mistake_in {
   "@irregulars", "keen | past"     => :bad_listed
   "@extras", "keen | past |"       => :bad_listed
   "@variants", "keen | past | ~ey" => :not_in_full
+  "@table t", "past | ~ay\t~ey"    => :tab_in_word
+  "@extras", "a | b | c\td"        => :tab_in_word
   "@groups", "vowel | a | e"       => :bad_group
   "@groups", "vowel |"             => :bad_group
   "@changes", "t"                  => :bad_change
@@ -124,7 +126,7 @@ test mistake_in {
 }
 
 test "a second column that's set off by a tab isn't taken for part of the stem" {
-  expect parse("@stems t\ngabadh\tgabar") fails BadLine { line: 2, .. }
+  expect parse("@stems t\ngabadh\tgabar") fails BadLine { line: 2, mistake: :tab_in_word }
 }
 
 test "each kind of line end counts as one line" {
