@@ -86,6 +86,11 @@ test "a joiner or a selector is kept, since some languages spell with those" {
   expect parse("@stems t\na{mark}b{mark}").stems[0].text == "a{mark}b{mark}"
 }
 
+test "a group with an underscore in its name can be a neighbor" {
+  expect parse("@changes\nt | d | [front_vowel]+_").changes[0].left
+    == [:group("front_vowel"), :join]
+}
+
 test "text with no lines is an empty lexicon" {
   expect parse(each("", "\n", "// soon")) == Lexicon {}
 }
