@@ -8,6 +8,7 @@ data Line { heading: Text, cells: List<Text> }
 // The kinds of line are mixed at random, but those of each kind stay in order.
 pub fn text_of(lexicon: Lexicon, edit rng: Rng) -> Text {
   var variants = copy lexicon.variants
+  tag = name_tag(edit rng)
   var kinds: List<List<List<Line>>> = [
     lexicon.tables.map(each_table => each_table.rows.map(row => Line {
       heading: "table {each_table.name}",
@@ -17,9 +18,9 @@ pub fn text_of(lexicon: Lexicon, edit rng: Rng) -> Text {
       Line { heading: "stems {stem.table_name}", cells: [stem.text] + stem.variants },
     ]),
     lexicon.groups.map(group => [
-      Line { heading: "groups", cells: [group.name, group.members.join(" ")] },
+      Line { heading: "groups", cells: [group.name + tag, group.members.join(" ")] },
     ]),
-    lexicon.changes.map(change => [change_line(change, edit rng)]),
+    lexicon.changes.map(change => [change_line(change, tag, edit rng)]),
     lexicon.extras.map(listed => [listed_line("extras", listed, edit variants, edit rng)]),
     lexicon.irregulars.map(listed => [listed_line("irregulars", listed, edit variants, edit rng)]),
   ]
@@ -39,6 +40,12 @@ pub fn text_of(lexicon: Lexicon, edit rng: Rng) -> Text {
   }
 }
 
+// This is added to each group's name, where none of the notation's other signs means anything.
+fn name_tag(edit rng: Rng) -> Text {
+  signs = "_+#~@[/- é".char_list()
+  List.filled_by(rng.below(4), _ => "{signs[rng.below(signs.size)]}x").join("")
+}
+
 fn ending_text(ending: Ending) -> Text { "{ending.prefix}~{ending.suffix}" }
 
 // This may move the form's variants onto its line.
@@ -53,21 +60,21 @@ fn listed_line(heading: Str, listed: Listed, edit variants: List<Listed>, edit r
   Line { heading, cells }
 }
 
-fn change_line(change: Change, edit rng: Rng) -> Line {
+fn change_line(change: Change, tag: Str, edit rng: Rng) -> Line {
   gap = if rng.chance(0.5) { "" } else { " " }
-  var cells: List<Text> = [pattern(change.from, gap), pattern(change.to, gap)]
+  var cells: List<Text> = [pattern(change.from, tag, gap), pattern(change.to, tag, gap)]
   if change.left.size + change.right.size > 0 or rng.chance(0.3) {
-    cells.push("{pattern(change.left, gap)}_{pattern(change.right, gap)}")
+    cells.push("{pattern(change.left, tag, gap)}_{pattern(change.right, tag, gap)}")
   }
 
   Line { heading: "changes", cells }
 }
 
-fn pattern(pieces: [Piece], gap: Str) -> Text {
+fn pattern(pieces: [Piece], tag: Str, gap: Str) -> Text {
   pieces
     .map(piece => match piece {
       :letters(text) => copy text
-      :group(name) => "[{name}]"
+      :group(name) => "[{name}{tag}]"
       :join => "+"
       :edge => "#"
     })
