@@ -156,21 +156,17 @@ fn group_of(cells: [Str]) -> Group fails Mistake {
 }
 
 fn change_of(cells: [Str]) -> Change fails Mistake {
-  [from, to, ..] = cells else fail :bad_change
-  if cells.size > 3 { fail :bad_change }
-  neighbors = filled(cells[2..]).first() else "_"
-  [left, right] = neighbors.split('_').list() else fail :bad_change
-  Change {
-    from: pieces_of(from),
-    to: pieces_of(to),
-    left: pieces_of(left),
-    right: pieces_of(right),
-  }
+  if not (2 <= cells.size <= 3) { fail :bad_change }
+  [from] = sides_of(cells[0]) else fail :bad_change
+  [to] = sides_of(cells[1]) else fail :bad_change
+  [left, right] = sides_of(filled(cells[2..]).first() else "_") else fail :bad_change
+  Change { from, to, left, right }
 }
 
-// Spaces are skipped, or else "l + t" would be accepted and never match.
-fn pieces_of(pattern: Str) -> List<Piece> fails Mistake {
-  var pieces = List<Piece>(), open_name: Text? = none
+// Returns the pieces on each side of any `_` that isn't in a group's name. Spaces are skipped, or
+// else "l + t" would be accepted and never match.
+fn sides_of(pattern: Str) -> List<List<Piece>> fails Mistake {
+  var sides = List<List<Piece>>(), pieces = List<Piece>(), open_name: Text? = none
   for character in pattern.chars {
     if edit open_name is some(name) {
       if character != ']' {
@@ -186,7 +182,7 @@ fn pieces_of(pattern: Str) -> List<Piece> fails Mistake {
     match character {
       '[' => open_name = ""
       ']' => fail :bad_brackets
-      '_' => fail :bad_change
+      '_' => sides.push(pieces.take())
       '+' => pieces.push(:join)
       '#' => pieces.push(:edge)
       else => if not character.is_space() { pieces.push(:letters("{character}")) }
@@ -194,5 +190,6 @@ fn pieces_of(pattern: Str) -> List<Piece> fails Mistake {
   }
 
   if open_name is not none { fail :bad_brackets }
-  pieces
+  sides.push(pieces)
+  sides
 }
