@@ -192,6 +192,21 @@ test "a spelling that's reached in two ways is one reading" {
   expect dictionary.analyze("plowed") == [variant_of("plough", "past")]
 }
 
+test "five hundred variants of a stem can each take five hundred variants of an ending" {
+  endings = List.filled_by(500, at => Ending { suffix: "-{at}" })
+  dictionary = compile(Lexicon {
+    tables: [
+      Table { name: "noun", rows: [Row { ..suffix_row("plural", "s"), variants: endings }] },
+    ],
+    stems: [
+      Stem { text: "cat", table_name: "noun", variants: List.filled_by(500, at => "cat{at}") },
+    ],
+  })
+
+  expect dictionary.form_count == 501 * 501
+  expect dictionary.analyze("cat12-34") == [variant_of("cat", "plural")]
+}
+
 test "mistakes in variants are refused" {
   expect compile(Lexicon { variants: [sought] }) fails :no_regular_form("seek", "past")
   expect compile(Lexicon {
