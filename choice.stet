@@ -55,8 +55,13 @@ pub fn choose(forms: [Form]) -> Choice fails Clash {
   claim if fails :variant_is_standard(at) { at < forms.size }
 
   standard = find_standard(forms)
-  var variants = List<Size>()
+  var variants = List<Size>(), seen = Set<Text>()
   for at, form in forms {
+    invariant every kept in variants { kept < forms.size and seen.has(forms[kept].spelling) }
+    invariant every spelling in seen {
+      any kept in variants { forms[kept].spelling == spelling }
+    }
+
     is_accepted = match form.origin {
       :regular | :irregular => false
       :regular_variant => forms[standard].origin == :regular
@@ -64,7 +69,7 @@ pub fn choose(forms: [Form]) -> Choice fails Clash {
     }
 
     if not is_accepted or form.spelling == forms[standard].spelling { continue }
-    if variants.all(kept => forms[kept].spelling != form.spelling) { variants.push(at) }
+    if seen.add(form.spelling) { variants.push(at) }
   }
 
   Choice { standard, variants }
