@@ -2,6 +2,7 @@
 
 import ./lexicon { Change, Group, Piece, Problem }
 import ./pairs { Letter, Symbol, is_letter, symbols_in, symbols_of, word_end }
+import ./problems { has_change_problem, has_misplaced_edge, has_spelling_problem, is_unknown }
 import ./spelling {
   Match, Pattern, Step, ahead, all_changed, behind, changed, final_spelling, join, longest,
   match_at, pattern_for, replacement, stand_at, steps_for, steps_for_piece, unmatched,
@@ -118,6 +119,11 @@ pub fn Speller.new(groups: [Group], changes: [Change]) -> Speller fails Problem 
     result.source_groups == groups and result.source_changes == changes
   }
 
+  claim if fails problem { has_spelling_problem(groups, changes, problem) }
+  claim if succeeds {
+    every problem: Problem { not has_spelling_problem(groups, changes, problem) }
+  }
+
   var positions = Map<Text, Size>()
   for at, group in groups {
     invariant every done in groups[..at] {
@@ -172,6 +178,11 @@ fn rule_of(
     is_usable(result, _source.size) and pattern_of(result) == pattern_for(change, _source)
   }
 
+  claim if fails problem { has_change_problem(_source, change, number, problem) }
+  claim if succeeds {
+    every problem: Problem { not has_change_problem(_source, change, number, problem) }
+  }
+
   from = steps_of(change.from, number, groups, proof_only(_source))
   to = steps_of(change.to, number, groups, proof_only(_source))
   left = steps_of(change.left, number, groups, proof_only(_source))
@@ -180,6 +191,7 @@ fn rule_of(
 
   // An edge anywhere else couldn't be matched or written, and the change would silently do nothing.
   edges = (searched + change.to).count(piece => piece is :edge)
+  proof edges_are_counted(change)
   if edges > Int(change.left.first() is some(:edge)) + Int(change.right.last() is some(:edge)) {
     fail :misplaced_edge(number)
   }
@@ -188,6 +200,17 @@ fn rule_of(
     if piece is :group(name) and searched.count(other => other == piece) != 1 {
       fail :unclear_copy(number, name)
     }
+  }
+
+  prove every name: Text { not is_unknown(_source, searched + change.to, name) } by {
+    prove not is_unknown(_source, change.left, name)
+      and not is_unknown(_source, change.from, name)
+      and not is_unknown(_source, change.right, name)
+      and not is_unknown(_source, change.to, name)
+  }
+
+  prove every name: Text {
+    if change.to.has(:group(name)) { searched.count(piece => piece == :group(name)) == 1 }
   }
 
   proof edges_are_at_far_ends(change, _source)
@@ -209,6 +232,14 @@ fn steps_of(
   proved require are_positions_for(groups, _source)
   claim if succeeds {
     are_known(result, _source.size) and result == steps_for(pieces, _source)
+  }
+
+  claim if fails problem {
+    problem is :unknown_group(at, name) and at == number and is_unknown(_source, pieces, name)
+  }
+
+  claim if succeeds {
+    every name: Text { not is_unknown(_source, pieces, name) }
   }
 
   var steps = List<Step>()

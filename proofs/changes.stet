@@ -74,6 +74,30 @@ proof fn edges_are_kept(pieces: [Piece], groups: [Group]) {
   if pieces.last() is some(last) { edges_are_kept(pieces[..pieces.size - 1], groups) }
 }
 
+proof fn edges_are_counted(change: Change) {
+  (left, right) = (change.left, change.right)
+  claim has_misplaced_edge(change)
+    == ((left + change.from + right + change.to).count(piece => piece is :edge)
+      > Int(left.first() is some(:edge)) + Int(right.last() is some(:edge)))
+
+  if left.size > 0 {
+    prove left == [left[0]] + left[1..]
+    prove left.count(piece => piece is :edge)
+      == Int(left[0] is :edge) + left[1..].count(piece => piece is :edge)
+    prove (left[1..].count(piece => piece is :edge) > 0)
+      == any at in 1..left.size { left[at] is :edge }
+  }
+
+  if right.size > 0 {
+    rest = right[..right.size - 1]
+    prove right == rest + [right[right.size - 1]]
+    prove right.count(piece => piece is :edge)
+      == Int(right[right.size - 1] is :edge) + rest.count(piece => piece is :edge)
+    prove (rest.count(piece => piece is :edge) > 0)
+      == any at in 0..right.size - 1 { right[at] is :edge }
+  }
+}
+
 proof fn edges_are_at_far_ends(change: Change, groups: [Group]) {
   pattern = pattern_for(change, groups)
   (left, right) = (pattern.left, pattern.right)

@@ -1,0 +1,39 @@
+// Says when a lexicon really has each Problem. None of these functions is compiled.
+
+import ./lexicon { Change, Group, Piece, Problem }
+
+pub spec fn has_spelling_problem(groups: [Group], changes: [Change], problem: Problem) -> Bool {
+  match problem {
+    :repeated_group(name) => groups.count(group => group.name == name) > 1
+    :empty_member(name) => any group in groups { group.name == name and group.members.has("") }
+    else => any at, change in changes { has_change_problem(groups, change, at + 1, problem) }
+  }
+}
+
+pub spec fn has_change_problem(
+  groups: [Group],
+  change: Change,
+  number: Int,
+  problem: Problem,
+) -> Bool {
+  searched = change.left + change.from + change.right
+  match problem {
+    :unknown_group(at, name) => at == number and is_unknown(groups, searched + change.to, name)
+    :unclear_copy(at, name) => at == number
+      and change.to.has(:group(name))
+      and searched.count(piece => piece == :group(name)) != 1
+    :misplaced_edge(at) => at == number and has_misplaced_edge(change)
+    else => false
+  }
+}
+
+pub spec fn is_unknown(groups: [Group], pieces: [Piece], name: Text) -> Bool {
+  pieces.has(:group(name)) and every group in groups { group.name != name }
+}
+
+pub spec fn has_misplaced_edge(change: Change) -> Bool {
+  change.from.has(:edge)
+    or change.to.has(:edge)
+    or (any at in 1..change.left.size { change.left[at] is :edge })
+    or any at in 0..change.right.size - 1 { change.right[at] is :edge }
+}
