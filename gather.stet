@@ -12,6 +12,7 @@ import ./pairs {
   Letter, Symbol, analysis_side, first_grammar, is_inner, is_letter, line_up, spelled, symbols_in,
   symbols_of, written_side,
 }
+import ./problems { has_entry_problem, has_stem_problem, has_table_problem }
 import ./spelling { join }
 
 must not panic
@@ -72,6 +73,8 @@ pub fn grammars_of(tables: [Table], entries: Map<Text, Entry>) -> Grammars fails
     knows_tables(result, tables) and every _, entry in entries { knows_entry(result, entry) }
   }
 
+  claim if fails problem { problem == :too_large }
+
   var grammars = Grammars.new()
   for at, each_table in tables {
     invariant knows_tables(grammars, tables[..at])
@@ -114,10 +117,17 @@ pub spec fn are_endings_of(endings: Endings, tables: [Table], grammars: Grammars
 pub fn endings_of(tables: [Table], grammars: Grammars) -> Endings fails Problem {
   proved require knows_tables(grammars, tables)
   claim if succeeds { are_endings_of(result, tables, grammars) }
+  claim if fails problem { has_table_problem(tables, problem) }
+  claim if succeeds {
+    every problem: Problem { not has_table_problem(tables, problem) }
+  }
 
   var endings = Map<Text, List<Affixes>>()
   for at, source in tables {
     invariant every done in tables[..at] { endings.has(done.name) }
+    invariant every name, _ in endings {
+      any done in 0..at { tables[done].name == name }
+    }
 
     if endings.has(source.name) { fail :repeated_table(source.name) }
     endings[source.name] = affixes_of_rows(source.rows, grammars)
@@ -205,6 +215,14 @@ pub fn forms_of(
     are_forms_for(result, spellings_of(_lexicon, stem), utf8_chars(stem), grammars)
   }
 
+  claim if fails problem {
+    problem == :too_large or has_stem_problem(_lexicon, stem, problem)
+  }
+
+  claim if succeeds {
+    every problem: Problem { not has_stem_problem(_lexicon, stem, problem) }
+  }
+
   symbols = symbols_of(stem)
   var forms = List<Form>()
   for at, listed in entry.stems {
@@ -214,6 +232,10 @@ pub fn forms_of(
       symbols,
       grammars,
     )
+
+    invariant every done in entry.stems[..at] {
+      every problem: Problem { not has_entry_problem(_lexicon.tables, done, problem) }
+    }
 
     spec cells = cells_of(rows_named(_lexicon.tables, listed.table_name))
     spec before = entry.stems[..at].flat_map(done => stem_spellings(_lexicon, done))
@@ -290,6 +312,7 @@ fn table_forms(
   proved require are_affixes_for(endings, _source.cells, _source.grammars)
     and is_speller_of(speller, _source.lexicon)
   claim if succeeds { are_forms_for(result, spellings, stem, _source.grammars) }
+  claim if fails problem { problem == :too_large }
 
   symbols = symbols_of(base)
   var forms = List<Form>(), letters = List<Letter>()

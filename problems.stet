@@ -1,6 +1,29 @@
 // Says when a lexicon really has each Problem. None of these functions is compiled.
 
-import ./lexicon { Change, Group, Piece, Problem }
+import ./lexicon { Change, Group, Lexicon, Piece, Problem, Stem, Table }
+import ./meaning { listed_of, stems_of }
+
+pub spec fn has_table_problem(tables: [Table], problem: Problem) -> Bool {
+  problem is :repeated_table(name) and any j in 0..tables.size {
+    any i in 0..j { tables[i].name == name and tables[j].name == name }
+  }
+}
+
+pub spec fn has_stem_problem(lexicon: Lexicon, stem: Str, problem: Problem) -> Bool {
+  (any entry in stems_of(lexicon, stem) { has_entry_problem(lexicon.tables, entry, problem) })
+    or (stem == ""
+      and any listed in listed_of(lexicon, stem) { problem == :empty_stem(listed.1.form) })
+}
+
+pub spec fn has_entry_problem(tables: [Table], entry: Stem, problem: Problem) -> Bool {
+  match problem {
+    :unknown_table(stem, name) => entry.text == stem
+      and entry.table_name == name
+      and every each_table in tables { each_table.name != name }
+    :empty_stem(name) => entry.table_name == name and (entry.text == "" or entry.variants.has(""))
+    else => false
+  }
+}
 
 pub spec fn has_spelling_problem(groups: [Group], changes: [Change], problem: Problem) -> Bool {
   match problem {
