@@ -51,8 +51,7 @@ pub fn choose(forms: [Form]) -> Choice fails Clash {
     result.standard < forms.size and every at in result.variants { at < forms.size }
   }
 
-  claim if fails :two_standard_forms(first, second) { first < forms.size and second < forms.size }
-  claim if fails :variant_is_standard(at) { at < forms.size }
+  claim if fails clash { has_clash(forms, clash) }
 
   standard = find_standard(forms)
   var variants = List<Size>(), seen = Set<Text>()
@@ -111,6 +110,22 @@ spec fn is_consistent(forms: [Form]) -> Bool {
       (if is_standard(a, forms) and is_standard(b, forms) { a.spelling == b.spelling })
         and if is_standard(a, forms) and b.origin == :listed_variant { a.spelling != b.spelling }
     }
+  }
+}
+
+pub spec fn has_clash(forms: [Form], clash: Clash) -> Bool {
+  match clash {
+    :nothing_regular => every form in forms { form.origin != :regular }
+    :two_standard_forms(first, second) => first < forms.size
+      and second < forms.size
+      and is_standard(forms[first], forms)
+      and is_standard(forms[second], forms)
+      and forms[first].spelling != forms[second].spelling
+    :variant_is_standard(at) => at < forms.size
+      and forms[at].origin == :listed_variant
+      and any form in forms {
+        is_standard(form, forms) and form.spelling == forms[at].spelling
+      }
   }
 }
 

@@ -3,7 +3,7 @@
 import ./builder { Builder }
 import ./changes { Speller }
 import ./choice {
-  Choice, Clash, Form, Origin, choose, has_no_repeats, is_standard, is_variant, keeps,
+  Choice, Clash, Form, Origin, choose, has_clash, has_no_repeats, is_standard, is_variant, keeps,
 }
 import ./gather {
   endings_of, entries_of, entry_in, forms_of, grammars_of, is_lined_up, spelling_of,
@@ -16,6 +16,7 @@ import ./meaning {
   standard_origin,
 }
 import ./pairs { Pair, Symbol, analysis_side, first_grammar, variant_bit, word_end, written_side }
+import ./problems { has_form_problem, has_problem, has_stem_problem }
 import ./smallest { graph_is_smallest, is_smallest }
 import ./ways { path_count, paths_are_counted, spells }
 
@@ -56,6 +57,10 @@ pub fn compile(lexicon: Lexicon) -> Compiled fails Problem {
   }
 
   claim if succeeds { is_smallest(result.graph.states) }
+  claim if fails problem { problem == :too_large or has_problem(lexicon, problem) }
+  claim if succeeds {
+    every problem: Problem { not has_problem(lexicon, problem) }
+  }
 
   var speller = Speller.new(lexicon.groups, lexicon.changes)
   entries = entries_of(lexicon)
@@ -73,6 +78,7 @@ pub fn compile(lexicon: Lexicon) -> Compiled fails Problem {
     }
 
     invariant every other: Text { _rest.has(other) or is_settled(spellings_of(lexicon, other)) }
+    invariant every other: Text { _rest.has(other) or is_sound_stem(lexicon, other) }
     invariant every path: List<Pair> {
       if builder.has(path) { grammars.can_end(path) }
     }
@@ -116,6 +122,12 @@ fn chosen_paths(stem: Str, take forms: List<Form>, grammars: Grammars) -> List<L
     are_paths_for(result, stem, spellings_in(old forms, grammars), grammars)
   }
 
+  claim if fails problem {
+    has_form_problem(stem, spellings_in(old forms, grammars), problem)
+  }
+
+  claim if succeeds { are_sound(stem, spellings_in(old forms, grammars)) }
+
   forms.sort_by(form => form.grammar)
   spec sorted = forms
 
@@ -125,12 +137,14 @@ fn chosen_paths(stem: Str, take forms: List<Form>, grammars: Grammars) -> List<L
       and forms.size == sorted.size
       and every at in start..forms.size { forms[at] == sorted[at] }
     invariant start == 0 or start == forms.size or sorted[start - 1].grammar < sorted[start].grammar
+    invariant are_sound(stem, spellings_in(sorted[..start], grammars))
     decreases forms.size - start
 
     grammar = forms[start].grammar
     end = start
       + (forms[start..].find_where(form => form.grammar != grammar) else forms.size - start)
     spec before = paths
+    proof problems_of_run(stem, old forms, sorted, start, end, grammars)
     add_chosen(stem, edit forms[start..end], grammars, edit paths)
     proof grammar_added(
       before,
@@ -143,6 +157,7 @@ fn chosen_paths(stem: Str, take forms: List<Form>, grammars: Grammars) -> List<L
     start = end
   }
 
+  proof sorting_keeps_problems(stem, sorted, old forms, grammars)
   proof order_is_ignored(paths, stem, sorted, old forms, grammars)
   paths
 }
@@ -164,9 +179,21 @@ fn add_chosen(stem: Str, edit rivals: [Form], grammars: Grammars, edit paths: Li
       and are_paths_for(paths[old paths.size..], stem, spellings_in(old rivals, grammars), grammars)
   }
 
+  claim if fails problem {
+    has_form_problem(stem, spellings_in(old rivals, grammars), problem)
+  }
+
+  claim if succeeds { are_sound(stem, spellings_in(old rivals, grammars)) }
+
   grammar = rivals[0].grammar
   name = grammars.name_of(grammar)
-  choice = choose(rivals) catch clash { fail problem_of(clash, stem, name, rivals) }
+  choice = choose(rivals) catch clash {
+    problem = problem_of(clash, stem, name, rivals)
+    proof clash_is_a_problem(stem, rivals, grammars, name, clash)
+    fail problem
+  }
+
+  proof empty_form_is_the_only_problem(stem, rivals, choice, grammars, name)
   prove choice.standard < rivals.size
     and every at in choice.variants { at < rivals.size and at != choice.standard }
   paths.push(whole_path(edit rivals[choice.standard], grammar) else fail :empty_form(stem, name))
@@ -176,6 +203,8 @@ fn add_chosen(stem: Str, edit rivals: [Form], grammars: Grammars, edit paths: Li
       rivals[choice.variants[later]] == (old rivals)[choice.variants[later]]
     }
 
+    invariant every earlier in choice.variants[..done] { (old rivals)[earlier].spelling != "" }
+
     paths.push(whole_path(edit rivals[at], grammar | variant_bit) else fail :empty_form(stem, name))
   }
 
@@ -184,6 +213,7 @@ fn add_chosen(stem: Str, edit rivals: [Form], grammars: Grammars, edit paths: Li
 
 // Takes the form's path, and ends it with this symbol. It returns none if the form has no letters.
 fn whole_path(edit form: Form, last: Symbol) -> List<Pair>? {
+  claim (result is none) == (old form.spelling == "")
   claim if result is some(path) {
     path == old form.path + [Pair { analysis: last, written: word_end }]
   }
@@ -194,11 +224,7 @@ fn whole_path(edit form: Form, last: Symbol) -> List<Pair>? {
 }
 
 fn problem_of(clash: Clash, stem: Str, grammar: Str, forms: [Form]) -> Problem {
-  proved require if clash is :two_standard_forms(first, second) {
-    first < forms.size and second < forms.size
-  }
-
-  proved require if clash is :variant_is_standard(at) { at < forms.size }
+  proved require has_clash(forms, clash)
 
   match clash {
     :nothing_regular => :no_regular_form(stem, grammar)

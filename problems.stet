@@ -1,7 +1,17 @@
 // Says when a lexicon really has each Problem. None of these functions is compiled.
 
 import ./lexicon { Change, Group, Lexicon, Piece, Problem, Stem, Table }
-import ./meaning { listed_of, stems_of }
+import ./meaning { Spelling, gives, is_kept, listed_of, spellings_of, stems_of }
+
+// `too_large` is left out, since it depends on how the graph is built.
+pub spec fn has_problem(lexicon: Lexicon, problem: Problem) -> Bool {
+  has_spelling_problem(lexicon.groups, lexicon.changes, problem)
+    or has_table_problem(lexicon.tables, problem)
+    or any stem: Text {
+      has_stem_problem(lexicon, stem, problem)
+        or has_form_problem(stem, spellings_of(lexicon, stem), problem)
+    }
+}
 
 pub spec fn has_table_problem(tables: [Table], problem: Problem) -> Bool {
   problem is :repeated_table(name) and any j in 0..tables.size {
@@ -21,6 +31,26 @@ pub spec fn has_entry_problem(tables: [Table], entry: Stem, problem: Problem) ->
       and entry.table_name == name
       and every each_table in tables { each_table.name != name }
     :empty_stem(name) => entry.table_name == name and (entry.text == "" or entry.variants.has(""))
+    else => false
+  }
+}
+
+pub spec fn has_form_problem(stem: Str, spellings: [Spelling], problem: Problem) -> Bool {
+  match problem {
+    :empty_form(of, grammar) => of == stem
+      and (is_kept(spellings, grammar, [], false) or is_kept(spellings, grammar, [], true))
+    :no_regular_form(of, grammar) => of == stem
+      and (any spelling in spellings { spelling.grammar == grammar })
+      and not any spelling in spellings {
+        spelling.grammar == grammar and spelling.origin == :regular
+      }
+    :two_standard_forms(of, grammar, first, second) => of == stem
+      and first != second
+      and is_kept(spellings, grammar, utf8_chars(first), false)
+      and is_kept(spellings, grammar, utf8_chars(second), false)
+    :variant_is_standard(of, grammar, form) => of == stem
+      and is_kept(spellings, grammar, utf8_chars(form), false)
+      and gives(spellings, grammar, :listed_variant, utf8_chars(form))
     else => false
   }
 }

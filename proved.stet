@@ -1,10 +1,11 @@
 // The rules in NOTES.md, as laws about the calls that a program makes. `has_pairing`, in
 // meaning.stet, says which words a lexicon has.
 
-import ./lexicon { Lexicon, Listed, Reading, Row, Stem }
+import ./lexicon { Lexicon, Listed, Problem, Reading, Row, Stem }
 import ./meaning {
   Pairing, has_pairing, is_settled, listed_forms_are_given, row_is_given, rows_named, spellings_of,
 }
+import ./problems { has_problem }
 import ./wordforms { Dictionary, compile }
 
 // Rule 1: every form that's produced is analyzed back to the stem and grammar that produced it.
@@ -36,6 +37,13 @@ pub proof fn forms_are_the_lexicons(lexicon: Lexicon, stem: Text, grammar: Text,
     prove has_pairing(lexicon, Pairing { word: other, reading: Reading { stem, grammar } })
     utf8_back(form, other)
   }
+}
+
+// Rule 7: a lexicon that has a mistake is refused. A refusal names a mistake that it has, unless
+// it's `too_large`.
+pub proof fn just_mistakes_are_refused(lexicon: Lexicon, problem: Problem) {
+  claim if compile(lexicon) fails named { named == :too_large or has_problem(lexicon, named) }
+  claim if compile(lexicon) returns _ { not has_problem(lexicon, problem) }
 }
 
 // The laws below don't mention `has_pairing`, and so also check that definition.

@@ -14,6 +14,7 @@ import ./lexicon
 import ./meaning { Pairing, has_pairing, is_settled, spellings_of }
 import ./notation
 import ./pairs { Pair, Symbol, variant_bit, word_end }
+import ./problems { has_problem }
 import ./smallest { is_smallest }
 import ./walk { Output, Walk, Walker }
 import ./ways { counted_path, root_has }
@@ -70,7 +71,7 @@ pub spec fn Dictionary.path_count(self, word: Str, reading: Reading) -> Int {
 // Reads a lexicon from the text that speakers write, which README.md describes.
 pub fn parse(text: Str) -> Lexicon fails BadLine { notation.parse(text) }
 
-// Fails at the first mistake in the lexicon, and so never leaves out a part of it.
+// Fails if the lexicon has a mistake, and so never leaves out a part of it. It names just one.
 pub fn compile(source: Lexicon) -> Dictionary fails Problem {
   claim terminates
 
@@ -83,6 +84,11 @@ pub fn compile(source: Lexicon) -> Dictionary fails Problem {
 
   claim if succeeds {
     every stem: Text { is_settled(spellings_of(source, stem)) }
+  }
+
+  claim if fails problem { problem == :too_large or has_problem(source, problem) }
+  claim if succeeds {
+    every problem: Problem { not has_problem(source, problem) }
   }
 
   compiled = compiler.compile(source)

@@ -268,3 +268,177 @@ proof fn order_is_ignored(
 
   prove every pairing: Pairing { stem_has(stem, a, pairing) == stem_has(stem, b, pairing) }
 }
+
+// ---- What's refused
+
+spec fn are_sound(stem: Str, spellings: [Spelling]) -> Bool {
+  every problem: Problem { not has_form_problem(stem, spellings, problem) }
+}
+
+spec fn is_sound_stem(lexicon: Lexicon, stem: Str) -> Bool {
+  are_sound(stem, spellings_of(lexicon, stem))
+    and every problem: Problem { not has_stem_problem(lexicon, stem, problem) }
+}
+
+proof fn clash_is_a_problem(
+  stem: Str,
+  rivals: [Form],
+  grammars: Grammars,
+  name: Str,
+  clash: Clash,
+) {
+  spellings = spellings_in(rivals, grammars)
+
+  require rivals.size > 0, has_clash(rivals, clash)
+  require every form in rivals { spelling_of(form, grammars).grammar == name }
+
+  claim has_form_problem(stem, spellings, problem_of(clash, stem, name, rivals))
+
+  prove spellings[0].grammar == name
+  prove every form in rivals {
+    if is_standard(form, rivals) { is_kept(spellings, name, utf8_chars(form.spelling), false) }
+  } by {
+    prove standard_origin(spellings, name) == form.origin
+    rivals_give(rivals, grammars, name, form.origin, form.spelling)
+  }
+
+  if clash is :variant_is_standard(at) {
+    rivals_give(rivals, grammars, name, :listed_variant, rivals[at].spelling)
+  }
+}
+
+proof fn empty_form_is_the_only_problem(
+  stem: Str,
+  rivals: [Form],
+  choice: Choice,
+  grammars: Grammars,
+  name: Str,
+) {
+  spellings = spellings_in(rivals, grammars)
+
+  require is_choice_of(choice, rivals), any form in rivals { form.origin == :regular }
+  require every form in rivals { spelling_of(form, grammars).grammar == name }
+
+  claim if keeps(choice, rivals, "") {
+    has_form_problem(stem, spellings, :empty_form(stem, name))
+  } else {
+    are_sound(stem, spellings)
+  }
+
+  prove every spelling in spellings { spelling.grammar == name }
+  prove standard_origin(spellings, name) == rivals[choice.standard].origin
+  word_is_kept(rivals, choice, grammars, name, "")
+  if not keeps(choice, rivals, "") {
+    prove every problem: Problem { not has_form_problem(stem, spellings, problem) } by {
+      if problem is :two_standard_forms(_, _, first, second) {
+        word_is_kept(rivals, choice, grammars, name, first)
+        word_is_kept(rivals, choice, grammars, name, second)
+      }
+
+      if problem is :variant_is_standard(_, _, form) {
+        word_is_kept(rivals, choice, grammars, name, form)
+        rivals_give(rivals, grammars, name, :listed_variant, form)
+      }
+    }
+  }
+}
+
+spec fn grammar_in(problem: Problem) -> Text {
+  match problem {
+    :empty_form(_, grammar)
+      | :no_regular_form(_, grammar)
+      | :two_standard_forms(_, grammar, _, _)
+      | :variant_is_standard(_, grammar, _) => grammar
+    else => ""
+  }
+}
+
+// A problem only depends on the spellings of its own grammar.
+proof fn problem_is_shared(stem: Str, a: [Spelling], b: [Spelling], problem: Problem) {
+  claim if has_form_problem(stem, a, problem) {
+    any spelling in a { spelling.grammar == grammar_in(problem) }
+  }
+
+  claim if agree_on(a, b, grammar_in(problem)) {
+    has_form_problem(stem, a, problem) == has_form_problem(stem, b, problem)
+  }
+}
+
+proof fn problems_add_up(stem: Str, forms: [Form], others: [Form], grammars: Grammars) {
+  (a, b) = (spellings_in(forms, grammars), spellings_in(others, grammars))
+
+  require every form in forms {
+    every other in others {
+      grammars.has(form.grammar) and grammars.has(other.grammar) and form.grammar != other.grammar
+    }
+  }
+
+  claim every problem: Problem {
+    has_form_problem(stem, spellings_in(forms + others, grammars), problem)
+      == (has_form_problem(stem, a, problem) or has_form_problem(stem, b, problem))
+  }
+
+  prove spellings_in(forms + others, grammars) == a + b
+  prove every x in a {
+    every y in b { x.grammar != y.grammar }
+  }
+
+  prove every problem: Problem {
+    has_form_problem(stem, a + b, problem)
+      == (has_form_problem(stem, a, problem) or has_form_problem(stem, b, problem))
+  } by {
+    problem_is_shared(stem, a, a + b, problem)
+    problem_is_shared(stem, b, a + b, problem)
+    prove agree_on(a, a + b, grammar_in(problem)) or agree_on(b, a + b, grammar_in(problem))
+  }
+}
+
+proof fn sorting_keeps_problems(stem: Str, sorted: [Form], forms: [Form], grammars: Grammars) {
+  (a, b) = (spellings_in(sorted, grammars), spellings_in(forms, grammars))
+
+  require is_permutation(sorted, forms)
+
+  claim every problem: Problem {
+    has_form_problem(stem, a, problem) == has_form_problem(stem, b, problem)
+  } by {
+    prove (every x in a { b.has(x) }) and every y in b { a.has(y) }
+    problem_is_shared(stem, a, b, problem)
+  }
+}
+
+// The forms from `start` to `end` are all those of one grammar.
+proof fn problems_of_run(
+  stem: Str,
+  forms: [Form],
+  sorted: [Form],
+  start: Int,
+  end: Int,
+  grammars: Grammars,
+) {
+  require 0 <= start < end <= sorted.size, is_permutation(sorted, forms)
+  require every at, form in sorted {
+    grammars.has(form.grammar) and (form.grammar == sorted[start].grammar) == (start <= at < end)
+  }
+
+  require every form in sorted[..start] {
+    every other in sorted[end..] { form.grammar != other.grammar }
+  }
+
+  claim every problem: Problem {
+    if has_form_problem(stem, spellings_in(sorted[start..end], grammars), problem) {
+      has_form_problem(stem, spellings_in(forms, grammars), problem)
+    }
+  }
+
+  claim if are_sound(stem, spellings_in(sorted[..start], grammars))
+      and are_sound(stem, spellings_in(sorted[start..end], grammars)) {
+    are_sound(stem, spellings_in(sorted[..end], grammars))
+  }
+
+  prove sorted[..end] == sorted[..start] + sorted[start..end]
+    and sorted == sorted[..end] + sorted[end..]
+
+  problems_add_up(stem, sorted[..start], sorted[start..end], grammars)
+  problems_add_up(stem, sorted[..end], sorted[end..], grammars)
+  sorting_keeps_problems(stem, sorted, forms, grammars)
+}
