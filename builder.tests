@@ -7,6 +7,10 @@ fn path_of(word: Str) -> List<Pair> {
 }
 
 fn graph_of(batches: [List<List<Pair>>]) -> Graph {
+  proved require every batch in batches {
+    every path in batch { is_whole(path) }
+  }
+
   var builder = Builder.new()
   for batch in batches { builder.add(batch) }
   builder.finish()

@@ -126,6 +126,7 @@ test mistake_in {
   "@changes", "t | d | a"          => :bad_change
   "@changes", "t | d | a_ | _b"    => :bad_change
   "@changes", "t | a_"             => :bad_change
+  "@changes", "a_ | t"             => :bad_change
   "@changes", "[vowel | a"         => :bad_brackets
   "@changes", "vowel] | a"         => :bad_brackets
 }
