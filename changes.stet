@@ -202,13 +202,7 @@ fn rule_of(
     }
   }
 
-  prove every name: Text { not is_unknown(_source, searched + change.to, name) } by {
-    prove not is_unknown(_source, change.left, name)
-      and not is_unknown(_source, change.from, name)
-      and not is_unknown(_source, change.right, name)
-      and not is_unknown(_source, change.to, name)
-  }
-
+  prove every name: Text { not is_unknown(_source, searched + change.to, name) }
   prove every name: Text {
     if change.to.has(:group(name)) { searched.count(piece => piece == :group(name)) == 1 }
   }

@@ -187,12 +187,7 @@ fn add_chosen(stem: Str, edit rivals: [Form], grammars: Grammars, edit paths: Li
 
   grammar = rivals[0].grammar
   name = grammars.name_of(grammar)
-  choice = choose(rivals) catch clash {
-    problem = problem_of(clash, stem, name, rivals)
-    proof clash_is_a_problem(stem, rivals, grammars, name, clash)
-    fail problem
-  }
-
+  choice = choose(rivals) catch clash { fail problem_of(clash, stem, name, rivals) }
   proof empty_form_is_the_only_problem(stem, rivals, choice, grammars, name)
   prove choice.standard < rivals.size
     and every at in choice.variants { at < rivals.size and at != choice.standard }

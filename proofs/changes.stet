@@ -81,20 +81,14 @@ proof fn edges_are_counted(change: Change) {
       > Int(left.first() is some(:edge)) + Int(right.last() is some(:edge)))
 
   if left.size > 0 {
-    prove left == [left[0]] + left[1..]
     prove left.count(piece => piece is :edge)
       == Int(left[0] is :edge) + left[1..].count(piece => piece is :edge)
-    prove (left[1..].count(piece => piece is :edge) > 0)
-      == any at in 1..left.size { left[at] is :edge }
   }
 
   if right.size > 0 {
     rest = right[..right.size - 1]
-    prove right == rest + [right[right.size - 1]]
     prove right.count(piece => piece is :edge)
       == Int(right[right.size - 1] is :edge) + rest.count(piece => piece is :edge)
-    prove (rest.count(piece => piece is :edge) > 0)
-      == any at in 0..right.size - 1 { right[at] is :edge }
   }
 }
 

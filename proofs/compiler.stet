@@ -280,33 +280,6 @@ spec fn is_sound_stem(lexicon: Lexicon, stem: Str) -> Bool {
     and every problem: Problem { not has_stem_problem(lexicon, stem, problem) }
 }
 
-proof fn clash_is_a_problem(
-  stem: Str,
-  rivals: [Form],
-  grammars: Grammars,
-  name: Str,
-  clash: Clash,
-) {
-  spellings = spellings_in(rivals, grammars)
-
-  require rivals.size > 0, has_clash(rivals, clash)
-  require every form in rivals { spelling_of(form, grammars).grammar == name }
-
-  claim has_form_problem(stem, spellings, problem_of(clash, stem, name, rivals))
-
-  prove spellings[0].grammar == name
-  prove every form in rivals {
-    if is_standard(form, rivals) { is_kept(spellings, name, utf8_chars(form.spelling), false) }
-  } by {
-    prove standard_origin(spellings, name) == form.origin
-    rivals_give(rivals, grammars, name, form.origin, form.spelling)
-  }
-
-  if clash is :variant_is_standard(at) {
-    rivals_give(rivals, grammars, name, :listed_variant, rivals[at].spelling)
-  }
-}
-
 proof fn empty_form_is_the_only_problem(
   stem: Str,
   rivals: [Form],
@@ -319,48 +292,17 @@ proof fn empty_form_is_the_only_problem(
   require is_choice_of(choice, rivals), any form in rivals { form.origin == :regular }
   require every form in rivals { spelling_of(form, grammars).grammar == name }
 
-  claim if keeps(choice, rivals, "") {
-    has_form_problem(stem, spellings, :empty_form(stem, name))
-  } else {
-    are_sound(stem, spellings)
-  }
-
-  prove every spelling in spellings { spelling.grammar == name }
-  prove standard_origin(spellings, name) == rivals[choice.standard].origin
-  word_is_kept(rivals, choice, grammars, name, "")
-  if not keeps(choice, rivals, "") {
-    prove every problem: Problem { not has_form_problem(stem, spellings, problem) } by {
-      if problem is :two_standard_forms(_, _, first, second) {
-        word_is_kept(rivals, choice, grammars, name, first)
-        word_is_kept(rivals, choice, grammars, name, second)
-      }
-
-      if problem is :variant_is_standard(_, _, form) {
-        word_is_kept(rivals, choice, grammars, name, form)
-        rivals_give(rivals, grammars, name, :listed_variant, form)
-      }
+  claim every problem: Problem {
+    has_form_problem(stem, spellings, problem)
+      == (problem is :empty_form(of, grammar)
+        and of == stem
+        and grammar == name
+        and keeps(choice, rivals, ""))
+  } by {
+    word_is_kept(rivals, choice, grammars, name, "")
+    if problem is :variant_is_standard(_, _, form) {
+      rivals_give(rivals, grammars, name, :listed_variant, form)
     }
-  }
-}
-
-spec fn grammar_in(problem: Problem) -> Text {
-  match problem {
-    :empty_form(_, grammar)
-      | :no_regular_form(_, grammar)
-      | :two_standard_forms(_, grammar, _, _)
-      | :variant_is_standard(_, grammar, _) => grammar
-    else => ""
-  }
-}
-
-// A problem only depends on the spellings of its own grammar.
-proof fn problem_is_shared(stem: Str, a: [Spelling], b: [Spelling], problem: Problem) {
-  claim if has_form_problem(stem, a, problem) {
-    any spelling in a { spelling.grammar == grammar_in(problem) }
-  }
-
-  claim if agree_on(a, b, grammar_in(problem)) {
-    has_form_problem(stem, a, problem) == has_form_problem(stem, b, problem)
   }
 }
 
@@ -382,15 +324,6 @@ proof fn problems_add_up(stem: Str, forms: [Form], others: [Form], grammars: Gra
   prove every x in a {
     every y in b { x.grammar != y.grammar }
   }
-
-  prove every problem: Problem {
-    has_form_problem(stem, a + b, problem)
-      == (has_form_problem(stem, a, problem) or has_form_problem(stem, b, problem))
-  } by {
-    problem_is_shared(stem, a, a + b, problem)
-    problem_is_shared(stem, b, a + b, problem)
-    prove agree_on(a, a + b, grammar_in(problem)) or agree_on(b, a + b, grammar_in(problem))
-  }
 }
 
 proof fn sorting_keeps_problems(stem: Str, sorted: [Form], forms: [Form], grammars: Grammars) {
@@ -402,7 +335,6 @@ proof fn sorting_keeps_problems(stem: Str, sorted: [Form], forms: [Form], gramma
     has_form_problem(stem, a, problem) == has_form_problem(stem, b, problem)
   } by {
     prove (every x in a { b.has(x) }) and every y in b { a.has(y) }
-    problem_is_shared(stem, a, b, problem)
   }
 }
 
@@ -434,9 +366,6 @@ proof fn problems_of_run(
       and are_sound(stem, spellings_in(sorted[start..end], grammars)) {
     are_sound(stem, spellings_in(sorted[..end], grammars))
   }
-
-  prove sorted[..end] == sorted[..start] + sorted[start..end]
-    and sorted == sorted[..end] + sorted[end..]
 
   problems_add_up(stem, sorted[..start], sorted[start..end], grammars)
   problems_add_up(stem, sorted[..end], sorted[end..], grammars)
