@@ -4,6 +4,8 @@
 - **Can one stem and grammar have two standard forms?** The spec speaks of "a requested form", so a lexicon that gives two is refused. Speakers make one a variant, or give the two meanings different grammar.
 - **What if an irregular form has no regular one to replace?** That's usually a typing slip, which would leave the wrong regular form in the dictionary, so it's refused. A form that no table gives is listed as an extra form.
 - **Should capitals, accents and curly apostrophes be ignored?** That depends on the language, so text is compared exactly. An app folds what a child types before it asks.
+- **Should a line that can have no effect be refused?** It's accepted, since a lexicon may be half written. That covers a table with no rows, whose stems then have no forms, and a change that never matches, as when it has a `~` or its group was written as `a, e, i`. Refusing those would catch such slips.
+- **Will strangers' lexicons be compiled?** It's assumed that they won't, so there's no limit on a word's length, and 30 lines of changes can use up all memory. The alternative is a limit that the caller sets.
 
 ## Rules that must always hold
 1. Every form that the dictionary gives me is explained as the stem and grammar that I asked for.
@@ -19,14 +21,14 @@
 - A word's readings as a standard form come before its readings as a variant. After that they're sorted by stem, and then by grammar.
 - If a variant stem or ending happens to spell the standard form, that's one reading, and it isn't a variant.
 - One word's variant may be another word's standard form, and is produced for that other word.
-- A replaced form is accepted again if it's listed as a variant.
+- An irregular form also replaces what the stem's and the ending's variants would have made. A replaced form is accepted again if it's listed as a variant of that one form.
 - Only a stem's standard spelling can be given to `generate`, and it's the one that `analyze` returns.
 - An extra form counts as regular: an irregular one replaces it, and a table that gives a different form clashes with it.
 - An empty stem or form is refused, even if it was a spelling change that emptied it. So are two tables or two groups with one name.
-- A lexicon is refused as too large if it needs about 4 billion letters in one word or arcs in its graph, or 2 billion grammars.
+- A lexicon is refused as too large if it has about 4 billion letters in one stem or listed form, 4 billion arcs while its graph is built, or 2 billion grammars. Most machines run out of memory first.
 - A letter that a change writes is lined up with the same letter of the stem as the one that it replaces, counting from the left. This only shows in the graph's size.
 - A change's matches don't overlap, and its neighbors are judged as they were before that change.
 - A line of a lexicon ends at any of Unicode's line breaks, such as a lone carriage return or a page break. CR LF counts as one.
 - `parse` drops byte order marks, direction marks, soft hyphens, zero-width spaces and word joiners, wherever they are. It keeps the zero-width joiner and non-joiner, and variation selectors, since some languages spell with those. `analyze` and `generate` drop nothing.
 - `parse` refuses a tab inside a stem, an ending or a form. Beside a `|`, it's just a space.
-- The text of a lexicon has no escapes. A language that needs `|`, `~`, `//` or a leading `@` in a word, or a space or one of `+#_[]` in a change, has to fill in a `Lexicon` from code.
+- The text of a lexicon has no escapes. A language that needs `|`, `~`, `//` or a leading `@` in a word, or a space or one of `+#_[]` as a letter in a change, or `]` in a group's name, has to fill in a `Lexicon` from code.

@@ -40,7 +40,7 @@ fn main() {
 | Call | What it does |
 |-|-|
 | `parse(text)` | Reads a `Lexicon`, or fails with a `BadLine` that has the line's number and what to write. A program can also fill in a `Lexicon` itself (lexicon.stet). |
-| `compile(lexicon)` | Makes a `Dictionary`, or fails with a `Problem` that names the first mistake. |
+| `compile(lexicon)` | Makes a `Dictionary`, or fails with a `Problem` that names one of its mistakes. |
 | `dictionary.analyze(word)` | Returns every `Reading`, each with a `stem`, a `grammar` and `is_variant`. An unknown word has none. |
 | `dictionary.generate(stem, grammar)` | Returns the standard form, or none. |
 | `dictionary.grammars` | Lists the grammars, so that you can show all of a stem's forms. |
@@ -52,7 +52,7 @@ demo/ has a larger Somali lexicon, and a program that explains words with it:
     stet run demo/main.stet -- heshay gabarta
 
 ## Writing a lexicon
-A line that starts with `@` is a heading. The lines below it have cells, with `|` between them. `//` starts a comment. Headings may come in any order, and more than once.
+A line that starts with `@` is a heading. The lines below it have cells, with `|` between them. `//` starts a comment. Headings may come in any order, and more than once, but all of a table's rows go under one heading.
 
 | Heading | Each line | Example |
 |-|-|-|
@@ -68,29 +68,31 @@ A grammar is any label that you like. Variants are accepted but never produced.
 
 Changes are made in order, on each form that comes from a table, and everywhere in it that they fit. In a change:
 - `+` is where the stem meets its ending. So `lt` doesn't match across it, and `l+t` only matches there.
-- `#` is the start or the end of the word, as in `m | n | _#`.
-- `[vowel]` is the longest member of that group that fits. In the second cell it copies that member, which is how the demo makes *miisas* from *miis*.
+- `#` is the start or the end of the word, as in `m | n | _#`. If an earlier change removed all of an ending but left its `+`, that takes `_+#`.
+- `[vowel]` is the longest member of that group that stands there, even if only a shorter one would let the rest of the change match. In the second cell it copies that member, which is how the demo makes *miisas* from *miis*.
 - An empty first cell adds letters, and an empty second cell removes them. Spaces are ignored.
 
 ## What's proved and what's tested
 These are proved for every `Lexicon` that `compile` accepts, and whatever text is asked about. proved.stet states them as laws about `compile`, `analyze` and `generate`.
 - Every form that's produced is analyzed back to the stem and grammar that produced it.
 - A word gets each reading that the lexicon gives it, once, and no other. A form is produced exactly if it's the lexicon's standard one, and every stem has one for each row of its table.
-- A listed irregular form is the one that's produced. No other word is then read as that stem and grammar, unless it's listed as a variant.
-- A listed variant is understood. Wherever a word is read as a variant, a different form is produced for that stem and grammar.
+- A listed irregular form is the one that's produced. No other word is then read as that stem and grammar, unless it's listed as a variant of that one form.
+- A variant that's listed for one form is understood. Wherever a word is read as a variant, a different form is produced for that stem and grammar.
 
 So are these:
+- A lexicon that has a mistake is refused, and any `Problem` but `too_large` names a mistake that it really has. So a sound lexicon can only be refused as `too_large`.
 - Readings come in order: standard forms first, and then by stem and by grammar.
 - No deterministic graph with the same paths of letter pairs has fewer states than `state_count`.
-- `parse`, `compile`, `analyze` and `generate` never panic and always end, whatever they're given, unless memory runs out. How long they take is only measured.
+- `parse`, `compile`, `analyze` and `generate` never panic and always end, whatever they're given, unless memory runs out. How long they take is only tested.
 
-What "the lexicon gives" is defined by meaning.stet, and what a spelling change does by spelling.stet. The code is proved to agree with those two, so a mistake in them would be in the dictionary too. The round trip, and the laws on irregular forms and variants, don't mention them, and would catch some such mistakes.
+What "the lexicon gives" is defined by meaning.stet, what a spelling change does by spelling.stet, and what's a mistake by problems.stet. The code is proved to agree with those three, so a mistake in them would be in the dictionary too. The round trip, and the laws on irregular forms and variants, don't mention them, and would catch some such mistakes.
 
 These are only tested:
-- **That `parse` reads what the speakers wrote.** The proofs start from the `Lexicon` that it returns. Hundreds of made-up languages are written as text, in varied layouts, and read back.
-- **That `compile` accepts every sound lexicon, and names the right `Problem` for the others.** The refusal of a lexicon that's `too_large` isn't even tested, since it takes billions of letters.
-- **That meaning.stet and spelling.stet say what this page does.** On over a thousand made-up languages, both directions give the same answers as a plain list of entries that shares no code with them (tests/). Most have three letters, so that their words overlap, and fifty have up to 24 letters and 80 grammars.
+- **That `parse` reads what the speakers wrote.** The proofs start from the `Lexicon` that it returns. Hundreds of made-up languages are written as text, in varied layouts, with every kind of line end and with marks that can't be seen, and read back.
+- **That a lexicon of ordinary size is never called `too_large`.** The refusal of one that really is isn't even tested, since it takes billions of letters.
+- **That meaning.stet, spelling.stet and problems.stet say what this page does.** On over a thousand made-up languages, both directions give the same answers as a plain list of entries that shares no code with them (tests/). Most have three letters, so that their words overlap, and fifty have up to 24 letters and 80 grammars.
 - **Which letter is lined up with which.** That decides how small the graph can be, and never what a word means. The compiled graph's paths and size are compared with the plain version's.
+- That reading and compiling don't slow down with the square of a lexicon's stems, rows, variants or the other parts that tests/growth.tests lists.
 - `form_count`, `arc_count` and the order of `grammars`.
 
 test/large.stet also produces and analyzes every standard form of the lexicons below, and words of a million letters.
@@ -107,3 +109,7 @@ These are from test/large.stet, on one core, with made-up words and 20 spelling 
 | 500 | 2,000 | 1,097,800 | 28,474 | 57,130 | 0.5 s | 0.8 µs | 2.2 µs |
 
 A dictionary takes 48 bytes for each arc, since it keeps them sorted for both directions.
+
+Prefixes cost far more than suffixes. A path has its grammar at its end, so each prefix needs its own copy of the stems. 2,000 stems take about 2,700 states with 100 suffixes, and 250,000 with 100 prefixes. `generate` also tries each prefix in turn.
+
+Nothing limits how far changes can lengthen a word. 24 changes that each double it take 1.5 GB, so don't compile a stranger's lexicon without a limit on memory.

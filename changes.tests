@@ -47,6 +47,17 @@ test "an edge is the start of the word on the left, and its end on the right" {
   expect respelled("ab", [Change { ..swapping("", "x"), right: [:edge] }]) == "abx"
 }
 
+test "a join that's left at the end of a word comes before its edge" {
+  expect respelled("nim+", [Change { ..swapping("m", "n"), right: [:edge] }]) == "nim"
+  expect respelled("nim+", [Change { ..swapping("m", "n"), right: [:join, :edge] }]) == "nin"
+}
+
+test "a group never falls back to a shorter member" {
+  before_h = Change { ..swapping("a", "e"), right: [:group("consonant"), :letters("h")] }
+  expect respelled("abh", [before_h]) == "ebh"
+  expect respelled("adh", [before_h]) == "adh"
+}
+
 test "a change can copy the longest member of a group" {
   echo = Change {
     from: [:letters("C")],
