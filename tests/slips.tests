@@ -1,0 +1,76 @@
+// Makes the slips that speakers easily make, in a small lexicon that's otherwise sound.
+
+import wordforms { BadLine, Dictionary, Ending, Lexicon, Reading, Row, Stem, Table }
+
+const sound = """
+  @groups
+  vowel | a e i o u
+  @changes
+  l+t | sh
+  t | d | [vowel]+_
+  @table feminine
+  definite | ~ta
+  @stems feminine
+  mindi
+  bil
+  """
+
+fn with_line(number: Int, line: Str) -> Text {
+  var lines = sound.lines()
+  lines[number - 1] = line
+  lines.join("\n")
+}
+
+fn compiled(text: Str) -> Dictionary { wordforms.compile(wordforms.parse(text)) }
+
+fn expect_definite_forms(dictionary: Dictionary) {
+  expect dictionary.generate("mindi", "definite") == "mindida"
+  expect dictionary.generate("bil", "definite") == "bisha"
+}
+
+test "without a slip, both words are right" { expect_definite_forms(compiled(sound)) }
+
+test "a list with commas is refused" {
+  (number, line) = each(
+    (2, "vowel | a, e, i, o, u"),
+    (2, "vowel | a,e,i,o,u"),
+    (5, "t | d | a,e,i+_"),
+    (7, "definite | ~ta, da"),
+    (10, "bil, naag"),
+    (10, "bil | bill,"),
+  )
+
+  expect wordforms.parse(with_line(number, line)) fails BadLine { line: number, .. }
+}
+
+test "so is a listed form with a comma before its variant" {
+  text = "{sound}\n@extras\ndheh | past | yidhi, yiri"
+  expect wordforms.parse(text) fails BadLine { line: 12, .. }
+}
+
+test "a grammar and a comment may have a comma" {
+  dictionary = compiled("{sound}\n@extras\ndheh | past, he | yidhi | yiri // said, told")
+  expect dictionary.generate("dheh", "past, he") == "yidhi"
+  expect dictionary.analyze("yiri")
+    == [Reading { stem: "dheh", grammar: "past, he", is_variant: true }]
+}
+
+test "a name may have a comma or a ~" {
+  expect_definite_forms(compiled(sound.replace("vowel", "a,e~i").replace("feminine", "f,1")))
+}
+
+test "other kinds of comma are letters" {
+  stem = "a{each("\u{60c}", "\u{201a}", "\u{3001}", "\u{ff0c}")}b"
+  expect compiled(with_line(10, stem)).generate(stem, "definite") == "{stem}ta"
+}
+
+test "a lexicon that's filled in from code may use a comma and a ~ as letters" {
+  rows: List<Row> = [Row { grammar: "definite", ending: Ending { suffix: "ta" } }]
+  dictionary = wordforms.compile(Lexicon {
+    tables: [Table { name: "feminine", rows }],
+    stems: [Stem { text: "a,b~", table_name: "feminine" }],
+  })
+
+  expect dictionary.generate("a,b~", "definite") == "a,b~ta"
+  expect dictionary.analyze("a,b~ta") == [Reading { stem: "a,b~", grammar: "definite" }]
+}
