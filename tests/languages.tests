@@ -2,7 +2,7 @@
 
 import random { Rng }
 import unicode
-import wordforms { Lexicon, Listed, Reading }
+import wordforms { BadLine, Lexicon, Listed, Reading }
 import ./made_up { Scale, small, wide }
 import ./plain
 import ./writing
@@ -139,6 +139,39 @@ test "no word gets a tab or a line break, wherever one is put in the text" (seed
     lexicon = wordforms.parse(text) catch _ { continue }
     expect word_parts(lexicon).all(part => not breaks.any(it => part.contains(it)))
   }
+}
+
+// Returns every text whose letters can get into a word, or decide whether a change is made.
+fn spelled_parts(lexicon: Lexicon) -> List<Text> {
+  pieces = lexicon.changes.flat_map(change => change.from + change.to + change.left + change.right)
+  word_parts(lexicon)
+    + lexicon.groups.flat_map(group => group.members)
+    + pieces.map(piece => if piece is :letters(text) { copy text } else { "" })
+}
+
+fn last_line_number(text: Str) -> Int {
+  1 + text.replace("\r\n", "\n").char_list().count(it => writing.line_ends.has("{it}"))
+}
+
+// A Z is in no made-up language, and so shows what any letter would be part of in that place.
+fn expect_no_letter(sign: Str, edit rng: Rng) {
+  text = writing.text_of(small.language(edit rng), edit rng)
+  for _ in 0..50 {
+    before = text.first_bytes(rng.below(text.size + 1))
+    after = text[before.size..]
+    with_letter = wordforms.parse("{before}Z{after}") catch _ { continue }
+    if spelled_parts(with_letter).any(part => part.has('Z')) {
+      line = last_line_number(before)
+      expect wordforms.parse("{before}{sign}{after}") fails BadLine { line, .. }
+    } else {
+      expect "{wordforms.parse("{before}{sign}{after}")}" == "{with_letter}".replace("Z", sign)
+    }
+  }
+}
+
+test "a comma is refused wherever it would be a letter, and nowhere else" (seed: u64) {
+  var rng = random.new(seed)
+  expect_no_letter(",", edit rng)
 }
 
 // This one doesn't rely on the plain version.
