@@ -66,6 +66,8 @@ A line that starts with `@` is a heading. The lines below it have cells, with `|
 
 A grammar is any label that you like. Variants are accepted but never produced.
 
+Lists have no commas: put spaces between a group's members, `|` between a word's variants, and each stem on its own line. `parse` refuses a `,` in a stem, an ending, a form, a variant, a group's members or a change. A grammar, a comment and the name of a table or a group may have one. Other kinds of comma, such as the full-width `，`, are letters.
+
 Changes are made in order, on each form that comes from a table, and everywhere in it that they fit. In a change:
 - `+` is where the stem meets its ending. So `lt` doesn't match across it, and `l+t` only matches there.
 - `#` is the start or the end of the word, as in `m | n | _#`. If an earlier change removed all of an ending but left its `+`, that takes `_+#`.

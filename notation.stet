@@ -17,6 +17,7 @@ pub table Mistake | advice: Str {
   bad_group       | "write this as: name | members with spaces between them"
   bad_change      | "write this as: from | to, or as: from | to | left_right"
   bad_brackets    | "a group's name needs a [ before it and a ] after it"
+  comma           | "a comma isn't a letter, so put spaces between a group's members, | between a word's variants, and each stem on its own line"
 }
 
 // Lines are numbered from 1.
@@ -112,6 +113,7 @@ fn row_of(cells: [Str]) -> Row fails Mistake {
 
 fn ending_of(cell: Str) -> Ending fails Mistake {
   refuse_tab(cell)
+  refuse_comma(cell)
   [prefix, suffix] = cell.split('~').list() else fail :bad_ending
   Ending { prefix, suffix }
 }
@@ -141,6 +143,7 @@ fn filled(cells: [Str]) -> List<Str> { cells.filter(cell => not cell.is_empty())
 fn in_full(word: Str) -> Text fails Mistake {
   if word.has('~') { fail :not_in_full }
   refuse_tab(word)
+  refuse_comma(word)
   word
 }
 
@@ -149,9 +152,15 @@ fn refuse_tab(word: Str) fails Mistake {
   if word.has('\t') { fail :tab_in_word }
 }
 
+// Speakers write lists with commas, which would be taken for letters.
+fn refuse_comma(letters: Str) fails Mistake {
+  if letters.has(',') { fail :comma }
+}
+
 fn group_of(cells: [Str]) -> Group fails Mistake {
   [name, members] = cells else fail :bad_group
   if name.is_empty() or members.is_empty() { fail :bad_group }
+  refuse_comma(members)
   Group { name, members: unicode.words(members).map(member => copy member) }
 }
 
@@ -182,6 +191,7 @@ fn sides_of(pattern: Str) -> List<List<Piece>> fails Mistake {
     match character {
       '[' => open_name = ""
       ']' => fail :bad_brackets
+      ',' => fail :comma
       '_' => sides.push(pieces.take())
       '+' => pieces.push(:join)
       '#' => pieces.push(:edge)

@@ -129,6 +129,10 @@ test mistake_in {
   "@changes", "a_ | t"             => :bad_change
   "@changes", "[vowel | a"         => :bad_brackets
   "@changes", "vowel] | a"         => :bad_brackets
+  "@table t", "past | ~ay, ~ey"    => :comma
+  "@irregulars", "a, b | c | d"    => :comma
+  "@variants", "a | b | c | d, e"  => :comma
+  "@changes", "[a],[b] | c"        => :comma
 }
 
 test "a second column that's set off by a tab isn't taken for part of the stem" {

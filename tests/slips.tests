@@ -40,12 +40,12 @@ test "a list with commas is refused" {
     (10, "bil | bill,"),
   )
 
-  expect wordforms.parse(with_line(number, line)) fails BadLine { line: number, .. }
+  expect wordforms.parse(with_line(number, line)) fails BadLine { line: number, mistake: :comma }
 }
 
 test "so is a listed form with a comma before its variant" {
   text = "{sound}\n@extras\ndheh | past | yidhi, yiri"
-  expect wordforms.parse(text) fails BadLine { line: 12, .. }
+  expect wordforms.parse(text) fails BadLine { line: 12, mistake: :comma }
 }
 
 test "a grammar and a comment may have a comma" {
