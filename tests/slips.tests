@@ -55,6 +55,13 @@ test "a grammar and a comment may have a comma" {
     == [Reading { stem: "dheh", grammar: "past, he", is_variant: true }]
 }
 
+test "a ~ in a change or among a group's members is refused" {
+  (number, line) =
+    each((4, "l~t | sh"), (4, "l+t | ~sh"), (4, "t | d | i~_"), (2, "vowel | a e i ~"))
+
+  expect wordforms.parse(with_line(number, line)) fails BadLine { line: number, .. }
+}
+
 test "a name may have a comma or a ~" {
   expect_definite_forms(compiled(sound.replace("vowel", "a,e~i").replace("feminine", "f,1")))
 }
