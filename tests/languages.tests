@@ -174,6 +174,11 @@ test "a comma is refused wherever it would be a letter, and nowhere else" (seed:
   expect_no_letter(",", edit rng)
 }
 
+test "so is a stray ~" (seed: u64) {
+  var rng = random.new(seed)
+  expect_no_letter("~", edit rng)
+}
+
 // This one doesn't rely on the plain version.
 test "what's produced is analyzed back, and is never a variant" (seed: u64) {
   var rng = random.new(seed)
