@@ -69,10 +69,12 @@ A grammar is any label that you like. Variants are accepted but never produced.
 Lists have no commas: put spaces between a group's members, `|` between a word's variants, and each stem on its own line. `parse` refuses a `,` in a stem, an ending, a form, a variant, a group's members or a change. A grammar, a comment and the name of a table or a group may have one. Other kinds of comma, such as the full-width `，`, are letters.
 
 Changes are made in order, on each form that comes from a table, and everywhere in it that they fit. In a change:
-- `+` is where the stem meets its ending. So `lt` doesn't match across it, and `l+t` only matches there.
+- `+` is where the stem meets its ending. So `lt` doesn't match across it, and `l+t` only matches there. `~` only stands for the stem in a table, so `parse` refuses one in a change or among a group's members. A group's name may have one.
 - `#` is the start or the end of the word, as in `m | n | _#`. If an earlier change removed all of an ending but left its `+`, that takes `_+#`.
 - `[vowel]` is the longest member of that group that stands there, even if only a shorter one would let the rest of the change match. In the second cell it copies that member, which is how the demo makes *miisas* from *miis*.
 - An empty first cell adds letters, and an empty second cell removes them. Spaces are ignored.
+
+Only `parse` looks for commas and `~`, so a `Lexicon` that's filled in from code may use both as letters. Any other change that never matches is still accepted.
 
 ## What's proved and what's tested
 These are proved for every `Lexicon` that `compile` accepts, and whatever text is asked about. proved.stet states them as laws about `compile`, `analyze` and `generate`.

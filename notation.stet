@@ -18,6 +18,7 @@ pub table Mistake | advice: Str {
   bad_change      | "write this as: from | to, or as: from | to | left_right"
   bad_brackets    | "a group's name needs a [ before it and a ] after it"
   comma           | "a comma isn't a letter, so put spaces between a group's members, | between a word's variants, and each stem on its own line"
+  tilde_in_change | "a change or a group's members can't have a ~, and + is where the stem meets its ending"
 }
 
 // Lines are numbered from 1.
@@ -161,6 +162,7 @@ fn group_of(cells: [Str]) -> Group fails Mistake {
   [name, members] = cells else fail :bad_group
   if name.is_empty() or members.is_empty() { fail :bad_group }
   refuse_comma(members)
+  if members.has('~') { fail :tilde_in_change }
   Group { name, members: unicode.words(members).map(member => copy member) }
 }
 
@@ -192,6 +194,7 @@ fn sides_of(pattern: Str) -> List<List<Piece>> fails Mistake {
       '[' => open_name = ""
       ']' => fail :bad_brackets
       ',' => fail :comma
+      '~' => fail :tilde_in_change
       '_' => sides.push(pieces.take())
       '+' => pieces.push(:join)
       '#' => pieces.push(:edge)

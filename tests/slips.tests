@@ -59,7 +59,15 @@ test "a ~ in a change or among a group's members is refused" {
   (number, line) =
     each((4, "l~t | sh"), (4, "l+t | ~sh"), (4, "t | d | i~_"), (2, "vowel | a e i ~"))
 
-  expect wordforms.parse(with_line(number, line)) fails BadLine { line: number, .. }
+  text = with_line(number, line)
+  expect wordforms.parse(text) fails BadLine { line: number, mistake: :tilde_in_change }
+}
+
+test "the advice says what to write instead" {
+  expect "{BadLine { line: 2, mistake: :comma }}"
+    == "line 2: a comma isn't a letter, so put spaces between a group's members, | between a word's variants, and each stem on its own line"
+  expect "{BadLine { line: 4, mistake: :tilde_in_change }}"
+    == "line 4: a change or a group's members can't have a ~, and + is where the stem meets its ending"
 }
 
 test "a name may have a comma or a ~" {
