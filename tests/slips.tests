@@ -89,3 +89,25 @@ test "a lexicon that's filled in from code may use a comma and a ~ as letters" {
   expect dictionary.generate("a,b~", "definite") == "a,b~ta"
   expect dictionary.analyze("a,b~ta") == [Reading { stem: "a,b~", grammar: "definite" }]
 }
+
+test "stems under a table whose rows are commented out are refused" {
+  expect compiled(with_line(7, "// definite | ~ta")) fails _
+}
+
+test "so is one that has forms from elsewhere" {
+  expect compiled("{sound}\n@table verb\n@stems verb\nbil") fails _
+  expect compiled("@table verb\n@stems verb\ndheh\n@extras\ndheh | past | yidhi") fails _
+}
+
+test "so is one in a lexicon that's filled in from code" {
+  expect wordforms.compile(Lexicon {
+    tables: [Table { name: "verb", rows: [] }],
+    stems: [Stem { text: "keen", table_name: "verb" }],
+  }) fails _
+}
+
+test "a table with no rows is accepted while no stem follows it" {
+  dictionary = compiled("{sound}\n@table verb\n@stems verb")
+  expect_definite_forms(dictionary)
+  expect dictionary.form_count == 2
+}
