@@ -15,6 +15,7 @@
 5. The dictionary has just the words that our stems, endings, spelling changes and lists make. It invents none and loses none.
 6. The graph is the smallest that has those pairs of letters.
 7. If our lexicon has a mistake, it's refused. If it's refused, we're told of a mistake that it really has, or that it's too large.
+8. A stem that we list under a table always has at least one form, or the lexicon is refused.
 
 ## Other rules
 - A grammar is one label, compared exactly, so "noun plural" and "plural noun" are different.

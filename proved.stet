@@ -120,6 +120,20 @@ pub proof fn no_row_is_lost(lexicon: Lexicon, stem: Stem, row: Row) {
   mentioned_form_is_produced(lexicon, stem.text, row.grammar)
 }
 
+// Rule 8: a stem that's listed under a table has at least one form, or the lexicon is refused.
+pub proof fn no_stem_is_lost(lexicon: Lexicon, stem: Stem) {
+  require lexicon.stems.has(stem)
+  claim if compile(lexicon) returns dictionary {
+    any grammar: Text {
+      if dictionary.generate(stem.text, grammar) returns produced { produced is not none }
+    }
+  }
+
+  if rows_named(lexicon.tables, stem.table_name).first() is some(row) {
+    no_row_is_lost(lexicon, stem, row)
+  }
+}
+
 proof fn mentioned_form_is_produced(lexicon: Lexicon, stem: Text, grammar: Text) {
   spellings = spellings_of(lexicon, stem)
   claim if compile(lexicon) returns dictionary

@@ -60,6 +60,12 @@ test "so do a thousand fixed ones, and most of those are accepted" {
   expect 500 < accepted < 1000
 }
 
+test "so does one with a table that has lost its rows" (seed: u64) {
+  var rng = random.new(seed), lexicon = small.language(edit rng)
+  lexicon.tables[rng.below(lexicon.tables.size)].rows.clear()
+  _ = expect_same_as_plain(lexicon, lexicon, small, all_words(4))
+}
+
 // The plain version is given the lexicon as it was made up, and so doesn't rely on `parse`.
 fn expect_written_language(scale: Scale, edit rng: Rng) -> Bool {
   lexicon = scale.language(edit rng)

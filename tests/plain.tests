@@ -33,6 +33,10 @@ fn positions(text: Str) -> List<Int> { List.filled_by(text.char_count(), at => a
 
 // Returns every word of the language with its reading, or none if the lexicon has to be refused.
 pub fn entries_of(lexicon: Lexicon) -> List<Entry>? {
+  for found in lexicon.tables.filter(found => found.rows.is_empty()) {
+    if lexicon.stems.any(stem => stem.table_name == found.name) { return none }
+  }
+
   var entries = table_entries(lexicon).map(found => found.0)
     + lexicon.extras.map(listed => entry_of(listed, false))
   for listed in lexicon.irregulars + lexicon.variants {
