@@ -4,7 +4,7 @@
 - **Can one stem and grammar have two standard forms?** The spec speaks of "a requested form", so a lexicon that gives two is refused. Speakers make one a variant, or give the two meanings different grammar.
 - **What if an irregular form has no regular one to replace?** That's usually a typing slip, which would leave the wrong regular form in the dictionary, so it's refused. A form that no table gives is listed as an extra form.
 - **Should capitals, accents and curly apostrophes be ignored?** That depends on the language, so text is compared exactly. An app folds what a child types before it asks.
-- **Should a line that can have no effect be refused?** It's accepted, since a lexicon may be half written. That covers a table with no rows, whose stems then have no forms, and a change that never matches. Refusing those would catch such slips.
+- **Should a line that can have no effect be refused?** It's accepted, since a lexicon may be half written. That covers a table with no rows that no stem follows, and a change that never matches. Refusing those would catch such slips.
 - **Will strangers' lexicons be compiled?** It's assumed that they won't, so there's no limit on a word's length, and 30 lines of changes can use up all memory. The alternative is a limit that the caller sets.
 
 ## Rules that must always hold

@@ -52,7 +52,7 @@ demo/ has a larger Somali lexicon, and a program that explains words with it:
     stet run demo/main.stet -- heshay gabarta
 
 ## Writing a lexicon
-A line that starts with `@` is a heading. The lines below it have cells, with `|` between them. `//` starts a comment. Headings may come in any order, and more than once, but all of a table's rows go under one heading.
+A line that starts with `@` is a heading. The lines below it have cells, with `|` between them. `//` starts a comment. Headings may come in any order, and more than once, but all of a table's rows go under one heading. A table may have no rows until a stem follows it, and then `compile` refuses the lexicon, even if that stem has forms from elsewhere.
 
 | Heading | Each line | Example |
 |-|-|-|
@@ -80,6 +80,7 @@ Only `parse` looks for commas and `~`, so a `Lexicon` that's filled in from code
 These are proved for every `Lexicon` that `compile` accepts, and whatever text is asked about. proved.stet states them as laws about `compile`, `analyze` and `generate`.
 - Every form that's produced is analyzed back to the stem and grammar that produced it.
 - A word gets each reading that the lexicon gives it, once, and no other. A form is produced exactly if it's the lexicon's standard one, and every stem has one for each row of its table.
+- A stem that's listed under a table has at least one form.
 - A listed irregular form is the one that's produced. No other word is then read as that stem and grammar, unless it's listed as a variant of that one form.
 - A variant that's listed for one form is understood. Wherever a word is read as a variant, a different form is produced for that stem and grammar.
 
@@ -89,7 +90,7 @@ So are these:
 - No deterministic graph with the same paths of letter pairs has fewer states than `state_count`.
 - `parse`, `compile`, `analyze` and `generate` never panic and always end, whatever they're given, unless memory runs out. How long they take is only tested.
 
-What "the lexicon gives" is defined by meaning.stet, what a spelling change does by spelling.stet, and what's a mistake by problems.stet. The code is proved to agree with those three, so a mistake in them would be in the dictionary too. The round trip, and the laws on irregular forms and variants, don't mention them, and would catch some such mistakes.
+What "the lexicon gives" is defined by meaning.stet, what a spelling change does by spelling.stet, and what's a mistake by problems.stet. The code is proved to agree with those three, so a mistake in them would be in the dictionary too. The round trip, the law that a stem has a form, and those on irregular forms and variants don't mention them, and would catch some such mistakes.
 
 These are only tested:
 - **That `parse` reads what the speakers wrote.** The proofs start from the `Lexicon` that it returns. Hundreds of made-up languages are written as text, in varied layouts, with every kind of line end and with marks that can't be seen, and read back.

@@ -245,6 +245,7 @@ pub fn forms_of(
       fail :empty_stem(listed.table_name)
     }
 
+    if all.is_empty() { fail :empty_table(stem, listed.table_name) }
     forms.append(
       table_forms(
         symbols,

@@ -62,6 +62,7 @@ pub type Piece =
 pub type Problem =
   | repeated_table(name: Text)
   | unknown_table(stem: Text, name: Text)
+  | empty_table(stem: Text, name: Text)
   | empty_stem(listed_with: Text)
   | empty_form(stem: Text, grammar: Text)
   | no_regular_form(stem: Text, grammar: Text)
@@ -80,6 +81,7 @@ pub Problem is Shown {
     match self {
       :repeated_table(name) => "two tables are named '{name}'"
       :unknown_table(stem, name) => "'{stem}' follows the table '{name}', which doesn't exist"
+      :empty_table(stem, name) => "'{stem}' follows the table '{name}', which has no rows"
       :empty_stem(listed_with) => "a stem that's listed with '{listed_with}' is empty"
       :empty_form(stem, grammar) => "a form of '{stem}' ({grammar}) has no letters"
       :no_regular_form(stem, grammar) =>

@@ -1,7 +1,7 @@
 // Says when a lexicon really has each Problem. None of these functions is compiled.
 
 import ./lexicon { Change, Group, Lexicon, Piece, Problem, Stem, Table }
-import ./meaning { Spelling, gives, is_kept, listed_of, spellings_of, stems_of }
+import ./meaning { Spelling, gives, is_kept, listed_of, rows_named, spellings_of, stems_of }
 
 // `too_large` is left out, since it depends on how the graph is built.
 pub spec fn has_problem(lexicon: Lexicon, problem: Problem) -> Bool {
@@ -30,6 +30,10 @@ pub spec fn has_entry_problem(tables: [Table], entry: Stem, problem: Problem) ->
     :unknown_table(stem, name) => entry.text == stem
       and entry.table_name == name
       and every each_table in tables { each_table.name != name }
+    :empty_table(stem, name) => entry.text == stem
+      and entry.table_name == name
+      and rows_named(tables, name).is_empty()
+      and any each_table in tables { each_table.name == name }
     :empty_stem(name) => entry.table_name == name and (entry.text == "" or entry.variants.has(""))
     else => false
   }

@@ -5,7 +5,7 @@ import ./lexicon { Lexicon, Listed, Problem, Reading, Row, Stem }
 import ./meaning {
   Pairing, has_pairing, is_settled, listed_forms_are_given, row_is_given, rows_named, spellings_of,
 }
-import ./problems { has_problem }
+import ./problems { has_problem, has_stem_problem }
 import ./wordforms { Dictionary, compile }
 
 // Rule 1: every form that's produced is analyzed back to the stem and grammar that produced it.
@@ -131,6 +131,11 @@ pub proof fn no_stem_is_lost(lexicon: Lexicon, stem: Stem) {
 
   if rows_named(lexicon.tables, stem.table_name).first() is some(row) {
     no_row_is_lost(lexicon, stem, row)
+  } else {
+    prove has_stem_problem(lexicon, stem.text, :unknown_table(stem.text, stem.table_name))
+      or has_stem_problem(lexicon, stem.text, :empty_table(stem.text, stem.table_name))
+    just_mistakes_are_refused(lexicon, :unknown_table(stem.text, stem.table_name))
+    just_mistakes_are_refused(lexicon, :empty_table(stem.text, stem.table_name))
   }
 }
 

@@ -263,6 +263,7 @@ test "each problem names what the speakers have to look at" {
   (text, message) = each(
     ("@table t", "two tables are named 't'"),
     ("@stems u\nox", "'ox' follows the table 'u', which doesn't exist"),
+    ("@table u\n@stems u\nox", "'ox' follows the table 'u', which has no rows"),
     ("@stems t\nox\n@changes\nox+s |", "a form of 'ox' (plural) has no letters"),
     (
       "@irregulars\nox | plural | oxen",

@@ -1,6 +1,6 @@
 // Makes the slips that speakers easily make, in a small lexicon that's otherwise sound.
 
-import wordforms { BadLine, Dictionary, Ending, Lexicon, Reading, Row, Stem, Table }
+import wordforms { BadLine, Dictionary, Ending, Lexicon, Problem, Reading, Row, Stem, Table }
 
 const sound = """
   @groups
@@ -91,19 +91,21 @@ test "a lexicon that's filled in from code may use a comma and a ~ as letters" {
 }
 
 test "stems under a table whose rows are commented out are refused" {
-  expect compiled(with_line(7, "// definite | ~ta")) fails _
+  text = with_line(7, "// definite | ~ta")
+  expect compiled(text) fails Problem.empty_table("mindi", "feminine")
 }
 
 test "so is one that has forms from elsewhere" {
-  expect compiled("{sound}\n@table verb\n@stems verb\nbil") fails _
-  expect compiled("@table verb\n@stems verb\ndheh\n@extras\ndheh | past | yidhi") fails _
+  expect compiled("{sound}\n@table verb\n@stems verb\nbil") fails Problem.empty_table("bil", "verb")
+  with_extra = "@table verb\n@stems verb\ndheh\n@extras\ndheh | past | yidhi"
+  expect compiled(with_extra) fails Problem.empty_table("dheh", "verb")
 }
 
 test "so is one in a lexicon that's filled in from code" {
   expect wordforms.compile(Lexicon {
     tables: [Table { name: "verb", rows: [] }],
     stems: [Stem { text: "keen", table_name: "verb" }],
-  }) fails _
+  }) fails :empty_table("keen", "verb")
 }
 
 test "a table with no rows is accepted while no stem follows it" {
