@@ -2,6 +2,10 @@
 
 import unicode
 import ./lexicon { Change, Ending, Group, Lexicon, Listed, Piece, Row, Stem, Table }
+import ./signs {
+  are_clean, is_clean_change, is_clean_ending, is_clean_group, is_clean_lexicon, is_clean_listed,
+  is_clean_row, is_clean_stem,
+}
 
 must not panic
 
@@ -31,9 +35,13 @@ pub BadLine is Shown {
 type Section = rows | stems(Text) | groups | changes | extras | irregulars | variants
 
 pub fn parse(text: Str) -> Lexicon fails BadLine {
+  claim if succeeds { is_clean_lexicon(result) }
+
   var lexicon = Lexicon {}, section: Section? = none
   plain = without_layout_marks(text).replace("\r\n", "\n")
   for index, whole_line in unicode.split_where(plain, is_line_end) {
+    invariant is_clean_lexicon(lexicon)
+
     line = unicode.trim(whole_line.cut_text("//").0)
     if line.is_empty() { continue }
     read_line(line, edit section, edit lexicon) catch mistake {
@@ -69,6 +77,7 @@ fn is_line_end(character: Char) -> Bool {
 
 fn read_line(line: Str, edit section: Section?, edit lexicon: Lexicon) fails Mistake {
   require if section is some(:rows) { not lexicon.tables.is_empty() }
+  claim if succeeds and is_clean_lexicon(old lexicon) { is_clean_lexicon(lexicon) }
 
   if line.strip_prefix("@") is some(heading) {
     section = open_section(heading, edit lexicon)
@@ -107,12 +116,16 @@ fn open_section(heading: Str, edit lexicon: Lexicon) -> Section fails Mistake {
 }
 
 fn row_of(cells: [Str]) -> Row fails Mistake {
+  claim if succeeds { is_clean_row(result) }
+
   [grammar, ending, ..] = cells else fail :bad_row
   if grammar.is_empty() { fail :bad_row }
   Row { grammar, ending: ending_of(ending), variants: filled(cells[2..]).map(ending_of) }
 }
 
 fn ending_of(cell: Str) -> Ending fails Mistake {
+  claim if succeeds { is_clean_ending(result) }
+
   refuse_tab(cell)
   refuse_comma(cell)
   [prefix, suffix] = cell.split('~').list() else fail :bad_ending
@@ -121,6 +134,7 @@ fn ending_of(cell: Str) -> Ending fails Mistake {
 
 fn stem_of(cells: [Str], table_name: Str) -> Stem fails Mistake {
   require not cells.is_empty()
+  claim if succeeds { is_clean_stem(result) }
 
   text = cells[0]
   if text.is_empty() { fail :bad_stem }
@@ -129,6 +143,11 @@ fn stem_of(cells: [Str], table_name: Str) -> Stem fails Mistake {
 
 // Returns the line's first form, and adds any others to `variants`.
 fn listed_of(cells: [Str], edit variants: List<Listed>) -> Listed fails Mistake {
+  claim if succeeds {
+    is_clean_listed(result)
+      and every listed in variants { (old variants).has(listed) or is_clean_listed(listed) }
+  }
+
   [stem, grammar, form, ..] = cells else fail :bad_listed
   if stem.is_empty() or grammar.is_empty() or form.is_empty() { fail :bad_listed }
   for other in filled(cells[3..]) {
@@ -159,14 +178,22 @@ fn refuse_comma(letters: Str) fails Mistake {
 }
 
 fn group_of(cells: [Str]) -> Group fails Mistake {
+  claim if succeeds { is_clean_group(result) }
+
   [name, members] = cells else fail :bad_group
   if name.is_empty() or members.is_empty() { fail :bad_group }
-  refuse_comma(members)
-  if members.has('~') { fail :tilde_in_change }
-  Group { name, members: unicode.words(members).map(member => copy member) }
+  Group { name, members: unicode.words(members).map(member_of) }
+}
+
+fn member_of(word: Str) -> Text fails Mistake {
+  if word.has('~') { fail :tilde_in_change }
+  refuse_comma(word)
+  word
 }
 
 fn change_of(cells: [Str]) -> Change fails Mistake {
+  claim if succeeds { is_clean_change(result) }
+
   if not (2 <= cells.size <= 3) { fail :bad_change }
   [from] = sides_of(cells[0]) else fail :bad_change
   [to] = sides_of(cells[1]) else fail :bad_change
@@ -177,8 +204,14 @@ fn change_of(cells: [Str]) -> Change fails Mistake {
 // Returns the pieces on each side of any `_` that isn't in a group's name. Spaces are skipped, or
 // else "l + t" would be accepted and never match.
 fn sides_of(pattern: Str) -> List<List<Piece>> fails Mistake {
+  claim if succeeds {
+    every side in result { are_clean(side) }
+  }
+
   var sides = List<List<Piece>>(), pieces = List<Piece>(), open_name: Text? = none
   for character in pattern.chars {
+    invariant are_clean(pieces) and every side in sides { are_clean(side) }
+
     if edit open_name is some(name) {
       if character != ']' {
         name.push_char(character)

@@ -15,6 +15,7 @@ import ./meaning { Pairing, has_pairing, is_settled, spellings_of }
 import ./notation
 import ./pairs { Pair, Symbol, variant_bit, word_end }
 import ./problems { has_problem }
+import ./signs { is_clean_lexicon }
 import ./smallest { is_smallest }
 import ./walk { Output, Walk, Walker }
 import ./ways { counted_path, root_has }
@@ -69,7 +70,11 @@ pub spec fn Dictionary.path_count(self, word: Str, reading: Reading) -> Int {
 }
 
 // Reads a lexicon from the text that speakers write, which README.md describes.
-pub fn parse(text: Str) -> Lexicon fails BadLine { notation.parse(text) }
+pub fn parse(text: Str) -> Lexicon fails BadLine {
+  claim if succeeds { is_clean_lexicon(result) }
+
+  notation.parse(text)
+}
 
 // Fails if the lexicon has a mistake, and so never leaves out a part of it. It names just one.
 pub fn compile(source: Lexicon) -> Dictionary fails Problem {

@@ -1,0 +1,51 @@
+// Says when a lexicon has no comma or `~` among its letters. None of these functions is compiled.
+
+import ./lexicon { Change, Ending, Group, Lexicon, Listed, Piece, Row, Stem }
+
+pub spec fn is_clean(text: Str) -> Bool { not text.has(',') and not text.has('~') }
+
+// Names and grammars are left out, since they're no part of a word.
+pub spec fn is_clean_lexicon(lexicon: Lexicon) -> Bool {
+  (every each_table in lexicon.tables {
+    every row in each_table.rows { is_clean_row(row) }
+  })
+    and (every stem in lexicon.stems { is_clean_stem(stem) })
+    and (every group in lexicon.groups { is_clean_group(group) })
+    and (every change in lexicon.changes { is_clean_change(change) })
+    and (every listed in lexicon.extras { is_clean_listed(listed) })
+    and (every listed in lexicon.irregulars { is_clean_listed(listed) })
+    and every listed in lexicon.variants { is_clean_listed(listed) }
+}
+
+pub spec fn is_clean_row(row: Row) -> Bool {
+  is_clean_ending(row.ending) and every ending in row.variants { is_clean_ending(ending) }
+}
+
+pub spec fn is_clean_ending(ending: Ending) -> Bool {
+  is_clean(ending.prefix) and is_clean(ending.suffix)
+}
+
+pub spec fn is_clean_stem(stem: Stem) -> Bool {
+  is_clean(stem.text) and every variant in stem.variants { is_clean(variant) }
+}
+
+pub spec fn is_clean_listed(listed: Listed) -> Bool {
+  is_clean(listed.stem) and is_clean(listed.form)
+}
+
+pub spec fn is_clean_group(group: Group) -> Bool {
+  every member in group.members { is_clean(member) }
+}
+
+pub spec fn is_clean_change(change: Change) -> Bool {
+  are_clean(change.from)
+    and are_clean(change.to)
+    and are_clean(change.left)
+    and are_clean(change.right)
+}
+
+pub spec fn are_clean(pieces: [Piece]) -> Bool {
+  every piece in pieces {
+    if piece is :letters(text) { is_clean(text) }
+  }
+}
