@@ -16,6 +16,7 @@
 6. The graph is the smallest that has those pairs of letters.
 7. If our lexicon has a mistake, it's refused. If it's refused, we're told of a mistake that it really has, or that it's too large.
 8. A stem that we list under a table always has at least one form, or the lexicon is refused.
+9. No word from a written lexicon has a comma or a `~` in it.
 
 ## Other rules
 - A grammar is one label, compared exactly, so "noun plural" and "plural noun" are different.

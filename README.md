@@ -86,6 +86,7 @@ These are proved for every `Lexicon` that `compile` accepts, and whatever text i
 
 So are these:
 - A lexicon that has a mistake is refused, and any `Problem` but `too_large` names a mistake that it really has. So a sound lexicon can only be refused as `too_large`.
+- If a lexicon came from `parse`, no word that's understood or produced has a `,` or a `~` in it, and nor has its stem. Nor has any group's member, or any letter of a change.
 - Readings come in order: standard forms first, and then by stem and by grammar.
 - No deterministic graph with the same paths of letter pairs has fewer states than `state_count`.
 - `parse`, `compile`, `analyze` and `generate` never panic and always end, whatever they're given, unless memory runs out. How long they take is only tested.
@@ -94,6 +95,7 @@ What "the lexicon gives" is defined by meaning.stet, what a spelling change does
 
 These are only tested:
 - **That `parse` reads what the speakers wrote.** The proofs start from the `Lexicon` that it returns. Hundreds of made-up languages are written as text, in varied layouts, with every kind of line end and with marks that can't be seen, and read back.
+- **That `parse` accepts a `,` or a `~` where it's allowed, and otherwise names the right line.** Each is put at thousands of places in made-up lexicons. The advice that it gives is tested on examples.
 - **That a lexicon of ordinary size is never called `too_large`.** The refusal of one that really is isn't even tested, since it takes billions of letters.
 - **That meaning.stet, spelling.stet and problems.stet say what this page does.** On over a thousand made-up languages, both directions give the same answers as a plain list of entries that shares no code with them (tests/). Most have three letters, so that their words overlap, and fifty have up to 24 letters and 80 grammars.
 - **Which letter is lined up with which.** That decides how small the graph can be, and never what a word means. The compiled graph's paths and size are compared with the plain version's.

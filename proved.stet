@@ -6,7 +6,8 @@ import ./meaning {
   Pairing, has_pairing, is_settled, listed_forms_are_given, row_is_given, rows_named, spellings_of,
 }
 import ./problems { has_problem, has_stem_problem }
-import ./wordforms { Dictionary, compile }
+import ./signs { is_clean, pairing_is_clean }
+import ./wordforms { Dictionary, compile, parse }
 
 // Rule 1: every form that's produced is analyzed back to the stem and grammar that produced it.
 pub proof fn forms_are_analyzed_back(dictionary: Dictionary, stem: Text, grammar: Text) {
@@ -136,6 +137,36 @@ pub proof fn no_stem_is_lost(lexicon: Lexicon, stem: Stem) {
       or has_stem_problem(lexicon, stem.text, :empty_table(stem.text, stem.table_name))
     just_mistakes_are_refused(lexicon, :unknown_table(stem.text, stem.table_name))
     just_mistakes_are_refused(lexicon, :empty_table(stem.text, stem.table_name))
+  }
+}
+
+// Rule 9: a written lexicon has no word or stem with a comma or a `~` in it.
+pub proof fn no_sign_is_understood(text: Text, word: Text, reading: Reading) {
+  claim if parse(text) returns lexicon
+      and compile(lexicon) returns dictionary
+      and dictionary.analyze(word) returns readings {
+    if readings.has(reading) { is_clean(word) and is_clean(reading.stem) }
+  }
+
+  if parse(text) returns lexicon {
+    readings_are_the_lexicons(lexicon, word, reading)
+    pairing_is_clean(lexicon, Pairing { word, reading })
+  }
+}
+
+// Rule 9: nor does it produce one.
+pub proof fn no_sign_is_produced(text: Text, stem: Text, grammar: Text) {
+  claim if parse(text) returns lexicon
+      and compile(lexicon) returns dictionary
+      and dictionary.generate(stem, grammar) returns some(form) {
+    is_clean(form)
+  }
+
+  if parse(text) returns lexicon
+      and compile(lexicon) returns dictionary
+      and dictionary.generate(stem, grammar) returns some(form) {
+    forms_are_the_lexicons(lexicon, stem, grammar, form)
+    pairing_is_clean(lexicon, Pairing { word: form, reading: Reading { stem, grammar } })
   }
 }
 

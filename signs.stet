@@ -1,6 +1,16 @@
 // Says when a lexicon has no comma or `~` among its letters. None of these functions is compiled.
 
 import ./lexicon { Change, Ending, Group, Lexicon, Listed, Piece, Row, Stem }
+import ./meaning {
+  Cell, Pairing, prefix_of, suffix_of, has_pairing, spellings_of, stem_spellings, regular_letters,
+  rows_named, cells_of, table_spellings, stems_of, listed_of,
+}
+import ./spelling {
+  Match, Pattern, Step, ahead, all_changed, behind, changed, final_spelling, match_at, pattern_for,
+  replacement, steps_for, unmatched,
+}
+
+part proofs/signs
 
 pub spec fn is_clean(text: Str) -> Bool { not text.has(',') and not text.has('~') }
 
