@@ -1,11 +1,7 @@
 # Notes
 
 ## Open questions
-- **Can one stem and grammar have two standard forms?** The spec speaks of "a requested form", so a lexicon that gives two is refused. Speakers make one a variant, or give the two meanings different grammar.
-- **What if an irregular form has no regular one to replace?** That's usually a typing slip, which would leave the wrong regular form in the dictionary, so it's refused. A form that no table gives is listed as an extra form.
-- **Should capitals, accents and curly apostrophes be ignored?** That depends on the language, so text is compared exactly. An app folds what a child types before it asks.
-- **Should a line that can have no effect be refused?** It's accepted, since a lexicon may be half written. That covers a table with no rows that no stem follows, and a change that never matches. Refusing those would catch such slips.
-- **Will strangers' lexicons be compiled?** It's assumed that they won't, so there's no limit on a word's length, and 30 lines of changes can use up all memory. The alternative is a limit that the caller sets.
+There are none.
 
 ## Rules that must always hold
 1. Every form that the dictionary gives me is explained as the stem and grammar that I asked for.
@@ -19,6 +15,12 @@
 9. No word from a written lexicon has a comma or a `~` in it.
 
 ## Other rules
+- Two standard forms for one stem and grammar are refused. Speakers make one a variant, or give the two meanings different grammar.
+- An irregular form with no regular one to replace is refused, since that's usually a typing slip. A form that no table gives is listed as an extra form.
+- `analyze` and `generate` compare text exactly, with its capitals, accents and curly apostrophes. An app folds what a child types before it asks.
+- A line with no effect is accepted, since a lexicon may be half written. The exceptions are a comma or a `~` that would be a letter, and a stem under a table with no rows.
+- There's no limit on a word's length, since we only compile our own lexicons.
+- The graph is laid out for suffixes, since our lexicons have few prefixes.
 - A grammar is one label, compared exactly, so "noun plural" and "plural noun" are different.
 - A word's readings as a standard form come before its readings as a variant. After that they're sorted by stem, and then by grammar.
 - If a variant stem or ending happens to spell the standard form, that's one reading, and it isn't a variant.
