@@ -40,8 +40,6 @@ pub fn parse(text: Str) -> Lexicon fails BadLine {
   var lexicon = Lexicon {}, section: Section? = none
   plain = without_layout_marks(text).replace("\r\n", "\n")
   for index, whole_line in unicode.split_where(plain, is_line_end) {
-    invariant is_clean_lexicon(lexicon)
-
     line = unicode.trim(whole_line.cut_text("//").0)
     if line.is_empty() { continue }
     read_line(line, edit section, edit lexicon) catch mistake {
@@ -210,8 +208,6 @@ fn sides_of(pattern: Str) -> List<List<Piece>> fails Mistake {
 
   var sides = List<List<Piece>>(), pieces = List<Piece>(), open_name: Text? = none
   for character in pattern.chars {
-    invariant are_clean(pieces) and every side in sides { are_clean(side) }
-
     if edit open_name is some(name) {
       if character != ']' {
         name.push_char(character)

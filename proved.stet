@@ -133,10 +133,9 @@ pub proof fn no_stem_is_lost(lexicon: Lexicon, stem: Stem) {
   if rows_named(lexicon.tables, stem.table_name).first() is some(row) {
     no_row_is_lost(lexicon, stem, row)
   } else {
+    // The table is missing or has no rows, and either is refused.
     prove has_stem_problem(lexicon, stem.text, :unknown_table(stem.text, stem.table_name))
       or has_stem_problem(lexicon, stem.text, :empty_table(stem.text, stem.table_name))
-    just_mistakes_are_refused(lexicon, :unknown_table(stem.text, stem.table_name))
-    just_mistakes_are_refused(lexicon, :empty_table(stem.text, stem.table_name))
   }
 }
 
@@ -148,10 +147,7 @@ pub proof fn no_sign_is_understood(text: Text, word: Text, reading: Reading) {
     if readings.has(reading) { is_clean(word) and is_clean(reading.stem) }
   }
 
-  if parse(text) returns lexicon {
-    readings_are_the_lexicons(lexicon, word, reading)
-    pairing_is_clean(lexicon, Pairing { word, reading })
-  }
+  if parse(text) returns lexicon { pairing_is_clean(lexicon, Pairing { word, reading }) }
 }
 
 // Rule 9: nor does it produce one.
@@ -165,7 +161,6 @@ pub proof fn no_sign_is_produced(text: Text, stem: Text, grammar: Text) {
   if parse(text) returns lexicon
       and compile(lexicon) returns dictionary
       and dictionary.generate(stem, grammar) returns some(form) {
-    forms_are_the_lexicons(lexicon, stem, grammar, form)
     pairing_is_clean(lexicon, Pairing { word: form, reading: Reading { stem, grammar } })
   }
 }

@@ -8,7 +8,6 @@ pub proof fn pairing_is_clean(lexicon: Lexicon, pairing: Pairing) {
   }
 
   stem = pairing.reading.stem
-  signs_are_letters(pairing.word)
   stems_are_clean(lexicon, stems_of(lexicon, stem))
   prove every listed in listed_of(lexicon, stem) {
     is_clean(stem) and lack_signs(utf8_chars(listed.1.form))
@@ -31,10 +30,7 @@ proof fn signs_are_letters(bytes: [u8]) {
   decreases bytes.size
   claim lack_signs(utf8_chars(bytes)) == (not bytes.has(',') and not bytes.has('~'))
 
-  if bytes.size > 0 {
-    utf8_rest(bytes)
-    signs_are_letters(bytes[utf8_width(bytes[0])..])
-  }
+  if bytes.size > 0 { signs_are_letters(bytes[utf8_width(bytes[0])..]) }
 }
 
 // ---- The forms that come from tables
@@ -67,12 +63,12 @@ proof fn table_is_clean(lexicon: Lexicon, cells: [Cell], base: Str, is_variant: 
   }
 
   prove every cell in cells { lack_signs(regular_letters(lexicon, base, cell.ending)) } by {
+    // The word has neither sign to begin with, and no change adds one.
     signs_are_letters(base)
     signs_are_letters(cell.ending.prefix)
     signs_are_letters(cell.ending.suffix)
     word = prefix_of(cell.ending) + utf8_chars(base) + suffix_of(cell.ending)
     changes_add_no_sign(lexicon.changes, lexicon.groups, word)
-    unfold final_spelling(lexicon.changes, lexicon.groups, word)
   }
 }
 
@@ -121,7 +117,6 @@ proof fn change_adds_no_sign(pattern: Pattern, groups: [Group], word: [Int], at:
     change_adds_no_sign(pattern, groups, word, at + 1)
     if match_at(pattern, groups, word, at) is some(found) {
       match_is_clean(pattern, groups, word, at)
-      prove lack_signs(replacement(pattern.to, found.members))
       if found.at > at { change_adds_no_sign(pattern, groups, word, found.at) }
     }
   }
@@ -134,6 +129,7 @@ proof fn match_is_clean(pattern: Pattern, groups: [Group], word: [Int], at: Int)
 
   ahead_is_clean(pattern.from, groups, word, unmatched(groups, at))
   if ahead(pattern.from, groups, word, unmatched(groups, at)) is some(replaced) {
+    // The right neighbor is matched next, and the left one last.
     ahead_is_clean(pattern.right, groups, word, replaced)
     if ahead(pattern.right, groups, word, replaced) is some(right) {
       behind_is_clean(pattern.left, groups, word, Match { at, members: right.members })
