@@ -13,13 +13,16 @@ There are none.
 7. If our lexicon has a mistake, it's refused. If it's refused, we're told of a mistake that it really has, or that it's too large.
 8. A stem that we list under a table always has at least one form, or the lexicon is refused.
 9. No word from a written lexicon has a comma or a `~` in it.
+10. A stacked form that I'm given is either listed as irregular, or built on the very form that I'm given for the earlier grammar, and never on a variant or a replaced form.
+
+Rules 1 to 9 hold for stacked forms too.
 
 ## Other rules
 - Two standard forms for one stem and grammar are refused. Speakers make one a variant, or give the two meanings different grammar.
 - An irregular form with no regular one to replace is refused, since that's usually a typing slip. A form that no table gives is listed as an extra form.
 - `analyze` and `generate` compare text exactly, with its capitals, accents and curly apostrophes. An app folds what a child types before it asks.
-- A line with no effect is accepted, since a lexicon may be half written. The exceptions are a comma or a `~` that would be a letter, and a stem under a table with no rows.
-- There's no limit on a word's length, since we only compile our own lexicons.
+- A line with no effect is accepted, since a lexicon may be half written. The exceptions are a comma or a `~` that would be a letter, a stem under a table with no rows, and an `@after-rows` or `@after-forms` line that names something that isn't there or makes a loop.
+- There's no limit on a word's length, or on how many forms stacking makes, since we only compile our own lexicons.
 - The graph is laid out for suffixes, since our lexicons have few prefixes.
 - A grammar is one label, compared exactly, so "noun plural" and "plural noun" are different.
 - A word's readings as a standard form come before its readings as a variant. After that they're sorted by stem, and then by grammar.
@@ -28,9 +31,14 @@ There are none.
 - An irregular form also replaces what the stem's and the ending's variants would have made. A replaced form is accepted again if it's listed as a variant of that one form.
 - Only a stem's standard spelling can be given to `generate`, and it's the one that `analyze` returns.
 - An extra form counts as regular: an irregular one replaces it, and a table that gives a different form clashes with it.
+- A stacked form counts as regular too. It clashes with any other regular form of its stem and grammar that differs, however that grammar's label was put together.
+- An extra form takes no endings, unless an `@after-forms` line names it or a row gives the same form.
+- An `@after-rows` line names a row by its own grammar, such as "my", and an `@after-forms` line names a form by its whole grammar, such as "plural my".
+- An `@after-forms` line only sets the tables of that one form. What's stacked on it follows `@after-rows` again. So such a line may name a table that the form has already been through, and is never a loop.
+- A stacked grammar is only in `grammars` if some stem has a form for it. Those come after all the others.
 - An empty stem or form is refused, even if it was a spelling change that emptied it. So are two tables or two groups with one name.
 - A lexicon is refused as too large if it has about 4 billion letters in one stem or listed form, 4 billion arcs while its graph is built, or 2 billion grammars. Most machines run out of memory first.
-- A letter that a change writes is lined up with the same letter of the stem as the one that it replaces, counting from the left. This only shows in the graph's size.
+- A letter that a change writes is lined up with the same letter of the stem as the one that it replaces, counting from the left. A stacked form keeps the lining up of the form that it's built on. These only show in the graph's size.
 - A change's matches don't overlap, and its neighbors are judged as they were before that change.
 - A line of a lexicon ends at any of Unicode's line breaks, such as a lone carriage return or a page break. CR LF counts as one.
 - `parse` drops byte order marks, direction marks, soft hyphens, zero-width spaces and word joiners, wherever they are. It keeps the zero-width joiner and non-joiner, and variation selectors, since some languages spell with those. `analyze` and `generate` drop nothing.
