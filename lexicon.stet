@@ -16,6 +16,10 @@ pub data Lexicon {
 
   // Other spellings of single forms. Like all variants, they're accepted but never produced.
   variants: List<Listed> = [],
+
+  // These let a form take a further table's endings, which makes stacked forms.
+  after_rows: List<AfterRow> = [],
+  after_forms: List<AfterForm> = [],
 }
 
 // A table of endings. Each stem that follows it gets a form for each row.
@@ -32,6 +36,12 @@ pub data Stem { text: Text, table_name: Text, variants: List<Text> = [] }
 
 // A form that's written out in full.
 pub data Listed { stem: Text, grammar: Text, form: Text }
+
+// Every form that this row of this table gives also takes the endings of `next_table`.
+pub data AfterRow { table_name: Text, grammar: Text, next_table: Text }
+
+// This one form takes the endings of `next_table`, and none that an AfterRow would give it.
+pub data AfterForm { stem: Text, grammar: Text, next_table: Text }
 
 // One way to understand a written word.
 pub data Reading { stem: Text, grammar: Text, is_variant: Bool = false }

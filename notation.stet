@@ -1,7 +1,9 @@
 // Reads a lexicon from the text that speakers write, which README.md describes.
 
 import unicode
-import ./lexicon { Change, Ending, Group, Lexicon, Listed, Piece, Row, Stem, Table }
+import ./lexicon {
+  AfterForm, AfterRow, Change, Ending, Group, Lexicon, Listed, Piece, Row, Stem, Table,
+}
 import ./signs {
   are_clean, is_clean_change, is_clean_ending, is_clean_group, is_clean_lexicon, is_clean_listed,
   is_clean_row, is_clean_stem,
@@ -11,7 +13,7 @@ must not panic
 
 pub table Mistake | advice: Str {
   no_heading      | "a heading, such as @table NAME, has to come first"
-  unknown_heading | "the headings are @table NAME, @stems NAME, @groups, @changes, @extras, @irregulars and @variants"
+  unknown_heading | "the headings are @table NAME, @stems NAME, @groups, @changes, @extras, @irregulars, @variants, @after-rows NAME and @after-forms NAME"
   bad_row         | "write this as: grammar | ending | any variants"
   bad_ending      | "an ending needs exactly one ~, where the stem goes"
   bad_stem        | "write this as: stem | any variants"
@@ -23,6 +25,8 @@ pub table Mistake | advice: Str {
   bad_brackets    | "a group's name needs a [ before it and a ] after it"
   comma           | "a comma isn't a letter, so put spaces between a group's members, | between a word's variants, and each stem on its own line"
   tilde_in_change | "a change or a group's members can't have a ~, and + is where the stem meets its ending"
+  bad_after_row   | "write this as: table | grammar"
+  bad_after_form  | "write this as: stem | grammar"
 }
 
 // Lines are numbered from 1.
@@ -32,7 +36,16 @@ pub BadLine is Shown {
   fn text(self) -> Text { "line {@line}: {@mistake.advice}" }
 }
 
-type Section = rows | stems(Text) | groups | changes | extras | irregulars | variants
+type Section =
+  | rows
+  | stems(Text)
+  | groups
+  | changes
+  | extras
+  | irregulars
+  | variants
+  | after_rows(Text)
+  | after_forms(Text)
 
 pub fn parse(text: Str) -> Lexicon fails BadLine {
   claim if succeeds { is_clean_lexicon(result) }
@@ -94,6 +107,8 @@ fn read_line(line: Str, edit section: Section?, edit lexicon: Lexicon) fails Mis
       first = listed_of(cells, edit lexicon.variants)
       lexicon.variants.push(first)
     }
+    :after_rows(next_table) => lexicon.after_rows.push(after_row_of(cells, next_table))
+    :after_forms(next_table) => lexicon.after_forms.push(after_form_of(cells, next_table))
   }
 }
 
@@ -109,6 +124,8 @@ fn open_section(heading: Str, edit lexicon: Lexicon) -> Section fails Mistake {
     ["extras"] => :extras
     ["irregulars"] => :irregulars
     ["variants"] => :variants
+    ["after-rows", name] => :after_rows(name)
+    ["after-forms", name] => :after_forms(name)
     else => fail :unknown_heading
   }
 }
@@ -153,6 +170,18 @@ fn listed_of(cells: [Str], edit variants: List<Listed>) -> Listed fails Mistake 
   }
 
   Listed { stem: in_full(stem), grammar, form: in_full(form) }
+}
+
+fn after_row_of(cells: [Str], next_table: Str) -> AfterRow fails Mistake {
+  [table_name, grammar] = cells else fail :bad_after_row
+  if table_name.is_empty() or grammar.is_empty() { fail :bad_after_row }
+  AfterRow { table_name, grammar, next_table }
+}
+
+fn after_form_of(cells: [Str], next_table: Str) -> AfterForm fails Mistake {
+  [stem, grammar] = cells else fail :bad_after_form
+  if stem.is_empty() or grammar.is_empty() { fail :bad_after_form }
+  AfterForm { stem: in_full(stem), grammar, next_table }
 }
 
 // A table that was pasted from a spreadsheet has empty cells where a word has no variants.

@@ -23,6 +23,11 @@ const sample = """
   keen | past | kenay
   @variants
   dhig | past | dhigi
+
+  @after-rows asked
+  verb | not past
+  @after-forms asked
+  aan | plural
   """
 
 test "every kind of line is read" {
@@ -55,6 +60,8 @@ test "every kind of line is read" {
       Listed { stem: "aan", grammar: "plural", form: "aanu" },
       Listed { stem: "dhig", grammar: "past", form: "dhigi" },
     ],
+    after_rows: [AfterRow { table_name: "verb", grammar: "not past", next_table: "asked" }],
+    after_forms: [AfterForm { stem: "aan", grammar: "plural", next_table: "asked" }],
   }
 }
 
@@ -133,6 +140,21 @@ test mistake_in {
   "@irregulars", "a, b | c | d"    => :comma
   "@variants", "a | b | c | d, e"  => :comma
   "@changes", "[a],[b] | c"        => :comma
+  "", "@after-rows"                => :unknown_heading
+  "", "@after-forms a b"           => :unknown_heading
+  "@after-rows t", "a"             => :bad_after_row
+  "@after-rows t", "a |"           => :bad_after_row
+  "@after-rows t", "| b"           => :bad_after_row
+  "@after-rows t", "a | b |"       => :bad_after_row
+  "@after-rows t", "a,~ | b,~"     => none
+  "@after-forms t", "a"            => :bad_after_form
+  "@after-forms t", "a |"          => :bad_after_form
+  "@after-forms t", "| b"          => :bad_after_form
+  "@after-forms t", "a | b | c"    => :bad_after_form
+  "@after-forms t", "a, b | c"     => :comma
+  "@after-forms t", "~a | b"       => :not_in_full
+  "@after-forms t", "a\tb | c"     => :tab_in_word
+  "@after-forms t", "a | b,~"      => none
 }
 
 test "a second column that's set off by a tab isn't taken for part of the stem" {

@@ -28,6 +28,8 @@ pub type Row = lexicon.Row
 pub type Ending = lexicon.Ending
 pub type Stem = lexicon.Stem
 pub type Listed = lexicon.Listed
+pub type AfterRow = lexicon.AfterRow
+pub type AfterForm = lexicon.AfterForm
 pub type Group = lexicon.Group
 pub type Change = lexicon.Change
 pub type Piece = lexicon.Piece
