@@ -5,12 +5,14 @@ import ./changes { Speller }
 import ./choice {
   Choice, Clash, Form, Origin, choose, has_clash, has_no_repeats, is_standard, is_variant, keeps,
 }
+import ./followers { check_names }
 import ./gather {
   endings_of, entries_of, entry_in, forms_of, grammars_of, is_lined_up, spelling_of,
 }
 import ./grammars { Grammars }
 import ./graph { Arc, Graph }
 import ./lexicon { Lexicon, Problem }
+import ./loops { refuse_loops }
 import ./meaning {
   Pairing, Spelling, gives, has_pairing, is_kept, is_only_standard, is_settled, spellings_of,
   standard_origin,
@@ -66,6 +68,8 @@ pub fn compile(lexicon: Lexicon) -> Compiled fails Problem {
   entries = entries_of(lexicon)
   grammars = grammars_of(lexicon.tables, entries)
   endings = endings_of(lexicon.tables, grammars)
+  check_names(lexicon)
+  refuse_loops(lexicon.after_rows)
 
   var builder = Builder.new(), form_count = 0
   spec var added = List<List<Pair>>()

@@ -83,6 +83,13 @@ pub type Problem =
   | unknown_group(change: Int, name: Text)
   | unclear_copy(change: Int, group: Text)
   | misplaced_edge(change: Int)
+  // These are about the lines that let endings follow other endings.
+  | unknown_next_table(name: Text)
+  | empty_next_table(name: Text)
+  | unknown_earlier_table(name: Text)
+  | unknown_earlier_row(name: Text, grammar: Text)
+  // Each of these tables is followed by the next, and the last by the first.
+  | table_loop(names: List<Text>)
   // A word's letters, the grammars or the graph's arcs can't be numbered in 32 bits.
   | too_large
 
@@ -106,6 +113,14 @@ pub Problem is Shown {
       :unclear_copy(change, group) => "change {change} copies from the group '{group}', so it has to match that group exactly once"
       :misplaced_edge(change) =>
         "change {change} has a word's edge somewhere other than the far end of a neighbor"
+      :unknown_next_table(name) =>
+        "forms take the endings of the table '{name}', which doesn't exist"
+      :empty_next_table(name) => "forms take the endings of the table '{name}', which has no rows"
+      :unknown_earlier_table(name) =>
+        "endings follow a row of the table '{name}', which doesn't exist"
+      :unknown_earlier_row(name, grammar) =>
+        "endings follow the row '{grammar}', which the table '{name}' doesn't have"
+      :table_loop(names) => "endings follow each other in a loop, through '{names.join("' and '")}'"
       :too_large => "the lexicon needs billions of letters, grammars or arcs, which is too many"
     }
   }

@@ -287,6 +287,17 @@ test "each problem names what the speakers have to look at" {
       "@changes\nm# | n",
       "change 1 has a word's edge somewhere other than the far end of a neighbor",
     ),
+    ("@after-rows u\nt | plural", "forms take the endings of the table 'u', which doesn't exist"),
+    (
+      "@table u\n@after-rows u\nt | plural",
+      "forms take the endings of the table 'u', which has no rows",
+    ),
+    ("@after-rows t\nu | plural", "endings follow a row of the table 'u', which doesn't exist"),
+    ("@after-rows t\nt | dual", "endings follow the row 'dual', which the table 't' doesn't have"),
+    (
+      "@table u\nmy | ~m\n@after-rows u\nt | plural\n@after-rows t\nu | my",
+      "endings follow each other in a loop, through 't' and 'u'",
+    ),
   )
 
   expect problem_in(text) == message
