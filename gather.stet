@@ -3,7 +3,7 @@
 import ./changes { Speller, is_letter_or_join }
 import ./choice { Form, Origin }
 import ./grammars { Grammars }
-import ./lexicon { Ending, Lexicon, Listed, Problem, Row, Stem, Table }
+import ./lexicon { AfterForm, Ending, Lexicon, Listed, Problem, Row, Stem, Table }
 import ./meaning {
   Cell, Spelling, cells_of, cells_of_row, listed_of, listed_spelling, marked, prefix_of, rows_named,
   spellings_of, stem_spellings, stems_of, suffix_of, table_spellings,
@@ -20,7 +20,11 @@ must not panic
 part proofs/gather
 
 // All that a lexicon says about one stem.
-pub data Entry { stems: List<Stem> = [], listed: List<(Origin, Listed)> = [] }
+pub data Entry {
+  stems: List<Stem> = [],
+  listed: List<(Origin, Listed)> = [],
+  after_forms: List<AfterForm> = [],
+}
 
 pub spec fn is_entry_of(entry: Entry, lexicon: Lexicon, stem: Str) -> Bool {
   entry.stems == stems_of(lexicon, stem) and entry.listed == listed_of(lexicon, stem)
@@ -46,6 +50,10 @@ pub fn entries_of(lexicon: Lexicon) -> Map<Text, Entry> {
   add_listed(edit entries, :regular, lexicon.extras)
   add_listed(edit entries, :irregular, lexicon.irregulars)
   add_listed(edit entries, :listed_variant, lexicon.variants)
+  for line in lexicon.after_forms {
+    entries.get_or_insert(line.stem, Entry {}).after_forms.push(line)
+  }
+
   entries
 }
 
