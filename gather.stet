@@ -247,7 +247,7 @@ pub fn forms_of(
 
     spec cells = cells_of(rows_named(_lexicon.tables, listed.table_name))
     spec before = entry.stems[..at].flat_map(done => stem_spellings(_lexicon, done))
-      + table_spellings(_lexicon, cells, listed.text, false)
+      + table_spellings(_lexicon, cells, utf8_chars(listed.text), false)
     all = endings.get(listed.table_name) else fail :unknown_table(stem, listed.table_name)
     if stem.is_empty() or listed.variants.any(base => base.is_empty()) {
       fail :empty_stem(listed.table_name)
@@ -257,7 +257,7 @@ pub fn forms_of(
     forms.append(
       table_forms(
         symbols,
-        listed.text,
+        in_place(listed.text),
         false,
         all,
         edit speller,
@@ -268,7 +268,7 @@ pub fn forms_of(
       invariant are_forms_for(
         forms,
         before + listed.variants[..done].flat_map(
-          other => table_spellings(_lexicon, cells, other, true)
+          other => table_spellings(_lexicon, cells, utf8_chars(other), true)
         ),
         symbols,
         grammars,
@@ -277,7 +277,7 @@ pub fn forms_of(
       forms.append(
         table_forms(
           symbols,
-          base,
+          in_place(base),
           true,
           all,
           edit speller,
@@ -297,8 +297,7 @@ pub fn forms_of(
     )
 
     if stem.is_empty() { fail :empty_stem(listed.form) }
-    var letters = List<Letter>()
-    push_in_place(symbols_of(listed.form), edit letters)
+    letters = in_place(listed.form)
     grammar = grammars.symbol_of(listed.grammar) else never
     forms.push(form_of(symbols, grammar, origin, letters))
   }
@@ -306,24 +305,24 @@ pub fn forms_of(
   forms
 }
 
-// Returns the forms that a table gives `base`, which is the stem or one of its variants.
-fn table_forms(
+// Returns the forms that a table gives `base`, which stands for the `~` in its endings.
+pub fn table_forms(
   stem: [Symbol],
-  base: Str,
+  base: [Letter],
   is_variant: Bool,
   endings: [Affixes],
   edit speller: Speller,
   _source: ProofOnly<Source>,
 ) -> List<Form> fails Problem {
-  spec spellings = table_spellings(_source.lexicon, _source.cells, base, is_variant)
+  spec spellings = table_spellings(_source.lexicon, _source.cells, symbols_in(base), is_variant)
 
   proved require every symbol in stem { is_letter(symbol) }
+  proved require every letter in base { is_letter(letter.symbol) }
   proved require are_affixes_for(endings, _source.cells, _source.grammars)
     and is_speller_of(speller, _source.lexicon)
   claim if succeeds { are_forms_for(result, spellings, stem, _source.grammars) }
   claim if fails problem { problem == :too_large }
 
-  symbols = symbols_of(base)
   var forms = List<Form>(), letters = List<Letter>()
   forms.reserve(endings.size)
   for at, affixes in endings {
@@ -332,7 +331,7 @@ fn table_forms(
         and is_lined_up(form, stem, _source.grammars)
     }
 
-    attach(symbols, affixes, stem.size, edit letters)
+    attach(base, affixes, stem.size, edit letters)
     speller.respell(edit letters)
     origin: Origin = if is_variant or affixes.is_variant { :regular_variant } else { :regular }
     forms.push(form_of(stem, affixes.grammar, origin, letters))
@@ -343,25 +342,32 @@ fn table_forms(
 
 // Sets `letters` to a spelling of a stem with its ending. The size is that of the standard
 // spelling.
-fn attach(base: [Symbol], affixes: Affixes, stem_size: Size, edit letters: List<Letter>)
+fn attach(base: [Letter], affixes: Affixes, stem_size: Size, edit letters: List<Letter>)
     fails Problem {
   claim if succeeds {
-    symbols_in(letters) == affixes.prefix + base + affixes.suffix
+    symbols_in(letters) == affixes.prefix + symbols_in(base) + affixes.suffix
   }
 
   suffix_place = u32.of(stem_size + 1) else fail :too_large
   letters.clear()
   for symbol in affixes.prefix { letters.push(Letter { symbol, place: 0 }) }
-  push_in_place(base, edit letters)
+  letters.extend(base)
   for symbol in affixes.suffix { letters.push(Letter { symbol, place: suffix_place }) }
 }
 
-// Adds letters that stand for the stem's, from left to right.
-fn push_in_place(symbols: [Symbol], edit letters: List<Letter>) fails Problem {
-  claim if succeeds { symbols_in(letters) == symbols_in(old letters) + symbols }
+// Returns letters that stand for the stem's, from left to right.
+fn in_place(text: Str) -> List<Letter> fails Problem {
+  claim if succeeds {
+    symbols_in(result) == utf8_chars(text) and every letter in result { is_letter(letter.symbol) }
+  }
 
+  claim if fails problem { problem == :too_large }
+
+  symbols = symbols_of(text)
   if symbols.size > u32.max_value() { fail :too_large }
+  var letters = List<Letter>()
   for at, symbol in symbols { letters.push(Letter { symbol, place: u32(at + 1) }) }
+  letters
 }
 
 fn form_of(stem: [Symbol], grammar: Symbol, origin: Origin, letters: [Letter]) -> Form {

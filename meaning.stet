@@ -94,8 +94,8 @@ pub spec fn listed_spelling(listed: (Origin, Listed)) -> Spelling {
 // A stem and its variants each take all of its table's endings.
 pub spec fn stem_spellings(lexicon: Lexicon, stem: Stem) -> [Spelling] {
   cells = cells_of(rows_named(lexicon.tables, stem.table_name))
-  table_spellings(lexicon, cells, stem.text, false)
-    + stem.variants.flat_map(base => table_spellings(lexicon, cells, base, true))
+  table_spellings(lexicon, cells, utf8_chars(stem.text), false)
+    + stem.variants.flat_map(base => table_spellings(lexicon, cells, utf8_chars(base), true))
 }
 
 pub spec fn rows_named(tables: [Table], name: Str) -> [Row] {
@@ -116,7 +116,7 @@ pub spec fn cells_of_row(row: Row) -> [Cell] {
 pub spec fn table_spellings(
   lexicon: Lexicon,
   cells: [Cell],
-  base: Str,
+  base: [Int],
   is_variant: Bool,
 ) -> [Spelling] {
   cells.map(cell => Spelling {
@@ -126,12 +126,8 @@ pub spec fn table_spellings(
   })
 }
 
-pub spec fn regular_letters(lexicon: Lexicon, base: Str, ending: Ending) -> [Int] {
-  final_spelling(
-    lexicon.changes,
-    lexicon.groups,
-    prefix_of(ending) + utf8_chars(base) + suffix_of(ending),
-  )
+pub spec fn regular_letters(lexicon: Lexicon, base: [Int], ending: Ending) -> [Int] {
+  final_spelling(lexicon.changes, lexicon.groups, prefix_of(ending) + base + suffix_of(ending))
 }
 
 pub spec fn prefix_of(ending: Ending) -> [Int] {

@@ -104,6 +104,25 @@ pub fn line_up(stem: [Symbol], letters: [Letter]) -> List<Pair> {
   path
 }
 
+// Returns the written letters of a path, with places that line them up in the same way again. It
+// returns none if those don't fit in 32 bits.
+pub fn letters_on(path: [Pair], stem_size: Size) -> List<Letter>? {
+  var letters = List<Letter>(), done = 0
+  for pair in path {
+    var place = if done == stem_size { done + 1 } else { 0 }
+    if pair.analysis != nothing {
+      done += 1
+      place = done
+    }
+
+    if pair.written != nothing {
+      letters.push(Letter { symbol: pair.written, place: try u32.of(place) })
+    }
+  }
+
+  letters
+}
+
 pub spec fn analysis_side(path: [Pair]) -> [Symbol] {
   path.map(pair => pair.analysis).filter(symbol => symbol != nothing)
 }

@@ -27,3 +27,10 @@ test "a letter that the stem loses is paired with nothing, where it stood" {
 test "a letter is a character, however many bytes it has" {
   expect lined_up("𐒁é", "𐒁e𐒆", [1, 2, 3]) == "𐒁é- 𐒁e𐒆"
 }
+
+test "a path's letters are lined up in the same way again" (places: List<u8>) {
+  stem = symbols_of("abcde")
+  letters = places.map(place => Letter { symbol: 'A' + u32(place), place: u32(place % 7) })
+  path = line_up(stem, letters)
+  expect letters_on(path, stem.size).map(again => line_up(stem, again)) == path
+}

@@ -1,7 +1,7 @@
 part of gather
 
 // What a table's endings were made from.
-spec data Source { lexicon: Lexicon, cells: List<Cell>, grammars: Grammars }
+pub spec data Source { lexicon: Lexicon, cells: List<Cell>, grammars: Grammars }
 
 spec fn has_gained(before: Entry, entry: Entry, listed: [(Origin, Listed)]) -> Bool {
   entry.stems == before.stems and entry.listed == before.listed + listed

@@ -38,18 +38,18 @@ pub proof fn row_is_given(lexicon: Lexicon, stem: Stem, row: Row) {
     spellings_of(lexicon, stem.text),
     row.grammar,
     :regular,
-    regular_letters(lexicon, stem.text, row.ending),
+    regular_letters(lexicon, utf8_chars(stem.text), row.ending),
   )
 
   rows = rows_named(lexicon.tables, stem.table_name)
   spelling = Spelling {
     grammar: row.grammar,
     origin: :regular,
-    letters: regular_letters(lexicon, stem.text, row.ending),
+    letters: regular_letters(lexicon, utf8_chars(stem.text), row.ending),
   }
 
   row_has_a_cell(rows, row)
-  prove table_spellings(lexicon, cells_of(rows), stem.text, false).has(spelling)
+  prove table_spellings(lexicon, cells_of(rows), utf8_chars(stem.text), false).has(spelling)
   prove stems_of(lexicon, stem.text).has(stem)
 }
 

@@ -45,18 +45,22 @@ proof fn stems_are_clean(lexicon: Lexicon, stems: [Stem]) {
     cells = cells_of(rows_named(lexicon.tables, last.table_name))
     stems_are_clean(lexicon, stems[..stems.size - 1])
     prove every cell in cells { is_clean_ending(cell.ending) }
-    table_is_clean(lexicon, cells, last.text, false)
+    signs_are_letters(last.text)
+    table_is_clean(lexicon, cells, utf8_chars(last.text), false)
     prove every base in last.variants {
-      every spelling in table_spellings(lexicon, cells, base, true) { lack_signs(spelling.letters) }
+      every spelling in table_spellings(lexicon, cells, utf8_chars(base), true) {
+        lack_signs(spelling.letters)
+      }
     } by {
-      table_is_clean(lexicon, cells, base, true)
+      signs_are_letters(base)
+      table_is_clean(lexicon, cells, utf8_chars(base), true)
     }
   }
 }
 
-proof fn table_is_clean(lexicon: Lexicon, cells: [Cell], base: Str, is_variant: Bool) {
+proof fn table_is_clean(lexicon: Lexicon, cells: [Cell], base: [Int], is_variant: Bool) {
   require is_clean_lexicon(lexicon),
-    is_clean(base),
+    lack_signs(base),
     every cell in cells { is_clean_ending(cell.ending) }
   claim every spelling in table_spellings(lexicon, cells, base, is_variant) {
     lack_signs(spelling.letters)
@@ -64,10 +68,9 @@ proof fn table_is_clean(lexicon: Lexicon, cells: [Cell], base: Str, is_variant: 
 
   prove every cell in cells { lack_signs(regular_letters(lexicon, base, cell.ending)) } by {
     // The word has neither sign to begin with, and no change adds one.
-    signs_are_letters(base)
     signs_are_letters(cell.ending.prefix)
     signs_are_letters(cell.ending.suffix)
-    word = prefix_of(cell.ending) + utf8_chars(base) + suffix_of(cell.ending)
+    word = prefix_of(cell.ending) + base + suffix_of(cell.ending)
     changes_add_no_sign(lexicon.changes, lexicon.groups, word)
   }
 }
