@@ -5,26 +5,30 @@ import ./changes { Speller }
 import ./choice {
   Choice, Clash, Form, Origin, choose, has_clash, has_no_repeats, is_standard, is_variant, keeps,
 }
-import ./followers { check_names }
+import ./followers { Taken, check_names, followers_of, tables_taken }
 import ./gather {
-  endings_of, entries_of, entry_in, forms_of, grammars_of, is_lined_up, spelling_of,
+  Endings, Source, table_forms, endings_of, entries_of, entry_in, forms_of, grammars_of,
+  is_lined_up, spelling_of,
 }
 import ./grammars { Grammars }
 import ./graph { Arc, Graph }
 import ./lexicon { Lexicon, Problem }
 import ./loops { refuse_loops }
 import ./meaning {
-  Pairing, Spelling, gives, has_pairing, is_kept, is_only_standard, is_settled, spellings_of,
-  standard_origin,
+  Pairing, Spelling, cells_of, rows_named, gives, has_pairing, is_kept, is_only_standard,
+  is_settled, spellings_of, standard_origin,
 }
-import ./pairs { Pair, Symbol, analysis_side, first_grammar, variant_bit, word_end, written_side }
+import ./pairs {
+  Pair, Symbol, analysis_side, first_grammar, letters_on, symbols_of, variant_bit, word_end,
+  written_side,
+}
 import ./problems { has_form_problem, has_problem, has_stem_problem }
 import ./smallest { graph_is_smallest, is_smallest }
 import ./ways { path_count, paths_are_counted, spells }
 
 must not panic
 
-part proofs/compiler
+part stacking, proofs/compiler
 
 pub data Compiled { graph: Graph, grammars: Grammars, form_count: Int }
 
@@ -66,10 +70,11 @@ pub fn compile(lexicon: Lexicon) -> Compiled fails Problem {
 
   var speller = Speller.new(lexicon.groups, lexicon.changes)
   entries = entries_of(lexicon)
-  grammars = grammars_of(lexicon.tables, entries)
+  var grammars = grammars_of(lexicon.tables, entries)
   endings = endings_of(lexicon.tables, grammars)
   check_names(lexicon)
   refuse_loops(lexicon.after_rows)
+  followers = followers_of(lexicon.after_rows)
 
   var builder = Builder.new(), form_count = 0
   spec var added = List<List<Pair>>()
@@ -88,7 +93,10 @@ pub fn compile(lexicon: Lexicon) -> Compiled fails Problem {
     }
 
     prove entry == entry_in(entries, stem)
-    forms = forms_of(stem, entry, endings, grammars, edit speller, proof_only(lexicon))
+    taken = tables_taken(entry, followers)
+    add_stacked_grammars(taken, endings, edit grammars)
+    var forms = forms_of(stem, entry, endings, grammars, edit speller, proof_only(lexicon))
+    add_stacked(stem, edit forms, taken, endings, grammars, edit speller, proof_only(lexicon))
     paths = chosen_paths(stem, forms, grammars)
     form_count = form_count.checked_add(paths.size) else fail :too_large
     spec added += paths

@@ -5,7 +5,7 @@ pub data Lexicon {
   stems: List<Stem> = [],
   groups: List<Group> = [],
 
-  // These are made in order, on each form that comes from a table.
+  // These are made in order, on each form that comes from a table, and again at each stacking.
   changes: List<Change> = [],
 
   // Forms that no table gives, such as a pronoun's. Their stems needn't be in `stems`.
@@ -88,6 +88,7 @@ pub type Problem =
   | empty_next_table(name: Text)
   | unknown_earlier_table(name: Text)
   | unknown_earlier_row(name: Text, grammar: Text)
+  | unknown_earlier_form(stem: Text, grammar: Text)
   // Each of these tables is followed by the next, and the last by the first.
   | table_loop(names: List<Text>)
   // A word's letters, the grammars or the graph's arcs can't be numbered in 32 bits.
@@ -120,6 +121,8 @@ pub Problem is Shown {
         "endings follow a row of the table '{name}', which doesn't exist"
       :unknown_earlier_row(name, grammar) =>
         "endings follow the row '{grammar}', which the table '{name}' doesn't have"
+      :unknown_earlier_form(stem, grammar) =>
+        "endings follow '{stem}' ({grammar}), but there's no such form"
       :table_loop(names) => "endings follow each other in a loop, through '{names.join("' and '")}'"
       :too_large => "the lexicon needs billions of letters, grammars or arcs, which is too many"
     }

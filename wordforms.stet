@@ -46,7 +46,8 @@ pub type Dictionary {
   generator: Walker,
   grammar_symbols: Grammars,
 
-  // Every grammar that the lexicon mentions, with those of its tables first.
+  // Every grammar that the lexicon mentions, with those of its tables first. Then come those of
+  // its stacked forms.
   pub readonly grammars: List<Text>,
 
   // How many pairs of a written word and a reading there are.

@@ -294,6 +294,7 @@ test "each problem names what the speakers have to look at" {
     ),
     ("@after-rows t\nu | plural", "endings follow a row of the table 'u', which doesn't exist"),
     ("@after-rows t\nt | dual", "endings follow the row 'dual', which the table 't' doesn't have"),
+    ("@after-forms t\nox | dual", "endings follow 'ox' (dual), but there's no such form"),
     (
       "@table u\nmy | ~m\n@after-rows u\nt | plural\n@after-rows t\nu | my",
       "endings follow each other in a loop, through 't' and 'u'",

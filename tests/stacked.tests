@@ -1,6 +1,6 @@
 // Lets endings follow other endings, in a small Somali lexicon.
 
-import wordforms { BadLine, Dictionary, Problem }
+import wordforms { BadLine, Dictionary, Problem, Reading }
 
 const somali = """
   @changes
@@ -52,6 +52,103 @@ fn without_lines(first: Int, last: Int) -> Text {
   var lines = somali.lines()
   lines.remove_range(first - 1, last)
   lines.join("\n")
+}
+
+fn expect_form(dictionary: Dictionary, stem: Str, grammar: Str, form: Str) {
+  expect dictionary.generate(stem, grammar) == form
+  expect dictionary.analyze(form) == [Reading { stem, grammar }]
+}
+
+fn expect_variant(dictionary: Dictionary, stem: Str, grammar: Str, word: Str) {
+  expect dictionary.analyze(word) == [Reading { stem, grammar, is_variant: true }]
+}
+
+test "a form takes further endings, and so do the forms that those make" {
+  dictionary = compiled(somali)
+  expect_form(dictionary, "naag", "plural", "naago")
+  expect_form(dictionary, "naag", "plural definite", "naagaha")
+  expect_form(dictionary, "naag", "plural my", "naagahay")
+  expect_form(dictionary, "naag", "plural my definite", "naagahayga")
+  expect_variant(dictionary, "naag", "plural my definite", "naagaheyga")
+  expect dictionary.generate("naag", each("definite", "plural definite my")) is none
+  expect dictionary.form_count == 18
+  expect dictionary.grammars == [
+    "singular", "plural", "definite", "my", "plural definite", "plural my", "plural my definite",
+  ]
+}
+
+test "endings go on an irregular form, and not on the one that it replaced" {
+  dictionary = compiled(somali)
+  expect_form(dictionary, "gabadh", "plural definite", "gabdhaha")
+  expect_form(dictionary, "gabadh", "plural my definite", "gabdhahayga")
+  expect dictionary.analyze(each("gabadhaha", "gabaraha")) == []
+}
+
+test "they go on a form's variants too" {
+  dictionary = compiled(without_lines(23, 23))
+  expect_form(dictionary, "gabadh", "plural definite", "gabadhaha")
+  expect_variant(dictionary, "gabadh", "plural definite", "gabaraha")
+  expect_variant(dictionary, "gabadh", "plural my definite", "gabaraheyga")
+  expect dictionary.analyze("gabdhaha") == []
+}
+
+test "a variant that comes to spell the standard form isn't a variant" {
+  dictionary = compiled(with_added("@changes\ney+g | ay+g"))
+  expect_variant(dictionary, "naag", "plural my", "naagahey")
+  expect_form(dictionary, "naag", "plural my definite", "naagahayga")
+}
+
+test "one form can take other tables than its row's" {
+  expect_form(compiled(somali), "libaax", "plural definite", "libaaxyada")
+  expect_form(compiled(somali), "guri", "plural definite", "guryada")
+
+  dictionary = compiled(with_added("guri | plural"))
+  expect_form(dictionary, "guri", "plural definite", "guryaha")
+  expect dictionary.analyze("guryada") == []
+  expect_form(dictionary, "libaax", "plural definite", "libaaxyada")
+}
+
+test "it then takes none of its row's" {
+  dictionary = compiled(with_added("naag | plural"))
+  expect_form(dictionary, "naag", "plural definite", "naagaha")
+  expect dictionary.analyze(each("naagahay", "naagahayga")) == []
+}
+
+test "a stacked form can be irregular, and a listed variant takes endings" {
+  dictionary = compiled(
+    with_added("@irregulars\nnaag | plural my | naagtay\n@variants\ngabadh | plural | gabdo")
+  )
+  expect_form(dictionary, "naag", "plural my definite", "naagtayga")
+  expect dictionary.analyze(each("naagahay", "naagahey", "naagahayga")) == []
+  expect_variant(dictionary, "gabadh", "plural definite", "gabdaha")
+  expect_form(dictionary, "gabadh", "plural definite", "gabdhaha")
+}
+
+test "an extra form can take endings, but a missing one can't" {
+  dictionary = compiled(with_added("nin | plural\n@extras\nnin | plural | niman"))
+  expect_form(dictionary, "nin", "plural definite", "nimanka")
+  expect compiled(with_added("nin | plural")) fails Problem.unknown_earlier_form("nin", "plural")
+  expect compiled(with_added("naag | my")) fails Problem.unknown_earlier_form("naag", "my")
+}
+
+test "a stacked form can have lines of its own, even for a table that it has been through" {
+  dictionary = compiled(with_added("@after-forms my-k\nnaag | plural my"))
+  expect_form(dictionary, "naag", "plural my my", "naagahaygay")
+  expect_form(dictionary, "naag", "plural my my definite", "naagahaygayga")
+  expect dictionary.generate("naag", "plural my definite") is none
+}
+
+test "two stacked forms that differ are refused" {
+  expect compiled(
+    with_added("@after-rows the-t\nfeminine | plural")
+  ) fails Problem.two_standard_forms("naag", "plural definite", "naagaha", "naagada")
+}
+
+test "each step makes every change again, on the whole word" {
+  dictionary = compiled(with_added("@changes\nb | bb"))
+  expect_form(dictionary, "gabadh", "plural", "gabdho")
+  expect_form(dictionary, "gabadh", "plural definite", "gabbdhaha")
+  expect_form(dictionary, "gabadh", "plural my definite", "gabbbbdhahayga")
 }
 
 test "a line without just two cells is refused, and so is a list of stems" {
