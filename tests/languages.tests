@@ -32,9 +32,15 @@ fn expect_same_as_plain(lexicon: Lexicon, given: Lexicon, scale: Scale, others: 
       == readings.sorted_by(it => (it.is_variant, it.stem, it.grammar))
   }
 
+  rows = lexicon.tables.flat_map(each_table => each_table.rows)
+  grammars =
+    Set.of(rows.map(row => row.grammar) + entries.map(entry => entry.reading.grammar)).keys()
+  expect dictionary.grammars.sorted() == grammars.sorted()
+
+  asked_grammars = Set.of(scale.grammars + grammars)
   for stem in Set.of(others + entries.map(entry => entry.reading.stem)) {
     own = entries.filter(entry => entry.reading.stem == stem)
-    for grammar in scale.grammars {
+    for grammar in asked_grammars {
       standard = own.first_where(entry => entry.reading == Reading { stem, grammar })
       expect dictionary.generate(stem, grammar) == standard?.word
     }
@@ -96,6 +102,24 @@ test "so do fifty that have many letters and grammars" {
   expect 25 < accepted < 50
 }
 
+fn expect_stacked_language(edit rng: Rng) -> Bool {
+  lexicon = small.stacked_language(edit rng)
+  parsed = wordforms.parse(writing.text_of(lexicon, edit rng))
+  expect_same_as_plain(lexicon, parsed, small, all_words(3))
+}
+
+test "so does one whose endings follow each other" (seed: u64) {
+  var rng = random.new(seed)
+  _ = expect_stacked_language(edit rng)
+}
+
+test "so do a thousand fixed ones like that" {
+  set_time_limit(120s)
+  var rng = random.new(6), accepted = 0
+  for _ in 0..1000 { accepted += Int(expect_stacked_language(edit rng)) }
+  expect 500 < accepted < 1000
+}
+
 // A byte order mark, the marks that say where a line may be broken, and those that set a direction.
 fn unseen_marks() -> List<Char> {
   ranges = unicode.property_ranges("Bidi_Control") else panic("Unicode has that property")
@@ -127,6 +151,7 @@ fn word_parts(lexicon: Lexicon) -> List<Text> {
   endings.map(ending => ending.prefix + ending.suffix)
     + lexicon.stems.flat_map(stem => [stem.text] + stem.variants)
     + listed.map(it => it.stem + it.form)
+    + lexicon.after_forms.map(line => line.stem)
 }
 
 test "no word gets a tab or a line break, wherever one is put in the text" (seed: u64) {
@@ -161,7 +186,8 @@ fn last_line_number(text: Str) -> Int {
 
 // A Z is in no made-up language, and so shows what any letter would be part of in that place.
 fn expect_no_letter(sign: Str, edit rng: Rng) {
-  text = writing.text_of(small.language(edit rng), edit rng)
+  lexicon = each(small.language(edit rng), small.stacked_language(edit rng))
+  text = writing.text_of(lexicon, edit rng)
   for _ in 0..50 {
     before = text.first_bytes(rng.below(text.size + 1))
     after = text[before.size..]

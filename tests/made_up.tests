@@ -1,7 +1,9 @@
 // Makes up languages.
 
 import random { Rng }
-import wordforms { Change, Ending, Group, Lexicon, Listed, Piece, Row, Stem, Table }
+import wordforms {
+  AfterForm, AfterRow, Change, Ending, Group, Lexicon, Listed, Piece, Row, Stem, Table,
+}
 
 // What a language is made from. It needs at least three letters.
 pub data Scale { alphabet: List<Text>, grammars: List<Text>, most_stems: Int, most_changes: Int }
@@ -108,4 +110,63 @@ fn Scale.listed(self, edit rng: Rng, stems: [Stem], tables: [Table]) -> Listed {
   rows = tables[Int(stem.table_name == "1")].rows
   grammar = if rng.chance(0.9) { pick(edit rng, rows).grammar } else { pick(edit rng, @grammars) }
   Listed { stem: stem.text, grammar, form: @word(edit rng, 1, 3) }
+}
+
+// These can be put together in several ways, so that forms of different depths are rivals.
+const overlapping_grammars: List<Text> = ["one", "two", "one two", "two one", "one two one", "five"]
+
+// Adds three short tables, and lines that stack them. Now and then a line has a mistake.
+pub fn Scale.stacked_language(self, edit rng: Rng) -> Lexicon {
+  var lexicon = @language(edit rng)
+  lexicon.stems.truncate(3)
+  for number in 2..5 {
+    rows = rng.sample(overlapping_grammars, rng.between(1, 2)).map(grammar => Row {
+      grammar,
+      ending: if rng.chance(0.4) { Ending {} } else { @ending(edit rng) },
+      variants: List.filled_by(Int(rng.chance(0.3)), _ => @ending(edit rng)),
+    })
+
+    lexicon.tables.push(Table { name: "{number}", rows })
+  }
+
+  for _ in 0..rng.between(1, 6) {
+    from = rng.below(4)
+    lexicon.after_rows.push(AfterRow {
+      table_name: "{if rng.chance(0.01) { 5 } else { from }}",
+      grammar: if rng.chance(0.02) {
+        "five"
+      } else {
+        pick(edit rng, lexicon.tables[from].rows).grammar
+      },
+      next_table: "{if rng.chance(0.03) { rng.below(6) } else { rng.between(max(from + 1, 2), 4) }}",
+    })
+  }
+
+  for _ in 0..rng.below(3) {
+    form = @stacked_listed(edit rng, lexicon)
+    next_table = "{if rng.chance(0.1) { rng.below(6) } else { rng.between(2, 4) }}"
+    lexicon.after_forms.push(AfterForm { stem: form.stem, grammar: form.grammar, next_table })
+  }
+
+  lexicon.irregulars = List.filled_by(rng.below(3), _ => @stacked_listed(edit rng, lexicon))
+  lexicon.variants = List.filled_by(rng.below(3), _ => @stacked_listed(edit rng, lexicon))
+  lexicon
+}
+
+// This is usually about a form that the stem has, which may be a stacked or an extra one.
+fn Scale.stacked_listed(self, edit rng: Rng, lexicon: Lexicon) -> Listed {
+  form = @word(edit rng, 1, 3)
+  if lexicon.extras.first() is some(extra) and rng.chance(0.2) { return Listed { ..extra, form } }
+
+  stem = pick(edit rng, lexicon.stems)
+  var name = copy stem.table_name, parts = List<Text>()
+  while lexicon.tables.first_where(it => it.name == name) is some(found) {
+    grammar = pick(edit rng, found.rows).grammar
+    parts.push(grammar)
+    lines = lexicon.after_rows.filter(line => line.table_name == name and line.grammar == grammar)
+    if lines.is_empty() or rng.chance(0.2) { break }
+    name = pick(edit rng, lines).next_table
+  }
+
+  Listed { stem: stem.text, grammar: parts.join(" "), form }
 }

@@ -1,7 +1,7 @@
 // A slow, plain version of the package, which keeps a list of entries and no graph. It shares only
 // its data types with the real one. Its words can't contain a plus, which it uses for a join.
 
-import wordforms { Change, Ending, Group, Lexicon, Listed, Piece, Reading }
+import wordforms { Change, Ending, Group, Lexicon, Listed, Piece, Reading, Row }
 
 pub data Entry { word: Text, reading: Reading }
 
@@ -10,7 +10,7 @@ pub data Entry { word: Text, reading: Reading }
 data Spelled { text: Text, places: List<Int> }
 
 // Returns an entry's stem and word, lined up. Where a word is reached in two ways, the first
-// counts.
+// counts. It doesn't know about stacked forms.
 pub fn lined_up(lexicon: Lexicon, entry: Entry) -> List<(Char?, Char?)> {
   is_listed = lexicon.irregulars.any(listed => is_about(entry, listed))
   regular = table_entries(lexicon).first_where(found => found.0 == entry and not is_listed)
@@ -37,29 +37,115 @@ pub fn entries_of(lexicon: Lexicon) -> List<Entry>? {
     if lexicon.stems.any(stem => stem.table_name == found.name) { return none }
   }
 
-  var entries = table_entries(lexicon).map(found => found.0)
-    + lexicon.extras.map(listed => entry_of(listed, false))
+  if has_bad_line(lexicon) { return none }
+  var entries = regular_entries(lexicon)
+  for line in lexicon.after_forms {
+    if not entries.any(it => it.reading.stem == line.stem and it.reading.grammar == line.grammar) {
+      return none
+    }
+  }
+
   for listed in lexicon.irregulars + lexicon.variants {
     if not entries.any(entry => is_about(entry, listed)) { return none }
   }
 
-  entries.retain(entry => not lexicon.irregulars.any(listed => is_about(entry, listed)))
-  entries.append(lexicon.irregulars.map(listed => entry_of(listed, false)))
-
+  entries = accepted(entries, lexicon)
   standard = entries.filter(entry => not entry.reading.is_variant)
   for entry in standard {
     if standard.any(other => other.reading == entry.reading and other != entry) { return none }
   }
 
   if lexicon.variants.any(listed => standard.has(entry_of(listed, false))) { return none }
+  if entries.any(entry => entry.word == "") { return none }
+  entries
+}
+
+// Returns what's left of the regular entries, and the listed ones, each once.
+fn accepted(regular: [Entry], lexicon: Lexicon) -> List<Entry> {
+  var entries =
+    regular.filter(entry => not lexicon.irregulars.any(listed => is_about(entry, listed)))
+  entries.append(lexicon.irregulars.map(listed => entry_of(listed, false)))
+  standard = entries.filter(entry => not entry.reading.is_variant)
   entries.append(lexicon.variants.map(listed => entry_of(listed, true)))
   entries.retain(entry => {
     as_standard = Entry { ..entry, reading: Reading { ..entry.reading, is_variant: false } }
     not (entry.reading.is_variant and standard.has(as_standard))
   })
 
-  if entries.any(entry => entry.word == "") { return none }
   Set.of(entries).keys()
+}
+
+fn rows_of(lexicon: Lexicon, name: Str) -> List<Row> {
+  lexicon.tables.filter(found => found.name == name).flat_map(found => found.rows)
+}
+
+fn has_bad_line(lexicon: Lexicon) -> Bool {
+  names = lexicon.after_rows.map(line => line.next_table)
+    + lexicon.after_forms.map(line => line.next_table)
+  if names.any(name => rows_of(lexicon, name).is_empty()) { return true }
+  for line in lexicon.after_rows {
+    if not rows_of(lexicon, line.table_name).any(row => row.grammar == line.grammar) { return true }
+  }
+
+  // Only a loop is left once the lines that lead to no other are dropped, over and over.
+  var lines = copy lexicon.after_rows
+  for _ in lexicon.after_rows {
+    lines = lines.filter(line => lines.any(other => other.table_name == line.next_table))
+  }
+
+  not lines.is_empty()
+}
+
+// A row of a table that gives a stem a form.
+data Giver { stem: Text, grammar: Text, table_name: Text, row_grammar: Text }
+
+// Stacks endings on all of the last pass's words, and starts again until that changes nothing.
+fn regular_entries(lexicon: Lexicon) -> List<Entry> {
+  first_entries = table_entries(lexicon).map(found => found.0)
+    + lexicon.extras.map(listed => entry_of(listed, false))
+  first_givers = lexicon.stems.flat_map(stem => rows_of(lexicon, stem.table_name).map(row => Giver {
+    stem: stem.text,
+    grammar: row.grammar,
+    table_name: stem.table_name,
+    row_grammar: row.grammar,
+  }))
+
+  var entries = Set.of(first_entries), givers = Set.of(first_givers)
+  loop {
+    var next_entries = Set.of(first_entries), next_givers = Set.of(first_givers)
+    for earlier in accepted(entries.keys(), lexicon) {
+      stem = earlier.reading.stem
+      for table_name in tables_after(earlier.reading, givers, lexicon) {
+        for row in rows_of(lexicon, table_name) {
+          grammar = "{earlier.reading.grammar} {row.grammar}"
+          next_givers.add(Giver { stem, grammar, table_name, row_grammar: row.grammar })
+          for j, ending in [row.ending] + row.variants {
+            next_entries.add(Entry {
+              word: spelled(earlier.word, ending, 0, lexicon).text,
+              reading: Reading { stem, grammar, is_variant: earlier.reading.is_variant or j > 0 },
+            })
+          }
+        }
+      }
+    }
+
+    if next_entries == entries and next_givers == givers { return entries.keys() }
+    (entries, givers) = (next_entries, next_givers)
+  }
+}
+
+fn tables_after(reading: Reading, givers: Set<Giver>, lexicon: Lexicon) -> List<Text> {
+  (stem, grammar) = (reading.stem, reading.grammar)
+  own = lexicon.after_forms.filter(line => line.stem == stem and line.grammar == grammar)
+  if not own.is_empty() { return own.map(line => line.next_table) }
+  lexicon.after_rows
+    .filter(line => givers.has(Giver {
+      stem,
+      grammar,
+      table_name: line.table_name,
+      row_grammar: line.grammar,
+    }))
+    .map(line => line.next_table)
 }
 
 fn entry_of(listed: Listed, is_variant: Bool) -> Entry {
@@ -77,8 +163,7 @@ fn is_about(entry: Entry, listed: Listed) -> Bool {
 fn table_entries(lexicon: Lexicon) -> List<(Entry, List<Int>)> {
   var entries = List<(Entry, List<Int>)>()
   for stem in lexicon.stems {
-    rows =
-      lexicon.tables.filter(found => found.name == stem.table_name).flat_map(found => found.rows)
+    rows = rows_of(lexicon, stem.table_name)
     for i, spelling in [stem.text] + stem.variants {
       for row in rows {
         for j, ending in [row.ending] + row.variants {

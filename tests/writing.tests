@@ -23,6 +23,12 @@ pub fn text_of(lexicon: Lexicon, edit rng: Rng) -> Text {
     lexicon.changes.map(change => [change_line(change, tag, edit rng)]),
     lexicon.extras.map(listed => [listed_line("extras", listed, edit variants, edit rng)]),
     lexicon.irregulars.map(listed => [listed_line("irregulars", listed, edit variants, edit rng)]),
+    lexicon.after_rows.map(line => [
+      Line { heading: "after-rows {line.next_table}", cells: [line.table_name, line.grammar] },
+    ]),
+    lexicon.after_forms.map(line => [
+      Line { heading: "after-forms {line.next_table}", cells: [line.stem, line.grammar] },
+    ]),
   ]
 
   var variant_lines = List<List<Line>>()
