@@ -9,7 +9,7 @@ fn explained(word: Str) -> Text {
 test "a word is explained, with the forms of its stem" {
   expect explained("gabarta") == """
     gabarta is gabadh (feminine noun definite), usually written gabadha
-      gabadh has the forms gabadh, gabadha, gabdho
+      gabadh has the forms gabadh, gabadha, gabdho, gabdhaha, gabdhahay, gabadhay, gabdhahayga, gabadhayda
 
     """
 
@@ -23,6 +23,17 @@ test "a word is explained, with the forms of its stem" {
   expect explained("ilo") == "ilo isn't in the dictionary\n"
 }
 
+fn first_line(word: Str) -> Text { explained(word).cut('\n').0 }
+
+test first_line {
+  "nimanka"     => "nimanka is nin (masculine noun plural definite)"
+  "buugagga"    => "buugagga is buug (masculine noun plural definite)"
+  "guryaha"     => "guryaha is guri (masculine noun plural definite)"
+  "libaaxyada"  => "libaaxyada is libaax (masculine noun plural definite)"
+  "gabdhahayga" => "gabdhahayga is gabadh (feminine noun plural my definite)"
+  "guryada"     => "guryada isn't in the dictionary"
+}
+
 fn forms_of(stem: Str) -> Text {
   dictionary = wordforms.compile(wordforms.parse(somali))
   forms = dictionary.grammars.filter_map(grammar => dictionary.generate(stem, grammar))
@@ -30,15 +41,15 @@ fn forms_of(stem: Str) -> Text {
 }
 
 test forms_of {
-  "buug"   => "buug buugga buugag"
-  "miis"   => "miis miiska miisas"
-  "nin"    => "nin ninka niman"
-  "libaax" => "libaax libaaxa libaaxyo"
-  "guri"   => "guri guriga guryo"
-  "bil"    => "bil bisha bilo"
-  "il"     => "il isha indho"
-  "mindi"  => "mindi mindida mindiyo"
-  "naag"   => "naag naagta naago"
+  "buug"   => "buug buugga buugag buugagga buugaggay buuggay buuggayga buugaggayga"
+  "miis"   => "miis miiska miisas miisaska miisaskay miiskay miiskayga miisaskayga"
+  "nin"    => "nin ninka niman nimanka nimankay ninkay ninkayga nimankayga"
+  "libaax" => "libaax libaaxa libaaxyo libaaxyada libaaxyaday libaaxay libaaxayga libaaxyadayda"
+  "guri"   => "guri guriga guryo guryaha guryahay gurigay gurigayga guryahayga"
+  "bil"    => "bil bisha bilo bilaha bilahay bishay bilahayga bishayda"
+  "il"     => "il isha indho indhaha indhahay ishay indhahayga ishayda"
+  "mindi"  => "mindi mindida mindiyo mindiyaha mindiyahay mindiday mindiyahayga mindidayda"
+  "naag"   => "naag naagta naago naagaha naagahay naagtay naagahayga naagtayda"
   "bax"    => "bax baxaa baxdaa baxay baxday"
   "keen"   => "keen keenaa keentaa keenay keentay"
   "dheh"   => "dheh yidhi tidhi"

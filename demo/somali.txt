@@ -21,6 +21,45 @@ feminine noun          | ~
 feminine noun definite | ~ta
 feminine noun plural   | ~o
 
+// An article or "my" starts with k or t, depending on the form that it follows.
+@table the-k
+definite | ~ka
+
+@table the-t
+definite | ~ta
+
+@table my-k
+my | ~kay | ~key
+
+@table my-t
+my | ~tay | ~tey
+
+@after-rows the-k
+masculine-short | masculine noun plural
+feminine        | feminine noun plural
+my-k            | my
+
+@after-rows the-t
+masculine-long | masculine noun plural
+my-t           | my
+
+@after-rows my-k
+masculine-short | masculine noun
+masculine-short | masculine noun plural
+masculine-long  | masculine noun
+feminine        | feminine noun plural
+
+@after-rows my-t
+masculine-long | masculine noun plural
+feminine       | feminine noun
+
+// Guryo takes k, unlike the other plurals of its table.
+@after-forms the-k
+guri | masculine noun plural
+
+@after-forms my-k
+guri | masculine noun plural
+
 @table verb
 verb command     | ~
 verb present I   | ~aa
@@ -35,6 +74,8 @@ verb past she    | ~tay | ~tey
 @changes
 C   | [consonant] | [consonant]+a_  // miis, miisas
 l+t | sh                            // bil, bisha
+o+k | ah                            // gabdho, gabdhaha
+o+t | ad                            // libaaxyo, libaaxyada
 +t  |             | dh_             // gabadh, gabadha
 +t  | t           | sh_             // This takes out the join, so the h of sh counts for nothing below.
 +k  | k           | sh_
