@@ -72,6 +72,22 @@ fn made_up_language(stem_count: Int, row_count: Int) -> Text {
   text
 }
 
+// Every row of each table is followed by the next table.
+fn stacked_language(stem_count: Int, row_counts: [Int]) -> Text {
+  var rng = random.new(1), text: Text = changes
+  for depth, row_count in row_counts {
+    text.add("@table t{depth}\n")
+    for row in 0..row_count { text.add("{depth}.{row} | ~{syllables(edit rng, 1)}\n") }
+    if depth + 1 == row_counts.size { continue }
+    text.add("@after-rows t{depth + 1}\n")
+    for row in 0..row_count { text.add("t{depth} | {depth}.{row}\n") }
+  }
+
+  text.add("@stems t0\n")
+  for _ in 0..stem_count { text.add("{syllables(edit rng, 4)}\n") }
+  text
+}
+
 fn expect_pair(dictionary: Dictionary, stem: Str, grammar: Str, form: Str) fails Mismatch {
   if dictionary.generate(stem, grammar) != form
       or not dictionary.analyze(form).has(Reading { stem, grammar }) {
@@ -100,6 +116,27 @@ fn check_language(stem_count: Int, row_count: Int) {
   }
 
   time_lookups(dictionary, all)
+}
+
+// Generating searches a stem's endings, so a stem with a million is only asked for some of them.
+fn check_stacked(stem_count: Int, row_counts: [Int], stride: Int = 1) {
+  lexicon = wordforms.parse(stacked_language(stem_count, row_counts))
+  start = Clock.monotonic()
+  dictionary = wordforms.compile(lexicon)
+  Console.print("{stem_count} stems with stacked tables of {row_counts} endings")
+  Console.print("  {dictionary.form_count} forms compiled in {(Clock.monotonic() - start).ms()} ms")
+  Console.print("  {dictionary.state_count} states and {dictionary.arc_count} arcs")
+
+  // A stem has a form for each grammar that starts with a row of the first table.
+  stems = Set.of(lexicon.stems.map(it => it.text))
+  grammars = dictionary.grammars.filter(grammar => grammar.starts_with("0."))
+  if stems.size * grammars.size != dictionary.form_count { fail Mismatch { what: "the count" } }
+  for stem in stems {
+    for at in 0..grammars.size by stride {
+      form = dictionary.generate(stem, grammars[at]) else fail Mismatch { what: stem }
+      expect_pair(dictionary, stem, grammars[at], form)
+    }
+  }
 }
 
 // The order is random, so that one lookup doesn't warm the cache for the next.
@@ -136,5 +173,8 @@ fn main() {
   check_language(2_000, 30)
   check_language(50_000, 100)
   check_language(500, 2_000)
+  check_stacked(2_000, [10, 10, 5])
+  check_stacked(500_000, [1, 1, 1])
+  check_stacked(1, [100, 100, 100], stride: 5_003)
   check_long_words()
 }

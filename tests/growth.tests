@@ -27,3 +27,40 @@ test "any one part of a lexicon can be very long" {
   text = part.start + List.filled_by(count, at => part.repeated.replace("%", "{at}")).join("")
   expect wordforms.compile(wordforms.parse(text)).form_count == part.forms
 }
+
+const two_tables = "@table t\ng | ~\n@table u\nh | ~\n@stems t\ns\n"
+
+// These come after `two_tables`, and `&` is the number after `%`.
+table Stacking   | start: Str                        | repeated: Str                                   | forms: Int {
+  same_line      | "@after-rows u"                   | "\nt | g"                                       | 2
+  next_tables    | ""                                | "\n@table u%\nh% | ~\n@after-rows u%\nt | g"    | count + 1
+  same_grammar   | ""                                | "\n@table u%\nh | ~\n@after-rows u%\nt | g"     | 2
+  earlier_tables | ""                                | "\n@table t%\ng | ~\n@stems t%\ns\n@after-rows u\nt% | g" | 2
+  stems          | ""                                | "\n@stems t\ns%\n@after-forms u\ns% | g"        | 2 * count + 1
+  own_lines      | ""                                | "\n@extras\ns | g% | s\n@after-forms u\ns | g%" | 2 * count + 1
+  variants       | "@after-rows u\nt | g\n@variants" | "\ns | g | s%"                                  | 2 * count + 2
+  rivals         | ""                                | "\n@extras\ns | g | s\n@table u%\nh | ~\n@after-rows u%\nt | g" | 2
+  chain          | "@table v0\nh | ~"                | "\n@table v&\nh | ~\n@after-rows v&\nv% | h"    | 1
+}
+
+test "so can any one part of its stacking" {
+  part = each(Stacking.all)
+  lines = List.filled_by(count, at => part.repeated.replace("%", "{at}").replace("&", "{at + 1}"))
+  text = two_tables + part.start + lines.join("")
+  expect wordforms.compile(wordforms.parse(text)).form_count == part.forms
+}
+
+// There are 2^500 routes to the last form, and as many to its variant.
+test "a form is built once, however many routes lead to it" {
+  var text = "@table a0\ng | ~\n@table b0\ng | ~\n@stems a0\ns | z\n@stems b0\ns"
+  for depth in 1..=500 {
+    for name in ["a", "b"] {
+      text.add("\n@table {name}{depth}\ng | ~x | ~x\n@after-rows {name}{depth}")
+      text.add("\na{depth - 1} | g\nb{depth - 1} | g")
+    }
+  }
+
+  dictionary = wordforms.compile(wordforms.parse(text))
+  expect dictionary.form_count == 2 * 501
+  expect dictionary.generate("s", "g" + " g".repeat(500)) == "s" + "x".repeat(500)
+}

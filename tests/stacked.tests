@@ -192,3 +192,11 @@ test "a loop is refused, even if no stem reaches it" {
     "the-t",
   ])
 }
+
+test "stacked forms share the graph as well as if their endings were written out" {
+  stems = "@stems t\nbil\nnaag\nil\nkeen"
+  stacked = compiled("@table t\na | ma~o\n@table u\nb | ku~ka\n@after-rows u\nt | a\n{stems}")
+  flat = compiled("@table t\na | ma~o\na b | kuma~oka\n{stems}")
+  expect stacked.generate("bil", "a b") == "kumabiloka"
+  expect (stacked.state_count, stacked.arc_count) == (flat.state_count, flat.arc_count)
+}
