@@ -1,6 +1,6 @@
 // Says when a lexicon really has each Problem. None of these functions is compiled.
 
-import ./lexicon { Change, Group, Lexicon, Piece, Problem, Stem, Table }
+import ./lexicon { AfterRow, Change, Group, Lexicon, Piece, Problem, Stem, Table }
 import ./meaning { Spelling, gives, is_kept, listed_of, rows_named, spellings_of, stems_of }
 
 // `too_large` is left out, since it depends on how the graph is built.
@@ -93,4 +93,14 @@ pub spec fn has_misplaced_edge(change: Change) -> Bool {
     or change.to.has(:edge)
     or (any at in 1..change.left.size { change.left[at] is :edge })
     or any at in 0..change.right.size - 1 { change.right[at] is :edge }
+}
+
+pub spec fn leads_to(lines: [AfterRow], from: Str, to: Str) -> Bool {
+  any line in lines { line.table_name == from and line.next_table == to }
+}
+
+pub spec fn is_loop(lines: [AfterRow], names: [Text]) -> Bool {
+  names.size > 0
+    and (every at in 1..names.size { leads_to(lines, names[at - 1], names[at]) })
+    and leads_to(lines, names[names.size - 1], names[0])
 }
