@@ -5,30 +5,35 @@ import ./changes { Speller }
 import ./choice {
   Choice, Clash, Form, Origin, choose, has_clash, has_no_repeats, is_standard, is_variant, keeps,
 }
-import ./followers { Taken, check_names, followers_of, tables_taken }
+import ./followers { Taken, check_names, followers_of, has_link, is_taken_by, tables_taken }
 import ./gather {
-  Endings, Source, table_forms, endings_of, entries_of, entry_in, forms_of, grammars_of,
-  is_lined_up, spelling_of,
+  Endings, Entry, Source, are_endings_of, are_forms_for, endings_of, entries_of, entry_in, forms_of,
+  grammars_of, is_entry_of, is_lined_up, is_speller_of, knows_entry, spelling_of, table_forms,
 }
 import ./grammars { Grammars }
 import ./graph { Arc, Graph }
 import ./lexicon { Lexicon, Problem }
 import ./loops { refuse_loops }
 import ./meaning {
-  Pairing, Spelling, cells_of, rows_named, gives, has_pairing, is_kept, is_only_standard,
-  is_settled, spellings_of, standard_origin,
+  Cell, Pairing, Spelling, built_is_taken, cells_of, form_makes, gives, has_pairing, is_accepted,
+  is_built_on, is_joined, is_kept, is_made_by, is_only_standard, is_settled, is_singled_out,
+  row_is_given, rows_named, spelling_is_found, spellings_of, stacked_row_is_given, standard_origin,
+  stems_of, table_makes, table_spellings, takes, unstacked,
 }
 import ./pairs {
-  Pair, Symbol, analysis_side, first_grammar, letters_on, symbols_of, variant_bit, word_end,
-  written_side,
+  Letter, Pair, Symbol, analysis_side, first_grammar, is_letter, letters_on, symbols_in, symbols_of,
+  variant_bit, word_end, written_side,
 }
-import ./problems { has_form_problem, has_problem, has_stem_problem }
+import ./problems {
+  has_form_problem, has_grammar_problem, has_line_problem, has_problem, has_stem_problem,
+  is_next_table,
+}
 import ./smallest { graph_is_smallest, is_smallest }
 import ./ways { path_count, paths_are_counted, spells }
 
 must not panic
 
-part stacking, proofs/compiler
+part stacking, proofs/compiler, proofs/stacking
 
 pub data Compiled { graph: Graph, grammars: Grammars, form_count: Int }
 
@@ -59,7 +64,9 @@ pub fn compile(lexicon: Lexicon) -> Compiled fails Problem {
   }
 
   claim if succeeds {
-    every stem: Text { is_settled(spellings_of(lexicon, stem)) }
+    every stem: Text {
+      every grammar: Text { is_settled(spellings_of(lexicon, stem, grammar)) }
+    }
   }
 
   claim if succeeds { is_smallest(result.graph.states) }
@@ -76,6 +83,10 @@ pub fn compile(lexicon: Lexicon) -> Compiled fails Problem {
   refuse_loops(lexicon.after_rows)
   followers = followers_of(lexicon.after_rows)
 
+  prove every other: Text { entries.has(other) or is_absent(lexicon, other) } by {
+    if not entries.has(other) { stem_is_absent(lexicon, other) }
+  }
+
   var builder = Builder.new(), form_count = 0
   spec var added = List<List<Pair>>()
   for stem, entry in entries {
@@ -86,18 +97,19 @@ pub fn compile(lexicon: Lexicon) -> Compiled fails Problem {
         == Int(not _rest.has(pairing.reading.stem) and has_pairing(lexicon, pairing))
     }
 
-    invariant every other: Text { _rest.has(other) or is_settled(spellings_of(lexicon, other)) }
     invariant every other: Text { _rest.has(other) or is_sound_stem(lexicon, other) }
-    invariant every path: List<Pair> {
-      if builder.has(path) { grammars.can_end(path) }
-    }
+    invariant every path in added { grammars.can_end(path) }
+    invariant are_endings_of(endings, lexicon.tables, grammars) and is_speller_of(speller, lexicon)
+    invariant every _, other in entries { knows_entry(grammars, other) }
 
     prove entry == entry_in(entries, stem)
-    taken = tables_taken(entry, followers)
-    add_stacked_grammars(taken, endings, edit grammars)
-    var forms = forms_of(stem, entry, endings, grammars, edit speller, proof_only(lexicon))
-    add_stacked(stem, edit forms, taken, endings, grammars, edit speller, proof_only(lexicon))
-    paths = chosen_paths(stem, forms, grammars)
+    taken = tables_taken(entry, followers, proof_only(lexicon), proof_only(stem))
+    spec before = grammars
+    proof taken_tables_exist(taken, lexicon, stem, endings, grammars)
+    add_stacked_grammars(taken, endings, edit grammars, proof_only(lexicon))
+    proof growth_keeps_endings(endings, lexicon, before, grammars)
+    proof growth_keeps_paths(added, before, grammars)
+    paths = paths_of(stem, entry, taken, endings, grammars, edit speller, proof_only(lexicon))
     form_count = form_count.checked_add(paths.size) else fail :too_large
     spec added += paths
     builder.add(paths) catch _ { fail :too_large }
@@ -120,6 +132,44 @@ pub fn compile(lexicon: Lexicon) -> Compiled fails Problem {
 
   proof graph_is_smallest(graph.states)
   Compiled { graph, grammars, form_count }
+}
+
+// Returns a whole path for each word and reading that the lexicon gives one stem.
+fn paths_of(
+  stem: Str,
+  entry: Entry,
+  taken: Taken,
+  endings: Endings,
+  grammars: Grammars,
+  edit speller: Speller,
+  _lexicon: ProofOnly<Lexicon>,
+) -> List<List<Pair>> fails Problem {
+  proved require is_entry_of(entry, _lexicon, stem) and knows_entry(grammars, entry)
+  proved require is_taken_by(taken, _lexicon, stem) and knows_stacked(grammars, _lexicon, taken)
+  proved require has_endings(endings, taken) and are_endings_of(endings, _lexicon.tables, grammars)
+  proved require is_speller_of(speller, _lexicon)
+  proved require every problem: Problem { not has_line_problem(_lexicon, problem) }
+  claim is_speller_of(speller, _lexicon)
+  claim if succeeds {
+    is_sound_stem(_lexicon, stem) and every path in result { grammars.can_end(path) }
+  }
+
+  claim if succeeds {
+    every pairing: Pairing {
+      count_in(result, grammars, pairing)
+        == Int(pairing.reading.stem == stem and has_pairing(_lexicon, pairing))
+    }
+  }
+
+  claim if fails problem { problem == :too_large or has_problem(_lexicon, problem) }
+
+  var forms = forms_of(stem, entry, endings, grammars, edit speller, proof_only(_lexicon))
+  add_stacked(stem, edit forms, taken, endings, grammars, edit speller, proof_only(_lexicon))
+  spec spellings = spellings_in(forms, grammars)
+  proof problem_is_the_lexicons(spellings, _lexicon, stem)
+  paths = chosen_paths(stem, forms, grammars)
+  proof paths_are_the_lexicons(paths, spellings, _lexicon, stem, grammars)
+  paths
 }
 
 // Returns a whole path for each of a stem's forms that belongs in the graph.

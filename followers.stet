@@ -1,13 +1,24 @@
 // Checks the lines that let endings follow other endings, and finds the tables that each form
 // takes.
 
-import ./gather { Entry }
-import ./lexicon { AfterRow, Lexicon, Problem, Table }
+import ./gather { Entry, is_entry_of }
+import ./lexicon { AfterRow, Lexicon, Problem, Row, Table }
+import ./loops { ends_within }
+import ./meaning { after_forms_of, is_joined, is_singled_out, rows_named, stems_of, takes }
+import ./problems { has_line_problem, has_table, has_table_problem }
 
 must not panic
 
+part proofs/followers
+
 // Fails if a line names a table or a row that isn't there.
 pub fn check_names(lexicon: Lexicon) fails Problem {
+  proved require every problem: Problem { not has_table_problem(lexicon.tables, problem) }
+  claim if fails problem { has_line_problem(lexicon, problem) }
+  claim if succeeds {
+    every problem: Problem { not has_line_problem(lexicon, problem) }
+  }
+
   if lexicon.after_rows.is_empty() and lexicon.after_forms.is_empty() { return }
 
   rows = row_grammars(lexicon.tables)
@@ -24,8 +35,16 @@ pub fn check_names(lexicon: Lexicon) fails Problem {
 type RowGrammars = Map<Text, Set<Text>>
 
 fn row_grammars(tables: [Table]) -> RowGrammars {
+  proved require every problem: Problem { not has_table_problem(tables, problem) }
+  claim are_row_grammars(result, tables)
+
   var rows = Map<Text, Set<Text>>()
-  for source in tables {
+  for at, source in tables {
+    invariant every name: Text { rows.has(name) == has_table(tables[..at], name) }
+    invariant every name, grammars in rows { are_grammars_of(grammars, rows_named(tables, name)) }
+
+    prove not has_table_problem(tables, :repeated_table(source.name))
+    prove rows_named(tables, source.name) == source.rows
     rows[source.name] = Set.of(source.rows.map(row => row.grammar))
   }
 
@@ -40,48 +59,179 @@ fn check_next_table(name: Str, rows: RowGrammars) fails Problem {
 // The @after-rows lines about each table's rows. A line that's repeated is there once.
 pub type Followers = Map<Text, Set<AfterRow>>
 
+pub spec fn are_followers_of(followers: Followers, lines: [AfterRow]) -> Bool {
+  (every line in lines {
+    followers.get(line.table_name) is some(own) and own.has(line)
+  })
+    and every name, own in followers {
+      every line in own { line.table_name == name and lines.has(line) }
+    }
+}
+
 pub fn followers_of(lines: [AfterRow]) -> Followers {
+  claim are_followers_of(result, lines)
+
   var followers = Map<Text, Set<AfterRow>>()
-  for line in lines { followers.get_or_insert(line.table_name, Set()).add(line) }
+  for at, line in lines {
+    invariant are_followers_of(followers, lines[..at])
+
+    followers.get_or_insert(line.table_name, Set()).add(line)
+  }
+
   followers
 }
 
 // The tables whose endings a stem's forms take, by grammar. A form that takes none is left out.
 pub type Taken = Map<Text, Set<Text>>
 
+pub spec fn has_link(taken: Taken, grammar: Str, name: Str) -> Bool {
+  taken.get(grammar) is some(names) and names.has(name)
+}
+
+pub spec fn is_taken_by(taken: Taken, lexicon: Lexicon, stem: Str) -> Bool {
+  (every _, names in taken {
+    any name: Text { names.has(name) }
+  })
+    and every grammar: Text {
+      every name: Text {
+        has_link(taken, grammar, name) == takes(lexicon, stem, grammar, name)
+      }
+    }
+}
+
 // The form that has this grammar takes this table's endings.
 data Link { grammar: Text, next_table: Text }
 
 // This doesn't depend on how any form is spelled. Each pass follows the links one table further.
-pub fn tables_taken(entry: Entry, followers: Followers) -> Taken {
+pub fn tables_taken(
+  entry: Entry,
+  followers: Followers,
+  _lexicon: ProofOnly<Lexicon>,
+  _stem: ProofOnly<Text>,
+) -> Taken {
+  spec lines = _lexicon.after_rows
+
+  proved require is_entry_of(entry, _lexicon, _stem) and are_followers_of(followers, lines)
+  proved require every name: Text { ends_within(lines, name, lines.size) }
+  proved require _stem.size <= Size.max_items()
+  claim is_taken_by(result, _lexicon, _stem)
+
   singled_out = Set.of(entry.after_forms.map(line => line.grammar))
-  var links =
-    entry.after_forms.map(line => Link { grammar: line.grammar, next_table: line.next_table })
-  for stem in entry.stems {
-    links.append(links_from("", stem.table_name, followers, singled_out))
+  prove every grammar: Text {
+    singled_out.has(grammar) == is_singled_out(_lexicon, _stem, grammar)
   }
 
+  var links =
+    entry.after_forms.map(line => Link { grammar: line.grammar, next_table: line.next_table })
+  for at, listed in entry.stems {
+    invariant every link: Link {
+      links.has(link)
+        == ((any line in entry.after_forms {
+          line.grammar == link.grammar and line.next_table == link.next_table
+        }) or any done in entry.stems[..at] { is_from(_lexicon, _stem, [], done.table_name, link) })
+    }
+
+    links.append(
+      links_from(
+        "",
+        listed.table_name,
+        followers,
+        singled_out,
+        proof_only(_lexicon),
+        proof_only(_stem),
+      )
+    )
+  }
+
+  prove every link: Link { links.has(link) == is_first(_lexicon, _stem, link) }
+  proof first_links_are_true(_lexicon, _stem)
   var taken = Map<Text, Set<Text>>()
+  spec var passes_left = lines.size
   while not links.is_empty() {
+    invariant is_closed(_lexicon, _stem, taken, links)
+    invariant every _, names in taken {
+      any name: Text { names.has(name) }
+    }
+
+    invariant every link in links {
+      passes_left >= 0 and ends_within(lines, link.next_table, passes_left)
+    }
+
+    decreases passes_left + 1
+
     var later = List<Link>()
-    for link in links {
+    for at, link in links {
+      invariant is_closed(_lexicon, _stem, taken, links[at..] + later)
+      invariant every _, names in taken {
+        any name: Text { names.has(name) }
+      }
+
+      invariant every next in later {
+        passes_left > 0 and ends_within(lines, next.next_table, passes_left - 1)
+      }
+
+      prove is_true(_lexicon, _stem, link)
+      proof later_links_are_true(_lexicon, _stem, link)
+      prove passes_left >= 0 and ends_within(lines, link.next_table, passes_left)
+      prove every next: Link {
+        if follows(_lexicon, _stem, link, next) {
+          passes_left > 0 and ends_within(lines, next.next_table, passes_left - 1)
+        }
+      }
+
       if taken.get_or_insert(link.grammar, Set()).add(link.next_table) {
-        later.append(links_from("{link.grammar} ", link.next_table, followers, singled_out))
+        later.append(
+          links_from(
+            "{link.grammar} ",
+            link.next_table,
+            followers,
+            singled_out,
+            proof_only(_lexicon),
+            proof_only(_stem),
+          )
+        )
       }
     }
 
     links = later
+    spec passes_left -= 1
   }
 
+  proof true_links_are_taken(_lexicon, _stem, taken, links)
   taken
 }
 
 // Returns the links of the forms that a table gives, whose grammars all begin with `start`. A form
 // that has @after-forms lines gets none from its row.
-fn links_from(start: Str, name: Str, followers: Followers, singled_out: Set<Text>) -> List<Link> {
+fn links_from(
+  start: Str,
+  name: Str,
+  followers: Followers,
+  singled_out: Set<Text>,
+  _lexicon: ProofOnly<Lexicon>,
+  _stem: ProofOnly<Text>,
+) -> List<Link> {
+  proved require are_followers_of(followers, _lexicon.after_rows)
+  proved require every grammar: Text {
+    singled_out.has(grammar) == is_singled_out(_lexicon, _stem, grammar)
+  }
+
+  claim every link: Link {
+    result.has(link) == is_from(_lexicon, _stem, start, name, link)
+  }
+
   lines = followers.get(name) else return []
   var links = List<Link>()
   for line in lines {
+    invariant every link: Link {
+      links.has(link)
+        == (not singled_out.has(link.grammar) and any done in lines {
+          not _rest.has(done)
+            and done.next_table == link.next_table
+            and link.grammar.bytes == start.bytes + done.grammar.bytes
+        })
+    }
+
     grammar = "{start}{line.grammar}"
     if not singled_out.has(grammar) { links.push(Link { grammar, next_table: line.next_table }) }
   }

@@ -5,8 +5,8 @@ import ./choice { Form, Origin }
 import ./grammars { Grammars }
 import ./lexicon { AfterForm, Ending, Lexicon, Listed, Problem, Row, Stem, Table }
 import ./meaning {
-  Cell, Spelling, cells_of, cells_of_row, listed_of, listed_spelling, marked, prefix_of, rows_named,
-  spellings_of, stem_spellings, stems_of, suffix_of, table_spellings,
+  Cell, Spelling, after_forms_of, cells_of, cells_of_row, listed_of, listed_spelling, marked,
+  prefix_of, rows_named, unstacked, stem_spellings, stems_of, suffix_of, table_spellings,
 }
 import ./pairs {
   Letter, Symbol, analysis_side, first_grammar, is_inner, is_letter, line_up, spelled, symbols_in,
@@ -27,7 +27,9 @@ pub data Entry {
 }
 
 pub spec fn is_entry_of(entry: Entry, lexicon: Lexicon, stem: Str) -> Bool {
-  entry.stems == stems_of(lexicon, stem) and entry.listed == listed_of(lexicon, stem)
+  entry.stems == stems_of(lexicon, stem)
+    and entry.listed == listed_of(lexicon, stem)
+    and entry.after_forms == after_forms_of(lexicon, stem)
 }
 
 pub spec fn entry_in(entries: Map<Text, Entry>, stem: Str) -> Entry {
@@ -42,6 +44,7 @@ pub fn entries_of(lexicon: Lexicon) -> Map<Text, Entry> {
     invariant every text: Text {
       entry_in(entries, text).stems == lexicon.stems[..at].filter(done => done.text == text)
         and entry_in(entries, text).listed.is_empty()
+        and entry_in(entries, text).after_forms.is_empty()
     }
 
     entries.get_or_insert(stem.text, Entry {}).stems.push(stem)
@@ -50,7 +53,15 @@ pub fn entries_of(lexicon: Lexicon) -> Map<Text, Entry> {
   add_listed(edit entries, :regular, lexicon.extras)
   add_listed(edit entries, :irregular, lexicon.irregulars)
   add_listed(edit entries, :listed_variant, lexicon.variants)
-  for line in lexicon.after_forms {
+  for at, line in lexicon.after_forms {
+    invariant every text: Text {
+      is_entry_of(
+        entry_in(entries, text),
+        Lexicon { ..lexicon, after_forms: lexicon.after_forms[..at] },
+        text,
+      )
+    }
+
     entries.get_or_insert(line.stem, Entry {}).after_forms.push(line)
   }
 
@@ -220,7 +231,7 @@ pub fn forms_of(
   proved require are_endings_of(endings, _lexicon.tables, grammars)
     and is_speller_of(speller, _lexicon)
   claim if succeeds {
-    are_forms_for(result, spellings_of(_lexicon, stem), utf8_chars(stem), grammars)
+    are_forms_for(result, unstacked(_lexicon, stem), utf8_chars(stem), grammars)
   }
 
   claim if fails problem {

@@ -39,6 +39,8 @@ pub spec fn Grammars.end_of(self, reading: Reading) -> Symbol? {
 // Gives the next symbols to those of these grammars that are new.
 pub fn Grammars.add_all(edit self, names: [Text]) fails Problem {
   claim every name in old @names { @names.has(name) }
+  claim (old @names).is_prefix_of(@names)
+  claim if fails problem { problem == :too_large }
   claim if succeeds {
     every name in names { @names.has(name) }
   }

@@ -2,7 +2,7 @@
 // make a dictionary of just these. None of these functions is compiled.
 
 import ./choice { Origin }
-import ./lexicon { Ending, Lexicon, Listed, Reading, Row, Stem, Table }
+import ./lexicon { AfterForm, Ending, Lexicon, Listed, Reading, Row, Stem, Table }
 import ./spelling { final_spelling, join }
 
 part proofs/meaning
@@ -13,7 +13,7 @@ pub data Pairing { word: Text, reading: Reading }
 pub spec fn has_pairing(lexicon: Lexicon, pairing: Pairing) -> Bool {
   reading = pairing.reading
   is_kept(
-    spellings_of(lexicon, reading.stem),
+    spellings_of(lexicon, reading.stem, reading.grammar),
     reading.grammar,
     utf8_chars(pairing.word),
     reading.is_variant,
@@ -67,13 +67,103 @@ pub spec fn is_only_standard(spellings: [Spelling], grammar: Str, letters: [Int]
 // One way that a lexicon spells a stem's form, before the rivals for each grammar are compared.
 pub spec data Spelling { grammar: Text, origin: Origin, letters: List<Int> }
 
-pub spec fn spellings_of(lexicon: Lexicon, stem: Str) -> [Spelling] {
+// A grammar may be split at any of its spaces, into an earlier grammar and that of a row.
+pub spec fn spellings_of(lexicon: Lexicon, stem: Str, grammar: Str) -> [Spelling] {
+  decreases (grammar.size, grammar.size + 1)
+
+  unstacked(lexicon, stem).filter(spelling => spelling.grammar == grammar)
+    + stacked_before(lexicon, stem, grammar, grammar.size)
+}
+
+// The stacked spellings whose earlier grammar is shorter than `end`.
+pub spec fn stacked_before(lexicon: Lexicon, stem: Str, grammar: Str, end: Int) -> [Spelling] {
+  decreases (grammar.size, max(end, 0))
+
+  if not (0 < end <= grammar.size) { return [] }
+  others = stacked_before(lexicon, stem, grammar, end - 1)
+  if grammar[end - 1] != ' ' { return others }
+  earlier = grammar[..end - 1]
+  cells = cells_after(lexicon, stem, earlier, grammar)
+  others + stacked(lexicon, spellings_of(lexicon, stem, earlier), earlier, cells)
+}
+
+// Each of the earlier grammar's spellings that's kept stands for the `~` in these endings.
+pub spec fn stacked(
+  lexicon: Lexicon,
+  rivals: [Spelling],
+  earlier: Str,
+  cells: [Cell],
+) -> [Spelling] {
+  opaque
+
+  rivals
+    .filter(base => is_accepted(rivals, earlier, base.letters))
+    .flat_map(
+      base => table_spellings(
+        lexicon,
+        cells,
+        base.letters,
+        is_kept(rivals, earlier, base.letters, true),
+      )
+    )
+}
+
+pub spec fn is_accepted(spellings: [Spelling], grammar: Str, letters: [Int]) -> Bool {
+  is_kept(spellings, grammar, letters, false) or is_kept(spellings, grammar, letters, true)
+}
+
+// The endings that take a stem's form from the earlier grammar to this one.
+pub spec fn cells_after(lexicon: Lexicon, stem: Str, earlier: Str, grammar: Str) -> [Cell] {
+  opaque
+
+  lexicon.tables
+    .filter(next => takes(lexicon, stem, earlier, next.name))
+    .flat_map(next => cells_of(rows_named(lexicon.tables, next.name)))
+    .filter(cell => is_joined(earlier, cell.grammar, grammar))
+    .map(cell => Cell { ..cell, grammar })
+}
+
+pub spec fn is_joined(earlier: Str, last: Str, grammar: Str) -> Bool {
+  grammar.bytes == earlier.bytes + [' '] + last.bytes
+}
+
+// Whether the stem's form for this grammar takes the endings of the named table.
+pub spec fn takes(lexicon: Lexicon, stem: Str, grammar: Str, name: Str) -> Bool {
+  decreases grammar.size
+
+  if is_singled_out(lexicon, stem, grammar) {
+    return any line in lexicon.after_forms {
+      line.stem == stem and line.grammar == grammar and line.next_table == name
+    }
+  }
+
+  any line in lexicon.after_rows {
+    line.next_table == name
+      and ((line.grammar == grammar
+          and any entry in stems_of(lexicon, stem) { entry.table_name == line.table_name })
+        or any earlier: Text {
+          is_joined(earlier, line.grammar, grammar)
+            and takes(lexicon, stem, earlier, line.table_name)
+        })
+  }
+}
+
+pub spec fn is_singled_out(lexicon: Lexicon, stem: Str, grammar: Str) -> Bool {
+  any line in lexicon.after_forms { line.stem == stem and line.grammar == grammar }
+}
+
+// The spellings that come straight from a stem's tables, or are listed, for all of its grammars.
+pub spec fn unstacked(lexicon: Lexicon, stem: Str) -> [Spelling] {
   stems_of(lexicon, stem).flat_map(entry => stem_spellings(lexicon, entry))
     + listed_of(lexicon, stem).map(listed_spelling)
 }
 
 pub spec fn stems_of(lexicon: Lexicon, stem: Str) -> [Stem] {
   lexicon.stems.filter(entry => entry.text == stem)
+}
+
+pub spec fn after_forms_of(lexicon: Lexicon, stem: Str) -> [AfterForm] {
+  lexicon.after_forms.filter(line => line.stem == stem)
 }
 
 pub spec fn listed_of(lexicon: Lexicon, stem: Str) -> [(Origin, Listed)] {

@@ -107,8 +107,16 @@ pub fn line_up(stem: [Symbol], letters: [Letter]) -> List<Pair> {
 // Returns the written letters of a path, with places that line them up in the same way again. It
 // returns none if those don't fit in 32 bits.
 pub fn letters_on(path: [Pair], stem_size: Size) -> List<Letter>? {
+  proved require every pair in path { is_inner(pair) }
+  claim if result is some(letters) {
+    symbols_in(letters) == written_side(path)
+      and every letter in letters { is_letter(letter.symbol) }
+  }
+
   var letters = List<Letter>(), done = 0
-  for pair in path {
+  for at, pair in path {
+    invariant symbols_in(letters) == written_side(path[..at])
+
     var place = if done == stem_size { done + 1 } else { 0 }
     if pair.analysis != nothing {
       done += 1

@@ -1,16 +1,35 @@
 // Says when a lexicon really has each Problem. None of these functions is compiled.
 
 import ./lexicon { AfterRow, Change, Group, Lexicon, Piece, Problem, Stem, Table }
-import ./meaning { Spelling, gives, is_kept, listed_of, rows_named, spellings_of, stems_of }
+import ./meaning {
+  Spelling, gives, is_kept, listed_of, is_singled_out, rows_named, spellings_of, stems_of,
+}
 
 // `too_large` is left out, since it depends on how the graph is built.
 pub spec fn has_problem(lexicon: Lexicon, problem: Problem) -> Bool {
   has_spelling_problem(lexicon.groups, lexicon.changes, problem)
     or has_table_problem(lexicon.tables, problem)
+    or has_line_problem(lexicon, problem)
+    or (problem is :table_loop(names) and is_loop(lexicon.after_rows, names))
     or any stem: Text {
       has_stem_problem(lexicon, stem, problem)
-        or has_form_problem(stem, spellings_of(lexicon, stem), problem)
+        or any grammar: Text { has_grammar_problem(lexicon, stem, grammar, problem) }
     }
+}
+
+pub spec fn has_grammar_problem(
+  lexicon: Lexicon,
+  stem: Str,
+  grammar: Str,
+  problem: Problem,
+) -> Bool {
+  spellings = spellings_of(lexicon, stem, grammar)
+  has_form_problem(stem, spellings, problem)
+    or (problem is :unknown_earlier_form(of, named)
+      and of == stem
+      and named == grammar
+      and is_singled_out(lexicon, stem, grammar)
+      and spellings.is_empty())
 }
 
 pub spec fn has_table_problem(tables: [Table], problem: Problem) -> Bool {
@@ -93,6 +112,31 @@ pub spec fn has_misplaced_edge(change: Change) -> Bool {
     or change.to.has(:edge)
     or (any at in 1..change.left.size { change.left[at] is :edge })
     or any at in 0..change.right.size - 1 { change.right[at] is :edge }
+}
+
+pub spec fn has_line_problem(lexicon: Lexicon, problem: Problem) -> Bool {
+  tables = lexicon.tables
+  match problem {
+    :unknown_next_table(name) => is_next_table(lexicon, name) and not has_table(tables, name)
+    :empty_next_table(name) => is_next_table(lexicon, name)
+      and has_table(tables, name)
+      and rows_named(tables, name).is_empty()
+    :unknown_earlier_table(name) => not has_table(tables, name)
+      and any line in lexicon.after_rows { line.table_name == name }
+    :unknown_earlier_row(name, grammar) => has_table(tables, name)
+      and (any line in lexicon.after_rows { line.table_name == name and line.grammar == grammar })
+      and every row in rows_named(tables, name) { row.grammar != grammar }
+    else => false
+  }
+}
+
+pub spec fn has_table(tables: [Table], name: Str) -> Bool {
+  any each_table in tables { each_table.name == name }
+}
+
+pub spec fn is_next_table(lexicon: Lexicon, name: Str) -> Bool {
+  (any line in lexicon.after_rows { line.next_table == name })
+    or any line in lexicon.after_forms { line.next_table == name }
 }
 
 pub spec fn leads_to(lines: [AfterRow], from: Str, to: Str) -> Bool {

@@ -34,7 +34,7 @@ pub proof fn forms_are_the_lexicons(lexicon: Lexicon, stem: Text, grammar: Text,
 
   if compile(lexicon) returns dictionary
       and dictionary.generate(stem, grammar) returns some(other) {
-    prove is_settled(spellings_of(lexicon, stem))
+    prove is_settled(spellings_of(lexicon, stem, grammar))
     prove has_pairing(lexicon, Pairing { word: other, reading: Reading { stem, grammar } })
     utf8_back(form, other)
   }
@@ -78,7 +78,9 @@ pub proof fn regular_is_replaced(
   listed_forms_are_given(lexicon, Listed { ..irregular, form: word })
 
   utf8_back(word, irregular.form)
-  if compile(lexicon) returns _ { prove is_settled(spellings_of(lexicon, irregular.stem)) }
+  if compile(lexicon) returns _ {
+    prove is_settled(spellings_of(lexicon, irregular.stem, irregular.grammar))
+  }
 }
 
 // Rule 4: a listed variant is understood.
@@ -91,7 +93,9 @@ pub proof fn variant_is_accepted(lexicon: Lexicon, variant: Listed) {
 
   listed_forms_are_given(lexicon, variant)
 
-  if compile(lexicon) returns _ { prove is_settled(spellings_of(lexicon, variant.stem)) }
+  if compile(lexicon) returns _ {
+    prove is_settled(spellings_of(lexicon, variant.stem, variant.grammar))
+  }
 }
 
 // Rule 4: wherever a word is read as a variant, there's a form to produce, and it isn't that word.
@@ -166,7 +170,7 @@ pub proof fn no_sign_is_produced(text: Text, stem: Text, grammar: Text) {
 }
 
 proof fn mentioned_form_is_produced(lexicon: Lexicon, stem: Text, grammar: Text) {
-  spellings = spellings_of(lexicon, stem)
+  spellings = spellings_of(lexicon, stem, grammar)
   claim if compile(lexicon) returns dictionary
       and dictionary.generate(stem, grammar) returns produced {
     produced is not none or every spelling in spellings { spelling.grammar != grammar }

@@ -2,8 +2,9 @@
 
 import ./lexicon { Change, Ending, Group, Lexicon, Listed, Piece, Row, Stem }
 import ./meaning {
-  Cell, Pairing, prefix_of, suffix_of, has_pairing, spellings_of, stem_spellings, regular_letters,
-  rows_named, cells_of, table_spellings, stems_of, listed_of,
+  Cell, Pairing, Spelling, built_is_taken, is_built_on, spelling_is_found, spellings_of, prefix_of,
+  suffix_of, has_pairing, unstacked, stem_spellings, regular_letters, rows_named, cells_of,
+  table_spellings, stems_of, listed_of,
 }
 import ./spelling {
   Match, Pattern, Step, ahead, all_changed, behind, changed, final_spelling, match_at, pattern_for,

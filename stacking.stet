@@ -3,16 +3,47 @@
 part of compiler
 
 // Gives a symbol to the grammar of each of a stem's stacked forms.
-fn add_stacked_grammars(taken: Taken, endings: Endings, edit grammars: Grammars) fails Problem {
+fn add_stacked_grammars(
+  taken: Taken,
+  endings: Endings,
+  edit grammars: Grammars,
+  _lexicon: ProofOnly<Lexicon>,
+) fails Problem {
+  proved require has_endings(endings, taken) and are_endings_of(endings, _lexicon.tables, grammars)
+  claim (old grammars).names.is_prefix_of(grammars.names)
+  claim if succeeds { knows_stacked(grammars, _lexicon, taken) }
+  claim if fails problem { problem == :too_large }
+
   for earlier, names in taken {
+    invariant (old grammars).names.is_prefix_of(grammars.names)
+    invariant every done, tables in taken {
+      _rest.has(done) or knows_tables_after(grammars, _lexicon, done, tables)
+    }
+
+    spec before = grammars
     for name in names {
+      invariant before.names.is_prefix_of(grammars.names)
+      invariant every done in names {
+        _rest.has(done)
+          or knows_after(grammars, earlier, cells_of(rows_named(_lexicon.tables, done)))
+      }
+
+      spec cells = cells_of(rows_named(_lexicon.tables, name))
+      proof growth_keeps_endings(endings, _lexicon, old grammars, grammars)
       all = endings.get(name) else never
-      grammars.add_all(all.map(affixes => stacked_grammar(earlier, affixes.grammar, grammars)))
+      stacked = all.map(affixes => stacked_grammar(earlier, affixes.grammar, grammars))
+      prove stacked.size == cells.size
+        and every at, cell in cells { is_joined(earlier, cell.grammar, stacked[at]) }
+      grammars.add_all(stacked)
+      prove knows_after(grammars, earlier, cells)
     }
   }
 }
 
 fn stacked_grammar(earlier: Str, last: Symbol, grammars: Grammars) -> Text {
+  proved require grammars.has(last)
+  claim is_joined(earlier, grammars.names[last - first_grammar], result)
+
   "{earlier} {grammars.name_of(last)}"
 }
 
@@ -26,33 +57,86 @@ fn add_stacked(
   edit speller: Speller,
   _lexicon: ProofOnly<Lexicon>,
 ) fails Problem {
-  if taken.is_empty() { return }
+  proved require are_forms_for(forms, unstacked(_lexicon, stem), utf8_chars(stem), grammars)
+  proved require is_taken_by(taken, _lexicon, stem) and knows_stacked(grammars, _lexicon, taken)
+  proved require has_endings(endings, taken) and are_endings_of(endings, _lexicon.tables, grammars)
+  proved require is_speller_of(speller, _lexicon)
+  proved require every problem: Problem { not has_line_problem(_lexicon, problem) }
+  claim is_speller_of(speller, _lexicon)
+  claim if succeeds { are_lined_up(forms, utf8_chars(stem), grammars) }
+  claim if succeeds { are_all_of(spellings_in(forms, grammars), _lexicon, stem) }
+  claim if succeeds { has_named_forms(_lexicon, stem) }
+  claim if fails problem { problem == :too_large or has_problem(_lexicon, problem) }
+
+  proof named_forms_are_taken(taken, _lexicon, stem)
+  if taken.is_empty() {
+    proof all_are_ready(spellings_in(forms, grammars), _lexicon, stem, [], taken)
+    return
+  }
 
   var rivals = Map<Text, List<Form>>()
-  add_rivals(forms, taken, grammars, edit rivals)
+  add_rivals(forms, taken, grammars, edit rivals, proof_only([]))
 
   // A stacked grammar is longer than the earlier one. So in this order, all of a grammar's rivals
   // are known by its turn, even if they come from different depths.
-  for earlier in taken.keys().sorted_by(grammar => grammar.size) {
+  order = shortest_first(taken)
+  for at, earlier in order {
+    invariant is_speller_of(speller, _lexicon) and are_lined_up(forms, utf8_chars(stem), grammars)
+    invariant has_built(spellings_in(forms, grammars), _lexicon, stem, order[..at])
+    invariant are_filed(rivals, forms, taken, grammars)
+    invariant every done in order[..at] { has_standard(_lexicon, stem, done) }
+
+    prove taken.has(earlier)
+    prove has_shorter(order[..at], _lexicon, stem, earlier)
+    proof grammar_is_ready(spellings_in(forms, grammars), _lexicon, stem, order[..at], earlier)
+    proof filed_are_rivals(spellings_of(_lexicon, stem, earlier), forms, earlier, grammars)
+    proof missing_form_is_named(_lexicon, stem, order[..at], earlier, taken)
+    spec own = spellings_of(_lexicon, stem, earlier)
+    prove if not rivals.has(earlier) { own.is_empty() } by {
+      prove forms_for(forms, earlier, grammars).is_empty()
+      if own.size > 0 {
+        prove spellings_in(forms_for(forms, earlier, grammars), grammars).has(own[0])
+      }
+    }
+
     found = rivals.get(earlier) else fail :unknown_earlier_form(stem, earlier)
-    stacked = built_on(
-      stem,
-      earlier,
-      found,
-      taken[earlier],
-      endings,
-      grammars,
-      edit speller,
-      proof_only(_lexicon),
-    )
-    add_rivals(stacked, taken, grammars, edit rivals)
+    names = taken.get(earlier) else never
+    stacked =
+      built_on(stem, earlier, found, names, endings, grammars, edit speller, proof_only(_lexicon))
+    add_rivals(stacked, taken, grammars, edit rivals, proof_only(forms))
+    proof spellings_add_up(forms, stacked, grammars)
     forms.append(stacked)
   }
+
+  proof all_are_ready(spellings_in(forms, grammars), _lexicon, stem, order, taken)
+}
+
+fn shortest_first(taken: Taken) -> List<Text> {
+  claim every grammar: Text { result.has(grammar) == taken.has(grammar) }
+  claim every j in 0..result.size {
+    every i in 0..j { result[i].size <= result[j].size }
+  }
+
+  var order = taken.keys()
+  order.sort_by(grammar => grammar.size)
+  order
 }
 
 // Files a copy of each form that takes further endings, under its grammar.
-fn add_rivals(forms: [Form], taken: Taken, grammars: Grammars, edit rivals: Map<Text, List<Form>>) {
-  for form in forms {
+fn add_rivals(
+  forms: [Form],
+  taken: Taken,
+  grammars: Grammars,
+  edit rivals: Map<Text, List<Form>>,
+  _filed: ProofOnly<List<Form>>,
+) {
+  proved require are_filed(rivals, _filed, taken, grammars)
+    and every form in forms { grammars.has(form.grammar) }
+  claim are_filed(rivals, _filed + forms, taken, grammars)
+
+  for at, form in forms {
+    invariant are_filed(rivals, _filed + forms[..at], taken, grammars)
+
     grammar = grammars.name_of(form.grammar)
     if taken.has(grammar) { rivals.get_or_insert(grammar, []).push(form) }
   }
@@ -69,19 +153,148 @@ fn built_on(
   edit speller: Speller,
   _lexicon: ProofOnly<Lexicon>,
 ) -> List<Form> fails Problem {
-  choice = choose(rivals) catch clash { fail problem_of(clash, stem, earlier, rivals) }
-  symbols = symbols_of(stem)
-  var forms = List<Form>()
-  for at in [choice.standard] + choice.variants {
-    base = letters_on(rivals[at].path, symbols.size) else fail :too_large
-    for name in names {
-      spec cells = cells_of(rows_named(_lexicon.tables, name))
-      all = endings.get(name) else never
-      spec source = Source { lexicon: _lexicon, cells, grammars }
-      more =
-        table_forms(symbols, base, at != choice.standard, all, edit speller, proof_only(source))
-      forms.append(relabeled(more, earlier, grammars))
+  spec own = spellings_of(_lexicon, stem, earlier)
+
+  proved require rivals.size > 0 and are_lined_up(rivals, utf8_chars(stem), grammars)
+  proved require every form in rivals { spelling_of(form, grammars).grammar == earlier }
+  proved require is_part_of(own, spellings_in(rivals, grammars), earlier)
+  proved require every name: Text { names.has(name) == takes(_lexicon, stem, earlier, name) }
+  proved require (every name in names { endings.has(name) })
+    and knows_tables_after(grammars, _lexicon, earlier, names)
+  proved require are_endings_of(endings, _lexicon.tables, grammars)
+    and is_speller_of(speller, _lexicon)
+  claim is_speller_of(speller, _lexicon)
+  claim if succeeds {
+    are_lined_up(result, utf8_chars(stem), grammars) and has_standard(_lexicon, stem, earlier)
+  }
+
+  claim if succeeds {
+    every spelling: Spelling {
+      spellings_in(result, grammars).has(spelling) == is_built_on(_lexicon, stem, earlier, spelling)
     }
+  }
+
+  claim if fails problem { problem == :too_large or has_problem(_lexicon, problem) }
+
+  choice = choose(rivals) catch clash {
+    problem = problem_of(clash, stem, earlier, rivals)
+    prove has_form_problem(stem, spellings_in(rivals, grammars), problem)
+    proof part_keeps_problem(stem, own, spellings_in(rivals, grammars), earlier, problem)
+    prove has_grammar_problem(_lexicon, stem, earlier, problem)
+    fail problem
+  }
+
+  proof chosen_are_bases(_lexicon, stem, earlier, rivals, choice, grammars)
+  symbols = symbols_of(stem)
+  standard = choice.standard
+  kept = [standard] + choice.variants
+  var forms = List<Form>()
+  for done, at in kept {
+    invariant is_speller_of(speller, _lexicon) and are_lined_up(forms, symbols, grammars)
+    invariant every spelling: Spelling {
+      spellings_in(forms, grammars).has(spelling) == any other in kept[..done] {
+        form_makes(
+          _lexicon,
+          stem,
+          earlier,
+          utf8_chars(rivals[other].spelling),
+          other != standard,
+          spelling,
+        )
+      }
+    }
+
+    base = letters_on(rivals[at].path, symbols.size) else fail :too_large
+    is_a_variant = at != standard
+    more = with_tables(
+      symbols,
+      earlier,
+      base,
+      is_a_variant,
+      names,
+      endings,
+      grammars,
+      edit speller,
+      proof_only(_lexicon),
+    )
+    prove every spelling: Spelling {
+      spellings_in(more, grammars).has(spelling) == form_makes(
+        _lexicon,
+        stem,
+        earlier,
+        utf8_chars(rivals[at].spelling),
+        is_a_variant,
+        spelling,
+      )
+    }
+
+    proof spellings_add_up(forms, more, grammars)
+    forms.append(more)
+  }
+
+  forms
+}
+
+// Returns the forms that these tables make of `base`, which is a form for the earlier grammar.
+fn with_tables(
+  stem: [Symbol],
+  earlier: Str,
+  base: [Letter],
+  is_a_variant: Bool,
+  names: Set<Text>,
+  endings: Endings,
+  grammars: Grammars,
+  edit speller: Speller,
+  _lexicon: ProofOnly<Lexicon>,
+) -> List<Form> fails Problem {
+  proved require (every symbol in stem { is_letter(symbol) })
+    and every letter in base { is_letter(letter.symbol) }
+  proved require (every name in names { endings.has(name) })
+    and knows_tables_after(grammars, _lexicon, earlier, names)
+  proved require are_endings_of(endings, _lexicon.tables, grammars)
+    and is_speller_of(speller, _lexicon)
+  claim is_speller_of(speller, _lexicon)
+  claim if succeeds { are_lined_up(result, stem, grammars) }
+  claim if succeeds {
+    every spelling: Spelling {
+      spellings_in(result, grammars).has(spelling) == any name in names {
+        table_makes(_lexicon, name, earlier, symbols_in(base), is_a_variant, spelling)
+      }
+    }
+  }
+
+  claim if fails problem { problem == :too_large }
+
+  var forms = List<Form>()
+  for name in names {
+    invariant is_speller_of(speller, _lexicon) and are_lined_up(forms, stem, grammars)
+    invariant every spelling: Spelling {
+      spellings_in(forms, grammars).has(spelling) == any done in names {
+        not _rest.has(done)
+          and table_makes(_lexicon, done, earlier, symbols_in(base), is_a_variant, spelling)
+      }
+    }
+
+    spec cells = cells_of(rows_named(_lexicon.tables, name))
+    spec source = Source { lexicon: _lexicon, cells, grammars }
+    all = endings.get(name) else never
+    own = table_forms(stem, base, is_a_variant, all, edit speller, proof_only(source))
+    prove own.size == cells.size and every at, form in own {
+      spelling_of(form, grammars)
+        == table_spellings(_lexicon, cells, symbols_in(base), is_a_variant)[at]
+    }
+
+    more = relabeled(own, earlier, grammars)
+    proof table_is_stacked(
+      _lexicon,
+      name,
+      earlier,
+      symbols_in(base),
+      is_a_variant,
+      spellings_in(more, grammars),
+    )
+    proof spellings_add_up(forms, more, grammars)
+    forms.append(more)
   }
 
   forms
@@ -89,8 +302,26 @@ fn built_on(
 
 // Puts the earlier grammar before that of each form's row.
 fn relabeled(take forms: List<Form>, earlier: Str, grammars: Grammars) -> List<Form> {
-  for edit form in forms {
-    form.grammar = grammars.symbol_of(stacked_grammar(earlier, form.grammar, grammars)) else never
+  proved require every form in forms {
+    grammars.has(form.grammar) and any name in grammars.names {
+      is_joined(earlier, spelling_of(form, grammars).grammar, name)
+    }
+  }
+
+  claim result.size == old forms.size
+    and every at, form in result { is_relabeled(form, (old forms)[at], earlier, grammars) }
+
+  for at in 0..forms.size {
+    invariant forms.size == old forms.size
+    invariant every done in 0..at {
+      is_relabeled(forms[done], (old forms)[done], earlier, grammars)
+    }
+
+    invariant every later in at..forms.size { forms[later] == (old forms)[later] }
+
+    grammar = stacked_grammar(earlier, forms[at].grammar, grammars)
+    prove grammars.names.has(grammar)
+    forms[at].grammar = grammars.symbol_of(grammar) else never
   }
 
   forms

@@ -91,7 +91,9 @@ pub fn compile(source: Lexicon) -> Dictionary fails Problem {
   }
 
   claim if succeeds {
-    every stem: Text { is_settled(spellings_of(source, stem)) }
+    every stem: Text {
+      every grammar: Text { is_settled(spellings_of(source, stem, grammar)) }
+    }
   }
 
   claim if fails problem { problem == :too_large or has_problem(source, problem) }

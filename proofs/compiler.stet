@@ -276,8 +276,11 @@ spec fn are_sound(stem: Str, spellings: [Spelling]) -> Bool {
 }
 
 spec fn is_sound_stem(lexicon: Lexicon, stem: Str) -> Bool {
-  are_sound(stem, spellings_of(lexicon, stem))
-    and every problem: Problem { not has_stem_problem(lexicon, stem, problem) }
+  (every problem: Problem { not has_stem_problem(lexicon, stem, problem) })
+    and every grammar: Text {
+      is_settled(spellings_of(lexicon, stem, grammar))
+        and every problem: Problem { not has_grammar_problem(lexicon, stem, grammar, problem) }
+    }
 }
 
 proof fn empty_form_is_the_only_problem(

@@ -4,7 +4,9 @@ part of gather
 pub spec data Source { lexicon: Lexicon, cells: List<Cell>, grammars: Grammars }
 
 spec fn has_gained(before: Entry, entry: Entry, listed: [(Origin, Listed)]) -> Bool {
-  entry.stems == before.stems and entry.listed == before.listed + listed
+  entry.stems == before.stems
+    and entry.listed == before.listed + listed
+    and entry.after_forms == before.after_forms
 }
 
 spec fn has_letters_of(affixes: Affixes, ending: Ending) -> Bool {

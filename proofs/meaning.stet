@@ -1,18 +1,20 @@
 part of meaning
 
 pub proof fn listed_forms_are_given(lexicon: Lexicon, listed: Listed) {
-  spellings = spellings_of(lexicon, listed.stem)
+  spellings = spellings_of(lexicon, listed.stem, listed.grammar)
   letters = utf8_chars(listed.form)
   claim gives(spellings, listed.grammar, :irregular, letters) == lexicon.irregulars.has(listed)
   claim gives(spellings, listed.grammar, :listed_variant, letters) == lexicon.variants.has(listed)
 
+  only_regular_is_stacked(lexicon, listed, :irregular)
+  only_regular_is_stacked(lexicon, listed, :listed_variant)
   listed_form_is_given(lexicon, listed, :irregular)
   listed_form_is_given(lexicon, listed, :listed_variant)
 }
 
 proof fn listed_form_is_given(lexicon: Lexicon, listed: Listed, origin: Origin) {
   require origin is :irregular | :listed_variant
-  claim gives(spellings_of(lexicon, listed.stem), listed.grammar, origin, utf8_chars(listed.form))
+  claim gives(unstacked(lexicon, listed.stem), listed.grammar, origin, utf8_chars(listed.form))
     == listed_of(lexicon, listed.stem).has((origin, listed))
 
   all = listed_of(lexicon, listed.stem)
@@ -35,7 +37,7 @@ proof fn tables_give_regular_forms(lexicon: Lexicon, stems: [Stem]) {
 pub proof fn row_is_given(lexicon: Lexicon, stem: Stem, row: Row) {
   require lexicon.stems.has(stem), rows_named(lexicon.tables, stem.table_name).has(row)
   claim gives(
-    spellings_of(lexicon, stem.text),
+    spellings_of(lexicon, stem.text, row.grammar),
     row.grammar,
     :regular,
     regular_letters(lexicon, utf8_chars(stem.text), row.ending),
@@ -51,6 +53,8 @@ pub proof fn row_is_given(lexicon: Lexicon, stem: Stem, row: Row) {
   row_has_a_cell(rows, row)
   prove table_spellings(lexicon, cells_of(rows), utf8_chars(stem.text), false).has(spelling)
   prove stems_of(lexicon, stem.text).has(stem)
+  prove unstacked(lexicon, stem.text).has(spelling)
+  spelling_is_found(lexicon, stem.text, row.grammar, spelling)
 }
 
 proof fn row_has_a_cell(rows: [Row], row: Row) {
@@ -59,4 +63,267 @@ proof fn row_has_a_cell(rows: [Row], row: Row) {
   }
 
   if rows.size > 0 { row_has_a_cell(rows[..rows.size - 1], row) }
+}
+
+// ---- Stacked forms, a spelling at a time
+
+// The spelling is what this ending makes of `base`, which is a form for the earlier grammar.
+pub spec fn is_made_by(
+  lexicon: Lexicon,
+  earlier: Str,
+  base: [Int],
+  is_variant: Bool,
+  cell: Cell,
+  spelling: Spelling,
+) -> Bool {
+  is_joined(earlier, cell.grammar, spelling.grammar)
+    and spelling.origin
+      == (if is_variant or cell.is_variant { Origin.regular_variant } else { Origin.regular })
+    and spelling.letters == regular_letters(lexicon, base, cell.ending)
+}
+
+pub spec fn table_makes(
+  lexicon: Lexicon,
+  name: Str,
+  earlier: Str,
+  base: [Int],
+  is_variant: Bool,
+  spelling: Spelling,
+) -> Bool {
+  opaque
+
+  any cell in cells_of(rows_named(lexicon.tables, name)) {
+    is_made_by(lexicon, earlier, base, is_variant, cell, spelling)
+  }
+}
+
+pub spec fn form_makes(
+  lexicon: Lexicon,
+  stem: Str,
+  earlier: Str,
+  base: [Int],
+  is_variant: Bool,
+  spelling: Spelling,
+) -> Bool {
+  opaque
+
+  any name: Text {
+    takes(lexicon, stem, earlier, name)
+      and table_makes(lexicon, name, earlier, base, is_variant, spelling)
+  }
+}
+
+pub spec fn is_built_on(lexicon: Lexicon, stem: Str, earlier: Str, spelling: Spelling) -> Bool {
+  opaque
+
+  rivals = spellings_of(lexicon, stem, earlier)
+  any base in rivals {
+    is_accepted(rivals, earlier, base.letters)
+      and form_makes(
+        lexicon,
+        stem,
+        earlier,
+        base.letters,
+        is_kept(rivals, earlier, base.letters, true),
+        spelling,
+      )
+  }
+}
+
+pub proof fn spelling_is_found(lexicon: Lexicon, stem: Str, grammar: Text, spelling: Spelling) {
+  claim spellings_of(lexicon, stem, grammar).has(spelling)
+    == (spelling.grammar == grammar
+      and (unstacked(lexicon, stem).has(spelling)
+        or any earlier: Text { is_built_on(lexicon, stem, earlier, spelling) }))
+
+  stacked_is_found(lexicon, stem, grammar, grammar.size, spelling)
+  prove every earlier: Text {
+    if is_built_on(lexicon, stem, earlier, spelling) { earlier.size < spelling.grammar.size }
+  } by {
+    built_is_taken(lexicon, stem, earlier, spelling)
+  }
+}
+
+pub proof fn built_is_taken(lexicon: Lexicon, stem: Str, earlier: Text, spelling: Spelling) {
+  require is_built_on(lexicon, stem, earlier, spelling)
+  claim any name: Text { takes(lexicon, stem, earlier, name) }
+  claim earlier.size < spelling.grammar.size
+    and spelling.grammar[earlier.size] == ' '
+    and spelling.grammar.bytes[..earlier.size] == earlier.bytes
+  claim spelling.origin is :regular | :regular_variant
+}
+
+proof fn stacked_is_found(
+  lexicon: Lexicon,
+  stem: Str,
+  grammar: Text,
+  end: Int,
+  spelling: Spelling,
+) {
+  require 0 <= end <= grammar.size
+  decreases end
+  claim stacked_before(lexicon, stem, grammar, end).has(spelling)
+    == (spelling.grammar == grammar and any earlier: Text {
+      earlier.size < end and is_built_on(lexicon, stem, earlier, spelling)
+    })
+
+  if end > 0 {
+    stacked_is_found(lexicon, stem, grammar, end - 1, spelling)
+    prove every earlier: Text {
+      if spelling.grammar == grammar
+          and earlier.size == end - 1
+          and is_built_on(lexicon, stem, earlier, spelling) {
+        grammar[end - 1] == ' ' and grammar.bytes[..end - 1] == earlier.bytes
+      }
+    } by {
+      built_is_taken(lexicon, stem, earlier, spelling)
+    }
+
+    if grammar[end - 1] == ' ' {
+      stacked_is_built(lexicon, stem, grammar[..end - 1], grammar, spelling)
+    }
+  }
+}
+
+proof fn stacked_has(
+  lexicon: Lexicon,
+  rivals: [Spelling],
+  earlier: Str,
+  cells: [Cell],
+  spelling: Spelling,
+) {
+  claim stacked(lexicon, rivals, earlier, cells).has(spelling) == any base in rivals {
+    is_accepted(rivals, earlier, base.letters)
+      and table_spellings(
+        lexicon,
+        cells,
+        base.letters,
+        is_kept(rivals, earlier, base.letters, true),
+      ).has(spelling)
+  }
+}
+
+proof fn stacked_is_built(
+  lexicon: Lexicon,
+  stem: Str,
+  earlier: Text,
+  grammar: Text,
+  spelling: Spelling,
+) {
+  rivals = spellings_of(lexicon, stem, earlier)
+  cells = cells_after(lexicon, stem, earlier, grammar)
+  claim stacked(lexicon, rivals, earlier, cells).has(spelling)
+    == (spelling.grammar == grammar and is_built_on(lexicon, stem, earlier, spelling))
+
+  stacked_has(lexicon, rivals, earlier, cells, spelling)
+  prove every base in rivals {
+    table_spellings(lexicon, cells, base.letters, is_kept(rivals, earlier, base.letters, true))
+        .has(spelling)
+      == (spelling.grammar == grammar
+        and form_makes(
+          lexicon,
+          stem,
+          earlier,
+          base.letters,
+          is_kept(rivals, earlier, base.letters, true),
+          spelling,
+        ))
+  } by {
+    cells_make(
+      lexicon,
+      stem,
+      earlier,
+      grammar,
+      base.letters,
+      is_kept(rivals, earlier, base.letters, true),
+      spelling,
+    )
+  }
+}
+
+proof fn cells_make(
+  lexicon: Lexicon,
+  stem: Str,
+  earlier: Text,
+  grammar: Text,
+  base: [Int],
+  is_variant: Bool,
+  spelling: Spelling,
+) {
+  claim table_spellings(lexicon, cells_after(lexicon, stem, earlier, grammar), base, is_variant)
+      .has(spelling)
+    == (spelling.grammar == grammar
+      and form_makes(lexicon, stem, earlier, base, is_variant, spelling))
+
+  all = lexicon.tables
+    .filter(next => takes(lexicon, stem, earlier, next.name))
+    .flat_map(next => cells_of(rows_named(lexicon.tables, next.name)))
+  prove every cell: Cell {
+    all.has(cell) == any name: Text {
+      takes(lexicon, stem, earlier, name) and cells_of(rows_named(lexicon.tables, name)).has(cell)
+    }
+  }
+
+  prove form_makes(lexicon, stem, earlier, base, is_variant, spelling) == any cell in all {
+    is_made_by(lexicon, earlier, base, is_variant, cell, spelling)
+  }
+}
+
+proof fn only_regular_is_stacked(lexicon: Lexicon, listed: Listed, origin: Origin) {
+  (stem, grammar, letters) = (listed.stem, listed.grammar, utf8_chars(listed.form))
+
+  require origin is :irregular | :listed_variant
+
+  claim gives(spellings_of(lexicon, stem, grammar), grammar, origin, letters)
+    == gives(unstacked(lexicon, stem), grammar, origin, letters)
+
+  spelling = Spelling { grammar, origin, letters }
+  spelling_is_found(lexicon, stem, grammar, spelling)
+  prove every earlier: Text { not is_built_on(lexicon, stem, earlier, spelling) } by {
+    if is_built_on(lexicon, stem, earlier, spelling) {
+      built_is_taken(lexicon, stem, earlier, spelling)
+    }
+  }
+}
+
+pub proof fn stacked_row_is_given(
+  lexicon: Lexicon,
+  stem: Str,
+  earlier: Text,
+  form: Spelling,
+  name: Text,
+  row: Row,
+  grammar: Text,
+) {
+  (rivals, base) = (spellings_of(lexicon, stem, earlier), form.letters)
+
+  require is_kept(rivals, earlier, base, false), takes(lexicon, stem, earlier, name)
+  require rows_named(lexicon.tables, name).has(row), is_joined(earlier, row.grammar, grammar)
+
+  claim gives(
+    spellings_of(lexicon, stem, grammar),
+    grammar,
+    :regular,
+    regular_letters(lexicon, base, row.ending),
+  )
+
+  spelling = Spelling {
+    grammar,
+    origin: :regular,
+    letters: regular_letters(lexicon, base, row.ending),
+  }
+
+  row_has_a_cell(rows_named(lexicon.tables, name), row)
+  prove is_made_by(
+    lexicon,
+    earlier,
+    base,
+    false,
+    Cell { grammar: row.grammar, ending: row.ending, is_variant: false },
+    spelling,
+  )
+  prove table_makes(lexicon, name, earlier, base, false, spelling)
+  prove form_makes(lexicon, stem, earlier, base, false, spelling)
+  prove is_built_on(lexicon, stem, earlier, spelling)
+  spelling_is_found(lexicon, stem, grammar, spelling)
 }

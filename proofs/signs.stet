@@ -7,16 +7,63 @@ pub proof fn pairing_is_clean(lexicon: Lexicon, pairing: Pairing) {
     is_clean(pairing.word) and is_clean(pairing.reading.stem)
   }
 
-  stem = pairing.reading.stem
+  spellings_are_clean(lexicon, pairing.reading.stem, pairing.reading.grammar)
+  signs_are_letters(pairing.word)
+}
+
+proof fn spellings_are_clean(lexicon: Lexicon, stem: Text, grammar: Text) {
+  require is_clean_lexicon(lexicon)
+  decreases grammar.size
+  claim every spelling in spellings_of(lexicon, stem, grammar) {
+    is_clean(stem) and lack_signs(spelling.letters)
+  } by {
+    spelling_is_found(lexicon, stem, grammar, spelling)
+    unstacked_are_clean(lexicon, stem)
+    prove every earlier: Text {
+      if is_built_on(lexicon, stem, earlier, spelling) {
+        is_clean(stem) and lack_signs(spelling.letters)
+      }
+    } by {
+      built_is_taken(lexicon, stem, earlier, spelling)
+      spellings_are_clean(lexicon, stem, earlier)
+      built_is_clean(lexicon, stem, earlier, spelling)
+    }
+  }
+}
+
+proof fn built_is_clean(lexicon: Lexicon, stem: Text, earlier: Text, spelling: Spelling) {
+  rivals = spellings_of(lexicon, stem, earlier)
+
+  require is_clean_lexicon(lexicon), is_built_on(lexicon, stem, earlier, spelling)
+  require every base in rivals { lack_signs(base.letters) }
+
+  claim lack_signs(spelling.letters) and not rivals.is_empty()
+
+  prove every base in rivals {
+    every name: Text {
+      every cell in cells_of(rows_named(lexicon.tables, name)) {
+        lack_signs(regular_letters(lexicon, base.letters, cell.ending))
+      }
+    }
+  } by {
+    prove is_clean_ending(cell.ending)
+    table_is_clean(lexicon, [cell], base.letters, false)
+    prove table_spellings(lexicon, [cell], base.letters, false)[0].letters
+      == regular_letters(lexicon, base.letters, cell.ending)
+  }
+}
+
+proof fn unstacked_are_clean(lexicon: Lexicon, stem: Text) {
+  require is_clean_lexicon(lexicon)
+  claim every spelling in unstacked(lexicon, stem) {
+    is_clean(stem) and lack_signs(spelling.letters)
+  }
+
   stems_are_clean(lexicon, stems_of(lexicon, stem))
   prove every listed in listed_of(lexicon, stem) {
     is_clean(stem) and lack_signs(utf8_chars(listed.1.form))
   } by {
     signs_are_letters(listed.1.form)
-  }
-
-  prove every spelling in spellings_of(lexicon, stem) {
-    is_clean(stem) and lack_signs(spelling.letters)
   }
 }
 
