@@ -227,3 +227,28 @@ pub spec fn prefix_of(ending: Ending) -> [Int] {
 pub spec fn suffix_of(ending: Ending) -> [Int] {
   if ending.suffix.is_empty() { [] } else { [Int(join)] + utf8_chars(ending.suffix) }
 }
+
+// The letters are a row's standard ending on the stem's standard spelling.
+pub spec fn is_from_row(lexicon: Lexicon, stem: Str, grammar: Str, letters: [Int]) -> Bool {
+  any entry in stems_of(lexicon, stem) {
+    any row in rows_named(lexicon.tables, entry.table_name) {
+      row.grammar == grammar and letters == regular_letters(lexicon, utf8_chars(stem), row.ending)
+    }
+  }
+}
+
+// The letters are a row's standard ending on `base`, which is a form for the earlier grammar.
+pub spec fn is_on_form(
+  lexicon: Lexicon,
+  earlier: Str,
+  base: [Int],
+  grammar: Str,
+  letters: [Int],
+) -> Bool {
+  any next in lexicon.tables {
+    any row in next.rows {
+      is_joined(earlier, row.grammar, grammar)
+        and letters == regular_letters(lexicon, base, row.ending)
+    }
+  }
+}

@@ -3,7 +3,9 @@
 
 import ./lexicon { Lexicon, Listed, Problem, Reading, Row, Stem }
 import ./meaning {
-  Pairing, has_pairing, is_settled, listed_forms_are_given, row_is_given, rows_named, spellings_of,
+  Pairing, Spelling, has_pairing, is_joined, is_from_row, is_kept, is_on_form, regular_letters,
+  regular_form_has_a_source, stacked_row_is_given, takes, is_settled, listed_forms_are_given,
+  row_is_given, rows_named, spellings_of,
 }
 import ./problems { has_problem, has_stem_problem }
 import ./signs { is_clean, pairing_is_clean }
@@ -166,6 +168,77 @@ pub proof fn no_sign_is_produced(text: Text, stem: Text, grammar: Text) {
       and compile(lexicon) returns dictionary
       and dictionary.generate(stem, grammar) returns some(form) {
     pairing_is_clean(lexicon, Pairing { word: form, reading: Reading { stem, grammar } })
+  }
+}
+
+// Rule 10: a form that takes a table has a stacked form for each row. That's listed as irregular,
+// or else it's the row's ending on the very form that's produced for the earlier grammar.
+pub proof fn stacked_form_is_built_on_the_given_one(
+  lexicon: Lexicon,
+  stem: Text,
+  earlier: Text,
+  name: Text,
+  row: Row,
+  grammar: Text,
+) {
+  require takes(lexicon, stem, earlier, name), rows_named(lexicon.tables, name).has(row)
+  require is_joined(earlier, row.grammar, grammar)
+  claim if compile(lexicon) returns dictionary
+      and dictionary.generate(stem, earlier) returns some(base)
+      and dictionary.generate(stem, grammar) returns produced {
+    produced is some(form)
+      and (lexicon.irregulars.has(Listed { stem, grammar, form })
+        or utf8_chars(form) == regular_letters(lexicon, utf8_chars(base), row.ending))
+  }
+
+  mentioned_form_is_produced(lexicon, stem, grammar)
+  if compile(lexicon) returns dictionary and dictionary.generate(stem, earlier) returns some(base) {
+    forms_are_the_lexicons(lexicon, stem, earlier, base)
+    spelling = Spelling { grammar: earlier, origin: :regular, letters: utf8_chars(base) }
+    stacked_row_is_given(lexicon, stem, earlier, spelling, name, row, grammar)
+    if dictionary.generate(stem, grammar) returns some(form) {
+      forms_are_the_lexicons(lexicon, stem, grammar, form)
+      listed_forms_are_given(lexicon, Listed { stem, grammar, form })
+      prove is_settled(spellings_of(lexicon, stem, grammar))
+    }
+  }
+}
+
+// Rule 10, whichever tables a form takes: nothing that's produced rests on a variant or a replaced
+// form. It's listed, or it's a row's ending on the stem or on another form that's produced.
+pub proof fn given_form_rests_on_a_given_one(lexicon: Lexicon, stem: Text, grammar: Text) {
+  claim if compile(lexicon) returns dictionary
+      and dictionary.generate(stem, grammar) returns some(form) {
+    lexicon.irregulars.has(Listed { stem, grammar, form })
+      or lexicon.extras.has(Listed { stem, grammar, form })
+      or is_from_row(lexicon, stem, grammar, utf8_chars(form))
+      or any earlier: Text {
+        if dictionary.generate(stem, earlier) returns produced {
+          produced is some(base)
+            and is_on_form(lexicon, earlier, utf8_chars(base), grammar, utf8_chars(form))
+        }
+      }
+  }
+
+  if compile(lexicon) returns dictionary and dictionary.generate(stem, grammar) returns some(form) {
+    forms_are_the_lexicons(lexicon, stem, grammar, form)
+    listed_forms_are_given(lexicon, Listed { stem, grammar, form })
+    regular_form_has_a_source(lexicon, Listed { stem, grammar, form })
+    prove every earlier: Text {
+      if dictionary.generate(stem, earlier) returns produced {
+        every spelling in spellings_of(lexicon, stem, earlier) {
+          if is_kept(spellings_of(lexicon, stem, earlier), earlier, spelling.letters, false) {
+            produced is some(base) and utf8_chars(base) == spelling.letters
+          }
+        }
+      }
+    } by {
+      mentioned_form_is_produced(lexicon, stem, earlier)
+      prove is_settled(spellings_of(lexicon, stem, earlier))
+      if dictionary.generate(stem, earlier) returns some(base) {
+        forms_are_the_lexicons(lexicon, stem, earlier, base)
+      }
+    }
   }
 }
 

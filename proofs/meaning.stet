@@ -327,3 +327,84 @@ pub proof fn stacked_row_is_given(
   prove is_built_on(lexicon, stem, earlier, spelling)
   spelling_is_found(lexicon, stem, grammar, spelling)
 }
+
+pub proof fn regular_form_has_a_source(lexicon: Lexicon, listed: Listed) {
+  (stem, grammar, letters) = (listed.stem, listed.grammar, utf8_chars(listed.form))
+  claim if gives(spellings_of(lexicon, stem, grammar), grammar, :regular, letters) {
+    lexicon.extras.has(listed)
+      or is_from_row(lexicon, stem, grammar, letters)
+      or any earlier: Text {
+        any base in spellings_of(lexicon, stem, earlier) {
+          is_kept(spellings_of(lexicon, stem, earlier), earlier, base.letters, false)
+            and is_on_form(lexicon, earlier, base.letters, grammar, letters)
+        }
+      }
+  }
+
+  spelling = Spelling { grammar, origin: :regular, letters }
+  spelling_is_found(lexicon, stem, grammar, spelling)
+  if unstacked(lexicon, stem).has(spelling) { unstacked_has_a_source(lexicon, listed) }
+  prove every earlier: Text {
+    if is_built_on(lexicon, stem, earlier, spelling) {
+      any base in spellings_of(lexicon, stem, earlier) {
+        is_kept(spellings_of(lexicon, stem, earlier), earlier, base.letters, false)
+          and is_on_form(lexicon, earlier, base.letters, grammar, letters)
+      }
+    }
+  } by {
+    regular_is_on_standard(lexicon, stem, earlier, spelling)
+  }
+}
+
+proof fn standard_cells_are_rows(rows: [Row]) {
+  claim every cell in cells_of(rows) {
+    cell.is_variant or any row in rows { row.grammar == cell.grammar and row.ending == cell.ending }
+  }
+
+  if rows.size > 0 { standard_cells_are_rows(rows[..rows.size - 1]) }
+}
+
+proof fn unstacked_has_a_source(lexicon: Lexicon, listed: Listed) {
+  (stem, grammar, letters) = (listed.stem, listed.grammar, utf8_chars(listed.form))
+  spelling = Spelling { grammar, origin: :regular, letters }
+
+  require unstacked(lexicon, stem).has(spelling)
+
+  claim lexicon.extras.has(listed) or is_from_row(lexicon, stem, grammar, letters)
+
+  prove every other in listed_of(lexicon, stem) {
+    if listed_spelling(other) == spelling { lexicon.extras.has(listed) }
+  } by {
+    utf8_back(other.1.form, listed.form)
+  }
+
+  prove every entry in stems_of(lexicon, stem) {
+    if stem_spellings(lexicon, entry).has(spelling) { is_from_row(lexicon, stem, grammar, letters) }
+  } by {
+    rows = rows_named(lexicon.tables, entry.table_name)
+    standard_cells_are_rows(rows)
+    prove table_spellings(lexicon, cells_of(rows), utf8_chars(stem), false).has(spelling)
+  }
+}
+
+proof fn regular_is_on_standard(lexicon: Lexicon, stem: Text, earlier: Text, spelling: Spelling) {
+  rivals = spellings_of(lexicon, stem, earlier)
+
+  require is_built_on(lexicon, stem, earlier, spelling), spelling.origin == :regular
+
+  claim any base in rivals {
+    is_kept(rivals, earlier, base.letters, false)
+      and is_on_form(lexicon, earlier, base.letters, spelling.grammar, spelling.letters)
+  }
+
+  prove every base in rivals {
+    every name: Text {
+      not table_makes(lexicon, name, earlier, base.letters, true, spelling)
+        and if table_makes(lexicon, name, earlier, base.letters, false, spelling) {
+          is_on_form(lexicon, earlier, base.letters, spelling.grammar, spelling.letters)
+        }
+    }
+  } by {
+    standard_cells_are_rows(rows_named(lexicon.tables, name))
+  }
+}
