@@ -103,7 +103,7 @@ pub fn compile(lexicon: Lexicon) -> Compiled fails Problem {
     invariant every _, other in entries { knows_entry(grammars, other) }
 
     prove entry == entry_in(entries, stem)
-    taken = tables_taken(entry, followers, proof_only(lexicon), proof_only(stem))
+    taken = tables_taken(entry, followers, lexicon, proof_only(stem))
     spec before = grammars
     proof taken_tables_exist(taken, lexicon, stem, endings, grammars)
     add_stacked_grammars(taken, endings, edit grammars, proof_only(lexicon))

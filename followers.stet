@@ -106,19 +106,19 @@ data Link { grammar: Text, next_table: Text }
 pub fn tables_taken(
   entry: Entry,
   followers: Followers,
-  _lexicon: ProofOnly<Lexicon>,
+  lexicon: Lexicon,
   _stem: ProofOnly<Text>,
 ) -> Taken {
-  spec lines = _lexicon.after_rows
+  spec lines = lexicon.after_rows
 
-  proved require is_entry_of(entry, _lexicon, _stem) and are_followers_of(followers, lines)
+  proved require is_entry_of(entry, lexicon, _stem) and are_followers_of(followers, lines)
   proved require every name: Text { ends_within(lines, name, lines.size) }
   proved require _stem.size <= Size.max_items()
-  claim is_taken_by(result, _lexicon, _stem)
+  claim is_taken_by(result, lexicon, _stem)
 
   singled_out = Set.of(entry.after_forms.map(line => line.grammar))
   prove every grammar: Text {
-    singled_out.has(grammar) == is_singled_out(_lexicon, _stem, grammar)
+    singled_out.has(grammar) == is_singled_out(lexicon, _stem, grammar)
   }
 
   var links =
@@ -128,7 +128,7 @@ pub fn tables_taken(
       links.has(link)
         == ((any line in entry.after_forms {
           line.grammar == link.grammar and line.next_table == link.next_table
-        }) or any done in entry.stems[..at] { is_from(_lexicon, _stem, [], done.table_name, link) })
+        }) or any done in entry.stems[..at] { is_from(lexicon, _stem, [], done.table_name, link) })
     }
 
     links.append(
@@ -137,45 +137,45 @@ pub fn tables_taken(
         listed.table_name,
         followers,
         singled_out,
-        proof_only(_lexicon),
+        proof_only(lexicon),
         proof_only(_stem),
       )
     )
   }
 
-  prove every link: Link { links.has(link) == is_first(_lexicon, _stem, link) }
-  proof first_links_are_true(_lexicon, _stem)
+  prove every link: Link { links.has(link) == is_first(lexicon, _stem, link) }
+  proof first_links_are_true(lexicon, _stem)
   var taken = Map<Text, Set<Text>>()
-  spec var passes_left = lines.size
-  while not links.is_empty() {
-    invariant is_closed(_lexicon, _stem, taken, links)
+
+  // Since the lines have no loop, no chain of them uses one twice.
+  for pass in 0..lexicon.after_rows.size + 1 {
+    invariant is_closed(lexicon, _stem, taken, links)
     invariant every _, names in taken {
       any name: Text { names.has(name) }
     }
 
     invariant every link in links {
-      passes_left >= 0 and ends_within(lines, link.next_table, passes_left)
+      pass <= lines.size and ends_within(lines, link.next_table, lines.size - pass)
     }
 
-    decreases passes_left + 1
-
+    if links.is_empty() { break }
     var later = List<Link>()
     for at, link in links {
-      invariant is_closed(_lexicon, _stem, taken, links[at..] + later)
+      invariant is_closed(lexicon, _stem, taken, links[at..] + later)
       invariant every _, names in taken {
         any name: Text { names.has(name) }
       }
 
       invariant every next in later {
-        passes_left > 0 and ends_within(lines, next.next_table, passes_left - 1)
+        pass < lines.size and ends_within(lines, next.next_table, lines.size - pass - 1)
       }
 
-      prove is_true(_lexicon, _stem, link)
-      proof later_links_are_true(_lexicon, _stem, link)
-      prove passes_left >= 0 and ends_within(lines, link.next_table, passes_left)
+      prove is_true(lexicon, _stem, link)
+      proof later_links_are_true(lexicon, _stem, link)
+      prove pass <= lines.size and ends_within(lines, link.next_table, lines.size - pass)
       prove every next: Link {
-        if follows(_lexicon, _stem, link, next) {
-          passes_left > 0 and ends_within(lines, next.next_table, passes_left - 1)
+        if follows(lexicon, _stem, link, next) {
+          pass < lines.size and ends_within(lines, next.next_table, lines.size - pass - 1)
         }
       }
 
@@ -186,7 +186,7 @@ pub fn tables_taken(
             link.next_table,
             followers,
             singled_out,
-            proof_only(_lexicon),
+            proof_only(lexicon),
             proof_only(_stem),
           )
         )
@@ -194,10 +194,10 @@ pub fn tables_taken(
     }
 
     links = later
-    spec passes_left -= 1
   }
 
-  proof true_links_are_taken(_lexicon, _stem, taken, links)
+  prove if links.size > 0 { links.has(links[0]) }
+  proof true_links_are_taken(lexicon, _stem, taken, links)
   taken
 }
 

@@ -16,8 +16,7 @@ fn taken_by_ox(more: Str) -> Text {
   lexicon = notation.parse("{lines}\n{more}")
   entries = entries_of(lexicon)
   entry = entries.get("ox") else panic("it's a stem")
-  taken =
-    tables_taken(entry, followers_of(lexicon.after_rows), proof_only(lexicon), proof_only("ox"))
+  taken = tables_taken(entry, followers_of(lexicon.after_rows), lexicon, proof_only("ox"))
   taken.map((grammar, names) => "{grammar}: {names.keys().sorted().join(" ")}").sorted().join(", ")
 }
 

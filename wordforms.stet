@@ -67,6 +67,7 @@ pub type Dictionary {
 
 // How many of the graph's paths pair this word with this reading.
 pub spec fn Dictionary.path_count(self, word: Str, reading: Reading) -> Int {
+  require word.size <= Size.max_items()
   claim result >= 0
 
   compiler.pairing_count(@analyzer.states, @grammar_symbols, Pairing { word, reading })

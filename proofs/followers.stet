@@ -80,6 +80,7 @@ proof fn true_links_are_taken(lexicon: Lexicon, stem: Str, taken: Taken, waiting
 
 proof fn true_link_is_taken(lexicon: Lexicon, stem: Str, taken: Taken, grammar: Text, name: Text) {
   require is_closed(lexicon, stem, taken, [])
+  require grammar.size <= Size.max_items(), name.size <= Size.max_items()
   decreases grammar.size
   claim has_link(taken, grammar, name) == takes(lexicon, stem, grammar, name)
 

@@ -131,6 +131,7 @@ pub spec fn is_built_on(lexicon: Lexicon, stem: Str, earlier: Str, spelling: Spe
 }
 
 pub proof fn spelling_is_found(lexicon: Lexicon, stem: Str, grammar: Text, spelling: Spelling) {
+  require grammar.size <= Size.max_items()
   claim spellings_of(lexicon, stem, grammar).has(spelling)
     == (spelling.grammar == grammar
       and (unstacked(lexicon, stem).has(spelling)
@@ -160,6 +161,7 @@ proof fn stacked_is_found(
   end: Int,
   spelling: Spelling,
 ) {
+  require grammar.size <= Size.max_items()
   require 0 <= end <= grammar.size
   decreases end
   claim stacked_before(lexicon, stem, grammar, end).has(spelling)
@@ -255,17 +257,77 @@ proof fn cells_make(
     == (spelling.grammar == grammar
       and form_makes(lexicon, stem, earlier, base, is_variant, spelling))
 
-  all = lexicon.tables
-    .filter(next => takes(lexicon, stem, earlier, next.name))
-    .flat_map(next => cells_of(rows_named(lexicon.tables, next.name)))
-  prove every cell: Cell {
-    all.has(cell) == any name: Text {
-      takes(lexicon, stem, earlier, name) and cells_of(rows_named(lexicon.tables, name)).has(cell)
+  followers = lexicon.tables.filter(next => takes(lexicon, stem, earlier, next.name))
+  all = followers.flat_map(next => cells_of(rows_named(lexicon.tables, next.name)))
+  tables_make(lexicon, followers, earlier, base, is_variant, spelling)
+
+  // A table that makes anything is one of the lexicon's.
+  prove every name: Text {
+    if table_makes(lexicon, name, earlier, base, is_variant, spelling) {
+      any next in lexicon.tables { next.name == name }
     }
   }
 
-  prove form_makes(lexicon, stem, earlier, base, is_variant, spelling) == any cell in all {
+  prove form_makes(lexicon, stem, earlier, base, is_variant, spelling) == any next in followers {
+    table_makes(lexicon, next.name, earlier, base, is_variant, spelling)
+  }
+
+  cells = cells_after(lexicon, stem, earlier, grammar)
+  prove cells == all
+    .filter(cell => is_joined(earlier, cell.grammar, grammar))
+    .map(cell => Cell { ..cell, grammar })
+  joined_cells_make(lexicon, all, earlier, grammar, base, is_variant, spelling)
+}
+
+proof fn tables_make(
+  lexicon: Lexicon,
+  tables: [Table],
+  earlier: Text,
+  base: [Int],
+  is_variant: Bool,
+  spelling: Spelling,
+) {
+  all = tables.flat_map(next => cells_of(rows_named(lexicon.tables, next.name)))
+  claim (any cell in all {
     is_made_by(lexicon, earlier, base, is_variant, cell, spelling)
+  })
+    == any next in tables {
+      table_makes(lexicon, next.name, earlier, base, is_variant, spelling)
+    }
+
+  if tables.size > 0 {
+    tables_make(lexicon, tables[..tables.size - 1], earlier, base, is_variant, spelling)
+  }
+}
+
+proof fn joined_cells_make(
+  lexicon: Lexicon,
+  all: [Cell],
+  earlier: Text,
+  grammar: Text,
+  base: [Int],
+  is_variant: Bool,
+  spelling: Spelling,
+) {
+  joined = all.filter(cell => is_joined(earlier, cell.grammar, grammar))
+  made = table_spellings(lexicon, joined.map(cell => Cell { ..cell, grammar }), base, is_variant)
+  claim made.has(spelling)
+    == (spelling.grammar == grammar and any cell in all {
+      is_made_by(lexicon, earlier, base, is_variant, cell, spelling)
+    })
+
+  // A program that adds the package needs these steps.
+  prove made.size == joined.size and every at, cell in joined {
+    (made[at] == spelling)
+      == (spelling.grammar == grammar
+        and is_made_by(lexicon, earlier, base, is_variant, cell, spelling))
+  }
+
+  prove every cell in all {
+    if spelling.grammar == grammar
+        and is_made_by(lexicon, earlier, base, is_variant, cell, spelling) {
+      joined.has(cell)
+    }
   }
 }
 
@@ -297,6 +359,7 @@ pub proof fn stacked_row_is_given(
 ) {
   (rivals, base) = (spellings_of(lexicon, stem, earlier), form.letters)
 
+  require grammar.size <= Size.max_items(), name.size <= Size.max_items()
   require is_kept(rivals, earlier, base, false), takes(lexicon, stem, earlier, name)
   require rows_named(lexicon.tables, name).has(row), is_joined(earlier, row.grammar, grammar)
 

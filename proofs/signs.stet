@@ -12,6 +12,7 @@ pub proof fn pairing_is_clean(lexicon: Lexicon, pairing: Pairing) {
 }
 
 proof fn spellings_are_clean(lexicon: Lexicon, stem: Text, grammar: Text) {
+  require grammar.size <= Size.max_items()
   require is_clean_lexicon(lexicon)
   decreases grammar.size
   claim every spelling in spellings_of(lexicon, stem, grammar) {

@@ -161,6 +161,7 @@ proof fn grammar_is_ready(
   done: [Text],
   grammar: Text,
 ) {
+  require grammar.size <= Size.max_items()
   require has_built(spellings, lexicon, stem, done), has_shorter(done, lexicon, stem, grammar)
   claim is_part_of(spellings_of(lexicon, stem, grammar), spellings, grammar)
 
@@ -235,6 +236,7 @@ proof fn missing_form_is_named(
   grammar: Text,
   taken: Taken,
 ) {
+  require stem.size <= Size.max_items(), grammar.size <= Size.max_items()
   require is_taken_by(taken, lexicon, stem),
     taken.has(grammar),
     has_shorter(done, lexicon, stem, grammar)
@@ -312,6 +314,20 @@ spec fn are_filed(
 proof fn filed_are_rivals(part: [Spelling], forms: [Form], grammar: Str, grammars: Grammars) {
   require is_part_of(part, spellings_in(forms, grammars), grammar)
   claim is_part_of(part, spellings_in(forms_for(forms, grammar, grammars), grammars), grammar)
+
+  own = forms_for(forms, grammar, grammars)
+  prove every form in forms {
+    own.has(form) == (spelling_of(form, grammars).grammar == grammar)
+  }
+
+  prove every spelling in part { spellings_in(own, grammars).has(spelling) } by {
+    prove any form in forms { spelling_of(form, grammars) == spelling }
+    prove any form in own { spelling_of(form, grammars) == spelling }
+  }
+
+  prove every form in own {
+    spellings_in(forms, grammars).has(spelling_of(form, grammars))
+  }
 }
 
 spec fn are_lined_up(forms: [Form], stem: [Int], grammars: Grammars) -> Bool {
@@ -412,6 +428,7 @@ proof fn chosen_are_bases(
 // ---- The paths of one stem
 
 proof fn problem_is_the_lexicons(spellings: [Spelling], lexicon: Lexicon, stem: Text) {
+  require stem.size <= Size.max_items()
   require are_all_of(spellings, lexicon, stem)
   claim every problem: Problem {
     if has_form_problem(stem, spellings, problem) { has_problem(lexicon, problem) }
@@ -472,6 +489,7 @@ proof fn stem_is_absent(lexicon: Lexicon, stem: Text) {
 }
 
 proof fn nothing_is_stacked(lexicon: Lexicon, stem: Text, grammar: Text) {
+  require grammar.size <= Size.max_items()
   require unstacked(lexicon, stem).is_empty()
   decreases grammar.size
   claim spellings_of(lexicon, stem, grammar).is_empty()
