@@ -39,12 +39,10 @@ fn row_grammars(tables: [Table]) -> RowGrammars {
   claim are_row_grammars(result, tables)
 
   var rows = Map<Text, Set<Text>>()
-  for at, source in tables {
-    invariant every name: Text { rows.has(name) == has_table(tables[..at], name) }
+  for source in tables {
     invariant every name, grammars in rows { are_grammars_of(grammars, rows_named(tables, name)) }
 
     prove not has_table_problem(tables, :repeated_table(source.name))
-    prove rows_named(tables, source.name) == source.rows
     rows[source.name] = Set.of(source.rows.map(row => row.grammar))
   }
 

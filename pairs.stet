@@ -114,9 +114,7 @@ pub fn letters_on(path: [Pair], stem_size: Size) -> List<Letter>? {
   }
 
   var letters = List<Letter>(), done = 0
-  for at, pair in path {
-    invariant symbols_in(letters) == written_side(path[..at])
-
+  for pair in path {
     var place = if done == stem_size { done + 1 } else { 0 }
     if pair.analysis != nothing {
       done += 1

@@ -193,7 +193,6 @@ pub proof fn stacked_form_is_built_on_the_given_one(
 
   mentioned_form_is_produced(lexicon, stem, grammar)
   if compile(lexicon) returns dictionary and dictionary.generate(stem, earlier) returns some(base) {
-    forms_are_the_lexicons(lexicon, stem, earlier, base)
     spelling = Spelling { grammar: earlier, origin: :regular, letters: utf8_chars(base) }
     stacked_row_is_given(lexicon, stem, earlier, spelling, name, row, grammar)
     if dictionary.generate(stem, grammar) returns some(form) {
@@ -234,10 +233,6 @@ pub proof fn given_form_rests_on_a_given_one(lexicon: Lexicon, stem: Text, gramm
       }
     } by {
       mentioned_form_is_produced(lexicon, stem, earlier)
-      prove is_settled(spellings_of(lexicon, stem, earlier))
-      if dictionary.generate(stem, earlier) returns some(base) {
-        forms_are_the_lexicons(lexicon, stem, earlier, base)
-      }
     }
   }
 }

@@ -16,13 +16,8 @@ fn add_stacked_grammars(
 
   for earlier, names in taken {
     invariant (old grammars).names.is_prefix_of(grammars.names)
-    invariant every done, tables in taken {
-      _rest.has(done) or knows_tables_after(grammars, _lexicon, done, tables)
-    }
 
-    spec before = grammars
     for name in names {
-      invariant before.names.is_prefix_of(grammars.names)
       invariant every done in names {
         _rest.has(done)
           or knows_after(grammars, earlier, cells_of(rows_named(_lexicon.tables, done)))
@@ -35,7 +30,6 @@ fn add_stacked_grammars(
       prove stacked.size == cells.size
         and every at, cell in cells { is_joined(earlier, cell.grammar, stacked[at]) }
       grammars.add_all(stacked)
-      prove knows_after(grammars, earlier, cells)
     }
   }
 }
@@ -267,14 +261,6 @@ fn with_tables(
 
   var forms = List<Form>()
   for name in names {
-    invariant is_speller_of(speller, _lexicon) and are_lined_up(forms, stem, grammars)
-    invariant every spelling: Spelling {
-      spellings_in(forms, grammars).has(spelling) == any done in names {
-        not _rest.has(done)
-          and table_makes(_lexicon, done, earlier, symbols_in(base), is_a_variant, spelling)
-      }
-    }
-
     spec cells = cells_of(rows_named(_lexicon.tables, name))
     spec source = Source { lexicon: _lexicon, cells, grammars }
     all = endings.get(name) else never
@@ -312,15 +298,7 @@ fn relabeled(take forms: List<Form>, earlier: Str, grammars: Grammars) -> List<F
     and every at, form in result { is_relabeled(form, (old forms)[at], earlier, grammars) }
 
   for at in 0..forms.size {
-    invariant forms.size == old forms.size
-    invariant every done in 0..at {
-      is_relabeled(forms[done], (old forms)[done], earlier, grammars)
-    }
-
-    invariant every later in at..forms.size { forms[later] == (old forms)[later] }
-
     grammar = stacked_grammar(earlier, forms[at].grammar, grammars)
-    prove grammars.names.has(grammar)
     forms[at].grammar = grammars.symbol_of(grammar) else never
   }
 

@@ -85,8 +85,6 @@ proof fn true_link_is_taken(lexicon: Lexicon, stem: Str, taken: Taken, grammar: 
   claim has_link(taken, grammar, name) == takes(lexicon, stem, grammar, name)
 
   link = Link { grammar, next_table: name }
-  prove if is_in(taken, link) { is_true(lexicon, stem, link) }
-  prove if is_first(lexicon, stem, link) { is_in(taken, link) }
   prove every line in lexicon.after_rows {
     every earlier: Text {
       if line.next_table == name
@@ -98,6 +96,5 @@ proof fn true_link_is_taken(lexicon: Lexicon, stem: Str, taken: Taken, grammar: 
     }
   } by {
     true_link_is_taken(lexicon, stem, taken, earlier, line.table_name)
-    prove follows(lexicon, stem, Link { grammar: earlier, next_table: line.table_name }, link)
   }
 }

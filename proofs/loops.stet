@@ -50,6 +50,5 @@ proof fn loop_never_ends(lines: [AfterRow], names: [Text], at: Int, count: Int) 
   claim not ends_within(lines, names[at], count)
 
   next = if at + 1 < names.size { at + 1 } else { 0 }
-  prove leads_to(lines, names[at], names[next])
   if count > 0 { loop_never_ends(lines, names, next, count - 1) }
 }

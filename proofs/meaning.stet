@@ -54,7 +54,6 @@ pub proof fn row_is_given(lexicon: Lexicon, stem: Stem, row: Row) {
   prove table_spellings(lexicon, cells_of(rows), utf8_chars(stem.text), false).has(spelling)
   prove stems_of(lexicon, stem.text).has(stem)
   prove unstacked(lexicon, stem.text).has(spelling)
-  spelling_is_found(lexicon, stem.text, row.grammar, spelling)
 }
 
 proof fn row_has_a_cell(rows: [Row], row: Row) {
@@ -138,11 +137,6 @@ pub proof fn spelling_is_found(lexicon: Lexicon, stem: Str, grammar: Text, spell
         or any earlier: Text { is_built_on(lexicon, stem, earlier, spelling) }))
 
   stacked_is_found(lexicon, stem, grammar, grammar.size, spelling)
-  prove every earlier: Text {
-    if is_built_on(lexicon, stem, earlier, spelling) { earlier.size < spelling.grammar.size }
-  } by {
-    built_is_taken(lexicon, stem, earlier, spelling)
-  }
 }
 
 pub proof fn built_is_taken(lexicon: Lexicon, stem: Str, earlier: Text, spelling: Spelling) {
@@ -171,15 +165,6 @@ proof fn stacked_is_found(
 
   if end > 0 {
     stacked_is_found(lexicon, stem, grammar, end - 1, spelling)
-    prove every earlier: Text {
-      if spelling.grammar == grammar
-          and earlier.size == end - 1
-          and is_built_on(lexicon, stem, earlier, spelling) {
-        grammar[end - 1] == ' ' and grammar.bytes[..end - 1] == earlier.bytes
-      }
-    } by {
-      built_is_taken(lexicon, stem, earlier, spelling)
-    }
 
     if grammar[end - 1] == ' ' {
       stacked_is_built(lexicon, stem, grammar[..end - 1], grammar, spelling)
@@ -276,7 +261,6 @@ proof fn cells_make(
   prove cells == all
     .filter(cell => is_joined(earlier, cell.grammar, grammar))
     .map(cell => Cell { ..cell, grammar })
-  joined_cells_make(lexicon, all, earlier, grammar, base, is_variant, spelling)
 }
 
 proof fn tables_make(
@@ -300,37 +284,6 @@ proof fn tables_make(
   }
 }
 
-proof fn joined_cells_make(
-  lexicon: Lexicon,
-  all: [Cell],
-  earlier: Text,
-  grammar: Text,
-  base: [Int],
-  is_variant: Bool,
-  spelling: Spelling,
-) {
-  joined = all.filter(cell => is_joined(earlier, cell.grammar, grammar))
-  made = table_spellings(lexicon, joined.map(cell => Cell { ..cell, grammar }), base, is_variant)
-  claim made.has(spelling)
-    == (spelling.grammar == grammar and any cell in all {
-      is_made_by(lexicon, earlier, base, is_variant, cell, spelling)
-    })
-
-  // A program that adds the package needs these steps.
-  prove made.size == joined.size and every at, cell in joined {
-    (made[at] == spelling)
-      == (spelling.grammar == grammar
-        and is_made_by(lexicon, earlier, base, is_variant, cell, spelling))
-  }
-
-  prove every cell in all {
-    if spelling.grammar == grammar
-        and is_made_by(lexicon, earlier, base, is_variant, cell, spelling) {
-      joined.has(cell)
-    }
-  }
-}
-
 proof fn only_regular_is_stacked(lexicon: Lexicon, listed: Listed, origin: Origin) {
   (stem, grammar, letters) = (listed.stem, listed.grammar, utf8_chars(listed.form))
 
@@ -341,11 +294,6 @@ proof fn only_regular_is_stacked(lexicon: Lexicon, listed: Listed, origin: Origi
 
   spelling = Spelling { grammar, origin, letters }
   spelling_is_found(lexicon, stem, grammar, spelling)
-  prove every earlier: Text { not is_built_on(lexicon, stem, earlier, spelling) } by {
-    if is_built_on(lexicon, stem, earlier, spelling) {
-      built_is_taken(lexicon, stem, earlier, spelling)
-    }
-  }
 }
 
 pub proof fn stacked_row_is_given(
@@ -377,16 +325,6 @@ pub proof fn stacked_row_is_given(
   }
 
   row_has_a_cell(rows_named(lexicon.tables, name), row)
-  prove is_made_by(
-    lexicon,
-    earlier,
-    base,
-    false,
-    Cell { grammar: row.grammar, ending: row.ending, is_variant: false },
-    spelling,
-  )
-  prove table_makes(lexicon, name, earlier, base, false, spelling)
-  prove form_makes(lexicon, stem, earlier, base, false, spelling)
   prove is_built_on(lexicon, stem, earlier, spelling)
   spelling_is_found(lexicon, stem, grammar, spelling)
 }
@@ -445,7 +383,6 @@ proof fn unstacked_has_a_source(lexicon: Lexicon, listed: Listed) {
     if stem_spellings(lexicon, entry).has(spelling) { is_from_row(lexicon, stem, grammar, letters) }
   } by {
     rows = rows_named(lexicon.tables, entry.table_name)
-    standard_cells_are_rows(rows)
     prove table_spellings(lexicon, cells_of(rows), utf8_chars(stem), false).has(spelling)
   }
 }

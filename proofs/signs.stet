@@ -8,7 +8,6 @@ pub proof fn pairing_is_clean(lexicon: Lexicon, pairing: Pairing) {
   }
 
   spellings_are_clean(lexicon, pairing.reading.stem, pairing.reading.grammar)
-  signs_are_letters(pairing.word)
 }
 
 proof fn spellings_are_clean(lexicon: Lexicon, stem: Text, grammar: Text) {
@@ -25,7 +24,6 @@ proof fn spellings_are_clean(lexicon: Lexicon, stem: Text, grammar: Text) {
         is_clean(stem) and lack_signs(spelling.letters)
       }
     } by {
-      built_is_taken(lexicon, stem, earlier, spelling)
       spellings_are_clean(lexicon, stem, earlier)
       built_is_clean(lexicon, stem, earlier, spelling)
     }
@@ -47,7 +45,6 @@ proof fn built_is_clean(lexicon: Lexicon, stem: Text, earlier: Text, spelling: S
       }
     }
   } by {
-    prove is_clean_ending(cell.ending)
     table_is_clean(lexicon, [cell], base.letters, false)
     prove table_spellings(lexicon, [cell], base.letters, false)[0].letters
       == regular_letters(lexicon, base.letters, cell.ending)

@@ -44,8 +44,6 @@ proof fn taken_tables_exist(
     every name in names { endings.has(name) }
   } by {
     prove has_link(taken, earlier, name)
-    prove takes(lexicon, stem, earlier, name)
-    prove is_next_table(lexicon, name)
     prove not has_line_problem(lexicon, :unknown_next_table(name))
   }
 }
@@ -79,12 +77,9 @@ proof fn growth_keeps_path(path: [Pair], before: Grammars, grammars: Grammars, p
   claim pairs_up(path, grammars, pairing) == pairs_up(path, before, pairing)
 
   last = path[path.size - 1].analysis
-  prove analysis_side(path) == analysis_side(path[..path.size - 1]) + [last]
-  if before.symbol_of(pairing.reading.grammar) is some(symbol) {
-    prove grammars.names[symbol - first_grammar] == pairing.reading.grammar
-    prove grammars.symbol_of(pairing.reading.grammar) == symbol
-  } else if grammars.symbol_of(pairing.reading.grammar) is some(symbol) {
-    prove not before.has(symbol)
+  if before.symbol_of(pairing.reading.grammar) is some(symbol) {} else if grammars.symbol_of(
+    pairing.reading.grammar
+  ) is some(symbol) {
     prove last != symbol and last != symbol | variant_bit
   }
 }
@@ -127,11 +122,6 @@ proof fn part_keeps_problem(
 proof fn part_is_settled(part: [Spelling], whole: [Spelling], grammar: Text) {
   require is_part_of(part, whole, grammar), is_settled(whole)
   claim is_settled(part)
-
-  if part.size > 0 {
-    prove whole.has(part[0])
-    stays_settled(whole, part, grammar)
-  }
 }
 
 // ---- The spellings of one stem
@@ -174,8 +164,6 @@ proof fn grammar_is_ready(
       if spelling.grammar == grammar and is_built_on(lexicon, stem, earlier, spelling) {
         done.has(earlier)
       }
-    } by {
-      built_is_taken(lexicon, stem, earlier, spelling)
     }
   }
 }
@@ -246,9 +234,7 @@ proof fn missing_form_is_named(
     has_problem(lexicon, :unknown_earlier_form(stem, grammar))
   }
 
-  prove any name: Text { takes(lexicon, stem, grammar, name) } by {
-    prove every name in taken[grammar] { takes(lexicon, stem, grammar, name) }
-  }
+  prove any name: Text { takes(lexicon, stem, grammar, name) }
 
   prove every line in lexicon.after_rows {
     any row in rows_named(lexicon.tables, line.table_name) { row.grammar == line.grammar }
@@ -272,7 +258,6 @@ proof fn missing_form_is_named(
     } by {
       if is_joined(earlier, line.grammar, grammar)
           and takes(lexicon, stem, earlier, line.table_name) {
-        prove has_standard(lexicon, stem, earlier)
         rivals = spellings_of(lexicon, stem, earlier)
         if rivals.first_where(it => is_kept(rivals, earlier, it.letters, false)) is some(base)
             and rows_named(lexicon.tables, line.table_name)
@@ -282,9 +267,6 @@ proof fn missing_form_is_named(
         }
       }
     }
-
-    prove is_singled_out(lexicon, stem, grammar)
-    prove has_grammar_problem(lexicon, stem, grammar, :unknown_earlier_form(stem, grammar))
   }
 }
 
@@ -316,17 +298,9 @@ proof fn filed_are_rivals(part: [Spelling], forms: [Form], grammar: Str, grammar
   claim is_part_of(part, spellings_in(forms_for(forms, grammar, grammars), grammars), grammar)
 
   own = forms_for(forms, grammar, grammars)
-  prove every form in forms {
-    own.has(form) == (spelling_of(form, grammars).grammar == grammar)
-  }
 
   prove every spelling in part { spellings_in(own, grammars).has(spelling) } by {
     prove any form in forms { spelling_of(form, grammars) == spelling }
-    prove any form in own { spelling_of(form, grammars) == spelling }
-  }
-
-  prove every form in own {
-    spellings_in(forms, grammars).has(spelling_of(form, grammars))
   }
 }
 
@@ -365,8 +339,6 @@ proof fn spellings_add_up(a: [Form], b: [Form], grammars: Grammars) {
     spellings_in(a + b, grammars).has(spelling)
       == (spellings_in(a, grammars).has(spelling) or spellings_in(b, grammars).has(spelling))
   }
-
-  prove spellings_in(a + b, grammars) == spellings_in(a, grammars) + spellings_in(b, grammars)
 }
 
 // What's built on the forms that were chosen is all that's built on their grammar.
@@ -410,12 +382,6 @@ proof fn chosen_are_bases(
     part_keeps_word(own, all, earlier, utf8_chars(form.spelling))
   }
 
-  prove every at in kept {
-    own.has(spelling_of(rivals[at], grammars))
-      and is_accepted(own, earlier, utf8_chars(rivals[at].spelling))
-      and is_kept(own, earlier, utf8_chars(rivals[at].spelling), true) == (at != choice.standard)
-  }
-
   prove every base in own {
     if is_accepted(own, earlier, base.letters) {
       any at in kept { utf8_chars(rivals[at].spelling) == base.letters }
@@ -435,7 +401,6 @@ proof fn problem_is_the_lexicons(spellings: [Spelling], lexicon: Lexicon, stem: 
   } by {
     if grammar_in(problem) is some(grammar) {
       part_keeps_problem(stem, spellings_of(lexicon, stem, grammar), spellings, grammar, problem)
-      prove has_grammar_problem(lexicon, stem, grammar, problem)
     }
   }
 }
@@ -482,7 +447,6 @@ proof fn stem_is_absent(lexicon: Lexicon, stem: Text) {
   require is_entry_of(Entry {}, lexicon, stem)
   claim is_absent(lexicon, stem)
 
-  prove every grammar: Text { not is_singled_out(lexicon, stem, grammar) }
   prove every grammar: Text { spellings_of(lexicon, stem, grammar).is_empty() } by {
     nothing_is_stacked(lexicon, stem, grammar)
   }
@@ -498,7 +462,6 @@ proof fn nothing_is_stacked(lexicon: Lexicon, stem: Text, grammar: Text) {
     spelling_is_found(lexicon, stem, grammar, spelling)
     prove every earlier: Text { not is_built_on(lexicon, stem, earlier, spelling) } by {
       if is_built_on(lexicon, stem, earlier, spelling) {
-        built_is_taken(lexicon, stem, earlier, spelling)
         nothing_is_stacked(lexicon, stem, earlier)
       }
     }
