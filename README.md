@@ -43,13 +43,13 @@ fn main() {
 | `compile(lexicon)` | Makes a `Dictionary`, or fails with a `Problem` that names one of its mistakes. |
 | `dictionary.analyze(word)` | Returns every `Reading`, each with a `stem`, a `grammar` and `is_variant`. An unknown word has none. |
 | `dictionary.generate(stem, grammar)` | Returns the standard form, or none. |
-| `dictionary.grammars` | Lists the grammars, so that you can show all of a stem's forms. |
+| `dictionary.grammars` | Lists the grammars, including those of stacked forms, so that you can show all of a stem's forms. |
 
 Text is compared exactly, so deal with capitals, accents and curly apostrophes before you ask. A dictionary isn't saved, and is compiled when your program starts.
 
 demo/ has a larger Somali lexicon, and a program that explains words with it:
 
-    stet run demo/main.stet -- heshay gabarta
+    stet run demo/main.stet -- heshay gabarta gabdhahayga
 
 ## Writing a lexicon
 A line that starts with `@` is a heading. The lines below it have cells, with `|` between them. `//` starts a comment. Headings may come in any order, and more than once, but all of a table's rows go under one heading. A table may have no rows until a stem follows it, and then `compile` refuses the lexicon, even if that stem has forms from elsewhere.
@@ -63,6 +63,8 @@ A line that starts with `@` is a heading. The lines below it have cells, with `|
 | `@variants` | A stem, a grammar, and other spellings of that one form. | `buug \| plural \| buugaag` |
 | `@groups` | A name for some letters, and those letters. | `vowel \| a e i o u` |
 | `@changes` | What changes, what it becomes, and optionally its neighbors on each side of a `_`. | `t \| d \| [vowel]+_` |
+| `@after-rows NAME` | A table and the grammar of one of its rows. Every form that this row gives also takes the endings of the table NAME. | `feminine \| plural` |
+| `@after-forms NAME` | A stem and a grammar. That one form takes NAME's endings, and none from `@after-rows`. | `guri \| plural` |
 
 A grammar is any label that you like. Variants are accepted but never produced.
 
@@ -76,13 +78,66 @@ Changes are made in order, on each form that comes from a table, and everywhere 
 
 Only `parse` looks for commas and `~`, so a `Lexicon` that's filled in from code may use both as letters. Any other change that never matches is still accepted.
 
+## Endings that follow other endings
+*Gabdhahayga*, "my girls", is the irregular plural *gabdho*, then "my", then the article. Such a word is a stacked form.
+
+```
+@changes
+o+k | ah
+k   | g  | y+_
+
+@table feminine
+plural | ~o
+@table my-k
+my | ~kay | ~key
+@table the-k
+definite | ~ka
+
+@after-rows my-k
+feminine | plural
+@after-rows the-k
+feminine | plural
+my-k     | my
+
+@stems feminine
+gabadh
+@irregulars
+gabadh | plural | gabdho
+
+@extras
+nin | plural | niman
+@after-forms the-k
+nin | plural
+```
+
+| Stem | Grammar | Form | Variant |
+|-|-|-|-|
+| gabadh | plural | gabdho | |
+| gabadh | plural definite | gabdhaha | |
+| gabadh | plural my | gabdhahay | gabdhahey |
+| gabadh | plural my definite | gabdhahayga | gabdhaheyga |
+| nin | plural | niman | |
+| nin | plural definite | nimanka | |
+
+- The earlier form stays a word. Each of NAME's rows gives the stem a new form, whose grammar is the earlier grammar, a space and the row's grammar.
+- NAME is an ordinary table, and its rows may be followed in turn, to any depth. A form may take several tables. If several rows give a stem the same grammar, that form takes the tables of them all. A repeated line counts once.
+- A form that has `@after-forms` lines takes only the tables that they name. It may be an extra form, or a stacked one.
+- Each step is spelled by itself, with the finished earlier form as the `~`. So `+` marks only the newest ending, and every change is made again on the whole word. A change that has no `+`, such as `b | bb`, is made once more at each step, even in an irregular form's letters.
+- An irregular form keeps its row's tables. Nothing is built on the form that it replaced.
+- Every accepted variant takes the endings too. A stacked form is a variant if any step was, unless it spells the standard form.
+- Otherwise a stacked form is a regular one. It may be replaced by an irregular form or have listed variants, and later endings build on those. It's refused if it differs from another regular form of its stem and grammar.
+
+`parse` refuses a line under either heading unless it has exactly two cells, and neither is empty. `compile` refuses a line whose NAME is missing or has no rows, and one that names a table, a row or a form that isn't there. It also refuses `@after-rows` lines that lead from a table back to itself, even if no stem reaches them. A heading with no lines is accepted. From code, fill in a `Lexicon`'s `after_rows` and `after_forms`.
+
 ## What's proved and what's tested
-These are proved for every `Lexicon` that `compile` accepts, and whatever text is asked about. proved.stet states them as laws about `compile`, `analyze` and `generate`.
+These are proved for every `Lexicon` that `compile` accepts, and whatever text is asked about, and they cover stacked forms. proved.stet states them as laws about `compile`, `analyze` and `generate`.
 - Every form that's produced is analyzed back to the stem and grammar that produced it.
 - A word gets each reading that the lexicon gives it, once, and no other. A form is produced exactly if it's the lexicon's standard one, and every stem has one for each row of its table.
 - A stem that's listed under a table has at least one form.
 - A listed irregular form is the one that's produced. No other word is then read as that stem and grammar, unless it's listed as a variant of that one form.
 - A variant that's listed for one form is understood. Wherever a word is read as a variant, a different form is produced for that stem and grammar.
+- A form that takes a table has a stacked form for each of its rows. What's produced for that is either listed as irregular, or is the row's ending on the very form that's produced for the earlier grammar.
+- Nothing that's produced is built on a variant or a replaced form. It's listed, or it's a row's standard ending on the stem or on another form that's produced.
 
 So are these:
 - A lexicon that has a mistake is refused, and any `Problem` but `too_large` names a mistake that it really has. So a sound lexicon can only be refused as `too_large`.
@@ -91,18 +146,18 @@ So are these:
 - No deterministic graph with the same paths of letter pairs has fewer states than `state_count`.
 - `parse`, `compile`, `analyze` and `generate` never panic and always end, whatever they're given, unless memory runs out. How long they take is only tested.
 
-What "the lexicon gives" is defined by meaning.stet, what a spelling change does by spelling.stet, and what's a mistake by problems.stet. The code is proved to agree with those three, so a mistake in them would be in the dictionary too. The round trip, the law that a stem has a form, and those on irregular forms and variants don't mention them, and would catch some such mistakes.
+What "the lexicon gives" and which tables a form takes are defined by meaning.stet, what a spelling change does by spelling.stet, and what's a mistake by problems.stet. The code is proved to agree with those three, so a mistake in them would be in the dictionary too. The round trip, the law that a stem has a form, and those on irregular forms and variants don't mention them, and would catch some such mistakes. The last law in the first list does mention meaning.stet, but not to say which tables a form takes or which forms are kept.
 
 These are only tested:
 - **That `parse` reads what the speakers wrote.** Apart from the rule on `,` and `~`, the proofs start from the `Lexicon` that it returns. Hundreds of made-up languages are written as text, in varied layouts, with every kind of line end and with marks that can't be seen, and read back.
 - **That `parse` accepts a `,` or a `~` where it's allowed, and otherwise names the right line.** Each is put at thousands of places in made-up lexicons. The advice that it gives is tested on examples.
 - **That a lexicon of ordinary size is never called `too_large`.** The refusal of one that really is isn't even tested, since it takes billions of letters.
-- **That meaning.stet, spelling.stet and problems.stet say what this page does.** On over a thousand made-up languages, both directions give the same answers as a plain list of entries that shares no code with them (tests/). Most have three letters, so that their words overlap, and fifty have up to 24 letters and 80 grammars.
-- **Which letter is lined up with which.** That decides how small the graph can be, and never what a word means. The compiled graph's paths and size are compared with the plain version's.
+- **That meaning.stet, spelling.stet and problems.stet say what this page does.** On over a thousand made-up languages, both directions give the same answers as a plain list of entries that shares no code with them (tests/). Most have three letters, so that their words overlap, and fifty have up to 24 letters and 80 grammars. A thousand more have stacked endings, or mistakes in those lines.
+- **Which letter is lined up with which.** That decides how small the graph can be, and never what a word means. The compiled graph's paths and size are compared with the plain version's, for lexicons with no stacked forms. That a stacked form keeps the earlier form's lining up is tested on its own.
 - That reading and compiling don't slow down with the square of a lexicon's stems, rows, variants or the other parts that tests/growth.tests lists.
-- `form_count`, `arc_count` and the order of `grammars`.
+- `form_count`, `arc_count`, the order of `grammars`, and that it has no grammar that it shouldn't.
 
-test/large.stet also produces and analyzes every standard form of the lexicons below, and words of a million letters.
+test/large.stet also produces and analyzes every standard form of the lexicons below, and words of a million letters. For the stem that has a million forms, it tries 200.
 
 `stet add` proves again that the package never panics, which takes about half a minute. It still reports 3 loops that may not terminate, since it doesn't count the claims that rule that out. To rely on either fact, put `claim never panics` or `claim terminates` on your own function that calls the package, as slow/added.sh does. A `must not panic` or `must terminate` line in your program doesn't use those claims, and so is refused.
 
@@ -115,8 +170,18 @@ These are from test/large.stet, on one core, with made-up words and 20 spelling 
 | 50,000 | 100 | 4,958,030 | 58,584 | 192,635 | 2.0 s | 0.5 µs | 0.8 µs |
 | 500 | 2,000 | 1,097,800 | 28,474 | 57,130 | 0.5 s | 0.8 µs | 2.2 µs |
 
+These have three tables, and every row of one is followed by the next. They were timed on a slower machine, which takes 3.3 s for the 50,000 stems above.
+
+| Stems | Rows in each table | Forms | States | Arcs | Compiling |
+|-:|-:|-:|-:|-:|-:|
+| 2,000 | 10, 10 and 5 | 1,220,000 | 8,218 | 10,840 | 1.3 s |
+| 500,000 | 1, 1 and 1 | 1,499,820 | 200,291 | 695,433 | 3.2 s |
+| 1 | 100, 100 and 100 | 1,010,100 | 871,257 | 1,881,355 | 1.9 s |
+
+`generate` searches a stem's endings, so it slows down as one stem gets more forms, whether or not they're stacked. With a million, it takes about 7 ms.
+
 A dictionary takes 48 bytes for each arc, since it keeps them sorted for both directions.
 
 Prefixes cost far more than suffixes. A path has its grammar at its end, so each prefix needs its own copy of the stems. 2,000 stems take about 2,700 states with 100 suffixes, and 250,000 with 100 prefixes. `generate` also tries each prefix in turn.
 
-Nothing limits how far changes can lengthen a word. 24 changes that each double it take 1.5 GB, so don't compile a stranger's lexicon without a limit on memory.
+Nothing limits how far changes can lengthen a word. 24 changes that each double it take 1.5 GB. Nor does anything limit stacking, where each further table multiplies the forms by its rows. So don't compile a stranger's lexicon without a limit on memory.
