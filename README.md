@@ -157,7 +157,7 @@ These are only tested:
 - That reading and compiling don't slow down with the square of a lexicon's stems, rows, variants or the other parts that tests/growth.tests lists.
 - `form_count`, `arc_count`, the order of `grammars`, and that it has no grammar that it shouldn't.
 
-test/large.stet also produces and analyzes every standard form of the lexicons below, and words of a million letters. For the stem that has a million forms, it tries 200.
+test/large.stet also produces and analyzes every standard form of the lexicons below, and words of a million letters. The last two lexicons are left to slow/stacked.sh, which tries 200 forms of the stem that has a million.
 
 `stet add` proves again that the package never panics, which takes about half a minute. It still reports 3 loops that may not terminate, since it doesn't count the claims that rule that out. To rely on either fact, put `claim never panics` or `claim terminates` on your own function that calls the package, as slow/added.sh does. A `must not panic` or `must terminate` line in your program doesn't use those claims, and so is refused.
 

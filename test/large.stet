@@ -174,7 +174,11 @@ fn main() {
   check_language(50_000, 100)
   check_language(500, 2_000)
   check_stacked(2_000, [10, 10, 5])
-  check_stacked(500_000, [1, 1, 1])
-  check_stacked(1, [100, 100, 100], stride: 5_003)
   check_long_words()
+
+  // slow/stacked.sh asks for these.
+  if Env.args() is ["extremes"] {
+    check_stacked(500_000, [1, 1, 1])
+    check_stacked(1, [100, 100, 100], stride: 5_003)
+  }
 }

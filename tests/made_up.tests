@@ -131,6 +131,7 @@ pub fn Scale.stacked_language(self, edit rng: Rng) -> Lexicon {
 
   for _ in 0..rng.between(1, 6) {
     from = rng.below(4)
+    first_next = max(from + 1, 2)
     lexicon.after_rows.push(AfterRow {
       table_name: "{if rng.chance(0.01) { 5 } else { from }}",
       grammar: if rng.chance(0.02) {
@@ -138,7 +139,7 @@ pub fn Scale.stacked_language(self, edit rng: Rng) -> Lexicon {
       } else {
         pick(edit rng, lexicon.tables[from].rows).grammar
       },
-      next_table: "{if rng.chance(0.03) { rng.below(6) } else { rng.between(max(from + 1, 2), 4) }}",
+      next_table: "{if rng.chance(0.03) { rng.below(6) } else { rng.between(first_next, 4) }}",
     })
   }
 
