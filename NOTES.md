@@ -1,7 +1,7 @@
 # Notes
 
 ## Open questions
-There are none.
+- May `@missing` lines take away all of a stem's forms? The ticket for that heading doesn't list it as a mistake, but rule 8 forbids it. So such a lexicon is refused, naming the stem. One form is enough, from any table or from `@extras`.
 
 ## Rules that must always hold
 1. Every form that the dictionary gives me is explained as the stem and grammar that I asked for.
@@ -14,14 +14,15 @@ There are none.
 8. A stem that we list under a table always has at least one form, or the lexicon is refused.
 9. No word from a written lexicon has a comma or a `~` in it.
 10. A stacked form that I'm given is either listed as irregular, or built on the very form that I'm given for the earlier grammar, and never on a variant or a replaced form.
+11. A form that we mark as missing is never given to me, and no word is explained as it.
 
-Rules 1 to 9 hold for stacked forms too.
+Rules 1 to 9 and 11 hold for stacked forms too.
 
 ## Other rules
 - Two standard forms for one stem and grammar are refused. Speakers make one a variant, or give the two meanings different grammar.
 - An irregular form with no regular one to replace is refused, since that's usually a typing slip. A form that no table gives is listed as an extra form.
 - `analyze` and `generate` compare text exactly, with its capitals, accents and curly apostrophes. An app folds what a child types before it asks.
-- A line with no effect is accepted, since a lexicon may be half written. The exceptions are a comma or a `~` that would be a letter, a stem under a table with no rows, and an `@after-rows` or `@after-forms` line that names something that isn't there or makes a loop.
+- A line with no effect is accepted, since a lexicon may be half written. The exceptions are a comma or a `~` that would be a letter, a stem under a table with no rows, an `@after-rows` or `@after-forms` line that names something that isn't there or makes a loop, and a `@missing` line for a form that no table would give.
 - There's no limit on a word's length, or on how many forms stacking makes, since we only compile our own lexicons.
 - The graph is laid out for suffixes, since our lexicons have few prefixes.
 - A grammar is one label, compared exactly, so "noun plural" and "plural noun" are different.
@@ -35,7 +36,9 @@ Rules 1 to 9 hold for stacked forms too.
 - An extra form takes no endings, unless an `@after-forms` line names it or a row gives the same form.
 - An `@after-rows` line names a row by its own grammar, such as "my", and an `@after-forms` line names a form by its whole grammar, such as "plural my".
 - An `@after-forms` line only sets the tables of that one form. What's stacked on it follows `@after-rows` again. So such a line may name a table that the form has already been through, and is never a loop.
-- A stacked grammar is only in `grammars` if some stem has a form for it. Those come after all the others.
+- A stacked grammar is only in `grammars` if some stem has a form for it. Those come after all the others. A row's own grammar is there even if it's missing for every stem.
+- A missing form is never judged, so it may be one that two tables spell differently, or that a change empties.
+- A grammar that's gone with an earlier, missing form may still come from another row, or be an extra form. That form stays, and takes no tables from the rows that no longer give it. Without such a form, an `@irregulars`, `@variants` or `@after-forms` line for that grammar is refused.
 - An empty stem or form is refused, even if it was a spelling change that emptied it. So are two tables or two groups with one name.
 - A lexicon is refused as too large if it has about 4 billion letters in one stem or listed form, 4 billion arcs while its graph is built, or 2 billion grammars. Most machines run out of memory first.
 - A letter that a change writes is lined up with the same letter of the stem as the one that it replaces, counting from the left. A stacked form keeps the lining up of the form that it's built on. These only show in the graph's size.
