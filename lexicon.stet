@@ -20,6 +20,9 @@ pub data Lexicon {
   // These let a form take a further table's endings, which makes stacked forms.
   after_rows: List<AfterRow> = [],
   after_forms: List<AfterForm> = [],
+
+  // Forms that a table would give, but that don't exist.
+  missing: List<Missing> = [],
 }
 
 // A table of endings. Each stem that follows it gets a form for each row.
@@ -42,6 +45,9 @@ pub data AfterRow { table_name: Text, grammar: Text, next_table: Text }
 
 // This one form takes the endings of `next_table`, and none that an AfterRow would give it.
 pub data AfterForm { stem: Text, grammar: Text, next_table: Text }
+
+// The stem has no form for this grammar, and so none that would be stacked on that one.
+pub data Missing { stem: Text, grammar: Text }
 
 // One way to understand a written word.
 pub data Reading { stem: Text, grammar: Text, is_variant: Bool = false }

@@ -2,7 +2,7 @@
 
 import unicode
 import ./lexicon {
-  AfterForm, AfterRow, Change, Ending, Group, Lexicon, Listed, Piece, Row, Stem, Table,
+  AfterForm, AfterRow, Change, Ending, Group, Lexicon, Listed, Missing, Piece, Row, Stem, Table,
 }
 import ./signs {
   are_clean, is_clean_change, is_clean_ending, is_clean_group, is_clean_lexicon, is_clean_listed,
@@ -13,7 +13,7 @@ must not panic
 
 pub table Mistake | advice: Str {
   no_heading      | "a heading, such as @table NAME, has to come first"
-  unknown_heading | "the headings are @table NAME, @stems NAME, @groups, @changes, @extras, @irregulars, @variants, @after-rows NAME and @after-forms NAME"
+  unknown_heading | "the headings are @table NAME, @stems NAME, @groups, @changes, @extras, @irregulars, @variants, @missing, @after-rows NAME and @after-forms NAME"
   bad_row         | "write this as: grammar | ending | any variants"
   bad_ending      | "an ending needs exactly one ~, where the stem goes"
   bad_stem        | "write this as: stem | any variants"
@@ -27,6 +27,7 @@ pub table Mistake | advice: Str {
   tilde_in_change | "a change or a group's members can't have a ~, and + is where the stem meets its ending"
   bad_after_row   | "write this as: table | grammar"
   bad_after_form  | "write this as: stem | grammar"
+  bad_missing     | "write this as: stem | grammar"
 }
 
 // Lines are numbered from 1.
@@ -46,6 +47,7 @@ type Section =
   | variants
   | after_rows(Text)
   | after_forms(Text)
+  | missing
 
 pub fn parse(text: Str) -> Lexicon fails BadLine {
   claim if succeeds { is_clean_lexicon(result) }
@@ -109,6 +111,7 @@ fn read_line(line: Str, edit section: Section?, edit lexicon: Lexicon) fails Mis
     }
     :after_rows(next_table) => lexicon.after_rows.push(after_row_of(cells, next_table))
     :after_forms(next_table) => lexicon.after_forms.push(after_form_of(cells, next_table))
+    :missing => lexicon.missing.push(missing_of(cells))
   }
 }
 
@@ -126,6 +129,7 @@ fn open_section(heading: Str, edit lexicon: Lexicon) -> Section fails Mistake {
     ["variants"] => :variants
     ["after-rows", name] => :after_rows(name)
     ["after-forms", name] => :after_forms(name)
+    ["missing"] => :missing
     else => fail :unknown_heading
   }
 }
@@ -182,6 +186,12 @@ fn after_form_of(cells: [Str], next_table: Str) -> AfterForm fails Mistake {
   [stem, grammar] = cells else fail :bad_after_form
   if stem.is_empty() or grammar.is_empty() { fail :bad_after_form }
   AfterForm { stem: in_full(stem), grammar, next_table }
+}
+
+fn missing_of(cells: [Str]) -> Missing fails Mistake {
+  [stem, grammar] = cells else fail :bad_missing
+  if stem.is_empty() or grammar.is_empty() { fail :bad_missing }
+  Missing { stem: in_full(stem), grammar }
 }
 
 // A table that was pasted from a spreadsheet has empty cells where a word has no variants.

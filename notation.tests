@@ -28,6 +28,9 @@ const sample = """
   verb | not past
   @after-forms asked
   aan | plural
+
+  @missing
+  dhig | not past
   """
 
 test "every kind of line is read" {
@@ -62,6 +65,7 @@ test "every kind of line is read" {
     ],
     after_rows: [AfterRow { table_name: "verb", grammar: "not past", next_table: "asked" }],
     after_forms: [AfterForm { stem: "aan", grammar: "plural", next_table: "asked" }],
+    missing: [Missing { stem: "dhig", grammar: "not past" }],
   }
 }
 
@@ -155,6 +159,16 @@ test mistake_in {
   "@after-forms t", "~a | b"       => :not_in_full
   "@after-forms t", "a\tb | c"     => :tab_in_word
   "@after-forms t", "a | b,~"      => none
+  "", "@missing t"                 => :unknown_heading
+  "@missing", "a"                  => :bad_missing
+  "@missing", "a |"                => :bad_missing
+  "@missing", "| b"                => :bad_missing
+  "@missing", "a | b |"            => :bad_missing
+  "@missing", "a | b | c"          => :bad_missing
+  "@missing", "a, b | c"           => :comma
+  "@missing", "~a | b"             => :not_in_full
+  "@missing", "a\tb | c"           => :tab_in_word
+  "@missing", "a | b,~"            => none
 }
 
 test "a second column that's set off by a tab isn't taken for part of the stem" {

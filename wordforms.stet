@@ -30,6 +30,7 @@ pub type Stem = lexicon.Stem
 pub type Listed = lexicon.Listed
 pub type AfterRow = lexicon.AfterRow
 pub type AfterForm = lexicon.AfterForm
+pub type Missing = lexicon.Missing
 pub type Group = lexicon.Group
 pub type Change = lexicon.Change
 pub type Piece = lexicon.Piece
