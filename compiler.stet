@@ -33,7 +33,7 @@ import ./ways { path_count, paths_are_counted, spells }
 
 must not panic
 
-part stacking, proofs/compiler, proofs/stacking
+part missing, stacking, proofs/compiler, proofs/stacking
 
 pub data Compiled { graph: Graph, grammars: Grammars, form_count: Int }
 
@@ -106,7 +106,7 @@ pub fn compile(lexicon: Lexicon) -> Compiled fails Problem {
     taken = tables_taken(entry, followers, lexicon, proof_only(stem))
     spec before = grammars
     proof taken_tables_exist(taken, lexicon, stem, endings, grammars)
-    add_stacked_grammars(taken, endings, edit grammars, proof_only(lexicon))
+    add_stacked_grammars(taken, entry.missing, endings, edit grammars, proof_only(lexicon))
     proof growth_keeps_endings(endings, lexicon, before, grammars)
     proof growth_keeps_paths(added, before, grammars)
     paths = paths_of(stem, entry, taken, endings, grammars, edit speller, proof_only(lexicon))
@@ -164,7 +164,17 @@ fn paths_of(
   claim if fails problem { problem == :too_large or has_problem(_lexicon, problem) }
 
   var forms = forms_of(stem, entry, endings, grammars, edit speller, proof_only(_lexicon))
-  add_stacked(stem, edit forms, taken, endings, grammars, edit speller, proof_only(_lexicon))
+  drop_missing(edit forms, entry.missing, grammars)
+  add_stacked(
+    stem,
+    edit forms,
+    taken,
+    entry.missing,
+    endings,
+    grammars,
+    edit speller,
+    proof_only(_lexicon),
+  )
   spec spellings = spellings_in(forms, grammars)
   proof problem_is_the_lexicons(spellings, _lexicon, stem)
   paths = chosen_paths(stem, forms, grammars)

@@ -4,7 +4,9 @@
 import ./gather { Entry, is_entry_of }
 import ./lexicon { AfterRow, Lexicon, Problem, Row, Table }
 import ./loops { ends_within }
-import ./meaning { after_forms_of, is_joined, is_singled_out, rows_named, stems_of, takes }
+import ./meaning {
+  after_forms_of, is_joined, is_missing, is_singled_out, rows_named, stems_of, takes,
+}
 import ./problems { has_line_problem, has_table, has_table_problem }
 
 must not panic
@@ -114,9 +116,9 @@ pub fn tables_taken(
   proved require _stem.size <= Size.max_items()
   claim is_taken_by(result, lexicon, _stem)
 
-  singled_out = Set.of(entry.after_forms.map(line => line.grammar))
+  set_apart = Set.of(entry.after_forms.map(line => line.grammar)).union(entry.missing)
   prove every grammar: Text {
-    singled_out.has(grammar) == is_singled_out(lexicon, _stem, grammar)
+    set_apart.has(grammar) == is_set_apart(lexicon, _stem, grammar)
   }
 
   var links =
@@ -134,7 +136,7 @@ pub fn tables_taken(
         "",
         listed.table_name,
         followers,
-        singled_out,
+        set_apart,
         proof_only(lexicon),
         proof_only(_stem),
       )
@@ -183,7 +185,7 @@ pub fn tables_taken(
             "{link.grammar} ",
             link.next_table,
             followers,
-            singled_out,
+            set_apart,
             proof_only(lexicon),
             proof_only(_stem),
           )
@@ -200,18 +202,18 @@ pub fn tables_taken(
 }
 
 // Returns the links of the forms that a table gives, whose grammars all begin with `start`. A form
-// that has @after-forms lines gets none from its row.
+// that's missing, or has @after-forms lines, gets none from its row.
 fn links_from(
   start: Str,
   name: Str,
   followers: Followers,
-  singled_out: Set<Text>,
+  set_apart: Set<Text>,
   _lexicon: ProofOnly<Lexicon>,
   _stem: ProofOnly<Text>,
 ) -> List<Link> {
   proved require are_followers_of(followers, _lexicon.after_rows)
   proved require every grammar: Text {
-    singled_out.has(grammar) == is_singled_out(_lexicon, _stem, grammar)
+    set_apart.has(grammar) == is_set_apart(_lexicon, _stem, grammar)
   }
 
   claim every link: Link {
@@ -223,7 +225,7 @@ fn links_from(
   for line in lines {
     invariant every link: Link {
       links.has(link)
-        == (not singled_out.has(link.grammar) and any done in lines {
+        == (not set_apart.has(link.grammar) and any done in lines {
           not _rest.has(done)
             and done.next_table == link.next_table
             and link.grammar.bytes == start.bytes + done.grammar.bytes
@@ -231,7 +233,7 @@ fn links_from(
     }
 
     grammar = "{start}{line.grammar}"
-    if not singled_out.has(grammar) { links.push(Link { grammar, next_table: line.next_table }) }
+    if not set_apart.has(grammar) { links.push(Link { grammar, next_table: line.next_table }) }
   }
 
   links

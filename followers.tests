@@ -41,3 +41,8 @@ test "what's stacked on such a form follows its rows again" {
   expect taken_by_ox("@after-forms owner\nox | plural my")
     == "plural my my: case, plural my: owner, plural: case owner"
 }
+
+test "a missing form takes no tables, and so nor does what would be stacked on it" {
+  expect taken_by_ox("@missing\nox | plural") == ""
+  expect taken_by_ox("@missing\nox | plural my") == "plural: case owner"
+}

@@ -5,8 +5,8 @@ import ./choice { Form, Origin }
 import ./grammars { Grammars }
 import ./lexicon { AfterForm, Ending, Lexicon, Listed, Problem, Row, Stem, Table }
 import ./meaning {
-  Cell, Spelling, after_forms_of, cells_of, cells_of_row, listed_of, listed_spelling, marked,
-  prefix_of, rows_named, unstacked, stem_spellings, stems_of, suffix_of, table_spellings,
+  Cell, Spelling, after_forms_of, cells_of, cells_of_row, is_missing, listed_of, listed_spelling,
+  marked, prefix_of, rows_named, unstacked, stem_spellings, stems_of, suffix_of, table_spellings,
 }
 import ./pairs {
   Letter, Symbol, analysis_side, first_grammar, is_inner, is_letter, line_up, spelled, symbols_in,
@@ -24,12 +24,20 @@ pub data Entry {
   stems: List<Stem> = [],
   listed: List<(Origin, Listed)> = [],
   after_forms: List<AfterForm> = [],
+
+  // The grammars that it has no form for.
+  missing: Set<Text> = Set(),
 }
 
 pub spec fn is_entry_of(entry: Entry, lexicon: Lexicon, stem: Str) -> Bool {
   entry.stems == stems_of(lexicon, stem)
     and entry.listed == listed_of(lexicon, stem)
     and entry.after_forms == after_forms_of(lexicon, stem)
+    and are_missing_of(entry.missing, lexicon, stem)
+}
+
+pub spec fn are_missing_of(missing: Set<Text>, lexicon: Lexicon, stem: Str) -> Bool {
+  every grammar: Text { missing.has(grammar) == is_missing(lexicon, stem, grammar) }
 }
 
 pub spec fn entry_in(entries: Map<Text, Entry>, stem: Str) -> Entry {
@@ -63,6 +71,10 @@ pub fn entries_of(lexicon: Lexicon) -> Map<Text, Entry> {
     }
 
     entries.get_or_insert(line.stem, Entry {}).after_forms.push(line)
+  }
+
+  for line in lexicon.missing {
+    entries.get_or_insert(line.stem, Entry {}).missing.add(line.grammar)
   }
 
   entries

@@ -71,6 +71,7 @@ pub spec data Spelling { grammar: Text, origin: Origin, letters: List<Int> }
 pub spec fn spellings_of(lexicon: Lexicon, stem: Str, grammar: Str) -> [Spelling] {
   decreases (grammar.size, grammar.size + 1)
 
+  if is_missing(lexicon, stem, grammar) { return [] }
   unstacked(lexicon, stem).filter(spelling => spelling.grammar == grammar)
     + stacked_before(lexicon, stem, grammar, grammar.size)
 }
@@ -131,6 +132,7 @@ pub spec fn is_joined(earlier: Str, last: Str, grammar: Str) -> Bool {
 pub spec fn takes(lexicon: Lexicon, stem: Str, grammar: Str, name: Str) -> Bool {
   decreases grammar.size
 
+  if is_missing(lexicon, stem, grammar) { return false }
   if is_singled_out(lexicon, stem, grammar) {
     return any line in lexicon.after_forms {
       line.stem == stem and line.grammar == grammar and line.next_table == name
@@ -152,7 +154,12 @@ pub spec fn is_singled_out(lexicon: Lexicon, stem: Str, grammar: Str) -> Bool {
   any line in lexicon.after_forms { line.stem == stem and line.grammar == grammar }
 }
 
+pub spec fn is_missing(lexicon: Lexicon, stem: Str, grammar: Str) -> Bool {
+  any line in lexicon.missing { line.stem == stem and line.grammar == grammar }
+}
+
 // The spellings that come straight from a stem's tables, or are listed, for all of its grammars.
+// Those of a missing form are among them.
 pub spec fn unstacked(lexicon: Lexicon, stem: Str) -> [Spelling] {
   stems_of(lexicon, stem).flat_map(entry => stem_spellings(lexicon, entry))
     + listed_of(lexicon, stem).map(listed_spelling)

@@ -5,6 +5,7 @@ part of compiler
 // Gives a symbol to the grammar of each of a stem's stacked forms.
 fn add_stacked_grammars(
   taken: Taken,
+  missing: Set<Text>,
   endings: Endings,
   edit grammars: Grammars,
   _lexicon: ProofOnly<Lexicon>,
@@ -26,9 +27,10 @@ fn add_stacked_grammars(
       spec cells = cells_of(rows_named(_lexicon.tables, name))
       proof growth_keeps_endings(endings, _lexicon, old grammars, grammars)
       all = endings.get(name) else never
-      stacked = all.map(affixes => stacked_grammar(earlier, affixes.grammar, grammars))
+      var stacked = all.map(affixes => stacked_grammar(earlier, affixes.grammar, grammars))
       prove stacked.size == cells.size
         and every at, cell in cells { is_joined(earlier, cell.grammar, stacked[at]) }
+      stacked.retain(grammar => not missing.has(grammar))
       grammars.add_all(stacked)
     }
   }
@@ -46,6 +48,7 @@ fn add_stacked(
   stem: Str,
   edit forms: List<Form>,
   taken: Taken,
+  missing: Set<Text>,
   endings: Endings,
   grammars: Grammars,
   edit speller: Speller,
@@ -95,8 +98,17 @@ fn add_stacked(
 
     found = rivals.get(earlier) else fail :unknown_earlier_form(stem, earlier)
     names = taken.get(earlier) else never
-    stacked =
-      built_on(stem, earlier, found, names, endings, grammars, edit speller, proof_only(_lexicon))
+    stacked = built_on(
+      stem,
+      earlier,
+      found,
+      names,
+      missing,
+      endings,
+      grammars,
+      edit speller,
+      proof_only(_lexicon),
+    )
     add_rivals(stacked, taken, grammars, edit rivals, proof_only(forms))
     proof spellings_add_up(forms, stacked, grammars)
     forms.append(stacked)
@@ -142,6 +154,7 @@ fn built_on(
   earlier: Str,
   rivals: [Form],
   names: Set<Text>,
+  missing: Set<Text>,
   endings: Endings,
   grammars: Grammars,
   edit speller: Speller,
@@ -206,6 +219,7 @@ fn built_on(
       base,
       is_a_variant,
       names,
+      missing,
       endings,
       grammars,
       edit speller,
@@ -236,6 +250,7 @@ fn with_tables(
   base: [Letter],
   is_a_variant: Bool,
   names: Set<Text>,
+  missing: Set<Text>,
   endings: Endings,
   grammars: Grammars,
   edit speller: Speller,
@@ -264,12 +279,13 @@ fn with_tables(
     spec cells = cells_of(rows_named(_lexicon.tables, name))
     spec source = Source { lexicon: _lexicon, cells, grammars }
     all = endings.get(name) else never
-    own = table_forms(stem, base, is_a_variant, all, edit speller, proof_only(source))
+    var own = table_forms(stem, base, is_a_variant, all, edit speller, proof_only(source))
     prove own.size == cells.size and every at, form in own {
       spelling_of(form, grammars)
         == table_spellings(_lexicon, cells, symbols_in(base), is_a_variant)[at]
     }
 
+    drop_missing_after(earlier, edit own, missing, grammars)
     more = relabeled(own, earlier, grammars)
     proof table_is_stacked(
       _lexicon,

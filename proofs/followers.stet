@@ -15,9 +15,14 @@ spec fn is_true(lexicon: Lexicon, stem: Str, link: Link) -> Bool {
   takes(lexicon, stem, link.grammar, link.next_table)
 }
 
+// The form takes no tables from its rows.
+spec fn is_set_apart(lexicon: Lexicon, stem: Str, grammar: Str) -> Bool {
+  is_singled_out(lexicon, stem, grammar) or is_missing(lexicon, stem, grammar)
+}
+
 // The link is one that this table's rows make, in forms whose grammars begin with `start`.
 spec fn is_from(lexicon: Lexicon, stem: Str, start: [u8], name: Str, link: Link) -> Bool {
-  not is_singled_out(lexicon, stem, link.grammar) and any line in lexicon.after_rows {
+  not is_set_apart(lexicon, stem, link.grammar) and any line in lexicon.after_rows {
     line.table_name == name
       and line.next_table == link.next_table
       and link.grammar.bytes == start + line.grammar.bytes
@@ -88,7 +93,7 @@ proof fn true_link_is_taken(lexicon: Lexicon, stem: Str, taken: Taken, grammar: 
   prove every line in lexicon.after_rows {
     every earlier: Text {
       if line.next_table == name
-          and not is_singled_out(lexicon, stem, grammar)
+          and not is_set_apart(lexicon, stem, grammar)
           and is_joined(earlier, line.grammar, grammar)
           and takes(lexicon, stem, earlier, line.table_name) {
         is_in(taken, link)

@@ -1,0 +1,126 @@
+// Marks forms as missing, in a small Somali lexicon.
+
+import wordforms { BadLine, Dictionary, Lexicon, Missing, Reading }
+
+const somali = """
+  @changes
+  o+k | ah
+  k | g | y+_
+  @table feminine
+  singular | ~
+  definite | ~ta
+  plural | ~o
+  @table my-k
+  my | ~kay | ~key
+  @table the-k
+  definite | ~ka
+  @after-rows my-k
+  feminine | plural
+  @after-rows the-k
+  feminine | plural
+  my-k | my
+  @stems feminine
+  naag
+  sonkor | sokor
+  @missing
+  """
+
+fn compiled(text: Str) -> Dictionary { wordforms.compile(wordforms.parse(text)) }
+
+// These lines start at line 21, under `@missing`.
+fn with_lines(lines: Str) -> Dictionary { compiled("{somali}\n{lines}") }
+
+fn expect_form(dictionary: Dictionary, stem: Str, grammar: Str, form: Str) {
+  expect dictionary.generate(stem, grammar) == form
+  expect dictionary.analyze(form) == [Reading { stem, grammar }]
+}
+
+test "a missing form is gone, with its variants and all that's stacked on it" {
+  dictionary = with_lines("sonkor | plural")
+  for grammar in ["plural", "plural definite", "plural my", "plural my definite"] {
+    expect dictionary.generate("sonkor", grammar) is none
+  }
+
+  expect dictionary.analyze(each("sonkoro", "sokoro", "sonkoraha", "sonkorahayga")) == []
+}
+
+test "the stem's other forms stay, and so do other stems'" {
+  dictionary = with_lines("sonkor | plural")
+  expect_form(dictionary, "sonkor", "definite", "sonkorta")
+  expect dictionary.analyze("sokorta")
+    == [Reading { stem: "sonkor", grammar: "definite", is_variant: true }]
+  expect_form(dictionary, "naag", "plural", "naago")
+}
+
+fn form_count(lines: Str) -> Int { with_lines(lines).form_count }
+
+test form_count {
+  "// sonkor | plural"               => 24
+  "sonkor | plural"                  => 12
+  "sonkor | plural\nsonkor | plural" => 12
+  "sonkor | plural my"               => 16
+  "sonkor | plural\nnaag | plural"   => 6
+}
+
+test "a stacked form can be missing" {
+  dictionary = with_lines("sonkor | plural my")
+  expect_form(dictionary, "sonkor", "plural", "sonkoro")
+  expect_form(dictionary, "sonkor", "plural definite", "sonkoraha")
+  expect dictionary.analyze(each("sonkorahay", "sokorahey", "sonkorahayga")) == []
+}
+
+test "so can the form that's spelled like the stem" {
+  dictionary = with_lines("sonkor | singular")
+  expect dictionary.analyze("sonkor") == []
+  expect_form(dictionary, "sonkor", "definite", "sonkorta")
+  expect_form(dictionary, "sonkor", "plural definite", "sonkoraha")
+}
+
+test "another reading of the same word stays" {
+  other = Reading { stem: "sonkoro", grammar: "singular" }
+  expect with_lines("sonkor | plural\n@stems feminine\nsonkoro").analyze("sonkoro") == [other]
+  expect with_lines("// sonkor | plural\n@stems feminine\nsonkoro").analyze("sonkoro")
+    == [Reading { stem: "sonkor", grammar: "plural" }, other]
+}
+
+test "a stacked grammar isn't listed once no stem has it" {
+  expect with_lines("sonkor | plural\nnaag | plural").grammars
+    == ["singular", "definite", "plural", "my"]
+  expect with_lines("sonkor | plural my\nnaag | plural my").grammars
+    == ["singular", "definite", "plural", "my", "plural definite"]
+}
+
+test "a form is missing whichever tables would give it, even if they clash or leave no letters" {
+  more = each("@table other\nplural | ~yo\n@stems other\nsonkor", "@changes\nsonkor+o |")
+  expect with_lines(more) fails _
+  expect with_lines("sonkor | plural\n{more}").form_count == 12
+}
+
+test "a grammar that's gone with an earlier form can come from elsewhere, without that row's tables" {
+  more = each(
+    "@table other\nplural my | ~kay\n@stems other\nsonkor",
+    "@extras\nsonkor | plural my | sonkorkay",
+  )
+
+  dictionary = with_lines("sonkor | plural\n{more}")
+  expect_form(dictionary, "sonkor", "plural my", "sonkorkay")
+  expect dictionary.generate("sonkor", "plural my definite") is none
+}
+
+test "the heading may come anywhere, more than once, or with no lines" {
+  text = "@missing\nnaag | plural\n{somali}\n@missing\nsonkor | plural\n@missing"
+  expect compiled(text).form_count == 6
+}
+
+test "a lexicon that's filled in from code can say it too" {
+  missing: List<Missing> = [Missing { stem: "sonkor", grammar: "plural" }]
+  dictionary = wordforms.compile(Lexicon { ..wordforms.parse(somali), missing })
+  expect dictionary.generate("sonkor", "plural") is none
+  expect dictionary.form_count == 12
+}
+
+test "a line without just two cells is refused, and so is a list of stems" {
+  line = each("sonkor", "sonkor |", "sonkor | plural | sonkoro")
+  expect with_lines(line) fails BadLine { line: 21, mistake: :bad_missing }
+  expect with_lines("sonkor, naag | plural") fails BadLine { line: 21, mistake: :comma }
+}
