@@ -103,6 +103,7 @@ pub fn compile(lexicon: Lexicon) -> Compiled fails Problem {
     invariant every _, other in entries { knows_entry(grammars, other) }
 
     prove entry == entry_in(entries, stem)
+    refuse_listed_missing(stem, entry)
     taken = tables_taken(entry, followers, lexicon, proof_only(stem))
     spec before = grammars
     proof taken_tables_exist(taken, lexicon, stem, endings, grammars)
@@ -164,6 +165,7 @@ fn paths_of(
   claim if fails problem { problem == :too_large or has_problem(_lexicon, problem) }
 
   var forms = forms_of(stem, entry, endings, grammars, edit speller, proof_only(_lexicon))
+  refuse_unknown_missing(stem, entry, taken, endings, grammars)
   drop_missing(edit forms, entry.missing, grammars)
   add_stacked(
     stem,

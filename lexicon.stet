@@ -97,6 +97,9 @@ pub type Problem =
   | unknown_earlier_form(stem: Text, grammar: Text)
   // Each of these tables is followed by the next, and the last by the first.
   | table_loop(names: List<Text>)
+  // These are about the forms that are marked as missing.
+  | unknown_missing_form(stem: Text, grammar: Text)
+  | listed_missing_form(stem: Text, grammar: Text)
   // A word's letters, the grammars or the graph's arcs can't be numbered in 32 bits.
   | too_large
 
@@ -130,6 +133,8 @@ pub Problem is Shown {
       :unknown_earlier_form(stem, grammar) =>
         "endings follow '{stem}' ({grammar}), but there's no such form"
       :table_loop(names) => "endings follow each other in a loop, through '{names.join("' and '")}'"
+      :unknown_missing_form(stem, grammar) => "'{stem}' ({grammar}) is marked as missing, but no table gives it, or it's stacked on another missing form"
+      :listed_missing_form(stem, grammar) => "'{stem}' ({grammar}) is marked as missing, but it's also listed under @irregulars, @extras, @variants or @after-forms"
       :too_large => "the lexicon needs billions of letters, grammars or arcs, which is too many"
     }
   }

@@ -2,7 +2,8 @@
 
 import ./lexicon { AfterRow, Change, Group, Lexicon, Piece, Problem, Stem, Table }
 import ./meaning {
-  Spelling, gives, is_kept, listed_of, is_singled_out, rows_named, spellings_of, stems_of,
+  Spelling, gives, is_joined, is_kept, is_missing, listed_of, is_singled_out, rows_named,
+  spellings_of, stems_of, takes,
 }
 
 // `too_large` is left out, since it depends on how the graph is built.
@@ -13,6 +14,7 @@ pub spec fn has_problem(lexicon: Lexicon, problem: Problem) -> Bool {
     or (problem is :table_loop(names) and is_loop(lexicon.after_rows, names))
     or any stem: Text {
       has_stem_problem(lexicon, stem, problem)
+        or has_missing_problem(lexicon, stem, problem)
         or any grammar: Text { has_grammar_problem(lexicon, stem, grammar, problem) }
     }
 }
@@ -147,4 +149,34 @@ pub spec fn is_loop(lines: [AfterRow], names: [Text]) -> Bool {
   names.size > 0
     and (every at in 1..names.size { leads_to(lines, names[at - 1], names[at]) })
     and leads_to(lines, names[names.size - 1], names[0])
+}
+
+pub spec fn has_missing_problem(lexicon: Lexicon, stem: Str, problem: Problem) -> Bool {
+  match problem {
+    :unknown_missing_form(of, grammar) =>
+      of == stem and is_missing(lexicon, stem, grammar) and not would_give(lexicon, stem, grammar)
+    :listed_missing_form(of, grammar) =>
+      of == stem and is_missing(lexicon, stem, grammar) and is_listed(lexicon, stem, grammar)
+    else => false
+  }
+}
+
+// Whether a table gives the stem this form, if it isn't missing. A missing form takes no tables, so
+// none gives what would be stacked on it.
+pub spec fn would_give(lexicon: Lexicon, stem: Str, grammar: Str) -> Bool {
+  (any entry in stems_of(lexicon, stem) {
+    any row in rows_named(lexicon.tables, entry.table_name) { row.grammar == grammar }
+  })
+    or any earlier: Text {
+      any name: Text {
+        takes(lexicon, stem, earlier, name) and any row in rows_named(lexicon.tables, name) {
+          is_joined(earlier, row.grammar, grammar)
+        }
+      }
+    }
+}
+
+pub spec fn is_listed(lexicon: Lexicon, stem: Str, grammar: Str) -> Bool {
+  is_singled_out(lexicon, stem, grammar)
+    or any listed in listed_of(lexicon, stem) { listed.1.grammar == grammar }
 }

@@ -299,6 +299,14 @@ test "each problem names what the speakers have to look at" {
       "@table u\nmy | ~m\n@after-rows u\nt | plural\n@after-rows t\nu | my",
       "endings follow each other in a loop, through 't' and 'u'",
     ),
+    (
+      "@stems t\nox\n@missing\nox | dual",
+      "'ox' (dual) is marked as missing, but no table gives it, or it's stacked on another missing form",
+    ),
+    (
+      "@stems t\nox\n@missing\nox | plural\n@irregulars\nox | plural | oxen",
+      "'ox' (plural) is marked as missing, but it's also listed under @irregulars, @extras, @variants or @after-forms",
+    ),
   )
 
   expect problem_in(text) == message

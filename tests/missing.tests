@@ -1,6 +1,6 @@
 // Marks forms as missing, in a small Somali lexicon.
 
-import wordforms { BadLine, Dictionary, Lexicon, Missing, Reading }
+import wordforms { BadLine, Dictionary, Lexicon, Missing, Problem, Reading }
 
 const somali = """
   @changes
@@ -123,4 +123,62 @@ test "a line without just two cells is refused, and so is a list of stems" {
   line = each("sonkor", "sonkor |", "sonkor | plural | sonkoro")
   expect with_lines(line) fails BadLine { line: 21, mistake: :bad_missing }
   expect with_lines("sonkor, naag | plural") fails BadLine { line: 21, mistake: :comma }
+}
+
+test "a line for a form that no table would give is refused" {
+  (stem, grammar) = each(
+    ("sonkor", "plurl"),
+    ("sonkr", "plural"),
+    ("sokor", "plural"),
+    ("sonkor", "my"),
+    ("sonkor", "singular my"),
+  )
+
+  expect with_lines("{stem} | {grammar}") fails Problem.unknown_missing_form(stem, grammar)
+}
+
+test "so is one for a form that's already gone with an earlier one, in either order" {
+  grammar = each("plural my", "plural my definite")
+  lines = each("sonkor | plural\nsonkor | {grammar}", "sonkor | {grammar}\nsonkor | plural")
+  expect with_lines(lines) fails Problem.unknown_missing_form("sonkor", grammar)
+}
+
+test "a line follows the tables that an @after-forms line sets" {
+  own_table = "@after-forms the-k\nsonkor | plural\nsonkor | singular"
+  expect with_lines("sonkor | singular definite\n{own_table}").analyze("sonkorka") == []
+  expect with_lines("sonkor | plural my\n{own_table}") fails Problem.unknown_missing_form(
+    "sonkor",
+    "plural my",
+  )
+}
+
+test "a line from code with an empty stem is refused" {
+  missing: List<Missing> = [Missing { stem: "", grammar: "plural" }]
+  lexicon = Lexicon { ..wordforms.parse(somali), missing }
+  expect wordforms.compile(lexicon) fails Problem.unknown_missing_form("", "plural")
+}
+
+test "a missing form that's also listed is refused" {
+  grammar = each("plural", "plural my")
+  listing = each(
+    "@irregulars\nsonkor | {grammar} | sonkoro",
+    "@extras\nsonkor | {grammar} | sonkoro",
+    "@variants\nsonkor | {grammar} | sonkoro",
+    "@after-forms the-k\nsonkor | {grammar}",
+  )
+
+  expect with_lines("sonkor | {grammar}\n{listing}") fails Problem.listed_missing_form(
+    "sonkor",
+    grammar,
+  )
+}
+
+test "so is a line about a form that's gone with a missing one" {
+  heading = each("@irregulars", "@variants")
+  expect with_lines(
+    "sonkor | plural\n{heading}\nsonkor | plural my | sonkorkay"
+  ) fails Problem.no_regular_form("sonkor", "plural my")
+  expect with_lines(
+    "sonkor | plural\n@after-forms the-k\nsonkor | plural my"
+  ) fails Problem.unknown_earlier_form("sonkor", "plural my")
 }
