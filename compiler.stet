@@ -166,7 +166,7 @@ fn paths_of(
 
   var forms = forms_of(stem, entry, endings, grammars, edit speller, proof_only(_lexicon))
   refuse_unknown_missing(stem, entry, taken, endings, grammars)
-  drop_missing(edit forms, entry.missing, grammars)
+  drop_missing(stem, edit forms, entry.missing, grammars)
   add_stacked(
     stem,
     edit forms,

@@ -100,6 +100,7 @@ pub type Problem =
   // These are about the forms that are marked as missing.
   | unknown_missing_form(stem: Text, grammar: Text)
   | listed_missing_form(stem: Text, grammar: Text)
+  | all_forms_missing(stem: Text)
   // A word's letters, the grammars or the graph's arcs can't be numbered in 32 bits.
   | too_large
 
@@ -135,6 +136,8 @@ pub Problem is Shown {
       :table_loop(names) => "endings follow each other in a loop, through '{names.join("' and '")}'"
       :unknown_missing_form(stem, grammar) => "'{stem}' ({grammar}) is marked as missing, but no table gives it, or it's stacked on another missing form"
       :listed_missing_form(stem, grammar) => "'{stem}' ({grammar}) is marked as missing, but it's also listed under @irregulars, @extras, @variants or @after-forms"
+      :all_forms_missing(stem) =>
+        "every form of '{stem}' is marked as missing, so keep one or take the stem out"
       :too_large => "the lexicon needs billions of letters, grammars or arcs, which is too many"
     }
   }

@@ -42,12 +42,15 @@ fn add_given(start: Str, name: Str, endings: Endings, grammars: Grammars, edit g
   for affixes in all { given.add("{start}{grammars.name_of(affixes.grammar)}") }
 }
 
-// Drops the missing ones from a stem's forms, before any is stacked on them.
-fn drop_missing(edit forms: List<Form>, missing: Set<Text>, grammars: Grammars) {
+// Drops the missing ones from a stem's forms, before any is stacked on them. A stem has to keep
+// one.
+fn drop_missing(stem: Str, edit forms: List<Form>, missing: Set<Text>, grammars: Grammars)
+    fails Problem {
   proved require every form in forms { grammars.has(form.grammar) }
 
-  if missing.is_empty() { return }
+  if missing.is_empty() or forms.is_empty() { return }
   forms.retain(form => not missing.has(grammars.name_of(form.grammar)))
+  if forms.is_empty() { fail :all_forms_missing(stem) }
 }
 
 // Drops the missing ones from the forms that a table stacks on the earlier grammar. They still have

@@ -3,7 +3,7 @@
 import ./lexicon { AfterRow, Change, Group, Lexicon, Piece, Problem, Stem, Table }
 import ./meaning {
   Spelling, gives, is_joined, is_kept, is_missing, listed_of, is_singled_out, rows_named,
-  spellings_of, stems_of, takes,
+  spellings_of, stems_of, takes, unstacked,
 }
 
 // `too_large` is left out, since it depends on how the graph is built.
@@ -157,6 +157,9 @@ pub spec fn has_missing_problem(lexicon: Lexicon, stem: Str, problem: Problem) -
       of == stem and is_missing(lexicon, stem, grammar) and not would_give(lexicon, stem, grammar)
     :listed_missing_form(of, grammar) =>
       of == stem and is_missing(lexicon, stem, grammar) and is_listed(lexicon, stem, grammar)
+    :all_forms_missing(of) => of == stem
+      and not unstacked(lexicon, stem).is_empty()
+      and every spelling in unstacked(lexicon, stem) { is_missing(lexicon, stem, spelling.grammar) }
     else => false
   }
 }

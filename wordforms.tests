@@ -307,6 +307,10 @@ test "each problem names what the speakers have to look at" {
       "@stems t\nox\n@missing\nox | plural\n@irregulars\nox | plural | oxen",
       "'ox' (plural) is marked as missing, but it's also listed under @irregulars, @extras, @variants or @after-forms",
     ),
+    (
+      "@stems t\nox\n@missing\nox | plural",
+      "every form of 'ox' is marked as missing, so keep one or take the stem out",
+    ),
   )
 
   expect problem_in(text) == message

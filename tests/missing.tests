@@ -182,3 +182,19 @@ test "so is a line about a form that's gone with a missing one" {
     "sonkor | plural\n@after-forms the-k\nsonkor | plural my"
   ) fails Problem.unknown_earlier_form("sonkor", "plural my")
 }
+
+const every_row = "sonkor | singular\nsonkor | definite\nsonkor | plural"
+
+test "a stem can't have all of its forms missing" {
+  expect with_lines(every_row) fails Problem.all_forms_missing("sonkor")
+}
+
+test "one form is enough, wherever it comes from" {
+  more = each("@table mass\nsome | ~\n@stems mass\nsonkor", "@extras\nsonkor | some | sonkor")
+  expect_form(with_lines("{every_row}\n{more}"), "sonkor", "some", "sonkor")
+}
+
+test "a stem that never had a form isn't said to have lost them" {
+  lines = "nin | plural definite\n@after-forms the-k\nnin | plural"
+  expect with_lines(lines) fails Problem.unknown_earlier_form("nin", "plural")
+}
