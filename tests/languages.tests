@@ -120,6 +120,27 @@ test "so do a thousand fixed ones like that" {
   expect 500 < accepted < 1000
 }
 
+fn expect_language_with_gaps(edit rng: Rng) -> Bool {
+  lexicon = small.language_with_gaps(edit rng)
+  parsed = wordforms.parse(writing.text_of(lexicon, edit rng))
+
+  // What would be a word without those lines is asked about too.
+  without_gaps = plain.entries_of(Lexicon { ..lexicon, missing: [] }) else []
+  expect_same_as_plain(lexicon, parsed, small, all_words(3) + without_gaps.map(entry => entry.word))
+}
+
+test "so does one with missing forms" (seed: u64) {
+  var rng = random.new(seed)
+  _ = expect_language_with_gaps(edit rng)
+}
+
+test "so do a thousand fixed ones with missing forms" {
+  set_time_limit(120s)
+  var rng = random.new(7), accepted = 0
+  for _ in 0..1000 { accepted += Int(expect_language_with_gaps(edit rng)) }
+  expect 400 < accepted < 1000
+}
+
 // A byte order mark, the marks that say where a line may be broken, and those that set a direction.
 fn unseen_marks() -> List<Char> {
   ranges = unicode.property_ranges("Bidi_Control") else panic("Unicode has that property")
@@ -152,6 +173,7 @@ fn word_parts(lexicon: Lexicon) -> List<Text> {
     + lexicon.stems.flat_map(stem => [stem.text] + stem.variants)
     + listed.map(it => it.stem + it.form)
     + lexicon.after_forms.map(line => line.stem)
+    + lexicon.missing.map(line => line.stem)
 }
 
 test "no word gets a tab or a line break, wherever one is put in the text" (seed: u64) {
@@ -186,7 +208,11 @@ fn last_line_number(text: Str) -> Int {
 
 // A Z is in no made-up language, and so shows what any letter would be part of in that place.
 fn expect_no_letter(sign: Str, edit rng: Rng) {
-  lexicon = each(small.language(edit rng), small.stacked_language(edit rng))
+  lexicon = each(
+    small.language(edit rng),
+    small.stacked_language(edit rng),
+    small.language_with_gaps(edit rng),
+  )
   text = writing.text_of(lexicon, edit rng)
   for _ in 0..50 {
     before = text.first_bytes(rng.below(text.size + 1))

@@ -2,7 +2,7 @@
 
 import random { Rng }
 import wordforms {
-  AfterForm, AfterRow, Change, Ending, Group, Lexicon, Listed, Piece, Row, Stem, Table,
+  AfterForm, AfterRow, Change, Ending, Group, Lexicon, Listed, Missing, Piece, Row, Stem, Table,
 }
 
 // What a language is made from. It needs at least three letters.
@@ -151,6 +151,30 @@ pub fn Scale.stacked_language(self, edit rng: Rng) -> Lexicon {
 
   lexicon.irregulars = List.filled_by(rng.below(3), _ => @stacked_listed(edit rng, lexicon))
   lexicon.variants = List.filled_by(rng.below(3), _ => @stacked_listed(edit rng, lexicon))
+  lexicon
+}
+
+// Marks some of a stacked language's forms as missing. Now and then that's all of one stem's rows.
+pub fn Scale.language_with_gaps(self, edit rng: Rng) -> Lexicon {
+  var lexicon = @stacked_language(edit rng)
+  listed = lexicon.extras + lexicon.irregulars + lexicon.variants
+  named = listed.map(it => Missing { stem: it.stem, grammar: it.grammar })
+    + lexicon.after_forms.map(it => Missing { stem: it.stem, grammar: it.grammar })
+  for _ in 0..rng.between(2, 4) {
+    form = @stacked_listed(edit rng, lexicon)
+    grammar = if rng.chance(0.04) { pick(edit rng, overlapping_grammars) } else { form.grammar }
+    line = Missing { stem: form.stem, grammar }
+
+    // Otherwise most of these languages would be refused for listing a missing form.
+    if not named.has(line) or rng.chance(0.05) { lexicon.missing.push(line) }
+  }
+
+  if rng.chance(0.05) {
+    stem = pick(edit rng, lexicon.stems)
+    rows = lexicon.tables[Int(stem.table_name == "1")].rows
+    lexicon.missing = rows.map(row => Missing { stem: stem.text, grammar: row.grammar })
+  }
+
   lexicon
 }
 

@@ -1,7 +1,7 @@
 // A slow, plain version of the package, which keeps a list of entries and no graph. It shares only
 // its data types with the real one. Its words can't contain a plus, which it uses for a join.
 
-import wordforms { Change, Ending, Group, Lexicon, Listed, Piece, Reading, Row }
+import wordforms { Change, Ending, Group, Lexicon, Listed, Missing, Piece, Reading, Row }
 
 pub data Entry { word: Text, reading: Reading }
 
@@ -38,7 +38,16 @@ pub fn entries_of(lexicon: Lexicon) -> List<Entry>? {
   }
 
   if has_bad_line(lexicon) { return none }
-  var entries = regular_entries(lexicon)
+  var (entries, given) = regular_entries(lexicon)
+  if lexicon.missing.any(line => not given.has(line) or is_named_elsewhere(line, lexicon)) {
+    return none
+  }
+
+  entries.retain(entry => not is_missing(entry, lexicon))
+  if lexicon.stems.any(stem => not entries.any(entry => entry.reading.stem == stem.text)) {
+    return none
+  }
+
   for line in lexicon.after_forms {
     if not entries.any(it => it.reading.stem == line.stem and it.reading.grammar == line.grammar) {
       return none
@@ -58,6 +67,16 @@ pub fn entries_of(lexicon: Lexicon) -> List<Entry>? {
   if lexicon.variants.any(listed => standard.has(entry_of(listed, false))) { return none }
   if entries.any(entry => entry.word == "") { return none }
   entries
+}
+
+fn is_missing(entry: Entry, lexicon: Lexicon) -> Bool {
+  lexicon.missing.has(Missing { stem: entry.reading.stem, grammar: entry.reading.grammar })
+}
+
+fn is_named_elsewhere(line: Missing, lexicon: Lexicon) -> Bool {
+  listed = lexicon.irregulars + lexicon.extras + lexicon.variants
+  listed.any(it => it.stem == line.stem and it.grammar == line.grammar)
+    or lexicon.after_forms.any(it => it.stem == line.stem and it.grammar == line.grammar)
 }
 
 // Returns what's left of the regular entries, and the listed ones, each once.
@@ -100,7 +119,9 @@ fn has_bad_line(lexicon: Lexicon) -> Bool {
 data Giver { stem: Text, grammar: Text, table_name: Text, row_grammar: Text }
 
 // Stacks endings on all of the last pass's words, and starts again until that changes nothing.
-fn regular_entries(lexicon: Lexicon) -> List<Entry> {
+// Missing words are among the entries, but take no endings. It also returns each form that a row
+// gives.
+fn regular_entries(lexicon: Lexicon) -> (List<Entry>, List<Missing>) {
   first_entries = table_entries(lexicon).map(found => found.0)
     + lexicon.extras.map(listed => entry_of(listed, false))
   first_givers = lexicon.stems.flat_map(stem => rows_of(lexicon, stem.table_name).map(row => Giver {
@@ -114,6 +135,7 @@ fn regular_entries(lexicon: Lexicon) -> List<Entry> {
   loop {
     var next_entries = Set.of(first_entries), next_givers = Set.of(first_givers)
     for earlier in accepted(entries.keys(), lexicon) {
+      if is_missing(earlier, lexicon) { continue }
       stem = earlier.reading.stem
       for table_name in tables_after(earlier.reading, givers, lexicon) {
         for row in rows_of(lexicon, table_name) {
@@ -129,7 +151,13 @@ fn regular_entries(lexicon: Lexicon) -> List<Entry> {
       }
     }
 
-    if next_entries == entries and next_givers == givers { return entries.keys() }
+    if next_entries == entries and next_givers == givers {
+      return (
+        entries.keys(),
+        givers.map(giver => Missing { stem: giver.stem, grammar: giver.grammar }),
+      )
+    }
+
     (entries, givers) = (next_entries, next_givers)
   }
 }

@@ -29,6 +29,7 @@ pub fn text_of(lexicon: Lexicon, edit rng: Rng) -> Text {
     lexicon.after_forms.map(line => [
       Line { heading: "after-forms {line.next_table}", cells: [line.stem, line.grammar] },
     ]),
+    lexicon.missing.map(line => [Line { heading: "missing", cells: [line.stem, line.grammar] }]),
   ]
 
   var variant_lines = List<List<Line>>()
