@@ -2,7 +2,7 @@
 // long that took.
 
 import random { Rng }
-import wordforms { Dictionary, Lexicon, Listed, Reading }
+import wordforms { Dictionary, Lexicon, Listed, Missing, Reading }
 
 const consonants: List<Text> =
   "b t j x kh d r s sh dh c g f q k l m n w h y".words().map(it => copy it)
@@ -139,6 +139,36 @@ fn check_stacked(stem_count: Int, row_counts: [Int], stride: Int = 1) {
   }
 }
 
+// Each stem lacks one form at each depth, and so 61 + 6 + 1 of its 610.
+fn check_missing(stem_count: Int) {
+  var lexicon = wordforms.parse(stacked_language(stem_count, [10, 10, 5]))
+  stems = Set.of(lexicon.stems.map(it => it.text)).keys()
+  for at, stem in stems {
+    for grammar in gaps_of(at) { lexicon.missing.push(Missing { stem, grammar }) }
+  }
+
+  start = Clock.monotonic()
+  dictionary = wordforms.compile(lexicon)
+  Console.print("{stem_count} stems with stacked tables, and {lexicon.missing.size} missing forms")
+  Console.print("  {dictionary.form_count} forms compiled in {(Clock.monotonic() - start).ms()} ms")
+
+  if dictionary.form_count != stems.size * (610 - 68) { fail Mismatch { what: "the count" } }
+  grammars = dictionary.grammars.filter(grammar => grammar.starts_with("0."))
+  for at, stem in stems {
+    gaps = gaps_of(at)
+    for grammar in grammars {
+      is_gone = gaps.any(gap => grammar.starts_with(gap))
+      if (dictionary.generate(stem, grammar) is none) != is_gone {
+        fail Mismatch { what: "{stem} ({grammar})" }
+      }
+    }
+  }
+}
+
+fn gaps_of(number: Int) -> List<Text> {
+  ["0.{number % 9}", "0.9 1.{number % 7}", "0.9 1.9 2.{number % 5}"]
+}
+
 // The order is random, so that one lookup doesn't warm the cache for the next.
 fn time_lookups(dictionary: Dictionary, analyses: [(Str, Str)]) {
   var rng = random.new(2)
@@ -174,11 +204,13 @@ fn main() {
   check_language(50_000, 100)
   check_language(500, 2_000)
   check_stacked(2_000, [10, 10, 5])
+  check_missing(500)
   check_long_words()
 
   // slow/stacked.sh asks for these.
   if Env.args() is ["extremes"] {
     check_stacked(500_000, [1, 1, 1])
     check_stacked(1, [100, 100, 100], stride: 5_003)
+    check_missing(10_000)
   }
 }

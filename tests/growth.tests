@@ -50,6 +50,22 @@ test "so can any one part of its stacking" {
   expect wordforms.compile(wordforms.parse(text)).form_count == part.forms
 }
 
+// These come after `two_tables` too.
+table Gaps  | start: Str                       | repeated: Str                        | forms: Int {
+  same_line | "@after-rows u\nt | g\n@missing" | "\ns | g h"                          | 1
+  stems     | "@after-rows u\nt | g"           | "\n@stems t\ns%\n@missing\ns% | g h" | count + 2
+  rows      | ""                               | "\n@table t%\ng% | ~\n@stems t%\ns\n@missing\ns | g%" | 1
+  stacked   | ""                               | "\n@table u%\nh% | ~\n@after-rows u%\nt | g\n@missing\ns | g h%" | 1
+  listed    | ""                               | "\n@table t%\ng% | ~\n@stems t%\ns\n@missing\ns | g%\n@extras\ns | h% | s" | count + 1
+}
+
+test "so can its list of missing forms" {
+  part = each(Gaps.all)
+  lines = List.filled_by(count, at => part.repeated.replace("%", "{at}"))
+  text = two_tables + part.start + lines.join("")
+  expect wordforms.compile(wordforms.parse(text)).form_count == part.forms
+}
+
 // There are 2^500 routes to the last form, and as many to its variant.
 test "a form is built once, however many routes lead to it" {
   var text = "@table a0\ng | ~\n@table b0\ng | ~\n@stems a0\ns | z\n@stems b0\ns"
