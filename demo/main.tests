@@ -31,6 +31,8 @@ test first_line {
   "guryaha"     => "guryaha is guri (masculine noun plural definite)"
   "libaaxyada"  => "libaaxyada is libaax (masculine noun plural definite)"
   "gabdhahayga" => "gabdhahayga is gabadh (feminine noun plural my definite)"
+  "sonkorta"    => "sonkorta is sonkor (feminine noun definite)"
+  "sonkoro"     => "sonkoro isn't in the dictionary"
   "guryada"     => "guryada isn't in the dictionary"
 }
 
@@ -50,6 +52,7 @@ test forms_of {
   "il"     => "il isha indho indhaha indhahay ishay indhahayga ishayda"
   "mindi"  => "mindi mindida mindiyo mindiyaha mindiyahay mindiday mindiyahayga mindidayda"
   "naag"   => "naag naagta naago naagaha naagahay naagtay naagahayga naagtayda"
+  "sonkor" => "sonkor sonkorta sonkortay sonkortayda"
   "bax"    => "bax baxaa baxdaa baxay baxday"
   "keen"   => "keen keenaa keentaa keenay keentay"
   "dheh"   => "dheh yidhi tidhi"

@@ -100,6 +100,7 @@ gabadh | gabar // girl
 il             // eye
 mindi          // knife
 naag           // woman
+sonkor         // sugar
 
 @stems verb
 bax    // go out
@@ -115,6 +116,9 @@ il     | feminine noun plural  | indho
 
 @variants
 buug | masculine noun plural | buugaag
+
+@missing
+sonkor | feminine noun plural
 
 @extras
 dheh | verb command  | dheh          // say
