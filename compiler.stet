@@ -5,35 +5,39 @@ import ./changes { Speller }
 import ./choice {
   Choice, Clash, Form, Origin, choose, has_clash, has_no_repeats, is_standard, is_variant, keeps,
 }
-import ./followers { Taken, check_names, followers_of, has_link, is_taken_by, tables_taken }
+import ./followers {
+  Taken, check_names, followers_of, has_link, has_no_missing_link, is_taken_by, tables_taken,
+}
 import ./gather {
-  Endings, Entry, Source, are_endings_of, are_forms_for, endings_of, entries_of, entry_in, forms_of,
-  grammars_of, is_entry_of, is_lined_up, is_speller_of, knows_entry, spelling_of, table_forms,
+  Endings, Entry, Source, are_affixes_for, are_endings_of, are_forms_for, are_missing_of,
+  endings_of, entries_of, entry_in, forms_of, grammars_of, is_entry_of, is_lined_up, is_speller_of,
+  knows_entry, spelling_of, table_forms,
 }
 import ./grammars { Grammars }
 import ./graph { Arc, Graph }
 import ./lexicon { Lexicon, Problem }
 import ./loops { refuse_loops }
 import ./meaning {
-  Cell, Pairing, Spelling, built_is_taken, cells_of, form_makes, gives, has_pairing, is_accepted,
-  is_built_on, is_joined, is_kept, is_made_by, is_only_standard, is_settled, is_singled_out,
-  row_is_given, rows_named, spelling_is_found, spellings_of, stacked_row_is_given, standard_origin,
-  stems_of, table_makes, table_spellings, takes, unstacked,
+  Cell, Pairing, Spelling, built_is_taken, cells_have_rows_grammars, cells_of, form_makes, gives,
+  has_pairing, is_accepted, is_built_on, is_joined, is_kept, is_made_by, is_missing,
+  is_only_standard, is_settled, is_singled_out, row_is_given, rows_named, spelling_is_found,
+  spellings_of, stacked_row_is_given, standard_origin, stems_of, table_makes, table_spellings,
+  takes, unstacked,
 }
 import ./pairs {
   Letter, Pair, Symbol, analysis_side, first_grammar, is_letter, letters_on, symbols_in, symbols_of,
   variant_bit, word_end, written_side,
 }
 import ./problems {
-  has_form_problem, has_grammar_problem, has_line_problem, has_problem, has_stem_problem,
-  is_next_table,
+  has_form_problem, has_grammar_problem, has_entry_problem, has_line_problem, has_missing_problem,
+  has_problem, has_stem_problem, is_listed, is_next_table, would_give,
 }
 import ./smallest { graph_is_smallest, is_smallest }
 import ./ways { path_count, paths_are_counted, spells }
 
 must not panic
 
-part missing, stacking, proofs/compiler, proofs/stacking
+part missing, stacking, proofs/compiler, proofs/missing, proofs/stacking
 
 pub data Compiled { graph: Graph, grammars: Grammars, form_count: Int }
 
@@ -103,7 +107,7 @@ pub fn compile(lexicon: Lexicon) -> Compiled fails Problem {
     invariant every _, other in entries { knows_entry(grammars, other) }
 
     prove entry == entry_in(entries, stem)
-    refuse_listed_missing(stem, entry)
+    refuse_listed_missing(stem, entry, proof_only(lexicon))
     taken = tables_taken(entry, followers, lexicon, proof_only(stem))
     spec before = grammars
     proof taken_tables_exist(taken, lexicon, stem, endings, grammars)
@@ -146,9 +150,10 @@ fn paths_of(
   _lexicon: ProofOnly<Lexicon>,
 ) -> List<List<Pair>> fails Problem {
   proved require is_entry_of(entry, _lexicon, stem) and knows_entry(grammars, entry)
-  proved require is_taken_by(taken, _lexicon, stem) and knows_stacked(grammars, _lexicon, taken)
+  proved require is_taken_by(taken, _lexicon, stem)
+    and knows_stacked(grammars, _lexicon, taken, entry.missing)
   proved require has_endings(endings, taken) and are_endings_of(endings, _lexicon.tables, grammars)
-  proved require is_speller_of(speller, _lexicon)
+  proved require is_speller_of(speller, _lexicon) and lists_no_missing(_lexicon, stem)
   proved require every problem: Problem { not has_line_problem(_lexicon, problem) }
   claim is_speller_of(speller, _lexicon)
   claim if succeeds {
@@ -165,8 +170,8 @@ fn paths_of(
   claim if fails problem { problem == :too_large or has_problem(_lexicon, problem) }
 
   var forms = forms_of(stem, entry, endings, grammars, edit speller, proof_only(_lexicon))
-  refuse_unknown_missing(stem, entry, taken, endings, grammars)
-  drop_missing(stem, edit forms, entry.missing, grammars)
+  refuse_unknown_missing(stem, entry, taken, endings, grammars, proof_only(_lexicon))
+  drop_missing(stem, edit forms, entry.missing, grammars, proof_only(_lexicon))
   add_stacked(
     stem,
     edit forms,

@@ -99,6 +99,13 @@ pub spec fn is_taken_by(taken: Taken, lexicon: Lexicon, stem: Str) -> Bool {
     }
 }
 
+// None of the stem's @after-forms lines is about a missing form.
+pub spec fn has_no_missing_link(lexicon: Lexicon, stem: Str) -> Bool {
+  every line in lexicon.after_forms {
+    if line.stem == stem { not is_missing(lexicon, stem, line.grammar) }
+  }
+}
+
 // The form that has this grammar takes this table's endings.
 data Link { grammar: Text, next_table: Text }
 
@@ -113,7 +120,7 @@ pub fn tables_taken(
 
   proved require is_entry_of(entry, lexicon, _stem) and are_followers_of(followers, lines)
   proved require every name: Text { ends_within(lines, name, lines.size) }
-  proved require _stem.size <= Size.max_items()
+  proved require _stem.size <= Size.max_items() and has_no_missing_link(lexicon, _stem)
   claim is_taken_by(result, lexicon, _stem)
 
   set_apart = Set.of(entry.after_forms.map(line => line.grammar)).union(entry.missing)

@@ -53,6 +53,7 @@ pub fn entries_of(lexicon: Lexicon) -> Map<Text, Entry> {
       entry_in(entries, text).stems == lexicon.stems[..at].filter(done => done.text == text)
         and entry_in(entries, text).listed.is_empty()
         and entry_in(entries, text).after_forms.is_empty()
+        and entry_in(entries, text).missing.is_empty()
     }
 
     entries.get_or_insert(stem.text, Entry {}).stems.push(stem)
@@ -65,7 +66,7 @@ pub fn entries_of(lexicon: Lexicon) -> Map<Text, Entry> {
     invariant every text: Text {
       is_entry_of(
         entry_in(entries, text),
-        Lexicon { ..lexicon, after_forms: lexicon.after_forms[..at] },
+        Lexicon { ..lexicon, after_forms: lexicon.after_forms[..at], missing: [] },
         text,
       )
     }
@@ -73,7 +74,15 @@ pub fn entries_of(lexicon: Lexicon) -> Map<Text, Entry> {
     entries.get_or_insert(line.stem, Entry {}).after_forms.push(line)
   }
 
-  for line in lexicon.missing {
+  for at, line in lexicon.missing {
+    invariant every text: Text {
+      is_entry_of(
+        entry_in(entries, text),
+        Lexicon { ..lexicon, missing: lexicon.missing[..at] },
+        text,
+      )
+    }
+
     entries.get_or_insert(line.stem, Entry {}).missing.add(line.grammar)
   }
 

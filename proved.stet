@@ -1,13 +1,14 @@
 // The rules in NOTES.md, as laws about the calls that a program makes. `has_pairing`, in
 // meaning.stet, says which words a lexicon has.
 
-import ./lexicon { Lexicon, Listed, Problem, Reading, Row, Stem }
+import ./lexicon { Lexicon, Listed, Missing, Problem, Reading, Row, Stem }
 import ./meaning {
-  Pairing, Spelling, has_pairing, is_joined, is_from_row, is_kept, is_on_form, regular_letters,
-  regular_form_has_a_source, stacked_row_is_given, takes, is_settled, listed_forms_are_given,
-  row_is_given, rows_named, spellings_of,
+  Pairing, Spelling, has_pairing, is_joined, is_from_row, is_kept, is_missing, is_on_form,
+  regular_letters, regular_form_has_a_source, stacked_row_is_given, takes, is_settled,
+  listed_forms_are_given, row_is_given, row_is_unstacked, rows_named, spellings_of, unstacked,
+  unstacked_is_found,
 }
-import ./problems { has_problem, has_stem_problem }
+import ./problems { has_missing_problem, has_problem, has_stem_problem }
 import ./signs { is_clean, pairing_is_clean }
 import ./wordforms { Dictionary, compile, parse }
 
@@ -59,6 +60,7 @@ pub proof fn irregular_is_produced(lexicon: Lexicon, irregular: Listed) {
     produced == irregular.form
   }
 
+  listed_form_is_not_missing(lexicon, irregular)
   listed_forms_are_given(lexicon, irregular)
   forms_are_the_lexicons(lexicon, irregular.stem, irregular.grammar, irregular.form)
 }
@@ -93,6 +95,7 @@ pub proof fn variant_is_accepted(lexicon: Lexicon, variant: Listed) {
     readings.has(Reading { stem: variant.stem, grammar: variant.grammar, is_variant: true })
   }
 
+  listed_form_is_not_missing(lexicon, variant)
   listed_forms_are_given(lexicon, variant)
 
   if compile(lexicon) returns _ {
@@ -115,12 +118,12 @@ pub proof fn variant_is_never_produced(lexicon: Lexicon, word: Text, stem: Text,
   mentioned_form_is_produced(lexicon, stem, grammar)
 }
 
-// Rule 5: every stem has a form for each row of its table.
+// Rule 5: every stem has a form for each row of its table, unless a line says that it's missing.
 pub proof fn no_row_is_lost(lexicon: Lexicon, stem: Stem, row: Row) {
   require lexicon.stems.has(stem), rows_named(lexicon.tables, stem.table_name).has(row)
   claim if compile(lexicon) returns dictionary
       and dictionary.generate(stem.text, row.grammar) returns produced {
-    produced is not none
+    (produced is none) == lexicon.missing.has(Missing { stem: stem.text, grammar: row.grammar })
   }
 
   row_is_given(lexicon, stem, row)
@@ -138,6 +141,17 @@ pub proof fn no_stem_is_lost(lexicon: Lexicon, stem: Stem) {
 
   if rows_named(lexicon.tables, stem.table_name).first() is some(row) {
     no_row_is_lost(lexicon, stem, row)
+
+    // Some form isn't missing, or else that's refused.
+    row_is_unstacked(lexicon, stem, row)
+    if unstacked(lexicon, stem.text)
+          .first_where(it => not is_missing(lexicon, stem.text, it.grammar))
+        is some(left) {
+      unstacked_is_found(lexicon, stem.text, left)
+      mentioned_form_is_produced(lexicon, stem.text, left.grammar)
+    } else {
+      prove has_missing_problem(lexicon, stem.text, :all_forms_missing(stem.text))
+    }
   } else {
     // The table is missing or has no rows, and either is refused.
     prove has_stem_problem(lexicon, stem.text, :unknown_table(stem.text, stem.table_name))
@@ -171,8 +185,9 @@ pub proof fn no_sign_is_produced(text: Text, stem: Text, grammar: Text) {
   }
 }
 
-// Rule 10: a form that takes a table has a stacked form for each row. That's listed as irregular,
-// or else it's the row's ending on the very form that's produced for the earlier grammar.
+// Rule 10: a form that takes a table has a stacked form for each row, unless a line says that it's
+// missing. That's listed as irregular, or else it's the row's ending on the very form that's
+// produced for the earlier grammar.
 pub proof fn stacked_form_is_built_on_the_given_one(
   lexicon: Lexicon,
   stem: Text,
@@ -182,7 +197,8 @@ pub proof fn stacked_form_is_built_on_the_given_one(
   grammar: Text,
 ) {
   require takes(lexicon, stem, earlier, name), rows_named(lexicon.tables, name).has(row)
-  require is_joined(earlier, row.grammar, grammar)
+  require is_joined(earlier, row.grammar, grammar),
+    not lexicon.missing.has(Missing { stem, grammar })
   claim if compile(lexicon) returns dictionary
       and dictionary.generate(stem, earlier) returns some(base)
       and dictionary.generate(stem, grammar) returns produced {
@@ -234,6 +250,28 @@ pub proof fn given_form_rests_on_a_given_one(lexicon: Lexicon, stem: Text, gramm
     } by {
       mentioned_form_is_produced(lexicon, stem, earlier)
     }
+  }
+}
+
+// Rule 11: a form that's marked as missing is never produced, and no word is explained as it.
+pub proof fn missing_form_is_gone(lexicon: Lexicon, line: Missing, word: Text, is_variant: Bool) {
+  require lexicon.missing.has(line)
+  claim if compile(lexicon) returns dictionary
+      and dictionary.generate(line.stem, line.grammar) returns produced {
+    produced is none
+  }
+
+  claim if compile(lexicon) returns dictionary and dictionary.analyze(word) returns readings {
+    not readings.has(Reading { stem: line.stem, grammar: line.grammar, is_variant })
+  }
+}
+
+proof fn listed_form_is_not_missing(lexicon: Lexicon, listed: Listed) {
+  require lexicon.irregulars.has(listed) or lexicon.variants.has(listed)
+  claim if compile(lexicon) returns _ { not is_missing(lexicon, listed.stem, listed.grammar) }
+
+  prove if is_missing(lexicon, listed.stem, listed.grammar) {
+    has_missing_problem(lexicon, listed.stem, :listed_missing_form(listed.stem, listed.grammar))
   }
 }
 

@@ -12,7 +12,7 @@ fn add_stacked_grammars(
 ) fails Problem {
   proved require has_endings(endings, taken) and are_endings_of(endings, _lexicon.tables, grammars)
   claim (old grammars).names.is_prefix_of(grammars.names)
-  claim if succeeds { knows_stacked(grammars, _lexicon, taken) }
+  claim if succeeds { knows_stacked(grammars, _lexicon, taken, missing) }
   claim if fails problem { problem == :too_large }
 
   for earlier, names in taken {
@@ -21,7 +21,7 @@ fn add_stacked_grammars(
     for name in names {
       invariant every done in names {
         _rest.has(done)
-          or knows_after(grammars, earlier, cells_of(rows_named(_lexicon.tables, done)))
+          or knows_after(grammars, earlier, cells_of(rows_named(_lexicon.tables, done)), missing)
       }
 
       spec cells = cells_of(rows_named(_lexicon.tables, name))
@@ -54,8 +54,11 @@ fn add_stacked(
   edit speller: Speller,
   _lexicon: ProofOnly<Lexicon>,
 ) fails Problem {
-  proved require are_forms_for(forms, unstacked(_lexicon, stem), utf8_chars(stem), grammars)
-  proved require is_taken_by(taken, _lexicon, stem) and knows_stacked(grammars, _lexicon, taken)
+  proved require are_lined_up(forms, utf8_chars(stem), grammars)
+    and has_built(spellings_in(forms, grammars), _lexicon, stem, [])
+  proved require are_missing_of(missing, _lexicon, stem) and has_no_missing_link(_lexicon, stem)
+  proved require is_taken_by(taken, _lexicon, stem)
+    and knows_stacked(grammars, _lexicon, taken, missing)
   proved require has_endings(endings, taken) and are_endings_of(endings, _lexicon.tables, grammars)
   proved require is_speller_of(speller, _lexicon)
   proved require every problem: Problem { not has_line_problem(_lexicon, problem) }
@@ -87,7 +90,7 @@ fn add_stacked(
     prove has_shorter(order[..at], _lexicon, stem, earlier)
     proof grammar_is_ready(spellings_in(forms, grammars), _lexicon, stem, order[..at], earlier)
     proof filed_are_rivals(spellings_of(_lexicon, stem, earlier), forms, earlier, grammars)
-    proof missing_form_is_named(_lexicon, stem, order[..at], earlier, taken)
+    proof absent_form_is_named(_lexicon, stem, order[..at], earlier, taken)
     spec own = spellings_of(_lexicon, stem, earlier)
     prove if not rivals.has(earlier) { own.is_empty() } by {
       prove forms_for(forms, earlier, grammars).is_empty()
@@ -167,7 +170,7 @@ fn built_on(
   proved require is_part_of(own, spellings_in(rivals, grammars), earlier)
   proved require every name: Text { names.has(name) == takes(_lexicon, stem, earlier, name) }
   proved require (every name in names { endings.has(name) })
-    and knows_tables_after(grammars, _lexicon, earlier, names)
+    and knows_tables_after(grammars, _lexicon, earlier, names, missing)
   proved require are_endings_of(endings, _lexicon.tables, grammars)
     and is_speller_of(speller, _lexicon)
   claim is_speller_of(speller, _lexicon)
@@ -177,7 +180,8 @@ fn built_on(
 
   claim if succeeds {
     every spelling: Spelling {
-      spellings_in(result, grammars).has(spelling) == is_built_on(_lexicon, stem, earlier, spelling)
+      spellings_in(result, grammars).has(spelling)
+        == (not missing.has(spelling.grammar) and is_built_on(_lexicon, stem, earlier, spelling))
     }
   }
 
@@ -199,16 +203,17 @@ fn built_on(
   for done, at in kept {
     invariant is_speller_of(speller, _lexicon) and are_lined_up(forms, symbols, grammars)
     invariant every spelling: Spelling {
-      spellings_in(forms, grammars).has(spelling) == any other in kept[..done] {
-        form_makes(
-          _lexicon,
-          stem,
-          earlier,
-          utf8_chars(rivals[other].spelling),
-          other != standard,
-          spelling,
-        )
-      }
+      spellings_in(forms, grammars).has(spelling)
+        == (not missing.has(spelling.grammar) and any other in kept[..done] {
+          form_makes(
+            _lexicon,
+            stem,
+            earlier,
+            utf8_chars(rivals[other].spelling),
+            other != standard,
+            spelling,
+          )
+        })
     }
 
     base = letters_on(rivals[at].path, symbols.size) else fail :too_large
@@ -226,14 +231,16 @@ fn built_on(
       proof_only(_lexicon),
     )
     prove every spelling: Spelling {
-      spellings_in(more, grammars).has(spelling) == form_makes(
-        _lexicon,
-        stem,
-        earlier,
-        utf8_chars(rivals[at].spelling),
-        is_a_variant,
-        spelling,
-      )
+      spellings_in(more, grammars).has(spelling)
+        == (not missing.has(spelling.grammar)
+          and form_makes(
+            _lexicon,
+            stem,
+            earlier,
+            utf8_chars(rivals[at].spelling),
+            is_a_variant,
+            spelling,
+          ))
     }
 
     proof spellings_add_up(forms, more, grammars)
@@ -259,16 +266,17 @@ fn with_tables(
   proved require (every symbol in stem { is_letter(symbol) })
     and every letter in base { is_letter(letter.symbol) }
   proved require (every name in names { endings.has(name) })
-    and knows_tables_after(grammars, _lexicon, earlier, names)
+    and knows_tables_after(grammars, _lexicon, earlier, names, missing)
   proved require are_endings_of(endings, _lexicon.tables, grammars)
     and is_speller_of(speller, _lexicon)
   claim is_speller_of(speller, _lexicon)
   claim if succeeds { are_lined_up(result, stem, grammars) }
   claim if succeeds {
     every spelling: Spelling {
-      spellings_in(result, grammars).has(spelling) == any name in names {
-        table_makes(_lexicon, name, earlier, symbols_in(base), is_a_variant, spelling)
-      }
+      spellings_in(result, grammars).has(spelling)
+        == (not missing.has(spelling.grammar) and any name in names {
+          table_makes(_lexicon, name, earlier, symbols_in(base), is_a_variant, spelling)
+        })
     }
   }
 
@@ -285,7 +293,9 @@ fn with_tables(
         == table_spellings(_lexicon, cells, symbols_in(base), is_a_variant)[at]
     }
 
+    spec whole = own
     drop_missing_after(earlier, edit own, missing, grammars)
+    spec left = own
     more = relabeled(own, earlier, grammars)
     proof table_is_stacked(
       _lexicon,
@@ -293,7 +303,11 @@ fn with_tables(
       earlier,
       symbols_in(base),
       is_a_variant,
-      spellings_in(more, grammars),
+      missing,
+      whole,
+      left,
+      more,
+      grammars,
     )
     proof spellings_add_up(forms, more, grammars)
     forms.append(more)

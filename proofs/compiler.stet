@@ -277,6 +277,7 @@ spec fn are_sound(stem: Str, spellings: [Spelling]) -> Bool {
 
 spec fn is_sound_stem(lexicon: Lexicon, stem: Str) -> Bool {
   (every problem: Problem { not has_stem_problem(lexicon, stem, problem) })
+    and (every problem: Problem { not has_missing_problem(lexicon, stem, problem) })
     and every grammar: Text {
       is_settled(spellings_of(lexicon, stem, grammar))
         and every problem: Problem { not has_grammar_problem(lexicon, stem, grammar, problem) }

@@ -60,6 +60,7 @@ spec fn is_closed(lexicon: Lexicon, stem: Str, taken: Taken, waiting: [Link]) ->
 }
 
 proof fn first_links_are_true(lexicon: Lexicon, stem: Str) {
+  require has_no_missing_link(lexicon, stem)
   claim every link: Link {
     if is_first(lexicon, stem, link) { is_true(lexicon, stem, link) }
   }

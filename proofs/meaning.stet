@@ -3,8 +3,11 @@ part of meaning
 pub proof fn listed_forms_are_given(lexicon: Lexicon, listed: Listed) {
   spellings = spellings_of(lexicon, listed.stem, listed.grammar)
   letters = utf8_chars(listed.form)
-  claim gives(spellings, listed.grammar, :irregular, letters) == lexicon.irregulars.has(listed)
-  claim gives(spellings, listed.grammar, :listed_variant, letters) == lexicon.variants.has(listed)
+  exists = not is_missing(lexicon, listed.stem, listed.grammar)
+  claim gives(spellings, listed.grammar, :irregular, letters)
+    == (exists and lexicon.irregulars.has(listed))
+  claim gives(spellings, listed.grammar, :listed_variant, letters)
+    == (exists and lexicon.variants.has(listed))
 
   only_regular_is_stacked(lexicon, listed, :irregular)
   only_regular_is_stacked(lexicon, listed, :listed_variant)
@@ -36,13 +39,18 @@ proof fn tables_give_regular_forms(lexicon: Lexicon, stems: [Stem]) {
 
 pub proof fn row_is_given(lexicon: Lexicon, stem: Stem, row: Row) {
   require lexicon.stems.has(stem), rows_named(lexicon.tables, stem.table_name).has(row)
-  claim gives(
-    spellings_of(lexicon, stem.text, row.grammar),
-    row.grammar,
-    :regular,
-    regular_letters(lexicon, utf8_chars(stem.text), row.ending),
-  )
+  claim is_missing(lexicon, stem.text, row.grammar)
+    or gives(
+      spellings_of(lexicon, stem.text, row.grammar),
+      row.grammar,
+      :regular,
+      regular_letters(lexicon, utf8_chars(stem.text), row.ending),
+    )
 
+  row_is_unstacked(lexicon, stem, row)
+}
+
+pub proof fn row_is_unstacked(lexicon: Lexicon, stem: Stem, row: Row) {
   rows = rows_named(lexicon.tables, stem.table_name)
   spelling = Spelling {
     grammar: row.grammar,
@@ -50,10 +58,27 @@ pub proof fn row_is_given(lexicon: Lexicon, stem: Stem, row: Row) {
     letters: regular_letters(lexicon, utf8_chars(stem.text), row.ending),
   }
 
+  require lexicon.stems.has(stem), rows.has(row)
+
+  claim unstacked(lexicon, stem.text).has(spelling)
+
   row_has_a_cell(rows, row)
   prove table_spellings(lexicon, cells_of(rows), utf8_chars(stem.text), false).has(spelling)
   prove stems_of(lexicon, stem.text).has(stem)
-  prove unstacked(lexicon, stem.text).has(spelling)
+}
+
+pub proof fn unstacked_is_found(lexicon: Lexicon, stem: Str, spelling: Spelling) {
+  require unstacked(lexicon, stem).has(spelling), not is_missing(lexicon, stem, spelling.grammar)
+  claim spelling.grammar.size <= Size.max_items()
+  claim spellings_of(lexicon, stem, spelling.grammar).has(spelling)
+
+  prove every entry in stems_of(lexicon, stem) {
+    if stem_spellings(lexicon, entry).has(spelling) { spelling.grammar.size <= Size.max_items() }
+  } by {
+    rows = rows_named(lexicon.tables, entry.table_name)
+    cells_have_rows_grammars(rows)
+    prove every cell in cells_of(rows) { cell.grammar.size <= Size.max_items() }
+  }
 }
 
 proof fn row_has_a_cell(rows: [Row], row: Row) {
@@ -133,6 +158,7 @@ pub proof fn spelling_is_found(lexicon: Lexicon, stem: Str, grammar: Text, spell
   require grammar.size <= Size.max_items()
   claim spellings_of(lexicon, stem, grammar).has(spelling)
     == (spelling.grammar == grammar
+      and not is_missing(lexicon, stem, grammar)
       and (unstacked(lexicon, stem).has(spelling)
         or any earlier: Text { is_built_on(lexicon, stem, earlier, spelling) }))
 
@@ -290,7 +316,8 @@ proof fn only_regular_is_stacked(lexicon: Lexicon, listed: Listed, origin: Origi
   require origin is :irregular | :listed_variant
 
   claim gives(spellings_of(lexicon, stem, grammar), grammar, origin, letters)
-    == gives(unstacked(lexicon, stem), grammar, origin, letters)
+    == (not is_missing(lexicon, stem, grammar)
+      and gives(unstacked(lexicon, stem), grammar, origin, letters))
 
   spelling = Spelling { grammar, origin, letters }
   spelling_is_found(lexicon, stem, grammar, spelling)
@@ -311,12 +338,13 @@ pub proof fn stacked_row_is_given(
   require is_kept(rivals, earlier, base, false), takes(lexicon, stem, earlier, name)
   require rows_named(lexicon.tables, name).has(row), is_joined(earlier, row.grammar, grammar)
 
-  claim gives(
-    spellings_of(lexicon, stem, grammar),
-    grammar,
-    :regular,
-    regular_letters(lexicon, base, row.ending),
-  )
+  claim is_missing(lexicon, stem, grammar)
+    or gives(
+      spellings_of(lexicon, stem, grammar),
+      grammar,
+      :regular,
+      regular_letters(lexicon, base, row.ending),
+    )
 
   spelling = Spelling {
     grammar,
@@ -407,4 +435,18 @@ proof fn regular_is_on_standard(lexicon: Lexicon, stem: Text, earlier: Text, spe
   } by {
     standard_cells_are_rows(rows_named(lexicon.tables, name))
   }
+}
+
+pub proof fn cells_have_rows_grammars(rows: [Row]) {
+  claim every cell in cells_of(rows) {
+    any row in rows { row.grammar == cell.grammar }
+  }
+
+  claim every row in rows {
+    any cell in cells_of(rows) { cell.grammar == row.grammar }
+  } by {
+    row_has_a_cell(rows, row)
+  }
+
+  if rows.size > 0 { cells_have_rows_grammars(rows[..rows.size - 1]) }
 }

@@ -2,9 +2,10 @@ part of compiler
 
 // ---- The grammars
 
-spec fn knows_after(grammars: Grammars, earlier: Str, cells: [Cell]) -> Bool {
+spec fn knows_after(grammars: Grammars, earlier: Str, cells: [Cell], missing: Set<Text>) -> Bool {
   every cell in cells {
-    any name in grammars.names { is_joined(earlier, cell.grammar, name) }
+    is_gap(missing, earlier, cell.grammar)
+      or any name in grammars.names { is_joined(earlier, cell.grammar, name) }
   }
 }
 
@@ -13,14 +14,22 @@ spec fn knows_tables_after(
   lexicon: Lexicon,
   earlier: Str,
   names: Set<Text>,
+  missing: Set<Text>,
 ) -> Bool {
   every name in names {
-    knows_after(grammars, earlier, cells_of(rows_named(lexicon.tables, name)))
+    knows_after(grammars, earlier, cells_of(rows_named(lexicon.tables, name)), missing)
   }
 }
 
-spec fn knows_stacked(grammars: Grammars, lexicon: Lexicon, taken: Taken) -> Bool {
-  every earlier, names in taken { knows_tables_after(grammars, lexicon, earlier, names) }
+spec fn knows_stacked(
+  grammars: Grammars,
+  lexicon: Lexicon,
+  taken: Taken,
+  missing: Set<Text>,
+) -> Bool {
+  every earlier, names in taken {
+    knows_tables_after(grammars, lexicon, earlier, names, missing)
+  }
 }
 
 spec fn has_endings(endings: Endings, taken: Taken) -> Bool {
@@ -126,12 +135,14 @@ proof fn part_is_settled(part: [Spelling], whole: [Spelling], grammar: Text) {
 
 // ---- The spellings of one stem
 
-// The list has the stem's unstacked spellings, and those that are built on these grammars.
+// The list has the stem's unstacked spellings, and those that are built on these grammars, unless
+// they're missing.
 spec fn has_built(spellings: [Spelling], lexicon: Lexicon, stem: Str, done: [Text]) -> Bool {
   every spelling: Spelling {
     spellings.has(spelling)
-      == (unstacked(lexicon, stem).has(spelling)
-        or any earlier in done { is_built_on(lexicon, stem, earlier, spelling) })
+      == (not is_missing(lexicon, stem, spelling.grammar)
+        and (unstacked(lexicon, stem).has(spelling)
+          or any earlier in done { is_built_on(lexicon, stem, earlier, spelling) }))
   }
 }
 
@@ -204,7 +215,7 @@ spec fn has_named_forms(lexicon: Lexicon, stem: Str) -> Bool {
 }
 
 proof fn named_forms_are_taken(taken: Taken, lexicon: Lexicon, stem: Str) {
-  require is_taken_by(taken, lexicon, stem)
+  require is_taken_by(taken, lexicon, stem), has_no_missing_link(lexicon, stem)
   claim every grammar: Text {
     if is_singled_out(lexicon, stem, grammar) { taken.has(grammar) }
   }
@@ -216,8 +227,8 @@ proof fn named_forms_are_taken(taken: Taken, lexicon: Lexicon, stem: Str) {
   }
 }
 
-// A form that takes a table by its row is given by that row, so only a line can name a missing one.
-proof fn missing_form_is_named(
+// A form that takes a table by its row is given by that row, so only a line can name an absent one.
+proof fn absent_form_is_named(
   lexicon: Lexicon,
   stem: Text,
   done: [Text],
@@ -320,17 +331,53 @@ proof fn table_is_stacked(
   earlier: Str,
   base: [Int],
   is_a_variant: Bool,
-  spellings: [Spelling],
+  missing: Set<Text>,
+  own: [Form],
+  left: [Form],
+  forms: [Form],
+  grammars: Grammars,
 ) {
   cells = cells_of(rows_named(lexicon.tables, name))
 
-  require spellings.size == cells.size,
-    every at, cell in cells {
-      is_made_by(lexicon, earlier, base, is_a_variant, cell, spellings[at])
+  require own.size == cells.size,
+    every at, form in own {
+      spelling_of(form, grammars) == table_spellings(lexicon, cells, base, is_a_variant)[at]
     }
 
+  require are_left_of(left, own, earlier, missing, grammars)
+  require forms.size == left.size,
+    every at, form in forms { is_relabeled(form, left[at], earlier, grammars) }
+
   claim every spelling: Spelling {
-    spellings.has(spelling) == table_makes(lexicon, name, earlier, base, is_a_variant, spelling)
+    spellings_in(forms, grammars).has(spelling)
+      == (not missing.has(spelling.grammar)
+        and table_makes(lexicon, name, earlier, base, is_a_variant, spelling))
+  }
+
+  prove every at, form in forms {
+    not missing.has(spelling_of(form, grammars).grammar)
+      and table_makes(lexicon, name, earlier, base, is_a_variant, spelling_of(form, grammars))
+  } by {
+    prove own.has(left[at])
+    prove any cell in cells {
+      is_made_by(lexicon, earlier, base, is_a_variant, cell, spelling_of(form, grammars))
+    }
+  }
+
+  prove every at, cell in cells {
+    every spelling: Spelling {
+      if not missing.has(spelling.grammar)
+          and is_made_by(lexicon, earlier, base, is_a_variant, cell, spelling) {
+        spellings_in(forms, grammars).has(spelling)
+      }
+    }
+  } by {
+    if not missing.has(spelling.grammar)
+        and is_made_by(lexicon, earlier, base, is_a_variant, cell, spelling) {
+      prove not is_gap(missing, earlier, cell.grammar)
+      prove left.has(own[at])
+      if left.find(own[at]) is some(place) { prove spelling_of(forms[place], grammars) == spelling }
+    }
   }
 }
 
