@@ -126,13 +126,7 @@ fn drop_missing(
 
   if missing.is_empty() or forms.is_empty() { return }
   forms.retain(form => not missing.has(grammars.name_of(form.grammar)))
-  prove every at, form in old forms {
-    forms.has(form) == not is_missing(_lexicon, stem, unstacked(_lexicon, stem)[at].grammar)
-  } by {
-    prove unstacked(_lexicon, stem)[at] == spelling_of(form, grammars)
-  }
-
-  proof left_are_unstacked(forms, old forms, _lexicon, stem, grammars)
+  proof left_are_unstacked(forms, old forms, missing, _lexicon, stem, grammars)
   if forms.is_empty() { fail :all_forms_missing(stem) }
 }
 

@@ -61,15 +61,20 @@ spec fn are_left_of(
 proof fn left_are_unstacked(
   left: [Form],
   forms: [Form],
+  missing: Set<Text>,
   lexicon: Lexicon,
   stem: Str,
   grammars: Grammars,
 ) {
   all = unstacked(lexicon, stem)
 
-  require spellings_in(forms, grammars) == all, every form in left { forms.has(form) }
-  require every at, form in forms {
-    left.has(form) == not is_missing(lexicon, stem, all[at].grammar)
+  require spellings_in(forms, grammars) == all, are_missing_of(missing, lexicon, stem)
+  require every form in left {
+    forms.has(form) and not missing.has(spelling_of(form, grammars).grammar)
+  }
+
+  require every form in forms {
+    left.has(form) or missing.has(spelling_of(form, grammars).grammar)
   }
 
   claim has_built(spellings_in(left, grammars), lexicon, stem, [])
