@@ -9,9 +9,9 @@ import ./followers {
   Taken, check_names, followers_of, has_link, has_no_missing_link, is_taken_by, tables_taken,
 }
 import ./gather {
-  Endings, Entry, Source, are_affixes_for, are_endings_of, are_forms_for, are_missing_of,
-  endings_of, entries_of, entry_in, forms_of, grammars_of, is_entry_of, is_lined_up, is_speller_of,
-  knows_entry, spelling_of, table_forms,
+  Endings, Entry, Source, are_endings_of, are_forms_for, are_missing_of, endings_of, entries_of,
+  entry_in, forms_of, grammars_of, is_entry_of, is_lined_up, is_speller_of, knows_entry,
+  spelling_of, table_forms,
 }
 import ./grammars { Grammars }
 import ./graph { Arc, Graph }
@@ -29,8 +29,8 @@ import ./pairs {
   variant_bit, word_end, written_side,
 }
 import ./problems {
-  has_form_problem, has_grammar_problem, has_entry_problem, has_line_problem, has_missing_problem,
-  has_problem, has_stem_problem, is_listed, is_next_table, would_give,
+  has_form_problem, has_grammar_problem, has_line_problem, has_missing_problem, has_problem,
+  has_stem_problem, is_listed, is_next_table, would_give,
 }
 import ./smallest { graph_is_smallest, is_smallest }
 import ./ways { path_count, paths_are_counted, spells }

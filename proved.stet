@@ -140,8 +140,6 @@ pub proof fn no_stem_is_lost(lexicon: Lexicon, stem: Stem) {
   }
 
   if rows_named(lexicon.tables, stem.table_name).first() is some(row) {
-    no_row_is_lost(lexicon, stem, row)
-
     // Some form isn't missing, or else that's refused.
     row_is_unstacked(lexicon, stem, row)
     if unstacked(lexicon, stem.text)

@@ -17,14 +17,14 @@ spec fn has_letters_of(affixes: Affixes, ending: Ending) -> Bool {
     and every symbol in affixes.suffix { is_letter_or_join(symbol) }
 }
 
-pub spec fn is_affixes_for(affixes: Affixes, cell: Cell, grammars: Grammars) -> Bool {
+spec fn is_affixes_for(affixes: Affixes, cell: Cell, grammars: Grammars) -> Bool {
   grammars.has(affixes.grammar)
     and grammars.names[affixes.grammar - first_grammar] == cell.grammar
     and affixes.is_variant == cell.is_variant
     and has_letters_of(affixes, cell.ending)
 }
 
-pub spec fn are_affixes_for(all: [Affixes], cells: [Cell], grammars: Grammars) -> Bool {
+spec fn are_affixes_for(all: [Affixes], cells: [Cell], grammars: Grammars) -> Bool {
   all.size == cells.size
     and every at, affixes in all { is_affixes_for(affixes, cells[at], grammars) }
 }

@@ -76,7 +76,6 @@ pub proof fn unstacked_is_found(lexicon: Lexicon, stem: Str, spelling: Spelling)
     if stem_spellings(lexicon, entry).has(spelling) { spelling.grammar.size <= Size.max_items() }
   } by {
     rows = rows_named(lexicon.tables, entry.table_name)
-    cells_have_rows_grammars(rows)
     prove every cell in cells_of(rows) { cell.grammar.size <= Size.max_items() }
   }
 }
@@ -444,8 +443,6 @@ pub proof fn cells_have_rows_grammars(rows: [Row]) {
 
   claim every row in rows {
     any cell in cells_of(rows) { cell.grammar == row.grammar }
-  } by {
-    row_has_a_cell(rows, row)
   }
 
   if rows.size > 0 { cells_have_rows_grammars(rows[..rows.size - 1]) }

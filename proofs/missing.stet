@@ -90,6 +90,4 @@ proof fn left_are_unstacked(
     all.has(spelling_of(form, grammars))
       and not is_missing(lexicon, stem, spelling_of(form, grammars).grammar)
   }
-
-  prove if left.size > 0 { left.has(left[0]) }
 }

@@ -354,16 +354,6 @@ proof fn table_is_stacked(
         and table_makes(lexicon, name, earlier, base, is_a_variant, spelling))
   }
 
-  prove every at, form in forms {
-    not missing.has(spelling_of(form, grammars).grammar)
-      and table_makes(lexicon, name, earlier, base, is_a_variant, spelling_of(form, grammars))
-  } by {
-    prove own.has(left[at])
-    prove any cell in cells {
-      is_made_by(lexicon, earlier, base, is_a_variant, cell, spelling_of(form, grammars))
-    }
-  }
-
   prove every at, cell in cells {
     every spelling: Spelling {
       if not missing.has(spelling.grammar)
@@ -374,9 +364,7 @@ proof fn table_is_stacked(
   } by {
     if not missing.has(spelling.grammar)
         and is_made_by(lexicon, earlier, base, is_a_variant, cell, spelling) {
-      prove not is_gap(missing, earlier, cell.grammar)
       prove left.has(own[at])
-      if left.find(own[at]) is some(place) { prove spelling_of(forms[place], grammars) == spelling }
     }
   }
 }
