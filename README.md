@@ -1,5 +1,5 @@
 # wordforms
-Pairs written word forms with their stems and grammar, for a dictionary whose readers hear a word but can't guess its listed form. Speakers supply stems, tables of endings, spelling changes, irregular forms and variants. The package knows no grammar of its own. It lines up each form with its stem, letter by letter, and minimizes the pairs into one small graph. Walking that one way explains a word, and walking it the other way produces a form.
+Pairs written word forms with their stems and grammar, for a dictionary whose readers hear a word but can't guess its listed form. Speakers supply stems, tables of endings, spelling changes, irregular forms and variants, and say which forms don't exist. The package knows no grammar of its own. It lines up each form with its stem, letter by letter, and minimizes the pairs into one small graph. Walking that one way explains a word, and walking it the other way produces a form.
 
 Add it to your project with `stet add DIR family/wordforms`, where DIR is this folder.
 
@@ -61,6 +61,7 @@ A line that starts with `@` is a heading. The lines below it have cells, with `|
 | `@irregulars` | A stem, a grammar, the form that replaces the regular one, and any variants. | `nin \| plural \| niman` |
 | `@extras` | The same, for a form that no table gives. | `dheh \| past \| yidhi \| yiri` |
 | `@variants` | A stem, a grammar, and other spellings of that one form. | `buug \| plural \| buugaag` |
+| `@missing` | A stem and a grammar that it has no form for. | `sonkor \| plural` |
 | `@groups` | A name for some letters, and those letters. | `vowel \| a e i o u` |
 | `@changes` | What changes, what it becomes, and optionally its neighbors on each side of a `_`. | `t \| d \| [vowel]+_` |
 | `@after-rows NAME` | A table and the grammar of one of its rows. Every form that this row gives also takes the endings of the table NAME. | `feminine \| plural` |
@@ -129,15 +130,38 @@ nin | plural
 
 `parse` refuses a line under either heading unless it has exactly two cells, and neither is empty. `compile` refuses a line whose NAME is missing or has no rows, and one that names a table, a row or a form that isn't there. It also refuses `@after-rows` lines that lead from a table back to itself, even if no stem reaches them. A heading with no lines is accepted. From code, fill in a `Lexicon`'s `after_rows` and `after_forms`.
 
+## Forms that don't exist
+*Sonkor*, "sugar", is a feminine noun with no plural. In the demo, its table would make up *sonkoro*, and stack *sonkoraha*, *sonkorahay* and *sonkorahayga* on that. One line takes away all four, and leaves *sonkor*, *sonkorta*, *sonkortay* and *sonkortayda*.
+
+```
+@stems feminine
+sonkor
+
+@missing
+sonkor | feminine noun plural
+```
+
+- The stem has no form for that grammar, whichever tables would have given one. Nothing is produced for it, and no spelling, standard or variant, is explained as it or counted.
+- Nothing is stacked on a missing form. A line may also name a stacked form by its whole grammar. So `sonkor | feminine noun plural my` in place of that line would leave *sonkoro* and *sonkoraha* too.
+- The stem's other forms stay, and so does any other reading of the same word. A repeated line counts once.
+
+`parse` refuses a line unless it has exactly two cells, and neither is empty. Its stem is checked like any other, and has to be the standard spelling. `compile` refuses:
+- a line for a form that no table would give, since that's usually a typing slip. That includes a stacked form that's already gone with an earlier one.
+- a line for a form that's also under `@irregulars`, `@extras`, `@variants` or `@after-forms`.
+- a stem whose forms are all missing.
+
+A heading with no lines is accepted. From code, fill in a `Lexicon`'s `missing`.
+
 ## What's proved and what's tested
 These are proved for every `Lexicon` that `compile` accepts, and whatever text is asked about, and they cover stacked forms. proved.stet states them as laws about `compile`, `analyze` and `generate`.
 - Every form that's produced is analyzed back to the stem and grammar that produced it.
-- A word gets each reading that the lexicon gives it, once, and no other. A form is produced exactly if it's the lexicon's standard one, and every stem has one for each row of its table.
+- A word gets each reading that the lexicon gives it, once, and no other. A form is produced exactly if it's the lexicon's standard one, and every stem has one for each row of its table, except those that are marked as missing.
 - A stem that's listed under a table has at least one form.
+- A form that's marked as missing is never produced, and no word is explained as it.
 - A listed irregular form is the one that's produced. No other word is then read as that stem and grammar, unless it's listed as a variant of that one form.
 - A variant that's listed for one form is understood. Wherever a word is read as a variant, a different form is produced for that stem and grammar.
-- A form that takes a table has a stacked form for each of its rows. What's produced for that is either listed as irregular, or is the row's ending on the very form that's produced for the earlier grammar.
-- Nothing that's produced is built on a variant or a replaced form. It's listed, or it's a row's standard ending on the stem or on another form that's produced.
+- A form that takes a table has a stacked form for each of its rows, unless that one is marked as missing. What's produced for it is either listed as irregular, or is the row's ending on the very form that's produced for the earlier grammar.
+- Nothing that's produced is built on a variant, a replaced form or a missing one. It's listed, or it's a row's standard ending on the stem or on another form that's produced.
 
 So are these:
 - A lexicon that has a mistake is refused, and any `Problem` but `too_large` names a mistake that it really has. So a sound lexicon can only be refused as `too_large`.
@@ -146,18 +170,18 @@ So are these:
 - No deterministic graph with the same paths of letter pairs has fewer states than `state_count`.
 - `parse`, `compile`, `analyze` and `generate` never panic and always end, whatever they're given, unless memory runs out. How long they take is only tested.
 
-What "the lexicon gives" and which tables a form takes are defined by meaning.stet, what a spelling change does by spelling.stet, and what's a mistake by problems.stet. The code is proved to agree with those three, so a mistake in them would be in the dictionary too. The round trip, the law that a stem has a form, and those on irregular forms and variants don't mention them, and would catch some such mistakes. The last law in the first list does mention meaning.stet, but not to say which tables a form takes or which forms are kept.
+What "the lexicon gives" and which tables a form takes are defined by meaning.stet, what a spelling change does by spelling.stet, and what's a mistake by problems.stet. The code is proved to agree with those three, so a mistake in them would be in the dictionary too. The round trip, the law that a stem has a form, and those on missing forms, irregular forms and variants don't mention them, and would catch some such mistakes. The last law in the first list does mention meaning.stet, but not to say which tables a form takes or which forms are kept.
 
 These are only tested:
 - **That `parse` reads what the speakers wrote.** Apart from the rule on `,` and `~`, the proofs start from the `Lexicon` that it returns. Hundreds of made-up languages are written as text, in varied layouts, with every kind of line end and with marks that can't be seen, and read back.
 - **That `parse` accepts a `,` or a `~` where it's allowed, and otherwise names the right line.** Each is put at thousands of places in made-up lexicons. The advice that it gives is tested on examples.
 - **That a lexicon of ordinary size is never called `too_large`.** The refusal of one that really is isn't even tested, since it takes billions of letters.
-- **That meaning.stet, spelling.stet and problems.stet say what this page does.** On over a thousand made-up languages, both directions give the same answers as a plain list of entries that shares no code with them (tests/). Most have three letters, so that their words overlap, and fifty have up to 24 letters and 80 grammars. A thousand more have stacked endings, or mistakes in those lines.
+- **That meaning.stet, spelling.stet and problems.stet say what this page does.** On over a thousand made-up languages, both directions give the same answers as a plain list of entries that shares no code with them (tests/). Most have three letters, so that their words overlap, and fifty have up to 24 letters and 80 grammars. A thousand more have stacked endings, or mistakes in those lines, and another thousand have missing forms too.
 - **Which letter is lined up with which.** That decides how small the graph can be, and never what a word means. The compiled graph's paths and size are compared with the plain version's, for lexicons with no stacked forms. That a stacked form keeps the earlier form's lining up is tested on its own.
 - That reading and compiling don't slow down with the square of a lexicon's stems, rows, variants or the other parts that tests/growth.tests lists.
 - `form_count`, `arc_count`, the order of `grammars`, and that it has no grammar that it shouldn't.
 
-test/large.stet also produces and analyzes every standard form of the lexicons below, and words of a million letters. The last two lexicons are left to slow/stacked.sh, which tries 200 forms of the stem that has a million.
+test/large.stet also produces and analyzes every standard form of the lexicons below, and words of a million letters. The last two lexicons are left to slow/stacked.sh, which tries 200 forms of the stem that has a million. The two scripts also mark three forms of each stem as missing, for 500 and for 10,000 stems, and check which are left.
 
 `stet add` proves again that the package never panics, which takes about half a minute. It still reports 3 loops that may not terminate, since it doesn't count the claims that rule that out. To rely on either fact, put `claim never panics` or `claim terminates` on your own function that calls the package, as slow/added.sh does. A `must not panic` or `must terminate` line in your program doesn't use those claims, and so is refused.
 
