@@ -134,6 +134,11 @@ test "so does one with missing forms" (seed: u64) {
   _ = expect_language_with_gaps(edit rng)
 }
 
+test "so does one whose changes make its words very long" {
+  var rng = random.new(16515361897210172386)
+  _ = expect_language_with_gaps(edit rng)
+}
+
 test "so do a thousand fixed ones with missing forms" {
   set_time_limit(120s)
   var rng = random.new(7), accepted = 0

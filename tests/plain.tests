@@ -223,28 +223,30 @@ fn spelled(stem: Str, ending: Ending, suffix_place: Int, lexicon: Lexicon) -> Sp
 }
 
 fn changed(word: Spelled, change: Change, groups: [Group]) -> Spelled {
-  var output = Spelled { text: "", places: [] }, at = 0
+  var output = Spelled { text: "", places: [] }, at = 0, letters_done = 0
   loop {
     (before, after) = (word.text[..at], word.text[at..])
-    places = word.places[before.char_count()..]
+    places = word.places[letters_done..]
     if replacement(before, after, change, groups) is some((size, letters)) {
       replaced = places[..after[..size].char_count()]
       output.text.add(letters)
       output.places.append(positions(letters).map(i => replaced.get(i) else -1))
       at += size
+      letters_done += replaced.size
       if size > 0 { continue }
     }
 
-    letter = after.char_list().first() else return output
+    letter = after.first_bytes(4).char_list().first() else return output
     output.text.push_char(letter)
     output.places.push(places[0])
     at += letter.utf8_size()
+    letters_done += 1
   }
 }
 
 // If the change applies between these two texts, returns how many bytes it replaces, and with what.
 fn replacement(before: Str, after: Str, change: Change, groups: [Group]) -> (Int, Text)? {
-  var found = Map<Piece, Text>(), behind: Text = before, ahead: Text = after
+  var found = Map<Piece, Text>(), behind = before, ahead = after
   for piece in reverse change.left {
     if piece is :edge and behind != "" { return none }
     found[piece] =
