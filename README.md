@@ -126,7 +126,7 @@ nin | plural
 - Each step is spelled by itself, with the finished earlier form as the `~`. So `+` marks only the newest ending, and every change is made again on the whole word. A change that has no `+`, such as `b | bb`, is made once more at each step, even in an irregular form's letters.
 - An irregular form keeps its row's tables. Nothing is built on the form that it replaced.
 - Every accepted variant takes the endings too. A stacked form is a variant if any step was, unless it spells the standard form.
-- Otherwise a stacked form is a regular one. It may be replaced by an irregular form or have listed variants, and later endings build on those. It's refused if it differs from another regular form of its stem and grammar.
+- Otherwise a stacked form is a regular one. It may be replaced by an irregular form or have listed variants, and later endings build on those. It's refused if it differs from another regular form of its stem and grammar, unless an irregular form replaces both.
 
 `parse` refuses a line under either heading unless it has exactly two cells, and neither is empty. `compile` refuses a line whose NAME is missing or has no rows, and one that names a table, a row or a form that isn't there. It also refuses `@after-rows` lines that lead from a table back to itself, even if no stem reaches them. A heading with no lines is accepted. From code, fill in a `Lexicon`'s `after_rows` and `after_forms`.
 
@@ -153,24 +153,27 @@ sonkor | feminine noun plural
 A heading with no lines is accepted. From code, fill in a `Lexicon`'s `missing`.
 
 ## What's proved and what's tested
-These are proved for every `Lexicon` that `compile` accepts, and whatever text is asked about, and they cover stacked forms. proved.stet states them as laws about `compile`, `analyze` and `generate`.
+These are proved for every `Lexicon` that `compile` accepts and every word that you ask about, including stacked forms. proved.stet states them.
 - Every form that's produced is analyzed back to the stem and grammar that produced it.
-- A word gets each reading that the lexicon gives it, once, and no other. A form is produced exactly if it's the lexicon's standard one, and every stem has one for each row of its table, except those that are marked as missing.
-- A stem that's listed under a table has at least one form.
-- A form that's marked as missing is never produced, and no word is explained as it.
+- A word gets each reading that the lexicon gives it, once, and no other.
+- Every standard form that the lexicon gives is produced, and nothing else is.
+- A stem has a form for each row of its table, except those that are marked as missing. It always has at least one form.
+- If a stem's grammar is marked as missing, nothing is produced for it, and no word is explained as it.
 - A listed irregular form is the one that's produced. No other word is then read as that stem and grammar, unless it's listed as a variant of that one form.
 - A variant that's listed for one form is understood. Wherever a word is read as a variant, a different form is produced for that stem and grammar.
-- A form that takes a table has a stacked form for each of its rows, unless that one is marked as missing. What's produced for it is either listed as irregular, or is the row's ending on the very form that's produced for the earlier grammar.
-- Nothing that's produced is built on a variant, a replaced form or a missing one. It's listed, or it's a row's standard ending on the stem or on another form that's produced.
+- When a form takes a further table, each row gives a stacked form, except those that are marked as missing. Unless it's listed as irregular, that's the row's ending on the earlier standard form, with the spelling changes made.
+- Nothing that's produced is built on a variant, a replaced form or a missing one.
 
 So are these:
-- A lexicon that has a mistake is refused, and any `Problem` but `too_large` names a mistake that it really has. So a sound lexicon can only be refused as `too_large`.
+- `compile` refuses a lexicon that has any of the mistakes that a `Problem` can name, such as an unknown table or two standard forms. It names one that the lexicon really has, unless it says `too_large`.
 - If a lexicon came from `parse`, no word that's understood or produced has a `,` or a `~` in it, and nor has its stem. Nor has any group's member, or any letter of a change.
 - Readings come in order: standard forms first, and then by stem and by grammar.
 - No deterministic graph with the same paths of letter pairs has fewer states than `state_count`.
 - `parse`, `compile`, `analyze` and `generate` never panic and always end, whatever they're given, unless memory runs out. How long they take is only tested.
 
-What "the lexicon gives" and which tables a form takes are defined by meaning.stet, what a spelling change does by spelling.stet, and what's a mistake by problems.stet. The code is proved to agree with those three, so a mistake in them would be in the dictionary too. The round trip, the law that a stem has a form, and those on missing forms, irregular forms and variants don't mention them, and would catch some such mistakes. The last law in the first list does mention meaning.stet, but not to say which tables a form takes or which forms are kept.
+**A lexicon that compiles can still teach wrong words.** A slip that's valid notation is accepted, such as a misspelled stem, a change that never matches or a `+` in an ending. So is a heading without its `@` among the stems: it and its lines become stems too. Have a speaker read the forms that come out.
+
+The proofs rest on three definitions: meaning.stet says which words a lexicon gives and which tables a form takes, spelling.stet what a change does, and problems.stet what's a mistake. An error in one of those would be in the dictionary too. But these rules hold whatever the three say: a form is analyzed back, a stem has at least one form, and the three rules on missing forms, irregular forms and variants.
 
 These are only tested:
 - **That `parse` reads what the speakers wrote.** Apart from the rule on `,` and `~`, the proofs start from the `Lexicon` that it returns. Hundreds of made-up languages are written as text, in varied layouts, with every kind of line end and with marks that can't be seen, and read back.
