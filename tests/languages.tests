@@ -2,7 +2,7 @@
 
 import random { Rng }
 import unicode
-import wordforms { BadLine, Lexicon, Listed, Reading }
+import wordforms { BadLine, Lexicon, Listed, Reading, Stem }
 import ./made_up { Scale, small, wide }
 import ./plain
 import ./writing
@@ -240,6 +240,37 @@ test "a comma is refused wherever it would be a letter, and nowhere else" (seed:
 test "so is a stray ~" (seed: u64) {
   var rng = random.new(seed)
   expect_no_letter("~", edit rng)
+}
+
+fn written_lines(edit rng: Rng) -> List<Text> {
+  var text = writing.text_of(small.language_with_gaps(edit rng), edit rng).replace("\r\n", "\n")
+  for end in writing.line_ends { text = text.replace(end, "\n") }
+  text.lines().map(line => copy line.trim())
+}
+
+test "any heading that loses its @ is refused, whatever heading is above it" (seed: u64) {
+  var rng = random.new(seed)
+  lines = written_lines(edit rng)
+  for at, line in lines {
+    var slipped = copy lines
+    slipped[at] = line.strip_prefix("@") else continue
+    expect wordforms.parse(slipped.join("\n")) fails BadLine { line: at + 1, .. }
+  }
+}
+
+fn is_read(text: Str) -> Bool {
+  _ = wordforms.parse(text) catch _ { return false }
+  true
+}
+
+test "a stem is refused just if it could be a heading, and never with a bar after it" {
+  first = each(
+    "table stems groups changes extras irregulars variants missing".words().list()
+      + ["after-rows", "after-forms", "after", "stem", "Missing"]
+  )
+  stem = first + each("", "s", " a", "  a", "\u{a0}a", " a b")
+  expect is_read("@stems t\n{stem}") == not is_read("@{stem}")
+  expect wordforms.parse("@stems t\n{stem} |").stems == [Stem { text: stem, table_name: "t" }]
 }
 
 // This one doesn't rely on the plain version.
