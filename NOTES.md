@@ -22,7 +22,7 @@ Rules 1 to 9 and 11 hold for stacked forms too.
 - Two standard forms for one stem and grammar are refused. Speakers make one a variant, or give the two meanings different grammar.
 - An irregular form with no regular one to replace is refused, since that's usually a typing slip. A form that no table gives is listed as an extra form.
 - `analyze` and `generate` compare text exactly, with its capitals, accents and curly apostrophes. An app folds what a child types before it asks.
-- A line with no effect is accepted, since a lexicon may be half written. The exceptions are a comma or a `~` that would be a letter, a stem under a table with no rows, an `@after-rows` or `@after-forms` line that names something that isn't there or makes a loop, and a `@missing` line for a form that no table would give.
+- A line with no effect is accepted, since a lexicon may be half written. The exceptions are a comma or a `~` that would be a letter, the slips that README.md says would become words, a stem under a table with no rows, an `@after-rows` or `@after-forms` line that names something that isn't there or makes a loop, and a `@missing` line for a form that no table would give.
 - There's no limit on a word's length, or on how many forms stacking makes, since we only compile our own lexicons.
 - The graph is laid out for suffixes, since our lexicons have few prefixes.
 - A grammar is one label, compared exactly, so "noun plural" and "plural noun" are different.

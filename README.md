@@ -79,6 +79,11 @@ Changes are made in order, on each form that comes from a table, and everywhere 
 
 Only `parse` looks for commas and `~`, so a `Lexicon` that's filled in from code may use both as letters. Any other change that never matches is still accepted.
 
+### Slips that would become words
+`parse` refuses these too, with the line's number and what to write. A `Lexicon` that's filled in from code isn't checked for them.
+
+- **A heading that has lost its `@`.** Under `@stems`, a line is refused if it has no `|` and would be a valid heading with an `@` in front, such as `missing` or `stems verb`. Write a real stem that's spelled that way with a bar after it, as in `missing |`. A heading that's commented out, or also misspelled, isn't caught, and its lines count as part of the heading above.
+
 ## Endings that follow other endings
 *Gabdhahayga*, "my girls", is the irregular plural *gabdho*, then "my", then the article. Such a word is a stacked form.
 
@@ -171,7 +176,7 @@ So are these:
 - No deterministic graph with the same paths of letter pairs has fewer states than `state_count`.
 - `parse`, `compile`, `analyze` and `generate` never panic and always end, whatever they're given, unless memory runs out. How long they take is only tested.
 
-**A lexicon that compiles can still teach wrong words.** A slip that's valid notation is accepted, such as a misspelled stem, a change that never matches or a `+` in an ending. So is a heading without its `@` among the stems: it and its lines become stems too. Have a speaker read the forms that come out.
+**A lexicon that compiles can still teach wrong words.** A slip that's valid notation is accepted, such as a misspelled stem, a change that never matches or a `+` in an ending. So is a heading that's commented out: its lines go under the heading above. Have a speaker read the forms that come out.
 
 The proofs rest on three definitions: meaning.stet says which words a lexicon gives and which tables a form takes, spelling.stet what a change does, and problems.stet what's a mistake. An error in one of those would be in the dictionary too. But these rules hold whatever the three say: a form is analyzed back, a stem has at least one form, and the three rules on missing forms, irregular forms and variants.
 

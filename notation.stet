@@ -28,6 +28,7 @@ pub table Mistake | advice: Str {
   bad_after_row   | "write this as: table | grammar"
   bad_after_form  | "write this as: stem | grammar"
   bad_missing     | "write this as: stem | grammar"
+  bare_heading    | "if this is a heading, put an @ before it, and if it's a stem, put a | after it"
 }
 
 // Lines are numbered from 1.
@@ -38,7 +39,7 @@ pub BadLine is Shown {
 }
 
 type Section =
-  | rows
+  | rows(Text)
   | stems(Text)
   | groups
   | changes
@@ -89,18 +90,23 @@ fn is_line_end(character: Char) -> Bool {
 }
 
 fn read_line(line: Str, edit section: Section?, edit lexicon: Lexicon) fails Mistake {
-  require if section is some(:rows) { not lexicon.tables.is_empty() }
+  require if section is some(:rows(_)) { not lexicon.tables.is_empty() }
   claim if succeeds and is_clean_lexicon(old lexicon) { is_clean_lexicon(lexicon) }
 
   if line.strip_prefix("@") is some(heading) {
-    section = open_section(heading, edit lexicon)
+    section = section_of(heading) else fail :unknown_heading
+    if section is some(:rows(name)) { lexicon.tables.push(Table { name, rows: [] }) }
     return
   }
 
   cells = line.split('|').map(cell => unicode.trim(cell))
   match section else fail :no_heading {
-    :rows => lexicon.tables[lexicon.tables.size - 1].rows.push(row_of(cells))
-    :stems(table_name) => lexicon.stems.push(stem_of(cells, table_name))
+    :rows(_) => lexicon.tables[lexicon.tables.size - 1].rows.push(row_of(cells))
+    :stems(table_name) => {
+      // Under any other heading, a line with no bar is refused anyway.
+      if cells.size == 1 and section_of(line) is not none { fail :bare_heading }
+      lexicon.stems.push(stem_of(cells, table_name))
+    }
     :groups => lexicon.groups.push(group_of(cells))
     :changes => lexicon.changes.push(change_of(cells))
     :extras => lexicon.extras.push(listed_of(cells, edit lexicon.variants))
@@ -115,12 +121,10 @@ fn read_line(line: Str, edit section: Section?, edit lexicon: Lexicon) fails Mis
   }
 }
 
-fn open_section(heading: Str, edit lexicon: Lexicon) -> Section fails Mistake {
+// The heading doesn't include its `@`.
+fn section_of(heading: Str) -> Section? {
   match unicode.words(heading) {
-    ["table", name] => {
-      lexicon.tables.push(Table { name, rows: [] })
-      :rows
-    }
+    ["table", name] => :rows(name)
     ["stems", name] => :stems(name)
     ["groups"] => :groups
     ["changes"] => :changes
@@ -130,7 +134,7 @@ fn open_section(heading: Str, edit lexicon: Lexicon) -> Section fails Mistake {
     ["after-rows", name] => :after_rows(name)
     ["after-forms", name] => :after_forms(name)
     ["missing"] => :missing
-    else => fail :unknown_heading
+    else => none
   }
 }
 

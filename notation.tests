@@ -126,6 +126,8 @@ test mistake_in {
   "@table t", "past | ~ay | ~ey~"  => :bad_ending
   "@stems t", "| keen"             => :bad_stem
   "@stems t", "past | ~ay"         => :not_in_full
+  "@stems t", "stems u"            => :bare_heading
+  "@stems t", "stems u|v"          => none
   "@irregulars", "keen | past"     => :bad_listed
   "@extras", "keen | past |"       => :bad_listed
   "@variants", "keen | past | ~ey" => :not_in_full
