@@ -1,6 +1,6 @@
 // Makes the slips that would teach a child a wrong word, in a lexicon of 13 lines.
 
-import wordforms { BadLine, Dictionary, Reading }
+import wordforms { BadLine, Dictionary, Reading, Stem }
 
 const sound = """
   @table feminine
@@ -20,6 +20,12 @@ const sound = """
 
 // What's added starts at line 14, under `@stems feminine`.
 fn with_added(lines: Str) -> Text { "{sound}\n{lines}" }
+
+fn with_line(number: Int, line: Str) -> Text {
+  var lines = sound.lines()
+  lines[number - 1] = line
+  lines.join("\n")
+}
 
 fn compiled(text: Str) -> Dictionary { wordforms.compile(wordforms.parse(text)) }
 
@@ -69,4 +75,46 @@ test "a stem may be spelled like a heading if it has a bar, or like a part of on
 test "a heading that's commented out, or also misspelled, isn't caught" {
   dictionary = compiled(with_added("{each("// @missing", "mising", "Missing")}\nsonkor | plural"))
   expect dictionary.generate("sonkor", "plural") == "sonkoro"
+}
+
+test "straight and curly apostrophes are refused, at the line by which both have appeared" {
+  (text, line) = each(
+    (with_line(12, "lo’"), 12),
+    (with_line(12, "lo‘"), 12),
+    (with_line(6, "before-d | a e i o u ’"), 12),
+    (with_line(6, "before-d | a e i o u ' ’"), 6),
+    (with_line(4, "plural | ~o | ~’o"), 6),
+    (with_line(9, "t | d | ’+_"), 9),
+    (with_added("@missing\nlo’ | plural"), 15),
+    (with_added("@extras\nlo' | past | a | b’"), 15),
+  )
+
+  expect_refused(text, line, ["'", "’", "‘"])
+}
+
+test "curly apostrophes alone are kept as they're written" {
+  curly = sound.replace("'", "’")
+  others = each(
+    "",
+    "// it's\n@extras\nbil | Faadumo's | bisheeda",
+    "@table it's\nFaadumo's | ~\n@stems it's\nil\n@after-rows feminine\nit's | Faadumo's",
+    "@groups\nit's | z\n@changes\n[it's] | s",
+    "‘il",
+  )
+
+  dictionary = compiled("{curly}\n{others}")
+  expect_form(dictionary, "lo’", "definite", "lo’da")
+  expect dictionary.analyze("lo'da") == []
+}
+
+// Adds a feminine stem from code.
+fn with_stem(text: Str) -> Dictionary {
+  var lexicon = wordforms.parse(sound)
+  lexicon.stems.push(Stem { text, table_name: "feminine" })
+  wordforms.compile(lexicon)
+}
+
+test "a lexicon that's filled in from code isn't checked for these slips" {
+  stem = each("missing", "lo’")
+  expect_form(with_stem(stem), stem, "definite", "{stem}ta")
 }
