@@ -242,6 +242,42 @@ test "so is a stray ~" (seed: u64) {
   expect_no_letter("~", edit rng)
 }
 
+// These are in no made-up language either.
+const stand_ins: List<Text> = ["J", "Q", "Y", "Z"]
+
+// Puts an apostrophe of any kind at each of four places.
+fn expect_one_kind_of_apostrophe(written: Str, edit rng: Rng) {
+  var text = copy written
+  for stand_in in stand_ins {
+    text.insert(text.first_bytes(rng.below(text.size + 1)).size, stand_in)
+  }
+
+  with_letters = wordforms.parse(text) catch _ { return }
+  parts = spelled_parts(with_letters)
+  var slipped = copy text, expected = "{with_letters}"
+  var straight_lines = List<Int>(), curly_lines = List<Int>()
+  for stand_in in stand_ins {
+    apostrophe = ["'", "'", "’", "‘"][rng.below(4)]
+    slipped = slipped.replace(stand_in, apostrophe)
+    expected = expected.replace(stand_in, apostrophe)
+    if not parts.any(part => part.contains(stand_in)) { continue }
+    line = last_line_number(text.cut_text(stand_in).0)
+    if apostrophe == "'" { straight_lines.push(line) } else { curly_lines.push(line) }
+  }
+
+  if straight_lines.min() is some(straight) and curly_lines.min() is some(curly) {
+    expect wordforms.parse(slipped) fails BadLine { line: max(straight, curly), .. }
+  } else {
+    expect "{wordforms.parse(slipped)}" == expected
+  }
+}
+
+test "apostrophes are refused just once both kinds have been letters" (seed: u64) {
+  var rng = random.new(seed)
+  text = writing.text_of(small.language_with_gaps(edit rng), edit rng)
+  for _ in 0..200 { expect_one_kind_of_apostrophe(text, edit rng) }
+}
+
 fn written_lines(edit rng: Rng) -> List<Text> {
   var text = writing.text_of(small.language_with_gaps(edit rng), edit rng).replace("\r\n", "\n")
   for end in writing.line_ends { text = text.replace(end, "\n") }
