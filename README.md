@@ -83,6 +83,7 @@ Only `parse` looks for commas and `~`, so a `Lexicon` that's filled in from code
 `parse` refuses these too, with the line's number and what to write. A `Lexicon` that's filled in from code isn't checked for them.
 
 - **A heading that has lost its `@`.** Under `@stems`, a line is refused if it has no `|` and would be a valid heading with an `@` in front, such as `missing` or `stems verb`. Write a real stem that's spelled that way with a bar after it, as in `missing |`. A heading that's commented out, or also misspelled, isn't caught, and its lines count as part of the heading above.
+- **Straight and curly apostrophes together.** Phones type `’`, which a group that has `'` doesn't match. A lexicon is refused if it has both `'` and a curly `’` or `‘` in its stems, endings, forms, variants, groups' members or changes, at the first line by which both have appeared. Either kind alone is kept as it's written. Grammars, comments and the names of tables and groups don't count. `’` and `‘` may be used together, and are two different letters. So are look-alikes such as `ʼ`, which aren't caught.
 
 ## Endings that follow other endings
 *Gabdhahayga*, "my girls", is the irregular plural *gabdho*, then "my", then the article. Such a word is a stacked form.
@@ -184,7 +185,7 @@ These are only tested:
 - **That `parse` reads what the speakers wrote.** Apart from the rule on `,` and `~`, the proofs start from the `Lexicon` that it returns. Hundreds of made-up languages are written as text, in varied layouts, with every kind of line end and with marks that can't be seen, and read back.
 - **That `parse` accepts a `,` or a `~` where it's allowed, and otherwise names the right line.** Each is put at thousands of places in made-up lexicons. The advice that it gives is tested on examples.
 - **That a lexicon of ordinary size is never called `too_large`.** The refusal of one that really is isn't even tested, since it takes billions of letters.
-- **That meaning.stet, spelling.stet and problems.stet say what this page does.** On over a thousand made-up languages, both directions give the same answers as a plain list of entries that shares no code with them (tests/). Most have three letters, so that their words overlap, and fifty have up to 24 letters and 80 grammars. A thousand more have stacked endings, or mistakes in those lines, and another thousand have missing forms too.
+- **That meaning.stet, spelling.stet and problems.stet say what this page does.** On over a thousand made-up languages, both directions give the same answers as a plain list of entries that shares no code with them (tests/). Most have three letters, so that their words overlap, and a hundred have up to 24 letters and 80 grammars. A thousand more have stacked endings, or mistakes in those lines, and another thousand have missing forms too.
 - **Which letter is lined up with which.** That decides how small the graph can be, and never what a word means. The compiled graph's paths and size are compared with the plain version's, for lexicons with no stacked forms. That a stacked form keeps the earlier form's lining up is tested on its own.
 - That reading and compiling don't slow down with the square of a lexicon's stems, rows, variants or the other parts that tests/growth.tests lists.
 - `form_count`, `arc_count`, the order of `grammars`, and that it has no grammar that it shouldn't.

@@ -29,6 +29,7 @@ pub table Mistake | advice: Str {
   bad_after_form  | "write this as: stem | grammar"
   bad_missing     | "write this as: stem | grammar"
   bare_heading    | "if this is a heading, put an @ before it, and if it's a stem, put a | after it"
+  apostrophes     | "the lexicon has both a straight ' and a curly ’ or ‘ as letters, so use one kind throughout"
 }
 
 // Lines are numbered from 1.
@@ -50,15 +51,18 @@ type Section =
   | after_forms(Text)
   | missing
 
+// The kinds that have been letters so far. Phones type curly ones, which don't match straight ones.
+type Apostrophes { has_straight: Bool = false, has_curly: Bool = false }
+
 pub fn parse(text: Str) -> Lexicon fails BadLine {
   claim if succeeds { is_clean_lexicon(result) }
 
-  var lexicon = Lexicon {}, section: Section? = none
+  var lexicon = Lexicon {}, section: Section? = none, apostrophes = Apostrophes {}
   plain = without_layout_marks(text).replace("\r\n", "\n")
   for index, whole_line in unicode.split_where(plain, is_line_end) {
     line = unicode.trim(whole_line.cut_text("//").0)
     if line.is_empty() { continue }
-    read_line(line, edit section, edit lexicon) catch mistake {
+    read_line(line, edit section, edit apostrophes, edit lexicon) catch mistake {
       fail BadLine { line: index + 1, mistake }
     }
   }
@@ -89,7 +93,12 @@ fn is_line_end(character: Char) -> Bool {
   character is '\n' | '\r' | '\u{b}' | '\u{c}' | '\u{85}' | '\u{2028}' | '\u{2029}'
 }
 
-fn read_line(line: Str, edit section: Section?, edit lexicon: Lexicon) fails Mistake {
+fn read_line(
+  line: Str,
+  edit section: Section?,
+  edit apostrophes: Apostrophes,
+  edit lexicon: Lexicon,
+) fails Mistake {
   require if section is some(:rows(_)) { not lexicon.tables.is_empty() }
   claim if succeeds and is_clean_lexicon(old lexicon) { is_clean_lexicon(lexicon) }
 
@@ -100,7 +109,8 @@ fn read_line(line: Str, edit section: Section?, edit lexicon: Lexicon) fails Mis
   }
 
   cells = line.split('|').map(cell => unicode.trim(cell))
-  match section else fail :no_heading {
+  current = section else fail :no_heading
+  match current {
     :rows(_) => lexicon.tables[lexicon.tables.size - 1].rows.push(row_of(cells))
     :stems(table_name) => {
       // Under any other heading, a line with no bar is refused anyway.
@@ -119,6 +129,34 @@ fn read_line(line: Str, edit section: Section?, edit lexicon: Lexicon) fails Mis
     :after_forms(next_table) => lexicon.after_forms.push(after_form_of(cells, next_table))
     :missing => lexicon.missing.push(missing_of(cells))
   }
+
+  apostrophes.add_line(cells, current)
+}
+
+// Names and grammars don't count.
+fn Apostrophes.add_line(edit self, cells: [Str], section: Section) fails Mistake {
+  for at, cell in cells {
+    match section {
+      :stems(_) => @add(cell)
+      :rows(_) | :groups => if at > 0 { @add(cell) }
+      :extras | :irregulars | :variants | :after_forms(_) | :missing => if at != 1 { @add(cell) }
+      :changes => for side in sides_of(cell) {
+        for piece in side {
+          if piece is :letters(text) { @add(text) }
+        }
+      }
+      :after_rows(_) => {}
+    }
+  }
+}
+
+fn Apostrophes.add(edit self, letters: Str) fails Mistake {
+  for letter in letters.chars {
+    if letter == '\'' { @has_straight = true }
+    if letter is '’' | '‘' { @has_curly = true }
+  }
+
+  if @has_straight and @has_curly { fail :apostrophes }
 }
 
 // The heading doesn't include its `@`.

@@ -72,10 +72,24 @@ test "so does one with a table that has lost its rows" (seed: u64) {
   _ = expect_same_as_plain(lexicon, lexicon, small, all_words(4))
 }
 
+// Whether `parse` has to refuse this language, though it may be filled in from code.
+fn has_slip(lexicon: Lexicon) -> Bool {
+  letters = spelled_parts(lexicon).join("")
+  letters.contains("'") and letters.contains("’")
+}
+
+// A language that has a slip is filled in from code instead.
+fn read_back(lexicon: Lexicon, edit rng: Rng) -> Lexicon {
+  text = writing.text_of(lexicon, edit rng)
+  if not has_slip(lexicon) { return wordforms.parse(text) }
+  expect wordforms.parse(text) fails _
+  lexicon
+}
+
 // The plain version is given the lexicon as it was made up, and so doesn't rely on `parse`.
 fn expect_written_language(scale: Scale, edit rng: Rng) -> Bool {
   lexicon = scale.language(edit rng)
-  parsed = wordforms.parse(writing.text_of(lexicon, edit rng))
+  parsed = read_back(lexicon, edit rng)
   others = List.filled_by(40, _ => scale.word(edit rng, 0, 4))
   expect_same_as_plain(lexicon, parsed, scale, others)
 }
@@ -92,14 +106,14 @@ test "so do three hundred fixed ones" {
   expect 150 < accepted < 300
 }
 
-test "so do fifty that have many letters and grammars" {
+test "so do a hundred that have many letters and grammars" {
   set_time_limit(120s)
   var rng = random.new(4), accepted = 0
-  for _ in 0..50 {
+  for _ in 0..100 {
     accepted += Int(expect_written_language(wide(edit rng), edit rng))
   }
 
-  expect 25 < accepted < 50
+  expect 50 < accepted < 100
 }
 
 fn expect_stacked_language(edit rng: Rng) -> Bool {
@@ -159,14 +173,21 @@ fn unseen_marks() -> List<Char> {
 
 test "marks that the speakers can't see make no difference, wherever they are" (seed: u64) {
   var rng = random.new(seed), marked = ""
-  text = writing.text_of(wide(edit rng).language(edit rng), edit rng)
+  lexicon = wide(edit rng).language(edit rng)
+  text = writing.text_of(lexicon, edit rng)
   marks = unseen_marks()
   for character in text.chars {
     while rng.chance(0.2) { marked.push_char(marks[rng.below(marks.size)]) }
     marked.push_char(character)
   }
 
-  expect wordforms.parse(marked) == wordforms.parse(text)
+  parsed = wordforms.parse(text) catch bad {
+    expect has_slip(lexicon)
+    expect wordforms.parse(marked) fails BadLine { line: bad.line, mistake: bad.mistake }
+    return
+  }
+
+  expect wordforms.parse(marked) == parsed
 }
 
 // Returns all that a lexicon's words are put together from.
