@@ -115,6 +115,36 @@ fn with_stem(text: Str) -> Dictionary {
 }
 
 test "a lexicon that's filled in from code isn't checked for these slips" {
-  stem = each("missing", "lo’")
+  stem = each("missing", "lo’", "bil+", "#")
   expect_form(with_stem(stem), stem, "definite", "{stem}ta")
+}
+
+test "a + or a # in a word is refused, under any heading" {
+  (text, line) = each(
+    (with_line(3, "definite | ~+ta"), 3),
+    (with_line(3, "definite | ~ta | #~da"), 3),
+    (with_line(11, "bil # month"), 11),
+    (with_line(11, "bil | bil+"), 11),
+    (with_added("# more soon"), 14),
+    (with_added("@variants\nbil | definite | bil+ta"), 15),
+    (with_added("@irregulars\nbil | plural | bilo | bil+o"), 15),
+    (with_added("@extras\ndheh# | past | yidhi"), 15),
+    (with_added("@missing\nbil+ | plural"), 15),
+    (with_added("@after-forms feminine\n#bil | plural"), 15),
+  )
+
+  expect_refused(text, line, ["only a change has", "// starts a comment"])
+}
+
+test "so is a change's sign among a group's members" {
+  line = "before-d | a e i o u ' {each("#", "[vowel]", "+", "a+", "[", "]", "# vowels")}"
+  expect_refused(with_line(6, line), 6, ["only a change has", "// starts a comment"])
+}
+
+test "a grammar, a comment and a name may have those signs, and a word may have brackets" {
+  text = with_line(4, "+pl #2 | ~o // l+t #1").replace("feminine", "f+#").replace("before-d", "+#[")
+  dictionary = compiled("{text}\n[il]")
+  expect_form(dictionary, "bil", "+pl #2", "bilo")
+  expect_form(dictionary, "lo'", "definite", "lo'da")
+  expect_form(dictionary, "[il]", "definite", "[il]ta")
 }
