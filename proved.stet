@@ -157,7 +157,7 @@ pub proof fn no_stem_is_lost(lexicon: Lexicon, stem: Stem) {
   }
 }
 
-// Rule 9: a written lexicon has no word or stem with a comma or a `~` in it.
+// Rule 9: a written lexicon has no word or stem with a comma, a `~`, a `+` or a `#` in it.
 pub proof fn no_sign_is_understood(text: Text, word: Text, reading: Reading) {
   claim if parse(text) returns lexicon
       and compile(lexicon) returns dictionary

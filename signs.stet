@@ -1,4 +1,5 @@
-// Says when a lexicon has no comma or `~` among its letters. None of these functions is compiled.
+// Says when a lexicon has none of the signs `,`, `~`, `+` and `#` among its letters. None of these
+// functions is compiled.
 
 import ./lexicon { Change, Ending, Group, Lexicon, Listed, Piece, Row, Stem }
 import ./meaning {
@@ -13,7 +14,9 @@ import ./spelling {
 
 part proofs/signs
 
-pub spec fn is_clean(text: Str) -> Bool { not text.has(',') and not text.has('~') }
+pub spec fn is_clean(text: Str) -> Bool {
+  not text.has(',') and not text.has('~') and not text.has('+') and not text.has('#')
+}
 
 // Names and grammars are left out, since they're no part of a word.
 pub spec fn is_clean_lexicon(lexicon: Lexicon) -> Bool {
@@ -45,7 +48,7 @@ pub spec fn is_clean_listed(listed: Listed) -> Bool {
 }
 
 pub spec fn is_clean_group(group: Group) -> Bool {
-  every member in group.members { is_clean(member) }
+  every member in group.members { is_clean(member) and not member.has('[') and not member.has(']') }
 }
 
 pub spec fn is_clean_change(change: Change) -> Bool {

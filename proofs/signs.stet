@@ -1,6 +1,6 @@
 part of signs
 
-// If a lexicon has no comma or `~` among its letters, none of its words has one.
+// If a lexicon has no sign among its letters, none of its words has one.
 pub proof fn pairing_is_clean(lexicon: Lexicon, pairing: Pairing) {
   require is_clean_lexicon(lexicon)
   claim if has_pairing(lexicon, pairing) {
@@ -65,15 +65,19 @@ proof fn unstacked_are_clean(lexicon: Lexicon, stem: Text) {
   }
 }
 
-spec fn lack_signs(letters: [Int]) -> Bool {
-  every letter in letters { letter != ',' and letter != '~' }
+spec fn is_sign(letter: Int) -> Bool {
+  letter == ',' or letter == '~' or letter == '+' or letter == '#'
 }
 
-// A text has one of those two bytes just if it has that character.
+spec fn lack_signs(letters: [Int]) -> Bool {
+  every letter in letters { not is_sign(letter) }
+}
+
+// A text has one of those bytes just if it has that character.
 proof fn signs_are_letters(bytes: [u8]) {
   require is_utf8(bytes)
   decreases bytes.size
-  claim lack_signs(utf8_chars(bytes)) == (not bytes.has(',') and not bytes.has('~'))
+  claim lack_signs(utf8_chars(bytes)) == (not bytes.has(',') and not bytes.has('~') and not bytes.has('+') and not bytes.has('#'))
 
   if bytes.size > 0 { signs_are_letters(bytes[utf8_width(bytes[0])..]) }
 }
@@ -112,7 +116,7 @@ proof fn table_is_clean(lexicon: Lexicon, cells: [Cell], base: [Int], is_variant
   }
 
   prove every cell in cells { lack_signs(regular_letters(lexicon, base, cell.ending)) } by {
-    // The word has neither sign to begin with, and no change adds one.
+    // The word has no sign to begin with, and no change adds one.
     signs_are_letters(cell.ending.prefix)
     signs_are_letters(cell.ending.suffix)
     word = prefix_of(cell.ending) + base + suffix_of(cell.ending)
@@ -124,7 +128,7 @@ proof fn table_is_clean(lexicon: Lexicon, cells: [Cell], base: [Int], is_variant
 
 spec fn are_clean_steps(steps: [Step]) -> Bool {
   every step in steps {
-    if step is :symbol(symbol) { symbol != ',' and symbol != '~' }
+    if step is :symbol(symbol) { not is_sign(symbol) }
   }
 }
 

@@ -2,7 +2,7 @@
 
 import random { Rng }
 import unicode
-import wordforms { BadLine, Lexicon, Listed, Reading, Stem }
+import wordforms { BadLine, Lexicon, Listed, Piece, Reading, Stem }
 import ./made_up { Scale, small, wide }
 import ./plain
 import ./writing
@@ -220,12 +220,19 @@ test "no word gets a tab or a line break, wherever one is put in the text" (seed
   }
 }
 
+fn members(lexicon: Lexicon) -> List<Text> { lexicon.groups.flat_map(group => group.members) }
+
+fn pieces(lexicon: Lexicon) -> List<Piece> {
+  lexicon.changes.flat_map(change => change.from + change.to + change.left + change.right)
+}
+
+fn change_letters(lexicon: Lexicon) -> List<Text> {
+  pieces(lexicon).map(piece => if piece is :letters(text) { copy text } else { "" })
+}
+
 // Returns every text whose letters can get into a word, or decide whether a change is made.
 fn spelled_parts(lexicon: Lexicon) -> List<Text> {
-  pieces = lexicon.changes.flat_map(change => change.from + change.to + change.left + change.right)
-  word_parts(lexicon)
-    + lexicon.groups.flat_map(group => group.members)
-    + pieces.map(piece => if piece is :letters(text) { copy text } else { "" })
+  word_parts(lexicon) + members(lexicon) + change_letters(lexicon)
 }
 
 fn last_line_number(text: Str) -> Int {
@@ -233,7 +240,14 @@ fn last_line_number(text: Str) -> Int {
 }
 
 // A Z is in no made-up language, and so shows what any letter would be part of in that place.
-fn expect_no_letter(sign: Str, edit rng: Rng) {
+// `refusing` returns the parts that can't have the sign, and `giving_meaning` those in which it's
+// neither a letter nor a mistake.
+fn expect_no_letter(
+  sign: Str,
+  edit rng: Rng,
+  refusing: fn(Lexicon) -> List<Text>,
+  giving_meaning: fn(Lexicon) -> List<Text>,
+) {
   lexicon = each(
     small.language(edit rng),
     small.stacked_language(edit rng),
@@ -244,7 +258,8 @@ fn expect_no_letter(sign: Str, edit rng: Rng) {
     before = text.first_bytes(rng.below(text.size + 1))
     after = text[before.size..]
     with_letter = wordforms.parse("{before}Z{after}") catch _ { continue }
-    if spelled_parts(with_letter).any(part => part.has('Z')) {
+    if giving_meaning(with_letter).any(part => part.has('Z')) { continue }
+    if refusing(with_letter).any(part => part.has('Z')) {
       line = last_line_number(before)
       expect wordforms.parse("{before}{sign}{after}") fails BadLine { line, .. }
     } else {
@@ -255,12 +270,22 @@ fn expect_no_letter(sign: Str, edit rng: Rng) {
 
 test "a comma is refused wherever it would be a letter, and nowhere else" (seed: u64) {
   var rng = random.new(seed)
-  expect_no_letter(",", edit rng)
+  expect_no_letter(",", edit rng, spelled_parts, _ => [])
 }
 
 test "so is a stray ~" (seed: u64) {
   var rng = random.new(seed)
-  expect_no_letter("~", edit rng)
+  expect_no_letter("~", edit rng, spelled_parts, _ => [])
+}
+
+test "a + or a # is refused in a word or a group's members, and nowhere else" (seed: u64) {
+  var rng = random.new(seed)
+  expect_no_letter(each("+", "#"), edit rng, it => word_parts(it) + members(it), change_letters)
+}
+
+test "outside a change, a bracket is refused just in a group's members" (seed: u64) {
+  var rng = random.new(seed)
+  expect_no_letter(each("[", "]"), edit rng, members, it => pieces(it).map(piece => "{piece}"))
 }
 
 // These are in no made-up language either.
