@@ -12,7 +12,7 @@
 6. The graph is the smallest that has those pairs of letters.
 7. If our lexicon has a mistake, it's refused. If it's refused, we're told of a mistake that it really has, or that it's too large.
 8. A stem that we list under a table always has at least one form, or the lexicon is refused.
-9. No word from a written lexicon has a comma or a `~` in it.
+9. No word from a written lexicon has a comma, a `~`, a `+` or a `#` in it.
 10. A stacked form that I'm given is either listed as irregular, or built on the very form that I'm given for the earlier grammar, and never on a variant or a replaced form.
 11. A form that we mark as missing is never given to me, and no word is explained as it.
 
@@ -46,4 +46,4 @@ Rules 1 to 9 and 11 hold for stacked forms too.
 - A line of a lexicon ends at any of Unicode's line breaks, such as a lone carriage return or a page break. CR LF counts as one.
 - `parse` drops byte order marks, direction marks, soft hyphens, zero-width spaces and word joiners, wherever they are. It keeps the zero-width joiner and non-joiner, and variation selectors, since some languages spell with those. `analyze` and `generate` drop nothing.
 - `parse` refuses a tab inside a stem, an ending or a form. Beside a `|`, it's just a space.
-- The text of a lexicon has no escapes. A language that needs `|`, `~`, `,`, `//` or a leading `@` in a word, or a space or one of `+#_[]` as a letter in a change, or `]` in a group's name, or both straight and curly apostrophes, has to fill in a `Lexicon` from code.
+- The text of a lexicon has no escapes. A language that needs `|`, `~`, `,`, `+`, `#`, `//` or a leading `@` in a word, or a space or one of `+#_[]` as a letter in a change, or one of `+#[]` in a group's member, or `]` in a group's name, or both straight and curly apostrophes, has to fill in a `Lexicon` from code.

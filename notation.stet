@@ -30,6 +30,8 @@ pub table Mistake | advice: Str {
   bad_missing     | "write this as: stem | grammar"
   bare_heading    | "if this is a heading, put an @ before it, and if it's a stem, put a | after it"
   apostrophes     | "the lexicon has both a straight ' and a curly ’ or ‘ as letters, so use one kind throughout"
+  sign_in_word    | "only a change has + and #, so write a word or an ending without them, and // starts a comment"
+  sign_in_group   | "only a change has +, #, [ and ], so write out a group's members as letters, and // starts a comment"
 }
 
 // Lines are numbered from 1.
@@ -189,6 +191,7 @@ fn ending_of(cell: Str) -> Ending fails Mistake {
 
   refuse_tab(cell)
   refuse_comma(cell)
+  refuse_change_signs(cell)
   [prefix, suffix] = cell.split('~').list() else fail :bad_ending
   Ending { prefix, suffix }
 }
@@ -243,6 +246,7 @@ fn in_full(word: Str) -> Text fails Mistake {
   if word.has('~') { fail :not_in_full }
   refuse_tab(word)
   refuse_comma(word)
+  refuse_change_signs(word)
   word
 }
 
@@ -256,6 +260,11 @@ fn refuse_comma(letters: Str) fails Mistake {
   if letters.has(',') { fail :comma }
 }
 
+// Speakers write a + where an ending joins its stem, or a # before a comment.
+fn refuse_change_signs(word: Str) fails Mistake {
+  if word.has('+') or word.has('#') { fail :sign_in_word }
+}
+
 fn group_of(cells: [Str]) -> Group fails Mistake {
   claim if succeeds { is_clean_group(result) }
 
@@ -267,6 +276,7 @@ fn group_of(cells: [Str]) -> Group fails Mistake {
 fn member_of(word: Str) -> Text fails Mistake {
   if word.has('~') { fail :tilde_in_change }
   refuse_comma(word)
+  if word.has('+') or word.has('#') or word.has('[') or word.has(']') { fail :sign_in_group }
   word
 }
 

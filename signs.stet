@@ -48,7 +48,9 @@ pub spec fn is_clean_listed(listed: Listed) -> Bool {
 }
 
 pub spec fn is_clean_group(group: Group) -> Bool {
-  every member in group.members { is_clean(member) and not member.has('[') and not member.has(']') }
+  every member in group.members {
+    is_clean(member) and not member.has('[') and not member.has(']')
+  }
 }
 
 pub spec fn is_clean_change(change: Change) -> Bool {

@@ -77,7 +77,8 @@ spec fn lack_signs(letters: [Int]) -> Bool {
 proof fn signs_are_letters(bytes: [u8]) {
   require is_utf8(bytes)
   decreases bytes.size
-  claim lack_signs(utf8_chars(bytes)) == (not bytes.has(',') and not bytes.has('~') and not bytes.has('+') and not bytes.has('#'))
+  claim lack_signs(utf8_chars(bytes))
+    == (not bytes.has(',') and not bytes.has('~') and not bytes.has('+') and not bytes.has('#'))
 
   if bytes.size > 0 { signs_are_letters(bytes[utf8_width(bytes[0])..]) }
 }
