@@ -115,7 +115,7 @@ fn with_stem(text: Str) -> Dictionary {
 }
 
 test "a lexicon that's filled in from code isn't checked for these slips" {
-  stem = each("missing", "lo’", "bil+", "#")
+  stem = each("missing", "lo’", "bil+", "#", "-")
   expect_form(with_stem(stem), stem, "definite", "{stem}ta")
 }
 
@@ -147,4 +147,39 @@ test "a grammar, a comment and a name may have those signs, and a word may have 
   expect_form(dictionary, "bil", "+pl #2", "bilo")
   expect_form(dictionary, "lo'", "definite", "lo'da")
   expect_form(dictionary, "[il]", "definite", "[il]ta")
+}
+
+test "a word that's nothing but dashes is refused, under any heading" {
+  dashes = each("-", "–", "—", "-----", "—-–")
+  (text, line) = each(
+    (with_added("@irregulars\nsonkor | plural | {dashes}"), 15),
+    (with_added("naag | {dashes}"), 14),
+    (with_added(dashes), 14),
+    (with_line(4, "plural | ~o | {dashes}"), 4),
+    (with_added("@extras\ndheh | past | yidhi | {dashes}"), 15),
+    (with_added("@extras\n{dashes} | past | yidhi"), 15),
+    (with_added("@variants\nbil | plural | {dashes}"), 15),
+    (with_added("@missing\n{dashes} | plural"), 15),
+    (with_added("@after-forms feminine\n{dashes} | plural"), 15),
+  )
+
+  expect_refused(text, line, ["@missing", "leave out a variant"])
+}
+
+test "a dash within a word or an ending is a letter" {
+  dictionary = compiled(with_line(4, "+pl #2 | ~-o") + "\nis-bar")
+  expect dictionary.form_count == 12
+  expect_form(dictionary, "bil", "+pl #2", "bil-o")
+  expect_form(dictionary, "is-bar", "definite", "is-barta")
+}
+
+test "so is one that's all of an ending, a member or a side of a change" {
+  dictionary = compiled("{with_line(4, "- | ~-")}\n@groups\n- | -\n@changes\n[-] | —")
+  expect_form(dictionary, "bil", "-", "bil—")
+}
+
+test "so are other marks for none" {
+  mark = each("0", "∅", "−", "- -")
+  dictionary = compiled(with_added("@irregulars\nsonkor | plural | {mark}"))
+  expect_form(dictionary, "sonkor", "plural", mark)
 }
