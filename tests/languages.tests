@@ -190,16 +190,21 @@ test "marks that the speakers can't see make no difference, wherever they are" (
   expect wordforms.parse(marked) == parsed
 }
 
+// Returns the stems, forms and variants that are written out in full.
+fn whole_words(lexicon: Lexicon) -> List<Text> {
+  listed = lexicon.extras + lexicon.irregulars + lexicon.variants
+  lexicon.stems.flat_map(stem => [stem.text] + stem.variants)
+    + listed.map(it => it.stem)
+    + listed.map(it => it.form)
+    + lexicon.after_forms.map(line => line.stem)
+    + lexicon.missing.map(line => line.stem)
+}
+
 // Returns all that a lexicon's words are put together from.
 fn word_parts(lexicon: Lexicon) -> List<Text> {
   rows = lexicon.tables.flat_map(each_table => each_table.rows)
   endings = rows.flat_map(row => [row.ending] + row.variants)
-  listed = lexicon.extras + lexicon.irregulars + lexicon.variants
-  endings.map(ending => ending.prefix + ending.suffix)
-    + lexicon.stems.flat_map(stem => [stem.text] + stem.variants)
-    + listed.map(it => it.stem + it.form)
-    + lexicon.after_forms.map(line => line.stem)
-    + lexicon.missing.map(line => line.stem)
+  endings.map(ending => ending.prefix + ending.suffix) + whole_words(lexicon)
 }
 
 test "no word gets a tab or a line break, wherever one is put in the text" (seed: u64) {
@@ -322,6 +327,27 @@ test "apostrophes are refused just once both kinds have been letters" (seed: u64
   var rng = random.new(seed)
   text = writing.text_of(small.language_with_gaps(edit rng), edit rng)
   for _ in 0..200 { expect_one_kind_of_apostrophe(text, edit rng) }
+}
+
+// The dashes take the place of up to 12 bytes, which may be a whole word or a part of anything.
+test "dashes are refused where they're a whole word, and are letters anywhere else" (seed: u64) {
+  var rng = random.new(seed)
+  text = writing.text_of(small.language_with_gaps(edit rng), edit rng)
+  for _ in 0..300 {
+    start = rng.below(text.size + 1)
+    before = text.first_bytes(start)
+    after = text[text.first_bytes(start + rng.below(13)).size..]
+    dashes = List.filled_by(rng.between(1, 3), _ => ["-", "–", "—"][rng.below(3)]).join("")
+    with_letter = wordforms.parse("{before}Z{after}") catch _ { continue }
+    slipped = "{before}{dashes}{after}"
+    if whole_words(with_letter).any(word => word.replace("-", "") == "Z") {
+      expect wordforms.parse(slipped) fails BadLine { line: last_line_number(before), .. }
+    } else if change_letters(with_letter).has("Z") {
+      expect change_letters(wordforms.parse(slipped)).join("").contains(dashes)
+    } else {
+      expect "{wordforms.parse(slipped)}" == "{with_letter}".replace("Z", dashes)
+    }
+  }
 }
 
 fn written_lines(edit rng: Rng) -> List<Text> {
