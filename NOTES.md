@@ -46,4 +46,4 @@ Rules 1 to 9 and 11 hold for stacked forms too.
 - A line of a lexicon ends at any of Unicode's line breaks, such as a lone carriage return or a page break. CR LF counts as one.
 - `parse` drops byte order marks, direction marks, soft hyphens, zero-width spaces and word joiners, wherever they are. It keeps the zero-width joiner and non-joiner, and variation selectors, since some languages spell with those. `analyze` and `generate` drop nothing.
 - `parse` refuses a tab inside a stem, an ending or a form. Beside a `|`, it's just a space.
-- The text of a lexicon has no escapes. A language that needs `|`, `~`, `,`, `+`, `#`, `//` or a leading `@` in a word, or a space or one of `+#_[]` as a letter in a change, or one of `+#[]` in a group's member, or `]` in a group's name, or both straight and curly apostrophes, has to fill in a `Lexicon` from code.
+- The text of a lexicon has no escapes. A language that needs `|`, `~`, `,`, `+`, `#`, `//` or a leading `@` in a word, or a space or one of `+#_[]` as a letter in a change, or one of `+#[]` in a group's member, or `]` in a group's name, or both straight and curly apostrophes, or a word that's only dashes, has to fill in a `Lexicon` from code.

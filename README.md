@@ -85,6 +85,7 @@ Only `parse` looks for commas and `~`, so a `Lexicon` that's filled in from code
 - **A heading that has lost its `@`.** Under `@stems`, a line is refused if it has no `|` and would be a valid heading with an `@` in front, such as `missing` or `stems verb`. Write a real stem that's spelled that way with a bar after it, as in `missing |`. A heading that's commented out, or also misspelled, isn't caught, and its lines count as part of the heading above.
 - **Straight and curly apostrophes together.** Phones type `’`, which a group that has `'` doesn't match. A lexicon is refused if it has both `'` and a curly `’` or `‘` in its stems, endings, forms, variants, groups' members or changes, at the first line by which both have appeared. Either kind alone is kept as it's written. Grammars, comments and the names of tables and groups don't count. `’` and `‘` may be used together, and are two different letters. So are look-alikes such as `ʼ`, which aren't caught.
 - **The signs of a change, outside one.** A `+` or a `#` is refused in a stem, an ending, a form or a variant, under any heading, as in `~+ta` or `bil # month`. Among a group's members, `[` and `]` are refused too. Grammars, comments and names may have a `+` or a `#`. Other signs are still letters, such as `_`, `;` or a bracket in a word.
+- **A dash for "no such form".** A stem, a form or a variant is refused if it's nothing but `-`, `–` or `—`, under any heading. List a form that doesn't exist under `@missing`, and leave out a variant if there's none. A dash within a word, an ending, a group or a change is a letter. So are other marks for "none", such as `0`.
 
 ## Endings that follow other endings
 *Gabdhahayga*, "my girls", is the irregular plural *gabdho*, then "my", then the article. Such a word is a stacked form.
@@ -185,6 +186,7 @@ The proofs rest on three definitions: meaning.stet says which words a lexicon gi
 These are only tested:
 - **That `parse` reads what the speakers wrote.** Apart from the rule on signs, the proofs start from the `Lexicon` that it returns. Hundreds of made-up languages are written as text, in varied layouts, with every kind of line end and with marks that can't be seen, and read back.
 - **That `parse` accepts a `,`, `~`, `+`, `#`, `[` or `]` where it's allowed, and otherwise names the right line.** Each is put at thousands of places in made-up lexicons. The advice that it gives is tested on examples.
+- **That `parse` refuses a heading without its `@`, mixed apostrophes and a word of dashes, at the right line, and accepts what only looks like them.** Those slips are made at thousands of places in made-up lexicons too.
 - **That a lexicon of ordinary size is never called `too_large`.** The refusal of one that really is isn't even tested, since it takes billions of letters.
 - **That meaning.stet, spelling.stet and problems.stet say what this page does.** On over a thousand made-up languages, both directions give the same answers as a plain list of entries that shares no code with them (tests/). Most have three letters, so that their words overlap, and a hundred have up to 24 letters and 80 grammars. A thousand more have stacked endings, or mistakes in those lines, and another thousand have missing forms too.
 - **Which letter is lined up with which.** That decides how small the graph can be, and never what a word means. The compiled graph's paths and size are compared with the plain version's, for lexicons with no stacked forms. That a stacked form keeps the earlier form's lining up is tested on its own.

@@ -32,6 +32,7 @@ pub table Mistake | advice: Str {
   apostrophes     | "the lexicon has both a straight ' and a curly ’ or ‘ as letters, so use one kind throughout"
   sign_in_word    | "only a change has + and #, so write a word or an ending without them, and // starts a comment"
   sign_in_group   | "only a change has +, #, [ and ], so write out a group's members as letters, and // starts a comment"
+  only_dashes     | "a dash isn't a word, so list a form that doesn't exist under @missing, and leave out a variant if there's none"
 }
 
 // Lines are numbered from 1.
@@ -183,6 +184,7 @@ fn row_of(cells: [Str]) -> Row fails Mistake {
 
   [grammar, ending, ..] = cells else fail :bad_row
   if grammar.is_empty() { fail :bad_row }
+  for variant in cells[2..] { refuse_dashes(variant) }
   Row { grammar, ending: ending_of(ending), variants: filled(cells[2..]).map(ending_of) }
 }
 
@@ -247,6 +249,7 @@ fn in_full(word: Str) -> Text fails Mistake {
   refuse_tab(word)
   refuse_comma(word)
   refuse_change_signs(word)
+  refuse_dashes(word)
   word
 }
 
@@ -263,6 +266,13 @@ fn refuse_comma(letters: Str) fails Mistake {
 // Speakers write a + where an ending joins its stem, or a # before a comment.
 fn refuse_change_signs(word: Str) fails Mistake {
   if word.has('+') or word.has('#') { fail :sign_in_word }
+}
+
+// Speakers write a dash where there's no such form, or a line of them as a divider.
+fn refuse_dashes(word: Str) fails Mistake {
+  if not word.is_empty() and word.chars.all(letter => letter is '-' | '–' | '—') {
+    fail :only_dashes
+  }
 }
 
 fn group_of(cells: [Str]) -> Group fails Mistake {

@@ -124,6 +124,8 @@ test mistake_in {
   "@table t", "| ~ay"              => :bad_row
   "@table t", "past | ay"          => :bad_ending
   "@table t", "past | ~ay | ~ey~"  => :bad_ending
+  "@table t", "past | -"           => :bad_ending
+  "@table t", "past | ~ay | -"     => :only_dashes
   "@stems t", "| keen"             => :bad_stem
   "@stems t", "past | ~ay"         => :not_in_full
   "@stems t", "stems u"            => :bare_heading

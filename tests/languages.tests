@@ -75,7 +75,8 @@ test "so does one with a table that has lost its rows" (seed: u64) {
 // Whether `parse` has to refuse this language, though it may be filled in from code.
 fn has_slip(lexicon: Lexicon) -> Bool {
   letters = spelled_parts(lexicon).join("")
-  letters.contains("'") and letters.contains("’")
+  (letters.contains("'") and letters.contains("’"))
+    or whole_words(lexicon).any(word => word.replace("-", "") == "")
 }
 
 // A language that has a slip is filled in from code instead.
