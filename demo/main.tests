@@ -57,3 +57,10 @@ test forms_of {
   "keen"   => "keen keenaa keentaa keenay keentay"
   "dheh"   => "dheh yidhi tidhi"
 }
+
+test "listing one stem's stacked form doesn't reorder the grammars" {
+  heading = each("@irregulars", "@variants")
+  listed = "{somali}\n{heading}\nnaag | feminine noun plural my definite | naagtayga"
+  expect wordforms.compile(wordforms.parse(listed)).grammars
+    == wordforms.compile(wordforms.parse(somali)).grammars
+}

@@ -1,4 +1,5 @@
-// Makes the slips that would teach a child a wrong word, in a lexicon of 13 lines.
+// Makes the slips that would teach a child a wrong word, in a lexicon of 13 lines. It also checks
+// the order of that lexicon's grammars.
 
 import wordforms { BadLine, Dictionary, Reading, Stem }
 
@@ -182,4 +183,16 @@ test "so are other marks for none" {
   mark = each("0", "∅", "−", "- -")
   dictionary = compiled(with_added("@irregulars\nsonkor | plural | {mark}"))
   expect_form(dictionary, "sonkor", "plural", mark)
+}
+
+test "listing a stacked form doesn't move its grammar" {
+  stacked = "@table the\ndefinite | ~ka\n@after-rows the\nfeminine | plural"
+  listed = each(
+    "",
+    "@variants\nbil | plural definite | bilaha",
+    "@irregulars\nbil | plural definite | bilaha",
+  )
+
+  expect compiled(with_added("{stacked}\n@extras\ndheh | past | yidhi\n{listed}")).grammars
+    == ["singular", "definite", "plural", "past", "plural definite"]
 }
