@@ -37,6 +37,12 @@ fn expect_same_as_plain(lexicon: Lexicon, given: Lexicon, scale: Scale, others: 
     Set.of(rows.map(row => row.grammar) + entries.map(entry => entry.reading.grammar)).keys()
   expect dictionary.grammars.sorted() == grammars.sorted()
 
+  // The tables' grammars come first, and those of the extra forms next. That leaves stacked ones.
+  of_rows = Set.of(rows.map(row => row.grammar))
+  unstacked = of_rows.union(Set.of(lexicon.extras.map(extra => extra.grammar)))
+  expect dictionary.grammars[..of_rows.size] == of_rows.keys()
+  expect Set.of(dictionary.grammars[..unstacked.size]) == unstacked
+
   asked_grammars = Set.of(scale.grammars + grammars)
   for stem in Set.of(others + entries.map(entry => entry.reading.stem)) {
     own = entries.filter(entry => entry.reading.stem == stem)
@@ -159,6 +165,38 @@ test "so do a thousand fixed ones with missing forms" {
   var rng = random.new(7), accepted = 0
   for _ in 0..1000 { accepted += Int(expect_language_with_gaps(edit rng)) }
   expect 400 < accepted < 1000
+}
+
+test "listing any form as irregular, or giving it a variant, leaves the grammars in order" (
+  seed: u64,
+) {
+  var rng = random.new(seed)
+  var lexicon = each(small.stacked_language(edit rng), small.language_with_gaps(edit rng))
+
+  // No row has either grammar, though the first may be a stacked one too.
+  for grammar in ["one one", "extra"] {
+    lexicon.extras.push(Listed { stem: "Z", grammar, form: "Z" })
+  }
+
+  _ = expect_same_as_plain(lexicon, lexicon, small, [])
+  entries = plain.entries_of(lexicon) else return
+  grammars = wordforms.compile(lexicon).grammars
+  for (stem, grammar) in Set.of(entries.map(it => (it.reading.stem, it.reading.grammar))) {
+    line: List<Listed> = [Listed { stem, grammar, form: "Z" }]
+    others = lexicon.irregulars.filter(it => it.stem != stem or it.grammar != grammar)
+    for listed in [
+      Lexicon { ..lexicon, irregulars: line + others },
+      Lexicon { ..lexicon, variants: line + lexicon.variants },
+    ] {
+      // What's stacked on the new spelling may clash with another form.
+      dictionary = wordforms.compile(listed) catch _ {
+        expect plain.entries_of(listed) is none
+        continue
+      }
+
+      expect dictionary.grammars == grammars
+    }
+  }
 }
 
 // A byte order mark, the marks that say where a line may be broken, and those that set a direction.
