@@ -15,6 +15,7 @@
 9. No word from a written lexicon has a comma, a `~`, a `+` or a `#` in it.
 10. A stacked form that I'm given is either listed as irregular, or built on the very form that I'm given for the earlier grammar, and never on a variant or a replaced form.
 11. A form that we mark as missing is never given to me, and no word is explained as it.
+12. Adding a line under `@irregulars` or `@variants` never changes the order of the grammars.
 
 Rules 1 to 9 and 11 hold for stacked forms too.
 
@@ -36,7 +37,7 @@ Rules 1 to 9 and 11 hold for stacked forms too.
 - An extra form takes no endings, unless an `@after-forms` line names it or a row gives the same form.
 - An `@after-rows` line names a row by its own grammar, such as "my", and an `@after-forms` line names a form by its whole grammar, such as "plural my".
 - An `@after-forms` line only sets the tables of that one form. What's stacked on it follows `@after-rows` again. So such a line may name a table that the form has already been through, and is never a loop.
-- A stacked grammar is only in `grammars` if some stem has a form for it. Those come after all the others. A row's own grammar is there even if it's missing for every stem.
+- A stacked grammar is only in `grammars` if some stem has a form for it. Those come after all the others, which are the tables' and then the extra forms'. One that's also a row's or an extra form's grammar keeps that earlier place. A row's own grammar is there even if it's missing for every stem.
 - A missing form is never judged, so it may be one that two tables spell differently, or that a change empties.
 - A grammar that's gone with an earlier, missing form may still come from another row, or be an extra form. That form stays, and takes no tables from the rows that no longer give it. Without such a form, an `@irregulars`, `@variants` or `@after-forms` line for that grammar is refused.
 - An empty stem or form is refused, even if it was a spelling change that emptied it. So are two tables or two groups with one name.

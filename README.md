@@ -43,7 +43,7 @@ fn main() {
 | `compile(lexicon)` | Makes a `Dictionary`, or fails with a `Problem` that names one of its mistakes. |
 | `dictionary.analyze(word)` | Returns every `Reading`, each with a `stem`, a `grammar` and `is_variant`. An unknown word has none. |
 | `dictionary.generate(stem, grammar)` | Returns the standard form, or none. |
-| `dictionary.grammars` | Lists the grammars, including those of stacked forms, so that you can show all of a stem's forms. |
+| `dictionary.grammars` | Lists the grammars of the tables, then of the extra forms and then of the stacked ones, so that you can show all of a stem's forms. No line under `@irregulars` or `@variants` changes their order. |
 
 Text is compared exactly, so deal with capitals, accents and curly apostrophes before you ask. A dictionary isn't saved, and is compiled when your program starts.
 

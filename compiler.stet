@@ -104,7 +104,6 @@ pub fn compile(lexicon: Lexicon) -> Compiled fails Problem {
     invariant every other: Text { _rest.has(other) or is_sound_stem(lexicon, other) }
     invariant every path in added { grammars.can_end(path) }
     invariant are_endings_of(endings, lexicon.tables, grammars) and is_speller_of(speller, lexicon)
-    invariant every _, other in entries { knows_entry(grammars, other) }
 
     prove entry == entry_in(entries, stem)
     refuse_listed_missing(stem, entry, proof_only(lexicon))
@@ -112,6 +111,9 @@ pub fn compile(lexicon: Lexicon) -> Compiled fails Problem {
     spec before = grammars
     proof taken_tables_exist(taken, lexicon, stem, endings, grammars)
     add_stacked_grammars(taken, entry.missing, endings, edit grammars, proof_only(lexicon))
+
+    // One of these is only new if it has no regular form, and then `paths_of` names that mistake.
+    grammars.add_all(entry.listed.map(listed => listed.1.grammar))
     proof growth_keeps_endings(endings, lexicon, before, grammars)
     proof growth_keeps_paths(added, before, grammars)
     paths = paths_of(stem, entry, taken, endings, grammars, edit speller, proof_only(lexicon))

@@ -107,12 +107,10 @@ fn add_listed(edit entries: Map<Text, Entry>, origin: Origin, list: [Listed]) {
   }
 }
 
-// The tables' grammars come first.
+// Returns the tables' grammars, and then those of the extra forms. An irregular form or a variant
+// adds none, since its grammar may be a stacked one, which has to come later.
 pub fn grammars_of(tables: [Table], entries: Map<Text, Entry>) -> Grammars fails Problem {
-  claim if succeeds {
-    knows_tables(result, tables) and every _, entry in entries { knows_entry(result, entry) }
-  }
-
+  claim if succeeds { knows_tables(result, tables) }
   claim if fails problem { problem == :too_large }
 
   var grammars = Grammars.new()
@@ -123,9 +121,8 @@ pub fn grammars_of(tables: [Table], entries: Map<Text, Entry>) -> Grammars fails
   }
 
   for _, entry in entries {
-    invariant every other, done in entries { _rest.has(other) or knows_entry(grammars, done) }
-
-    grammars.add_all(entry.listed.map(listed => listed.1.grammar))
+    extras = entry.listed.filter(listed => listed.0 == :regular)
+    grammars.add_all(extras.map(extra => extra.1.grammar))
   }
 
   grammars

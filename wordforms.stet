@@ -47,8 +47,8 @@ pub type Dictionary {
   generator: Walker,
   grammar_symbols: Grammars,
 
-  // Every grammar that the lexicon mentions, with those of its tables first. Then come those of
-  // its stacked forms.
+  // The grammars of the lexicon's tables, then those of its extra forms, and then those of its
+  // stacked forms. Irregular forms and variants make no difference to them.
   pub readonly grammars: List<Text>,
 
   // How many pairs of a written word and a reading there are.
