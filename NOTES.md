@@ -1,7 +1,7 @@
 # Notes
 
 ## Open questions
-- May `@missing` lines take away all of a stem's forms? The ticket for that heading doesn't list it as a mistake, but rule 8 forbids it. So such a lexicon is refused, naming the stem. One form is enough, from any table or from `@extras`.
+None.
 
 ## Rules that must always hold
 1. Every form that the dictionary gives me is explained as the stem and grammar that I asked for.
@@ -21,6 +21,8 @@ Rules 1 to 9 and 11 hold for stacked forms too.
 
 ## Other rules
 - Two standard forms for one stem and grammar are refused. Speakers make one a variant, or give the two meanings different grammar.
+- Two regular forms that clash are accepted if an irregular form replaces both, whether they come from tables, from `@extras` or from stacking.
+- `@missing` lines may not take away all of a stem's forms. Such a lexicon is refused, naming the stem. One form is enough, from any table or from `@extras`.
 - An irregular form with no regular one to replace is refused, since that's usually a typing slip. A form that no table gives is listed as an extra form.
 - `analyze` and `generate` compare text exactly, with its capitals, accents and curly apostrophes. An app folds what a child types before it asks.
 - A line with no effect is accepted, since a lexicon may be half written. The exceptions are a comma or a `~` that would be a letter, the slips that README.md says would become words, a stem under a table with no rows, an `@after-rows` or `@after-forms` line that names something that isn't there or makes a loop, and a `@missing` line for a form that no table would give.
@@ -47,4 +49,6 @@ Rules 1 to 9 and 11 hold for stacked forms too.
 - A line of a lexicon ends at any of Unicode's line breaks, such as a lone carriage return or a page break. CR LF counts as one.
 - `parse` drops byte order marks, direction marks, soft hyphens, zero-width spaces and word joiners, wherever they are. It keeps the zero-width joiner and non-joiner, and variation selectors, since some languages spell with those. `analyze` and `generate` drop nothing.
 - `parse` refuses a tab inside a stem, an ending or a form. Beside a `|`, it's just a space.
+- In a table, a dash in place of a variant gets the advice on dashes. One in place of the ending is refused for having no `~`.
+- Dashes with spaces between them, such as `- -`, are accepted as a word.
 - The text of a lexicon has no escapes. A language that needs `|`, `~`, `,`, `+`, `#`, `//` or a leading `@` in a word, or a space or one of `+#_[]` as a letter in a change, or one of `+#[]` in a group's member, or `]` in a group's name, or both straight and curly apostrophes, or a word that's only dashes, has to fill in a `Lexicon` from code.
