@@ -1,6 +1,7 @@
 // Marks forms as missing, in a small Somali lexicon.
 
 import wordforms { BadLine, Dictionary, Lexicon, Missing, Problem, Reading }
+import ./helpers { compiled, expect_form, expect_variant }
 
 const somali = """
   @changes
@@ -25,15 +26,8 @@ const somali = """
   @missing
   """
 
-fn compiled(text: Str) -> Dictionary { wordforms.compile(wordforms.parse(text)) }
-
 // These lines start at line 21, under `@missing`.
 fn with_lines(lines: Str) -> Dictionary { compiled("{somali}\n{lines}") }
-
-fn expect_form(dictionary: Dictionary, stem: Str, grammar: Str, form: Str) {
-  expect dictionary.generate(stem, grammar) == form
-  expect dictionary.analyze(form) == [Reading { stem, grammar }]
-}
 
 test "a missing form is gone, with its variants and all that's stacked on it" {
   dictionary = with_lines("sonkor | plural")
@@ -47,8 +41,7 @@ test "a missing form is gone, with its variants and all that's stacked on it" {
 test "the stem's other forms stay, and so do other stems'" {
   dictionary = with_lines("sonkor | plural")
   expect_form(dictionary, "sonkor", "definite", "sonkorta")
-  expect dictionary.analyze("sokorta")
-    == [Reading { stem: "sonkor", grammar: "definite", is_variant: true }]
+  expect_variant(dictionary, "sonkor", "definite", "sokorta")
   expect_form(dictionary, "naag", "plural", "naago")
 }
 

@@ -1,6 +1,7 @@
 // Makes the slips that speakers easily make, in a small lexicon that's otherwise sound.
 
 import wordforms { BadLine, Dictionary, Ending, Lexicon, Problem, Reading, Row, Stem, Table }
+import ./helpers { compiled, with_line }
 
 const sound = """
   @groups
@@ -14,14 +15,6 @@ const sound = """
   mindi
   bil
   """
-
-fn with_line(number: Int, line: Str) -> Text {
-  var lines = sound.lines()
-  lines[number - 1] = line
-  lines.join("\n")
-}
-
-fn compiled(text: Str) -> Dictionary { wordforms.compile(wordforms.parse(text)) }
 
 fn expect_definite_forms(dictionary: Dictionary) {
   expect dictionary.generate("mindi", "definite") == "mindida"
@@ -40,7 +33,10 @@ test "a list with commas is refused" {
     (10, "bil | bill,"),
   )
 
-  expect wordforms.parse(with_line(number, line)) fails BadLine { line: number, mistake: :comma }
+  expect wordforms.parse(with_line(sound, number, line)) fails BadLine {
+    line: number,
+    mistake: :comma,
+  }
 }
 
 test "so is a listed form with a comma before its variant" {
@@ -59,7 +55,7 @@ test "a ~ in a change or among a group's members is refused" {
   (number, line) =
     each((4, "l~t | sh"), (4, "l+t | ~sh"), (4, "t | d | i~_"), (2, "vowel | a e i ~"))
 
-  text = with_line(number, line)
+  text = with_line(sound, number, line)
   expect wordforms.parse(text) fails BadLine { line: number, mistake: :tilde_in_change }
 }
 
@@ -76,7 +72,7 @@ test "a name may have a comma or a ~" {
 
 test "other kinds of comma are letters" {
   stem = "a{each("\u{60c}", "\u{201a}", "\u{3001}", "\u{ff0c}")}b"
-  expect compiled(with_line(10, stem)).generate(stem, "definite") == "{stem}ta"
+  expect compiled(with_line(sound, 10, stem)).generate(stem, "definite") == "{stem}ta"
 }
 
 test "a lexicon that's filled in from code may use a comma and a ~ as letters" {
@@ -91,7 +87,7 @@ test "a lexicon that's filled in from code may use a comma and a ~ as letters" {
 }
 
 test "stems under a table whose rows are commented out are refused" {
-  text = with_line(7, "// definite | ~ta")
+  text = with_line(sound, 7, "// definite | ~ta")
   expect compiled(text) fails Problem.empty_table("mindi", "feminine")
 }
 

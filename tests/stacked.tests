@@ -1,6 +1,7 @@
 // Lets endings follow other endings, in a small Somali lexicon.
 
-import wordforms { BadLine, Dictionary, Problem, Reading }
+import wordforms { BadLine, Problem }
+import ./helpers { compiled, expect_form, expect_variant, with_line }
 
 const somali = """
   @changes
@@ -37,30 +38,13 @@ const somali = """
   @after-forms the-k
   """
 
-fn compiled(text: Str) -> Dictionary { wordforms.compile(wordforms.parse(text)) }
-
 // What's added starts at line 33, under `@after-forms the-k`.
 fn with_added(lines: Str) -> Text { "{somali}\n{lines}" }
-
-fn with_line(number: Int, line: Str) -> Text {
-  var lines = somali.lines()
-  lines[number - 1] = line
-  lines.join("\n")
-}
 
 fn without_lines(first: Int, last: Int) -> Text {
   var lines = somali.lines()
   lines.remove_range(first - 1, last)
   lines.join("\n")
-}
-
-fn expect_form(dictionary: Dictionary, stem: Str, grammar: Str, form: Str) {
-  expect dictionary.generate(stem, grammar) == form
-  expect dictionary.analyze(form) == [Reading { stem, grammar }]
-}
-
-fn expect_variant(dictionary: Dictionary, stem: Str, grammar: Str, word: Str) {
-  expect dictionary.analyze(word) == [Reading { stem, grammar, is_variant: true }]
 }
 
 test "a form takes further endings, and so do the forms that those make" {
@@ -152,20 +136,20 @@ test "each step makes every change again, on the whole word" {
 }
 
 test "a line without just two cells is refused, and so is a list of stems" {
-  text = with_line(31, each("masculine", "masculine | plural | the-t"))
+  text = with_line(somali, 31, each("masculine", "masculine | plural | the-t"))
   expect compiled(text) fails BadLine { line: 31, mistake: :bad_after_row }
   expect compiled(with_added("guri, naag | plural")) fails BadLine { line: 33, mistake: :comma }
 }
 
 test "a line that names a missing table or row is refused" {
-  expect compiled(with_line(31, "masculin | plural")) fails Problem.unknown_earlier_table(
+  expect compiled(with_line(somali, 31, "masculin | plural")) fails Problem.unknown_earlier_table(
     "masculin"
   )
-  expect compiled(with_line(31, "masculine | plurl")) fails Problem.unknown_earlier_row(
+  expect compiled(with_line(somali, 31, "masculine | plurl")) fails Problem.unknown_earlier_row(
     "masculine",
     "plurl",
   )
-  expect compiled(with_line(27, "my-k | plural my")) fails Problem.unknown_earlier_row(
+  expect compiled(with_line(somali, 27, "my-k | plural my")) fails Problem.unknown_earlier_row(
     "my-k",
     "plural my",
   )

@@ -1,7 +1,8 @@
 // Makes the slips that would teach a child a wrong word, in a lexicon of 13 lines. It also checks
 // the order of that lexicon's grammars.
 
-import wordforms { BadLine, Dictionary, Reading, Stem }
+import wordforms { BadLine, Dictionary, Stem }
+import ./helpers { compiled, expect_form, with_line }
 
 const sound = """
   @table feminine
@@ -22,24 +23,11 @@ const sound = """
 // What's added starts at line 14, under `@stems feminine`.
 fn with_added(lines: Str) -> Text { "{sound}\n{lines}" }
 
-fn with_line(number: Int, line: Str) -> Text {
-  var lines = sound.lines()
-  lines[number - 1] = line
-  lines.join("\n")
-}
-
-fn compiled(text: Str) -> Dictionary { wordforms.compile(wordforms.parse(text)) }
-
 fn expect_refused(text: Str, line: Int, advice: [Str]) {
   expect wordforms.parse(text) fails BadLine { line, .. }
   _ = wordforms.parse(text) catch bad {
     for part in advice { expect "{bad}".contains(part) }
   }
-}
-
-fn expect_form(dictionary: Dictionary, stem: Str, grammar: Str, form: Str) {
-  expect dictionary.generate(stem, grammar) == form
-  expect dictionary.analyze(form) == [Reading { stem, grammar }]
 }
 
 test "without a slip, the words are right" {
@@ -80,12 +68,12 @@ test "a heading that's commented out, or also misspelled, isn't caught" {
 
 test "straight and curly apostrophes are refused, at the line by which both have appeared" {
   (text, line) = each(
-    (with_line(12, "lo’"), 12),
-    (with_line(12, "lo‘"), 12),
-    (with_line(6, "before-d | a e i o u ’"), 12),
-    (with_line(6, "before-d | a e i o u ' ’"), 6),
-    (with_line(4, "plural | ~o | ~’o"), 6),
-    (with_line(9, "t | d | ’+_"), 9),
+    (with_line(sound, 12, "lo’"), 12),
+    (with_line(sound, 12, "lo‘"), 12),
+    (with_line(sound, 6, "before-d | a e i o u ’"), 12),
+    (with_line(sound, 6, "before-d | a e i o u ' ’"), 6),
+    (with_line(sound, 4, "plural | ~o | ~’o"), 6),
+    (with_line(sound, 9, "t | d | ’+_"), 9),
     (with_added("@missing\nlo’ | plural"), 15),
     (with_added("@extras\nlo' | past | a | b’"), 15),
   )
@@ -122,10 +110,10 @@ test "a lexicon that's filled in from code isn't checked for these slips" {
 
 test "a + or a # in a word is refused, under any heading" {
   (text, line) = each(
-    (with_line(3, "definite | ~+ta"), 3),
-    (with_line(3, "definite | ~ta | #~da"), 3),
-    (with_line(11, "bil # month"), 11),
-    (with_line(11, "bil | bil+"), 11),
+    (with_line(sound, 3, "definite | ~+ta"), 3),
+    (with_line(sound, 3, "definite | ~ta | #~da"), 3),
+    (with_line(sound, 11, "bil # month"), 11),
+    (with_line(sound, 11, "bil | bil+"), 11),
     (with_added("# more soon"), 14),
     (with_added("@variants\nbil | definite | bil+ta"), 15),
     (with_added("@irregulars\nbil | plural | bilo | bil+o"), 15),
@@ -139,11 +127,13 @@ test "a + or a # in a word is refused, under any heading" {
 
 test "so is a change's sign among a group's members" {
   line = "before-d | a e i o u ' {each("#", "[vowel]", "+", "a+", "[", "]", "# vowels")}"
-  expect_refused(with_line(6, line), 6, ["only a change has", "// starts a comment"])
+  expect_refused(with_line(sound, 6, line), 6, ["only a change has", "// starts a comment"])
 }
 
 test "a grammar, a comment and a name may have those signs, and a word may have brackets" {
-  text = with_line(4, "+pl #2 | ~o // l+t #1").replace("feminine", "f+#").replace("before-d", "+#[")
+  text = with_line(sound, 4, "+pl #2 | ~o // l+t #1")
+    .replace("feminine", "f+#")
+    .replace("before-d", "+#[")
   dictionary = compiled("{text}\n[il]")
   expect_form(dictionary, "bil", "+pl #2", "bilo")
   expect_form(dictionary, "lo'", "definite", "lo'da")
@@ -156,7 +146,7 @@ test "a word that's nothing but dashes is refused, under any heading" {
     (with_added("@irregulars\nsonkor | plural | {dashes}"), 15),
     (with_added("naag | {dashes}"), 14),
     (with_added(dashes), 14),
-    (with_line(4, "plural | ~o | {dashes}"), 4),
+    (with_line(sound, 4, "plural | ~o | {dashes}"), 4),
     (with_added("@extras\ndheh | past | yidhi | {dashes}"), 15),
     (with_added("@extras\n{dashes} | past | yidhi"), 15),
     (with_added("@variants\nbil | plural | {dashes}"), 15),
@@ -168,14 +158,14 @@ test "a word that's nothing but dashes is refused, under any heading" {
 }
 
 test "a dash within a word or an ending is a letter" {
-  dictionary = compiled(with_line(4, "+pl #2 | ~-o") + "\nis-bar")
+  dictionary = compiled(with_line(sound, 4, "+pl #2 | ~-o") + "\nis-bar")
   expect dictionary.form_count == 12
   expect_form(dictionary, "bil", "+pl #2", "bil-o")
   expect_form(dictionary, "is-bar", "definite", "is-barta")
 }
 
 test "so is one that's all of an ending, a member or a side of a change" {
-  dictionary = compiled("{with_line(4, "- | ~-")}\n@groups\n- | -\n@changes\n[-] | —")
+  dictionary = compiled("{with_line(sound, 4, "- | ~-")}\n@groups\n- | -\n@changes\n[-] | —")
   expect_form(dictionary, "bil", "-", "bil—")
 }
 
