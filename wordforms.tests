@@ -1,3 +1,5 @@
+import ./tests/helpers { expect_form, expect_variant, nouns_with }
+
 fn suffix_row(grammar: Str, suffix: Str) -> Row { Row { grammar, ending: Ending { suffix } } }
 
 fn english() -> Lexicon {
@@ -160,6 +162,15 @@ test "variants of endings, stems and single forms are accepted but never produce
   expect dictionary.generate("plow", "past") is none
   expect dictionary.analyze("seeketh") == [variant_of("seek", "present")]
   expect dictionary.generate("seek", "present") == "seeks"
+}
+
+test "a stem's variant only takes the table that it's written under" {
+  expect nouns_with("").form_count == 12
+  dictionary = nouns_with("@table owned\nmy | ~tay\n@stems owned\ngabadh")
+  expect dictionary.form_count == 13
+  expect_form(dictionary, "gabadh", "my", "gabadhtay")
+  expect dictionary.analyze("gabartay") == []
+  expect_variant(dictionary, "gabadh", "plural", "gabaro")
 }
 
 test "an irregular form replaces the regular one's variants too" {

@@ -4,6 +4,25 @@ import wordforms { Dictionary, Reading }
 
 pub fn compiled(text: Str) -> Dictionary { wordforms.compile(wordforms.parse(text)) }
 
+const nouns = """
+  @table feminine
+  singular | ~
+  plural | ~o
+  @table the
+  definite | ~ka
+  @changes
+  o+k | ah
+  @after-rows the
+  feminine | plural
+  @stems feminine
+  naag
+  gabadh | gabar
+  lo'
+  """
+
+// Adds lines to a lexicon of 12 forms. They start at line 14, under `@stems feminine`.
+pub fn nouns_with(lines: Str) -> Dictionary { compiled("{nouns}\n{lines}") }
+
 // Lines are numbered from 1.
 pub fn with_line(text: Str, number: Int, line: Str) -> Text {
   var lines = text.lines()

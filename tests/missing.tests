@@ -1,7 +1,7 @@
 // Marks forms as missing, in a small Somali lexicon.
 
 import wordforms { BadLine, Dictionary, Lexicon, Missing, Problem, Reading }
-import ./helpers { compiled, expect_form, expect_variant }
+import ./helpers { compiled, expect_form, expect_variant, nouns_with }
 
 const somali = """
   @changes
@@ -98,6 +98,33 @@ test "a grammar that's gone with an earlier form can come from elsewhere, withou
   dictionary = with_lines("sonkor | plural\n{more}")
   expect_form(dictionary, "sonkor", "plural my", "sonkorkay")
   expect dictionary.generate("sonkor", "plural my definite") is none
+}
+
+test "a missing plural leaves a plural definite that's a row of its own or an extra form" {
+  source = each("plural definite | ~aha", "@extras\nsonkor | plural definite | sonkoraha")
+
+  dictionary =
+    nouns_with("@table full\nplural | ~o\n{source}\n@stems full\nsonkor\n@missing\nsonkor | plural")
+  expect dictionary.form_count == 13
+  expect dictionary.analyze("sonkoro") == []
+  expect_form(dictionary, "sonkor", "plural definite", "sonkoraha")
+}
+
+test "a stacked form can be missing for one stem, and take a prefix for another" {
+  dictionary = nouns_with("""
+    @table not
+    not | ma ~
+    @after-forms not
+    gabadh | plural definite
+    @missing
+    naag | plural definite
+    """)
+
+  expect (dictionary.form_count, dictionary.state_count, dictionary.arc_count) == (13, 41, 50)
+  expect_form(dictionary, "gabadh", "plural definite not", "ma gabadhaha")
+  expect_variant(dictionary, "gabadh", "plural definite not", "ma gabaraha")
+  expect dictionary.analyze("naagaha") == []
+  expect_form(dictionary, "naag", "plural", "naago")
 }
 
 test "the heading may come anywhere, more than once, or with no lines" {

@@ -1,6 +1,6 @@
 // Makes the slips that speakers easily make, in a lexicon of 13 lines that's otherwise sound.
 
-import wordforms { BadLine, Dictionary, Lexicon, Problem, Stem, Table }
+import wordforms { BadLine, Dictionary, Lexicon, Mistake, Problem, Stem, Table }
 import ./helpers { compiled, expect_form, expect_variant, with_line }
 
 const sound = """
@@ -223,6 +223,29 @@ test "marks for none that aren't dashes are letters" {
   mark = each("0", "∅", "−", "- -")
   dictionary = compiled(with_added("@irregulars\nsonkor | plural | {mark}"))
   expect_form(dictionary, "sonkor", "plural", mark)
+}
+
+// ---- Several slips on one line
+
+fn advice_for(lines: Str) -> Mistake? {
+  _ = wordforms.parse(with_added(lines)) catch bad { return bad.mistake }
+  none
+}
+
+test advice_for {
+  "~bil, il"                  => :not_in_full
+  "bil, il # month"           => :comma
+  "ri’ # goat"                => :sign_in_word
+  "ri’ | -"                   => :only_dashes
+  "ri’"                       => :apostrophes
+  "bil,\til"                  => :tab_in_word
+  "@table t\ng | a+"          => :sign_in_word
+  "@table t\ng | ~a, | -"     => :only_dashes
+  "@extras\n~a | g | b, | c+" => :sign_in_word
+  "@groups\nv | a,~"          => :tilde_in_change
+  "@groups\nv | [a,"          => :comma
+  "@changes\na,~ | b"         => :comma
+  "@changes\n’ | a_"          => :bad_change
 }
 
 // ---- Tables with no rows

@@ -1,7 +1,7 @@
 // Lets endings follow other endings, in a small Somali lexicon.
 
 import wordforms { BadLine, Problem }
-import ./helpers { compiled, expect_form, expect_variant, with_line }
+import ./helpers { compiled, expect_form, expect_variant, nouns_with, with_line }
 
 const somali = """
   @changes
@@ -126,6 +126,29 @@ test "two stacked forms that differ are refused" {
   expect compiled(
     with_added("@after-rows the-t\nfeminine | plural")
   ) fails Problem.two_standard_forms("naag", "plural definite", "naagaha", "naagada")
+}
+
+test "an extra form clashes with a stacked one, unless an irregular form replaces both" {
+  extra = "@extras\nnaag | plural definite | naagihii"
+  expect nouns_with(extra) fails Problem.two_standard_forms(
+    "naag",
+    "plural definite",
+    "naagihii",
+    "naagaha",
+  )
+
+  dictionary = nouns_with("{extra}\n@irregulars\nnaag | plural definite | naagaa")
+  expect dictionary.form_count == 12
+  expect_form(dictionary, "naag", "plural definite", "naagaa")
+  expect dictionary.analyze(each("naagihii", "naagaha")) == []
+}
+
+test "a join that has lost its ending stays until the end of that step, and no longer" {
+  (neighbors, forms) = each(("_+#", "naag naak naakka"), ("_#", "naak naag naagka"))
+  dictionary = nouns_with("@changes\no | | +_#\ng | k | {neighbors}")
+  for at, grammar in ["singular", "plural", "plural definite"] {
+    expect dictionary.generate("naag", grammar) == forms.words().list()[at]
+  }
 }
 
 test "each step makes every change again, on the whole word" {
