@@ -5,12 +5,13 @@ import ./changes { Speller }
 import ./choice {
   Choice, Clash, Form, Origin, choose, has_clash, has_no_repeats, is_standard, is_variant, keeps,
 }
+import ./endings { Endings, are_endings_of, endings_of }
+import ./entries { Entry, are_missing_of, entries_of, entry_in, is_entry_of }
 import ./followers {
   Taken, check_names, followers_of, has_link, has_no_missing_link, is_taken_by, tables_taken,
 }
 import ./gather {
-  Endings, Entry, Source, are_endings_of, are_forms_for, are_missing_of, endings_of, entries_of,
-  entry_in, forms_of, grammars_of, is_entry_of, is_lined_up, is_speller_of, knows_entry,
+  Source, are_forms_for, forms_of, grammars_of, is_lined_up, is_speller_of, knows_entry,
   spelling_of, table_forms,
 }
 import ./grammars { Grammars }
@@ -18,11 +19,10 @@ import ./graph { Arc, Graph }
 import ./lexicon { Lexicon, Problem }
 import ./loops { refuse_loops }
 import ./meaning {
-  Cell, Pairing, Spelling, built_is_taken, cells_have_rows_grammars, cells_of, form_makes, gives,
-  has_pairing, is_accepted, is_built_on, is_joined, is_kept, is_made_by, is_missing,
-  is_only_standard, is_settled, is_singled_out, row_is_given, rows_named, spelling_is_found,
-  spellings_of, stacked_row_is_given, standard_origin, stems_of, table_makes, table_spellings,
-  takes, unstacked,
+  Cell, Pairing, Spelling, cells_have_rows_grammars, cells_of, form_makes, gives, has_pairing,
+  is_accepted, is_built_on, is_joined, is_kept, is_made_by, is_missing, is_only_standard,
+  is_settled, is_singled_out, row_is_given, rows_named, spelling_is_found, spellings_of,
+  stacked_row_is_given, standard_origin, stems_of, table_makes, table_spellings, takes, unstacked,
 }
 import ./pairs {
   Letter, Pair, Symbol, analysis_side, first_grammar, is_letter, letters_on, symbols_in, symbols_of,
@@ -30,7 +30,7 @@ import ./pairs {
 }
 import ./problems {
   has_form_problem, has_grammar_problem, has_line_problem, has_missing_problem, has_problem,
-  has_stem_problem, is_listed, is_next_table, would_give,
+  has_stem_problem, is_listed, would_give,
 }
 import ./smallest { graph_is_smallest, is_smallest }
 import ./ways { path_count, paths_are_counted, spells }

@@ -1,7 +1,7 @@
 // Checks the lines that let endings follow other endings, and finds the tables that each form
 // takes.
 
-import ./gather { Entry, is_entry_of }
+import ./entries { Entry, is_entry_of }
 import ./lexicon { AfterRow, Lexicon, Problem, Row, Table }
 import ./loops { ends_within }
 import ./meaning {

@@ -1,4 +1,4 @@
-import ./gather { entries_of }
+import ./entries { entries_of }
 import ./notation
 
 const lines = """

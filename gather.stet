@@ -1,111 +1,21 @@
 // Spells out all the forms that a lexicon gives one stem.
 
-import ./changes { Speller, is_letter_or_join }
+import ./changes { Speller }
 import ./choice { Form, Origin }
+import ./endings { Affixes, Endings, are_affixes_for, are_endings_of, knows_tables }
+import ./entries { Entry, is_entry_of }
 import ./grammars { Grammars }
-import ./lexicon { AfterForm, Ending, Lexicon, Listed, Problem, Row, Stem, Table }
+import ./lexicon { Lexicon, Problem, Table }
 import ./meaning {
-  Cell, Spelling, after_forms_of, cells_of, cells_of_row, is_missing, listed_of, listed_spelling,
-  marked, prefix_of, rows_named, unstacked, stem_spellings, stems_of, suffix_of, table_spellings,
+  Cell, Spelling, cells_of, listed_spelling, rows_named, unstacked, stem_spellings, table_spellings,
 }
 import ./pairs {
   Letter, Symbol, analysis_side, first_grammar, is_inner, is_letter, line_up, spelled, symbols_in,
   symbols_of, written_side,
 }
-import ./problems { has_entry_problem, has_stem_problem, has_table_problem }
-import ./spelling { join }
+import ./problems { has_entry_problem, has_stem_problem }
 
 must not panic
-
-part proofs/gather
-
-// All that a lexicon says about one stem.
-pub data Entry {
-  stems: List<Stem> = [],
-  listed: List<(Origin, Listed)> = [],
-  after_forms: List<AfterForm> = [],
-
-  // The grammars that it has no form for.
-  missing: Set<Text> = Set(),
-}
-
-pub spec fn is_entry_of(entry: Entry, lexicon: Lexicon, stem: Str) -> Bool {
-  entry.stems == stems_of(lexicon, stem)
-    and entry.listed == listed_of(lexicon, stem)
-    and entry.after_forms == after_forms_of(lexicon, stem)
-    and are_missing_of(entry.missing, lexicon, stem)
-}
-
-pub spec fn are_missing_of(missing: Set<Text>, lexicon: Lexicon, stem: Str) -> Bool {
-  every grammar: Text { missing.has(grammar) == is_missing(lexicon, stem, grammar) }
-}
-
-pub spec fn entry_in(entries: Map<Text, Entry>, stem: Str) -> Entry {
-  entries.get(stem) else Entry {}
-}
-
-pub fn entries_of(lexicon: Lexicon) -> Map<Text, Entry> {
-  claim every stem: Text { is_entry_of(entry_in(result, stem), lexicon, stem) }
-
-  var entries = Map<Text, Entry>()
-  for at, stem in lexicon.stems {
-    invariant every text: Text {
-      entry_in(entries, text).stems == lexicon.stems[..at].filter(done => done.text == text)
-        and entry_in(entries, text).listed.is_empty()
-        and entry_in(entries, text).after_forms.is_empty()
-        and entry_in(entries, text).missing.is_empty()
-    }
-
-    entries.get_or_insert(stem.text, Entry {}).stems.push(stem)
-  }
-
-  add_listed(edit entries, :regular, lexicon.extras)
-  add_listed(edit entries, :irregular, lexicon.irregulars)
-  add_listed(edit entries, :listed_variant, lexicon.variants)
-  for at, line in lexicon.after_forms {
-    invariant every text: Text {
-      is_entry_of(
-        entry_in(entries, text),
-        Lexicon { ..lexicon, after_forms: lexicon.after_forms[..at], missing: [] },
-        text,
-      )
-    }
-
-    entries.get_or_insert(line.stem, Entry {}).after_forms.push(line)
-  }
-
-  for at, line in lexicon.missing {
-    invariant every text: Text {
-      is_entry_of(
-        entry_in(entries, text),
-        Lexicon { ..lexicon, missing: lexicon.missing[..at] },
-        text,
-      )
-    }
-
-    entries.get_or_insert(line.stem, Entry {}).missing.add(line.grammar)
-  }
-
-  entries
-}
-
-fn add_listed(edit entries: Map<Text, Entry>, origin: Origin, list: [Listed]) {
-  claim every stem: Text {
-    has_gained(entry_in(old entries, stem), entry_in(entries, stem), marked(list, stem, origin))
-  }
-
-  for at, listed in list {
-    invariant every stem: Text {
-      has_gained(
-        entry_in(old entries, stem),
-        entry_in(entries, stem),
-        marked(list[..at], stem, origin),
-      )
-    }
-
-    entries.get_or_insert(listed.stem, Entry {}).listed.push((origin, listed))
-  }
-}
 
 // Returns the tables' grammars, and then those of the extra forms. An irregular form or a variant
 // adds none, since its grammar may be a stacked one, which has to come later.
@@ -128,82 +38,8 @@ pub fn grammars_of(tables: [Table], entries: Map<Text, Entry>) -> Grammars fails
   grammars
 }
 
-pub spec fn knows_tables(grammars: Grammars, tables: [Table]) -> Bool {
-  every each_table in tables {
-    every row in each_table.rows { grammars.names.has(row.grammar) }
-  }
-}
-
 pub spec fn knows_entry(grammars: Grammars, entry: Entry) -> Bool {
   every listed in entry.listed { grammars.names.has(listed.1.grammar) }
-}
-
-// One ending of a table, as symbols. A prefix or a suffix that isn't empty includes its join.
-pub data Affixes { grammar: Symbol, prefix: List<Symbol>, suffix: List<Symbol>, is_variant: Bool }
-
-pub type Endings = Map<Text, List<Affixes>>
-
-pub spec fn are_endings_of(endings: Endings, tables: [Table], grammars: Grammars) -> Bool {
-  (every each_table in tables { endings.has(each_table.name) }) and every name, all in endings {
-    (any each_table in tables { each_table.name == name })
-      and are_affixes_for(all, cells_of(rows_named(tables, name)), grammars)
-  }
-}
-
-// Returns each table's endings, by its name.
-pub fn endings_of(tables: [Table], grammars: Grammars) -> Endings fails Problem {
-  proved require knows_tables(grammars, tables)
-  claim if succeeds { are_endings_of(result, tables, grammars) }
-  claim if fails problem { has_table_problem(tables, problem) }
-  claim if succeeds {
-    every problem: Problem { not has_table_problem(tables, problem) }
-  }
-
-  var endings = Map<Text, List<Affixes>>()
-  for at, source in tables {
-    invariant every done in tables[..at] { endings.has(done.name) }
-    invariant every name, _ in endings {
-      any done in 0..at { tables[done].name == name }
-    }
-
-    if endings.has(source.name) { fail :repeated_table(source.name) }
-    endings[source.name] = affixes_of_rows(source.rows, grammars)
-  }
-
-  endings
-}
-
-fn affixes_of_rows(rows: [Row], grammars: Grammars) -> List<Affixes> {
-  proved require every row in rows { grammars.names.has(row.grammar) }
-  claim are_affixes_for(result, cells_of(rows), grammars)
-
-  var all = List<Affixes>()
-  for row in rows {
-    spec before = all
-    grammar = grammars.symbol_of(row.grammar) else never
-    all.push(affixes_of(row.ending, grammar, is_variant: false))
-    for done, ending in row.variants {
-      invariant before.is_prefix_of(all) and all.size == before.size + done + 1
-      invariant every i in 0..done + 1 {
-        is_affixes_for(all[before.size + i], cells_of_row(row)[i], grammars)
-      }
-
-      all.push(affixes_of(ending, grammar, is_variant: true))
-    }
-  }
-
-  all
-}
-
-fn affixes_of(ending: Ending, grammar: Symbol, is_variant: Bool) -> Affixes {
-  claim result.grammar == grammar
-    and result.is_variant == is_variant
-    and has_letters_of(result, ending)
-
-  var prefix = symbols_of(ending.prefix), suffix = symbols_of(ending.suffix)
-  if not ending.prefix.is_empty() { prefix.push(join) }
-  if not ending.suffix.is_empty() { suffix.insert(0, join) }
-  Affixes { grammar, prefix, suffix, is_variant }
 }
 
 // A form's path spells its stem on one side, and the form on the other.
@@ -418,3 +254,6 @@ fn form_of(stem: [Symbol], grammar: Symbol, origin: Origin, letters: [Letter]) -
   prove spelled(letters) == symbols_in(letters)
   Form { grammar, origin, spelling, path: line_up(stem, letters) }
 }
+
+// What a table's endings were made from.
+pub spec data Source { lexicon: Lexicon, cells: List<Cell>, grammars: Grammars }
