@@ -6,13 +6,13 @@ import ./choice {
   Choice, Clash, Form, Origin, choose, has_clash, has_no_repeats, is_standard, is_variant, keeps,
 }
 import ./endings { Endings, are_endings_of, endings_of }
-import ./entries { Entry, are_missing_of, entries_of, entry_in, is_entry_of }
+import ./entries { Entry, are_missing_of, entries_of, entry_in, check_stem, is_entry_of }
 import ./followers {
   Taken, check_names, followers_of, has_link, has_no_missing_link, is_taken_by, tables_taken,
 }
 import ./gather {
-  Source, are_forms_for, forms_of, grammars_of, is_lined_up, is_speller_of, knows_entry,
-  spelling_of, table_forms,
+  Base, Source, are_forms_for, unstacked_forms, grammars_of, is_lined_up, is_speller_of,
+  knows_entry, spelling_of, table_forms,
 }
 import ./grammars { Grammars }
 import ./graph { Arc, Graph }
@@ -171,7 +171,12 @@ fn paths_of(
 
   claim if fails problem { problem == :too_large or has_problem(_lexicon, problem) }
 
-  var forms = forms_of(stem, entry, endings, grammars, edit speller, proof_only(_lexicon))
+  check_stem(stem, entry, endings, proof_only(grammars), proof_only(_lexicon))
+  prove every line in entry.stems { endings.has(line.table_name) } by {
+    prove not has_stem_problem(_lexicon, stem, :unknown_table(stem, line.table_name))
+  }
+
+  var forms = unstacked_forms(stem, entry, endings, grammars, edit speller, proof_only(_lexicon))
   refuse_unknown_missing(stem, entry, taken, endings, grammars, proof_only(_lexicon))
   drop_missing(stem, edit forms, entry.missing, grammars, proof_only(_lexicon))
   add_stacked(

@@ -1,8 +1,11 @@
-// Groups a lexicon's lines by the stem that they're about.
+// Groups a lexicon's lines by the stem that they're about, and checks each stem.
 
 import ./choice { Origin }
-import ./lexicon { AfterForm, Lexicon, Listed, Stem }
+import ./endings { Endings, are_endings_of }
+import ./grammars { Grammars }
+import ./lexicon { AfterForm, Lexicon, Listed, Problem, Stem }
 import ./meaning { after_forms_of, is_missing, listed_of, marked, stems_of }
+import ./problems { has_entry_problem, has_stem_problem }
 
 must not panic
 
@@ -99,4 +102,35 @@ spec fn has_gained(before: Entry, entry: Entry, listed: [(Origin, Listed)]) -> B
     and entry.listed == before.listed + listed
     and entry.after_forms == before.after_forms
     and entry.missing.is_empty() == before.missing.is_empty()
+}
+
+// Fails if the stem or a variant of it is empty, or if one of its tables is unknown or has no rows.
+pub fn check_stem(
+  stem: Str,
+  entry: Entry,
+  endings: Endings,
+  _grammars: ProofOnly<Grammars>,
+  _lexicon: ProofOnly<Lexicon>,
+) fails Problem {
+  proved require is_entry_of(entry, _lexicon, stem)
+    and are_endings_of(endings, _lexicon.tables, _grammars)
+  claim if fails problem { has_stem_problem(_lexicon, stem, problem) }
+  claim if succeeds {
+    every problem: Problem { not has_stem_problem(_lexicon, stem, problem) }
+  }
+
+  for at, line in entry.stems {
+    invariant every done in entry.stems[..at] {
+      every problem: Problem { not has_entry_problem(_lexicon.tables, done, problem) }
+    }
+
+    all = endings.get(line.table_name) else fail :unknown_table(stem, line.table_name)
+    if stem.is_empty() or line.variants.any(variant => variant.is_empty()) {
+      fail :empty_stem(line.table_name)
+    }
+
+    if all.is_empty() { fail :empty_table(stem, line.table_name) }
+  }
+
+  if stem.is_empty() and entry.listed.first() is some((_, listed)) { fail :empty_stem(listed.form) }
 }

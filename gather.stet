@@ -5,7 +5,7 @@ import ./choice { Form, Origin }
 import ./endings { Affixes, Endings, are_affixes_for, are_endings_of, knows_tables }
 import ./entries { Entry, is_entry_of }
 import ./grammars { Grammars }
-import ./lexicon { Lexicon, Problem, Table }
+import ./lexicon { Lexicon, Problem, Stem, Table }
 import ./meaning {
   Cell, Spelling, cells_of, listed_spelling, rows_named, unstacked, stem_spellings, table_spellings,
 }
@@ -13,9 +13,10 @@ import ./pairs {
   Letter, Symbol, analysis_side, first_grammar, is_inner, is_letter, line_up, spelled, symbols_in,
   symbols_of, written_side,
 }
-import ./problems { has_entry_problem, has_stem_problem }
 
 must not panic
+
+part proofs/gather
 
 // Returns the tables' grammars, and then those of the extra forms. An irregular form or a variant
 // adds none, since its grammar may be a stacked one, which has to come later.
@@ -73,7 +74,8 @@ pub spec fn is_speller_of(speller: Speller, lexicon: Lexicon) -> Bool {
   speller.source_groups == lexicon.groups and speller.source_changes == lexicon.changes
 }
 
-pub fn forms_of(
+// Returns the forms that come straight from a stem's tables, and then those that are listed.
+pub fn unstacked_forms(
   stem: Str,
   entry: Entry,
   endings: Endings,
@@ -82,23 +84,18 @@ pub fn forms_of(
   _lexicon: ProofOnly<Lexicon>,
 ) -> List<Form> fails Problem {
   proved require is_entry_of(entry, _lexicon, stem) and knows_entry(grammars, entry)
+  proved require every line in entry.stems { endings.has(line.table_name) }
   proved require are_endings_of(endings, _lexicon.tables, grammars)
     and is_speller_of(speller, _lexicon)
   claim if succeeds {
     are_forms_for(result, unstacked(_lexicon, stem), utf8_chars(stem), grammars)
   }
 
-  claim if fails problem {
-    problem == :too_large or has_stem_problem(_lexicon, stem, problem)
-  }
-
-  claim if succeeds {
-    every problem: Problem { not has_stem_problem(_lexicon, stem, problem) }
-  }
+  claim if fails problem { problem == :too_large }
 
   symbols = symbols_of(stem)
   var forms = List<Form>()
-  for at, listed in entry.stems {
+  for at, line in entry.stems {
     invariant are_forms_for(
       forms,
       entry.stems[..at].flat_map(done => stem_spellings(_lexicon, done)),
@@ -106,50 +103,12 @@ pub fn forms_of(
       grammars,
     )
 
-    invariant every done in entry.stems[..at] {
-      every problem: Problem { not has_entry_problem(_lexicon.tables, done, problem) }
-    }
-
-    spec cells = cells_of(rows_named(_lexicon.tables, listed.table_name))
-    spec before = entry.stems[..at].flat_map(done => stem_spellings(_lexicon, done))
-      + table_spellings(_lexicon, cells, utf8_chars(listed.text), false)
-    all = endings.get(listed.table_name) else fail :unknown_table(stem, listed.table_name)
-    if stem.is_empty() or listed.variants.any(base => base.is_empty()) {
-      fail :empty_stem(listed.table_name)
-    }
-
-    if all.is_empty() { fail :empty_table(stem, listed.table_name) }
-    forms.append(
-      table_forms(
-        symbols,
-        in_place(listed.text),
-        false,
-        all,
-        edit speller,
-        proof_only(Source { lexicon: _lexicon, cells, grammars }),
-      )
-    )
-    for done, base in listed.variants {
-      invariant are_forms_for(
-        forms,
-        before + listed.variants[..done].flat_map(
-          other => table_spellings(_lexicon, cells, utf8_chars(other), true)
-        ),
-        symbols,
-        grammars,
-      )
-
-      forms.append(
-        table_forms(
-          symbols,
-          in_place(base),
-          true,
-          all,
-          edit speller,
-          proof_only(Source { lexicon: _lexicon, cells, grammars }),
-        )
-      )
-    }
+    spec cells = cells_of(rows_named(_lexicon.tables, line.table_name))
+    spec source = Source { lexicon: _lexicon, cells, grammars }
+    all = endings.get(line.table_name) else never
+    bases = bases_of(line)
+    proof bases_are_stems(_lexicon, line, bases)
+    forms.append(table_forms(symbols, bases, all, edit speller, proof_only(source)))
   }
 
   spec regular = forms.map(form => spelling_of(form, grammars))
@@ -161,45 +120,72 @@ pub fn forms_of(
       grammars,
     )
 
-    if stem.is_empty() { fail :empty_stem(listed.form) }
-    letters = in_place(listed.form)
     grammar = grammars.symbol_of(listed.grammar) else never
-    forms.push(form_of(symbols, grammar, origin, letters))
+    forms.push(form_of(symbols, grammar, origin, in_place(listed.form)))
   }
 
   forms
 }
 
-// Returns the forms that a table gives `base`, which stands for the `~` in its endings.
+// What stands for the `~` in an ending. It's a spelling of the stem, or of an earlier form.
+pub data Base { letters: List<Letter>, is_variant: Bool }
+
+// Returns a stem's standard spelling, and then its variants.
+fn bases_of(line: Stem) -> List<Base> fails Problem {
+  claim if succeeds { are_bases_of(result, line) and have_letters(result) }
+  claim if fails problem { problem == :too_large }
+
+  var bases: List<Base> = [Base { letters: in_place(line.text), is_variant: false }]
+  for at, variant in line.variants {
+    invariant are_bases_of(bases, Stem { ..line, variants: line.variants[..at] })
+      and have_letters(bases)
+
+    bases.push(Base { letters: in_place(variant), is_variant: true })
+  }
+
+  bases
+}
+
+// Puts each ending on each base, and makes the spelling changes.
 pub fn table_forms(
   stem: [Symbol],
-  base: [Letter],
-  is_variant: Bool,
+  bases: [Base],
   endings: [Affixes],
   edit speller: Speller,
   _source: ProofOnly<Source>,
 ) -> List<Form> fails Problem {
-  spec spellings = table_spellings(_source.lexicon, _source.cells, symbols_in(base), is_variant)
+  spec lexicon = _source.lexicon
+  spec cells = _source.cells
+  spec grammars = _source.grammars
 
-  proved require every symbol in stem { is_letter(symbol) }
-  proved require every letter in base { is_letter(letter.symbol) }
-  proved require are_affixes_for(endings, _source.cells, _source.grammars)
-    and is_speller_of(speller, _source.lexicon)
-  claim if succeeds { are_forms_for(result, spellings, stem, _source.grammars) }
+  proved require (every symbol in stem { is_letter(symbol) }) and have_letters(bases)
+  proved require are_affixes_for(endings, cells, grammars) and is_speller_of(speller, lexicon)
+  claim if succeeds {
+    are_forms_for(result, spellings_on(lexicon, cells, bases), stem, grammars)
+  }
+
   claim if fails problem { problem == :too_large }
 
   var forms = List<Form>(), letters = List<Letter>()
   forms.reserve(endings.size)
-  for at, affixes in endings {
-    invariant forms.size == at and every i, form in forms {
-      spelling_of(form, _source.grammars) == spellings[i]
-        and is_lined_up(form, stem, _source.grammars)
-    }
+  for done, base in bases {
+    invariant are_forms_for(forms, spellings_on(lexicon, cells, bases[..done]), stem, grammars)
 
-    attach(base, affixes, stem.size, edit letters)
-    speller.respell(edit letters)
-    origin: Origin = if is_variant or affixes.is_variant { :regular_variant } else { :regular }
-    forms.push(form_of(stem, affixes.grammar, origin, letters))
+    spec before = spellings_on(lexicon, cells, bases[..done])
+    spec own = table_spellings(lexicon, cells, symbols_in(base.letters), base.is_variant)
+    for at, affixes in endings {
+      invariant are_forms_for(forms, before + own[..at], stem, grammars)
+
+      attach(base.letters, affixes, stem.size, edit letters)
+      speller.respell(edit letters)
+      origin: Origin = if base.is_variant or affixes.is_variant {
+        :regular_variant
+      } else {
+        :regular
+      }
+
+      forms.push(form_of(stem, affixes.grammar, origin, letters))
+    }
   }
 
   forms
@@ -254,6 +240,3 @@ fn form_of(stem: [Symbol], grammar: Symbol, origin: Origin, letters: [Letter]) -
   prove spelled(letters) == symbols_in(letters)
   Form { grammar, origin, spelling, path: line_up(stem, letters) }
 }
-
-// What a table's endings were made from.
-pub spec data Source { lexicon: Lexicon, cells: List<Cell>, grammars: Grammars }

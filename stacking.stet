@@ -287,7 +287,13 @@ fn with_tables(
     spec cells = cells_of(rows_named(_lexicon.tables, name))
     spec source = Source { lexicon: _lexicon, cells, grammars }
     all = endings.get(name) else never
-    var own = table_forms(stem, base, is_a_variant, all, edit speller, proof_only(source))
+    var own = table_forms(
+      stem,
+      [Base { letters: copy base, is_variant: is_a_variant }],
+      all,
+      edit speller,
+      proof_only(source),
+    )
     prove own.size == cells.size and every at, form in own {
       spelling_of(form, grammars)
         == table_spellings(_lexicon, cells, symbols_in(base), is_a_variant)[at]
