@@ -14,7 +14,7 @@ import ./gather {
   Base, Source, are_forms_for, unstacked_forms, grammars_of, is_lined_up, is_speller_of,
   knows_entry, spelling_of, table_forms,
 }
-import ./grammars { Grammars }
+import ./grammars { Grammars, stacked_grammar }
 import ./graph { Arc, Graph }
 import ./lexicon { Lexicon, Problem }
 import ./loops { refuse_loops }

@@ -2,6 +2,7 @@
 // takes.
 
 import ./entries { Entry, is_entry_of }
+import ./grammars { stacked_grammar }
 import ./lexicon { AfterRow, Lexicon, Problem, Row, Table }
 import ./loops { ends_within }
 import ./meaning {
@@ -135,12 +136,13 @@ pub fn tables_taken(
       links.has(link)
         == ((any line in entry.after_forms {
           line.grammar == link.grammar and line.next_table == link.next_table
-        }) or any done in entry.stems[..at] { is_from(lexicon, _stem, [], done.table_name, link) })
+        })
+          or any done in entry.stems[..at] { is_from(lexicon, _stem, none, done.table_name, link) })
     }
 
     links.append(
       links_from(
-        "",
+        none,
         listed.table_name,
         followers,
         set_apart,
@@ -189,7 +191,7 @@ pub fn tables_taken(
       if taken.get_or_insert(link.grammar, Set()).add(link.next_table) {
         later.append(
           links_from(
-            "{link.grammar} ",
+            link.grammar,
             link.next_table,
             followers,
             set_apart,
@@ -208,10 +210,10 @@ pub fn tables_taken(
   taken
 }
 
-// Returns the links of the forms that a table gives, whose grammars all begin with `start`. A form
+// Returns the links of the forms that a table gives the stem, or stacks on an earlier form. One
 // that's missing, or has @after-forms lines, gets none from its row.
 fn links_from(
-  start: Str,
+  earlier: Str?,
   name: Str,
   followers: Followers,
   set_apart: Set<Text>,
@@ -224,7 +226,7 @@ fn links_from(
   }
 
   claim every link: Link {
-    result.has(link) == is_from(_lexicon, _stem, start, name, link)
+    result.has(link) == is_from(_lexicon, _stem, earlier, name, link)
   }
 
   lines = followers.get(name) else return []
@@ -235,11 +237,16 @@ fn links_from(
         == (not set_apart.has(link.grammar) and any done in lines {
           not _rest.has(done)
             and done.next_table == link.next_table
-            and link.grammar.bytes == start.bytes + done.grammar.bytes
+            and is_whole_grammar(earlier, done.grammar, link.grammar)
         })
     }
 
-    grammar = "{start}{line.grammar}"
+    grammar = if earlier is some(first) {
+      stacked_grammar(first, line.grammar)
+    } else {
+      copy line.grammar
+    }
+
     if not set_apart.has(grammar) { links.push(Link { grammar, next_table: line.next_table }) }
   }
 

@@ -1,12 +1,20 @@
 // Gives each grammar a symbol, and finds either one from the other.
 
 import ./lexicon { Problem, Reading }
+import ./meaning { is_joined }
 import ./pairs { Pair, Symbol, first_grammar, is_whole, variant_bit }
 
 must not panic
 
 // A symbol has to leave `variant_bit` clear, and mustn't become `nothing` when that's set.
 const most_grammars = Int(variant_bit) - 1 - first_grammar
+
+// Returns the whole grammar of a form that a row stacks on an earlier one.
+pub fn stacked_grammar(earlier: Str, last: Str) -> Text {
+  claim is_joined(earlier, last, result)
+
+  "{earlier} {last}"
+}
 
 // The names are in the order of their symbols.
 pub type Grammars { pub readonly names: List<Text> = [], symbols: Map<Text, Symbol> = Map() }

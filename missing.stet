@@ -142,5 +142,5 @@ fn drop_missing_after(
   claim are_left_of(forms, old forms, earlier, missing, grammars)
 
   if missing.is_empty() { return }
-  forms.retain(form => not missing.has(stacked_grammar(earlier, form.grammar, grammars)))
+  forms.retain(form => not missing.has(stacked_grammar(earlier, grammars.name_of(form.grammar))))
 }

@@ -27,20 +27,13 @@ fn add_stacked_grammars(
       spec cells = cells_of(rows_named(_lexicon.tables, name))
       proof growth_keeps_endings(endings, _lexicon, old grammars, grammars)
       all = endings.get(name) else never
-      var stacked = all.map(affixes => stacked_grammar(earlier, affixes.grammar, grammars))
+      var stacked = all.map(affixes => stacked_grammar(earlier, grammars.name_of(affixes.grammar)))
       prove stacked.size == cells.size
         and every at, cell in cells { is_joined(earlier, cell.grammar, stacked[at]) }
       stacked.retain(grammar => not missing.has(grammar))
       grammars.add_all(stacked)
     }
   }
-}
-
-fn stacked_grammar(earlier: Str, last: Symbol, grammars: Grammars) -> Text {
-  proved require grammars.has(last)
-  claim is_joined(earlier, grammars.names[last - first_grammar], result)
-
-  "{earlier} {grammars.name_of(last)}"
 }
 
 // Adds a stem's stacked forms to its other ones.
@@ -334,7 +327,7 @@ fn relabeled(take forms: List<Form>, earlier: Str, grammars: Grammars) -> List<F
     and every at, form in result { is_relabeled(form, (old forms)[at], earlier, grammars) }
 
   for at in 0..forms.size {
-    grammar = stacked_grammar(earlier, forms[at].grammar, grammars)
+    grammar = stacked_grammar(earlier, grammars.name_of(forms[at].grammar))
     forms[at].grammar = grammars.symbol_of(grammar) else never
   }
 

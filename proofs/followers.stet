@@ -20,12 +20,17 @@ spec fn is_set_apart(lexicon: Lexicon, stem: Str, grammar: Str) -> Bool {
   is_singled_out(lexicon, stem, grammar) or is_missing(lexicon, stem, grammar)
 }
 
-// The link is one that this table's rows make, in forms whose grammars begin with `start`.
-spec fn is_from(lexicon: Lexicon, stem: Str, start: [u8], name: Str, link: Link) -> Bool {
+// The grammar is a row's own, or that of the form which the row stacks on an earlier one.
+spec fn is_whole_grammar(earlier: Str?, last: Str, grammar: Str) -> Bool {
+  if earlier is some(first) { is_joined(first, last, grammar) } else { grammar == last }
+}
+
+// The link is one that this table's rows make, on the stem or on an earlier form.
+spec fn is_from(lexicon: Lexicon, stem: Str, earlier: Str?, name: Str, link: Link) -> Bool {
   not is_set_apart(lexicon, stem, link.grammar) and any line in lexicon.after_rows {
     line.table_name == name
       and line.next_table == link.next_table
-      and link.grammar.bytes == start + line.grammar.bytes
+      and is_whole_grammar(earlier, line.grammar, link.grammar)
   }
 }
 
@@ -33,11 +38,12 @@ spec fn is_from(lexicon: Lexicon, stem: Str, start: [u8], name: Str, link: Link)
 spec fn is_first(lexicon: Lexicon, stem: Str, link: Link) -> Bool {
   (any line in after_forms_of(lexicon, stem) {
     line.grammar == link.grammar and line.next_table == link.next_table
-  }) or any entry in stems_of(lexicon, stem) { is_from(lexicon, stem, [], entry.table_name, link) }
+  })
+    or any entry in stems_of(lexicon, stem) { is_from(lexicon, stem, none, entry.table_name, link) }
 }
 
 spec fn follows(lexicon: Lexicon, stem: Str, earlier: Link, link: Link) -> Bool {
-  is_from(lexicon, stem, earlier.grammar.bytes + [' '], earlier.next_table, link)
+  is_from(lexicon, stem, earlier.grammar, earlier.next_table, link)
 }
 
 spec fn is_in(taken: Taken, link: Link) -> Bool { has_link(taken, link.grammar, link.next_table) }
