@@ -8,25 +8,30 @@ import ./choice {
 import ./endings { Endings, are_endings_of, endings_of }
 import ./entries { Entry, are_missing_of, entries_of, entry_in, check_stem, is_entry_of }
 import ./followers {
-  Taken, check_names, followers_of, has_link, has_no_missing_link, is_taken_by, tables_taken,
+  Followers, Taken, are_followers_of, check_names, followers_of, has_link, has_no_missing_link,
+  is_taken_by, tables_taken,
+}
+import ./further {
+  Further, Stacking, are_further_of, as_table, cells_in, has_each_earlier, has_endings, is_after,
+  is_for_cell, is_stacking_of, stacking_of, takes_cell,
 }
 import ./gather {
-  Base, Source, are_forms_for, unstacked_forms, grammars_of, is_lined_up, is_speller_of,
-  knows_entry, spelling_of, table_forms,
+  have_letters, spellings_on, Base, Source, are_forms_for, unstacked_forms, grammars_of,
+  is_lined_up, is_speller_of, knows_entry, spelling_of, table_forms,
 }
-import ./grammars { Grammars, stacked_grammar }
+import ./grammars { Grammars }
 import ./graph { Arc, Graph }
 import ./lexicon { Lexicon, Problem }
-import ./loops { refuse_loops }
+import ./loops { ends_within, refuse_loops }
 import ./meaning {
   Cell, Pairing, Spelling, cells_have_rows_grammars, cells_of, form_makes, gives, has_pairing,
   is_accepted, is_built_on, is_joined, is_kept, is_made_by, is_missing, is_only_standard,
   is_settled, is_singled_out, row_is_given, rows_named, spelling_is_found, spellings_of,
-  stacked_row_is_given, standard_origin, stems_of, table_makes, table_spellings, takes, unstacked,
+  stacked_row_is_given, standard_origin, stems_of, table_spellings, takes, unstacked,
 }
 import ./pairs {
-  Letter, Pair, Symbol, analysis_side, first_grammar, is_letter, letters_on, symbols_in, symbols_of,
-  variant_bit, word_end, written_side,
+  Pair, Symbol, analysis_side, first_grammar, letters_on, symbols_in, symbols_of, variant_bit,
+  word_end, written_side,
 }
 import ./problems {
   has_form_problem, has_grammar_problem, has_line_problem, has_missing_problem, has_problem,
@@ -106,17 +111,15 @@ pub fn compile(lexicon: Lexicon) -> Compiled fails Problem {
     invariant are_endings_of(endings, lexicon.tables, grammars) and is_speller_of(speller, lexicon)
 
     prove entry == entry_in(entries, stem)
-    refuse_listed_missing(stem, entry, proof_only(lexicon))
-    taken = tables_taken(entry, followers, lexicon, proof_only(stem))
+    stacking = checked_stacking(stem, entry, followers, endings, grammars, lexicon)
     spec before = grammars
-    proof taken_tables_exist(taken, lexicon, stem, endings, grammars)
-    add_stacked_grammars(taken, entry.missing, endings, edit grammars, proof_only(lexicon))
+    add_stacked_grammars(stacking, edit grammars)
 
     // One of these is only new if it has no regular form, and then `paths_of` names that mistake.
     grammars.add_all(entry.listed.map(listed => listed.1.grammar))
     proof growth_keeps_endings(endings, lexicon, before, grammars)
     proof growth_keeps_paths(added, before, grammars)
-    paths = paths_of(stem, entry, taken, endings, grammars, edit speller, proof_only(lexicon))
+    paths = paths_of(stem, entry, stacking, endings, grammars, edit speller, proof_only(lexicon))
     form_count = form_count.checked_add(paths.size) else fail :too_large
     spec added += paths
     builder.add(paths) catch _ { fail :too_large }
@@ -141,21 +144,59 @@ pub fn compile(lexicon: Lexicon) -> Compiled fails Problem {
   Compiled { graph, grammars, form_count }
 }
 
+// Checks a stem's lines, as far as that takes no spelling, and returns what's stacked on its forms.
+fn checked_stacking(
+  stem: Str,
+  entry: Entry,
+  followers: Followers,
+  endings: Endings,
+  grammars: Grammars,
+  lexicon: Lexicon,
+) -> Stacking fails Problem {
+  from endings
+
+  spec lines = lexicon.after_rows
+
+  proved require is_entry_of(entry, lexicon, stem)
+    and are_endings_of(endings, lexicon.tables, grammars)
+  proved require are_followers_of(followers, lines)
+    and every name: Text { ends_within(lines, name, lines.size) }
+  proved require every problem: Problem { not has_line_problem(lexicon, problem) }
+  claim if succeeds {
+    is_left_to_stack(result, lexicon, stem) and has_sound_lines(lexicon, stem)
+  }
+
+  claim if succeeds {
+    every line in entry.stems { endings.has(line.table_name) }
+  }
+
+  claim if fails problem { has_problem(lexicon, problem) }
+
+  refuse_listed_missing(stem, entry, proof_only(lexicon))
+  check_stem(stem, entry, endings, proof_only(grammars), proof_only(lexicon))
+  taken = tables_taken(entry, followers, lexicon, proof_only(stem))
+  proof taken_tables_exist(taken, lexicon, stem, endings, grammars)
+  var stacking = stacking_of(taken, endings, grammars, proof_only(lexicon), proof_only(stem))
+  refuse_unknown_missing(stem, entry, stacking, endings, grammars, proof_only(lexicon))
+  drop_missing_endings(edit stacking, entry.missing, proof_only(lexicon), proof_only(stem))
+  stacking
+}
+
 // Returns a whole path for each word and reading that the lexicon gives one stem.
 fn paths_of(
   stem: Str,
   entry: Entry,
-  taken: Taken,
+  stacking: Stacking,
   endings: Endings,
   grammars: Grammars,
   edit speller: Speller,
   _lexicon: ProofOnly<Lexicon>,
 ) -> List<List<Pair>> fails Problem {
   proved require is_entry_of(entry, _lexicon, stem) and knows_entry(grammars, entry)
-  proved require is_taken_by(taken, _lexicon, stem)
-    and knows_stacked(grammars, _lexicon, taken, entry.missing)
-  proved require has_endings(endings, taken) and are_endings_of(endings, _lexicon.tables, grammars)
-  proved require is_speller_of(speller, _lexicon) and lists_no_missing(_lexicon, stem)
+  proved require is_left_to_stack(stacking, _lexicon, stem) and knows_stacked(grammars, stacking)
+  proved require (every line in entry.stems { endings.has(line.table_name) })
+    and are_endings_of(endings, _lexicon.tables, grammars)
+  proved require is_speller_of(speller, _lexicon) and has_sound_lines(_lexicon, stem)
   proved require every problem: Problem { not has_line_problem(_lexicon, problem) }
   claim is_speller_of(speller, _lexicon)
   claim if succeeds {
@@ -171,24 +212,9 @@ fn paths_of(
 
   claim if fails problem { problem == :too_large or has_problem(_lexicon, problem) }
 
-  check_stem(stem, entry, endings, proof_only(grammars), proof_only(_lexicon))
-  prove every line in entry.stems { endings.has(line.table_name) } by {
-    prove not has_stem_problem(_lexicon, stem, :unknown_table(stem, line.table_name))
-  }
-
   var forms = unstacked_forms(stem, entry, endings, grammars, edit speller, proof_only(_lexicon))
-  refuse_unknown_missing(stem, entry, taken, endings, grammars, proof_only(_lexicon))
-  drop_missing(stem, edit forms, entry.missing, grammars, proof_only(_lexicon))
-  add_stacked(
-    stem,
-    edit forms,
-    taken,
-    entry.missing,
-    endings,
-    grammars,
-    edit speller,
-    proof_only(_lexicon),
-  )
+  drop_missing_forms(stem, edit forms, entry.missing, grammars, proof_only(_lexicon))
+  add_stacked(stem, edit forms, stacking, grammars, edit speller, proof_only(_lexicon))
   spec spellings = spellings_in(forms, grammars)
   proof problem_is_the_lexicons(spellings, _lexicon, stem)
   paths = chosen_paths(stem, forms, grammars)

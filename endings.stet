@@ -84,7 +84,7 @@ fn affixes_of(ending: Ending, grammar: Symbol, is_variant: Bool) -> Affixes {
   Affixes { grammar, prefix, suffix, is_variant }
 }
 
-spec fn has_letters_of(affixes: Affixes, ending: Ending) -> Bool {
+pub spec fn has_letters_of(affixes: Affixes, ending: Ending) -> Bool {
   affixes.prefix == prefix_of(ending)
     and affixes.suffix == suffix_of(ending)
     and (every symbol in affixes.prefix { is_letter_or_join(symbol) })

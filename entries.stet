@@ -119,6 +119,10 @@ pub fn check_stem(
     every problem: Problem { not has_stem_problem(_lexicon, stem, problem) }
   }
 
+  claim if succeeds {
+    every line in entry.stems { endings.has(line.table_name) }
+  }
+
   for at, line in entry.stems {
     invariant every done in entry.stems[..at] {
       every problem: Problem { not has_entry_problem(_lexicon.tables, done, problem) }

@@ -56,7 +56,8 @@ pub fn Grammars.add_all(edit self, names: [Text]) fails Problem {
   for name in names { @add(name) }
 }
 
-fn Grammars.add(edit self, name: Str) fails Problem {
+// Gives this grammar the next symbol, if it's new.
+pub fn Grammars.add(edit self, name: Str) fails Problem {
   claim (old @names).is_prefix_of(@names)
   claim if succeeds { @names.has(name) }
 

@@ -22,53 +22,54 @@ fn refuse_listed_missing(stem: Str, entry: Entry, _lexicon: ProofOnly<Lexicon>) 
 fn refuse_unknown_missing(
   stem: Str,
   entry: Entry,
-  taken: Taken,
+  stacking: Stacking,
   endings: Endings,
   grammars: Grammars,
   _lexicon: ProofOnly<Lexicon>,
 ) fails Problem {
-  proved require is_entry_of(entry, _lexicon, stem) and is_taken_by(taken, _lexicon, stem)
-  proved require has_endings(endings, taken) and are_endings_of(endings, _lexicon.tables, grammars)
-  proved require every problem: Problem { not has_stem_problem(_lexicon, stem, problem) }
+  proved require is_entry_of(entry, _lexicon, stem) and is_stacking_of(stacking, _lexicon, stem)
+  proved require (every line in entry.stems { endings.has(line.table_name) })
+    and are_endings_of(endings, _lexicon.tables, grammars)
   claim if succeeds { would_give_all_missing(_lexicon, stem) }
   claim if fails problem { has_missing_problem(_lexicon, stem, problem) }
 
   if entry.missing.is_empty() { return }
   var given = Set<Text>()
-  for at, listed in entry.stems {
+  for at, line in entry.stems {
     invariant every grammar: Text {
       given.has(grammar)
-        == any done in entry.stems[..at] { has_row(_lexicon, done.table_name, [], grammar) }
+        == any done in entry.stems[..at] { has_row(_lexicon, done.table_name, grammar) }
     }
 
-    prove not has_stem_problem(_lexicon, stem, :unknown_table(stem, listed.table_name))
-    add_given("", listed.table_name, endings, grammars, edit given, proof_only(_lexicon))
+    all = endings.get(line.table_name) else never
+    names = all.map(affixes => copy grammars.name_of(affixes.grammar))
+    proof cells_have_rows_grammars(rows_named(_lexicon.tables, line.table_name))
+    prove names == cells_of(rows_named(_lexicon.tables, line.table_name)).map(cell => cell.grammar)
+    given.extend(names)
   }
 
   spec first = given
-  for earlier, names in taken {
+  for _, all in stacking {
     invariant every grammar: Text {
       given.has(grammar)
-        == (first.has(grammar) or any done, tables in taken {
-          not _rest.has(done) and has_row_after(_lexicon, done, tables, grammar)
+        == (first.has(grammar) or any done, others in stacking {
+          not _rest.has(done) and any next in others { next.grammar == grammar }
         })
     }
 
     spec before = given
-    for name in names {
+    for at, next in all {
       invariant every grammar: Text {
         given.has(grammar)
-          == (before.has(grammar) or any done in names {
-            not _rest.has(done) and has_row(_lexicon, done, earlier.bytes + [' '], grammar)
-          })
+          == (before.has(grammar) or any done in all[..at] { done.grammar == grammar })
       }
 
-      add_given("{earlier} ", name, endings, grammars, edit given, proof_only(_lexicon))
+      given.add(next.grammar)
     }
   }
 
   prove every grammar: Text { given.has(grammar) == would_give(_lexicon, stem, grammar) } by {
-    rows_would_give(_lexicon, stem, taken, grammar)
+    rows_would_give(_lexicon, stem, stacking, grammar)
   }
 
   for grammar in entry.missing {
@@ -76,38 +77,35 @@ fn refuse_unknown_missing(
   }
 }
 
-// Adds the grammar of each of a table's rows, with `start` before it.
-fn add_given(
-  start: Str,
-  name: Str,
-  endings: Endings,
-  grammars: Grammars,
-  edit given: Set<Text>,
+// Drops the further endings that would make a missing form.
+fn drop_missing_endings(
+  edit stacking: Stacking,
+  missing: Set<Text>,
   _lexicon: ProofOnly<Lexicon>,
+  _stem: ProofOnly<Text>,
 ) {
-  proved require endings.has(name) and are_endings_of(endings, _lexicon.tables, grammars)
-  claim every grammar: Text {
-    given.has(grammar) == ((old given).has(grammar) or has_row(_lexicon, name, start, grammar))
-  }
+  proved require is_stacking_of(stacking, _lexicon, _stem)
+    and are_missing_of(missing, _lexicon, _stem)
+  claim is_left_to_stack(stacking, _lexicon, _stem)
 
-  spec cells = cells_of(rows_named(_lexicon.tables, name))
-  all = endings.get(name) else never
-  for at, affixes in all {
-    invariant every grammar: Text {
-      given.has(grammar)
-        == ((old given).has(grammar)
-          or any cell in cells[..at] { grammar.bytes == start.bytes + cell.grammar.bytes })
+  if missing.is_empty() { return }
+  for earlier, edit all in stacking {
+    invariant has_each_earlier(stacking, _lexicon, _stem) and every grammar, others in stacking {
+      if _rest.has(grammar) {
+        are_further_of(others, _lexicon, _stem, grammar)
+      } else {
+        are_left_of(others, _lexicon, _stem, grammar)
+      }
     }
 
-    given.add("{start}{grammars.name_of(affixes.grammar)}")
+    spec before = all
+    all.retain(next => not missing.has(next.grammar))
+    proof missing_are_dropped(all, before, missing, _lexicon, _stem, earlier)
   }
-
-  proof cells_have_rows_grammars(rows_named(_lexicon.tables, name))
 }
 
-// Drops the missing ones from a stem's forms, before any is stacked on them. A stem has to keep
-// one.
-fn drop_missing(
+// Drops the missing ones from a stem's unstacked forms. A stem has to keep one.
+fn drop_missing_forms(
   stem: Str,
   edit forms: List<Form>,
   missing: Set<Text>,
@@ -128,19 +126,4 @@ fn drop_missing(
   forms.retain(form => not missing.has(grammars.name_of(form.grammar)))
   proof left_are_unstacked(forms, old forms, missing, _lexicon, stem, grammars)
   if forms.is_empty() { fail :all_forms_missing(stem) }
-}
-
-// Drops the missing ones from the forms that a table stacks on the earlier grammar. They still have
-// their rows' own grammars, since a stacked grammar only has a symbol if some stem has its form.
-fn drop_missing_after(
-  earlier: Str,
-  edit forms: List<Form>,
-  missing: Set<Text>,
-  grammars: Grammars,
-) {
-  proved require every form in forms { grammars.has(form.grammar) }
-  claim are_left_of(forms, old forms, earlier, missing, grammars)
-
-  if missing.is_empty() { return }
-  forms.retain(form => not missing.has(stacked_grammar(earlier, grammars.name_of(form.grammar))))
 }

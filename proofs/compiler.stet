@@ -275,6 +275,14 @@ spec fn are_sound(stem: Str, spellings: [Spelling]) -> Bool {
   every problem: Problem { not has_form_problem(stem, spellings, problem) }
 }
 
+// The stem has none of the mistakes that can be found without spelling a form.
+spec fn has_sound_lines(lexicon: Lexicon, stem: Str) -> Bool {
+  (every problem: Problem { not has_stem_problem(lexicon, stem, problem) })
+    and lists_no_missing(lexicon, stem)
+    and has_no_missing_link(lexicon, stem)
+    and would_give_all_missing(lexicon, stem)
+}
+
 spec fn is_sound_stem(lexicon: Lexicon, stem: Str) -> Bool {
   (every problem: Problem { not has_stem_problem(lexicon, stem, problem) })
     and (every problem: Problem { not has_missing_problem(lexicon, stem, problem) })

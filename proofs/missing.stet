@@ -19,43 +19,95 @@ spec fn keeps_a_form(lexicon: Lexicon, stem: Str) -> Bool {
     or any spelling in unstacked(lexicon, stem) { not is_missing(lexicon, stem, spelling.grammar) }
 }
 
-// The grammar is `start`, and then that of one of the named table's rows.
-spec fn has_row(lexicon: Lexicon, name: Str, start: [u8], grammar: Str) -> Bool {
-  any row in rows_named(lexicon.tables, name) { grammar.bytes == start + row.grammar.bytes }
+spec fn has_row(lexicon: Lexicon, name: Str, grammar: Str) -> Bool {
+  any row in rows_named(lexicon.tables, name) { row.grammar == grammar }
 }
 
-spec fn has_row_after(lexicon: Lexicon, earlier: Str, names: Set<Text>, grammar: Str) -> Bool {
-  any name in names { has_row(lexicon, name, earlier.bytes + [' '], grammar) }
-}
-
-proof fn rows_would_give(lexicon: Lexicon, stem: Str, taken: Taken, grammar: Text) {
-  require is_taken_by(taken, lexicon, stem)
+proof fn rows_would_give(lexicon: Lexicon, stem: Str, stacking: Stacking, grammar: Text) {
+  require is_stacking_of(stacking, lexicon, stem)
   claim would_give(lexicon, stem, grammar)
-    == ((any entry in stems_of(lexicon, stem) { has_row(lexicon, entry.table_name, [], grammar) })
-      or any earlier, names in taken { has_row_after(lexicon, earlier, names, grammar) })
+    == ((any line in stems_of(lexicon, stem) { has_row(lexicon, line.table_name, grammar) })
+      or any _, all in stacking {
+        any next in all { next.grammar == grammar }
+      })
+
+  prove every earlier, all in stacking {
+    (any next in all { next.grammar == grammar }) == any name: Text {
+      takes(lexicon, stem, earlier, name) and has_row_after(lexicon, name, earlier, grammar)
+    }
+  } by {
+    further_has_rows(lexicon, stem, earlier, all, grammar)
+  }
+}
+
+spec fn has_row_after(lexicon: Lexicon, name: Str, earlier: Str, grammar: Str) -> Bool {
+  any row in rows_named(lexicon.tables, name) { is_joined(earlier, row.grammar, grammar) }
+}
+
+proof fn further_has_rows(
+  lexicon: Lexicon,
+  stem: Str,
+  earlier: Str,
+  all: [Further],
+  grammar: Text,
+) {
+  require are_further_of(all, lexicon, stem, earlier)
+  claim (any next in all { next.grammar == grammar }) == any name: Text {
+    takes(lexicon, stem, earlier, name) and has_row_after(lexicon, name, earlier, grammar)
+  }
+
+  prove every name: Text {
+    has_row_after(lexicon, name, earlier, grammar) == any cell: Cell {
+      cell.grammar == grammar and is_after(lexicon, name, earlier, cell)
+    }
+  } by {
+    cells_have_rows_grammars(rows_named(lexicon.tables, name))
+    prove every own in cells_of(rows_named(lexicon.tables, name)) {
+      if is_joined(earlier, own.grammar, grammar) {
+        is_after(lexicon, name, earlier, Cell { ..own, grammar })
+      }
+    }
+  }
+
+  prove (any next in all { next.grammar == grammar })
+    == any cell in cells_in(all) { cell.grammar == grammar }
 }
 
 // ---- What's left out
 
-spec fn is_gap(missing: Set<Text>, earlier: Str, last: Str) -> Bool {
-  any grammar in missing { is_joined(earlier, last, grammar) }
+// These are the endings that the earlier form takes, but for those that would make a missing form.
+spec fn are_cells_after(cells: [Cell], lexicon: Lexicon, stem: Str, earlier: Str) -> Bool {
+  every cell: Cell {
+    cells.has(cell)
+      == (not is_missing(lexicon, stem, cell.grammar) and takes_cell(lexicon, stem, earlier, cell))
+  }
 }
 
-// These are those of a table's forms that aren't missing when they're stacked on the earlier
-// grammar.
-spec fn are_left_of(
-  left: [Form],
-  forms: [Form],
-  earlier: Str,
+spec fn are_left_of(all: [Further], lexicon: Lexicon, stem: Str, earlier: Str) -> Bool {
+  (every next in all { is_for_cell(next) })
+    and are_cells_after(cells_in(all), lexicon, stem, earlier)
+}
+
+spec fn is_left_to_stack(stacking: Stacking, lexicon: Lexicon, stem: Str) -> Bool {
+  has_each_earlier(stacking, lexicon, stem)
+    and every earlier, all in stacking { are_left_of(all, lexicon, stem, earlier) }
+}
+
+proof fn missing_are_dropped(
+  left: [Further],
+  all: [Further],
   missing: Set<Text>,
-  grammars: Grammars,
-) -> Bool {
-  (every form in left {
-    forms.has(form) and not is_gap(missing, earlier, spelling_of(form, grammars).grammar)
-  })
-    and every form in forms {
-      left.has(form) or is_gap(missing, earlier, spelling_of(form, grammars).grammar)
-    }
+  lexicon: Lexicon,
+  stem: Str,
+  earlier: Str,
+) {
+  require are_further_of(all, lexicon, stem, earlier), are_missing_of(missing, lexicon, stem)
+  require identical(left, all.filter(next => not missing.has(next.grammar)))
+  claim are_left_of(left, lexicon, stem, earlier)
+
+  prove every cell: Cell {
+    cells_in(left).has(cell) == (cells_in(all).has(cell) and not missing.has(cell.grammar))
+  }
 }
 
 proof fn left_are_unstacked(

@@ -2,39 +2,9 @@ part of compiler
 
 // ---- The grammars
 
-spec fn knows_after(grammars: Grammars, earlier: Str, cells: [Cell], missing: Set<Text>) -> Bool {
-  every cell in cells {
-    is_gap(missing, earlier, cell.grammar)
-      or any name in grammars.names { is_joined(earlier, cell.grammar, name) }
-  }
-}
-
-spec fn knows_tables_after(
-  grammars: Grammars,
-  lexicon: Lexicon,
-  earlier: Str,
-  names: Set<Text>,
-  missing: Set<Text>,
-) -> Bool {
-  every name in names {
-    knows_after(grammars, earlier, cells_of(rows_named(lexicon.tables, name)), missing)
-  }
-}
-
-spec fn knows_stacked(
-  grammars: Grammars,
-  lexicon: Lexicon,
-  taken: Taken,
-  missing: Set<Text>,
-) -> Bool {
-  every earlier, names in taken {
-    knows_tables_after(grammars, lexicon, earlier, names, missing)
-  }
-}
-
-spec fn has_endings(endings: Endings, taken: Taken) -> Bool {
-  every _, names in taken {
-    every name in names { endings.has(name) }
+spec fn knows_stacked(grammars: Grammars, stacking: Stacking) -> Bool {
+  every _, all in stacking {
+    every next in all { grammars.names.has(next.grammar) }
   }
 }
 
@@ -190,11 +160,11 @@ proof fn all_are_ready(
   lexicon: Lexicon,
   stem: Str,
   done: [Text],
-  taken: Taken,
+  stacking: Stacking,
 ) {
-  require has_built(spellings, lexicon, stem, done), is_taken_by(taken, lexicon, stem)
+  require has_built(spellings, lexicon, stem, done), has_each_earlier(stacking, lexicon, stem)
   require every earlier: Text {
-    if taken.has(earlier) { done.has(earlier) }
+    if stacking.has(earlier) { done.has(earlier) }
   }
 
   claim are_all_of(spellings, lexicon, stem)
@@ -214,14 +184,14 @@ spec fn has_named_forms(lexicon: Lexicon, stem: Str) -> Bool {
   }
 }
 
-proof fn named_forms_are_taken(taken: Taken, lexicon: Lexicon, stem: Str) {
-  require is_taken_by(taken, lexicon, stem), has_no_missing_link(lexicon, stem)
+proof fn named_forms_are_earlier(stacking: Stacking, lexicon: Lexicon, stem: Str) {
+  require has_each_earlier(stacking, lexicon, stem), has_no_missing_link(lexicon, stem)
   claim every grammar: Text {
-    if is_singled_out(lexicon, stem, grammar) { taken.has(grammar) }
+    if is_singled_out(lexicon, stem, grammar) { stacking.has(grammar) }
   }
 
   prove every line in lexicon.after_forms {
-    if line.stem == stem { taken.has(line.grammar) }
+    if line.stem == stem { stacking.has(line.grammar) }
   } by {
     prove takes(lexicon, stem, line.grammar, line.next_table)
   }
@@ -233,11 +203,11 @@ proof fn absent_form_is_named(
   stem: Text,
   done: [Text],
   grammar: Text,
-  taken: Taken,
+  stacking: Stacking,
 ) {
   require stem.size <= Size.max_items(), grammar.size <= Size.max_items()
-  require is_taken_by(taken, lexicon, stem),
-    taken.has(grammar),
+  require has_each_earlier(stacking, lexicon, stem),
+    stacking.has(grammar),
     has_shorter(done, lexicon, stem, grammar)
   require every earlier in done { has_standard(lexicon, stem, earlier) }
   require every problem: Problem { not has_line_problem(lexicon, problem) }
@@ -294,11 +264,11 @@ spec fn forms_for(forms: [Form], grammar: Str, grammars: Grammars) -> [Form] {
 spec fn are_filed(
   rivals: Map<Text, List<Form>>,
   forms: [Form],
-  taken: Taken,
+  stacking: Stacking,
   grammars: Grammars,
 ) -> Bool {
   (every _, found in rivals { not found.is_empty() }) and every grammar: Text {
-    if taken.has(grammar) {
+    if stacking.has(grammar) {
       (rivals.get(grammar) else []) == forms_for(forms, grammar, grammars)
     }
   }
@@ -317,56 +287,6 @@ proof fn filed_are_rivals(part: [Spelling], forms: [Form], grammar: Str, grammar
 
 spec fn are_lined_up(forms: [Form], stem: [Int], grammars: Grammars) -> Bool {
   every form in forms { is_lined_up(form, stem, grammars) }
-}
-
-spec fn is_relabeled(form: Form, own: Form, earlier: Str, grammars: Grammars) -> Bool {
-  form == Form { ..own, grammar: form.grammar }
-    and grammars.has(form.grammar)
-    and is_joined(earlier, spelling_of(own, grammars).grammar, spelling_of(form, grammars).grammar)
-}
-
-proof fn table_is_stacked(
-  lexicon: Lexicon,
-  name: Str,
-  earlier: Str,
-  base: [Int],
-  is_a_variant: Bool,
-  missing: Set<Text>,
-  own: [Form],
-  left: [Form],
-  forms: [Form],
-  grammars: Grammars,
-) {
-  cells = cells_of(rows_named(lexicon.tables, name))
-
-  require own.size == cells.size,
-    every at, form in own {
-      spelling_of(form, grammars) == table_spellings(lexicon, cells, base, is_a_variant)[at]
-    }
-
-  require are_left_of(left, own, earlier, missing, grammars)
-  require forms.size == left.size,
-    every at, form in forms { is_relabeled(form, left[at], earlier, grammars) }
-
-  claim every spelling: Spelling {
-    spellings_in(forms, grammars).has(spelling)
-      == (not missing.has(spelling.grammar)
-        and table_makes(lexicon, name, earlier, base, is_a_variant, spelling))
-  }
-
-  prove every at, cell in cells {
-    every spelling: Spelling {
-      if not missing.has(spelling.grammar)
-          and is_made_by(lexicon, earlier, base, is_a_variant, cell, spelling) {
-        spellings_in(forms, grammars).has(spelling)
-      }
-    }
-  } by {
-    if not missing.has(spelling.grammar)
-        and is_made_by(lexicon, earlier, base, is_a_variant, cell, spelling) {
-      prove left.has(own[at])
-    }
-  }
 }
 
 proof fn spellings_add_up(a: [Form], b: [Form], grammars: Grammars) {
@@ -423,6 +343,85 @@ proof fn chosen_are_bases(
     }
   } by {
     prove any form in rivals { utf8_chars(form.spelling) == base.letters }
+  }
+}
+
+// What's built on these bases is all that's built on the earlier grammar.
+spec fn are_bases_for(bases: [Base], lexicon: Lexicon, stem: Str, earlier: Str) -> Bool {
+  every spelling: Spelling {
+    is_built_on(lexicon, stem, earlier, spelling) == any base in bases {
+      form_makes(lexicon, stem, earlier, symbols_in(base.letters), base.is_variant, spelling)
+    }
+  }
+}
+
+proof fn further_is_built_on(
+  lexicon: Lexicon,
+  stem: Str,
+  earlier: Str,
+  cells: [Cell],
+  bases: [Base],
+) {
+  require are_cells_after(cells, lexicon, stem, earlier),
+    are_bases_for(bases, lexicon, stem, earlier)
+  claim every spelling: Spelling {
+    spellings_on(lexicon, cells, bases).has(spelling)
+      == (not is_missing(lexicon, stem, spelling.grammar)
+        and is_built_on(lexicon, stem, earlier, spelling))
+  } by {
+    prove every base in bases {
+      table_spellings(lexicon, cells, symbols_in(base.letters), base.is_variant).has(spelling)
+        == (not is_missing(lexicon, stem, spelling.grammar)
+          and form_makes(
+            lexicon,
+            stem,
+            earlier,
+            symbols_in(base.letters),
+            base.is_variant,
+            spelling,
+          ))
+    } by {
+      further_makes(
+        lexicon,
+        stem,
+        earlier,
+        cells,
+        symbols_in(base.letters),
+        base.is_variant,
+        spelling,
+      )
+    }
+  }
+}
+
+proof fn further_makes(
+  lexicon: Lexicon,
+  stem: Str,
+  earlier: Str,
+  cells: [Cell],
+  base: [Int],
+  is_a_variant: Bool,
+  spelling: Spelling,
+) {
+  require are_cells_after(cells, lexicon, stem, earlier)
+  claim table_spellings(lexicon, cells, base, is_a_variant).has(spelling)
+    == (not is_missing(lexicon, stem, spelling.grammar)
+      and form_makes(lexicon, stem, earlier, base, is_a_variant, spelling))
+
+  prove every name: Text {
+    every own in cells_of(rows_named(lexicon.tables, name)) {
+      if takes(lexicon, stem, earlier, name)
+          and not is_missing(lexicon, stem, spelling.grammar)
+          and is_made_by(lexicon, earlier, base, is_a_variant, own, spelling) {
+        table_spellings(lexicon, cells, base, is_a_variant).has(spelling)
+      }
+    }
+  } by {
+    if takes(lexicon, stem, earlier, name)
+        and not is_missing(lexicon, stem, spelling.grammar)
+        and is_made_by(lexicon, earlier, base, is_a_variant, own, spelling) {
+      prove cells.has(Cell { ..own, grammar: spelling.grammar })
+    }
   }
 }
 
