@@ -6,7 +6,9 @@ import ./choice {
   Choice, Clash, Form, Origin, choose, has_clash, has_no_repeats, is_standard, is_variant, keeps,
 }
 import ./endings { Endings, are_endings_of, endings_of }
-import ./entries { Entry, are_missing_of, entries_of, entry_in, check_stem, is_entry_of }
+import ./entries {
+  Entry, are_missing_of, check_stem, entries_of, entry_in, is_entry_of, knows_entry,
+}
 import ./followers {
   Followers, Taken, are_followers_of, check_names, followers_of, has_link, has_no_missing_link,
   is_taken_by, tables_taken,
@@ -15,12 +17,12 @@ import ./further {
   Further, Stacking, are_further_of, as_table, cells_in, has_each_earlier, has_endings, is_after,
   is_for_cell, is_stacking_of, stacking_of, takes_cell,
 }
-import ./gather {
-  have_letters, spellings_on, Base, Source, are_forms_for, unstacked_forms, grammars_of,
-  is_lined_up, is_speller_of, knows_entry, spelling_of, table_forms,
-}
 import ./grammars { Grammars }
 import ./graph { Arc, Graph }
+import ./inflect {
+  Base, Source, are_forms_for, have_letters, is_lined_up, is_speller_of, spelling_of, spellings_on,
+  table_forms, unstacked_forms,
+}
 import ./lexicon { Lexicon, Problem }
 import ./loops { ends_within, refuse_loops }
 import ./meaning {
@@ -29,6 +31,7 @@ import ./meaning {
   is_settled, is_singled_out, row_is_given, rows_named, spelling_is_found, spellings_of,
   stacked_row_is_given, standard_origin, stems_of, table_spellings, takes, unstacked,
 }
+import ./order { add_stem_grammars, knows_stacked, unstacked_grammars }
 import ./pairs {
   Pair, Symbol, analysis_side, first_grammar, letters_on, symbols_in, symbols_of, variant_bit,
   word_end, written_side,
@@ -86,7 +89,7 @@ pub fn compile(lexicon: Lexicon) -> Compiled fails Problem {
 
   var speller = Speller.new(lexicon.groups, lexicon.changes)
   entries = entries_of(lexicon)
-  var grammars = grammars_of(lexicon.tables, entries)
+  var grammars = unstacked_grammars(lexicon.tables, entries)
   endings = endings_of(lexicon.tables, grammars)
   check_names(lexicon)
   refuse_loops(lexicon.after_rows)
@@ -113,10 +116,7 @@ pub fn compile(lexicon: Lexicon) -> Compiled fails Problem {
     prove entry == entry_in(entries, stem)
     stacking = checked_stacking(stem, entry, followers, endings, grammars, lexicon)
     spec before = grammars
-    add_stacked_grammars(stacking, edit grammars)
-
-    // One of these is only new if it has no regular form, and then `paths_of` names that mistake.
-    grammars.add_all(entry.listed.map(listed => listed.1.grammar))
+    add_stem_grammars(edit grammars, stacking, entry)
     proof growth_keeps_endings(endings, lexicon, before, grammars)
     proof growth_keeps_paths(added, before, grammars)
     paths = paths_of(stem, entry, stacking, endings, grammars, edit speller, proof_only(lexicon))

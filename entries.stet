@@ -30,6 +30,10 @@ pub spec fn are_missing_of(missing: Set<Text>, lexicon: Lexicon, stem: Str) -> B
   every grammar: Text { missing.has(grammar) == is_missing(lexicon, stem, grammar) }
 }
 
+pub spec fn knows_entry(grammars: Grammars, entry: Entry) -> Bool {
+  every listed in entry.listed { grammars.names.has(listed.1.grammar) }
+}
+
 pub spec fn entry_in(entries: Map<Text, Entry>, stem: Str) -> Entry {
   entries.get(stem) else Entry {}
 }

@@ -2,19 +2,6 @@
 
 part of compiler
 
-// Gives a symbol to the grammar of each of a stem's stacked forms.
-fn add_stacked_grammars(stacking: Stacking, edit grammars: Grammars) fails Problem {
-  claim (old grammars).names.is_prefix_of(grammars.names)
-  claim if succeeds { knows_stacked(grammars, stacking) }
-  claim if fails problem { problem == :too_large }
-
-  for _, all in stacking {
-    invariant (old grammars).names.is_prefix_of(grammars.names)
-
-    for next in all { grammars.add(next.grammar) }
-  }
-}
-
 // Adds a stem's stacked forms to its other ones.
 fn add_stacked(
   stem: Str,

@@ -2,12 +2,6 @@ part of compiler
 
 // ---- The grammars
 
-spec fn knows_stacked(grammars: Grammars, stacking: Stacking) -> Bool {
-  every _, all in stacking {
-    every next in all { grammars.names.has(next.grammar) }
-  }
-}
-
 proof fn taken_tables_exist(
   taken: Taken,
   lexicon: Lexicon,

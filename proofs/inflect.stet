@@ -1,4 +1,4 @@
-part of gather
+part of inflect
 
 // What a table's endings were made from.
 pub spec data Source { lexicon: Lexicon, cells: List<Cell>, grammars: Grammars }

@@ -1,11 +1,11 @@
-// Spells out all the forms that a lexicon gives one stem.
+// Spells forms, by putting endings on a stem or an earlier form, and lines them up with the stem.
 
 import ./changes { Speller }
 import ./choice { Form, Origin }
-import ./endings { Affixes, Endings, are_affixes_for, are_endings_of, knows_tables }
-import ./entries { Entry, is_entry_of }
+import ./endings { Affixes, Endings, are_affixes_for, are_endings_of }
+import ./entries { Entry, is_entry_of, knows_entry }
 import ./grammars { Grammars }
-import ./lexicon { Lexicon, Problem, Stem, Table }
+import ./lexicon { Lexicon, Problem, Stem }
 import ./meaning {
   Cell, Spelling, cells_of, listed_spelling, rows_named, unstacked, stem_spellings, table_spellings,
 }
@@ -16,32 +16,7 @@ import ./pairs {
 
 must not panic
 
-part proofs/gather
-
-// Returns the tables' grammars, and then those of the extra forms. An irregular form or a variant
-// adds none, since its grammar may be a stacked one, which has to come later.
-pub fn grammars_of(tables: [Table], entries: Map<Text, Entry>) -> Grammars fails Problem {
-  claim if succeeds { knows_tables(result, tables) }
-  claim if fails problem { problem == :too_large }
-
-  var grammars = Grammars.new()
-  for at, each_table in tables {
-    invariant knows_tables(grammars, tables[..at])
-
-    grammars.add_all(each_table.rows.map(row => row.grammar))
-  }
-
-  for _, entry in entries {
-    extras = entry.listed.filter(listed => listed.0 == :regular)
-    grammars.add_all(extras.map(extra => extra.1.grammar))
-  }
-
-  grammars
-}
-
-pub spec fn knows_entry(grammars: Grammars, entry: Entry) -> Bool {
-  every listed in entry.listed { grammars.names.has(listed.1.grammar) }
-}
+part proofs/inflect
 
 // A form's path spells its stem on one side, and the form on the other.
 pub spec fn is_lined_up(form: Form, stem: [Int], grammars: Grammars) -> Bool {
