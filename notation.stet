@@ -11,6 +11,8 @@ import ./signs {
 
 must not panic
 
+part letters
+
 pub table Mistake | advice: Str {
   no_heading      | "a heading, such as @table NAME, has to come first"
   unknown_heading | "the headings are @table NAME, @stems NAME, @groups, @changes, @extras, @irregulars, @variants, @missing, @after-rows NAME and @after-forms NAME"
@@ -54,18 +56,15 @@ type Section =
   | after_forms(Text)
   | missing
 
-// The kinds that have been letters so far. Phones type curly ones, which don't match straight ones.
-type Apostrophes { has_straight: Bool = false, has_curly: Bool = false }
-
 pub fn parse(text: Str) -> Lexicon fails BadLine {
   claim if succeeds { is_clean_lexicon(result) }
 
-  var lexicon = Lexicon {}, section: Section? = none, apostrophes = Apostrophes {}
+  var lexicon = Lexicon {}, section: Section? = none, letters = Letters {}
   plain = without_layout_marks(text).replace("\r\n", "\n")
   for index, whole_line in unicode.split_where(plain, is_line_end) {
     line = unicode.trim(whole_line.cut_text("//").0)
     if line.is_empty() { continue }
-    read_line(line, edit section, edit apostrophes, edit lexicon) catch mistake {
+    read_line(line, edit section, edit letters, edit lexicon) catch mistake {
       fail BadLine { line: index + 1, mistake }
     }
   }
@@ -96,12 +95,8 @@ fn is_line_end(character: Char) -> Bool {
   character is '\n' | '\r' | '\u{b}' | '\u{c}' | '\u{85}' | '\u{2028}' | '\u{2029}'
 }
 
-fn read_line(
-  line: Str,
-  edit section: Section?,
-  edit apostrophes: Apostrophes,
-  edit lexicon: Lexicon,
-) fails Mistake {
+fn read_line(line: Str, edit section: Section?, edit letters: Letters, edit lexicon: Lexicon)
+    fails Mistake {
   require if section is some(:rows(_)) { not lexicon.tables.is_empty() }
   claim if succeeds and is_clean_lexicon(old lexicon) { is_clean_lexicon(lexicon) }
 
@@ -114,52 +109,27 @@ fn read_line(
   cells = line.split('|').map(cell => unicode.trim(cell))
   current = section else fail :no_heading
   match current {
-    :rows(_) => lexicon.tables[lexicon.tables.size - 1].rows.push(row_of(cells))
+    :rows(_) => lexicon.tables[lexicon.tables.size - 1].rows.push(row_of(cells, edit letters))
     :stems(table_name) => {
       // Under any other heading, a line with no bar is refused anyway.
       if cells.size == 1 and section_of(line) is not none { fail :bare_heading }
-      lexicon.stems.push(stem_of(cells, table_name))
+      lexicon.stems.push(stem_of(cells, table_name, edit letters))
     }
-    :groups => lexicon.groups.push(group_of(cells))
-    :changes => lexicon.changes.push(change_of(cells))
-    :extras => lexicon.extras.push(listed_of(cells, edit lexicon.variants))
-    :irregulars => lexicon.irregulars.push(listed_of(cells, edit lexicon.variants))
+    :groups => lexicon.groups.push(group_of(cells, edit letters))
+    :changes => lexicon.changes.push(change_of(cells, edit letters))
+    :extras => lexicon.extras.push(listed_of(cells, edit lexicon.variants, edit letters))
+    :irregulars => lexicon.irregulars.push(listed_of(cells, edit lexicon.variants, edit letters))
     :variants => {
-      first = listed_of(cells, edit lexicon.variants)
+      first = listed_of(cells, edit lexicon.variants, edit letters)
       lexicon.variants.push(first)
     }
     :after_rows(next_table) => lexicon.after_rows.push(after_row_of(cells, next_table))
-    :after_forms(next_table) => lexicon.after_forms.push(after_form_of(cells, next_table))
-    :missing => lexicon.missing.push(missing_of(cells))
+    :after_forms(next_table) =>
+      lexicon.after_forms.push(after_form_of(cells, next_table, edit letters))
+    :missing => lexicon.missing.push(missing_of(cells, edit letters))
   }
 
-  apostrophes.add_line(cells, current)
-}
-
-// Names and grammars don't count.
-fn Apostrophes.add_line(edit self, cells: [Str], section: Section) fails Mistake {
-  for at, cell in cells {
-    match section {
-      :stems(_) => @add(cell)
-      :rows(_) | :groups => if at > 0 { @add(cell) }
-      :extras | :irregulars | :variants | :after_forms(_) | :missing => if at != 1 { @add(cell) }
-      :changes => for side in sides_of(cell) {
-        for piece in side {
-          if piece is :letters(text) { @add(text) }
-        }
-      }
-      :after_rows(_) => {}
-    }
-  }
-}
-
-fn Apostrophes.add(edit self, letters: Str) fails Mistake {
-  for letter in letters.chars {
-    if letter == '\'' { @has_straight = true }
-    if letter is '’' | '‘' { @has_curly = true }
-  }
-
-  if @has_straight and @has_curly { fail :apostrophes }
+  letters.refuse_mixed_apostrophes()
 }
 
 // The heading doesn't include its `@`.
@@ -179,36 +149,31 @@ fn section_of(heading: Str) -> Section? {
   }
 }
 
-fn row_of(cells: [Str]) -> Row fails Mistake {
+fn row_of(cells: [Str], edit letters: Letters) -> Row fails Mistake {
   claim if succeeds { is_clean_row(result) }
 
-  [grammar, ending, ..] = cells else fail :bad_row
+  [grammar, standard, ..] = cells else fail :bad_row
   if grammar.is_empty() { fail :bad_row }
-  for variant in cells[2..] { refuse_dashes(variant) }
-  Row { grammar, ending: ending_of(ending), variants: filled(cells[2..]).map(ending_of) }
+  (ending, variants) = letters.read_endings(standard, filled(cells[2..]))
+  Row { grammar, ending, variants }
 }
 
-fn ending_of(cell: Str) -> Ending fails Mistake {
-  claim if succeeds { is_clean_ending(result) }
-
-  refuse_tab(cell)
-  refuse_comma(cell)
-  refuse_change_signs(cell)
-  [prefix, suffix] = cell.split('~').list() else fail :bad_ending
-  Ending { prefix, suffix }
-}
-
-fn stem_of(cells: [Str], table_name: Str) -> Stem fails Mistake {
+fn stem_of(cells: [Str], table_name: Str, edit letters: Letters) -> Stem fails Mistake {
   require not cells.is_empty()
   claim if succeeds { is_clean_stem(result) }
 
   text = cells[0]
   if text.is_empty() { fail :bad_stem }
-  Stem { text: in_full(text), table_name, variants: filled(cells[1..]).map(in_full) }
+  Stem {
+    text: letters.read(text, :word),
+    table_name,
+    variants: filled(cells[1..]).map(variant => letters.read(variant, :word)),
+  }
 }
 
 // Returns the line's first form, and adds any others to `variants`.
-fn listed_of(cells: [Str], edit variants: List<Listed>) -> Listed fails Mistake {
+fn listed_of(cells: [Str], edit variants: List<Listed>, edit letters: Letters) -> Listed
+    fails Mistake {
   claim if succeeds {
     is_clean_listed(result)
       and every listed in variants { (old variants).has(listed) or is_clean_listed(listed) }
@@ -217,10 +182,10 @@ fn listed_of(cells: [Str], edit variants: List<Listed>) -> Listed fails Mistake 
   [stem, grammar, form, ..] = cells else fail :bad_listed
   if stem.is_empty() or grammar.is_empty() or form.is_empty() { fail :bad_listed }
   for other in filled(cells[3..]) {
-    variants.push(Listed { stem, grammar, form: in_full(other) })
+    variants.push(Listed { stem, grammar, form: letters.read(other, :word) })
   }
 
-  Listed { stem: in_full(stem), grammar, form: in_full(form) }
+  Listed { stem: letters.read(stem, :word), grammar, form: letters.read(form, :word) }
 }
 
 fn after_row_of(cells: [Str], next_table: Str) -> AfterRow fails Mistake {
@@ -229,80 +194,42 @@ fn after_row_of(cells: [Str], next_table: Str) -> AfterRow fails Mistake {
   AfterRow { table_name, grammar, next_table }
 }
 
-fn after_form_of(cells: [Str], next_table: Str) -> AfterForm fails Mistake {
+fn after_form_of(cells: [Str], next_table: Str, edit letters: Letters) -> AfterForm fails Mistake {
   [stem, grammar] = cells else fail :bad_after_form
   if stem.is_empty() or grammar.is_empty() { fail :bad_after_form }
-  AfterForm { stem: in_full(stem), grammar, next_table }
+  AfterForm { stem: letters.read(stem, :word), grammar, next_table }
 }
 
-fn missing_of(cells: [Str]) -> Missing fails Mistake {
+fn missing_of(cells: [Str], edit letters: Letters) -> Missing fails Mistake {
   [stem, grammar] = cells else fail :bad_missing
   if stem.is_empty() or grammar.is_empty() { fail :bad_missing }
-  Missing { stem: in_full(stem), grammar }
+  Missing { stem: letters.read(stem, :word), grammar }
 }
 
 // A table that was pasted from a spreadsheet has empty cells where a word has no variants.
 fn filled(cells: [Str]) -> List<Str> { cells.filter(cell => not cell.is_empty()) }
 
-fn in_full(word: Str) -> Text fails Mistake {
-  if word.has('~') { fail :not_in_full }
-  refuse_tab(word)
-  refuse_comma(word)
-  refuse_change_signs(word)
-  refuse_dashes(word)
-  word
-}
-
-// A spreadsheet puts tabs between its columns, which would all be taken for one word.
-fn refuse_tab(word: Str) fails Mistake {
-  if word.has('\t') { fail :tab_in_word }
-}
-
-// Speakers write lists with commas, which would be taken for letters.
-fn refuse_comma(letters: Str) fails Mistake {
-  if letters.has(',') { fail :comma }
-}
-
-// Speakers write a + where an ending joins its stem, or a # before a comment.
-fn refuse_change_signs(word: Str) fails Mistake {
-  if word.has('+') or word.has('#') { fail :sign_in_word }
-}
-
-// Speakers write a dash where there's no such form, or a line of them as a divider.
-fn refuse_dashes(word: Str) fails Mistake {
-  if not word.is_empty() and word.chars.all(letter => letter is '-' | '–' | '—') {
-    fail :only_dashes
-  }
-}
-
-fn group_of(cells: [Str]) -> Group fails Mistake {
+fn group_of(cells: [Str], edit letters: Letters) -> Group fails Mistake {
   claim if succeeds { is_clean_group(result) }
 
   [name, members] = cells else fail :bad_group
   if name.is_empty() or members.is_empty() { fail :bad_group }
-  Group { name, members: unicode.words(members).map(member_of) }
+  Group { name, members: unicode.words(members).map(member => letters.read(member, :member)) }
 }
 
-fn member_of(word: Str) -> Text fails Mistake {
-  if word.has('~') { fail :tilde_in_change }
-  refuse_comma(word)
-  if word.has('+') or word.has('#') or word.has('[') or word.has(']') { fail :sign_in_group }
-  word
-}
-
-fn change_of(cells: [Str]) -> Change fails Mistake {
+fn change_of(cells: [Str], edit letters: Letters) -> Change fails Mistake {
   claim if succeeds { is_clean_change(result) }
 
   if not (2 <= cells.size <= 3) { fail :bad_change }
-  [from] = sides_of(cells[0]) else fail :bad_change
-  [to] = sides_of(cells[1]) else fail :bad_change
-  [left, right] = sides_of(filled(cells[2..]).first() else "_") else fail :bad_change
+  [from] = sides_of(cells[0], edit letters) else fail :bad_change
+  [to] = sides_of(cells[1], edit letters) else fail :bad_change
+  [left, right] = sides_of(filled(cells[2..]).first() else "_", edit letters) else fail :bad_change
   Change { from, to, left, right }
 }
 
 // Returns the pieces on each side of any `_` that isn't in a group's name. Spaces are skipped, or
 // else "l + t" would be accepted and never match.
-fn sides_of(pattern: Str) -> List<List<Piece>> fails Mistake {
+fn sides_of(pattern: Str, edit letters: Letters) -> List<List<Piece>> fails Mistake {
   claim if succeeds {
     every side in result { are_clean(side) }
   }
@@ -323,12 +250,12 @@ fn sides_of(pattern: Str) -> List<List<Piece>> fails Mistake {
     match character {
       '[' => open_name = ""
       ']' => fail :bad_brackets
-      ',' => fail :comma
-      '~' => fail :tilde_in_change
       '_' => sides.push(pieces.take())
       '+' => pieces.push(:join)
       '#' => pieces.push(:edge)
-      else => if not character.is_space() { pieces.push(:letters("{character}")) }
+      else => if not character.is_space() {
+        pieces.push(:letters(letters.read("{character}", :change)))
+      }
     }
   }
 
