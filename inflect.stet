@@ -189,10 +189,12 @@ fn in_place(text: Str) -> List<Letter> fails Problem {
 
   claim if fails problem { problem == :too_large }
 
-  symbols = symbols_of(text)
-  if symbols.size > u32.max_value() { fail :too_large }
   var letters = List<Letter>()
-  for at, symbol in symbols { letters.push(Letter { symbol, place: u32(at + 1) }) }
+  for character in text.chars {
+    place = u32.of(letters.size + 1) else fail :too_large
+    letters.push(Letter { symbol: u32(Int(character)), place })
+  }
+
   letters
 }
 
