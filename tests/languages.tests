@@ -55,29 +55,6 @@ fn expect_same_as_plain(lexicon: Lexicon, given: Lexicon, scale: Scale, others: 
   true
 }
 
-fn expect_small_language(edit rng: Rng) -> Bool {
-  lexicon = small.language(edit rng)
-  expect_same_as_plain(lexicon, lexicon, small, all_words(4))
-}
-
-test "a made-up language has the same words as in the plain version" (seed: u64) {
-  var rng = random.new(seed)
-  _ = expect_small_language(edit rng)
-}
-
-test "so do a thousand fixed ones, and most of those are accepted" {
-  set_time_limit(120s)
-  var rng = random.new(1), accepted = 0
-  for _ in 0..1000 { accepted += Int(expect_small_language(edit rng)) }
-  expect 500 < accepted < 1000
-}
-
-test "so does one with a table that has lost its rows" (seed: u64) {
-  var rng = random.new(seed), lexicon = small.language(edit rng)
-  lexicon.tables[rng.below(lexicon.tables.size)].rows.clear()
-  _ = expect_same_as_plain(lexicon, lexicon, small, all_words(4))
-}
-
 // A language that has a slip is filled in from code instead.
 fn read_back(lexicon: Lexicon, edit rng: Rng) -> Lexicon {
   text = writing.text_of(lexicon, edit rng)
@@ -86,78 +63,90 @@ fn read_back(lexicon: Lexicon, edit rng: Rng) -> Lexicon {
   lexicon
 }
 
-// The plain version is given the lexicon as it was made up, and so doesn't rely on `parse`.
-fn expect_written_language(scale: Scale, edit rng: Rng) -> Bool {
-  lexicon = scale.language(edit rng)
-  parsed = read_back(lexicon, edit rng)
-  others = List.filled_by(40, _ => scale.word(edit rng, 0, 4))
-  expect_same_as_plain(lexicon, parsed, scale, others)
-}
+// All but the first are written as text and parsed.
+type Kind = from_code | written | wide | stacked | with_missing
 
-test "a language has the same words once it's been written as text and parsed" (seed: u64) {
-  var rng = random.new(seed)
-  _ = expect_written_language(small, edit rng)
-}
-
-test "so do three hundred fixed ones" {
-  set_time_limit(120s)
-  var rng = random.new(3), accepted = 0
-  for _ in 0..300 { accepted += Int(expect_written_language(small, edit rng)) }
-  expect 150 < accepted < 300
-}
-
-test "so do a hundred that have many letters and grammars" {
-  set_time_limit(120s)
-  var rng = random.new(4), accepted = 0
-  for _ in 0..100 {
-    accepted += Int(expect_written_language(wide(edit rng), edit rng))
+// Makes up a language, and returns whether it was accepted. The plain version is given the lexicon
+// as it was made up, and so doesn't rely on `parse`.
+fn expect_language(kind: Kind, edit rng: Rng) -> Bool {
+  scale = if kind == :wide { wide(edit rng) } else { small }
+  lexicon = match kind {
+    :from_code | :written | :wide => scale.language(edit rng)
+    :stacked => scale.stacked_language(edit rng)
+    :with_missing => scale.language_with_gaps(edit rng)
   }
 
-  expect 50 < accepted < 100
+  given = if kind == :from_code { lexicon } else { read_back(lexicon, edit rng) }
+  others = match kind {
+    :from_code => all_words(4)
+    :written | :wide => List.filled_by(40, _ => scale.word(edit rng, 0, 4))
+    :stacked => all_words(3)
+    :with_missing => all_words(3) + words_if_none_were_missing(lexicon)
+  }
+
+  expect_same_as_plain(lexicon, given, scale, others)
 }
 
-fn expect_stacked_language(edit rng: Rng) -> Bool {
-  lexicon = small.stacked_language(edit rng)
-  parsed = wordforms.parse(writing.text_of(lexicon, edit rng))
-  expect_same_as_plain(lexicon, parsed, small, all_words(3))
+fn words_if_none_were_missing(lexicon: Lexicon) -> List<Text> {
+  (plain.entries_of(Lexicon { ..lexicon, missing: [] }) else []).map(entry => entry.word)
 }
 
-test "so does one whose endings follow each other" (seed: u64) {
-  var rng = random.new(seed)
-  _ = expect_stacked_language(edit rng)
+// Returns how many of them were accepted.
+fn expect_languages(kind: Kind, count: Int, seed: u64) -> Int {
+  var rng = random.new(seed), accepted = 0
+  for _ in 0..count { accepted += Int(expect_language(kind, edit rng)) }
+  accepted
 }
 
-test "so do a thousand fixed ones like that" {
+test "a language from code agrees with the plain version" (seed: u64) {
+  _ = expect_languages(:from_code, 1, seed)
+}
+
+test "a thousand fixed languages from code agree with the plain version" {
   set_time_limit(120s)
-  var rng = random.new(6), accepted = 0
-  for _ in 0..1000 { accepted += Int(expect_stacked_language(edit rng)) }
-  expect 500 < accepted < 1000
+  expect 500 < expect_languages(:from_code, 1000, 1) < 1000
 }
 
-fn expect_language_with_gaps(edit rng: Rng) -> Bool {
-  lexicon = small.language_with_gaps(edit rng)
-  parsed = wordforms.parse(writing.text_of(lexicon, edit rng))
-
-  // What would be a word without those lines is asked about too.
-  without_gaps = plain.entries_of(Lexicon { ..lexicon, missing: [] }) else []
-  expect_same_as_plain(lexicon, parsed, small, all_words(3) + without_gaps.map(entry => entry.word))
+test "a language with a table that has lost its rows agrees with the plain version" (seed: u64) {
+  var rng = random.new(seed), lexicon = small.language(edit rng)
+  lexicon.tables[rng.below(lexicon.tables.size)].rows.clear()
+  _ = expect_same_as_plain(lexicon, lexicon, small, all_words(4))
 }
 
-test "so does one with missing forms" (seed: u64) {
-  var rng = random.new(seed)
-  _ = expect_language_with_gaps(edit rng)
+test "a written language agrees with the plain version" (seed: u64) {
+  _ = expect_languages(:written, 1, seed)
 }
 
-test "so does one whose changes make its words very long" {
-  var rng = random.new(16515361897210172386)
-  _ = expect_language_with_gaps(edit rng)
-}
-
-test "so do a thousand fixed ones with missing forms" {
+test "three hundred fixed written languages agree with the plain version" {
   set_time_limit(120s)
-  var rng = random.new(7), accepted = 0
-  for _ in 0..1000 { accepted += Int(expect_language_with_gaps(edit rng)) }
-  expect 400 < accepted < 1000
+  expect 150 < expect_languages(:written, 300, 3) < 300
+}
+
+test "a hundred fixed languages with many letters and grammars agree with the plain version" {
+  set_time_limit(120s)
+  expect 50 < expect_languages(:wide, 100, 4) < 100
+}
+
+test "a language with stacked forms agrees with the plain version" (seed: u64) {
+  _ = expect_languages(:stacked, 1, seed)
+}
+
+test "a thousand fixed languages with stacked forms agree with the plain version" {
+  set_time_limit(120s)
+  expect 500 < expect_languages(:stacked, 1000, 6) < 1000
+}
+
+test "a language with missing forms agrees with the plain version" (seed: u64) {
+  _ = expect_languages(:with_missing, 1, seed)
+}
+
+test "a thousand fixed languages with missing forms agree with the plain version" {
+  set_time_limit(120s)
+  expect 400 < expect_languages(:with_missing, 1000, 7) < 1000
+}
+
+test "a language whose changes make its words very long agrees with the plain version" {
+  _ = expect_languages(:with_missing, 1, 16515361897210172386)
 }
 
 test "listing any form as irregular, or giving it a variant, leaves the grammars in order" (
