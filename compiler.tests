@@ -30,13 +30,13 @@ test "a language is lined up as in the plain version, and no graph of it is smal
   expect_plain_paths(made_up.small.language(edit rng))
 }
 
-test "so are five hundred fixed ones" {
+test "five hundred fixed languages have the plain version's paths, in the smallest graph" {
   set_time_limit(120s)
   var rng = random.new(2)
   for _ in 0..500 { expect_plain_paths(made_up.small.language(edit rng)) }
 }
 
-test "so are twenty that have many letters and grammars" {
+test "twenty languages with many letters and grammars have the plain version's smallest graph" {
   set_time_limit(120s)
   var rng = random.new(5)
   for _ in 0..20 {

@@ -26,18 +26,18 @@ test "a form takes the tables that follow its row, to any depth" {
     == "plural my of: too, plural my: case, plural of: too, plural: case owner"
 }
 
-test "it takes those of every row that gives its grammar" {
+test "a form takes the tables of every row that gives its grammar" {
   expect taken_by_ox("@stems odd\nox\n@after-rows too\nodd | plural my")
     == "plural my: case too, plural: case owner"
 }
 
-test "a form with lines of its own takes only those" {
+test "a form with @after-forms lines takes only their tables" {
   expect taken_by_ox("@after-forms case\nox | plural") == "plural: case"
   expect taken_by_ox("@after-forms too\nox | plural my") == "plural my: too, plural: case owner"
   expect taken_by_ox("@after-forms case\nyak | plural") == taken_by_ox("")
 }
 
-test "what's stacked on such a form follows its rows again" {
+test "what's stacked on a form with @after-forms lines follows its rows again" {
   expect taken_by_ox("@after-forms owner\nox | plural my")
     == "plural my my: case, plural my: owner, plural: case owner"
 }

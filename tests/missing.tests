@@ -38,7 +38,7 @@ test "a missing form is gone, with its variants and all that's stacked on it" {
   expect dictionary.analyze(each("sonkoro", "sokoro", "sonkoraha", "sonkorahayga")) == []
 }
 
-test "the stem's other forms stay, and so do other stems'" {
+test "a missing form leaves its stem's other forms, and other stems'" {
   dictionary = with_lines("sonkor | plural")
   expect_form(dictionary, "sonkor", "definite", "sonkorta")
   expect_variant(dictionary, "sonkor", "definite", "sokorta")
@@ -62,14 +62,14 @@ test "a stacked form can be missing" {
   expect dictionary.analyze(each("sonkorahay", "sokorahey", "sonkorahayga")) == []
 }
 
-test "so can the form that's spelled like the stem" {
+test "the form that's spelled like the stem can be missing" {
   dictionary = with_lines("sonkor | singular")
   expect dictionary.analyze("sonkor") == []
   expect_form(dictionary, "sonkor", "definite", "sonkorta")
   expect_form(dictionary, "sonkor", "plural definite", "sonkoraha")
 }
 
-test "another reading of the same word stays" {
+test "a missing form leaves another reading of the same word" {
   other = Reading { stem: "sonkoro", grammar: "singular" }
   expect with_lines("sonkor | plural\n@stems feminine\nsonkoro").analyze("sonkoro") == [other]
   expect with_lines("// sonkor | plural\n@stems feminine\nsonkoro").analyze("sonkoro")
@@ -127,25 +127,25 @@ test "a stacked form can be missing for one stem, and take a prefix for another"
   expect_form(dictionary, "naag", "plural", "naago")
 }
 
-test "the heading may come anywhere, more than once, or with no lines" {
+test "@missing may come anywhere, more than once, or with no lines" {
   text = "@missing\nnaag | plural\n{somali}\n@missing\nsonkor | plural\n@missing"
   expect compiled(text).form_count == 6
 }
 
-test "a lexicon that's filled in from code can say it too" {
+test "a lexicon that's filled in from code can have missing forms" {
   missing: List<Missing> = [Missing { stem: "sonkor", grammar: "plural" }]
   dictionary = wordforms.compile(Lexicon { ..wordforms.parse(somali), missing })
   expect dictionary.generate("sonkor", "plural") is none
   expect dictionary.form_count == 12
 }
 
-test "a line without just two cells is refused, and so is a list of stems" {
+test "a @missing line without just two cells is refused, and so is a list of stems" {
   line = each("sonkor", "sonkor |", "sonkor | plural | sonkoro")
   expect with_lines(line) fails BadLine { line: 21, mistake: :bad_missing }
   expect with_lines("sonkor, naag | plural") fails BadLine { line: 21, mistake: :comma }
 }
 
-test "a line for a form that no table would give is refused" {
+test "a @missing line for a form that no table would give is refused" {
   (stem, grammar) = each(
     ("sonkor", "plurl"),
     ("sonkr", "plural"),
@@ -157,13 +157,13 @@ test "a line for a form that no table would give is refused" {
   expect with_lines("{stem} | {grammar}") fails Problem.unknown_missing_form(stem, grammar)
 }
 
-test "so is one for a form that's already gone with an earlier one, in either order" {
+test "a @missing line for a form that's gone with an earlier one is refused, in either order" {
   grammar = each("plural my", "plural my definite")
   lines = each("sonkor | plural\nsonkor | {grammar}", "sonkor | {grammar}\nsonkor | plural")
   expect with_lines(lines) fails Problem.unknown_missing_form("sonkor", grammar)
 }
 
-test "a line follows the tables that an @after-forms line sets" {
+test "a @missing line follows the tables that an @after-forms line sets" {
   own_table = "@after-forms the-k\nsonkor | plural\nsonkor | singular"
   expect with_lines("sonkor | singular definite\n{own_table}").analyze("sonkorka") == []
   expect with_lines("sonkor | plural my\n{own_table}") fails Problem.unknown_missing_form(
@@ -172,7 +172,7 @@ test "a line follows the tables that an @after-forms line sets" {
   )
 }
 
-test "a line from code with an empty stem is refused" {
+test "a missing form from code with an empty stem is refused" {
   missing: List<Missing> = [Missing { stem: "", grammar: "plural" }]
   lexicon = Lexicon { ..wordforms.parse(somali), missing }
   expect wordforms.compile(lexicon) fails Problem.unknown_missing_form("", "plural")
@@ -193,7 +193,7 @@ test "a missing form that's also listed is refused" {
   )
 }
 
-test "so is a line about a form that's gone with a missing one" {
+test "listing a form that's gone with a missing one is refused" {
   heading = each("@irregulars", "@variants")
   expect with_lines(
     "sonkor | plural\n{heading}\nsonkor | plural my | sonkorkay"
@@ -209,7 +209,7 @@ test "a stem can't have all of its forms missing" {
   expect with_lines(every_row) fails Problem.all_forms_missing("sonkor")
 }
 
-test "one form is enough, wherever it comes from" {
+test "a stem with missing forms needs just one other, wherever that comes from" {
   more = each("@table mass\nsome | ~\n@stems mass\nsonkor", "@extras\nsonkor | some | sonkor")
   expect_form(with_lines("{every_row}\n{more}"), "sonkor", "some", "sonkor")
 }

@@ -93,7 +93,7 @@ test "a comma is refused wherever it would be a letter, and nowhere else" (seed:
   expect_no_letter(",", edit rng, spelled_parts, _ => [])
 }
 
-test "so is a stray ~" (seed: u64) {
+test "a stray ~ is refused wherever it would be a letter, and nowhere else" (seed: u64) {
   var rng = random.new(seed)
   expect_no_letter("~", edit rng, spelled_parts, _ => [])
 }

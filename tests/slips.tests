@@ -178,7 +178,7 @@ test "a change's sign among a group's members is refused" {
   expect_refused(with_line(sound, 6, line), 6, ["only a change has", "// starts a comment"])
 }
 
-test "a grammar, a comment and a name may have those signs, and a word may have brackets" {
+test "a grammar, a comment and a name may have a + or a #, and a word may have brackets" {
   text = with_line(sound, 4, "+pl #2 | ~o // l+t #1")
     .replace("feminine", "f+#")
     .replace("before-d", "+#[")

@@ -68,7 +68,7 @@ test "endings go on an irregular form, and not on the one that it replaced" {
   expect dictionary.analyze(each("gabadhaha", "gabaraha")) == []
 }
 
-test "they go on a form's variants too" {
+test "further endings go on a form's variants" {
   dictionary = compiled(without_lines(23, 23))
   expect_form(dictionary, "gabadh", "plural definite", "gabadhaha")
   expect_variant(dictionary, "gabadh", "plural definite", "gabaraha")
@@ -92,7 +92,7 @@ test "one form can take other tables than its row's" {
   expect_form(dictionary, "libaax", "plural definite", "libaaxyada")
 }
 
-test "it then takes none of its row's" {
+test "a form with tables of its own takes none of its row's" {
   dictionary = compiled(with_added("naag | plural"))
   expect_form(dictionary, "naag", "plural definite", "naagaha")
   expect dictionary.analyze(each("naagahay", "naagahayga")) == []
@@ -108,7 +108,7 @@ test "a stacked form can be irregular, and a listed variant takes endings" {
   expect_form(dictionary, "gabadh", "plural definite", "gabdhaha")
 }
 
-test "an extra form can take endings, but a missing one can't" {
+test "an extra form can take endings, but a form that nothing gives can't" {
   dictionary = compiled(with_added("nin | plural\n@extras\nnin | plural | niman"))
   expect_form(dictionary, "nin", "plural definite", "nimanka")
   expect compiled(with_added("nin | plural")) fails Problem.unknown_earlier_form("nin", "plural")
@@ -158,13 +158,13 @@ test "each step makes every change again, on the whole word" {
   expect_form(dictionary, "gabadh", "plural my definite", "gabbbbdhahayga")
 }
 
-test "a line without just two cells is refused, and so is a list of stems" {
+test "a stacking line without just two cells is refused, and so is a list of stems" {
   text = with_line(somali, 31, each("masculine", "masculine | plural | the-t"))
   expect compiled(text) fails BadLine { line: 31, mistake: :bad_after_row }
   expect compiled(with_added("guri, naag | plural")) fails BadLine { line: 33, mistake: :comma }
 }
 
-test "a line that names a missing table or row is refused" {
+test "an @after-rows line about an unknown table or row is refused" {
   expect compiled(with_line(somali, 31, "masculin | plural")) fails Problem.unknown_earlier_table(
     "masculin"
   )
@@ -178,14 +178,14 @@ test "a line that names a missing table or row is refused" {
   )
 }
 
-test "so is one whose endings are missing" {
+test "a stacking line is refused if its next table is unknown or has no rows" {
   expect compiled(without_lines(13, 13)) fails Problem.empty_next_table("the-t")
   line = each("@after-rows a\nfeminine | plural", "@after-forms a\nguri | plural")
   expect compiled(with_added(line)) fails Problem.unknown_next_table("a")
   expect compiled(with_added("@table a\n{line}")) fails Problem.empty_next_table("a")
 }
 
-test "a heading with no lines is accepted, whatever it names" {
+test "a stacking heading with no lines is accepted, whatever it names" {
   text = with_added("@after-rows a\n@after-forms a\n@table b\n@after-rows b\n@after-forms b")
   expect compiled(text).form_count == compiled(somali).form_count
 }
