@@ -136,7 +136,7 @@ nin | plural
 - Every accepted variant takes the endings too. A stacked form is a variant if any step was, unless it spells the standard form.
 - Otherwise a stacked form is a regular one. It may be replaced by an irregular form or have listed variants, and later endings build on those. It's refused if it differs from another regular form of its stem and grammar, unless an irregular form replaces both.
 
-`parse` refuses a line under either heading unless it has exactly two cells, and neither is empty. `compile` refuses a line whose NAME is missing or has no rows, and one that names a table, a row or a form that isn't there. It also refuses `@after-rows` lines that lead from a table back to itself, even if no stem reaches them. A heading with no lines is accepted. From code, fill in a `Lexicon`'s `after_rows` and `after_forms`.
+`parse` refuses a line under either heading unless it has exactly two cells, and neither is empty. `compile` refuses a line whose NAME is unknown or has no rows, and one that names a table, a row or a form that isn't there. It also refuses `@after-rows` lines that lead from a table back to itself, even if no stem reaches them. A heading with no lines is accepted. From code, fill in a `Lexicon`'s `after_rows` and `after_forms`.
 
 ## Forms that don't exist
 *Sonkor*, "sugar", is a feminine noun with no plural. In the demo, its table would make up *sonkoro*, and stack *sonkoraha*, *sonkorahay* and *sonkorahayga* on that. One line takes away all four, and leaves *sonkor*, *sonkorta*, *sonkortay* and *sonkortayda*.
@@ -193,7 +193,7 @@ These are only tested:
 - That reading and compiling don't slow down with the square of a lexicon's stems, rows, variants or the other parts that tests/growth.tests lists.
 - `form_count`, `arc_count`, the order of `grammars`, and that it has no grammar that it shouldn't.
 
-test/large.stet also produces and analyzes every standard form of the lexicons below, and words of a million letters. The last two lexicons are left to slow/stacked.sh, which tries 200 forms of the stem that has a million. The two scripts also mark three forms of each stem as missing, for 500 and for 10,000 stems, and check which are left.
+test/large.stet also produces and analyzes every standard form of the lexicons below, and words of a million letters. The last two lexicons are left to slow/extremes.sh, which tries 200 forms of the stem that has a million. The two scripts also mark three forms of each stem as missing, for 500 and for 10,000 stems, and check which are left.
 
 `stet add` proves again that the package never panics, which takes about half a minute. It still reports 3 loops that may not terminate, since it doesn't count the claims that rule that out. To rely on either fact, put `claim never panics` or `claim terminates` on your own function that calls the package, as slow/added.sh does. A `must not panic` or `must terminate` line in your program doesn't use those claims, and so is refused.
 

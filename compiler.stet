@@ -167,7 +167,7 @@ fn checked_stacking(
   }
 
   claim if succeeds {
-    every line in entry.stems { endings.has(line.table_name) }
+    every stem_line in entry.stems { endings.has(stem_line.table_name) }
   }
 
   claim if fails problem { has_problem(lexicon, problem) }
@@ -194,7 +194,7 @@ fn paths_of(
 ) -> List<List<Pair>> fails Problem {
   proved require is_entry_of(entry, _lexicon, stem) and knows_entry(grammars, entry)
   proved require is_left_to_stack(stacking, _lexicon, stem) and knows_stacked(grammars, stacking)
-  proved require (every line in entry.stems { endings.has(line.table_name) })
+  proved require (every stem_line in entry.stems { endings.has(stem_line.table_name) })
     and are_endings_of(endings, _lexicon.tables, grammars)
   proved require is_speller_of(speller, _lexicon) and has_sound_lines(_lexicon, stem)
   proved require every problem: Problem { not has_line_problem(_lexicon, problem) }

@@ -5,7 +5,7 @@ import ./endings { Endings, are_endings_of }
 import ./grammars { Grammars }
 import ./lexicon { AfterForm, Lexicon, Listed, Problem, Stem }
 import ./meaning { after_forms_of, is_missing, listed_of, marked, stems_of }
-import ./problems { has_entry_problem, has_stem_problem }
+import ./problems { has_stem_line_problem, has_stem_problem }
 
 must not panic
 
@@ -124,20 +124,20 @@ pub fn check_stem(
   }
 
   claim if succeeds {
-    every line in entry.stems { endings.has(line.table_name) }
+    every stem_line in entry.stems { endings.has(stem_line.table_name) }
   }
 
-  for at, line in entry.stems {
+  for at, stem_line in entry.stems {
     invariant every done in entry.stems[..at] {
-      every problem: Problem { not has_entry_problem(_lexicon.tables, done, problem) }
+      every problem: Problem { not has_stem_line_problem(_lexicon.tables, done, problem) }
     }
 
-    all = endings.get(line.table_name) else fail :unknown_table(stem, line.table_name)
-    if stem.is_empty() or line.variants.any(variant => variant.is_empty()) {
-      fail :empty_stem(line.table_name)
+    all = endings.get(stem_line.table_name) else fail :unknown_table(stem, stem_line.table_name)
+    if stem.is_empty() or stem_line.variants.any(variant => variant.is_empty()) {
+      fail :empty_stem(stem_line.table_name)
     }
 
-    if all.is_empty() { fail :empty_table(stem, line.table_name) }
+    if all.is_empty() { fail :empty_table(stem, stem_line.table_name) }
   }
 
   if stem.is_empty() and entry.listed.first() is some((_, listed)) { fail :empty_stem(listed.form) }

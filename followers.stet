@@ -131,7 +131,7 @@ pub fn tables_taken(
 
   var links =
     entry.after_forms.map(line => Link { grammar: line.grammar, next_table: line.next_table })
-  for at, listed in entry.stems {
+  for at, stem_line in entry.stems {
     invariant every link: Link {
       links.has(link)
         == ((any line in entry.after_forms {
@@ -143,7 +143,7 @@ pub fn tables_taken(
     links.append(
       links_from(
         none,
-        listed.table_name,
+        stem_line.table_name,
         followers,
         set_apart,
         proof_only(lexicon),

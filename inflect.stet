@@ -59,7 +59,7 @@ pub fn unstacked_forms(
   _lexicon: ProofOnly<Lexicon>,
 ) -> List<Form> fails Problem {
   proved require is_entry_of(entry, _lexicon, stem) and knows_entry(grammars, entry)
-  proved require every line in entry.stems { endings.has(line.table_name) }
+  proved require every stem_line in entry.stems { endings.has(stem_line.table_name) }
   proved require are_endings_of(endings, _lexicon.tables, grammars)
     and is_speller_of(speller, _lexicon)
   claim if succeeds {
@@ -70,7 +70,7 @@ pub fn unstacked_forms(
 
   symbols = symbols_of(stem)
   var forms = List<Form>()
-  for at, line in entry.stems {
+  for at, stem_line in entry.stems {
     invariant are_forms_for(
       forms,
       entry.stems[..at].flat_map(done => stem_spellings(_lexicon, done)),
@@ -78,11 +78,11 @@ pub fn unstacked_forms(
       grammars,
     )
 
-    spec cells = cells_of(rows_named(_lexicon.tables, line.table_name))
+    spec cells = cells_of(rows_named(_lexicon.tables, stem_line.table_name))
     spec source = Source { lexicon: _lexicon, cells, grammars }
-    all = endings.get(line.table_name) else never
-    bases = bases_of(line)
-    proof bases_are_stems(_lexicon, line, bases)
+    all = endings.get(stem_line.table_name) else never
+    bases = bases_of(stem_line)
+    proof bases_are_stems(_lexicon, stem_line, bases)
     forms.append(table_forms(symbols, bases, all, edit speller, proof_only(source)))
   }
 
@@ -106,13 +106,13 @@ pub fn unstacked_forms(
 pub data Base { letters: List<Letter>, is_variant: Bool }
 
 // Returns a stem's standard spelling, and then its variants.
-fn bases_of(line: Stem) -> List<Base> fails Problem {
-  claim if succeeds { are_bases_of(result, line) and have_letters(result) }
+fn bases_of(stem_line: Stem) -> List<Base> fails Problem {
+  claim if succeeds { are_bases_of(result, stem_line) and have_letters(result) }
   claim if fails problem { problem == :too_large }
 
-  var bases: List<Base> = [Base { letters: in_place(line.text), is_variant: false }]
-  for at, variant in line.variants {
-    invariant are_bases_of(bases, Stem { ..line, variants: line.variants[..at] })
+  var bases: List<Base> = [Base { letters: in_place(stem_line.text), is_variant: false }]
+  for at, variant in stem_line.variants {
+    invariant are_bases_of(bases, Stem { ..stem_line, variants: stem_line.variants[..at] })
       and have_letters(bases)
 
     bases.push(Base { letters: in_place(variant), is_variant: true })

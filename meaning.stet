@@ -142,7 +142,7 @@ pub spec fn takes(lexicon: Lexicon, stem: Str, grammar: Str, name: Str) -> Bool 
   any line in lexicon.after_rows {
     line.next_table == name
       and ((line.grammar == grammar
-          and any entry in stems_of(lexicon, stem) { entry.table_name == line.table_name })
+          and any stem_line in stems_of(lexicon, stem) { stem_line.table_name == line.table_name })
         or any earlier: Text {
           is_joined(earlier, line.grammar, grammar)
             and takes(lexicon, stem, earlier, line.table_name)
@@ -161,12 +161,12 @@ pub spec fn is_missing(lexicon: Lexicon, stem: Str, grammar: Str) -> Bool {
 // The spellings that come straight from a stem's tables, or are listed, for all of its grammars.
 // Those of a missing form are among them.
 pub spec fn unstacked(lexicon: Lexicon, stem: Str) -> [Spelling] {
-  stems_of(lexicon, stem).flat_map(entry => stem_spellings(lexicon, entry))
+  stems_of(lexicon, stem).flat_map(stem_line => stem_spellings(lexicon, stem_line))
     + listed_of(lexicon, stem).map(listed_spelling)
 }
 
 pub spec fn stems_of(lexicon: Lexicon, stem: Str) -> [Stem] {
-  lexicon.stems.filter(entry => entry.text == stem)
+  lexicon.stems.filter(stem_line => stem_line.text == stem)
 }
 
 pub spec fn after_forms_of(lexicon: Lexicon, stem: Str) -> [AfterForm] {
@@ -237,8 +237,8 @@ pub spec fn suffix_of(ending: Ending) -> [Int] {
 
 // The letters are a row's standard ending on the stem's standard spelling.
 pub spec fn is_from_row(lexicon: Lexicon, stem: Str, grammar: Str, letters: [Int]) -> Bool {
-  any entry in stems_of(lexicon, stem) {
-    any row in rows_named(lexicon.tables, entry.table_name) {
+  any stem_line in stems_of(lexicon, stem) {
+    any row in rows_named(lexicon.tables, stem_line.table_name) {
       row.grammar == grammar and letters == regular_letters(lexicon, utf8_chars(stem), row.ending)
     }
   }

@@ -28,23 +28,24 @@ fn refuse_unknown_missing(
   _lexicon: ProofOnly<Lexicon>,
 ) fails Problem {
   proved require is_entry_of(entry, _lexicon, stem) and is_stacking_of(stacking, _lexicon, stem)
-  proved require (every line in entry.stems { endings.has(line.table_name) })
+  proved require (every stem_line in entry.stems { endings.has(stem_line.table_name) })
     and are_endings_of(endings, _lexicon.tables, grammars)
   claim if succeeds { would_give_all_missing(_lexicon, stem) }
   claim if fails problem { has_missing_problem(_lexicon, stem, problem) }
 
   if entry.missing.is_empty() { return }
   var given = Set<Text>()
-  for at, line in entry.stems {
+  for at, stem_line in entry.stems {
     invariant every grammar: Text {
       given.has(grammar)
         == any done in entry.stems[..at] { has_row(_lexicon, done.table_name, grammar) }
     }
 
-    all = endings.get(line.table_name) else never
+    all = endings.get(stem_line.table_name) else never
     names = all.map(affixes => copy grammars.name_of(affixes.grammar))
-    proof cells_have_rows_grammars(rows_named(_lexicon.tables, line.table_name))
-    prove names == cells_of(rows_named(_lexicon.tables, line.table_name)).map(cell => cell.grammar)
+    proof cells_have_rows_grammars(rows_named(_lexicon.tables, stem_line.table_name))
+    prove names
+      == cells_of(rows_named(_lexicon.tables, stem_line.table_name)).map(cell => cell.grammar)
     given.extend(names)
   }
 

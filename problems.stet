@@ -41,21 +41,24 @@ pub spec fn has_table_problem(tables: [Table], problem: Problem) -> Bool {
 }
 
 pub spec fn has_stem_problem(lexicon: Lexicon, stem: Str, problem: Problem) -> Bool {
-  (any entry in stems_of(lexicon, stem) { has_entry_problem(lexicon.tables, entry, problem) })
+  (any stem_line in stems_of(lexicon, stem) {
+    has_stem_line_problem(lexicon.tables, stem_line, problem)
+  })
     or (stem == ""
       and any listed in listed_of(lexicon, stem) { problem == :empty_stem(listed.1.form) })
 }
 
-pub spec fn has_entry_problem(tables: [Table], entry: Stem, problem: Problem) -> Bool {
+pub spec fn has_stem_line_problem(tables: [Table], stem_line: Stem, problem: Problem) -> Bool {
   match problem {
-    :unknown_table(stem, name) => entry.text == stem
-      and entry.table_name == name
+    :unknown_table(stem, name) => stem_line.text == stem
+      and stem_line.table_name == name
       and every each_table in tables { each_table.name != name }
-    :empty_table(stem, name) => entry.text == stem
-      and entry.table_name == name
+    :empty_table(stem, name) => stem_line.text == stem
+      and stem_line.table_name == name
       and rows_named(tables, name).is_empty()
       and any each_table in tables { each_table.name == name }
-    :empty_stem(name) => entry.table_name == name and (entry.text == "" or entry.variants.has(""))
+    :empty_stem(name) =>
+      stem_line.table_name == name and (stem_line.text == "" or stem_line.variants.has(""))
     else => false
   }
 }
@@ -167,8 +170,8 @@ pub spec fn has_missing_problem(lexicon: Lexicon, stem: Str, problem: Problem) -
 // Whether a table gives the stem this form, if it isn't missing. A missing form takes no tables, so
 // none gives what would be stacked on it.
 pub spec fn would_give(lexicon: Lexicon, stem: Str, grammar: Str) -> Bool {
-  (any entry in stems_of(lexicon, stem) {
-    any row in rows_named(lexicon.tables, entry.table_name) { row.grammar == grammar }
+  (any stem_line in stems_of(lexicon, stem) {
+    any row in rows_named(lexicon.tables, stem_line.table_name) { row.grammar == grammar }
   })
     or any earlier: Text {
       any name: Text {

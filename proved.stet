@@ -151,7 +151,7 @@ pub proof fn no_stem_is_lost(lexicon: Lexicon, stem: Stem) {
       prove has_missing_problem(lexicon, stem.text, :all_forms_missing(stem.text))
     }
   } else {
-    // The table is missing or has no rows, and either is refused.
+    // The table is unknown or has no rows, and either is refused.
     prove has_stem_problem(lexicon, stem.text, :unknown_table(stem.text, stem.table_name))
       or has_stem_problem(lexicon, stem.text, :empty_table(stem.text, stem.table_name))
   }

@@ -39,7 +39,9 @@ spec fn is_first(lexicon: Lexicon, stem: Str, link: Link) -> Bool {
   (any line in after_forms_of(lexicon, stem) {
     line.grammar == link.grammar and line.next_table == link.next_table
   })
-    or any entry in stems_of(lexicon, stem) { is_from(lexicon, stem, none, entry.table_name, link) }
+    or any stem_line in stems_of(lexicon, stem) {
+      is_from(lexicon, stem, none, stem_line.table_name, link)
+    }
 }
 
 spec fn follows(lexicon: Lexicon, stem: Str, earlier: Link, link: Link) -> Bool {

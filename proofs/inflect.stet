@@ -13,24 +13,24 @@ pub spec fn spellings_on(lexicon: Lexicon, cells: [Cell], bases: [Base]) -> [Spe
   bases.flat_map(base => table_spellings(lexicon, cells, symbols_in(base.letters), base.is_variant))
 }
 
-spec fn are_bases_of(bases: [Base], line: Stem) -> Bool {
-  bases.size == line.variants.size + 1 and every at, base in bases {
+spec fn are_bases_of(bases: [Base], stem_line: Stem) -> Bool {
+  bases.size == stem_line.variants.size + 1 and every at, base in bases {
     base.is_variant == (at > 0)
       and symbols_in(base.letters)
-        == utf8_chars(if at == 0 { line.text } else { line.variants[at - 1] })
+        == utf8_chars(if at == 0 { stem_line.text } else { stem_line.variants[at - 1] })
   }
 }
 
-proof fn bases_are_stems(lexicon: Lexicon, line: Stem, bases: [Base]) {
-  cells = cells_of(rows_named(lexicon.tables, line.table_name))
+proof fn bases_are_stems(lexicon: Lexicon, stem_line: Stem, bases: [Base]) {
+  cells = cells_of(rows_named(lexicon.tables, stem_line.table_name))
 
-  require are_bases_of(bases, line)
+  require are_bases_of(bases, stem_line)
   decreases bases.size
 
-  claim spellings_on(lexicon, cells, bases) == stem_spellings(lexicon, line)
+  claim spellings_on(lexicon, cells, bases) == stem_spellings(lexicon, stem_line)
 
   if bases.size > 1 {
-    fewer = Stem { ..line, variants: line.variants[..line.variants.size - 1] }
+    fewer = Stem { ..stem_line, variants: stem_line.variants[..stem_line.variants.size - 1] }
     bases_are_stems(lexicon, fewer, bases[..bases.size - 1])
   }
 }

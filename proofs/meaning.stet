@@ -30,7 +30,7 @@ proof fn listed_form_is_given(lexicon: Lexicon, listed: Listed, origin: Origin) 
 }
 
 proof fn tables_give_regular_forms(lexicon: Lexicon, stems: [Stem]) {
-  claim every spelling in stems.flat_map(entry => stem_spellings(lexicon, entry)) {
+  claim every spelling in stems.flat_map(stem_line => stem_spellings(lexicon, stem_line)) {
     spelling.origin is :regular | :regular_variant
   }
 
@@ -72,10 +72,12 @@ pub proof fn unstacked_is_found(lexicon: Lexicon, stem: Str, spelling: Spelling)
   claim spelling.grammar.size <= Size.max_items()
   claim spellings_of(lexicon, stem, spelling.grammar).has(spelling)
 
-  prove every entry in stems_of(lexicon, stem) {
-    if stem_spellings(lexicon, entry).has(spelling) { spelling.grammar.size <= Size.max_items() }
+  prove every stem_line in stems_of(lexicon, stem) {
+    if stem_spellings(lexicon, stem_line).has(spelling) {
+      spelling.grammar.size <= Size.max_items()
+    }
   } by {
-    rows = rows_named(lexicon.tables, entry.table_name)
+    rows = rows_named(lexicon.tables, stem_line.table_name)
     prove every cell in cells_of(rows) { cell.grammar.size <= Size.max_items() }
   }
 }
@@ -406,10 +408,12 @@ proof fn unstacked_has_a_source(lexicon: Lexicon, listed: Listed) {
     utf8_back(other.1.form, listed.form)
   }
 
-  prove every entry in stems_of(lexicon, stem) {
-    if stem_spellings(lexicon, entry).has(spelling) { is_from_row(lexicon, stem, grammar, letters) }
+  prove every stem_line in stems_of(lexicon, stem) {
+    if stem_spellings(lexicon, stem_line).has(spelling) {
+      is_from_row(lexicon, stem, grammar, letters)
+    }
   } by {
-    rows = rows_named(lexicon.tables, entry.table_name)
+    rows = rows_named(lexicon.tables, stem_line.table_name)
     prove table_spellings(lexicon, cells_of(rows), utf8_chars(stem), false).has(spelling)
   }
 }

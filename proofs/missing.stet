@@ -26,7 +26,9 @@ spec fn has_row(lexicon: Lexicon, name: Str, grammar: Str) -> Bool {
 proof fn rows_would_give(lexicon: Lexicon, stem: Str, stacking: Stacking, grammar: Text) {
   require is_stacking_of(stacking, lexicon, stem)
   claim would_give(lexicon, stem, grammar)
-    == ((any line in stems_of(lexicon, stem) { has_row(lexicon, line.table_name, grammar) })
+    == ((any stem_line in stems_of(lexicon, stem) {
+      has_row(lexicon, stem_line.table_name, grammar)
+    })
       or any _, all in stacking {
         any next in all { next.grammar == grammar }
       })

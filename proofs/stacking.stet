@@ -219,10 +219,10 @@ proof fn absent_form_is_named(
   }
 
   if spellings_of(lexicon, stem, grammar).is_empty() {
-    prove every entry in stems_of(lexicon, stem) {
-      every row in rows_named(lexicon.tables, entry.table_name) { row.grammar != grammar }
+    prove every stem_line in stems_of(lexicon, stem) {
+      every row in rows_named(lexicon.tables, stem_line.table_name) { row.grammar != grammar }
     } by {
-      row_is_given(lexicon, entry, row)
+      row_is_given(lexicon, stem_line, row)
     }
 
     prove every line in lexicon.after_rows {

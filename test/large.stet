@@ -144,7 +144,7 @@ fn check_missing(stem_count: Int) {
   var lexicon = wordforms.parse(stacked_language(stem_count, [10, 10, 5]))
   stems = Set.of(lexicon.stems.map(it => it.text)).keys()
   for at, stem in stems {
-    for grammar in gaps_of(at) { lexicon.missing.push(Missing { stem, grammar }) }
+    for grammar in missing_of(at) { lexicon.missing.push(Missing { stem, grammar }) }
   }
 
   start = Clock.monotonic()
@@ -155,9 +155,9 @@ fn check_missing(stem_count: Int) {
   if dictionary.form_count != stems.size * (610 - 68) { fail Mismatch { what: "the count" } }
   grammars = dictionary.grammars.filter(grammar => grammar.starts_with("0."))
   for at, stem in stems {
-    gaps = gaps_of(at)
+    missing = missing_of(at)
     for grammar in grammars {
-      is_gone = gaps.any(gap => grammar.starts_with(gap))
+      is_gone = missing.any(earlier => grammar.starts_with(earlier))
       if (dictionary.generate(stem, grammar) is none) != is_gone {
         fail Mismatch { what: "{stem} ({grammar})" }
       }
@@ -165,7 +165,7 @@ fn check_missing(stem_count: Int) {
   }
 }
 
-fn gaps_of(number: Int) -> List<Text> {
+fn missing_of(number: Int) -> List<Text> {
   ["0.{number % 9}", "0.9 1.{number % 7}", "0.9 1.9 2.{number % 5}"]
 }
 
@@ -207,7 +207,7 @@ fn main() {
   check_missing(500)
   check_long_words()
 
-  // slow/stacked.sh asks for these.
+  // slow/extremes.sh asks for these.
   if Env.args() is ["extremes"] {
     check_stacked(500_000, [1, 1, 1])
     check_stacked(1, [100, 100, 100], stride: 5_003)

@@ -73,7 +73,7 @@ fn expect_language(kind: Kind, edit rng: Rng) -> Bool {
   lexicon = match kind {
     :from_code | :written | :wide => scale.language(edit rng)
     :stacked => scale.stacked_language(edit rng)
-    :with_missing => scale.language_with_gaps(edit rng)
+    :with_missing => scale.language_with_missing_forms(edit rng)
   }
 
   given = if kind == :from_code { lexicon } else { read_back(lexicon, edit rng) }
@@ -153,7 +153,7 @@ test "listing any form as irregular, or giving it a variant, leaves the grammars
   seed: u64,
 ) {
   var rng = random.new(seed)
-  var lexicon = each(small.stacked_language(edit rng), small.language_with_gaps(edit rng))
+  var lexicon = each(small.stacked_language(edit rng), small.language_with_missing_forms(edit rng))
 
   // No row has either grammar, though the first may be a stacked one too.
   for grammar in ["one one", "extra"] {

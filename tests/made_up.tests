@@ -155,7 +155,7 @@ pub fn Scale.stacked_language(self, edit rng: Rng) -> Lexicon {
 }
 
 // Marks some of a stacked language's forms as missing. Now and then that's all of one stem's rows.
-pub fn Scale.language_with_gaps(self, edit rng: Rng) -> Lexicon {
+pub fn Scale.language_with_missing_forms(self, edit rng: Rng) -> Lexicon {
   var lexicon = @stacked_language(edit rng)
   listed = lexicon.extras + lexicon.irregulars + lexicon.variants
   named = listed.map(it => Missing { stem: it.stem, grammar: it.grammar })

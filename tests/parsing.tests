@@ -71,7 +71,7 @@ fn expect_no_letter(
   lexicon = each(
     small.language(edit rng),
     small.stacked_language(edit rng),
-    small.language_with_gaps(edit rng),
+    small.language_with_missing_forms(edit rng),
   )
   text = writing.text_of(lexicon, edit rng)
   for _ in 0..50 {
@@ -140,14 +140,14 @@ fn expect_one_kind_of_apostrophe(written: Str, edit rng: Rng) {
 
 test "apostrophes are refused just once both kinds have been letters" (seed: u64) {
   var rng = random.new(seed)
-  text = writing.text_of(small.language_with_gaps(edit rng), edit rng)
+  text = writing.text_of(small.language_with_missing_forms(edit rng), edit rng)
   for _ in 0..200 { expect_one_kind_of_apostrophe(text, edit rng) }
 }
 
 // The dashes take the place of up to 12 bytes, which may be a whole word or a part of anything.
 test "dashes are refused where they're a whole word, and are letters anywhere else" (seed: u64) {
   var rng = random.new(seed)
-  text = writing.text_of(small.language_with_gaps(edit rng), edit rng)
+  text = writing.text_of(small.language_with_missing_forms(edit rng), edit rng)
   for _ in 0..300 {
     start = rng.below(text.size + 1)
     before = text.first_bytes(start)
@@ -166,7 +166,8 @@ test "dashes are refused where they're a whole word, and are letters anywhere el
 }
 
 fn written_lines(edit rng: Rng) -> List<Text> {
-  var text = writing.text_of(small.language_with_gaps(edit rng), edit rng).replace("\r\n", "\n")
+  var text =
+    writing.text_of(small.language_with_missing_forms(edit rng), edit rng).replace("\r\n", "\n")
   for end in writing.line_ends { text = text.replace(end, "\n") }
   text.lines().map(line => copy line.trim())
 }
