@@ -189,16 +189,22 @@ pub fn tables_taken(
       }
 
       if taken.get_or_insert(link.grammar, Set()).add(link.next_table) {
-        later.append(
-          links_from(
-            link.grammar,
-            link.next_table,
-            followers,
-            set_apart,
-            proof_only(lexicon),
-            proof_only(_stem),
-          )
+        more = links_from(
+          link.grammar,
+          link.next_table,
+          followers,
+          set_apart,
+          proof_only(lexicon),
+          proof_only(_stem),
         )
+        prove every next: Link { more.has(next) == follows(lexicon, _stem, link, next) }
+        prove every next in more {
+          pass < lines.size and ends_within(lines, next.next_table, lines.size - pass - 1)
+        } by {
+          prove follows(lexicon, _stem, link, next)
+        }
+
+        later.append(more)
       }
     }
 
