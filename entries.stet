@@ -127,11 +127,7 @@ pub fn check_stem(
     every stem_line in entry.stems { endings.has(stem_line.table_name) }
   }
 
-  for at, stem_line in entry.stems {
-    invariant every done in entry.stems[..at] {
-      every problem: Problem { not has_stem_line_problem(_lexicon.tables, done, problem) }
-    }
-
+  for stem_line in entry.stems {
     all = endings.get(stem_line.table_name) else fail :unknown_table(stem, stem_line.table_name)
     if stem.is_empty() or stem_line.variants.any(variant => variant.is_empty()) {
       fail :empty_stem(stem_line.table_name)

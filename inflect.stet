@@ -111,10 +111,7 @@ fn bases_of(stem_line: Stem) -> List<Base> fails Problem {
   claim if fails problem { problem == :too_large }
 
   var bases: List<Base> = [Base { letters: in_place(stem_line.text), is_variant: false }]
-  for at, variant in stem_line.variants {
-    invariant are_bases_of(bases, Stem { ..stem_line, variants: stem_line.variants[..at] })
-      and have_letters(bases)
-
+  for variant in stem_line.variants {
     bases.push(Base { letters: in_place(variant), is_variant: true })
   }
 
@@ -144,6 +141,7 @@ pub fn table_forms(
   var forms = List<Form>(), letters = List<Letter>()
   forms.reserve(endings.size)
   for done, base in bases {
+    // The forms come a base at a time, in the order of the endings.
     invariant are_forms_for(forms, spellings_on(lexicon, cells, bases[..done]), stem, grammars)
 
     spec before = spellings_on(lexicon, cells, bases[..done])

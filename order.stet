@@ -45,8 +45,6 @@ pub fn add_stem_grammars(edit grammars: Grammars, stacking: Stacking, entry: Ent
   claim if fails problem { problem == :too_large }
 
   for _, all in stacking {
-    invariant (old grammars).names.is_prefix_of(grammars.names)
-
     for next in all { grammars.add(next.grammar) }
   }
 

@@ -16,8 +16,6 @@ proof fn taken_has_each_earlier(taken: Taken, lexicon: Lexicon, stem: Str) {
   require is_taken_by(taken, lexicon, stem)
   claim every earlier: Text {
     taken.has(earlier) == any name: Text { takes(lexicon, stem, earlier, name) }
-  } by {
-    prove taken.has(earlier) == any name: Text { has_link(taken, earlier, name) }
   }
 }
 

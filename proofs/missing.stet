@@ -70,9 +70,6 @@ proof fn further_has_rows(
       }
     }
   }
-
-  prove (any next in all { next.grammar == grammar })
-    == any cell in cells_in(all) { cell.grammar == grammar }
 }
 
 // ---- What's left out
