@@ -188,6 +188,7 @@ fn in_place(text: Str) -> List<Letter> fails Problem {
   claim if fails problem { problem == :too_large }
 
   var letters = List<Letter>()
+  letters.reserve(text.size)
   for character in text.chars {
     place = u32.of(letters.size + 1) else fail :too_large
     letters.push(Letter { symbol: u32(Int(character)), place })
